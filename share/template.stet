@@ -1,0 +1,45 @@
+// An exercise as its tutor types it. A form shows the message that follows each `where`.
+
+pub const max_blanks = 6
+pub const max_mistakes = 5
+
+pub type Title = Text
+  where not it.is_blank() and it.char_count() <= 80, "Enter a title of up to 80 characters."
+
+pub type Paragraph = Text where it.char_count() <= 500, "Keep this to 500 characters."
+pub type Line = Text where it.char_count() <= 200, "Keep this to 200 characters."
+pub type Word = Text where it.char_count() <= 20, "Keep this to 20 characters."
+
+pub type Bound = Int where -99_999 <= it <= 99_999, "Enter a whole number of up to five digits."
+
+pub type Topic = arithmetic | fractions | percentages | algebra | geometry | statistics
+
+// An Arabic exercise reads from right to left, and its numbers have Arabic-Indic digits.
+pub type Language = english | arabic
+
+// What every choice has to be, and how numbers are written.
+pub type NumberStyle = fraction | decimal | whole
+
+// A blank takes each whole number from `low` to `high`. Its id only tells a form's rows apart.
+pub data Blank { key id: Int, name: Word, low: Bound, high: Bound }
+
+// A wrong choice, and what to tell a student who picks it.
+pub data Mistake { key id: Int, formula: Line, feedback: Line }
+
+pub data Template {
+  title: Title,
+  topic: Topic = :arithmetic,
+  language: Language = :english,
+  wording: Paragraph = "",
+  blanks: Blanks = [],
+  conditions: Line = "",
+  answer: Line = "",
+  unit: Word = "",
+  solution: Paragraph = "",
+  mistakes: Mistakes = [],
+  style: NumberStyle = :fraction,
+  allows_negatives: Bool = false,
+}
+
+pub type Blanks = List<Blank> where it.size <= max_blanks, "Use up to 6 blanks."
+pub type Mistakes = List<Mistake> where it.size <= max_mistakes, "Use up to 5 wrong choices."
