@@ -1,0 +1,43 @@
+import ./fraction { ratio }
+import ./parser
+
+fn shown(top: i16, bottom: i16, style: NumberStyle, language: Language = :english) -> Text {
+  number(ratio(top, bottom), Notation { language, style }).plain()
+}
+
+test "a number is written in the exercise's style, and never rounded" {
+  expect shown(-6, 8, :fraction) == "−3/4" and shown(8, 4, :fraction) == "2"
+  expect shown(25, 2, :decimal) == "12.5" and shown(-21, 20, :decimal) == "−1.05"
+  expect shown(1, 125, :decimal) == "0.008" and shown(1, 3, :decimal) == "1/3"
+  expect shown(1809, 2, :decimal, :arabic) == "٩٠٤٫٥"
+}
+
+// Here a is 2 and b is -3.
+fn filled(text: Str) -> Text {
+  written(parser.parse_formula(text, ["a", "b"]), [2, -3], :english).plain()
+}
+
+test "a negative number gets brackets where it needs them" {
+  expect filled("b + a") == "−3 + 2"
+  expect filled("a - b") == "2 − (−3)"
+  expect filled("-b") == "−(−3)"
+  expect filled("b ^ a") == "(−3)^2"
+  expect filled("a * (b + 0.5)") == "2 × (−3 + 0.5)"
+}
+
+test "a fraction's line takes the place of its brackets" {
+  stacked = written(parser.parse_formula("(1)/(2)", []), [], :english)
+  expect stacked == :stacked(:digits("1"), :digits("2"))
+  expect filled("(a + 1)/b ÷ 1/a") == "(2 + 1)/(−3) ÷ 1/2"
+}
+
+test "what's shown has the same value as the formula that it came from" {
+  (first, second) = (each("+", "-", "*", ":", "/", "^"), each("+", "-", "*", ":", "/", "^"))
+  for text in ["b {first} a {second} b", "-b {first} (b {second} a)", "(a {first} b) {second} -a"] {
+    expected = formula.evaluate(parser.parse_formula(text, ["a", "b"]), [2, -3]) catch _ {
+      continue
+    }
+
+    expect formula.evaluate(parser.parse_formula(filled(text), []), []) == expected
+  }
+}
