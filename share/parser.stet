@@ -16,6 +16,7 @@ pub type Typo =
   | unknown_name(Text)
   | bad_number(Text)
   | too_complex
+  | unchecked_division
 
 // No exercise needs more, and this keeps a saved question from being too deep to read back.
 const max_levels = 16

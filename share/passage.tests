@@ -1,0 +1,35 @@
+import ./fraction { Trouble }
+
+const blanks: List<Text> = ["a", "b", "zero"]
+const values: [Bound] = [6, -4, 0]
+
+fn filled(text: Str) -> Text {
+  plain(parse(text, blanks).fill(values, Notation { language: :english, style: :fraction }))
+}
+
+fn work_out(text: Str) {
+  for needed in parse(text, blanks).formulas { _ = formula.evaluate(needed, values) }
+}
+
+test "braces give a value, and square brackets the working" {
+  expect filled(`So [a / b] is {a / b}.`) == "So 6/(−4) is −3/2."
+  expect filled(`Solve {b}x + {b} = {a}`) == "Solve −4x + (−4) = 6"
+  expect filled(`It's {a / zero}`) == "It's ?"
+  expect filled("") == ""
+}
+
+test "a typo in a passage is named" {
+  expect filled(`What is {a?`) fails Typo.unclosed("\{")
+  expect filled(`What is [a + b}?`) fails Typo.unclosed("[")
+  expect filled(`What is {c}?`) fails Typo.unknown_name("c")
+}
+
+test "a division by zero that's only shown is still found" {
+  expect work_out(each(`[a / zero]`, `{a}/{zero}`, `x ÷ {a - 6}`)) fails Trouble.divides_by_zero
+  work_out(`{zero}/{a} at {zero} km/h, {zero} and/or 1/(x + {zero})`)
+}
+
+test "a division among the words that couldn't be checked is refused" {
+  text = each(`5/0`, `{a} ÷ ٠`, `{a} / ({a} - 6)`, `{a} ÷ -{zero}`, `{a} ÷ [zero + 1]`)
+  expect filled(text) fails Typo.unchecked_division
+}
