@@ -1,0 +1,135 @@
+// Reads a whole template, and either gives a recipe for its questions or says all that's wrong.
+import ./formula { Condition, Formula }
+import ./fraction
+import ./parser { Typo }
+import ./passage { Passage }
+import ./template { Blank, Bound, Template }
+import ./typeset { Notation }
+
+pub const max_combinations = 10_000
+
+// A field of a template. The numbers count rows from 0.
+pub type Place =
+  | wording
+  | blanks
+  | blank(Int)
+  | conditions
+  | answer
+  | solution
+  | mistakes
+  | mistake(Int)
+  | feedback(Int)
+
+pub type Fault =
+  | typo(Typo)
+  | missing
+  | bad_name
+  | repeated_name
+  | backward_range
+  | too_many_combinations
+
+pub data Problem { place: Place, fault: Fault }
+
+// `choices` has the answer and then the mistakes, and `feedback` has an item for each mistake.
+pub data Recipe {
+  blanks: List<Blank>,
+  conditions: List<Condition>,
+  wording: Passage,
+  choices: List<Formula>,
+  solution: Passage,
+  feedback: List<Passage>,
+  unit: Text,
+  notation: Notation,
+  allows_negatives: Bool,
+}
+
+pub type Reading = ready(Recipe) | faulty(List<Problem>)
+
+pub fn place_of_choice(index: Int) -> Place {
+  if index == 0 { :answer } else { :mistake(index - 1) }
+}
+
+pub fn read(source: Template) -> Reading {
+  var reader = Reader { names: source.blanks.map(blank => Text(blank.name.trim())) }
+  if source.wording.is_blank() { reader.report(:wording, :missing) }
+  if source.mistakes.is_empty() { reader.report(:mistakes, :missing) }
+  reader.check_blanks(source.blanks)
+
+  var made = Recipe {
+    blanks: source.blanks,
+    wording: reader.passage_at(:wording, source.wording),
+    conditions: reader.conditions(source.conditions),
+    choices: [reader.formula_at(:answer, source.answer)],
+    solution: reader.passage_at(:solution, source.solution),
+    feedback: [],
+    unit: source.unit.trim(),
+    notation: Notation { language: source.language, style: source.style },
+    allows_negatives: source.allows_negatives,
+  }
+
+  for row, mistake in source.mistakes {
+    made.choices.push(reader.formula_at(:mistake(row), mistake.formula))
+    made.feedback.push(reader.passage_at(:feedback(row), mistake.feedback))
+  }
+
+  if reader.problems.is_empty() { :ready(made) } else { :faulty(reader.problems) }
+}
+
+// After a typo this carries on with a stand-in, so that the tutor hears of every problem at once.
+type Reader { names: List<Text>, problems: List<Problem> = [] }
+
+fn Reader.report(edit self, place: Place, fault: Fault) { @problems.push(Problem { place, fault }) }
+
+fn Reader.formula_at(edit self, place: Place, text: Str) -> Formula {
+  parser.parse_formula(text, @names) catch typo {
+    @report(place, :typo(typo))
+    :number(fraction.whole(0))
+  }
+}
+
+fn Reader.passage_at(edit self, place: Place, text: Str) -> Passage {
+  passage.parse(text, @names) catch typo {
+    @report(place, :typo(typo))
+    Passage {}
+  }
+}
+
+fn Reader.conditions(edit self, text: Str) -> List<Condition> {
+  parser.parse_conditions(text, @names) catch typo {
+    @report(:conditions, :typo(typo))
+    []
+  }
+}
+
+fn Reader.check_blanks(edit self, blanks: [Blank]) {
+  if blanks.is_empty() { @report(:blanks, :missing) }
+  var count = 1
+  for row, blank in blanks {
+    if not parser.is_name(@names[row]) {
+      @report(:blank(row), :bad_name)
+    } else if @names[..row].has(@names[row]) {
+      @report(:blank(row), :repeated_name)
+    } else if blank.low > blank.high {
+      @report(:blank(row), :backward_range)
+    } else if count <= max_combinations {
+      count *= blank.high - blank.low + 1
+    }
+  }
+
+  if count > max_combinations { @report(:blanks, :too_many_combinations) }
+}
+
+// Every way to give each blank one of its numbers, with the last blank changing fastest.
+pub fn Recipe.combinations(self) -> List<List<Bound>> {
+  var so_far: List<List<Bound>> = [[]]
+  for blank in @blanks {
+    var longer = List<List<Bound>>()
+    for numbers in so_far {
+      for number in blank.low..=blank.high { longer.push(numbers + [number]) }
+    }
+
+    so_far = longer
+  }
+
+  so_far
+}
