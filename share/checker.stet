@@ -22,7 +22,15 @@ pub data Trial { numbers: List<Bound>, choices: List<Fraction>, flaw: Flaw? }
 // A combination that makes a good question. `choices` has the answer first.
 pub data Variant { numbers: List<Bound>, choices: List<Fraction> } where all_differ(choices)
 
-pub fn all_differ(values: [Fraction]) -> Bool { equal_pair(values) is none }
+pub fn all_differ(values: [Fraction]) -> Bool {
+  claim result == every later in 0..values.size {
+    every earlier in 0..later {
+      values[earlier].top * values[later].bottom != values[later].top * values[earlier].bottom
+    }
+  }
+
+  equal_pair(values) is none
+}
 
 fn equal_pair(values: [Fraction]) -> (Int, Int)? {
   for later in 0..values.size {
@@ -34,13 +42,38 @@ fn equal_pair(values: [Fraction]) -> (Int, Int)? {
   none
 }
 
+// Each choice is the value of its formula, no two are equal, and nothing divides by zero.
+spec fn is_sound(made: Recipe, numbers: [Bound], choices: [Fraction]) -> Bool {
+  all_differ(choices) and is_worked_out(made, numbers, choices)
+}
+
+spec fn is_worked_out(made: Recipe, numbers: [Bound], choices: [Fraction]) -> Bool {
+  choices.size == made.choices.size
+    and (every index, choice in made.choices {
+      formula.is_value_of(choices[index], choice, numbers)
+    })
+    and is_defined(made.wording, numbers)
+    and is_defined(made.solution, numbers)
+    and (every feedback in made.feedback { is_defined(feedback, numbers) })
+}
+
+spec fn is_defined(text: Passage, numbers: [Bound]) -> Bool {
+  every needed in text.formulas { formula.meaning(needed, numbers) is not none }
+}
+
 // All that may be published. A template that has problems gives nothing.
 pub fn usable_set(source: Template) -> List<Variant> {
+  claim every variant in result {
+    recipe.read(source) is :ready(its) and is_sound(its, variant.numbers, variant.choices)
+  }
+
   :ready(made) = recipe.read(source) else return []
   usable_variants(made)
 }
 
 fn usable_variants(made: Recipe) -> List<Variant> {
+  claim every variant in result { is_sound(made, variant.numbers, variant.choices) }
+
   var variants = List<Variant>()
   for trial in try_all(made) {
     if trial.flaw is none {
@@ -52,18 +85,26 @@ fn usable_variants(made: Recipe) -> List<Variant> {
 }
 
 pub fn try_all(made: Recipe) -> List<Trial> {
+  claim every trial in result {
+    if trial.flaw is none { is_sound(made, trial.numbers, trial.choices) }
+  }
+
   var trials = made.combinations().map(numbers => try_one(made, numbers))
   for (index, flaw) in lookalikes(made, trials) { trials[index].flaw = flaw }
   trials
 }
 
 fn try_one(made: Recipe, numbers: [Bound]) -> Trial {
+  claim if result.flaw is none { is_sound(made, result.numbers, result.choices) }
+
   choices = work_out(made, numbers) catch flaw { return Trial { numbers, choices: [], flaw } }
   Trial { numbers, choices, flaw: flaw_in_choices(made, choices) }
 }
 
 // Works out every formula that the question has, and returns the choices.
 fn work_out(made: Recipe, numbers: [Bound]) -> List<Fraction> fails Flaw {
+  claim if succeeds { is_worked_out(made, numbers, result) }
+
   for index, condition in made.conditions {
     is_met = condition.holds(numbers) catch trouble { fail Flaw.no_value(:conditions, trouble) }
     if not is_met { fail Flaw.unmet_condition(index) }
@@ -89,6 +130,8 @@ fn value_at(place: Place, needed: Formula, numbers: [Bound]) -> Fraction {
 }
 
 fn flaw_in_choices(made: Recipe, choices: [Fraction]) -> Flaw? {
+  claim if result is none { all_differ(choices) }
+
   if equal_pair(choices) is some((earlier, later)) {
     return :equal_choices(place_of_choice(earlier), place_of_choice(later), choices[earlier])
   }

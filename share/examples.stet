@@ -68,4 +68,6 @@ pub const all: List<Template> = [adding_fractions, linear_equation, sale_price, 
 
 pub fn blank(id: Int, name: Str, low: Int, high: Int) -> Blank { Blank { id, name, low, high } }
 
-pub fn mistake(id: Int, formula: Str, feedback: Str) -> Mistake { Mistake { id, formula, feedback } }
+pub fn mistake(id: Int, formula: Str, feedback: Str) -> Mistake {
+  Mistake { id, formula, feedback }
+}

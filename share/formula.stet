@@ -1,4 +1,5 @@
 // A formula that has been read, and its value for a combination of numbers.
+import ./exact { Exact, same }
 import ./fraction { Fraction, Trouble }
 import ./template { Bound }
 
@@ -14,17 +15,97 @@ pub type Formula =
   | negative(Formula)
   | operation(Formula, Operator, Formula)
 
+// What a formula comes to on paper. That's none if any part of it divides by zero, or is a power
+// that has no exact value.
+pub spec fn meaning(formula: Formula, numbers: [Bound]) -> Exact? {
+  match formula {
+    :number(value) => value.exactly()
+    :blank(place) => Exact { top: try numbers.get(place), bottom: 1 }
+    :brackets(inner) => meaning(inner, numbers)
+    :negative(inner) => exact.opposite(try meaning(inner, numbers))
+    :operation(left, operator, right) =>
+      on_paper(try meaning(left, numbers), operator, try meaning(right, numbers))
+  }
+}
+
+spec fn on_paper(x: Exact, operator: Operator, y: Exact) -> Exact? {
+  match operator {
+    :plus => exact.sum(x, y)
+    :minus => exact.sum(x, exact.opposite(y))
+    :times => exact.product(x, y)
+    :divide | :over => if y.top == 0 { none } else { exact.product(x, exact.reciprocal(y)) }
+    :power => {
+      if y.bottom == 0 or y.top % y.bottom != 0 { return none }
+      n = y.top / y.bottom
+      if x.top == 0 and n <= 0 { none } else { exact.signed_power(x, n) }
+    }
+  }
+}
+
+pub spec fn is_value_of(value: Fraction, formula: Formula, numbers: [Bound]) -> Bool {
+  meaning(formula, numbers) is some(x) and same(value.exactly(), x)
+}
+
 pub fn evaluate(formula: Formula, numbers: [Bound]) -> Fraction fails Trouble {
+  claim if succeeds { is_value_of(result, formula, numbers) }
+
   match formula {
     :number(value) => value
     :blank(place) => fraction.whole(numbers[place])
     :brackets(inner) => evaluate(inner, numbers)
     :negative(inner) => evaluate(inner, numbers).negated()
-    :operation(left, operator, right) => apply(evaluate(left, numbers), operator, evaluate(right, numbers))
+    :operation(left, operator, right) => {
+      (a, b) = (evaluate(left, numbers), evaluate(right, numbers))
+      value = apply(a, operator, b)
+      proof same_results(
+        value.exactly(),
+        operator,
+        a.exactly(),
+        b.exactly(),
+        meaning(left, numbers) else a.exactly(),
+        meaning(right, numbers) else b.exactly(),
+      )
+      value
+    }
   }
 }
 
+// A result doesn't depend on whether its operands were reduced.
+proof fn same_results(value: Exact, operator: Operator, a: Exact, b: Exact, x: Exact, y: Exact) {
+  require same(a, x) and same(b, y)
+  require on_paper(a, operator, b) is some(first) and same(value, first)
+  claim on_paper(x, operator, y) is some(second) and same(value, second)
+
+  prove (a.top == 0) == (x.top == 0) and (b.top == 0) == (y.top == 0)
+
+  match operator {
+    :plus => exact.same_sums(a, b, x, y)
+    :minus => exact.same_sums(a, exact.opposite(b), x, exact.opposite(y))
+    :times => exact.same_products(a, b, x, y)
+    :divide | :over => exact.same_products(a, exact.reciprocal(b), x, exact.reciprocal(y))
+    :power => {
+      n = b.top / b.bottom
+      exact.same_whole_number(b, y, n)
+      if n < 0 {
+        exact.same_powers(exact.reciprocal(a), exact.reciprocal(x), -n)
+      } else {
+        exact.same_powers(a, x, n)
+      }
+    }
+  }
+
+  exact.same_is_transitive(
+    value,
+    on_paper(a, operator, b) else value,
+    on_paper(x, operator, y) else value,
+  )
+}
+
 fn apply(left: Fraction, operator: Operator, right: Fraction) -> Fraction {
+  claim if succeeds {
+    on_paper(left.exactly(), operator, right.exactly()) is some(x) and same(result.exactly(), x)
+  }
+
   match operator {
     :plus => left.plus(right)
     :minus => left.minus(right)

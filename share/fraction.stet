@@ -1,4 +1,5 @@
 // Exact fractions. Nothing is ever rounded: a result that doesn't fit is a failure.
+import ./exact { Exact, same }
 
 pub const largest = 999_999_999
 
@@ -9,6 +10,8 @@ pub type Bottom = Int where 1 <= it <= largest
 
 // This module's functions give these in their lowest terms.
 pub data Fraction { top: Top, bottom: Bottom }
+
+pub spec fn Fraction.exactly(self) -> Exact { Exact { top: @top, bottom: @bottom } }
 
 pub fn whole(number: Top) -> Fraction { Fraction { top: number, bottom: 1 } }
 
@@ -30,25 +33,17 @@ pub fn ratio(top: Wide, bottom: Wide) -> Fraction fails Trouble {
 
 pub fn Fraction.plus(self, other: Fraction) -> Fraction {
   claim if succeeds {
-    result.top * (@bottom * other.bottom)
-      == (@top * other.bottom + other.top * @bottom) * result.bottom
+    same(result.exactly(), exact.sum(@exactly(), other.exactly()))
   }
 
   ratio(@top * other.bottom + other.top * @bottom, @bottom * other.bottom)
 }
 
-pub fn Fraction.minus(self, other: Fraction) -> Fraction {
-  claim if succeeds {
-    result.top * (@bottom * other.bottom)
-      == (@top * other.bottom - other.top * @bottom) * result.bottom
-  }
-
-  ratio(@top * other.bottom - other.top * @bottom, @bottom * other.bottom)
-}
+pub fn Fraction.minus(self, other: Fraction) -> Fraction { @plus(other.negated()) }
 
 pub fn Fraction.times(self, other: Fraction) -> Fraction {
   claim if succeeds {
-    result.top * (@bottom * other.bottom) == (@top * other.top) * result.bottom
+    same(result.exactly(), exact.product(@exactly(), other.exactly()))
   }
 
   ratio(@top * other.top, @bottom * other.bottom)
@@ -56,7 +51,7 @@ pub fn Fraction.times(self, other: Fraction) -> Fraction {
 
 pub fn Fraction.over(self, other: Fraction) -> Fraction {
   claim if succeeds {
-    other.top != 0 and result.top * (@bottom * other.top) == (@top * other.bottom) * result.bottom
+    same(result.exactly(), exact.product(@exactly(), exact.reciprocal(other.exactly())))
   }
 
   ratio(@top * other.bottom, @bottom * other.top)
@@ -67,18 +62,53 @@ pub fn Fraction.negated(self) -> Fraction { Fraction { top: -@top, bottom: @bott
 // A root is seldom a fraction, so the exponent has to be whole. Zero to the power zero has no
 // value.
 pub fn Fraction.to_the(self, exponent: Fraction) -> Fraction {
-  claim if @top == 0 and exponent.top <= 0 { fails }
+  spec n = exponent.top / exponent.bottom
+  claim if succeeds {
+    exponent.top == n * exponent.bottom
+      and (@top != 0 or n > 0)
+      and same(result.exactly(), exact.signed_power(@exactly(), n))
+  }
 
   if not exponent.is_whole() or (@top == 0 and exponent.top == 0) { fail Trouble.bad_power }
   base = if exponent.top < 0 { whole(1).over(self) } else { self }
-  power(base, exponent.top.abs() / exponent.bottom)
+  count = (exponent.top / exponent.bottom).abs()
+  raised = power(base, count)
+  spec exact_base = if n < 0 { exact.reciprocal(@exactly()) } else { @exactly() }
+  proof exact.same_powers(base.exactly(), exact_base, count)
+  proof exact.same_is_transitive(
+    raised.exactly(),
+    exact.power(base.exactly(), count),
+    exact.power(exact_base, count),
+  )
+  raised
 }
 
 fn power(base: Fraction, exponent: Size) -> Fraction fails Trouble {
+  spec x = base.exactly()
+  claim if succeeds { same(result.exactly(), exact.power(x, exponent)) }
+
   if exponent == 0 { return whole(1) }
-  half = power(base, exponent / 2)
-  square = half.times(half)
-  if exponent % 2 == 0 { square } else { square.times(base) }
+  if exponent == 1 { return base }
+
+  // An even power is a square, which takes half the work.
+  is_even = exponent % 2 == 0
+  part = if is_even { exponent / 2 } else { exponent - 1 }
+  left = power(base, part)
+  right = if is_even { left } else { base }
+  raised = left.times(right)
+  proof exact.exponents_add(x, part, exponent - part)
+  proof exact.same_products(
+    left.exactly(),
+    right.exactly(),
+    exact.power(x, part),
+    exact.power(x, exponent - part),
+  )
+  proof exact.same_is_transitive(
+    raised.exactly(),
+    exact.product(left.exactly(), right.exactly()),
+    exact.power(x, exponent),
+  )
+  raised
 }
 
 // This doesn't rely on either being in its lowest terms, as `==` would.

@@ -1,0 +1,79 @@
+// The arithmetic of fractions as a textbook defines it, with no limit on size and no reducing. It's
+// never run. The claims about fractions, formulas and questions are stated in terms of it.
+
+pub spec data Exact { top: Int, bottom: Int }
+
+pub spec fn sum(x: Exact, y: Exact) -> Exact {
+  Exact { top: x.top * y.bottom + y.top * x.bottom, bottom: x.bottom * y.bottom }
+}
+
+pub spec fn product(x: Exact, y: Exact) -> Exact {
+  Exact { top: x.top * y.top, bottom: x.bottom * y.bottom }
+}
+
+pub spec fn opposite(x: Exact) -> Exact { Exact { top: -x.top, bottom: x.bottom } }
+
+pub spec fn reciprocal(x: Exact) -> Exact { Exact { top: x.bottom, bottom: x.top } }
+
+pub spec fn power(x: Exact, n: Int) -> Exact {
+  Exact { top: x.top.power(n), bottom: x.bottom.power(n) }
+}
+
+pub spec fn signed_power(x: Exact, n: Int) -> Exact {
+  if n < 0 { power(reciprocal(x), -n) } else { power(x, n) }
+}
+
+// Whether both are numbers, and are equal.
+pub spec fn same(x: Exact, y: Exact) -> Bool {
+  x.bottom != 0 and y.bottom != 0 and x.top * y.bottom == y.top * x.bottom
+}
+
+// ## Lemmas
+
+pub proof fn same_is_transitive(x: Exact, y: Exact, z: Exact) {
+  require same(x, y) and same(y, z)
+  claim same(x, z)
+
+  prove x.top * z.bottom * y.bottom == y.top * z.bottom * x.bottom
+  prove (x.top * z.bottom - z.top * x.bottom) * y.bottom == 0
+}
+
+pub proof fn same_sums(a: Exact, b: Exact, x: Exact, y: Exact) {
+  require same(a, x) and same(b, y)
+  claim same(sum(a, b), sum(x, y))
+
+  prove a.top * x.bottom * (b.bottom * y.bottom) == x.top * a.bottom * (b.bottom * y.bottom)
+  prove b.top * y.bottom * (a.bottom * x.bottom) == y.top * b.bottom * (a.bottom * x.bottom)
+}
+
+pub proof fn same_products(a: Exact, b: Exact, x: Exact, y: Exact) {
+  require same(a, x) and same(b, y)
+  claim same(product(a, b), product(x, y))
+
+  prove (a.top * x.bottom) * (b.top * y.bottom) == (x.top * a.bottom) * (y.top * b.bottom)
+}
+
+pub proof fn same_powers(a: Exact, x: Exact, n: Int) {
+  require same(a, x) and n >= 0
+  claim same(power(a, n), power(x, n))
+
+  if n > 0 {
+    same_powers(a, x, n - 1)
+    same_products(power(a, n - 1), a, power(x, n - 1), x)
+  }
+}
+
+pub proof fn exponents_add(x: Exact, m: Int, n: Int) {
+  require m >= 0 and n >= 0
+  claim power(x, m + n) == product(power(x, m), power(x, n))
+
+  if n > 0 { exponents_add(x, m, n - 1) }
+}
+
+pub proof fn same_whole_number(a: Exact, x: Exact, n: Int) {
+  require same(a, x) and a.top == n * a.bottom
+  claim x.top % x.bottom == 0 and x.top / x.bottom == n
+
+  prove (x.top - n * x.bottom) * a.bottom == 0
+  prove x.top == n * x.bottom
+}
