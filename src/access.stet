@@ -31,3 +31,24 @@ pub fn own_exercises(db: State, user: User) -> List<(Text, Exercise)> {
   permit(user, :write)
   db.exercises.all_with_key(it => it.author, user.id).to_list()
 }
+
+// Another tutor is told no more than if it didn't exist.
+pub fn exercise_to_read(db: State, user: User, id: Str) -> Exercise {
+  permit(user, :write)
+  if db.exercises.get(id) is some(exercise) and (is_author(user, exercise) or can(user, :review)) {
+    return exercise
+  }
+
+  fail calls.not_found("That exercise can't be found. It may have been deleted.")
+}
+
+pub fn exercise_to_change(db: State, user: User, id: Str) -> Exercise {
+  exercise = exercise_to_read(db, user, id)
+  if not is_author(user, exercise) {
+    fail calls.forbidden("Only its author can change an exercise.")
+  }
+
+  exercise
+}
+
+pub fn is_author(user: User, exercise: Exercise) -> Bool { exercise.author_id == user.id }

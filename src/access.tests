@@ -1,9 +1,12 @@
 import server/access_test { Customer }
 import server/scenarios { anonymous }
 import server/two_worlds
+import ../share/recipe { sharing }
+import ../share/template { Template }
 import ./account { joined, signed_in }
 import ./main { play }
 import ./people { invited }
+import ./exercises
 
 // This fails if a user can see or change what's another's, or use what's only for staff. It finds
 // each export by itself, and the list is what the app is meant to share.
@@ -35,6 +38,7 @@ fn set_up_users(name: Str) -> Customer {
   (signed_out, admin) = (joined("old-{name}"), signed_in("admin"))
   expect signed_out.post("/_calls/sign_out", "").status() == 204
   ((tutor, _), (leaver, leaver_id)) = (invited(name, :tutor), invited("left-{name}", :editor))
+  _ = tutor.send(Server.exercises.create(Template { ..sharing, title: name }))
   Customer {
     people: [tutor],
     staff: [copy admin],

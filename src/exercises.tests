@@ -1,12 +1,80 @@
-import server/scenarios { anonymous }
-import ./account { joined }
+import server/scenarios { TestClient, anonymous }
+import ../share/recipe { sharing }
+import ./account { joined, signed_in }
 import ./main { play }
 import ./people { invited }
 
-test "only a tutor has a list of exercises" with scenarios {
+with scenarios
+
+pub fn tutor(name: Str = "tarek") -> TestClient { invited(name, :tutor).0 }
+pub fn editor(name: Str = "eman") -> TestClient { invited(name, :editor).0 }
+
+pub fn latest(reader: TestClient, id: Str) -> Seen<Version> {
+  Seen.of(reader.send(Server.exercises.details(id)).version)
+}
+
+pub fn revise_to(author: TestClient, id: Str, source: Template) {
+  saved = author.send(Server.exercises.to_edit(id))
+  _ = author.send(Server.exercises.revise(id, Edit.of(saved, source)))
+}
+
+test "only a tutor has a list of exercises, or can write one" {
   play(() => {
-    expect invited("tarek", :tutor).0.send(Server.exercises.mine()).is_empty()
-    expect joined("salma").send(Server.exercises.mine()) fails e and e.kind is :forbidden
+    salma = joined("salma")
+    expect tutor().send(Server.exercises.mine()).is_empty()
+    expect salma.send(Server.exercises.mine()) fails e and e.kind is :forbidden
+    expect salma.send(Server.exercises.create(sharing)) fails e and e.kind is :forbidden
     expect anonymous().send(Server.exercises.mine()) fails e and e.kind is :signed_out
+  })
+}
+
+test "a change makes a new revision, and saving without one doesn't" {
+  play(() => {
+    tarek = tutor()
+    id = tarek.send(Server.exercises.create(sharing))
+    revise_to(tarek, id, sharing)
+    expect latest(tarek, id).value.revision == 1
+    revise_to(tarek, id, Template { ..sharing, answer: "a +" })
+    expect latest(tarek, id).value.revision == 2
+  })
+}
+
+test "a screen that's out of date can't overwrite or delete newer work" {
+  play(() => {
+    tarek = tutor()
+    id = tarek.send(Server.exercises.create(sharing))
+    stale = latest(tarek, id)
+    revise_to(tarek, id, Template { ..sharing, title: "Newer" })
+
+    change = Edit.of(sharing, Template { ..sharing, title: "Older" })
+    expect tarek.send(Server.exercises.revise(id, change)) fails e and e.code == "changed_elsewhere"
+    expect tarek.send(Server.exercises.delete(stale)) fails e
+      and e.message.contains("revised since")
+    tarek.send(Server.exercises.delete(latest(tarek, id)))
+    expect tarek.send(Server.exercises.mine()).is_empty()
+  })
+}
+
+test "an editor can read an exercise but not change it, and another tutor can do neither" {
+  play(() => {
+    (tarek, hany, eman) = (tutor(), tutor("hany"), editor())
+    id = tarek.send(Server.exercises.create(sharing))
+    (seen, change) = (latest(eman, id), Edit.of(sharing, Template { ..sharing, title: "Mine" }))
+    expect eman.send(Server.exercises.revise(id, change)) fails e and e.kind is :forbidden
+    expect eman.send(Server.exercises.delete(seen)) fails e and e.kind is :forbidden
+
+    expect hany.send(Server.exercises.mine()).is_empty()
+    expect hany.send(Server.exercises.details(id)) fails e and e.kind is :not_found
+    expect hany.send(Server.exercises.revise(id, change)) fails e and e.kind is :not_found
+    expect hany.send(Server.exercises.delete(seen)) fails e and e.kind is :not_found
+  })
+}
+
+test "a tutor who is made a student can no longer open their exercises" {
+  play(() => {
+    (tarek, tarek_id) = invited("tarek", :tutor)
+    id = tarek.send(Server.exercises.create(sharing))
+    signed_in("admin").send(Server.people.set_role(tarek_id, :student))
+    expect tarek.send(Server.exercises.details(id)) fails e and e.kind is :forbidden
   })
 }

@@ -10,8 +10,17 @@ import ./roles { Role }
 pub type UserName = Text
   where not it.is_blank() and it.char_count() <= 100, "Enter a name of up to 100 characters."
 
+// Where an exercise's latest revision stands. An earlier one may be published meanwhile.
+pub type Status = draft | submitted | returned | published
+
 // `revision` goes up by one each time that the template changes.
-pub data Exercise { author_id: Text, template: Template, revision: Int = 1, saved_at: Moment }
+pub data Exercise {
+  author_id: Text,
+  template: Template,
+  revision: Int = 1,
+  status: Status = :draft,
+  changed_at: Moment,
+}
 
 pub data ExerciseIndexes { author: store.Index<Text> }
 
@@ -48,12 +57,42 @@ pub State is saved_state.Stored {
   // nothing is saved.
   fn rules(before: State, after: State, edit tx: saved_state.Tx) {
     // A new table won't compile until it's listed here. Give it a rule, or write `name: _`.
-    State { names, exercises: _ } = after
+    State { names, exercises } = after
 
     only_own_name = names.all_changes(before.names, (member_id, _, _) => member_id == tx.user_id)
     tx.guard_rule(
       "only an admin can set someone else's name",
       only_own_name or tx.role >= Role.admin.rank(),
     )
+
+    only_authors = exercises.all_changes(before.exercises, (_, was, now) => {
+      is_authors_change(was, now, tx.user_id, tx.role) or is_same_work(was, now)
+    })
+
+    kept_only_authors =
+      tx.keeps_rule("only its author, who is a tutor, writes or deletes an exercise", only_authors)
+    proved require kept_only_authors
+
+    counts_revisions = exercises.all_changes(before.exercises, (_, was, now) => {
+      (some(earlier), some(later)) = (was, now) else return true
+      is_same_work(was, now) or (later.revision > earlier.revision and later.status is :draft)
+    })
+
+    kept_counts_revisions =
+      tx.keeps_rule("a changed exercise is a new revision, and a draft again", counts_revisions)
+    proved require kept_counts_revisions
   }
+}
+
+fn is_authors_change(was: Exercise?, now: Exercise?, user_id: Str, rank: Int) -> Bool {
+  rank >= Role.tutor.rank()
+    and (was is none or was?.author_id == user_id)
+    and (now is none or now?.author_id == user_id)
+}
+
+fn is_same_work(was: Exercise?, now: Exercise?) -> Bool {
+  (some(earlier), some(later)) = (was, now) else return false
+  earlier.author_id == later.author_id
+    and earlier.revision == later.revision
+    and earlier.template == later.template
 }
