@@ -84,6 +84,7 @@ pub fn Fraction.to_the(self, exponent: Fraction) -> Fraction {
 }
 
 fn power(base: Fraction, exponent: Size) -> Fraction fails Trouble {
+  claim terminates
   spec x = base.exactly()
   claim if succeeds { same(result.exactly(), exact.power(x, exponent)) }
 

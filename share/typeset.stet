@@ -13,7 +13,11 @@ pub type Math =
 pub data Notation { language: Language, style: NumberStyle }
 
 pub fn number(value: Fraction, notation: Notation) -> Math {
-  if value.top < 0 { return :row([:sign("−"), number(value.negated(), notation)]) }
+  if value.top >= 0 { return unsigned(value, notation) }
+  :row([:sign("−"), unsigned(value.negated(), notation)])
+}
+
+fn unsigned(value: Fraction, notation: Notation) -> Math {
   if value.bottom == 1 { return digits("{value.top}", notation.language) }
   if notation.style is :decimal and value.thousandths() is some(count) {
     return digits(decimal(count), notation.language)

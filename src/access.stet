@@ -51,4 +51,24 @@ pub fn exercise_to_change(db: State, user: User, id: Str) -> Exercise {
   exercise
 }
 
+pub fn all_exercises(db: State, user: User) -> List<(Text, Exercise)> {
+  permit(user, :review)
+  db.exercises.all().to_list()
+}
+
+pub fn exercise_to_review(db: State, user: User, id: Str) -> Exercise {
+  permit(user, :review)
+  exercise = exercise_to_read(db, user, id)
+  if is_author(user, exercise) {
+    fail calls.forbidden("Another editor has to review your own exercise.")
+  }
+
+  exercise
+}
+
+pub fn exercise_to_withdraw(db: State, user: User, id: Str) -> Exercise {
+  permit(user, :review)
+  exercise_to_read(db, user, id)
+}
+
 pub fn is_author(user: User, exercise: Exercise) -> Bool { exercise.author_id == user.id }

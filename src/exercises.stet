@@ -1,10 +1,11 @@
 // What a tutor does with their exercises.
 import calls { Edit, Seen }
 import server/backend { Tx, User }
+import ../share/checker
 import ../share/template { Template, Topic }
 import ./access
 import ./account
-import ./state { Exercise, State }
+import ./state { Edition, Exercise, State }
 
 pub type Status = state.Status
 
@@ -17,15 +18,29 @@ pub data Listed {
   topic: Topic,
   author: Text,
   status: Status,
+  published_questions: Int,
   changed_at: Moment,
 }
+
+pub data Published {
+  version: Version,
+  template: Template,
+  questions: Int,
+  editor: Text,
+  at: Moment,
+}
+
+pub data EditorsNote { editor: Text, text: Text }
 
 pub data Details {
   version: Version,
   template: Template,
   author: Text,
   status: Status,
+  note: EditorsNote?,
+  published: Published?,
   is_mine: Bool,
+  is_editor: Bool,
 }
 
 pub fn listed(db: State, id: Str, exercise: Exercise) -> Listed {
@@ -35,6 +50,7 @@ pub fn listed(db: State, id: Str, exercise: Exercise) -> Listed {
     topic: exercise.template.topic,
     author: account.name_of(db, exercise.author_id),
     status: exercise.status,
+    published_questions: db.editions.read(id, edition => edition.variants.size) else 0,
     changed_at: exercise.changed_at,
   }
 }
@@ -57,7 +73,23 @@ export query details(user: User, db: State, id: Text) -> Details {
     template: exercise.template,
     author: account.name_of(db, exercise.author_id),
     status: exercise.status,
+    note: exercise.remark.map(remark => EditorsNote {
+      editor: account.name_of(db, remark.editor_id),
+      text: remark.text,
+    }),
+    published: db.editions.read(id, edition => published(db, id, edition)),
     is_mine: access.is_author(user, exercise),
+    is_editor: access.can(user, :review),
+  }
+}
+
+fn published(db: State, id: Str, edition: Edition) -> Published {
+  Published {
+    version: Version { id, revision: edition.revision },
+    template: edition.template,
+    questions: edition.variants.size,
+    editor: account.name_of(db, edition.editor_id),
+    at: edition.published_at,
   }
 }
 
@@ -96,8 +128,34 @@ export mutation revise(
   source
 }
 
+export mutation submit(user: User, edit db: State, edit tx: Tx, seen: Seen<Version>) {
+  id = seen.value.id
+  saved = access.exercise_to_change(db, user, id)
+  check_version(seen, saved)
+  if saved.status is :submitted { return }
+  if saved.status is :published {
+    fail calls.invalid("This revision has already been published.")
+  }
+
+  _ = questions_to_publish(saved.template)
+  db.exercises.put(id, Exercise { ..saved, status: :submitted, changed_at: tx.now })
+}
+
+pub fn questions_to_publish(source: Template) -> List<checker.Variant> {
+  variants = checker.usable_set(source)
+  if variants.is_empty() {
+    fail calls.invalid("This exercise has no usable questions yet.")
+  }
+
+  variants
+}
+
 export mutation delete(user: User, edit db: State, seen: Seen<Version>) {
   id = seen.value.id
   check_version(seen, access.exercise_to_change(db, user, id))
+  if db.editions.has(id) {
+    fail calls.invalid("This exercise is published. Ask an editor to withdraw it first.")
+  }
+
   db.exercises.remove(id)
 }

@@ -3,6 +3,7 @@
 import server/members
 import server/saved_state
 import server/store
+import ../share/checker { Variant }
 import ../share/template { Template }
 import ./roles { Role }
 
@@ -13,6 +14,12 @@ pub type UserName = Text
 // Where an exercise's latest revision stands. An earlier one may be published meanwhile.
 pub type Status = draft | submitted | returned | published
 
+pub type RemarkText = Text
+  where not it.is_blank() and it.char_count() <= 500, "Give the reason, in up to 500 characters."
+
+// Why an editor sent an exercise back or withdrew it. It stays until the exercise is published.
+pub data Remark { editor_id: Text, text: RemarkText }
+
 // `revision` goes up by one each time that the template changes.
 pub data Exercise {
   author_id: Text,
@@ -20,6 +27,7 @@ pub data Exercise {
   revision: Int = 1,
   status: Status = :draft,
   changed_at: Moment,
+  remark: Remark? = none,
 }
 
 pub data ExerciseIndexes { author: store.Index<Text> }
@@ -28,10 +36,22 @@ pub ExerciseIndexes is store.Indexes<Text, Exercise> {
   fn add_keys(edit self, _id: Text, exercise: Exercise) { @author.add(exercise.author_id) }
 }
 
+// What students are dealt questions from. It has its own copy of the template, so its tutor can
+// revise the exercise meanwhile.
+pub data Edition {
+  revision: Int,
+  template: Template,
+  variants: List<Variant>,
+  author_id: Text,
+  editor_id: Text,
+  published_at: Moment,
+}
+
 pub type State {
   // By user id. Show these to others, and not email addresses.
   pub names: store.Table<Text, UserName> = store.Table(),
   pub exercises: store.Table<Text, Exercise, store.InMemory, ExerciseIndexes> = store.Table(),
+  pub editions: store.Table<Text, Edition> = store.Table(),  // by exercise id
 }
 
 pub State is store.Tables
@@ -57,7 +77,7 @@ pub State is saved_state.Stored {
   // nothing is saved.
   fn rules(before: State, after: State, edit tx: saved_state.Tx) {
     // A new table won't compile until it's listed here. Give it a rule, or write `name: _`.
-    State { names, exercises } = after
+    State { names, exercises, editions } = after
 
     only_own_name = names.all_changes(before.names, (member_id, _, _) => member_id == tx.user_id)
     tx.guard_rule(
@@ -81,6 +101,36 @@ pub State is saved_state.Stored {
     kept_counts_revisions =
       tx.keeps_rule("a changed exercise is a new revision, and a draft again", counts_revisions)
     proved require kept_counts_revisions
+
+    only_editors = editions.all_changes(before.editions, (_, _, now) => {
+      tx.role >= Role.editor.rank() and now?.author_id != tx.user_id
+    })
+
+    kept_only_editors = tx.keeps_rule(
+      "only an editor publishes or withdraws, and nobody publishes their own",
+      only_editors,
+    )
+    proved require kept_only_editors
+
+    as_submitted = editions.all_changes(before.editions, (id, _, now) => {
+      edition = now else return true
+      before.exercises.get(id) is some(exercise) and is_as_submitted(edition, exercise)
+    })
+
+    kept_as_submitted =
+      tx.keeps_rule("what's published is the revision that was submitted", as_submitted)
+    proved require kept_as_submitted
+
+    // With the claim on `usable_set`, this means that no published question divides by zero or has
+    // two equal choices.
+    only_usable = editions.all_changes(before.editions, (_, _, now) => {
+      edition = now else return true
+      not edition.variants.is_empty() and edition.variants == checker.usable_set(edition.template)
+    })
+
+    kept_only_usable =
+      tx.keeps_rule("the published questions are exactly the usable ones", only_usable)
+    proved require kept_only_usable
   }
 }
 
@@ -88,6 +138,13 @@ fn is_authors_change(was: Exercise?, now: Exercise?, user_id: Str, rank: Int) ->
   rank >= Role.tutor.rank()
     and (was is none or was?.author_id == user_id)
     and (now is none or now?.author_id == user_id)
+}
+
+fn is_as_submitted(edition: Edition, exercise: Exercise) -> Bool {
+  exercise.status is :submitted
+    and edition.author_id == exercise.author_id
+    and edition.revision == exercise.revision
+    and edition.template == exercise.template
 }
 
 fn is_same_work(was: Exercise?, now: Exercise?) -> Bool {

@@ -6,10 +6,11 @@ fn exercise_by(author_id: Str) -> Exercise {
   Exercise { author_id, template: sharing, status: :submitted, changed_at: Moment.epoch() }
 }
 
-// Tarek has submitted an exercise.
+// Tarek has submitted an exercise, and an older one is published.
 fn sample_state() -> State {
   var sample = State {}
   sample.exercises.insert("bread", exercise_by("tarek"))
+  sample.editions.insert("older", good_edition())
   sample
 }
 
@@ -49,4 +50,41 @@ test "a changed exercise is a new revision, and a draft again" {
   expect is_allowed("tarek", :tutor, db => db.exercises.put("bread", retitled(2, :draft)))
   expect not is_allowed("tarek", :tutor, db => db.exercises.put("bread", retitled(1, :draft)))
   expect not is_allowed("tarek", :tutor, db => db.exercises.put("bread", retitled(2, :submitted)))
+}
+
+fn good_edition() -> Edition {
+  Edition {
+    revision: 1,
+    template: sharing,
+    variants: checker.usable_set(sharing),
+    author_id: "tarek",
+    editor_id: "eman",
+    published_at: Moment.epoch(),
+  }
+}
+
+fn may_publish(edition: Edition, user_id: Str = "eman", role: Role = :editor) -> Bool {
+  is_allowed(user_id, role, db => db.editions.put("bread", edition))
+}
+
+test "only an editor publishes or withdraws, and nobody publishes their own" {
+  expect may_publish(good_edition())
+  expect not may_publish(good_edition(), "hany", :tutor)
+  expect not may_publish(good_edition(), "tarek", :admin)
+  expect is_allowed("eman", :editor, db => db.editions.remove("older"))
+  expect not is_allowed("tarek", :tutor, db => db.editions.remove("older"))
+}
+
+test "what's published is the revision that was submitted" {
+  expect not may_publish(Edition { ..good_edition(), revision: 2 })
+  expect not may_publish(Edition { ..good_edition(), author_id: "hany" })
+  expect not may_publish(Edition { ..good_edition(), template: Template { ..sharing, unit: "kg" } })
+  expect not is_allowed("eman", :editor, db => db.editions.put("unwritten", good_edition()))
+}
+
+test "the published questions are exactly the usable ones" {
+  var (short, dividing_by_zero) = (good_edition(), good_edition())
+  _ = short.variants.pop()
+  dividing_by_zero.variants[0].numbers = [4, 0]
+  expect not may_publish(short) and not may_publish(dividing_by_zero)
 }

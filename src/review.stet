@@ -1,0 +1,85 @@
+// What an editor does: publishing an exercise, sending it back, or withdrawing it.
+import calls { Seen }
+import server/backend { Tx, User }
+import ./access
+import ./exercises { Listed, Version }
+import ./state { Edition, Exercise, Remark, State }
+
+pub type RemarkText = state.RemarkText
+
+export query library(user: User, db: State) -> List<Listed> {
+  access.all_exercises(db, user).map(((id, exercise)) => exercises.listed(db, id, exercise))
+}
+
+// The questions are worked out here, so nothing that a browser sends can add one.
+export mutation publish(user: User, edit db: State, edit tx: Tx, seen: Seen<Version>) {
+  id = seen.value.id
+  exercise = awaiting_review(db, user, seen)
+  db.editions.put(id, Edition {
+    revision: exercise.revision,
+    template: exercise.template,
+    variants: exercises.questions_to_publish(exercise.template),
+    author_id: exercise.author_id,
+    editor_id: user.id,
+    published_at: tx.now,
+  })
+
+  db.exercises.put(id, Exercise {
+    ..exercise,
+    status: :published,
+    remark: none,
+    changed_at: tx.now,
+  })
+}
+
+export mutation send_back(
+  user: User,
+  edit db: State,
+  edit tx: Tx,
+  seen: Seen<Version>,
+  reason: RemarkText,
+) {
+  exercise = awaiting_review(db, user, seen)
+  remark = Remark { editor_id: user.id, text: reason }
+  db.exercises.put(seen.value.id, Exercise {
+    ..exercise,
+    status: :returned,
+    remark,
+    changed_at: tx.now,
+  })
+}
+
+fn awaiting_review(db: State, user: User, seen: Seen<Version>) -> Exercise {
+  exercise = access.exercise_to_review(db, user, seen.value.id)
+  exercises.check_version(seen, exercise)
+  match exercise.status {
+    :submitted => exercise
+    :draft => fail calls.invalid("Its author hasn't sent this revision for review.")
+    :returned => fail calls.invalid("An editor has already sent this revision back.")
+    :published => fail calls.invalid("This revision has already been published.")
+  }
+}
+
+// Here `seen` is the published version, which may not be the latest.
+export mutation withdraw(
+  user: User,
+  edit db: State,
+  edit tx: Tx,
+  seen: Seen<Version>,
+  reason: RemarkText,
+) {
+  id = seen.value.id
+  var exercise = access.exercise_to_withdraw(db, user, id)
+  revision = db.editions.read(id, edition => edition.revision)
+    else fail calls.invalid("This exercise is no longer published.")
+  seen.check_unchanged(
+    Version { id, revision },
+    message: "A newer revision has been published since you opened this. Read it first.",
+  )
+
+  if exercise.status is :published { exercise.status = :returned }
+  exercise.remark = Remark { editor_id: user.id, text: reason }
+  exercise.changed_at = tx.now
+  db.exercises.put(id, exercise)
+  db.editions.remove(id)
+}
