@@ -133,3 +133,14 @@ pub fn Recipe.combinations(self) -> List<List<Bound>> {
 
   so_far
 }
+
+// A choice as it's shown, with its unit.
+pub fn Recipe.label(self, value: fraction.Fraction) -> List<passage.Piece> {
+  number = typeset.number(value, @notation)
+  if @unit.is_empty() { [:math(number)] } else { [:math(number), :words(" {@unit}")] }
+}
+
+// What a student is told if they pick the choice at `index`, which is nothing for the answer.
+pub fn Recipe.feedback_for(self, index: Int, numbers: [Bound]) -> List<passage.Piece> {
+  if index == 0 { [] } else { @feedback[index - 1].fill(numbers, @notation) }
+}

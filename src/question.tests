@@ -1,0 +1,36 @@
+import ../share/passage { plain }
+import ../share/recipe { recipe_for, sharing }
+import ../share/template { Template }
+
+fn dealt(source: Template, count: Size, seed: Int) -> List<Question> {
+  deal(recipe_for(source), checker.usable_set(source), count, seed)
+}
+
+test "each choice keeps its own label and feedback through the shuffle" (seed: Int) {
+  question = dealt(Template { ..sharing, conditions: "b = 2", unit: "each" }, 10, seed)[0]
+  expect plain(question.wording) == "Share 5 loaves among 2 people."
+  expect plain(question.solution) == "5 ÷ 2 = 5/2"
+
+  in_order = question.choices.sorted_by(choice => choice.source)
+  expect in_order.map(choice => plain(choice.label)) == ["5/2 each", "10 each", "3 each"]
+  expect in_order.map(choice => plain(choice.feedback))
+    == ["", "You multiplied by 2.", "You subtracted."]
+}
+
+test "no question is dealt twice" (seed: Int) {
+  expect dealt(sharing, 2, seed).size == 2
+  wordings = dealt(sharing, 10, seed).map(question => plain(question.wording))
+  expect wordings.size == 3 and Set.of(wordings).size == 3
+}
+
+test "any question may come first, and its answer may be in any place" {
+  var seen = Set<(Text, Int?)>()
+  for seed in 0..100 {
+    first = dealt(sharing, 10, seed)[0]
+    seen.add(
+      (plain(first.wording), first.choices.find_where(choice => choice.source == the_answer))
+    )
+  }
+
+  expect seen.size == 9
+}
