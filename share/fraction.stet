@@ -94,6 +94,8 @@ fn power(base: Fraction, exponent: Size) -> Fraction fails Trouble {
   // An even power is a square, which takes half the work.
   is_even = exponent % 2 == 0
   part = if is_even { exponent / 2 } else { exponent - 1 }
+
+  // allow(deep-input): The exponent is halved at least every other call.
   left = power(base, part)
   right = if is_even { left } else { base }
   raised = left.times(right)

@@ -2,8 +2,10 @@
 // test the user themselves.
 import calls
 import server/backend { User }
+import server/private_rows { Private }
+import ./question { Question }
 import ./roles { Role }
-import ./state { Exercise, State }
+import ./state { Answer, Exercise, Round, State }
 
 pub type Ability = write | review | manage_people
 
@@ -72,3 +74,41 @@ pub fn exercise_to_withdraw(db: State, user: User, id: Str) -> Exercise {
 }
 
 pub fn is_author(user: User, exercise: Exercise) -> Bool { exercise.author_id == user.id }
+
+// ## Rounds
+// No role gives anyone a look at another person's.
+
+// Returns none if the row is someone else's.
+pub fn own<T>(user: User, stored: Private<T>) -> read T? {
+  from stored
+
+  claim (result is not none) == (stored.owner == user.id)
+
+  stored.read(private_rows.read_as(user.id))
+}
+
+pub fn own_round(db: State, user: User, id: Str) -> Round {
+  if db.rounds.get((user.id, id)) is some(stored) and own(user, stored) is some(round) {
+    return round
+  }
+
+  fail calls.not_found("That round can't be found.")
+}
+
+// The newest come first, each with its id.
+pub fn own_rounds(db: State, user: User) -> List<(Text, Round)> {
+  db.rounds.all().under(user.id).reversed().keys().map(((_, id)) => (id, own_round(db, user, id)))
+}
+
+pub fn own_question(db: State, user: User, round_id: Str, position: Int) -> Question {
+  if db.questions.get((round_id, position)) is some(stored) and own(user, stored) is some(dealt) {
+    return dealt
+  }
+
+  fail calls.not_found("That question can't be found.")
+}
+
+pub fn own_answer(db: State, user: User, round_id: Str, position: Int) -> Answer? {
+  stored = try db.answers.get((round_id, position))
+  copy own(user, stored)
+}

@@ -6,6 +6,8 @@ import ../share/template { Template }
 import ./account { joined, signed_in }
 import ./main { play }
 import ./people { invited }
+import ./practice
+import ./review { published }
 import ./exercises
 
 // This fails if a user can see or change what's another's, or use what's only for staff. It finds
@@ -15,6 +17,7 @@ test "each route keeps users apart" with scenarios {
   access_test.run(play, set_up_users, [
     :shared("/_calls/account/join"),
     :shared("/_calls/reset/*"),
+    :shared_input("/_calls/practice/start", "exercise_id"),
   ])
 }
 
@@ -35,15 +38,19 @@ test "only an admin can tell what a member's email address is" with scenarios {
 
 // This is called for each of two users, on one server.
 fn set_up_users(name: Str) -> Customer {
-  (signed_out, admin) = (joined("old-{name}"), signed_in("admin"))
+  (student, signed_out, admin) =
+    (joined("student-{name}"), joined("old-{name}"), signed_in("admin"))
   expect signed_out.post("/_calls/sign_out", "").status() == 204
   ((tutor, _), (leaver, leaver_id)) = (invited(name, :tutor), invited("left-{name}", :editor))
   _ = tutor.send(Server.exercises.create(Template { ..sharing, title: name }))
+  on_offer = published(tutor, admin, Template { ..sharing, solution: name })
+  round_id = student.send(Server.practice.start(on_offer))
+  student.send(Server.practice.answer(round_id, 0, 0))
   Customer {
-    people: [tutor],
+    people: [tutor, copy student],
     staff: [copy admin],
     staff_only: ["/_calls/people/*", "/_calls/review/*"],
-    refused: [(signed_out, "/_calls/account/me")],
+    refused: [(signed_out, "/_calls/account/me"), (student, "/_calls/exercises/*")],
     leavers: [(leaver, admin.new_call(Server.people.set_disabled(leaver_id, true)))],
   }
 }

@@ -5,6 +5,7 @@ import ./account
 import ./account_mail
 import ./exercises
 import ./people
+import ./practice
 import ./reset
 import ./review
 import ./state { database }
@@ -21,6 +22,7 @@ pub fn add(edit router: backend.Router) {
   account.add_routes(edit router)
   exercises.add_routes(edit router)
   people.add_routes(edit router)
+  practice.add_routes(edit router)
   reset.add_routes(edit router)
   review.add_routes(edit router)
   backend.add_sign_out(edit router, database)

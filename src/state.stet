@@ -1,10 +1,12 @@
 // What the server saves, and the rules that it follows. Rows are held in memory, and each change is
 // synced to a log on disk before the reply is sent.
 import server/members
+import server/private_rows { Private }
 import server/saved_state
 import server/store
 import ../share/checker { Variant }
-import ../share/template { Template }
+import ../share/template { Language, Template, Topic }
+import ./question { Question, Source }
 import ./roles { Role }
 
 // A form shows the message that follows each `where`.
@@ -47,11 +49,44 @@ pub data Edition {
   published_at: Moment,
 }
 
+// A student's turn at one exercise.
+pub data Round {
+  exercise_id: Text,
+  revision: Int,
+  title: Text,
+  topic: Topic,
+  language: Language,
+  size: Size,
+  started_at: Moment,
+}
+
+// A round's id, and a question's position in it.
+pub type QuestionKey = (Text, Int)
+
+// `picked` is the position of the student's choice, and `source` is the mark that it got.
+pub data Answer { picked: Size, source: Source, exercise_id: Text, revision: Int }
+
+// This lets a tutor count how often each choice is picked, without reading anyone's answers.
+pub data AnswerIndexes { choice: store.Index<(Text, Int, Int)> }
+
+pub AnswerIndexes is store.Indexes<QuestionKey, Private<Answer>> {
+  fn add_keys(edit self, _key: QuestionKey, stored: Private<Answer>) {
+    answer = stored.read_for_index(@choice)
+    @choice.add((answer.exercise_id, answer.revision, answer.source))
+  }
+}
+
 pub type State {
   // By user id. Show these to others, and not email addresses.
   pub names: store.Table<Text, UserName> = store.Table(),
   pub exercises: store.Table<Text, Exercise, store.InMemory, ExerciseIndexes> = store.Table(),
   pub editions: store.Table<Text, Edition> = store.Table(),  // by exercise id
+
+  // These belong to their student. A round's key is the student's id and its own.
+  pub rounds: store.Table<(Text, Text), Private<Round>> = store.Table(),
+  pub questions: store.Table<QuestionKey, Private<Question>> = store.Table(),
+  pub answers: store.Table<QuestionKey, Private<Answer>, store.InMemory, AnswerIndexes> =
+    store.Table(),
 }
 
 pub State is store.Tables
@@ -77,7 +112,7 @@ pub State is saved_state.Stored {
   // nothing is saved.
   fn rules(before: State, after: State, edit tx: saved_state.Tx) {
     // A new table won't compile until it's listed here. Give it a rule, or write `name: _`.
-    State { names, exercises, editions } = after
+    State { names, exercises, editions, rounds, questions, answers } = after
 
     only_own_name = names.all_changes(before.names, (member_id, _, _) => member_id == tx.user_id)
     tx.guard_rule(
@@ -131,6 +166,31 @@ pub State is saved_state.Stored {
     kept_only_usable =
       tx.keeps_rule("the published questions are exactly the usable ones", only_usable)
     proved require kept_only_usable
+
+    is_fixed = rounds.all_old_rows(before.rounds, _ => false)
+      and questions.all_old_rows(before.questions, _ => false)
+      and answers.all_old_rows(before.answers, _ => false)
+    kept_is_fixed = tx.keeps_rule("a round, its questions and their answers never change", is_fixed)
+    proved require kept_is_fixed
+
+    own_work = rounds.all_new_values(before.rounds, row => row.owner, id => id == tx.user_id)
+      and questions.all_new_values(before.questions, row => row.owner, id => id == tx.user_id)
+      and answers.all_new_values(before.answers, row => row.owner, id => id == tx.user_id)
+    kept_own_work = tx.keeps_rule("nobody practices in someone else's name", own_work)
+    proved require kept_own_work
+
+    marked_as_shown = answers.all_changes(before.answers, (key, _, now) => {
+      stored = now else return true
+      reader = private_rows.read_as(stored.owner)
+      before.questions.get(key) is some(dealt)
+        and dealt.read(reader) is some(shown)
+        and stored.read(reader) is some(answer)
+        and shown.choices.get(answer.picked)?.source == answer.source
+    })
+
+    kept_marked_as_shown =
+      tx.keeps_rule("an answer is marked against the question that was shown", marked_as_shown)
+    proved require kept_marked_as_shown
   }
 }
 

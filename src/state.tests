@@ -1,16 +1,22 @@
 // These tests break each rule on purpose. The mutations never do, so nothing else would notice if a
 // rule were weakened or removed.
-import ../share/recipe { sharing }
+import ../share/recipe { recipe_for, sharing }
 
 fn exercise_by(author_id: Str) -> Exercise {
   Exercise { author_id, template: sharing, status: :submitted, changed_at: Moment.epoch() }
 }
 
-// Tarek has submitted an exercise, and an older one is published.
+// Tarek has submitted an exercise, and an older one is published. Salma has answered the first of
+// her two questions.
 fn sample_state() -> State {
   var sample = State {}
   sample.exercises.insert("bread", exercise_by("tarek"))
   sample.editions.insert("older", good_edition())
+  for position in 0..2 {
+    sample.questions.insert(("round", position), Private("salma", dealt(1)))
+  }
+
+  sample.answers.insert(("round", 0), answer_by("salma", 0, dealt(1).choices[0].source))
   sample
 }
 
@@ -87,4 +93,43 @@ test "the published questions are exactly the usable ones" {
   _ = short.variants.pop()
   dividing_by_zero.variants[0].numbers = [4, 0]
   expect not may_publish(short) and not may_publish(dividing_by_zero)
+}
+
+fn dealt(index: Int) -> Question {
+  question.deal(recipe_for(sharing), checker.usable_set(sharing), 3, 0)[index]
+}
+
+fn answer_by(student_id: Str, picked: Size, source: Source) -> Private<Answer> {
+  Private(student_id, Answer { picked, source, exercise_id: "older", revision: 1 })
+}
+
+// The choice at `picked` gets the mark of the one at `marked_as`.
+fn may_answer(user_id: Str, position: Int, picked: Size, marked_as: Int) -> Bool {
+  answer = answer_by("salma", picked, dealt(1).choices[marked_as].source)
+  is_allowed(user_id, :admin, db => db.answers.put(("round", position), answer))
+}
+
+test "a round, its questions and their answers never change" {
+  expect not may_answer("salma", 0, 2, 2)
+  expect not is_allowed("salma", :admin, db => db.answers.remove(("round", 0)))
+  expect not is_allowed(
+    "salma",
+    :admin,
+    db => db.questions.put(("round", 1), Private("salma", dealt(2))),
+  )
+}
+
+test "nobody practices in someone else's name" {
+  expect not may_answer("omar", 1, 2, 2)
+  expect not is_allowed(
+    "omar",
+    :admin,
+    db => db.questions.put(("round", 2), Private("salma", dealt(2))),
+  )
+}
+
+test "an answer is marked against the question that was shown" {
+  expect may_answer("salma", 1, 2, 2)
+  expect not may_answer("salma", 1, each(1, 3), 2)
+  expect not may_answer("salma", 2, 2, 2)
 }

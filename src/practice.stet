@@ -1,0 +1,113 @@
+// A student's round: starting it, seeing its questions, and answering them.
+import calls
+import server/backend { After, Tx, User }
+import server/private_rows { Private }
+import ../share/passage { Piece }
+import ../share/recipe
+import ../share/template { Language }
+import ./access
+import ./question { Question, the_answer }
+import ./state { Answer, Round, State }
+
+const round_size = 10
+
+// Anyone can join, and every round is kept, so this stops one account from filling the server.
+const rounds_a_day = 100
+
+// `picked` and `right` are positions among the choices.
+pub data Marking { picked: Int, right: Int, feedback: List<Piece>, solution: List<Piece> }
+
+// Until it has a marking, nothing here tells one choice from another.
+pub data ShownQuestion { wording: List<Piece>, choices: List<List<Piece>>, marking: Marking? }
+
+// What has become of a round's exercise since it was dealt.
+pub type Since = unchanged | revised | withdrawn
+
+pub data ShownRound {
+  exercise_id: Text,
+  title: Text,
+  language: Language,
+  since: Since,
+  questions: List<ShownQuestion>,
+}
+
+export query round(user: User, db: State, id: Text) -> ShownRound {
+  saved = access.own_round(db, user, id)
+  ShownRound {
+    exercise_id: saved.exercise_id,
+    title: saved.title,
+    language: saved.language,
+    since: since(db, saved),
+    questions: List.filled_by(saved.size, position => {
+      shown(access.own_question(db, user, id, position), access.own_answer(db, user, id, position))
+    }),
+  }
+}
+
+pub fn since(db: State, dealt: Round) -> Since {
+  revision = db.editions.read(dealt.exercise_id, edition => edition.revision) else return :withdrawn
+  if revision == dealt.revision { :unchanged } else { :revised }
+}
+
+fn shown(dealt: Question, given: Answer?) -> ShownQuestion {
+  ShownQuestion {
+    wording: dealt.wording,
+    choices: dealt.choices.map(choice => choice.label),
+    marking: given.map(it => marking(dealt, it.picked)),
+  }
+}
+
+fn marking(dealt: Question, picked: Int) -> Marking {
+  right = dealt.choices.find_where(choice => choice.source == the_answer)
+    else panic("every question has its answer")
+  Marking { picked, right, feedback: dealt.choices[picked].feedback, solution: dealt.solution }
+}
+
+// Returns the round's id. A transaction can't draw a random number, so `Deal.save` does the work.
+export mutation start(_user: User, exercise_id: Text) -> After<Deal, Text> {
+  After(Deal { exercise_id, seed: Random.below(Int.max_value()) })
+}
+
+data Deal { exercise_id: Text, seed: Int }
+
+Deal is backend.Change {
+  fn save(self, user: User, edit db: State, edit tx: Tx) -> Text {
+    edition = db.editions.get(@exercise_id)
+      else fail calls.not_found("This exercise is no longer published.")
+    recent = access.own_rounds(db, user).count(((_, earlier)) => tx.now - earlier.started_at < 24h)
+    if recent >= rounds_a_day {
+      fail calls.invalid("You've started 100 rounds in a day. Come back tomorrow.")
+    }
+
+    :ready(made) = recipe.read(edition.template) else panic("a published template has no problems")
+    (id, questions) = (tx.new_id(), question.deal(made, edition.variants, round_size, @seed))
+    db.rounds.insert((user.id, id), Private(user.id, Round {
+      exercise_id: @exercise_id,
+      revision: edition.revision,
+      title: edition.template.title,
+      topic: edition.template.topic,
+      language: edition.template.language,
+      size: questions.size,
+      started_at: tx.now,
+    }))
+
+    for position, dealt in questions {
+      db.questions.insert((id, position), Private(user.id, dealt))
+    }
+
+    id
+  }
+}
+
+// This reads the student's own copy of the question, and never the exercise.
+export mutation answer(user: User, edit db: State, round_id: Text, position: Int, picked: Size) {
+  Round { exercise_id, revision, .. } = access.own_round(db, user, round_id)
+  dealt = access.own_question(db, user, round_id, position)
+  choice = dealt.choices.get(picked) else fail calls.invalid("That isn't one of the choices.")
+  if db.answers.has((round_id, position)) {
+    fail calls.invalid("You've already answered that question, and your first answer stands.")
+  }
+
+  given = Answer { picked, source: choice.source, exercise_id, revision }
+  db.answers.insert((round_id, position), Private(user.id, given))
+}
