@@ -1,12 +1,13 @@
 // A user's own account.
+import messages
 import ../../src/account
 import ./layout { Field, Shell }
 
 view AccountScreen() at "/account" in Shell {
   var is_changed = false
 
-  <title>"Your account"</title>
-  <h1>"Your account"</h1>
+  <title>{say(:title)}</title>
+  <h1>{say(:title)}</h1>
   <form
     class="card"
     on.submit={
@@ -17,22 +18,32 @@ view AccountScreen() at "/account" in Shell {
     }
   >
     <Field
-      label="Current password"
+      label={say(:current_password)}
       name="old_password"
       type="password"
       required
       autocomplete="current-password"
     />
     <Field
-      label="New password"
+      label={say(:new_password)}
       name="new_password"
       type="password"
       required
       autocomplete="new-password"
     />
-    <button class="primary">"Change password"</button>
+    <button class="primary">{say(:change_password)}</button>
     <p role="status">
-      if @is_changed { "Your password has been changed." }
+      if @is_changed { {say(:changed)} }
     </p>
   </form>
 }
+
+table Say          | text: Literal? {
+  title            | `Your account`
+  current_password | `Current password`
+  new_password     | `New password`
+  change_password  | `Change password`
+  changed          | `Your password has been changed.`
+}
+
+Say is translated
