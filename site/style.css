@@ -5,7 +5,7 @@
 
 :root {
   --font-size: 15px;
-  --font-question: Georgia, "Noto Naskh Arabic", "Times New Roman", serif;
+  --font-question: Cambria, Charter, "Noto Serif", "Noto Naskh Arabic", "DejaVu Serif", serif;
   --gold: #e9b949;
   --right: light-dark(#1a7f4b, #5fd39a);
   --wrong: light-dark(#c0352b, #ff8f85);
@@ -17,6 +17,7 @@
 .logo svg { color: var(--gold); stroke-width: 3 }
 .who { display: grid; text-align: start; line-height: 1.2 }
 .field-row { display: grid; grid-template-columns: repeat(auto-fit, minmax(11rem, 1fr)); gap: 1rem; align-items: start }
+.onward { align-self: end; justify-self: end; min-width: 11rem; min-height: 2.75rem }
 
 /* Squared paper, as in a math notebook. */
 .paper {

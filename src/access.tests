@@ -17,6 +17,7 @@ test "each route keeps users apart" with scenarios {
   access_test.run(play, set_up_users, [
     :shared("/_calls/account/join"),
     :shared("/_calls/reset/*"),
+    :shared_reply("/_calls/catalog/offers"),
     :shared_input("/_calls/practice/start", "exercise_id"),
   ])
 }

@@ -79,8 +79,8 @@ Deal is backend.Change {
       fail calls.invalid("You've started 100 rounds in a day. Come back tomorrow.")
     }
 
-    :ready(made) = recipe.read(edition.template) else panic("a published template has no problems")
-    (id, questions) = (tx.new_id(), question.deal(made, edition.variants, round_size, @seed))
+    (id, questions) =
+      (tx.new_id(), question.deal(edition.recipe(), edition.variants, round_size, @seed))
     db.rounds.insert((user.id, id), Private(user.id, Round {
       exercise_id: @exercise_id,
       revision: edition.revision,

@@ -5,6 +5,7 @@ import server/private_rows { Private }
 import server/saved_state
 import server/store
 import ../share/checker { Variant }
+import ../share/recipe { Recipe }
 import ../share/template { Language, Template, Topic }
 import ./question { Question, Source }
 import ./roles { Role }
@@ -47,6 +48,11 @@ pub data Edition {
   author_id: Text,
   editor_id: Text,
   published_at: Moment,
+}
+
+pub fn Edition.recipe(self) -> Recipe {
+  :ready(made) = recipe.read(@template) else panic("a published template has no problems")
+  made
 }
 
 // A student's turn at one exercise.

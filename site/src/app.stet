@@ -2,16 +2,16 @@
 import calls { CallError }
 import messages
 import site
-import ./layout { Lobby, Shell }
+import ./layout { Lobby }
 import ./account_screen
+import ./catalog_screen
 import ./exercises_screen
 import ./people_screen
 import ./reset_screens
+import ./round_screen
 import ./sign_in { SignInForm }
 
 const config = site.Config {}
-
-view Home() at "/" in Shell { <p class="empty">"Nothing has been published yet."</p> }
 
 // This takes a screen's place if there's no such address, or if a query that the screen awaits is
 // refused.

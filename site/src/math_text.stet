@@ -1,0 +1,50 @@
+// Draws words with math in them. This uses spans, since not every browser's MathML can be written
+// from right to left.
+import ../../share/passage { Piece }
+import ../../share/template { Language }
+import ../../share/typeset { Math }
+
+// An exercise keeps its own direction, whatever the page's language is.
+pub view InLanguage(language: Language, children: view(), ...div) {
+  <div
+    dir={if language is :arabic { "rtl" } else { "ltr" }}
+    lang={if language is :arabic { "ar" } else { "en" }}
+    ...
+  >
+    children()
+  </div>
+}
+
+pub view MathText(pieces: [Piece]) {
+  for i, piece in pieces key i {
+    match piece {
+      :words(text) => <span class="words">{text}</span>
+      :math(math) => <span class="math"><Symbols math={math}/></span>
+    }
+  }
+}
+
+view Symbols(math: Math) {
+  match math {
+    :digits(text) => <span class="digits">{text}</span>
+    :sign(text) => "{text}"
+    :row(items) => for i, item in items key i { <Symbols math={item}/> }
+    :stacked(top, bottom) => <span class="stacked">
+      <span class="top"><Symbols math={top}/></span>
+      <span class="sr-only">"/"</span>
+      <span class="bottom"><Symbols math={bottom}/></span>
+    </span>
+    :raised(base, exponent) => {
+      <Symbols math={base}/>
+      <span class="sr-only">"^"</span>
+      <sup><Symbols math={exponent}/></sup>
+    }
+  }
+}
+
+const latin_letters: [Str] = ["A", "B", "C", "D", "E", "F"]
+const arabic_letters: [Str] = ["أ", "ب", "ج", "د", "هـ", "و"]
+
+pub fn choice_letter(position: Int, language: Language) -> Text {
+  if language is :arabic { arabic_letters[position] } else { latin_letters[position] }
+}
