@@ -39,7 +39,7 @@ test "the catalog has what's published, by topic or by search" {
 }
 
 // The first of these answers is wrong.
-table reply_to(wording: Str) -> Str {
+pub table reply_to(wording: Str) -> Str {
   "Share 4 loaves among 3 people." => "12"
   "Share 5 loaves among 2 people." => "5/2"
   else                             => "5/3"

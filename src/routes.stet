@@ -7,6 +7,7 @@ import ./catalog
 import ./exercises
 import ./people
 import ./practice
+import ./progress
 import ./reset
 import ./review
 import ./state { database }
@@ -25,6 +26,7 @@ pub fn add(edit router: backend.Router) {
   exercises.add_routes(edit router)
   people.add_routes(edit router)
   practice.add_routes(edit router)
+  progress.add_routes(edit router)
   reset.add_routes(edit router)
   review.add_routes(edit router)
   backend.add_sign_out(edit router, database)

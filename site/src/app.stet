@@ -7,6 +7,7 @@ import ./account_screen
 import ./catalog_screen
 import ./exercises_screen
 import ./people_screen
+import ./progress_screen
 import ./reset_screens
 import ./round_screen
 import ./sign_in { SignInForm }

@@ -5,12 +5,14 @@ import text_search
 import ../../share/template { Topic }
 import ../../src/catalog { Offer }
 import ../../src/practice
+import ../../src/progress { RoundScore }
 import ./labels
 import ./layout { Shell }
 import ./math_text { InLanguage, MathText }
 
 view CatalogScreen(edit topic: Topic? = none, edit search: Text = "") at "/" in Shell {
   live offers = await Server.catalog.offers()
+  live rounds = await Server.progress.history()
   live topics = Topic.all.filter(it => @offers.any(offer => offer.topic == it))
   live shown = @offers.filter(
     offer => (@topic is none or @topic == offer.topic)
@@ -41,12 +43,20 @@ view CatalogScreen(edit topic: Topic? = none, edit search: Text = "") at "/" in 
   </div>
   if @shown.is_empty() { <p class="empty">{say(:no_matches)}</p> }
   <div class="offers">
-    for offer in @shown { <OfferCard offer={offer}/> }
+    for offer in @shown {
+      <OfferCard offer={offer} rounds={@rounds.filter(round => round.exercise_id == offer.id)}/>
+    }
   </div>
 }
 
-view OfferCard(offer: Offer) {
-  <article class="offer card">
+// `rounds` are the student's own at this exercise.
+view OfferCard(offer: Offer, rounds: List<RoundScore>) {
+  live unfinished = rounds.first_where(round => round.is_current and round.answered < round.size)
+  live best = rounds
+    .filter(round => round.answered == round.size)
+    .max_by(round => 100 * round.right / round.size)
+
+  <div class="offer card">
     <InLanguage language={offer.language} class="sample paper">
       <p><MathText pieces={offer.sample}/></p>
     </InLanguage>
@@ -56,15 +66,28 @@ view OfferCard(offer: Offer) {
     </div>
     <div class="actions row">
       <labels.TopicBadge of={offer.topic}/>
-      <button
-        class="end"
-        aria-label={say(:practice_this(offer.title))}
-        on.click={await start_round(offer.id)}
-      >
-        {say(:start)}
-      </button>
+      if @best is some(round) {
+        <small class="best">{say(:best(round.right, round.size))}</small>
+      }
+      if @unfinished is some(round) {
+        <a
+          class="button primary end"
+          aria-label={say(:resume_this(offer.title))}
+          href="/rounds/{round.id}"
+        >
+          {say(:resume)}
+        </a>
+      } else {
+        <button
+          class="end"
+          aria-label={say(:practice_this(offer.title))}
+          on.click={await start_round(offer.id)}
+        >
+          {say(:start)}
+        </button>
+      }
     </div>
-  </article>
+  </div>
 }
 
 pub fn start_round(exercise_id: Text) {
@@ -72,16 +95,19 @@ pub fn start_round(exercise_id: Text) {
   router.push("/rounds/{id}")
 }
 
-table Say                    | text: Literal? {
-  title                      | `What will you practice today?`
-  subtitle                   | `Each round draws up to ten questions, and explains every mistake.`
-  nothing_published          | `Nothing has been published yet. Exercises appear here once a tutor has written them and an editor has approved them.`
-  topics_label               | `Topics`
-  all_topics                 | `All`
-  search_hint                | `Search by title or tutor`
-  no_matches                 | `No exercise matches that.`
-  practice_this(title: Text) | `Start {title}`
-  start                      | `Start`
+table Say                      | text: Literal? {
+  title                        | `What will you practice today?`
+  subtitle                     | `Each round draws up to ten questions, and explains every mistake.`
+  nothing_published            | `Nothing has been published yet. Exercises appear here once a tutor has written them and an editor has approved them.`
+  topics_label                 | `Topics`
+  all_topics                   | `All`
+  search_hint                  | `Search by title or tutor`
+  no_matches                   | `No exercise matches that.`
+  practice_this(title: Text)   | `Start {title}`
+  start                        | `Start`
+  resume_this(title: Text)     | `Continue {title}`
+  resume                       | `Continue`
+  best(right: Int, total: Int) | `Best: {right, number} of {total, number}`
 }
 
 Say is translated

@@ -40,6 +40,9 @@ pub view Shell(children: view()) in Layout {
       <Brand/>
       <nav>
         <NavLink section="" href="/"><Icon name={icons.pencil_line}/>{say(:practice)}</NavLink>
+        <NavLink section="progress" href="/progress">
+          <Icon name={icons.trending_up}/>{say(:progress)}
+        </NavLink>
         if @me.abilities.has(:write) {
           <NavLink section="exercises" href="/exercises">
             <Icon name={icons.square_function}/>{say(:exercises)}
@@ -94,6 +97,7 @@ pub view Field(label: Str, ...input) {<div><label>{label} <input .../></label></
 table Say         | text: Literal? {
   brand           | `Masael`
   practice        | `Practice`
+  progress        | `Progress`
   exercises       | `My exercises`
   people          | `People`
   account         | `Your account`

@@ -1,0 +1,57 @@
+import test_tabs { css }
+import server/scenarios { TestClient }
+import ../share/passage { plain }
+import ../share/recipe { sharing }
+import ../share/template { Template }
+import ./account { joined }
+import ./catalog { reply_to }
+import ./exercises { editor, tutor }
+import ./main { play }
+import ./practice { pick, single }
+import ./review { published, republish }
+
+with scenarios, test_tabs
+
+// Plays a round of `sharing`, and gets two of its three right.
+fn score_two(student: TestClient, exercise_id: Str) {
+  id = student.send(Server.practice.start(exercise_id))
+  for position, shown in student.send(Server.practice.round(id)).questions {
+    wording = plain(shown.wording)
+    picked = shown.choices.find_where(label => plain(label) == reply_to(wording)) else never
+    student.send(Server.practice.answer(id, position, picked))
+  }
+}
+
+test "a student's figures count their own answers, and no unanswered question" {
+  play(() => {
+    (tarek, eman, salma) = (tutor(), editor(), joined("salma"))
+    bread = published(tarek, eman)
+    halves = published(tarek, eman, Template { ..single, title: "Halves", topic: :fractions })
+    score_two(joined("omar"), bread)
+    tab = salma.open_tab("/progress")
+    expect tab.is_visible("Your scores will appear here once you've practiced.")
+
+    score_two(salma, bread)
+    for label in ["10", "5/2", "3", "3"] {
+      _ = pick(salma, salma.send(Server.practice.start(halves)), label)
+    }
+
+    unfinished = salma.send(Server.practice.start(bread))
+    tab.reload()
+    expect tab.texts(css(".stats dd")) == ["5", "7", "43%"]
+    expect tab.texts(css(".share")) == ["Arithmetic 2 of 3 (67%)", "Fractions 1 of 4 (25%)"]
+    expect (tab.attribute(css(".share:last-child .fill"), "style") else "").contains("25%")
+    expect tab.texts(css(".result"))
+      == ["3 questions left", "0 out of 1", "0 out of 1", "1 out of 1", "0 out of 1", "2 out of 3"]
+
+    tab.click("Practice")
+    expect tab.texts(css(".best")) == ["Best: 1 of 1", "Best: 2 of 3"]
+    tab.click("Continue Sharing bread")
+    expect tab.address() == "/rounds/{unfinished}"
+
+    // The catalog only offers to continue a round of the revision that it shows.
+    republish(tarek, eman, bread, Template { ..sharing, unit: "each" })
+    tab.click("Practice")
+    expect tab.is_visible("Start Sharing bread")
+  })
+}
