@@ -1,5 +1,5 @@
 // Exercises for a tutor to start from. Between them they use everything that a template can do.
-import ./template { Blank, Mistake, Template }
+import ./template { Blank, Language, Mistake, Template }
 
 pub const adding_fractions = Template {
   title: "Adding unlike fractions",
@@ -65,6 +65,22 @@ pub const triangle_area = Template {
 }
 
 pub const all: List<Template> = [adding_fractions, linear_equation, sale_price, triangle_area]
+
+// What a new exercise starts out with.
+pub fn outline(language: Language) -> Template {
+  names = blank_names(language)
+  Template {
+    title: "Untitled",
+    language,
+    blanks: [blank(1, names[0], 1, 9), blank(2, names[1], 1, 9)],
+    mistakes: [mistake(1, "", ""), mistake(2, "", "")],
+  }
+}
+
+// These leave x and س free to stand for an unknown.
+pub fn blank_names(language: Language) -> List<Text> {
+  if language is :arabic { ["أ", "ب", "ج", "د", "ل", "م"] } else { ["a", "b", "c", "d", "m", "n"] }
+}
 
 pub fn blank(id: Int, name: Str, low: Int, high: Int) -> Blank { Blank { id, name, low, high } }
 

@@ -44,7 +44,7 @@ fn set_up_users(name: Str) -> Customer {
   expect signed_out.post("/_calls/sign_out", "").status() == 204
   ((tutor, _), (leaver, leaver_id)) = (invited(name, :tutor), invited("left-{name}", :editor))
   _ = tutor.send(Server.exercises.create(Template { ..sharing, title: name }))
-  on_offer = published(tutor, admin, Template { ..sharing, solution: name })
+  on_offer = published(tutor, admin, Template { ..sharing, title: name })
   round_id = student.send(Server.practice.start(on_offer))
   student.send(Server.practice.answer(round_id, 0, 0))
   Customer {

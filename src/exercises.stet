@@ -1,5 +1,6 @@
 // What a tutor does with their exercises.
 import calls { Edit, Seen }
+import fields
 import server/backend { Tx, User }
 import ../share/checker
 import ../share/template { Template, Topic }
@@ -21,6 +22,8 @@ pub data Listed {
   published_questions: Int,
   changed_at: Moment,
 }
+
+pub Listed is fields.Fields
 
 pub data Published {
   version: Version,
@@ -92,6 +95,9 @@ fn published(db: State, id: Str, edition: Edition) -> Published {
     at: edition.published_at,
   }
 }
+
+// This turns a student away before they've typed out an exercise that they couldn't save.
+export query may_write(user: User) { access.permit(user, :write) }
 
 export query to_edit(user: User, db: State, id: Text) -> Template {
   access.exercise_to_change(db, user, id).template

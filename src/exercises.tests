@@ -1,3 +1,4 @@
+import test_tabs { css }
 import server/scenarios { TestClient, anonymous }
 import ../share/recipe { sharing }
 import ./account { joined, signed_in }
@@ -76,5 +77,59 @@ test "a tutor who is made a student can no longer open their exercises" {
     id = tarek.send(Server.exercises.create(sharing))
     signed_in("admin").send(Server.people.set_role(tarek_id, :student))
     expect tarek.send(Server.exercises.details(id)) fails e and e.kind is :forbidden
+  })
+}
+
+// ## Through the page
+
+test "a tutor writes an exercise, and is told of a typo at its field" with test_tabs {
+  play(() => {
+    tarek = tutor()
+    tab = tarek.open_tab("/exercises")
+    tab.click("New exercise")
+    tab.type("Wording", sharing.wording)
+    tab.type("Blank 1 from", "4")
+    tab.type("Blank 1 to", "5")
+    tab.type("Blank 2 from", "0")
+    tab.type("Blank 2 to", "3")
+    tab.type("Answer", "a / c")
+    expect tab.texts(css(".answer-row .problem")) == ["There's no blank called “c”."]
+    tab.click("Add a blank")
+    expect tab.value("Blank 3") == "c" and tab.count(css(".problem")) == 0
+    tab.click("Remove Blank 3")
+
+    tab.type("Answer", sharing.answer)
+    tab.type("Worked solution", sharing.solution)
+    for row, mistake in sharing.mistakes {
+      tab.type("Wrong choice {row + 1}", mistake.formula)
+      tab.type("Feedback {row + 1}", mistake.feedback)
+    }
+
+    tab.type("Title", sharing.title)
+    tab.reload()
+    tab.set_network(:lost_reply(1))
+    tab.click("Save draft")
+    scenarios.wait(45s)
+    [saved] = tarek.send(Server.exercises.mine()) else panic("it should be saved once")
+    expect tarek.send(Server.exercises.to_edit(saved.id)) == sharing
+  })
+}
+
+test "an example replaces what has been typed only if the tutor agrees" with test_tabs {
+  play(() => {
+    tab = tutor().open_tab("/exercises/new")
+    tab.type("Title", "Mine")
+    tab.click("Start from an example")
+    tab.click("Adding unlike fractions")
+    expect tab.is_visible("Replace what you've typed with this example?")
+    tab.click("Replace")
+    expect tab.value("Answer") == "a/b + c/d" and tab.value("Blank 4 to") == "8"
+  })
+}
+
+test "a student is turned away from the tutors' screens" with test_tabs {
+  play(() => {
+    tab = joined("salma").open_tab(each("/exercises", "/exercises/new"))
+    expect tab.is_visible("Only tutors can do that. An admin can make you one.")
   })
 }

@@ -5,6 +5,7 @@ import site
 import ./layout { Lobby }
 import ./account_screen
 import ./catalog_screen
+import ./editor_screens
 import ./exercises_screen
 import ./people_screen
 import ./progress_screen

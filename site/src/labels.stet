@@ -1,18 +1,34 @@
 // The names of things that several screens show.
 import messages
-import ../../share/template { Topic }
+import ../../share/template { NumberStyle, Topic }
+import ../../src/exercises { Status }
 import ../../src/roles { Role }
 
 pub fn role(it: Role) -> Text { say(:role(it)) }
 pub fn topic(it: Topic) -> Text { say(:topic(it)) }
+pub fn style(it: NumberStyle) -> Text { say(:style(it)) }
+pub fn status(it: Status) -> Text { say(:status(it)) }
+pub fn negatives(are_allowed: Bool) -> Text { say(:negatives(are_allowed)) }
 pub fn questions(count: Int) -> Text { say(:questions(count)) }
 
 pub view TopicBadge(of: Topic) { <span class="badge hue-{Int(of) + 1}">{topic(of)}</span> }
 
-table Say               | text: Literal? {
-  role(role: Role)      | `{role, select, student {Student} tutor {Tutor} editor {Editor} other {Admin}}`
-  topic(topic: Topic)   | `{topic, select, arithmetic {Arithmetic} fractions {Fractions} percentages {Percentages} algebra {Algebra} geometry {Geometry} other {Statistics}}`
-  questions(count: Int) | `{count, plural, one {# question} other {# questions}}`
+pub view StatusMark(of: Status) { <span class="status {tone(of)}">{status(of)}</span> }
+
+table tone(of: Status) -> Literal {
+  :draft     => "muted"
+  :submitted => "primary"
+  :returned  => "warning"
+  :published => "success"
+}
+
+table Say                   | text: Literal? {
+  role(role: Role)          | `{role, select, student {Student} tutor {Tutor} editor {Editor} other {Admin}}`
+  topic(topic: Topic)       | `{topic, select, arithmetic {Arithmetic} fractions {Fractions} percentages {Percentages} algebra {Algebra} geometry {Geometry} other {Statistics}}`
+  questions(count: Int)     | `{count, plural, one {# question} other {# questions}}`
+  style(style: NumberStyle) | `{style, select, fraction {A fraction or a whole number} decimal {A decimal of up to three places} other {A whole number}}`
+  status(status: Status)    | `{status, select, draft {Draft} submitted {In review} returned {Sent back} other {Published}}`
+  negatives(allowed: Bool)  | `{allowed, select, true {Choices may be negative} other {No choice is negative}}`
 }
 
 Say is translated

@@ -1,5 +1,6 @@
 // The frame around every screen.
 import avatar { Avatar }
+import drafts
 import icons { Icon }
 import locale
 import messages
@@ -7,6 +8,7 @@ import router
 import widgets/dialog
 import widgets/menus
 import widgets/toasts
+import ../../share/template { Language }
 import ../../src/account { Profile }
 import ./labels
 import ./sign_in { SignInAgain }
@@ -56,7 +58,7 @@ pub view Shell(children: view()) in Layout {
       </nav>
       <div class="row"><LanguageLink/><AccountMenu me={@me}/></div>
     </header>
-    <main class="flow">children()</main>
+    <main class="flow">children() <drafts.UnsavedDrafts/></main>
   </div>
 }
 
@@ -70,9 +72,13 @@ view NavLink(section: Str, children: view(), ...a) {
   </a>
 }
 
+pub fn page_language() -> Language {
+  if locale.language().starts_with("ar") { :arabic } else { :english }
+}
+
 // Each language is named in itself, for someone who can't read the other.
 view LanguageLink() {
-  if locale.language().starts_with("ar") {
+  if page_language() is :arabic {
     <a class="button ghost" href="?lang=en" lang="en">"English"</a>
   } else {
     <a class="button ghost" href="?lang=ar-EG" lang="ar">"العربية"</a>

@@ -6,13 +6,13 @@ import ../../share/typeset { Math }
 
 // An exercise keeps its own direction, whatever the page's language is.
 pub view InLanguage(language: Language, children: view(), ...div) {
-  <div
-    dir={if language is :arabic { "rtl" } else { "ltr" }}
-    lang={if language is :arabic { "ar" } else { "en" }}
-    ...
-  >
+  <div dir={direction(language)} lang={if language is :arabic { "ar" } else { "en" }} ...>
     children()
   </div>
+}
+
+pub fn direction(language: Language) -> Literal {
+  if language is :arabic { "rtl" } else { "ltr" }
 }
 
 pub view MathText(pieces: [Piece]) {
