@@ -9,10 +9,10 @@ import ./template { Bound, Template }
 pub type Flaw =
   | unmet_condition(Int)
   | no_value(Place, Trouble)
-  | equal_choices(Place, Place, Fraction)
-  | not_whole(Place, Fraction)
-  | long_decimal(Place, Fraction)
-  | negative(Place, Fraction)
+  | equal_choices(Place, Place)
+  | not_whole(Place)
+  | long_decimal(Place)
+  | negative(Place)
   | repeated   // An earlier usable question reads the same.
   | ambiguous  // Another combination reads the same, and has a different answer.
 
@@ -133,15 +133,15 @@ fn flaw_in_choices(made: Recipe, choices: [Fraction]) -> Flaw? {
   claim if result is none { all_differ(choices) }
 
   if equal_pair(choices) is some((earlier, later)) {
-    return :equal_choices(place_of_choice(earlier), place_of_choice(later), choices[earlier])
+    return :equal_choices(place_of_choice(earlier), place_of_choice(later))
   }
 
   for index, value in choices {
     place = place_of_choice(index)
-    if value.top < 0 and not made.allows_negatives { return :negative(place, value) }
+    if value.top < 0 and not made.allows_negatives { return :negative(place) }
     match made.notation.style {
-      :whole if not value.is_whole() => return :not_whole(place, value)
-      :decimal if value.thousandths() is none => return :long_decimal(place, value)
+      :whole if not value.is_whole() => return :not_whole(place)
+      :decimal if value.thousandths() is none => return :long_decimal(place)
       else => {}
     }
   }

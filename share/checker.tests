@@ -12,11 +12,11 @@ fn flaw_for(a: Int, b: Int, source: Template) -> Flaw? {
 test "each combination is usable, or has its reason" {
   expect flaws(sharing) == [
     :no_value(:answer, :divides_by_zero),
-    :equal_choices(:answer, :mistake(0), whole(4)),
-    :equal_choices(:answer, :mistake(1), whole(2)),
+    :equal_choices(:answer, :mistake(0)),
+    :equal_choices(:answer, :mistake(1)),
     none,
     :no_value(:answer, :divides_by_zero),
-    :equal_choices(:answer, :mistake(0), whole(5)),
+    :equal_choices(:answer, :mistake(0)),
     none,
     none,
   ]
@@ -30,7 +30,7 @@ test "each combination is usable, or has its reason" {
 
 test "two wrong choices may not be equal either, however they're written" {
   source = Template { ..sharing, mistakes: [mistake(1, "0.1 + 0.2", ""), mistake(2, "6/20", "")] }
-  expect flaw_for(5, 2, source) == :equal_choices(:mistake(0), :mistake(1), ratio(3, 10))
+  expect flaw_for(5, 2, source) == :equal_choices(:mistake(0), :mistake(1))
 }
 
 test "a division by zero holds a question back, whichever field it's in" {
@@ -50,12 +50,11 @@ test "a division by zero holds a question back, whichever field it's in" {
 
 test "the tutor's own limits hold questions back" {
   expect flaw_for(5, 2, Template { ..sharing, conditions: "a > b, b > 2" }) == :unmet_condition(1)
-  expect flaw_for(5, 2, Template { ..sharing, style: :whole }) == :not_whole(:answer, ratio(5, 2))
+  expect flaw_for(5, 2, Template { ..sharing, style: :whole }) == :not_whole(:answer)
   expect flaw_for(6, 2, Template { ..sharing, style: :whole }) is none
-  expect flaw_for(5, 3, Template { ..sharing, style: :decimal })
-    == :long_decimal(:answer, ratio(5, 3))
+  expect flaw_for(5, 3, Template { ..sharing, style: :decimal }) == :long_decimal(:answer)
   expect flaw_for(5, 2, Template { ..sharing, style: :decimal }) is none
-  expect flaw_for(2, 5, sharing) == :negative(:mistake(1), whole(-3))
+  expect flaw_for(2, 5, sharing) == :negative(:mistake(1))
   expect flaw_for(5, 5, sharing) is none
   expect flaw_for(2, 5, Template { ..sharing, allows_negatives: true }) is none
 }

@@ -18,6 +18,7 @@ test "each route keeps users apart" with scenarios {
     :shared("/_calls/account/join"),
     :shared("/_calls/reset/*"),
     :shared_reply("/_calls/catalog/offers"),
+    :shared_reply("/_calls/exercises/may_write"),  // It returns nothing.
     :shared_input("/_calls/practice/start", "exercise_id"),
   ])
 }
@@ -45,8 +46,11 @@ fn set_up_users(name: Str) -> Customer {
   ((tutor, _), (leaver, leaver_id)) = (invited(name, :tutor), invited("left-{name}", :editor))
   _ = tutor.send(Server.exercises.create(Template { ..sharing, title: name }))
   on_offer = published(tutor, admin, Template { ..sharing, title: name })
-  round_id = student.send(Server.practice.start(on_offer))
-  student.send(Server.practice.answer(round_id, 0, 0))
+  for person in [copy tutor, copy student] {
+    round_id = person.send(Server.practice.start(on_offer))
+    person.send(Server.practice.answer(round_id, 0, 0))
+  }
+
   Customer {
     people: [tutor, copy student],
     staff: [copy admin],

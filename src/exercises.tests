@@ -133,3 +133,34 @@ test "a student is turned away from the tutors' screens" with test_tabs {
     expect tab.is_visible("Only tutors can do that. An admin can make you one.")
   })
 }
+
+test "the live check counts each reason, and shows the combinations behind it" with test_tabs {
+  play(() => {
+    tarek = tutor()
+    tab = tarek.open_tab("/exercises/{tarek.send(Server.exercises.create(sharing))}/edit")
+    expect tab.is_visible("3 usable questions")
+      and tab.is_visible("8 combinations tried, 5 held back")
+    expect (tab.attribute(css(".gauge div"), "style") else "").contains("37%")
+    expect tab.texts(css(".outcome")) == [
+      "Usable 3",
+      "Answer divides by zero 2",
+      "Answer and Wrong choice 1 are equal 2",
+      "Answer and Wrong choice 2 are equal 1",
+    ]
+    tab.click("Previous combination")
+    expect tab.texts(css(".numbers")) == ["a = 5, b = 3"]
+
+    tab.click(css(".outcome:last-child"))
+    expect tab.texts(css(".wording")) == ["Share 4 loaves among 2 people."]
+    expect tab.texts(css(".at-fault .sum")) == ["4 / 2 = 2", "4 − 2 = 2"]
+
+    tab.type("Conditions", "a > 5")
+    scenarios.wait(1s)
+    expect tab.is_visible("No usable questions")
+    expect tab.texts(css(".outcome")) == ["Condition 1 isn't met 8"]
+
+    tab.type("Answer", "")
+    scenarios.wait(1s)
+    expect tab.texts(css(".to-do li")) == ["Answer A formula is needed here."]
+  })
+}

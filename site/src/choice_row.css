@@ -9,5 +9,4 @@
 .is-wrong { --tone: var(--wrong) }
 .letter { display: grid; flex: none; place-items: center; width: 1.75rem; height: 1.75rem; border: 1.5px solid; border-radius: 50%; font-size: .8rem; font-weight: 600; line-height: 1 }
 .letter, [role=img] { display: grid; color: var(--tone, var(--muted-foreground)) }
-.value { flex: none; min-width: 2.25rem; font: 1.2rem/1.3 var(--font-question) }
-.feedback { flex: 1; color: var(--muted-foreground); font-size: .88rem }
+.value { flex: 1; font: 1.2rem/1.3 var(--font-question) }

@@ -7,10 +7,12 @@ import messages
 import router
 import widgets/dialog
 import widgets/menus
+import ../../share/checker
 import ../../share/examples
 import ../../share/recipe
 import ../../share/template { Template }
 import ../../src/exercises
+import ./check_report { CheckReport, ProblemList }
 import ./layout { Shell, page_language }
 import ./template_fields { TemplateFields }
 
@@ -100,16 +102,31 @@ view EditExerciseScreen(id: Text) at "/exercises/{id}/edit" in Shell {
 }
 
 view Workbench(edit draft: Draft<Template>) {
-  live typed = typed_so_far(@draft)
-  live problems: List<recipe.Problem> = if @typed.map(recipe.read) is some(:faulty(found)) {
-    found
-  } else {
-    []
-  }
+  live reading = typed_so_far(@draft).map(recipe.read)
+  live problems: List<recipe.Problem> = if @reading is some(:faulty(found)) { found } else { [] }
 
   <div class="workbench">
     <div class="stack"><TemplateFields draft={edit @draft} problems={@problems}/></div>
+    <aside aria-label={say(:live_check)}><LiveCheck reading={@reading}/></aside>
   </div>
+}
+
+// Trying thousands of combinations takes a moment, so this waits for a pause in the typing.
+view LiveCheck(reading: recipe.Reading?) {
+  var settled = reading
+
+  task settle {
+    restart on reading
+
+    await sleep(300ms)
+    @settled = reading
+  }
+
+  match @settled {
+    none => <p class="alert warning">{say(:out_of_range)}</p>
+    some(:faulty(problems)) => <ProblemList problems={problems}/>
+    some(:ready(made)) => <CheckReport made={made} trials={checker.try_all(made)}/>
+  }
 }
 
 // The title doesn't affect the questions, so they're checked even before it has been typed.
@@ -128,6 +145,8 @@ table Say        | text: Literal? {
   replace        | `Replace`
   cancel         | `Cancel`
   save           | `Save draft`
+  live_check     | `Live check`
+  out_of_range   | `Give each blank two whole numbers of up to five digits, and shorten any text that's too long.`
 }
 
 Say is translated

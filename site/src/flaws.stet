@@ -1,0 +1,37 @@
+// Says why a combination is held back.
+import messages
+import ../../share/checker { Flaw }
+import ./explain { place }
+
+// None stands for a usable question.
+pub fn reason(flaw: Flaw?) -> Text {
+  found = flaw else return say(:usable)
+  say(match found {
+    :unmet_condition(index) => :unmet_condition(index + 1)
+    :no_value(at, :divides_by_zero) => :divides_by_zero(place(at))
+    :no_value(at, :too_large) => :too_large(place(at))
+    :no_value(at, :bad_power) => :bad_power(place(at))
+    :equal_choices(earlier, later) => :equal_choices(place(earlier), place(later))
+    :not_whole(at) => :not_whole(place(at))
+    :long_decimal(at) => :long_decimal(place(at))
+    :negative(at) => :negative(place(at))
+    :repeated => :repeated
+    :ambiguous => :ambiguous
+  })
+}
+
+table Say                                   | text: Literal? {
+  usable                                    | `Usable`
+  unmet_condition(number: Int)              | `Condition {number, number} isn't met`
+  divides_by_zero(place: Text)              | `{place} divides by zero`
+  too_large(place: Text)                    | `{place} needs a number of over nine digits`
+  bad_power(place: Text)                    | `{place} has 0^0, or an exponent that isn't whole`
+  equal_choices(earlier: Text, later: Text) | `{earlier} and {later} are equal`
+  not_whole(place: Text)                    | `{place} isn't a whole number`
+  long_decimal(place: Text)                 | `{place} needs over three decimal places`
+  negative(place: Text)                     | `{place} is negative`
+  repeated                                  | `Reads the same as an earlier question`
+  ambiguous                                 | `Reads the same as one with a different answer`
+}
+
+Say is translated

@@ -1,0 +1,74 @@
+// One combination as its tutor or an editor sees it, with the working behind each choice.
+import ../../share/checker { Trial }
+import ../../share/passage { Piece }
+import ../../share/recipe { Place, Recipe }
+import ../../share/typeset
+import ./explain
+import ./math_text { InLanguage, MathText }
+
+pub view TrialPreview(made: Recipe, trial: Trial) {
+  live solution = made.solution.fill(trial.numbers, made.notation)
+
+  <InLanguage language={made.notation.language} class="preview paper">
+    <p class="numbers muted">{numbers_text(made, trial)}</p>
+    <p class="wording" class.at-fault={is_at_fault(trial, :wording)}>
+      <MathText pieces={made.wording.fill(trial.numbers, made.notation)}/>
+    </p>
+    for index in 0..made.choices.size { <Working made={made} trial={trial} index={index}/> }
+    if not @solution.is_empty() {
+      <p class="solution" class.at-fault={is_at_fault(trial, :solution)}>
+        <MathText pieces={@solution}/>
+      </p>
+    }
+  </InLanguage>
+}
+
+view Working(made: Recipe, trial: Trial, index: Int) {
+  live place = recipe.place_of_choice(index)
+
+  <div
+    class="working"
+    class.is-answer={index == 0}
+    class.at-fault={is_at_fault(trial, @place) or is_at_fault(trial, :feedback(index - 1))}
+  >
+    <span class="label">
+      <bdi>{explain.place(@place)}</bdi>
+      <small><MathText pieces={made.feedback_for(index, trial.numbers)}/></small>
+    </span>
+    <span class="sum"><MathText pieces={sum_for(made, trial, index)}/></span>
+  </div>
+}
+
+fn sum_for(made: Recipe, trial: Trial, index: Int) -> List<Piece> {
+  written = typeset.written(made.choices[index], trial.numbers, made.notation.language)
+  var pieces: List<Piece> = [:math(written)]
+  if trial.choices.get(index) is some(value) {
+    pieces.push(:words(" = "))
+    pieces.append(made.label(value))
+  }
+
+  pieces
+}
+
+fn is_at_fault(trial: Trial, place: Place) -> Bool {
+  flaw = trial.flaw else return false
+  match flaw {
+    :no_value(at, _) | :not_whole(at) | :long_decimal(at) | :negative(at) => at == place
+    :equal_choices(earlier, later) => earlier == place or later == place
+    :unmet_condition(_) | :repeated | :ambiguous => false
+  }
+}
+
+// As in "a = 4, b = 3".
+pub fn numbers_text(made: Recipe, trial: Trial) -> Text {
+  each_blank = List.filled_by(made.blanks.size, place => {
+    number = typeset.written(:blank(place), trial.numbers, made.notation.language)
+    "{made.blanks[place].name} = {number.plain()}"
+  })
+
+  each_blank.join(comma(made))
+}
+
+pub fn comma(made: Recipe) -> Literal {
+  if made.notation.language is :arabic { "، " } else { ", " }
+}
