@@ -164,3 +164,44 @@ test "the live check counts each reason, and shows the combinations behind it" w
     expect tab.texts(css(".to-do li")) == ["Answer A formula is needed here."]
   })
 }
+
+test "an exercise's page lists its formulas, and every combination with its verdict"
+    with test_tabs {
+  play(() => {
+    tarek = tutor()
+    _ = tarek.send(Server.exercises.create(sharing))
+    tab = tarek.open_tab("/exercises")
+    tab.click("Sharing bread")
+    expect tab.texts(css(".standing")) == ["Draft Revision 1 by tarek Arithmetic"]
+    tab.click("Formulas")
+    expect tab.texts(css(".template dd"))[3..7]
+      == [sharing.wording, "4 ≤ a ≤ 5", "0 ≤ b ≤ 3", "a / b"]
+
+    tab.click("All combinations")
+    expect tab.count(css("tbody tr")) == 8
+    expect tab.texts(css("tbody tr"))[..4] == [
+      "a = 4, b = 0 — — Answer divides by zero",
+      "a = 4, b = 1 4 4, 3 Answer and Wrong choice 1 are equal",
+      "a = 4, b = 2 2 8, 2 Answer and Wrong choice 2 are equal",
+      "a = 4, b = 3 4/3 12, 1 Usable",
+    ]
+  })
+}
+
+test "a tutor copies an exercise, revises the copy, and deletes it" with test_tabs {
+  play(() => {
+    tarek = tutor()
+    tab = tarek.open_tab("/exercises/{tarek.send(Server.exercises.create(sharing))}")
+    tab.click("More")
+    tab.click("Make a copy")
+    tab.type("Title", "A copy")
+    tab.type("Answer", "a * b")
+    tab.click("Save draft")
+    expect tab.is_visible("Revision 2 by tarek") and tab.is_disabled("Send for review")
+
+    tab.click("More")
+    tab.click("Delete")
+    tab.click("Delete")
+    expect tab.address() == "/exercises" and tab.texts(css(".row-link")) == ["Sharing bread"]
+  })
+}

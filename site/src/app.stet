@@ -6,6 +6,7 @@ import ./layout { Lobby }
 import ./account_screen
 import ./catalog_screen
 import ./editor_screens
+import ./exercise_screen
 import ./exercises_screen
 import ./people_screen
 import ./progress_screen

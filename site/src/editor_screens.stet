@@ -48,8 +48,8 @@ view NewExerciseScreen() at "/exercises/new" in Shell {
     edits={edit @draft}
     key={1}
     on.submit={
-      _ = await Server.exercises.create(form)
-      router.push("/exercises")
+      id = await Server.exercises.create(form)
+      router.push("/exercises/{id}")
     }
   >
     <drafts.Autosave name="new exercise"/>
@@ -81,7 +81,7 @@ view EditExerciseScreen(id: Text) at "/exercises/{id}/edit" in Shell {
     key={id}
     on.submit={
       await Server.exercises.revise(id, form)
-      router.push("/exercises")
+      router.push("/exercises/{id}")
     }
   >
     <drafts.Autosave name="exercise"/>
@@ -91,7 +91,7 @@ view EditExerciseScreen(id: Text) at "/exercises/{id}/edit" in Shell {
         type="button"
         on.click={
           form.reset()
-          router.push("/exercises")
+          router.push("/exercises/{id}")
         }
       >
         {say(:cancel)}

@@ -21,7 +21,7 @@ pub view ExerciseTable(rows: List<Listed>, label: Str, shows_author: Bool) {
   <DataTable table={@table} label={label}>
     view cell(row, field) {
       match field {
-        "title" => <a class="row-link" href="/exercises/{row.id}/edit"><bdi>{row.title}</bdi></a>
+        "title" => <a class="row-link" href="/exercises/{row.id}"><bdi>{row.title}</bdi></a>
         "author" => "{row.author}"
         "topic" => <labels.TopicBadge of={row.topic}/>
         "status" => <labels.StatusMark of={row.status}/>

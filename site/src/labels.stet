@@ -1,6 +1,6 @@
 // The names of things that several screens show.
 import messages
-import ../../share/template { NumberStyle, Topic }
+import ../../share/template { Language, NumberStyle, Topic }
 import ../../src/exercises { Status }
 import ../../src/roles { Role }
 
@@ -10,6 +10,11 @@ pub fn style(it: NumberStyle) -> Text { say(:style(it)) }
 pub fn status(it: Status) -> Text { say(:status(it)) }
 pub fn negatives(are_allowed: Bool) -> Text { say(:negatives(are_allowed)) }
 pub fn questions(count: Int) -> Text { say(:questions(count)) }
+
+pub table language(it: Language) -> Str {
+  :english => "English (123)"
+  :arabic  => "العربية (١٢٣)"
+}
 
 pub view TopicBadge(of: Topic) { <span class="badge hue-{Int(of) + 1}">{topic(of)}</span> }
 

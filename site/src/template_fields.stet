@@ -35,8 +35,9 @@ view QuestionFields(edit draft: Draft<Template>, problems: [Problem], language: 
       <label>
         {say(:written_in)}
         <select value={edit @draft.language}>
-          <option value="english">"English (123)"</option>
-          <option value="arabic">"العربية (١٢٣)"</option>
+          for choice in Language.all key choice {
+            <option value={choice.name}>{labels.language(choice)}</option>
+          }
         </select>
       </label>
     </div>

@@ -1,0 +1,74 @@
+// One exercise, for its tutor or an editor: where it stands, and what its check found.
+import messages
+import widgets/tabs
+import ../../share/checker { Trial }
+import ../../share/recipe
+import ../../src/exercises { Details }
+import ./author_actions { AuthorActions }
+import ./check_report { CheckReport, ProblemList }
+import ./labels
+import ./layout { Shell }
+import ./template_sheet { TemplateSheet }
+import ./trial_table { TrialTable }
+
+table Tab      | title: Say {
+  report       | :report
+  source       | :source
+  combinations | :combinations
+}
+
+view ExerciseScreen(id: Text, edit tab: Tab = :report) at "/exercises/{id}" in Shell {
+  live exercise = await Server.exercises.details(id)
+  live reading = recipe.read(@exercise.template)
+  live trials: List<Trial> = if @reading is :ready(made) { checker.try_all(made) } else { [] }
+
+  task live { await Server.follow_changes() }
+
+  <title>{@exercise.template.title}</title>
+  <header>
+    <Heading exercise={@exercise}/>
+    <div class="row">
+      if @exercise.is_mine {
+        <AuthorActions exercise={@exercise} has_usable={@trials.any(trial => trial.flaw is none)}/>
+      }
+    </div>
+  </header>
+
+  <tabs.Tabs
+    id="exercise"
+    aria-label={@exercise.template.title}
+    items={Tab.all}
+    selected={@tab}
+    on.select={@tab = value}
+  >
+    view label(item) { {say(item.title)} }
+  </tabs.Tabs>
+  <tabs.Panel id="exercise">
+    match (@tab, @reading) {
+      (:source, _) => <TemplateSheet source={@exercise.template}/>
+      (_, :faulty(problems)) => <ProblemList problems={problems}/>
+      (:report, :ready(made)) => <CheckReport made={made} trials={@trials}/>
+      (:combinations, :ready(made)) => <TrialTable made={made} trials={@trials}/>
+    }
+  </tabs.Panel>
+}
+
+view Heading(exercise: Details) {
+  <hgroup>
+    <h1><bdi>{exercise.template.title}</bdi></h1>
+    <p class="standing row">
+      <labels.StatusMark of={exercise.status}/>
+      <span>{say(:byline(exercise.version.revision, exercise.author))}</span>
+      <labels.TopicBadge of={exercise.template.topic}/>
+    </p>
+  </hgroup>
+}
+
+table Say                             | text: Literal? {
+  report                              | `Check`
+  source                              | `Formulas`
+  combinations                        | `All combinations`
+  byline(revision: Int, author: Text) | `Revision {revision, number} by {author}`
+}
+
+Say is translated

@@ -1,0 +1,59 @@
+// A template as its tutor typed it, to read.
+import messages
+import ../../share/template { Template }
+import ./explain { place }
+import ./labels
+
+pub view TemplateSheet(source: Template) {
+  <dl class="template card">
+    for i, line in lines(source) key i {
+      <dt>{line.label}</dt>
+      <dd><bdi>{line.text}</bdi></dd>
+    }
+  </dl>
+}
+
+data Line { label: Text, text: Text }
+
+fn Line.new(label: Str, text: Str) -> Line { Line { label, text } }
+
+// Every field that has something in it.
+fn lines(source: Template) -> List<Line> {
+  var all: List<Line> = [
+    Line(say(:title), source.title),
+    Line(say(:topic), labels.topic(source.topic)),
+    Line(say(:written_in), labels.language(source.language)),
+    Line(place(:wording), source.wording),
+  ]
+
+  for row, blank in source.blanks {
+    all.push(Line(place(:blank(row)), "{blank.low} ≤ {blank.name} ≤ {blank.high}"))
+  }
+
+  all.push(Line(place(:conditions), source.conditions))
+  all.push(Line(place(:answer), source.answer))
+  all.push(Line(say(:unit), source.unit))
+  all.push(Line(place(:solution), source.solution))
+  for row, mistake in source.mistakes {
+    all.push(Line(place(:mistake(row)), mistake.formula))
+    all.push(Line(place(:feedback(row)), mistake.feedback))
+  }
+
+  all.push(
+    Line(
+      say(:every_choice),
+      "{labels.style(source.style)}. {labels.negatives(source.allows_negatives)}.",
+    )
+  )
+  all.filter(line => not line.text.is_blank())
+}
+
+table Say      | text: Literal? {
+  title        | `Title`
+  topic        | `Topic`
+  written_in   | `Written in`
+  unit         | `Unit`
+  every_choice | `Every choice has to be`
+}
+
+Say is translated
