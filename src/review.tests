@@ -1,6 +1,7 @@
 import calls { Edit }
 import tasks
-import server/scenarios { TestClient }
+import test_tabs { css }
+import server/scenarios { TestClient, wait }
 import ../share/recipe { sharing }
 import ../share/template { Template }
 import ./exercises { editor, latest, revise_to, tutor }
@@ -114,5 +115,77 @@ test "when two editors and the author act at once, at most one decision stands" 
       live_template = tarek.send(Server.exercises.details(id)).published?.template
       expect if worked[0] { live_template == sharing } else { live_template is none }
     })
+  })
+}
+
+// ## Through the page
+
+test "an exercise goes to an editor, back to its tutor, and out to students" with test_tabs {
+  play(() => {
+    (tarek, desk) = (tutor(), editor().open_tab("/review"))
+    study = tarek.open_tab("/exercises/{tarek.send(Server.exercises.create(sharing))}")
+    expect desk.is_visible("Nothing is waiting.")
+    study.click("Send for review")
+    wait(3s)
+    desk.click("Read Sharing bread")
+    desk.click("Send back…")
+    desk.type("Note for the tutor", "Leave out the fours.")
+    desk.click("Send back")
+    wait(3s)
+    expect study.texts(css(".note")) == ["Note from eman: Leave out the fours."]
+
+    study.click("Revise")
+    study.type("Blank 1 from", "5")
+    study.click("Save draft")
+    study.click("Send for review")
+    desk.click("Review")
+    desk.click("Read Sharing bread")
+    desk.click("Publish 2 questions")
+    wait(3s)
+    expect study.is_visible("Students get 2 questions from revision 2.")
+    expect study.count(css(".note")) == 0 and not study.is_visible("Withdraw…")
+    study.click("My exercises")
+    expect study.texts(css("td .status, .on-offer")) == ["Published", "2 questions"]
+
+    desk.click("Withdraw…")
+    desk.type("Note for the tutor", "It's off the syllabus.")
+    desk.click("Withdraw")
+    wait(3s)
+    expect study.texts(css("td .status, .on-offer")) == ["Sent back", "—"]
+  })
+}
+
+test "the longest wait comes first, and a revision shows what it changes" with test_tabs {
+  play(() => {
+    (tarek, eman) = (tutor(), editor())
+    id = published(tarek, eman)
+    _ = submitted(tarek, Template { ..sharing, title: "Waiting longest" })
+    wait(1m)
+    revise_to(tarek, id, Template { ..sharing, title: "Sharing dates" })
+    tarek.send(Server.exercises.submit(latest(tarek, id)))
+
+    desk = eman.open_tab("/review")
+    expect desk.texts(css(".waiting strong")) == ["Waiting longest", "Sharing dates"]
+    desk.click("Read Sharing dates")
+    expect desk.is_visible("Students get 3 questions from revision 1.")
+    expect desk.has_text(css("del"), "bread") and desk.has_text(css("ins"), "dates")
+  })
+}
+
+test "Publish is stopped once if the exercise was revised while it was open" with test_tabs {
+  play(() => {
+    tarek = tutor()
+    id = submitted(tarek)
+    desk = editor().open_tab("/exercises/{id}")
+    revise_to(tarek, id, Template { ..sharing, unit: "each" })
+    wait(3s)
+    tarek.send(Server.exercises.submit(latest(tarek, id)))
+    wait(3s)
+
+    desk.click("Publish 3 questions")
+    expect tarek.send(Server.exercises.details(id)).published is none
+    expect desk.has_text(css("body"), "has changed since")
+    desk.click("Publish 3 questions")
+    expect desk.is_visible("Students get 3 questions from revision 2.")
   })
 }

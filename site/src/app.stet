@@ -11,6 +11,7 @@ import ./exercises_screen
 import ./people_screen
 import ./progress_screen
 import ./reset_screens
+import ./review_screen
 import ./round_screen
 import ./sign_in { SignInForm }
 

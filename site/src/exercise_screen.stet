@@ -8,6 +8,8 @@ import ./author_actions { AuthorActions }
 import ./check_report { CheckReport, ProblemList }
 import ./labels
 import ./layout { Shell }
+import ./publication { Publication }
+import ./review_actions { ReviewActions }
 import ./template_sheet { TemplateSheet }
 import ./trial_table { TrialTable }
 
@@ -21,6 +23,7 @@ view ExerciseScreen(id: Text, edit tab: Tab = :report) at "/exercises/{id}" in S
   live exercise = await Server.exercises.details(id)
   live reading = recipe.read(@exercise.template)
   live trials: List<Trial> = if @reading is :ready(made) { checker.try_all(made) } else { [] }
+  live usable = @trials.count(trial => trial.flaw is none)
 
   task live { await Server.follow_changes() }
 
@@ -29,10 +32,20 @@ view ExerciseScreen(id: Text, edit tab: Tab = :report) at "/exercises/{id}" in S
     <Heading exercise={@exercise}/>
     <div class="row">
       if @exercise.is_mine {
-        <AuthorActions exercise={@exercise} has_usable={@trials.any(trial => trial.flaw is none)}/>
+        <AuthorActions exercise={@exercise} has_usable={@usable > 0}/>
+      } else if @exercise.is_editor {
+        <ReviewActions exercise={@exercise} usable={@usable}/>
       }
     </div>
   </header>
+  if @exercise.note is some(note) {
+    <p class="note alert warning">
+      <span><strong>{say(:note_from(note.editor))}</strong>" "<bdi>{note.text}</bdi></span>
+    </p>
+  }
+  if @exercise.published is some(published) {
+    <Publication exercise={@exercise} published={published}/>
+  }
 
   <tabs.Tabs
     id="exercise"
@@ -69,6 +82,7 @@ table Say                             | text: Literal? {
   source                              | `Formulas`
   combinations                        | `All combinations`
   byline(revision: Int, author: Text) | `Revision {revision, number} by {author}`
+  note_from(editor: Text)             | `Note from {editor}:`
 }
 
 Say is translated

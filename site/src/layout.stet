@@ -50,6 +50,11 @@ pub view Shell(children: view()) in Layout {
             <Icon name={icons.square_function}/>{say(:exercises)}
           </NavLink>
         }
+        if @me.abilities.has(:review) {
+          <NavLink section="review" href="/review">
+            <Icon name={icons.clipboard_check}/>{say(:review)}
+          </NavLink>
+        }
         if @me.abilities.has(:manage_people) {
           <NavLink section="people" href="/people">
             <Icon name={icons.users}/>{say(:people)}
@@ -105,6 +110,7 @@ table Say         | text: Literal? {
   practice        | `Practice`
   progress        | `Progress`
   exercises       | `My exercises`
+  review          | `Review`
   people          | `People`
   account         | `Your account`
   change_password | `Change password`

@@ -1,5 +1,7 @@
-// A template as its tutor typed it, to read.
+// A template as its tutor typed it, to read or to compare with another revision.
 import messages
+import extra/diff_view
+import extra/prose_diff { Paragraph, Span }
 import ../../share/template { Template }
 import ./explain { place }
 import ./labels
@@ -11,6 +13,16 @@ pub view TemplateSheet(source: Template) {
       <dd><bdi>{line.text}</bdi></dd>
     }
   </dl>
+}
+
+pub view TemplateChanges(before: Template, after: Template) {
+  <diff_view.Prose before={paragraphs(before)} after={paragraphs(after)}/>
+}
+
+fn paragraphs(source: Template) -> List<Paragraph> {
+  lines(source).map(line => Paragraph {
+    spans: [Span { text: "{line.label}: ", marks: [:bold] }, Span { text: line.text }],
+  })
 }
 
 data Line { label: Text, text: Text }

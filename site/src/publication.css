@@ -1,0 +1,2 @@
+.summary { flex: 1 1 14rem }
+.on-offer { font-weight: 600 }
