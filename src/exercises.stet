@@ -25,10 +25,12 @@ pub data Listed {
 
 pub Listed is fields.Fields
 
+// `picks` says how often students have picked the answer, and then each mistake.
 pub data Published {
   version: Version,
   template: Template,
   questions: Int,
+  picks: List<Int>,
   editor: Text,
   at: Moment,
 }
@@ -91,6 +93,9 @@ fn published(db: State, id: Str, edition: Edition) -> Published {
     version: Version { id, revision: edition.revision },
     template: edition.template,
     questions: edition.variants.size,
+    picks: List.filled_by(1 + edition.template.mistakes.size, source => {
+      db.answers.count_by(it => it.choice, (id, edition.revision, source))
+    }),
     editor: account.name_of(db, edition.editor_id),
     at: edition.published_at,
   }

@@ -55,3 +55,30 @@ test "a student's figures count their own answers, and no unanswered question" {
     expect tab.is_visible("Start Sharing bread")
   })
 }
+
+test "a tutor sees how often each choice of the published revision is picked" {
+  play(() => {
+    (tarek, eman, salma, omar) = (tutor(), editor(), joined("salma"), joined("omar"))
+    id = published(tarek, eman, single)
+    score_two(omar, published(tarek, eman))
+    for label in ["3", "5/2", "3"] {
+      _ = pick(salma, salma.send(Server.practice.start(id)), label)
+    }
+
+    _ = pick(omar, omar.send(Server.practice.start(id)), "3")
+    tab = tarek.open_tab("/exercises/{id}")
+    tab.click("Results")
+    expect tab.texts(css(".share")) == [
+      "Answer 1 of 4 (25%)",
+      `Wrong choice 1 · You multiplied by {b}. 0 of 4 (0%)`,
+      "Wrong choice 2 · You subtracted. 3 of 4 (75%)",
+    ]
+
+    // An answer to the old revision isn't counted for the new one, even if it comes later.
+    late = omar.send(Server.practice.start(id))
+    republish(tarek, eman, id, Template { ..single, unit: "each" })
+    _ = pick(omar, late, "10")
+    tab.reload()
+    expect tab.is_visible("Nobody has answered a question from revision 2 yet.")
+  })
+}

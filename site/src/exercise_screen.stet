@@ -10,6 +10,7 @@ import ./labels
 import ./layout { Shell }
 import ./publication { Publication }
 import ./review_actions { ReviewActions }
+import ./student_results { StudentResults }
 import ./template_sheet { TemplateSheet }
 import ./trial_table { TrialTable }
 
@@ -17,6 +18,7 @@ table Tab      | title: Say {
   report       | :report
   source       | :source
   combinations | :combinations
+  results      | :results
 }
 
 view ExerciseScreen(id: Text, edit tab: Tab = :report) at "/exercises/{id}" in Shell {
@@ -59,6 +61,11 @@ view ExerciseScreen(id: Text, edit tab: Tab = :report) at "/exercises/{id}" in S
   <tabs.Panel id="exercise">
     match (@tab, @reading) {
       (:source, _) => <TemplateSheet source={@exercise.template}/>
+      (:results, _) => if @exercise.published is some(published) {
+        <StudentResults published={published}/>
+      } else {
+        <p class="empty">{say(:not_published)}</p>
+      }
       (_, :faulty(problems)) => <ProblemList problems={problems}/>
       (:report, :ready(made)) => <CheckReport made={made} trials={@trials}/>
       (:combinations, :ready(made)) => <TrialTable made={made} trials={@trials}/>
@@ -81,6 +88,8 @@ table Say                             | text: Literal? {
   report                              | `Check`
   source                              | `Formulas`
   combinations                        | `All combinations`
+  results                             | `Results`
+  not_published                       | `Students' answers are counted here while the exercise is published.`
   byline(revision: Int, author: Text) | `Revision {revision, number} by {author}`
   note_from(editor: Text)             | `Note from {editor}:`
 }
