@@ -29,6 +29,8 @@
   background-position: -1px -1px;
 }
 
+@media print { .shell > header { display: none } }
+
 /* Signing in */
 .lobby-bar { justify-content: space-between; max-width: 64rem; margin-inline: auto; padding: 1rem 1.5rem }
 .lobby { max-width: 30rem }

@@ -55,7 +55,10 @@ fn set_up_users(name: Str) -> Customer {
     people: [tutor, copy student],
     staff: [copy admin],
     staff_only: ["/_calls/people/*", "/_calls/review/*"],
-    refused: [(signed_out, "/_calls/account/me"), (student, "/_calls/exercises/*")],
+    refused: [
+      (signed_out, "/_calls/account/me"),
+      (student, "/_calls/exercises/* /_calls/worksheet/*"),
+    ],
     leavers: [(leaver, admin.new_call(Server.people.set_disabled(leaver_id, true)))],
   }
 }

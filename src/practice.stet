@@ -6,7 +6,7 @@ import ../share/passage { Piece }
 import ../share/recipe
 import ../share/template { Language }
 import ./access
-import ./question { Question, the_answer }
+import ./question { Question }
 import ./state { Answer, Round, State }
 
 const round_size = 10
@@ -52,14 +52,13 @@ pub fn since(db: State, dealt: Round) -> Since {
 fn shown(dealt: Question, given: Answer?) -> ShownQuestion {
   ShownQuestion {
     wording: dealt.wording,
-    choices: dealt.choices.map(choice => choice.label),
+    choices: dealt.labels(),
     marking: given.map(it => marking(dealt, it.picked)),
   }
 }
 
 fn marking(dealt: Question, picked: Int) -> Marking {
-  right = dealt.choices.find_where(choice => choice.source == the_answer)
-    else panic("every question has its answer")
+  right = dealt.right_position()
   Marking { picked, right, feedback: dealt.choices[picked].feedback, solution: dealt.solution }
 }
 

@@ -17,6 +17,13 @@ pub data Choice { source: Source, value: Fraction, label: List<Piece>, feedback:
 pub data Question { wording: List<Piece>, choices: List<Choice>, solution: List<Piece> }
   where checker.all_differ(choices.map(choice => choice.value))
 
+pub fn Question.labels(self) -> List<List<Piece>> { @choices.map(choice => choice.label) }
+
+pub fn Question.right_position(self) -> Int {
+  @choices.find_where(choice => choice.source == the_answer)
+    else panic("every question has its answer")
+}
+
 // Gives `count` different questions, or all that there are.
 pub fn deal(made: Recipe, variants: [Variant], count: Size, seed: Int) -> List<Question> {
   var rng = random.new(seed), questions = List<Question>()

@@ -11,6 +11,7 @@ import ./progress
 import ./reset
 import ./review
 import ./state { database }
+import ./worksheet
 
 // To keep one user from filling the server, add `calls_per_tenant` (`stet doc OVERLOAD`).
 pub fn config() -> http.Config {
@@ -29,6 +30,7 @@ pub fn add(edit router: backend.Router) {
   progress.add_routes(edit router)
   reset.add_routes(edit router)
   review.add_routes(edit router)
+  worksheet.add_routes(edit router)
   backend.add_sign_out(edit router, database)
   router.background(() => account_mail.send_codes(database))
   router.background(() => account_mail.send_links(database))

@@ -14,6 +14,7 @@ import ./reset_screens
 import ./review_screen
 import ./round_screen
 import ./sign_in { SignInForm }
+import ./worksheet_screen
 
 const config = site.Config {}
 

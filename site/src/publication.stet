@@ -14,6 +14,9 @@ pub view Publication(exercise: Details, published: Published) {
         <p class="on-offer">{say(:on_offer(published.questions, published.version.revision))}</p>
         <small>{say(:published_by(published.editor, locale.moment_date(published.at)))}</small>
       </div>
+      <a class="button" href="/exercises/{published.version.id}/worksheet">
+        <Icon name={icons.printer}/>{say(:worksheet)}
+      </a>
       if exercise.is_editor { <WithdrawButton version={published.version}/> }
     </div>
     if published.template != exercise.template {
@@ -29,6 +32,7 @@ table Say                               | text: Literal? {
   on_offer(count: Int, revision: Int)   | `Students get {count, plural, one {# question} other {# questions}} from revision {revision, number}.`
   published_by(editor: Text, day: Text) | `Published by {editor} on {day}`
   changes(revision: Int)                | `What revision {revision, number} changes`
+  worksheet                             | `Worksheet`
 }
 
 Say is translated

@@ -1,0 +1,90 @@
+// A worksheet to print, with its answer key on a page of its own.
+import icons { Icon }
+import locale
+import messages
+import router
+import ../../src/worksheet { Printed, Sheet, SheetNumber, SheetSize }
+import ../../share/template { Language }
+import ./labels
+import ./layout { Shell }
+import ./math_text { InLanguage, MathText, choice_letter }
+
+const sizes: [SheetSize] = [5, 10, 20, 30]
+
+view WorksheetScreen(
+  id: Text,
+  number: SheetNumber = 1,
+  size: SheetSize = 10,
+) at "/exercises/{id}/worksheet" in Shell {
+  live sheet = await Server.worksheet.sheet(id, number, size)
+
+  <title>{@sheet.title}</title>
+  <div class="controls row">
+    <a class="button ghost" href="/exercises/{id}">{say(:back)}</a>
+    <div class="segmented end" role="group" aria-label={say(:how_many)}>
+      for choice in sizes key choice {
+        <button
+          aria-label={labels.questions(choice)}
+          aria-pressed={choice == size}
+          on.click={router.replace("/exercises/{id}/worksheet?number={number}&size={choice}")}
+        >
+          {locale.number(choice)}
+        </button>
+      }
+    </div>
+    <a class="button" href="/exercises/{id}/worksheet?number={number % 999 + 1}&size={size}">
+      <Icon name={icons.shuffle}/>{say(:another)}
+    </a>
+    <button class="primary" on.click={Window.print()}>
+      <Icon name={icons.printer}/>{say(:print)}
+    </button>
+  </div>
+
+  <InLanguage language={@sheet.language} class="leaf card">
+    <hgroup><h1>{@sheet.title}</h1><p>{say(:sheet(number))}</p></hgroup>
+    <ol class="questions">
+      for i, question in @sheet.questions key i {
+        <PrintedQuestion question={question} language={@sheet.language}/>
+      }
+    </ol>
+  </InLanguage>
+  <AnswerKey sheet={@sheet} number={number}/>
+}
+
+view PrintedQuestion(question: Printed, language: Language) {
+  <li>
+    <p class="wording"><MathText pieces={question.wording}/></p>
+    <div class="options">
+      for position, label in question.choices key position {
+        <span class="option">
+          "({choice_letter(position, language)}) "<MathText pieces={label}/>
+        </span>
+      }
+    </div>
+  </li>
+}
+
+view AnswerKey(sheet: Sheet, number: Int) {
+  <InLanguage language={sheet.language} class="leaf key card">
+    <h2>{say(:answers(number))}</h2>
+    <ol>
+      for i, question in sheet.questions key i {
+        <li>
+          "({choice_letter(question.right, sheet.language)}) "
+          <MathText pieces={question.choices[question.right]}/>
+        </li>
+      }
+    </ol>
+  </InLanguage>
+}
+
+table Say              | text: Literal? {
+  back                 | `Back to the exercise`
+  how_many             | `How many questions`
+  another              | `Another sheet`
+  print                | `Print`
+  sheet(number: Int)   | `Sheet {number, number}`
+  answers(number: Int) | `Answers to sheet {number, number}`
+}
+
+Say is translated

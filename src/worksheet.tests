@@ -1,0 +1,45 @@
+import test_tabs { css }
+import server/scenarios
+import ./account { joined }
+import ./exercises { editor, tutor }
+import ./main { play }
+import ./review { published, submitted }
+
+with scenarios
+
+table answer_to(wording: Str) -> Str {
+  "Share 4 loaves among 3 people." => "4 / 3"
+  "Share 5 loaves among 2 people." => "5 / 2"
+  "Share 5 loaves among 3 people." => "5 / 3"
+  else                             => "a question that's held back"
+}
+
+test "each sheet's key has the letter and value of each answer" with test_tabs {
+  play(() => {
+    tarek = tutor()
+    tab = tarek.open_tab("/exercises/{published(tarek, editor())}")
+    tab.click("Worksheet")
+    for number in 1..=3 {
+      (wordings, key) = (tab.texts(css(".wording")), tab.texts(css(".key li")))
+      expect tab.is_visible("Answers to sheet {number}") and Set.of(wordings).size == 3
+      for i, wording in wordings {
+        expect key[i].ends_with(answer_to(wording))
+        expect tab.texts(css(".questions li:nth-child({i + 1}) .option")).has(key[i])
+      }
+
+      tab.click("Another sheet")
+    }
+  })
+}
+
+test "only its tutor and the editors get a worksheet, and only once it's published" {
+  play(() => {
+    (tarek, eman) = (tutor(), editor())
+    asking = Server.worksheet.sheet(published(tarek, eman), 7, 2)
+    expect tarek.send(asking) == eman.send(asking) and tarek.send(asking).questions.size == 2
+    expect joined("salma").send(asking) fails e and e.kind is :forbidden
+    expect tutor("hany").send(asking) fails e and e.kind is :not_found
+    expect tarek.send(Server.worksheet.sheet(submitted(tarek), 1, 5)) fails e
+      and e.kind is :not_found
+  })
+}
