@@ -38,6 +38,38 @@ test "only an admin can tell what a member's email address is" with scenarios {
   })
 }
 
+test "another student can't tell how Salma answered" with scenarios {
+  set_time_limit(5m)
+  two_worlds.run(play, worlds => {
+    (salma, omar) = (joined("salma"), joined("omar"))
+    id = salma.send(Server.practice.start(published(exercises.tutor(), exercises.editor())))
+    _ = worlds.secretly_either(
+      owner: salma,
+      outsiders: [omar, anonymous()],
+      () => salma.post_call(Server.practice.answer(id, 0, 0)),
+      () => salma.post_call(Server.practice.answer(id, 0, 1)),
+    )
+  })
+}
+
+test "a student can't tell how the answer's formula was written" with scenarios {
+  set_time_limit(5m)
+  two_worlds.run(play, worlds => {
+    (tarek, eman, salma) = (exercises.tutor(), exercises.editor(), joined("salma"))
+    _ = worlds.secretly_either(
+      owner: tarek,
+      outsiders: [salma, anonymous()],
+      () => tarek.post_call(Server.exercises.create(sharing)),
+      () => tarek.post_call(Server.exercises.create(Template { ..sharing, answer: "a : b" })),
+    )
+
+    seen = exercises.latest(tarek, tarek.send(Server.exercises.mine())[0].id)
+    tarek.send(Server.exercises.submit(seen))
+    eman.send(Server.review.publish(seen))
+    _ = salma.send(Server.practice.start(seen.value.id))
+  })
+}
+
 // This is called for each of two users, on one server.
 fn set_up_users(name: Str) -> Customer {
   (student, signed_out, admin) =

@@ -117,3 +117,31 @@ test "a screen that's out of date says what has happened" {
     expect home.has_text(css("body"), "This exercise is no longer published.")
   })
 }
+
+test "no explanation reaches the browser until the question has been answered" {
+  play(() => {
+    _ = published(tutor(), editor(), Template { ..single, solution: "Halve it." })
+    tab = joined("salma").open_tab("/")
+    tab.click("Start Sharing bread")
+    for secret in ["Halve it.", "You multiplied", "You subtracted"] {
+      expect not tab.received_text().contains(secret)
+    }
+
+    choose(tab, "3")
+    expect tab.received_text().contains("Halve it.")
+  })
+}
+
+test "the deepest formulas that are accepted can be saved, read back and drawn" {
+  play(() => {
+    wording: Text = "[{"1/".repeat(15)}b] [{"-".repeat(15)}a]"
+    _ = published(tutor(), editor(), Template { ..single, wording, solution: wording })
+    tab = joined("salma").open_tab("/")
+    tab.click("Start Sharing bread")
+    scenarios.kill()
+    scenarios.start([])
+    tab.reload()
+    choose(tab, "5/2")
+    expect tab.count(css(".solution .stacked")) == 15
+  })
+}

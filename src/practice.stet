@@ -57,6 +57,15 @@ fn shown(dealt: Question, given: Answer?) -> ShownQuestion {
   }
 }
 
+// Two unanswered questions that read the same are sent the same, whichever choice is right in each.
+// Nothing calls this, and it's here for its claim.
+pub fn hides_the_answer(one: Question, other: Question) -> Bool {
+  claim result
+
+  reads_the_same = one.wording == other.wording and one.labels() == other.labels()
+  not reads_the_same or shown(one, none) == shown(other, none)
+}
+
 fn marking(dealt: Question, picked: Int) -> Marking {
   right = dealt.right_position()
   Marking { picked, right, feedback: dealt.choices[picked].feedback, solution: dealt.solution }

@@ -35,6 +35,9 @@ pub fn deal(made: Recipe, variants: [Variant], count: Size, seed: Int) -> List<Q
 }
 
 fn question_for(made: Recipe, variant: Variant, edit rng: Rng) -> Question {
+  // So the choice that's marked right has the answer's value, and no other does.
+  claim every choice in result.choices { variant.choices.get(choice.source) == choice.value }
+
   var choices = List.filled_by(variant.choices.size, source => choice_for(made, variant, source))
   rng.shuffle(edit choices)
   Question {
