@@ -1,0 +1,91 @@
+#!/usr/bin/env python3
+"""Publishes the largest allowed exercise on the built server, restarts it, and plays a round."""
+import contextlib
+import json
+import os
+import re
+import subprocess
+import time
+import urllib.request
+
+URL = os.environ["URL"]
+PASSWORD = "a-password"
+
+# It has 10,000 combinations, all usable, and as many blanks and choices as there can be.
+LARGEST = {
+    "title": "The largest",
+    "wording": "[a/b + c/d + m/n] " * 27,
+    "solution": "{a/b + c/d + m/n} " * 27,
+    "blanks": [
+        {"id": i, "name": name, "low": 1, "high": high}
+        for i, (name, high) in enumerate(zip("abcdmn", [10, 10, 5, 5, 2, 2]))
+    ],
+    "answer": "a/b + c/d + m/n",
+    "mistakes": [
+        {"id": i, "formula": f"a/b + c/d + m/n + {i}", "feedback": "{a/b + c/d + m/n} " * 11}
+        for i in range(1, 6)
+    ],
+}
+
+
+def eventually(attempt):
+    for _ in range(300):
+        with contextlib.suppress(OSError):
+            if found := attempt():
+                return found
+        time.sleep(0.1)
+    raise TimeoutError(open("server.log").read())
+
+
+@contextlib.contextmanager
+def server():
+    settings = {"ADMIN_EMAIL": "admin@example.com", "ADMIN_PASSWORD": PASSWORD, "SMTP": "log"}
+    with open("server.log", "a") as log:
+        process = subprocess.Popen(
+            [os.environ["PROGRAM"]], env=os.environ | settings, stdout=log, stderr=log
+        )
+    try:
+        eventually(lambda: urllib.request.urlopen(f"{URL}/healthz"))
+        yield
+    finally:
+        process.kill()
+        process.wait()
+
+
+def visitor():
+    opener = urllib.request.build_opener(urllib.request.HTTPCookieProcessor())
+
+    def call(export, **arguments):
+        headers = {"content-type": "application/json", "origin": URL}
+        body = json.dumps(arguments).encode()
+        reply = opener.open(urllib.request.Request(f"{URL}/_calls/{export}", body, headers))
+        return json.loads(reply.read() or "null")
+
+    return call
+
+
+def signed_in(name):
+    call = visitor()
+    call("account/sign_in", email=f"{name}@example.com", password=PASSWORD)
+    return call
+
+
+with server():
+    admin = signed_in("admin")
+    admin("people/invite", name="Tarek", email="tarek@example.com", role="tutor")
+    link = eventually(lambda: re.search(r"/reset#([\w.-]+)", open("server.log").read()))
+    visitor()("reset/set_password", code=link[1], password=PASSWORD)
+
+    tarek = signed_in("tarek")
+    exercise = tarek("exercises/create", source=LARGEST)
+    tarek("exercises/submit", seen={"id": exercise, "revision": 1})
+    started = time.monotonic()
+    admin("review/publish", seen={"id": exercise, "revision": 1})
+    print(f"Publishing took {time.monotonic() - started:.2f} s.")
+
+with server():
+    assert tarek("catalog/offers")[0]["questions"] == 10_000
+    round_id = tarek("practice/start", exercise_id=exercise)
+    tarek("practice/answer", round_id=round_id, position=9, picked=5)
+    questions = tarek("practice/round", id=round_id)["questions"]
+    assert len(questions) == 10 and questions[9]["marking"]["picked"] == 5
