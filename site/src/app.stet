@@ -13,7 +13,7 @@ import ./progress_screen
 import ./reset_screens
 import ./review_screen
 import ./round_screen
-import ./sign_in { SignInForm }
+import ./welcome { Welcome }
 import ./worksheet_screen
 
 const config = site.Config {}
@@ -23,7 +23,7 @@ const config = site.Config {}
 view ErrorPage(error: CallError) at else in Lobby {
   // If a session has just ended, the layout is already offering a sign-in.
   if error.kind is :signed_out and not Server.session_ended {
-    <SignInForm/>
+    <Welcome/>
   } else {
     <h1>{error.message}</h1>
     <a href="/">{say(:home)}</a>

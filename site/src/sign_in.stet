@@ -9,7 +9,7 @@ pub view SignInForm() {
   var is_joining = false
 
   <div class="card stack sign-in">
-    <h1>{say(:welcome)}</h1>
+    <h2>{say(:welcome)}</h2>
     if @is_joining {
       <JoinForm/>
     } else {
