@@ -145,3 +145,21 @@ test "the deepest formulas that are accepted can be saved, read back and drawn" 
     expect tab.count(css(".solution .stacked")) == 15
   })
 }
+
+test "a student practices in Arabic, from right to left" {
+  play(() => {
+    _ = published(tutor(), editor(), Template {
+      ..examples.triangle_area,
+      conditions: "ق = ١٠، ع = ٧",
+    })
+
+    tab = joined("salma").open_tab("/")
+    tab.click("العربية")
+    tab.click("ابدأ مساحة المثلث")
+    expect tab.attribute(css(".question"), "dir") == "rtl"
+    expect tab.texts(css(".wording")) == ["مثلث طول قاعدته ١٠ سم وارتفاعه ٧ سم. ما مساحته؟"]
+    tab.click("٣٥ سم²")
+    tab.click("صحّح إجابتي")
+    expect tab.texts(css(".outcome")) == ["إجابة صحيحة!"]
+  })
+}
