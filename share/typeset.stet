@@ -1,5 +1,5 @@
 // Numbers and formulas as they're shown, with stacked fractions and raised powers.
-import ./formula { Formula, Operator }
+import ./formula { Comparison, Condition, Formula, Operator }
 import ./fraction { Fraction }
 import ./template { Bound, Language, NumberStyle }
 
@@ -54,6 +54,20 @@ pub fn written(shown: Formula, numbers: [Bound], language: Language) -> Math {
       combined(written(left, numbers, language), operator, written(right, numbers, language))
     }
   }
+}
+
+pub fn written_condition(shown: Condition, numbers: [Bound], language: Language) -> Math {
+  (left, right) = (written(shown.left, numbers, language), written(shown.right, numbers, language))
+  :row([left, :sign(comparison_sign(shown.comparison)), right])
+}
+
+table comparison_sign(comparison: Comparison) -> Str {
+  :below    => " < "
+  :at_most  => " ≤ "
+  :equal    => " = "
+  :unequal  => " ≠ "
+  :at_least => " ≥ "
+  :above    => " > "
 }
 
 fn combined(left: Math, operator: Operator, right: Math) -> Math {

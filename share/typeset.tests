@@ -41,3 +41,9 @@ test "what's shown has the same value as the formula that it came from" {
     expect formula.evaluate(parser.parse_formula(filled(text), []), []) == expected
   }
 }
+
+test "a condition is written out with its numbers" {
+  sign = each("<", "≤", "=", "≠", "≥", ">")
+  condition = parser.parse_conditions("a {sign} 1", ["a"])[0]
+  expect written_condition(condition, [2], :english).plain() == "2 {sign} 1"
+}

@@ -15,7 +15,10 @@
 .brand { display: flex; align-items: center; gap: .6rem; font-size: 1.2rem; font-weight: 700; color: inherit; text-decoration: none }
 .logo { display: grid; place-items: center; width: 2rem; height: 2rem; border-radius: .5rem; background: #1f4e9e }
 .logo svg { color: var(--gold); stroke-width: 3 }
-.who { display: grid; text-align: start; line-height: 1.2 }
+.who { max-width: 11rem; overflow: hidden; text-align: start; text-overflow: ellipsis; white-space: nowrap; line-height: 1.2 }
+.who small { display: block }
+.standing { gap: .4rem 1.25rem }
+form:has(> .field-row) { max-width: none }
 .field-row { display: grid; grid-template-columns: repeat(auto-fit, minmax(11rem, 1fr)); gap: 1rem; align-items: start }
 .onward { align-self: end; justify-self: end; min-width: 11rem; min-height: 2.75rem }
 .bars { display: grid; grid-template-columns: repeat(auto-fill, minmax(min(100%, 26rem), 1fr)); gap: 1.1rem 3rem }
@@ -36,6 +39,7 @@
 .lobby { max-width: 30rem }
 .lobby:has(.welcome) { max-width: 64rem }
 .sign-in { width: 100%; max-width: 24rem; margin-inline: auto }
+.sign-in button { width: 100% }
 .signed-out { visibility: hidden }
 .sign-in-again { width: 26rem; border: 0; background: none; box-shadow: none }
 .sign-in-again[open] { display: grid; gap: 1rem }

@@ -86,6 +86,7 @@ test "a visitor sees what the app does, and joins as a student" with scenarios, 
     tab = open_tab("/")
     expect tab.texts(css(".verdict"))
       == ["Wording divides by zero", "Answer and Wrong choice 1 are equal", "Usable", "Usable"]
+    expect tab.is_visible("العربية")
     join_by_form(tab, "salma")
     expect tab.texts(css("nav a")) == ["Practice", "Progress"]
     tab.click("Your account")

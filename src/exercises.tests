@@ -158,6 +158,7 @@ test "the live check counts each reason, and shows the combinations behind it" w
     scenarios.wait(1s)
     expect tab.is_visible("No usable questions")
     expect tab.texts(css(".outcome")) == ["Condition 1 isn't met 8"]
+    expect tab.texts(css(".at-fault .sum")) == ["4 > 5"]
 
     tab.type("Answer", "")
     scenarios.wait(1s)

@@ -2,7 +2,7 @@
 import calls { CallError }
 import messages
 import site
-import ./layout { Lobby }
+import ./layout { Layout, LobbyFrame }
 import ./account_screen
 import ./catalog_screen
 import ./editor_screens
@@ -20,14 +20,16 @@ const config = site.Config {}
 
 // This takes a screen's place if there's no such address, or if a query that the screen awaits is
 // refused.
-view ErrorPage(error: CallError) at else in Lobby {
-  // If a session has just ended, the layout is already offering a sign-in.
-  if error.kind is :signed_out and not Server.session_ended {
-    <Welcome/>
-  } else {
-    <h1>{error.message}</h1>
-    <a href="/">{say(:home)}</a>
-  }
+view ErrorPage(error: CallError) at else in Layout {
+  <LobbyFrame>
+    // If a session has just ended, the layout is already offering a sign-in.
+    if error.kind is :signed_out and not Server.session_ended {
+      <Welcome/>
+    } else {
+      <h1>{error.message}</h1>
+      <a href="/">{say(:home)}</a>
+    }
+  </LobbyFrame>
 }
 
 table Say | text: Literal? {

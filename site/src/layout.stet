@@ -28,7 +28,9 @@ pub view Layout(children: view()) {
 }
 
 // Goes around the screens that a visitor can see.
-pub view Lobby(children: view()) in Layout {
+pub view Lobby(children: view()) in Layout { <LobbyFrame>children()</LobbyFrame> }
+
+pub view LobbyFrame(children: view()) {
   <header class="lobby-bar row"><Brand/><LanguageLink/></header>
   <main class="flow lobby">children()</main>
 }
@@ -72,7 +74,7 @@ view Brand() {
 }
 
 view NavLink(section: Str, children: view(), ...a) {
-  <a aria-current={if (router.segments().first() else "") == section { "page" }} ...>
+  <a aria-current={if router.segments().join("/") == section { "page" }} ...>
     children()
   </a>
 }

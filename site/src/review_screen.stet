@@ -18,11 +18,9 @@ view ReviewScreen() at "/review" in Shell {
   if @waiting.is_empty() {
     <p class="empty">{say(:nothing_waiting)}</p>
   } else {
-    <div class="card">
-      <ul class="list waiting">
-        for row in @waiting { <WaitingRow row={row}/> }
-      </ul>
-    </div>
+    <ul class="list waiting">
+      for row in @waiting { <WaitingRow row={row}/> }
+    </ul>
   }
   <section class="stack">
     <h2>{say(:library)}</h2>

@@ -4,6 +4,7 @@ import ../../share/passage { Piece }
 import ../../share/recipe { Place, Recipe }
 import ../../share/typeset
 import ./explain
+import ./flaws
 import ./math_text { InLanguage, MathText }
 
 pub view TrialPreview(made: Recipe, trial: Trial) {
@@ -11,6 +12,14 @@ pub view TrialPreview(made: Recipe, trial: Trial) {
 
   <InLanguage language={made.notation.language} class="preview paper">
     <p class="numbers muted">{numbers_text(made, trial)}</p>
+    if trial.flaw is some(:unmet_condition(index)) {
+      unmet =
+        typeset.written_condition(made.conditions[index], trial.numbers, made.notation.language)
+      <div class="working at-fault">
+        <span class="label"><bdi>{flaws.reason(trial.flaw)}</bdi></span>
+        <span class="sum"><MathText pieces={[:math(unmet)]}/></span>
+      </div>
+    }
     <p class="wording" class.at-fault={is_at_fault(trial, :wording)}>
       <MathText pieces={made.wording.fill(trial.numbers, made.notation)}/>
     </p>

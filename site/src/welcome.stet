@@ -41,9 +41,9 @@ view Verdict(made: Recipe, trial: Trial) {
   </span>
 }
 
-table Say | text: Literal? {
+table Say  | text: Literal? {
   headline | `One exercise. Hundreds of good questions.`
-  pitch | `Tutors write a question once, with blanks. Masael tries every combination of numbers and holds back the bad ones. Students practice the rest, and learn from each mistake.`
+  pitch    | `Tutors write a question once, with blanks. Masael tries every combination of numbers and holds back the bad ones. Students practice the rest, and learn from each mistake.`
 }
 
 Say is translated
