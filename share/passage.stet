@@ -73,28 +73,28 @@ fn ends_in_division(words: Str) -> Bool fails Typo {
 
 // A value that can't be worked out is shown as "?". Only a question that's held back has one.
 pub fn Passage.fill(self, numbers: [Bound], notation: Notation) -> List<Piece> {
-  var pieces = List<Piece>()
-  for part in @parts {
-    pieces.push(match part {
-      :words(text) => :words(text)
-      :written(inner) => :math(typeset.written(inner, numbers, notation.language))
-      :value(inner) => {
-        shown = typeset.number(formula.evaluate(inner, numbers), notation) catch _ {
-          Math.sign("?")
-        }
-
-        :math(if ends_in_a_sign(pieces) { shown.after_a_sign() } else { shown })
-      }
-    })
-  }
-
-  pieces
+  List.filled_by(@parts.size, index => match @parts[index] {
+    :words(text) => :words(text)
+    :written(inner) => :math(typeset.written(inner, numbers, notation.language))
+    :value(inner) => {
+      value = formula.evaluate(inner, numbers) catch _ { return :math(:sign("?")) }
+      shown = typeset.number(value, notation)
+      :math(if @is_beside_a_sign(index) { shown.after_a_sign() } else { shown })
+    }
+  })
 }
 
 const signs: [Str] = ["+", "-", "−", "×", "÷", "/"]
+const powers: [Str] = ["^", "²", "³"]
 
-fn ends_in_a_sign(pieces: [Piece]) -> Bool {
-  pieces.last() is some(:words(text)) and signs.any(sign => text.trim().ends_with(sign))
+// A negative value there would be misread without brackets, as in 5 − −3 or −3².
+fn Passage.is_beside_a_sign(self, index: Int) -> Bool {
+  if @parts.get(index - 1) is some(:words(before))
+      and signs.any(sign => before.trim().ends_with(sign)) {
+    return true
+  }
+
+  @parts.get(index + 1) is some(:words(after)) and powers.any(power => after.starts_with(power))
 }
 
 pub fn plain(pieces: [Piece]) -> Text {

@@ -15,6 +15,7 @@ test "braces give a value, and square brackets the working" {
   expect filled(`So [a / b] is {a / b}.`) == "So 6/(−4) is −3/2."
   expect filled(`Solve {b}x + {b} = {a}`) == "Solve −4x + (−4) = 6"
   expect filled(`It's {a / zero}`) == "It's ?"
+  expect filled(`{b}² and {a}²`) == "(−4)² and 6²"
   expect filled("") == ""
 }
 
