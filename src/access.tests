@@ -4,11 +4,11 @@ import server/two_worlds
 import ../share/recipe { sharing }
 import ../share/template { Template }
 import ./account { joined, signed_in }
+import ./exercises
 import ./main { play }
 import ./people { invited }
 import ./practice
 import ./review { published }
-import ./exercises
 
 // This fails if a user can see or change what's another's, or use what's only for staff. It finds
 // each export by itself, and the list is what the app is meant to share.

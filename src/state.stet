@@ -9,6 +9,7 @@ import ../share/recipe { Recipe }
 import ../share/template { Language, Template, Topic }
 import ./question { Question, Source }
 import ./roles { Role }
+import ./state_rules
 
 // A form shows the message that follows each `where`.
 pub type UserName = Text
@@ -118,7 +119,7 @@ pub State is saved_state.Stored {
   // nothing is saved.
   fn rules(before: State, after: State, edit tx: saved_state.Tx) {
     // A new table won't compile until it's listed here. Give it a rule, or write `name: _`.
-    State { names, exercises, editions, rounds, questions, answers } = after
+    State { names, exercises: _, editions: _, rounds: _, questions, answers } = after
 
     only_own_name = names.all_changes(before.names, (member_id, _, _) => member_id == tx.user_id)
     tx.guard_rule(
@@ -126,65 +127,11 @@ pub State is saved_state.Stored {
       only_own_name or tx.role >= Role.admin.rank(),
     )
 
-    only_authors = exercises.all_changes(before.exercises, (_, was, now) => {
-      is_authors_change(was, now, tx.user_id, tx.role) or is_same_work(was, now)
-    })
+    state_rules.for_writing(before, after, edit tx)
+    state_rules.for_publishing(before, after, edit tx)
+    state_rules.for_practice(before, after, edit tx)
 
-    kept_only_authors =
-      tx.keeps_rule("only its author, who is a tutor, writes or deletes an exercise", only_authors)
-    proved require kept_only_authors
-
-    counts_revisions = exercises.all_changes(before.exercises, (_, was, now) => {
-      (some(earlier), some(later)) = (was, now) else return true
-      is_same_work(was, now) or (later.revision > earlier.revision and later.status is :draft)
-    })
-
-    kept_counts_revisions =
-      tx.keeps_rule("a changed exercise is a new revision, and a draft again", counts_revisions)
-    proved require kept_counts_revisions
-
-    only_editors = editions.all_changes(before.editions, (_, _, now) => {
-      tx.role >= Role.editor.rank() and now?.author_id != tx.user_id
-    })
-
-    kept_only_editors = tx.keeps_rule(
-      "only an editor publishes or withdraws, and nobody publishes their own",
-      only_editors,
-    )
-    proved require kept_only_editors
-
-    as_submitted = editions.all_changes(before.editions, (id, _, now) => {
-      edition = now else return true
-      before.exercises.get(id) is some(exercise) and is_as_submitted(edition, exercise)
-    })
-
-    kept_as_submitted =
-      tx.keeps_rule("what's published is the revision that was submitted", as_submitted)
-    proved require kept_as_submitted
-
-    // With the claim on `usable_set`, this means that no published question divides by zero or has
-    // two equal choices.
-    only_usable = editions.all_changes(before.editions, (_, _, now) => {
-      edition = now else return true
-      not edition.variants.is_empty() and edition.variants == checker.usable_set(edition.template)
-    })
-
-    kept_only_usable =
-      tx.keeps_rule("the published questions are exactly the usable ones", only_usable)
-    proved require kept_only_usable
-
-    is_fixed = rounds.all_old_rows(before.rounds, _ => false)
-      and questions.all_old_rows(before.questions, _ => false)
-      and answers.all_old_rows(before.answers, _ => false)
-    kept_is_fixed = tx.keeps_rule("a round, its questions and their answers never change", is_fixed)
-    proved require kept_is_fixed
-
-    own_work = rounds.all_new_values(before.rounds, row => row.owner, id => id == tx.user_id)
-      and questions.all_new_values(before.questions, row => row.owner, id => id == tx.user_id)
-      and answers.all_new_values(before.answers, row => row.owner, id => id == tx.user_id)
-    kept_own_work = tx.keeps_rule("nobody practices in someone else's name", own_work)
-    proved require kept_own_work
-
+    // This one looks inside private rows, so it can't be in a function that a query could call.
     marked_as_shown = answers.all_changes(before.answers, (key, _, now) => {
       stored = now else return true
       reader = private_rows.read_as(stored.owner)
@@ -198,24 +145,4 @@ pub State is saved_state.Stored {
       tx.keeps_rule("an answer is marked against the question that was shown", marked_as_shown)
     proved require kept_marked_as_shown
   }
-}
-
-fn is_authors_change(was: Exercise?, now: Exercise?, user_id: Str, rank: Int) -> Bool {
-  rank >= Role.tutor.rank()
-    and (was is none or was?.author_id == user_id)
-    and (now is none or now?.author_id == user_id)
-}
-
-fn is_as_submitted(edition: Edition, exercise: Exercise) -> Bool {
-  exercise.status is :submitted
-    and edition.author_id == exercise.author_id
-    and edition.revision == exercise.revision
-    and edition.template == exercise.template
-}
-
-fn is_same_work(was: Exercise?, now: Exercise?) -> Bool {
-  (some(earlier), some(later)) = (was, now) else return false
-  earlier.author_id == later.author_id
-    and earlier.revision == later.revision
-    and earlier.template == later.template
 }

@@ -1,0 +1,97 @@
+// The rules that `State.rules` holds every change to. Each `proved require` has the prover show
+// that no mutation can break its rule. state.tests breaks each one on purpose.
+import server/saved_state { Tx }
+import ../share/checker
+import ./roles { Role }
+import ./state { Edition, Exercise, State }
+
+pub fn for_writing(before: State, after: State, edit tx: Tx) {
+  exercises = after.exercises
+
+  only_authors = exercises.all_changes(before.exercises, (_, was, now) => {
+    is_authors_change(was, now, tx.user_id, tx.role) or is_same_work(was, now)
+  })
+
+  kept_only_authors =
+    tx.keeps_rule("only its author, who is a tutor, writes or deletes an exercise", only_authors)
+  proved require kept_only_authors
+
+  counts_revisions = exercises.all_changes(before.exercises, (_, was, now) => {
+    (some(earlier), some(later)) = (was, now) else return true
+    is_same_work(was, now) or (later.revision > earlier.revision and later.status is :draft)
+  })
+
+  kept_counts_revisions =
+    tx.keeps_rule("a changed exercise is a new revision, and a draft again", counts_revisions)
+  proved require kept_counts_revisions
+}
+
+pub fn for_publishing(before: State, after: State, edit tx: Tx) {
+  editions = after.editions
+
+  only_editors = editions.all_changes(before.editions, (_, _, now) => {
+    tx.role >= Role.editor.rank() and now?.author_id != tx.user_id
+  })
+
+  kept_only_editors = tx.keeps_rule(
+    "only an editor publishes or withdraws, and nobody publishes their own",
+    only_editors,
+  )
+  proved require kept_only_editors
+
+  as_submitted = editions.all_changes(before.editions, (id, _, now) => {
+    edition = now else return true
+    before.exercises.get(id) is some(exercise) and is_as_submitted(edition, exercise)
+  })
+
+  kept_as_submitted =
+    tx.keeps_rule("what's published is the revision that was submitted", as_submitted)
+  proved require kept_as_submitted
+
+  // With the claim on `usable_set`, this means that no published question divides by zero or has
+  // two equal choices.
+  only_usable = editions.all_changes(before.editions, (_, _, now) => {
+    edition = now else return true
+    not edition.variants.is_empty() and edition.variants == checker.usable_set(edition.template)
+  })
+
+  kept_only_usable =
+    tx.keeps_rule("the published questions are exactly the usable ones", only_usable)
+  proved require kept_only_usable
+}
+
+pub fn for_practice(before: State, after: State, edit tx: Tx) {
+  State { rounds, questions, answers, .. } = after
+
+  is_fixed = rounds.all_old_rows(before.rounds, _ => false)
+    and questions.all_old_rows(before.questions, _ => false)
+    and answers.all_old_rows(before.answers, _ => false)
+  kept_is_fixed = tx.keeps_rule("a round, its questions and their answers never change", is_fixed)
+  proved require kept_is_fixed
+
+  own_work = rounds.all_new_values(before.rounds, row => row.owner, id => id == tx.user_id)
+    and questions.all_new_values(before.questions, row => row.owner, id => id == tx.user_id)
+    and answers.all_new_values(before.answers, row => row.owner, id => id == tx.user_id)
+  kept_own_work = tx.keeps_rule("nobody practices in someone else's name", own_work)
+  proved require kept_own_work
+}
+
+fn is_authors_change(was: Exercise?, now: Exercise?, user_id: Str, rank: Int) -> Bool {
+  rank >= Role.tutor.rank()
+    and (was is none or was?.author_id == user_id)
+    and (now is none or now?.author_id == user_id)
+}
+
+fn is_as_submitted(edition: Edition, exercise: Exercise) -> Bool {
+  exercise.status is :submitted
+    and edition.author_id == exercise.author_id
+    and edition.revision == exercise.revision
+    and edition.template == exercise.template
+}
+
+fn is_same_work(was: Exercise?, now: Exercise?) -> Bool {
+  (some(earlier), some(later)) = (was, now) else return false
+  earlier.author_id == later.author_id
+    and earlier.revision == later.revision
+    and earlier.template == later.template
+}
