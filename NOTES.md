@@ -21,8 +21,33 @@ The brief is silent on these, so each has been decided for now.
 
 **People**
 
-7. Anyone can join, as a *student*. A student practices published exercises, and never sees a formula.
+7. Anyone can join, as a *student*. A student practices published exercises, and never sees their templates.
 8. Nobody sees or answers another person's rounds, not even an admin.
 9. A *tutor* can also write exercises, and sees only their own. Only its author changes or deletes an exercise.
 10. An *editor* can also read every exercise, and publish, send back or withdraw one. Nobody publishes their own.
 11. An *admin* can also invite people, give roles and disable accounts.
+
+## Other rules
+**Writing**
+- In wording, a solution or feedback, `{a * b}` shows a value, and `[a/b + 1]` shows the formula with its numbers.
+- Outside those, / or ÷ has to come before a letter, as in km/h, or before a value in braces, which may not be zero. A colon there is only punctuation.
+- A formula has + − × ÷ / ^ and brackets, and a colon means ÷. A slash makes a fraction, and binds tighter than ÷. "2a" is refused. Digits and names may be Arabic.
+- A formula may be 16 steps deep, a range's ends have up to five digits, and an exercise has 1 to 5 wrong choices.
+- An Arabic exercise reads from right to left with Arabic-Indic digits, whatever the page's language is.
+
+**Checking.** A combination is also held back, for the first reason that's found, if:
+- it fails one of the tutor's conditions;
+- any step needs over nine digits above or below a fraction's line, or is 0^0, or has an exponent that isn't whole;
+- a choice is negative, unless the tutor allows that, or isn't whole or a decimal of up to three places when they've asked for one;
+- it reads the same as an earlier usable question, or as any combination that has a different answer.
+
+**Publishing**
+- A draft is saved even with typos, but needs a usable question to be sent for review.
+- Changing an exercise makes it a draft again, and takes it out of the queue. The published revision stays until another replaces it.
+- Sending back or withdrawing needs a note, which stays until the exercise is published.
+- A published exercise has to be withdrawn before it's deleted. Students keep their rounds.
+- The counts of what students pick, and the worksheets, are for the published revision only. A sheet's number and size always give the same sheet.
+
+**Practicing**
+- A round has ten different questions, or all that there are, with the choices shuffled.
+- An account can start 100 rounds in 24 hours.

@@ -119,7 +119,7 @@ pub State is saved_state.Stored {
   // nothing is saved.
   fn rules(before: State, after: State, edit tx: saved_state.Tx) {
     // A new table won't compile until it's listed here. Give it a rule, or write `name: _`.
-    State { names, exercises: _, editions: _, rounds: _, questions, answers } = after
+    State { names, exercises: _, editions: _, rounds: _, questions: _, answers } = after
 
     only_own_name = names.all_changes(before.names, (member_id, _, _) => member_id == tx.user_id)
     tx.guard_rule(
