@@ -63,7 +63,7 @@ test "a student works through a round, across a reload, and sees how they did" {
       }
     }
 
-    expect tab.texts(css(".score")) == ["2 out of 3"]
+    expect tab.texts(css(".score")) == ["2 out of 3"] and tab.has_text(css(".praise"), "Good work.")
     expect tab.count(css(".track .is-right")) == 2 and tab.count(css(".track .is-wrong")) == 1
     expect tab.texts(css(".is-wrong .value")) == ["12"]
     expect tab.texts(css(".is-right .value")).sorted() == ["4 / 3", "5 / 2", "5 / 3"]
@@ -161,5 +161,19 @@ test "a student practices in Arabic, from right to left" {
     tab.click("٣٥ سم²")
     tab.click("صحّح إجابتي")
     expect tab.texts(css(".outcome")) == ["إجابة صحيحة!"]
+  })
+}
+
+test "a round has ten questions, and isn't a best score until it's finished" {
+  play(() => {
+    _ = published(tutor(), editor(), examples.sale_price)
+    tab = joined("salma").open_tab("/")
+    tab.click("Start Price after a discount")
+    expect tab.is_visible("Question 1 of 10")
+    choose(tab, css(".pick:first-child input"))
+    tab.click("Practice")
+    expect tab.count(css(".best")) == 0
+    tab.click("Continue Price after a discount")
+    expect tab.is_visible("Question 2 of 10")
   })
 }

@@ -1,4 +1,4 @@
-import test_tabs { open_tab }
+import test_tabs { css, open_tab }
 import server/scenarios { TestClient, anonymous, checkpoint }
 import ./account { mailed_code, signed_in }
 import ./main { play }
@@ -33,6 +33,8 @@ test "an admin invites another admin, demotes them, and disables them" with scen
     expect ann.send(Server.people.list()).size == 2
     office.click("Manage ann@example.com")
     office.click("Change to Student")
+    expect office.texts(css("tbody tr"))
+      == ["Admin admin@example.com Admin", "ann ann@example.com Student"]
     expect ann.send(Server.people.list()) fails e and e.kind is :forbidden
     office.click("Manage ann@example.com")
     office.click("Disable")

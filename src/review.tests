@@ -169,6 +169,12 @@ test "the longest wait comes first, and a revision shows what it changes" with t
     desk.click("Read Sharing dates")
     expect desk.is_visible("Students get 3 questions from revision 1.")
     expect desk.has_text(css("del"), "bread") and desk.has_text(css("ins"), "dates")
+
+    // Withdrawing the old revision leaves the new one waiting.
+    desk.click("Withdraw…")
+    desk.type("Note for the tutor", "A better one is coming.")
+    desk.click("Withdraw")
+    expect desk.count(css(".on-offer")) == 0 and desk.is_visible("In review")
   })
 }
 

@@ -1,5 +1,6 @@
 import test_tabs { css }
 import server/scenarios
+import ../share/examples
 import ./account { joined }
 import ./exercises { editor, tutor }
 import ./main { play }
@@ -41,5 +42,17 @@ test "only its tutor and the editors get a worksheet, and only once it's publish
     expect tutor("hany").send(asking) fails e and e.kind is :not_found
     expect tarek.send(Server.worksheet.sheet(submitted(tarek), 1, 5)) fails e
       and e.kind is :not_found
+  })
+}
+
+test "a tutor chooses a sheet's size, and another sheet has other questions" with test_tabs {
+  play(() => {
+    tarek = tutor()
+    tab = tarek.open_tab("/exercises/{published(tarek, editor(), examples.sale_price)}/worksheet")
+    tab.click("5 questions")
+    first = tab.texts(css(".wording"))
+    tab.click("Another sheet")
+    second = tab.texts(css(".wording"))
+    expect first.size == 5 and second.size == 5 and first != second
   })
 }
