@@ -28,6 +28,13 @@ pub spec fn same(x: Exact, y: Exact) -> Bool {
   x.bottom != 0 and y.bottom != 0 and x.top * y.bottom == y.top * x.bottom
 }
 
+// -1 if `x` is below `y`, 0 if they're equal, and 1 if it's above.
+pub spec fn order(x: Exact, y: Exact) -> Int { sign(sum(x, opposite(y))) }
+
+spec fn sign(x: Exact) -> Int {
+  if x.top == 0 { 0 } else if (x.top < 0) == (x.bottom < 0) { 1 } else { -1 }
+}
+
 // ## Lemmas
 
 pub proof fn same_is_transitive(x: Exact, y: Exact, z: Exact) {
@@ -44,6 +51,19 @@ pub proof fn same_sums(a: Exact, b: Exact, x: Exact, y: Exact) {
 
   prove a.top * x.bottom * (b.bottom * y.bottom) == x.top * a.bottom * (b.bottom * y.bottom)
   prove b.top * y.bottom * (a.bottom * x.bottom) == y.top * b.bottom * (a.bottom * x.bottom)
+}
+
+pub proof fn same_order(a: Exact, b: Exact, x: Exact, y: Exact) {
+  require same(a, x) and same(b, y)
+  claim order(a, b) == order(x, y)
+
+  same_sums(a, opposite(b), x, opposite(y))
+  same_sign(sum(a, opposite(b)), sum(x, opposite(y)))
+}
+
+proof fn same_sign(a: Exact, x: Exact) {
+  require same(a, x)
+  claim sign(a) == sign(x)
 }
 
 pub proof fn same_products(a: Exact, b: Exact, x: Exact, y: Exact) {
@@ -76,4 +96,21 @@ pub proof fn same_whole_number(a: Exact, x: Exact, n: Int) {
 
   prove (x.top - n * x.bottom) * a.bottom == 0
   prove x.top == n * x.bottom
+}
+
+pub proof fn divides(divisor: Int, quotient: Int, n: Int) {
+  require divisor != 0 and n == quotient * divisor
+  claim n % divisor == 0
+}
+
+// If `y` is `x` in lower terms, then the parts of `x` have a factor in common. Euclid's steps find one.
+pub spec fn common_factor(x: Exact, y: Exact) -> Int {
+  opaque
+  require same(x, y) and 0 < y.bottom < x.bottom
+  decreases y.bottom
+  claim 1 < result <= x.bottom and x.top % result == 0 and x.bottom % result == 0
+
+  times = x.bottom / y.bottom
+  rest = Exact { top: x.top - times * y.top, bottom: x.bottom - times * y.bottom }
+  if rest.bottom == 0 { times } else { common_factor(x, rest) }
 }

@@ -46,8 +46,28 @@ pub spec fn is_value_of(value: Fraction, formula: Formula, numbers: [Bound]) -> 
   meaning(formula, numbers) is some(x) and same(value.exactly(), x)
 }
 
+// Whether some step of a formula has this trouble, when it's worked out on paper.
+pub spec fn runs_into(trouble: Trouble, formula: Formula, numbers: [Bound]) -> Bool {
+  match formula {
+    :number(_) | :blank(_) => false
+    :brackets(inner) | :negative(inner) => runs_into(trouble, inner, numbers)
+    :operation(left, operator, right) => runs_into(trouble, left, numbers)
+      or runs_into(trouble, right, numbers)
+      or (meaning(left, numbers) is some(x)
+        and meaning(right, numbers) is some(y)
+        and step_has(trouble, x, operator, y))
+  }
+}
+
+spec fn step_has(trouble: Trouble, x: Exact, operator: Operator, y: Exact) -> Bool {
+  if operator is :power { return fraction.is_trouble_with_power(trouble, x, y) }
+  value = on_paper(x, operator, y) else return trouble is :divides_by_zero
+  trouble is :too_large and fraction.is_too_large(value)
+}
+
 pub fn evaluate(formula: Formula, numbers: [Bound]) -> Fraction fails Trouble {
   claim if succeeds { is_value_of(result, formula, numbers) }
+  claim if fails trouble { runs_into(trouble, formula, numbers) }
 
   match formula {
     :number(value) => value
@@ -56,15 +76,18 @@ pub fn evaluate(formula: Formula, numbers: [Bound]) -> Fraction fails Trouble {
     :negative(inner) => evaluate(inner, numbers).negated()
     :operation(left, operator, right) => {
       (a, b) = (evaluate(left, numbers), evaluate(right, numbers))
+      spec x = meaning(left, numbers) else never
+      spec y = meaning(right, numbers) else never
+      prove every trouble: Trouble {
+        if step_has(trouble, a.exactly(), operator, b.exactly()) {
+          step_has(trouble, x, operator, y)
+        }
+      } by {
+        same_troubles(trouble, operator, a.exactly(), b.exactly(), x, y)
+      }
+
       value = apply(a, operator, b)
-      proof same_results(
-        value.exactly(),
-        operator,
-        a.exactly(),
-        b.exactly(),
-        meaning(left, numbers) else a.exactly(),
-        meaning(right, numbers) else b.exactly(),
-      )
+      proof same_results(value.exactly(), operator, a.exactly(), b.exactly(), x, y)
       value
     }
   }
@@ -101,10 +124,40 @@ proof fn same_results(value: Exact, operator: Operator, a: Exact, b: Exact, x: E
   )
 }
 
+// Nor does a trouble.
+proof fn same_troubles(
+  trouble: Trouble,
+  operator: Operator,
+  a: Exact,
+  b: Exact,
+  x: Exact,
+  y: Exact,
+) {
+  require same(a, x) and same(b, y) and step_has(trouble, a, operator, b)
+  claim step_has(trouble, x, operator, y)
+
+  prove (a.top == 0) == (x.top == 0) and (b.top == 0) == (y.top == 0)
+
+  if operator is :power {
+    if b.top % b.bottom == 0 { exact.same_whole_number(b, y, b.top / b.bottom) }
+    if y.top % y.bottom == 0 { exact.same_whole_number(y, b, y.top / y.bottom) }
+    n = b.top / b.bottom
+    fraction.same_growth(a, x, n)
+    if a.top != 0 {
+      fraction.same_growth(exact.reciprocal(a), exact.reciprocal(x), -n)
+    }
+  } else if on_paper(a, operator, b) is some(value) {
+    same_results(value, operator, a, b, x, y)
+    fraction.same_size(value, on_paper(x, operator, y) else value)
+  }
+}
+
 fn apply(left: Fraction, operator: Operator, right: Fraction) -> Fraction {
   claim if succeeds {
     on_paper(left.exactly(), operator, right.exactly()) is some(x) and same(result.exactly(), x)
   }
+
+  claim if fails trouble { step_has(trouble, left.exactly(), operator, right.exactly()) }
 
   match operator {
     :plus => left.plus(right)
@@ -119,8 +172,34 @@ pub type Comparison = below | at_most | equal | unequal | at_least | above
 
 pub data Condition { left: Formula, comparison: Comparison, right: Formula }
 
+// Whether a condition is true on paper. That's none if either side has no value.
+pub spec fn Condition.meaning(self, numbers: [Bound]) -> Bool? {
+  side = exact.order(try meaning(@left, numbers), try meaning(@right, numbers))
+  match @comparison {
+    :below => side < 0
+    :at_most => side <= 0
+    :equal => side == 0
+    :unequal => side != 0
+    :at_least => side >= 0
+    :above => side > 0
+  }
+}
+
+pub spec fn Condition.runs_into(self, trouble: Trouble, numbers: [Bound]) -> Bool {
+  runs_into(trouble, @left, numbers) or runs_into(trouble, @right, numbers)
+}
+
 pub fn Condition.holds(self, numbers: [Bound]) -> Bool {
+  claim if succeeds { @meaning(numbers) == some(result) }
+  claim if fails trouble { @runs_into(trouble, numbers) }
+
   (left, right) = (evaluate(@left, numbers), evaluate(@right, numbers))
+  proof exact.same_order(
+    left.exactly(),
+    right.exactly(),
+    meaning(@left, numbers) else never,
+    meaning(@right, numbers) else never,
+  )
   match @comparison {
     :below => left.is_below(right)
     :at_most => not right.is_below(left)
