@@ -52,13 +52,9 @@ spec fn is_worked_out(made: Recipe, numbers: [Bound], choices: [Fraction]) -> Bo
     and (every index, choice in made.choices {
       formula.is_value_of(choices[index], choice, numbers)
     })
-    and is_defined(made.wording, numbers)
-    and is_defined(made.solution, numbers)
-    and (every feedback in made.feedback { is_defined(feedback, numbers) })
-}
-
-spec fn is_defined(text: Passage, numbers: [Bound]) -> Bool {
-  every needed in text.formulas { formula.meaning(needed, numbers) is not none }
+    and made.wording.is_defined(numbers)
+    and made.solution.is_defined(numbers)
+    and (every feedback in made.feedback { feedback.is_defined(numbers) })
 }
 
 // All that may be published. A template that has problems gives nothing.
@@ -122,7 +118,7 @@ fn work_out(made: Recipe, numbers: [Bound]) -> List<Fraction> fails Flaw {
 }
 
 fn check_passage(place: Place, text: Passage, numbers: [Bound]) {
-  for needed in text.formulas { _ = value_at(place, needed, numbers) }
+  text.check(numbers) catch trouble { fail Flaw.no_value(place, trouble) }
 }
 
 fn value_at(place: Place, needed: Formula, numbers: [Bound]) -> Fraction {

@@ -103,9 +103,11 @@ pub proof fn divides(divisor: Int, quotient: Int, n: Int) {
   claim n % divisor == 0
 }
 
-// If `y` is `x` in lower terms, then the parts of `x` have a factor in common. Euclid's steps find one.
+// If `y` is `x` in lower terms, then the parts of `x` have a factor in common. Euclid's steps find
+// one.
 pub spec fn common_factor(x: Exact, y: Exact) -> Int {
   opaque
+
   require same(x, y) and 0 < y.bottom < x.bottom
   decreases y.bottom
   claim 1 < result <= x.bottom and x.top % result == 0 and x.bottom % result == 0

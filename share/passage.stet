@@ -3,15 +3,29 @@
 import scan { Scanner }
 import unicode
 import ./formula { Formula }
-import ./fraction
+import ./fraction { Trouble }
 import ./parser { Typo }
 import ./template { Bound }
 import ./typeset { Math, Notation }
 
-pub type Part = words(Text) | value(Formula) | written(Formula)
+// A divisor is a value that the words before it divide by, as in `{a} ÷ {b}`.
+pub type Part = words(Text) | value(Formula) | divisor(Formula) | written(Formula)
 
-// `formulas` are all that have to have a value for the passage to make sense.
-pub data Passage { parts: List<Part> = [], formulas: List<Formula> = [] }
+// These same parts are checked and shown.
+pub type Passage { pub readonly parts: List<Part> }
+  claim every index, part in @parts {
+    if part is :words(words) and awaits_divisor(words) {
+      @parts.get(index + 1) is some(:divisor(_))
+    }
+  }
+
+pub const empty = Passage { parts: [] }
+
+// Whether the words end in / or ÷, apart from any spaces.
+spec fn awaits_divisor(words: Str) -> Bool {
+  utf8_chars(words).filter(char => char != ' ').last() is some(last)
+    and (last == '/' or last == '÷')
+}
 
 // A passage once its numbers are in.
 pub type Piece = words(Text) | math(Math)
@@ -19,26 +33,23 @@ pub type Piece = words(Text) | math(Math)
 const openers = ascii_set("\{[")
 
 pub fn parse(text: Str, names: [Text]) -> Passage fails Typo {
-  var input = scan.new(text.trim()), passage = Passage {}
+  var input = scan.new(text.trim()), parts = List<Part>()
   while not input.is_at_end() {
     words = input.eat_until_one_of(openers)
     divides_by_next = ends_in_division(words)
-    if not words.is_empty() { passage.parts.push(:words(words)) }
+    if not words.is_empty() { parts.push(:words(words)) }
 
     if input.eat("\{") {
       inner = enclosed(edit input, "\{", "}", names)
-      passage.formulas.push(if divides_by_next { reciprocal(inner) } else { inner })
-      passage.parts.push(:value(inner))
+      parts.push(if divides_by_next { :divisor(inner) } else { :value(inner) })
     } else if divides_by_next {
       fail Typo.unchecked_division
     } else if input.eat("[") {
-      inner = enclosed(edit input, "[", "]", names)
-      passage.formulas.push(inner)
-      passage.parts.push(:written(inner))
+      parts.push(:written(enclosed(edit input, "[", "]", names)))
     }
   }
 
-  passage
+  Passage { parts }
 }
 
 fn enclosed(edit input: Scanner, opener: Str, closer: Str, names: [Text]) -> Formula {
@@ -47,13 +58,11 @@ fn enclosed(edit input: Scanner, opener: Str, closer: Str, names: [Text]) -> For
   parser.parse_formula(inner, names)
 }
 
-fn reciprocal(divisor: Formula) -> Formula {
-  :operation(:number(fraction.whole(1)), :over, divisor)
-}
-
 // A division sign among the words may come before a letter, as in km/h, or before a value in
 // braces, which is then checked. Anything else could show a division by zero that no formula has.
 fn ends_in_division(words: Str) -> Bool fails Typo {
+  claim if succeeds and awaits_divisor(words) { result }
+
   var is_dividing = false, has_bracket = false
   for char in words.chars {
     if char is '/' | '÷' | '\u{2044}' | '\u{2215}' {
@@ -71,12 +80,54 @@ fn ends_in_division(words: Str) -> Bool fails Typo {
   is_dividing
 }
 
+// Every formula that's shown has a value on paper, and the words never divide by zero.
+pub spec fn Passage.is_defined(self, numbers: [Bound]) -> Bool {
+  every part in @parts { part.is_defined(numbers) }
+}
+
+spec fn Part.is_defined(self, numbers: [Bound]) -> Bool {
+  match self {
+    :words(_) => true
+    :value(inner) | :written(inner) | :divisor(inner) => formula.evaluate(inner, numbers) succeeds
+      and formula.meaning(inner, numbers) is some(x)
+      and not (self is :divisor(_) and x.top == 0)
+  }
+}
+
+pub spec fn Passage.runs_into(self, trouble: Trouble, numbers: [Bound]) -> Bool {
+  any part in @parts { part.runs_into(trouble, numbers) }
+}
+
+spec fn Part.runs_into(self, trouble: Trouble, numbers: [Bound]) -> Bool {
+  match self {
+    :words(_) => false
+    :value(inner) | :written(inner) => formula.runs_into(trouble, inner, numbers)
+    :divisor(inner) => formula.runs_into(trouble, inner, numbers)
+      or (trouble is :divides_by_zero and formula.meaning(inner, numbers)?.top == 0)
+  }
+}
+
+pub fn Passage.check(self, numbers: [Bound]) fails Trouble {
+  claim if succeeds { @is_defined(numbers) }
+  claim if fails trouble { @runs_into(trouble, numbers) }
+
+  for part in @parts {
+    match part {
+      :words(_) => {}
+      :value(inner) | :written(inner) => _ = formula.evaluate(inner, numbers)
+      :divisor(inner) => if formula.evaluate(inner, numbers).top == 0 {
+        fail Trouble.divides_by_zero
+      }
+    }
+  }
+}
+
 // A value that can't be worked out is shown as "?". Only a question that's held back has one.
 pub fn Passage.fill(self, numbers: [Bound], notation: Notation) -> List<Piece> {
   List.filled_by(@parts.size, index => match @parts[index] {
     :words(text) => :words(text)
     :written(inner) => :math(typeset.written(inner, numbers, notation.language))
-    :value(inner) => {
+    :value(inner) | :divisor(inner) => {
       value = formula.evaluate(inner, numbers) catch _ { return :math(:sign("?")) }
       shown = typeset.number(value, notation)
       :math(if @is_beside_a_sign(index) { shown.after_a_sign() } else { shown })

@@ -1,5 +1,3 @@
-import ./fraction { Trouble }
-
 const blanks: List<Text> = ["a", "b", "zero"]
 const values: [Bound] = [6, -4, 0]
 
@@ -7,9 +5,7 @@ fn filled(text: Str) -> Text {
   plain(parse(text, blanks).fill(values, Notation { language: :english, style: :fraction }))
 }
 
-fn work_out(text: Str) {
-  for needed in parse(text, blanks).formulas { _ = formula.evaluate(needed, values) }
-}
+fn work_out(text: Str) { parse(text, blanks).check(values) }
 
 test "braces give a value, and square brackets the working" {
   expect filled(`So [a / b] is {a / b}.`) == "So 6/(−4) is −3/2."
@@ -33,4 +29,20 @@ test "a division by zero that's only shown is still found" {
 test "a division among the words that couldn't be checked is refused" {
   text = each(`5/0`, `{a} ÷ ٠`, `{a} / ({a} - 6)`, `{a} ÷ -{zero}`, `{a} ÷ [zero + 1]`)
   expect filled(text) fails Typo.unchecked_division
+}
+
+const keys: [Str] = ["", " ", "\u{a0}", "\u{200f}", "(", "-", "0", `{zero}`, `[zero]`, `{a}`]
+
+test "no three keys after a division sign can show a division by zero" {
+  sign = each("/", "÷", "\u{2044}", "\u{2215}")
+  for first in keys {
+    for second in keys {
+      for third in keys {
+        text = "5{sign}{first}{second}{third}"
+        work_out(text) catch _ { continue }
+        digits = filled(text).bytes.filter(byte => byte.is_digit())
+        expect digits.starts_with("56")
+      }
+    }
+  }
 }

@@ -90,7 +90,7 @@ fn Reader.formula_at(edit self, place: Place, text: Str) -> Formula {
 fn Reader.passage_at(edit self, place: Place, text: Str) -> Passage {
   passage.parse(text, @names) catch typo {
     @report(place, :typo(typo))
-    Passage {}
+    passage.empty
   }
 }
 
