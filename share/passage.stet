@@ -4,8 +4,9 @@ import scan { Scanner }
 import unicode
 import ./formula { Formula }
 import ./fraction { Trouble }
+import ./numeral
 import ./parser { Typo }
-import ./template { Bound }
+import ./template { Bound, Language }
 import ./typeset { Math, Notation }
 
 // A divisor is a value that the words before it divide by, as in `{a} ÷ {b}`.
@@ -122,17 +123,54 @@ pub fn Passage.check(self, numbers: [Bound]) fails Trouble {
   }
 }
 
+// The words are the tutor's, and each value reads as what its formula comes to for these numbers.
+pub spec fn Passage.is_shown_as(
+  self,
+  pieces: [Piece],
+  numbers: [Bound],
+  language: Language,
+) -> Bool {
+  pieces.size == @parts.size
+    and every index, part in @parts { part.is_shown_as(pieces[index], numbers, language) }
+}
+
+spec fn Part.is_shown_as(self, piece: Piece, numbers: [Bound], language: Language) -> Bool {
+  match self {
+    :words(text) => piece == :words(text)
+    :written(inner) => piece == :math(typeset.written(inner, numbers, language))
+    :value(inner) | :divisor(inner) => piece is :math(shown)
+      and formula.meaning(inner, numbers) is some(x)
+      and numeral.reads_as(shown, x)
+  }
+}
+
 // A value that can't be worked out is shown as "?". Only a question that's held back has one.
 pub fn Passage.fill(self, numbers: [Bound], notation: Notation) -> List<Piece> {
-  List.filled_by(@parts.size, index => match @parts[index] {
+  claim if @is_defined(numbers) { @is_shown_as(result, numbers, notation.language) }
+
+  List.filled_by(@parts.size, index => @piece(index, numbers, notation))
+}
+
+fn Passage.piece(self, index: Size, numbers: [Bound], notation: Notation) -> Piece {
+  require index < @parts.size
+  claim if @parts[index].is_defined(numbers) {
+    @parts[index].is_shown_as(result, numbers, notation.language)
+  }
+
+  match @parts[index] {
     :words(text) => :words(text)
     :written(inner) => :math(typeset.written(inner, numbers, notation.language))
     :value(inner) | :divisor(inner) => {
       value = formula.evaluate(inner, numbers) catch _ { return :math(:sign("?")) }
       shown = typeset.number(value, notation)
+      proof numeral.has_one_reading(
+        shown,
+        value.exactly(),
+        formula.meaning(inner, numbers) else never,
+      )
       :math(if @is_beside_a_sign(index) { shown.after_a_sign() } else { shown })
     }
-  })
+  }
 }
 
 const signs: [Str] = ["+", "-", "−", "×", "÷", "/"]

@@ -1,6 +1,8 @@
 // Numbers and formulas as they're shown, with stacked fractions and raised powers.
+import ./exact { Exact }
 import ./formula { Comparison, Condition, Formula, Operator }
 import ./fraction { Fraction }
+import ./numeral
 import ./template { Bound, Language, NumberStyle }
 
 pub type Math =
@@ -13,11 +15,16 @@ pub type Math =
 pub data Notation { language: Language, style: NumberStyle }
 
 pub fn number(value: Fraction, notation: Notation) -> Math {
+  claim numeral.reads_as(result, value.exactly())
+
   if value.top >= 0 { return unsigned(value, notation) }
   :row([:sign("−"), unsigned(value.negated(), notation)])
 }
 
 fn unsigned(value: Fraction, notation: Notation) -> Math {
+  proved require value.top >= 0
+  claim numeral.reads_as(result, value.exactly())
+
   if value.bottom == 1 { return digits("{value.top}", notation.language) }
   if notation.style is :decimal and value.thousandths() is some(count) {
     return digits(decimal(count), notation.language)
@@ -27,19 +34,41 @@ fn unsigned(value: Fraction, notation: Notation) -> Math {
 }
 
 fn decimal(thousandths: Int) -> Text {
+  proved require thousandths >= 0
+  claim numeral.is_in_ascii(result)
+  claim numeral.decimal(result) is some(x)
+    and exact.same(x, Exact { top: thousandths, bottom: 1000 })
+
   (units, rest) = (thousandths / 1000, thousandths % 1000)
-  if rest % 100 == 0 { return "{units}.{rest / 100}" }
-  if rest % 10 == 0 { return "{units}.{(rest / 10).zero_pad(2)}" }
-  "{units}.{rest.zero_pad(3)}"
+  if rest % 100 == 0 { return with_point(units, rest / 100, 1) }
+  if rest % 10 == 0 { return with_point(units, rest / 10, 2) }
+  with_point(units, rest, 3)
+}
+
+fn with_point(units: Int, rest: Int, places: Int) -> Text {
+  spec scale = Int(10).power(max(places, 0))
+  proved require units >= 0 and 1 <= places <= 3 and 0 <= rest < scale
+  claim numeral.is_in_ascii(result)
+  claim numeral.decimal(result) == Exact { top: units * scale + rest, bottom: scale }
+
+  "{units}.{rest.zero_pad(places)}"
 }
 
 const arabic_digits: [Str] = ["٠", "١", "٢", "٣", "٤", "٥", "٦", "٧", "٨", "٩"]
 
 fn digits(ascii: Str, language: Language) -> Math {
+  proved require numeral.is_in_ascii(ascii)
+  claim result is :digits(text) and numeral.in_ascii(text) == ascii
+
   if language is :english { return :digits(ascii) }
-  var text = ascii.replace(".", "٫")
-  for digit, arabic in arabic_digits { text = text.replace("{digit}", arabic) }
-  :digits(text)
+  var arabic = ""
+  for at, byte in ascii.bytes {
+    invariant numeral.in_ascii(arabic) == ascii.bytes[..at]
+
+    arabic.add(if byte == '.' { "٫" } else { arabic_digits[byte - '0'] })
+  }
+
+  :digits(arabic)
 }
 
 // The formula with each blank's number in its place, and nothing worked out.
