@@ -39,7 +39,7 @@ The brief is silent on these, so each has been decided for now.
 - it fails one of the tutor's conditions;
 - any step needs over nine digits above or below a fraction's line, or is 0^0, or has an exponent that isn't whole;
 - a choice is negative, unless the tutor allows that, or isn't whole or a decimal of up to three places when they've asked for one;
-- it reads the same as an earlier usable question, or as any combination that has a different answer.
+- it reads the same as an earlier usable question, or as any combination that meets the conditions and has a different answer, even one that's held back.
 
 **Publishing**
 - A draft is saved even with typos, but needs a usable question to be sent for review.

@@ -16,7 +16,8 @@ pub type Flaw =
   | repeated   // An earlier usable question reads the same.
   | ambiguous  // Another combination reads the same, and has a different answer.
 
-// `choices` has the answer first. It's empty if they weren't all worked out.
+// `choices` has the answer first. It stops short if a flaw was found before the rest were worked
+// out.
 pub data Trial { numbers: List<Bound>, choices: List<Fraction>, flaw: Flaw? }
 
 // A combination that makes a good question. `choices` has the answer first.
@@ -93,13 +94,15 @@ pub fn try_all(made: Recipe) -> List<Trial> {
 fn try_one(made: Recipe, numbers: [Bound]) -> Trial {
   claim if result.flaw is none { is_sound(made, result.numbers, result.choices) }
 
-  choices = work_out(made, numbers) catch flaw { return Trial { numbers, choices: [], flaw } }
+  var choices = List<Fraction>()
+  work_out(made, numbers, edit choices) catch flaw { return Trial { numbers, choices, flaw } }
   Trial { numbers, choices, flaw: flaw_in_choices(made, choices) }
 }
 
-// Works out every formula that the question has, and returns the choices.
-fn work_out(made: Recipe, numbers: [Bound]) -> List<Fraction> fails Flaw {
-  claim if succeeds { is_worked_out(made, numbers, result) }
+// Works out every formula that the question has, and adds each choice as it goes.
+fn work_out(made: Recipe, numbers: [Bound], edit choices: List<Fraction>) fails Flaw {
+  proved require choices.is_empty()
+  claim if succeeds { is_worked_out(made, numbers, choices) }
 
   for index, condition in made.conditions {
     is_met = condition.holds(numbers) catch trouble { fail Flaw.no_value(:conditions, trouble) }
@@ -107,14 +110,12 @@ fn work_out(made: Recipe, numbers: [Bound]) -> List<Fraction> fails Flaw {
   }
 
   check_passage(:wording, made.wording, numbers)
-  var choices = List<Fraction>()
   for index, choice in made.choices {
     choices.push(value_at(place_of_choice(index), choice, numbers))
   }
 
   check_passage(:solution, made.solution, numbers)
   for row, feedback in made.feedback { check_passage(:feedback(row), feedback, numbers) }
-  choices
 }
 
 fn check_passage(place: Place, text: Passage, numbers: [Bound]) {

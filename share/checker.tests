@@ -75,6 +75,18 @@ test "a question is held back if its wording doesn't settle its answer" {
   expect flaws(Template { ..product, answer: "a" }) == [none, :ambiguous, :ambiguous, none]
 }
 
+test "a lookalike's answer counts even if a later field of it divides by zero" {
+  (source, bad) = (Template { ..product, answer: "a" }, "1/(a - 2)")
+  expect flaws(Template { ..source, mistakes: [mistake(1, bad, "")] })[2] == :ambiguous
+  expect flaws(Template { ..source, mistakes: [mistake(1, "0", "[{bad}]")] })[2] == :ambiguous
+  expect flaws(Template { ..source, solution: "[{bad}]" })[2] == :ambiguous
+}
+
+test "a condition settles which of two lookalikes is meant" {
+  source = Template { ..product, answer: "a", conditions: "a >= b" }
+  expect flaws(source) == [none, :unmet_condition(0), none, none]
+}
+
 test "a template that has a problem has no usable questions" {
   expect usable_set(Template { ..sharing, solution: "[a +]" }).is_empty()
 }

@@ -19,7 +19,7 @@ fn Row.new(made: Recipe, trial: Trial) -> Row {
   Row {
     numbers: numbers_text(made, trial),
     answer: values.first() else "—",
-    wrong: if values.is_empty() { "—" } else { values[1..].join(comma(made)) },
+    wrong: if values.size < made.choices.size { "—" } else { values[1..].join(comma(made)) },
     verdict: flaws.reason(trial.flaw),
     is_usable: trial.flaw is none,
   }
