@@ -119,19 +119,63 @@ fn Reader.check_blanks(edit self, blanks: [Blank]) {
   if count > max_combinations { @report(:blanks, :too_many_combinations) }
 }
 
+// Whether each blank has been given a number in its range.
+pub spec fn is_combination(blanks: [Blank], numbers: [Bound]) -> Bool {
+  numbers.size == blanks.size
+    and every place, blank in blanks { blank.low <= numbers[place] <= blank.high }
+}
+
 // Every way to give each blank one of its numbers, with the last blank changing fastest.
 pub fn Recipe.combinations(self) -> List<List<Bound>> {
-  var so_far: List<List<Bound>> = [[]]
-  for blank in @blanks {
-    var longer = List<List<Bound>>()
-    for numbers in so_far {
-      for number in blank.low..=blank.high { longer.push(numbers + [number]) }
-    }
+  claim has_each_once(result, @blanks)
 
-    so_far = longer
+  var so_far: List<List<Bound>> = [[]]
+  for place, blank in @blanks {
+    invariant has_each_once(so_far, @blanks[..place])
+
+    so_far = extended(so_far, blank)
   }
 
   so_far
+}
+
+spec fn has_each_once(found: [List<Bound>], blanks: [Blank]) -> Bool {
+  found.all_distinct(numbers => numbers)
+    and every numbers: List<Bound> { found.has(numbers) == is_combination(blanks, numbers) }
+}
+
+fn extended(so_far: [List<Bound>], blank: Blank) -> List<List<Bound>> {
+  proved require so_far.all_distinct(numbers => numbers)
+  claim result.all_distinct(numbers => numbers)
+  claim every numbers: List<Bound> {
+    result.has(numbers) == extends(numbers, so_far, blank.low, blank.high)
+  }
+
+  var longer = List<List<Bound>>()
+  for done, start in so_far {
+    invariant longer.all_distinct(numbers => numbers)
+    invariant every numbers: List<Bound> {
+      longer.has(numbers) == extends(numbers, so_far[..done], blank.low, blank.high)
+    }
+
+    for number in blank.low..blank.high + 1 {
+      invariant longer.all_distinct(numbers => numbers)
+      invariant every numbers: List<Bound> {
+        longer.has(numbers)
+          == (extends(numbers, so_far[..done], blank.low, blank.high)
+            or extends(numbers, [start], blank.low, number - 1))
+      }
+
+      longer.push(start + [number])
+    }
+  }
+
+  longer
+}
+
+// Whether `numbers` is one of `starts`, followed by a number from `low` to `high`.
+spec fn extends(numbers: [Bound], starts: [List<Bound>], low: Int, high: Int) -> Bool {
+  numbers.last() is some(last) and low <= last <= high and starts.has(numbers[..numbers.size - 1])
 }
 
 // A choice as it's shown, with its unit.
