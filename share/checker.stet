@@ -5,6 +5,7 @@ import ./fraction { Fraction, Trouble }
 import ./passage { Passage }
 import ./recipe { Place, Recipe, place_of_choice }
 import ./template { Bound, Template }
+import ./verdict
 
 pub type Flaw =
   | unmet_condition(Int)
@@ -43,25 +44,10 @@ fn equal_pair(values: [Fraction]) -> (Int, Int)? {
   none
 }
 
-// Each choice is the value of its formula, no two are equal, and nothing divides by zero.
-spec fn is_sound(made: Recipe, numbers: [Bound], choices: [Fraction]) -> Bool {
-  all_differ(choices) and is_worked_out(made, numbers, choices)
-}
-
-spec fn is_worked_out(made: Recipe, numbers: [Bound], choices: [Fraction]) -> Bool {
-  choices.size == made.choices.size
-    and (every index, choice in made.choices {
-      formula.is_value_of(choices[index], choice, numbers)
-    })
-    and made.wording.is_defined(numbers)
-    and made.solution.is_defined(numbers)
-    and (every feedback in made.feedback { feedback.is_defined(numbers) })
-}
-
 // All that may be published. A template that has problems gives nothing.
 pub fn usable_set(source: Template) -> List<Variant> {
   claim every variant in result {
-    recipe.read(source) is :ready(its) and is_sound(its, variant.numbers, variant.choices)
+    recipe.read(source) is :ready(its) and verdict.is_good(its, variant.numbers, variant.choices)
   }
 
   :ready(made) = recipe.read(source) else return []
@@ -69,7 +55,7 @@ pub fn usable_set(source: Template) -> List<Variant> {
 }
 
 fn usable_variants(made: Recipe) -> List<Variant> {
-  claim every variant in result { is_sound(made, variant.numbers, variant.choices) }
+  claim every variant in result { verdict.is_good(made, variant.numbers, variant.choices) }
 
   var variants = List<Variant>()
   for trial in try_all(made) {
@@ -83,7 +69,7 @@ fn usable_variants(made: Recipe) -> List<Variant> {
 
 pub fn try_all(made: Recipe) -> List<Trial> {
   claim every trial in result {
-    if trial.flaw is none { is_sound(made, trial.numbers, trial.choices) }
+    if trial.flaw is none { verdict.is_good(made, trial.numbers, trial.choices) }
   }
 
   var trials = made.combinations().map(numbers => try_one(made, numbers))
@@ -92,7 +78,9 @@ pub fn try_all(made: Recipe) -> List<Trial> {
 }
 
 fn try_one(made: Recipe, numbers: [Bound]) -> Trial {
-  claim if result.flaw is none { is_sound(made, result.numbers, result.choices) }
+  claim if result.flaw is none { verdict.is_good(made, result.numbers, result.choices) }
+  claim if result.flaw is some(flaw) { verdict.is_true_of(flaw, made, numbers) }
+  claim result.numbers == numbers and verdict.are_values(made, numbers, result.choices)
 
   var choices = List<Fraction>()
   work_out(made, numbers, edit choices) catch flaw { return Trial { numbers, choices, flaw } }
@@ -102,7 +90,12 @@ fn try_one(made: Recipe, numbers: [Bound]) -> Trial {
 // Works out every formula that the question has, and adds each choice as it goes.
 fn work_out(made: Recipe, numbers: [Bound], edit choices: List<Fraction>) fails Flaw {
   proved require choices.is_empty()
-  claim if succeeds { is_worked_out(made, numbers, choices) }
+  claim if succeeds {
+    verdict.meets_conditions(made, numbers) and verdict.is_worked_out(made, numbers, choices)
+  }
+
+  claim if fails flaw { verdict.is_true_of(flaw, made, numbers) }
+  claim verdict.are_values(made, numbers, choices)
 
   for index, condition in made.conditions {
     is_met = condition.holds(numbers) catch trouble { fail Flaw.no_value(:conditions, trouble) }
@@ -111,6 +104,8 @@ fn work_out(made: Recipe, numbers: [Bound], edit choices: List<Fraction>) fails 
 
   check_passage(:wording, made.wording, numbers)
   for index, choice in made.choices {
+    invariant choices.size == index and verdict.are_values(made, numbers, choices)
+
     choices.push(value_at(place_of_choice(index), choice, numbers))
   }
 
@@ -127,7 +122,11 @@ fn value_at(place: Place, needed: Formula, numbers: [Bound]) -> Fraction {
 }
 
 fn flaw_in_choices(made: Recipe, choices: [Fraction]) -> Flaw? {
-  claim if result is none { all_differ(choices) }
+  claim if result is none {
+    all_differ(choices) and every value in choices { verdict.is_wanted(made, value) }
+  }
+
+  claim if result is some(flaw) { verdict.is_true_of_choices(flaw, made, choices) }
 
   if equal_pair(choices) is some((earlier, later)) {
     return :equal_choices(place_of_choice(earlier), place_of_choice(later))

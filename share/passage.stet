@@ -83,6 +83,7 @@ fn ends_in_division(words: Str) -> Bool fails Typo {
 
 // Every formula that's shown has a value on paper, and the words never divide by zero.
 pub spec fn Passage.is_defined(self, numbers: [Bound]) -> Bool {
+  opaque
   every part in @parts { part.is_defined(numbers) }
 }
 
@@ -96,6 +97,7 @@ spec fn Part.is_defined(self, numbers: [Bound]) -> Bool {
 }
 
 pub spec fn Passage.runs_into(self, trouble: Trouble, numbers: [Bound]) -> Bool {
+  opaque
   any part in @parts { part.runs_into(trouble, numbers) }
 }
 
@@ -109,7 +111,7 @@ spec fn Part.runs_into(self, trouble: Trouble, numbers: [Bound]) -> Bool {
 }
 
 pub fn Passage.check(self, numbers: [Bound]) fails Trouble {
-  claim if succeeds { @is_defined(numbers) }
+  claim succeeds == @is_defined(numbers)
   claim if fails trouble { @runs_into(trouble, numbers) }
 
   for part in @parts {
