@@ -1,5 +1,8 @@
 // Tries every combination of an exercise's numbers, and says why each bad one is held back. The
 // page runs this as a tutor types, and the server runs it again to decide what's published.
+part lookalikes
+
+import ./exact
 import ./formula { Formula }
 import ./fraction { Fraction, Trouble }
 import ./passage { Passage }
@@ -46,41 +49,79 @@ fn equal_pair(values: [Fraction]) -> (Int, Int)? {
 
 // All that may be published. A template that has problems gives nothing.
 pub fn usable_set(source: Template) -> List<Variant> {
-  claim every variant in result {
-    recipe.read(source) is :ready(its) and verdict.is_good(its, variant.numbers, variant.choices)
+  claim match recipe.read(source) {
+    :ready(its) => verdict.has_only_usable(its, result) and verdict.has_all_usable(its, result)
+    :faulty(_) => result.is_empty()
   }
 
   :ready(made) = recipe.read(source) else return []
-  usable_variants(made)
+  usable_variants(made, try_all(made))
 }
 
-fn usable_variants(made: Recipe) -> List<Variant> {
-  claim every variant in result { verdict.is_good(made, variant.numbers, variant.choices) }
+fn usable_variants(made: Recipe, trials: [Trial]) -> List<Variant> {
+  proved require verdict.tries_each_once(made, trials)
+  proved require every index in 0..trials.size { verdict.is_right(made, trials, index) }
+  claim verdict.has_only_usable(made, result)
+  claim verdict.has_all_usable(made, result)
 
   var variants = List<Variant>()
-  for trial in try_all(made) {
+  for done, trial in trials {
+    invariant verdict.has_only_usable(made, variants)
+    invariant every variant in variants {
+      any at in 0..done {
+        trials[at].flaw is none and trials[at].numbers == variant.numbers
+      }
+    }
+
+    invariant every at in 0..done {
+      if trials[at].flaw is none {
+        any variant in variants { variant.numbers == trials[at].numbers }
+      }
+    }
+
+    prove verdict.is_right(made, trials, done)
     if trial.flaw is none {
       variants.push(Variant { numbers: trial.numbers, choices: trial.choices })
     }
+  }
+
+  prove every index, trial in trials {
+    verdict.is_right(made, trials, index)
+      and verdict.is_accounted_for(made, trial.numbers, variants)
   }
 
   variants
 }
 
 pub fn try_all(made: Recipe) -> List<Trial> {
-  claim every trial in result {
-    if trial.flaw is none { verdict.is_good(made, trial.numbers, trial.choices) }
-  }
+  claim verdict.tries_each_once(made, result)
+  claim every index in 0..result.size { verdict.is_right(made, result, index) }
 
   var trials = made.combinations().map(numbers => try_one(made, numbers))
-  for (index, flaw) in lookalikes(made, trials) { trials[index].flaw = flaw }
+  spec alone = trials
+  wordings = trials.map(trial => wording_of(made, trial))
+  hold_back_lookalikes(edit trials, wordings)
+  prove trials.map(trial => trial.numbers) == alone.map(trial => trial.numbers)
+  prove verdict.tries_each_once(made, alone)
+  prove every index in 0..alone.size {
+    if not alone[index].choices.is_empty() {
+      is_unsettled(alone, wordings, wordings[index])
+        == verdict.is_ambiguous(made, alone[index].numbers)
+    }
+  } by {
+    unsettled_is_ambiguous(made, alone, wordings, index)
+  }
+
   trials
 }
 
 fn try_one(made: Recipe, numbers: [Bound]) -> Trial {
-  claim if result.flaw is none { verdict.is_good(made, result.numbers, result.choices) }
-  claim if result.flaw is some(flaw) { verdict.is_true_of(flaw, made, numbers) }
-  claim result.numbers == numbers and verdict.are_values(made, numbers, result.choices)
+  claim result.numbers == numbers and result.choices.first() == verdict.answer_to(made, numbers)
+  claim if result.flaw is some(flaw) {
+    verdict.is_true_of(flaw, made, numbers) and flaw is not :repeated | :ambiguous
+  } else {
+    verdict.is_good(made, numbers, result.choices) and not result.choices.is_empty()
+  }
 
   var choices = List<Fraction>()
   work_out(made, numbers, edit choices) catch flaw { return Trial { numbers, choices, flaw } }
@@ -95,7 +136,7 @@ fn work_out(made: Recipe, numbers: [Bound], edit choices: List<Fraction>) fails 
   }
 
   claim if fails flaw { verdict.is_true_of(flaw, made, numbers) }
-  claim verdict.are_values(made, numbers, choices)
+  claim choices.first() == verdict.answer_to(made, numbers)
 
   for index, condition in made.conditions {
     is_met = condition.holds(numbers) catch trouble { fail Flaw.no_value(:conditions, trouble) }
@@ -143,30 +184,4 @@ fn flaw_in_choices(made: Recipe, choices: [Fraction]) -> Flaw? {
   }
 
   none
-}
-
-// Different numbers read the same if the wording shows only their product, say, or leaves a blank
-// out. This gives the flaws of the trials that had none by themselves.
-fn lookalikes(made: Recipe, trials: [Trial]) -> List<(Int, Flaw)> {
-  var by_wording = Map<Text, List<Int>>()
-  for index, trial in trials {
-    if trial.choices.is_empty() { continue }
-    wording = passage.plain(made.wording.fill(trial.numbers, made.notation))
-    by_wording.get_or_insert(wording, []).push(index)
-  }
-
-  var flaws = List<(Int, Flaw)>()
-  for _, group in by_wording {
-    answer = trials[group[0]].choices[0]
-    is_ambiguous = group.any(index => not trials[index].choices[0].equals(answer))
-    for position, index in group.filter(index => trials[index].flaw is none) {
-      if is_ambiguous {
-        flaws.push((index, :ambiguous))
-      } else if position > 0 {
-        flaws.push((index, :repeated))
-      }
-    }
-  }
-
-  flaws
 }

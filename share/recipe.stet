@@ -41,7 +41,7 @@ pub data Recipe {
   unit: Text,
   notation: Notation,
   allows_negatives: Bool,
-}
+} where not choices.is_empty()
 
 pub type Reading = ready(Recipe) | faulty(List<Problem>)
 
@@ -139,7 +139,7 @@ pub fn Recipe.combinations(self) -> List<List<Bound>> {
   so_far
 }
 
-spec fn has_each_once(found: [List<Bound>], blanks: [Blank]) -> Bool {
+pub spec fn has_each_once(found: [List<Bound>], blanks: [Blank]) -> Bool {
   found.all_distinct(numbers => numbers)
     and every numbers: List<Bound> { found.has(numbers) == is_combination(blanks, numbers) }
 }

@@ -1,15 +1,62 @@
 // What makes a question good, and what each reason for holding one back means, as NOTES.md has it.
 // This is never run. The checker's claims are stated in it, so keep it apart from that code.
-import ./checker { Flaw, Trial }
+import ./checker { Flaw, Trial, Variant }
 import ./exact { same }
 import ./formula { Formula }
 import ./fraction { Fraction, Trouble }
+import ./passage
 import ./recipe { Place, Recipe }
 import ./template { Bound }
+
+// Each is a good question whose wording settles its answer, and no two read the same.
+pub spec fn has_only_usable(made: Recipe, variants: [Variant]) -> Bool {
+  every index, variant in variants {
+    recipe.is_combination(made.blanks, variant.numbers)
+      and is_good(made, variant.numbers, variant.choices)
+      and not is_ambiguous(made, variant.numbers)
+      and every earlier in 0..index {
+        not reads_the_same(made, variants[earlier].numbers, variant.numbers)
+      }
+  }
+}
+
+// A combination's question is only left out for a reason that's true of it.
+pub spec fn has_all_usable(made: Recipe, variants: [Variant]) -> Bool {
+  every numbers: List<Bound> {
+    if recipe.is_combination(made.blanks, numbers) { is_accounted_for(made, numbers, variants) }
+  }
+}
+
+pub spec fn is_accounted_for(made: Recipe, numbers: [Bound], variants: [Variant]) -> Bool {
+  opaque
+  (any flaw: Flaw { is_true_of(flaw, made, numbers) })
+    or is_ambiguous(made, numbers)
+    or any variant in variants { reads_the_same(made, variant.numbers, numbers) }
+}
+
+pub spec fn tries_each_once(made: Recipe, trials: [Trial]) -> Bool {
+  recipe.has_each_once(trials.map(trial => trial.numbers), made.blanks)
+}
+
+// A trial is usable if it's good, and is otherwise held back for a reason that's true of it.
+pub spec fn is_right(made: Recipe, trials: [Trial], index: Int) -> Bool {
+  require 0 <= index < trials.size
+
+  Trial { numbers, choices, flaw } = trials[index]
+  match flaw {
+    none => is_good(made, numbers, choices)
+      and not is_ambiguous(made, numbers)
+      and not is_repeated(made, trials, index)
+    some(:ambiguous) => is_ambiguous(made, numbers)
+    some(:repeated) => is_repeated(made, trials, index)
+    some(own) => is_true_of(own, made, numbers)
+  }
+}
 
 // ## A good question
 
 pub spec fn is_good(made: Recipe, numbers: [Bound], choices: [Fraction]) -> Bool {
+  opaque
   meets_conditions(made, numbers)
     and is_sound(made, numbers, choices)
     and every value in choices { is_wanted(made, value) }
@@ -52,6 +99,7 @@ pub spec fn is_wanted(made: Recipe, value: Fraction) -> Bool {
 // ## A true reason
 
 pub spec fn is_true_of(flaw: Flaw, made: Recipe, numbers: [Bound]) -> Bool {
+  opaque
   match flaw {
     :unmet_condition(index) =>
       made.conditions.get(index) is some(it) and it.meaning(numbers) == false
@@ -95,5 +143,41 @@ spec fn choice_at<T: Copy>(place: Place, choices: [T]) -> T? {
     :answer => choices.get(0)
     :mistake(row) if row >= 0 => choices.get(row + 1)
     else => none
+  }
+}
+
+// ## Lookalikes
+
+pub spec fn reads_the_same(made: Recipe, one: [Bound], other: [Bound]) -> Bool {
+  wording_of(made, one) == wording_of(made, other)
+}
+
+pub spec fn wording_of(made: Recipe, numbers: [Bound]) -> Text {
+  passage.plain(made.wording.fill(numbers, made.notation))
+}
+
+// This is none if the numbers don't pose a question at all.
+pub spec fn answer_to(made: Recipe, numbers: [Bound]) -> Fraction? {
+  opaque
+  if not (meets_conditions(made, numbers) and made.wording.is_defined(numbers)) { return none }
+  formula.evaluate(try made.choices.first(), numbers) catch _ { return none }
+}
+
+pub spec fn is_ambiguous(made: Recipe, numbers: [Bound]) -> Bool {
+  any other: List<Bound> {
+    recipe.is_combination(made.blanks, other)
+      and answer_to(made, numbers) is some(x)
+      and answer_to(made, other) is some(y)
+      and not same(x.exactly(), y.exactly())
+      and reads_the_same(made, numbers, other)
+  }
+}
+
+pub spec fn is_repeated(made: Recipe, trials: [Trial], index: Int) -> Bool {
+  require 0 <= index < trials.size
+
+  any earlier in 0..index {
+    trials[earlier].flaw is none
+      and reads_the_same(made, trials[earlier].numbers, trials[index].numbers)
   }
 }
