@@ -48,6 +48,18 @@ test "a division by zero holds a question back, whichever field it's in" {
   }
 }
 
+test "a step that's too large or a bad power holds a question back, even if it would cancel" {
+  for (answer, trouble) in [
+    ("a ^ 13 / a ^ 12", Trouble.too_large),
+    ("(a - 5) ^ 0", :bad_power),
+    ("4 ^ (1/b)", :bad_power),
+  ] {
+    expect flaw_for(5, 2, Template { ..sharing, answer }) == :no_value(:answer, trouble)
+  }
+
+  expect flaw_for(5, 2, Template { ..sharing, answer: "a ^ 12 / a ^ 11" }) is none
+}
+
 test "the tutor's own limits hold questions back" {
   expect flaw_for(5, 2, Template { ..sharing, conditions: "a > b, b > 2" }) == :unmet_condition(1)
   expect flaw_for(5, 2, Template { ..sharing, style: :whole }) == :not_whole(:answer)
@@ -111,4 +123,151 @@ test "the usable set matches a model that only uses whole numbers" (a_low: Small
   blanks: List<template.Blank> = [blank(1, "a", a_low, a_low + 3), blank(2, "b", b_low, b_low + 3)]
   found = usable_set(Template { ..sharing, blanks, allows_negatives: true })
   expect found.map(variant => variant.numbers) == expected
+}
+
+// ## Generated exercises
+// The proofs start from a recipe, and accept any reason that's true. This model starts from what
+// the tutor meant, so it also covers reading each field, and which reason comes first.
+
+table Operand | text: Str {
+  a           | "a"
+  b           | "b"
+  two         | "2"
+  seven       | "7"
+  gap         | "(a - b)"
+}
+
+table Sign | text: Str {
+  plus     | "+"
+  minus    | "−"
+  times    | "×"
+  over     | "/"
+}
+
+data Sum { left: Operand, sign: Sign, right: Operand }
+
+// A top and a bottom, which aren't reduced. The bottom is 0 after a division by zero.
+type Ratio = (Int, Int)
+
+fn Sum.text(self) -> Text { "{@left.text} {@sign.text} {@right.text}" }
+
+fn Sum.at(self, a: Int, b: Int) -> Ratio {
+  operands = [a, b, 2, 7, a - b]
+  (x, y) = (operands[Int(@left)], operands[Int(@right)])
+  match @sign {
+    :plus => (x + y, 1)
+    :minus => (x - y, 1)
+    :times => (x * y, 1)
+    :over => (x, y)
+  }
+}
+
+fn are_equal(x: Ratio, y: Ratio) -> Bool { x.0 * y.1 == y.0 * x.1 }
+fn is_negative(x: Ratio) -> Bool { x.0 * x.1 < 0 }
+
+data Slip { choice: Sum, feedback: Sum }
+
+// The wording shows the values of `shown`, and the condition is that its sum isn't negative.
+data Sketch {
+  lows: (Small, Small),
+  condition: Sum?,
+  shown: (Sum, Sum),
+  is_division: Bool,
+  answer: Sum,
+  solution: Sum,
+  slip: Slip,
+  other_slip: Slip?,
+  style: template.NumberStyle,
+  language: template.Language,
+  allows_negatives: Bool,
+}
+
+fn Sketch.slips(self) -> List<Slip> {
+  if @other_slip is some(other) { [@slip, other] } else { [@slip] }
+}
+
+fn Sketch.typed(self) -> Template {
+  Template {
+    title: "Generated",
+    language: @language,
+    wording: "\{{@shown.0.text()}} {if @is_division { "÷" } else { "and" }} \{{@shown.1.text()}}",
+    blanks: [blank(1, "a", @lows.0, @lows.0 + 3), blank(2, "b", @lows.1, @lows.1 + 2)],
+    conditions: if @condition is some(sum) { "{sum.text()} ≥ 0" } else { "" },
+    answer: @answer.text(),
+    solution: "[{@solution.text()}]",
+    mistakes: @slips().map(slip => mistake(0, slip.choice.text(), "[{slip.feedback.text()}]")),
+    style: @style,
+    allows_negatives: @allows_negatives,
+  }
+}
+
+// What stops these numbers from posing a question that has an answer.
+fn Sketch.early_flaw(self, a: Int, b: Int) -> Flaw? {
+  if @condition is some(sum) {
+    if sum.at(a, b).1 == 0 { return :no_value(:conditions, :divides_by_zero) }
+    if is_negative(sum.at(a, b)) { return :unmet_condition(0) }
+  }
+
+  (first, second) = (@shown.0.at(a, b), @shown.1.at(a, b))
+  if first.1 == 0 or second.1 == 0 or (@is_division and second.0 == 0) {
+    return :no_value(:wording, :divides_by_zero)
+  }
+
+  if @answer.at(a, b).1 == 0 { :no_value(:answer, :divides_by_zero) } else { none }
+}
+
+fn Sketch.later_flaw(self, a: Int, b: Int) -> Flaw? {
+  var choices: List<(Place, Ratio)> = [(:answer, @answer.at(a, b))]
+  var explanations: List<(Place, Ratio)> = [(:solution, @solution.at(a, b))]
+  for row, slip in @slips() {
+    choices.push((:mistake(row), slip.choice.at(a, b)))
+    explanations.push((:feedback(row), slip.feedback.at(a, b)))
+  }
+
+  for (place, x) in choices + explanations {
+    if x.1 == 0 { return :no_value(place, :divides_by_zero) }
+  }
+
+  for index, (later, y) in choices {
+    for (earlier, x) in choices[..index] {
+      if are_equal(x, y) { return :equal_choices(earlier, later) }
+    }
+  }
+
+  for (place, x) in choices {
+    if is_negative(x) and not @allows_negatives { return :negative(place) }
+    if @style is :whole and x.0 % x.1 != 0 { return :not_whole(place) }
+    if @style is :decimal and 1000 * x.0 % x.1 != 0 { return :long_decimal(place) }
+  }
+
+  none
+}
+
+fn Sketch.look_alike(self, a: Int, b: Int, c: Int, d: Int) -> Bool {
+  [@shown.0, @shown.1].all(sum => are_equal(sum.at(a, b), sum.at(c, d)))
+}
+
+fn Sketch.flaws(self) -> List<Flaw?> {
+  pairs = List.filled_by(12, index => (@lows.0 + index / 3, @lows.1 + index % 3))
+  posed = pairs.filter(((a, b)) => @early_flaw(a, b) is none)
+  var found = List<Flaw?>(), used = List<(Int, Int)>()
+  for (a, b) in pairs {
+    alike = posed.filter(((c, d)) => @look_alike(a, b, c, d))
+    if (@early_flaw(a, b) else @later_flaw(a, b)) is some(own) {
+      found.push(own)
+    } else if alike.any(((c, d)) => not are_equal(@answer.at(a, b), @answer.at(c, d))) {
+      found.push(:ambiguous)
+    } else if alike.any(pair => used.has(pair)) {
+      found.push(:repeated)
+    } else {
+      found.push(none)
+      used.push((a, b))
+    }
+  }
+
+  found
+}
+
+test "any exercise gets the verdicts of a plain model" (sketch: Sketch) {
+  expect flaws(sketch.typed()) == sketch.flaws()
 }
