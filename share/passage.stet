@@ -90,7 +90,7 @@ pub spec fn Passage.is_defined(self, numbers: [Bound]) -> Bool {
 spec fn Part.is_defined(self, numbers: [Bound]) -> Bool {
   match self {
     :words(_) => true
-    :value(inner) | :written(inner) | :divisor(inner) => formula.evaluate(inner, numbers) succeeds
+    :value(inner) | :written(inner) | :divisor(inner) => formula.evaluate(inner, numbers) returns _
       and formula.meaning(inner, numbers) is some(x)
       and not (self is :divisor(_) and x.top == 0)
   }
@@ -139,7 +139,9 @@ pub spec fn Passage.is_shown_as(
 spec fn Part.is_shown_as(self, piece: Piece, numbers: [Bound], language: Language) -> Bool {
   match self {
     :words(text) => piece == :words(text)
-    :written(inner) => piece == :math(typeset.written(inner, numbers, language))
+    :written(inner) => if typeset.written(inner, numbers, language) returns sum {
+      piece == :math(sum)
+    }
     :value(inner) | :divisor(inner) => piece is :math(shown)
       and formula.meaning(inner, numbers) is some(x)
       and numeral.reads_as(shown, x)

@@ -1,6 +1,8 @@
 // Reads a whole template, and either gives a recipe for its questions or says all that's wrong.
+import ./exact { Exact }
 import ./formula { Condition, Formula }
 import ./fraction
+import ./numeral
 import ./parser { Typo }
 import ./passage { Passage }
 import ./template { Blank, Bound, Template }
@@ -178,8 +180,17 @@ spec fn extends(numbers: [Bound], starts: [List<Bound>], low: Int, high: Int) ->
   numbers.last() is some(last) and low <= last <= high and starts.has(numbers[..numbers.size - 1])
 }
 
+// Whether a label is a number that reads as `x`, followed only by the unit.
+pub spec fn Recipe.is_label_of(self, label: [passage.Piece], x: Exact) -> Bool {
+  label is [:math(number), ..]
+    and numeral.reads_as(number, x)
+    and if @unit.is_empty() { label.size == 1 } else { label is [_, :words(rest)] and rest == " {@unit}" }
+}
+
 // A choice as it's shown, with its unit.
 pub fn Recipe.label(self, value: fraction.Fraction) -> List<passage.Piece> {
+  claim @is_label_of(result, value.exactly())
+
   number = typeset.number(value, @notation)
   if @unit.is_empty() { [:math(number)] } else { [:math(number), :words(" {@unit}")] }
 }

@@ -3,7 +3,7 @@
 import random { Rng }
 import ../share/checker { Variant }
 import ../share/fraction { Fraction }
-import ../share/passage { Piece }
+import ../share/passage { Passage, Piece }
 import ../share/recipe { Recipe }
 import ../share/typeset
 
@@ -24,8 +24,42 @@ pub fn Question.right_position(self) -> Int {
     else panic("every question has its answer")
 }
 
+pub spec fn Question.is_one_of(self, made: Recipe, variants: [Variant]) -> Bool {
+  opaque
+  any variant in variants { @is_made_from(made, variant) }
+}
+
+// Whether all that it shows was written out from this one combination, with each choice once.
+pub spec fn Question.is_made_from(self, made: Recipe, variant: Variant) -> Bool {
+  opaque
+  @choices.size == variant.choices.size
+    and (every choice in @choices { choice.is_made_from(made, variant) })
+    and (every source in 0..@choices.size { @choices.count(it => it.source == source) == 1 })
+    and shows(@wording, made.wording, made, variant)
+    and shows(@solution, made.solution, made, variant)
+}
+
+spec fn Choice.is_made_from(self, made: Recipe, variant: Variant) -> Bool {
+  variant.choices.get(@source) == @value
+    and made.is_label_of(@label, @value.exactly())
+    and if made.feedback.get(@source - 1) is some(text) {
+      shows(@feedback, text, made, variant)
+    } else {
+      @feedback.is_empty()
+    }
+}
+
+spec fn shows(pieces: [Piece], text: Passage, made: Recipe, variant: Variant) -> Bool {
+  opaque
+  not text.is_defined(variant.numbers)
+    or text.is_shown_as(pieces, variant.numbers, made.notation.language)
+}
+
 // Gives `count` different questions, or all that there are.
 pub fn deal(made: Recipe, variants: [Variant], count: Size, seed: Int) -> List<Question> {
+  claim result.size == min(count, variants.size)
+  claim every dealt in result { dealt.is_one_of(made, variants) }
+
   var rng = random.new(seed), questions = List<Question>()
   for variant in rng.sample(variants, min(count, variants.size)) {
     questions.push(question_for(made, variant, edit rng))
@@ -37,9 +71,16 @@ pub fn deal(made: Recipe, variants: [Variant], count: Size, seed: Int) -> List<Q
 fn question_for(made: Recipe, variant: Variant, edit rng: Rng) -> Question {
   // So the choice that's marked right has the answer's value, and no other does.
   claim every choice in result.choices { variant.choices.get(choice.source) == choice.value }
+  claim result.is_made_from(made, variant)
 
   var choices = List.filled_by(variant.choices.size, source => choice_for(made, variant, source))
+  prove every source in 0..choices.size { choices.count(it => it.source == source) == 1 } by {
+    counts_once(choices, source)
+  }
+
   rng.shuffle(edit choices)
+  prove every source in 0..choices.size { choices.count(it => it.source == source) == 1 }
+  prove every choice in choices { choice.is_made_from(made, variant) }
   Question {
     wording: made.wording.fill(variant.numbers, made.notation),
     choices,
@@ -48,6 +89,8 @@ fn question_for(made: Recipe, variant: Variant, edit rng: Rng) -> Question {
 }
 
 fn choice_for(made: Recipe, variant: Variant, source: Source) -> Choice {
+  claim result.source == source and result.is_made_from(made, variant)
+
   value = variant.choices[source]
   Choice {
     source,
@@ -55,4 +98,11 @@ fn choice_for(made: Recipe, variant: Variant, source: Source) -> Choice {
     label: made.label(value),
     feedback: made.feedback_for(source, variant.numbers),
   }
+}
+
+proof fn counts_once(choices: [Choice], source: Int) {
+  require every index, choice in choices { choice.source == index }
+  claim choices.count(it => it.source == source) == if 0 <= source < choices.size { 1 } else { 0 }
+
+  if choices.size > 0 { counts_once(choices[..choices.size - 1], source) }
 }

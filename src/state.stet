@@ -83,6 +83,12 @@ pub AnswerIndexes is store.Indexes<QuestionKey, Private<Answer>> {
   }
 }
 
+// A claim may look inside anyone's row, since it never runs.
+pub spec fn inside<T: Copy>(row: Private<T>?) -> T? {
+  stored = try row
+  stored.read(private_rows.read_as(stored.owner))
+}
+
 pub type State {
   // By user id. Show these to others, and not email addresses.
   pub names: store.Table<Text, UserName> = store.Table(),
@@ -119,7 +125,7 @@ pub State is saved_state.Stored {
   // nothing is saved.
   fn rules(before: State, after: State, edit tx: saved_state.Tx) {
     // A new table won't compile until it's listed here. Give it a rule, or write `name: _`.
-    State { names, exercises: _, editions: _, rounds: _, questions: _, answers } = after
+    State { names, exercises: _, editions: _, rounds, questions: _, answers } = after
 
     only_own_name = names.all_changes(before.names, (member_id, _, _) => member_id == tx.user_id)
     tx.guard_rule(
@@ -131,7 +137,16 @@ pub State is saved_state.Stored {
     state_rules.for_publishing(before, after, edit tx)
     state_rules.for_practice(before, after, edit tx)
 
-    // This one looks inside private rows, so it can't be in a function that a query could call.
+    // These two look inside private rows, so they can't be in a function that a query could call.
+    of_published = rounds.all_changes(before.rounds, (_, _, now) => {
+      stored = now else return true
+      stored.read(private_rows.read_as(stored.owner)) is some(round)
+        and before.editions.read(round.exercise_id, edition => edition.revision) == round.revision
+    })
+
+    kept_of_published = tx.keeps_rule("a round is of the revision that's published", of_published)
+    proved require kept_of_published
+
     marked_as_shown = answers.all_changes(before.answers, (key, _, now) => {
       stored = now else return true
       reader = private_rows.read_as(stored.owner)
@@ -144,5 +159,10 @@ pub State is saved_state.Stored {
     kept_marked_as_shown =
       tx.keeps_rule("an answer is marked against the question that was shown", marked_as_shown)
     proved require kept_marked_as_shown
+
+    // This isn't also guarded, since that could mean writing out 10,000 questions to find each one.
+    if not tx.skips_proof {
+      proved require state_rules.deals_what_is_published(before, after)
+    }
   }
 }

@@ -12,6 +12,7 @@ fn sample_state() -> State {
   var sample = State {}
   sample.exercises.insert("bread", exercise_by("tarek"))
   sample.editions.insert("older", good_edition())
+  sample.rounds.insert(("salma", "round"), round_by("salma", "older", 1))
   for position in 0..2 {
     sample.questions.insert(("round", position), Private("salma", dealt(1)))
   }
@@ -99,6 +100,25 @@ fn dealt(index: Int) -> Question {
   question.deal(recipe_for(sharing), checker.usable_set(sharing), 3, 0)[index]
 }
 
+fn round_by(student_id: Str, exercise_id: Str, revision: Int) -> Private<Round> {
+  Template { title, topic, language, .. } = sharing
+  started_at = Moment.epoch()
+  Private(student_id, Round { exercise_id, revision, title, topic, language, size: 2, started_at })
+}
+
+fn may_start(exercise_id: Str, revision: Int) -> Bool {
+  is_allowed(
+    "salma",
+    :student,
+    db => db.rounds.put(("salma", "next"), round_by("salma", exercise_id, revision)),
+  )
+}
+
+test "a round is of the revision that's published" {
+  expect may_start("older", 1)
+  expect not may_start("older", 2) and not may_start("bread", 1)
+}
+
 fn answer_by(student_id: Str, picked: Size, source: Source) -> Private<Answer> {
   Private(student_id, Answer { picked, source, exercise_id: "older", revision: 1 })
 }
@@ -111,6 +131,7 @@ fn may_answer(user_id: Str, position: Int, picked: Size, marked_as: Int) -> Bool
 
 test "a round, its questions and their answers never change" {
   expect not may_answer("salma", 0, 2, 2)
+  expect not is_allowed("salma", :admin, db => db.rounds.remove(("salma", "round")))
   expect not is_allowed("salma", :admin, db => db.answers.remove(("round", 0)))
   expect not is_allowed(
     "salma",
@@ -121,6 +142,11 @@ test "a round, its questions and their answers never change" {
 
 test "nobody practices in someone else's name" {
   expect not may_answer("omar", 1, 2, 2)
+  expect not is_allowed(
+    "omar",
+    :admin,
+    db => db.rounds.put(("salma", "next"), round_by("salma", "older", 1)),
+  )
   expect not is_allowed(
     "omar",
     :admin,

@@ -3,7 +3,7 @@
 import server/saved_state { Tx }
 import ../share/checker
 import ./roles { Role }
-import ./state { Edition, Exercise, State }
+import ./state { Edition, Exercise, QuestionKey, State, inside }
 
 pub fn for_writing(before: State, after: State, edit tx: Tx) {
   exercises = after.exercises
@@ -74,6 +74,22 @@ pub fn for_practice(before: State, after: State, edit tx: Tx) {
     and answers.all_new_values(before.answers, row => row.owner, id => id == tx.user_id)
   kept_own_work = tx.keeps_rule("nobody practices in someone else's name", own_work)
   proved require kept_own_work
+}
+
+pub spec fn deals_what_is_published(before: State, after: State) -> Bool {
+  every key: QuestionKey {
+    if before.questions.row(key) is none { is_dealt_as_published(before, after, key) }
+  }
+}
+
+// A new question comes with a new round, and is made from one of that exercise's published set.
+spec fn is_dealt_as_published(before: State, after: State, key: QuestionKey) -> Bool {
+  stored = after.questions.row(key) else return true
+  before.rounds.row((stored.owner, key.0)) is none
+    and inside(after.rounds.row((stored.owner, key.0))) is some(round)
+    and inside(some(stored)) is some(dealt)
+    and before.editions.row(round.exercise_id) is some(edition)
+    and if edition.recipe() returns made { dealt.is_one_of(made, edition.variants) }
 }
 
 fn is_authors_change(was: Exercise?, now: Exercise?, user_id: Str, rank: Int) -> Bool {
