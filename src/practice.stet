@@ -2,23 +2,17 @@
 import calls
 import server/backend { After, Tx, User }
 import server/private_rows { Private }
-import ../share/passage { Piece }
+import ../share/marks { Marking, ShownQuestion }
 import ../share/recipe
 import ../share/template { Language }
 import ./access
-import ./question { Question }
-import ./state { Answer, Round, State }
+import ./question { Question, the_answer }
+import ./state { Answer, Round, State, inside }
 
 const round_size = 10
 
 // Anyone can join, and every round is kept, so this stops one account from filling the server.
 const rounds_a_day = 100
-
-// `picked` and `right` are positions among the choices.
-pub data Marking { picked: Int, right: Int, feedback: List<Piece>, solution: List<Piece> }
-
-// Until it has a marking, nothing here tells one choice from another.
-pub data ShownQuestion { wording: List<Piece>, choices: List<List<Piece>>, marking: Marking? }
 
 // What has become of a round's exercise since it was dealt.
 pub type Since = unchanged | revised | withdrawn
@@ -32,6 +26,15 @@ pub data ShownRound {
 }
 
 export query round(user: User, db: State, id: Text) -> ShownRound {
+  claim if succeeds { inside(db.rounds.row((user.id, id)))?.size == result.questions.size }
+  claim if succeeds {
+    every position, sent in result.questions {
+      db.questions.row((id, position))?.owner == user.id
+        and inside(db.questions.row((id, position))) is some(dealt)
+        and is_sent_as(sent, dealt, access.own_answer(db, user, id, position))
+    }
+  }
+
   saved = access.own_round(db, user, id)
   ShownRound {
     exercise_id: saved.exercise_id,
@@ -44,12 +47,32 @@ export query round(user: User, db: State, id: Text) -> ShownRound {
   }
 }
 
+// The student sees the saved question, with its choices in the saved order. Once they've answered,
+// they see what they picked, its feedback, and the only choice that's right.
+pub spec fn is_sent_as(sent: ShownQuestion, dealt: Question, given: Answer?) -> Bool {
+  sent.wording == dealt.wording
+    and sent.choices == dealt.choices.map(choice => choice.label)
+    and match (sent.marking, given) {
+      (none, none) => true
+      (some(mark), some(saved)) => mark.picked == saved.picked and is_marking_of(mark, dealt)
+      else => false
+    }
+}
+
+spec fn is_marking_of(mark: Marking, dealt: Question) -> Bool {
+  dealt.choices.get(mark.picked)?.feedback == mark.feedback
+    and mark.solution == dealt.solution
+    and if dealt.has_one_right_choice() { every position, choice in dealt.choices { (position == mark.right) == (choice.source == the_answer) } }
+}
+
 pub fn since(db: State, dealt: Round) -> Since {
   revision = db.editions.read(dealt.exercise_id, edition => edition.revision) else return :withdrawn
   if revision == dealt.revision { :unchanged } else { :revised }
 }
 
 fn shown(dealt: Question, given: Answer?) -> ShownQuestion {
+  claim is_sent_as(result, dealt, given)
+
   ShownQuestion {
     wording: dealt.wording,
     choices: dealt.labels(),
@@ -67,6 +90,8 @@ pub fn hides_the_answer(one: Question, other: Question) -> Bool {
 }
 
 fn marking(dealt: Question, picked: Int) -> Marking {
+  claim result.picked == picked and is_marking_of(result, dealt)
+
   right = dealt.right_position()
   Marking { picked, right, feedback: dealt.choices[picked].feedback, solution: dealt.solution }
 }
@@ -109,6 +134,14 @@ Deal is backend.Change {
 
 // This reads the student's own copy of the question, and never the exercise.
 export mutation answer(user: User, edit db: State, round_id: Text, position: Int, picked: Size) {
+  // It's accepted just when it's the student's first pick of one of their own question's choices.
+  spec asked = (old db).questions.row((round_id, position))
+  claim succeeds == ((old db).rounds.row((user.id, round_id))?.owner == user.id
+    and asked?.owner == user.id
+    and inside(asked) is some(open) and picked < open.choices.size
+    and (old db).answers.row((round_id, position)) is none)
+  claim if succeeds { inside(db.answers.row((round_id, position)))?.picked == picked }
+
   Round { exercise_id, revision, .. } = access.own_round(db, user, round_id)
   dealt = access.own_question(db, user, round_id, position)
   choice = dealt.choices.get(picked) else fail calls.invalid("That isn't one of the choices.")

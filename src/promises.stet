@@ -7,7 +7,7 @@ import ../share/numeral
 import ../share/recipe { Recipe }
 import ../share/template { Bound, Template }
 import ../share/verdict
-import ./question { Choice, Question, the_answer }
+import ./question { Choice, Question }
 
 // `State.rules` shows that each new question is one of its edition's variants, and that those are
 // its template's usable set.
@@ -37,7 +37,7 @@ spec fn is_fair(dealt: Question, made: Recipe, numbers: [Bound]) -> Bool {
   (choices, language) = (dealt.choices, made.notation.language)
   choices.size == made.choices.size
     and choices.all_distinct(choice => choice.label)
-    and choices.count(choice => choice.source == the_answer) == 1
+    and dealt.has_one_right_choice()
     and (every choice in choices { is_honest(choice, made, numbers) })
     and made.wording.is_defined(numbers)
     and made.wording.is_shown_as(dealt.wording, numbers, language)

@@ -19,7 +19,15 @@ pub data Question { wording: List<Piece>, choices: List<Choice>, solution: List<
 
 pub fn Question.labels(self) -> List<List<Piece>> { @choices.map(choice => choice.label) }
 
+pub spec fn Question.has_one_right_choice(self) -> Bool {
+  @choices.count(choice => choice.source == the_answer) == 1
+}
+
 pub fn Question.right_position(self) -> Int {
+  claim if @has_one_right_choice() {
+    every position, choice in @choices { (position == result) == (choice.source == the_answer) }
+  }
+
   @choices.find_where(choice => choice.source == the_answer)
     else panic("every question has its answer")
 }
@@ -58,7 +66,9 @@ spec fn shows(pieces: [Piece], text: Passage, made: Recipe, variant: Variant) ->
 // Gives `count` different questions, or all that there are.
 pub fn deal(made: Recipe, variants: [Variant], count: Size, seed: Int) -> List<Question> {
   claim result.size == min(count, variants.size)
-  claim every dealt in result { dealt.is_one_of(made, variants) }
+  claim every dealt in result {
+    dealt.is_one_of(made, variants) and dealt.has_one_right_choice()
+  }
 
   var rng = random.new(seed), questions = List<Question>()
   for variant in rng.sample(variants, min(count, variants.size)) {
@@ -69,16 +79,21 @@ pub fn deal(made: Recipe, variants: [Variant], count: Size, seed: Int) -> List<Q
 }
 
 fn question_for(made: Recipe, variant: Variant, edit rng: Rng) -> Question {
+  require not variant.choices.is_empty()
+
   // So the choice that's marked right has the answer's value, and no other does.
   claim every choice in result.choices { variant.choices.get(choice.source) == choice.value }
-  claim result.is_made_from(made, variant)
+  claim result.is_made_from(made, variant) and result.has_one_right_choice()
 
   var choices = List.filled_by(variant.choices.size, source => choice_for(made, variant, source))
   prove every source in 0..choices.size { choices.count(it => it.source == source) == 1 } by {
     counts_once(choices, source)
   }
 
+  proof counts_once(choices, the_answer)
+  prove choices.count(choice => choice.source == the_answer) == 1
   rng.shuffle(edit choices)
+  prove choices.count(choice => choice.source == the_answer) == 1
   prove every source in 0..choices.size { choices.count(it => it.source == source) == 1 }
   prove every choice in choices { choice.is_made_from(made, variant) }
   Question {

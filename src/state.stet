@@ -104,6 +104,21 @@ pub type State {
 
 pub State is store.Tables
 
+// Each question has one right choice. Each answer is to one of its student's own questions, and has
+// the mark of the choice that it picked.
+pub spec fn State.has_true_marks(self) -> Bool {
+  every key: QuestionKey { is_marked_truly(@questions.row(key), @answers.row(key)) }
+}
+
+spec fn is_marked_truly(asked: Private<Question>?, given: Private<Answer>?) -> Bool {
+  dealt = inside(asked) else return given is none
+  dealt.has_one_right_choice() and if inside(given) is some(answer) {
+    given?.owner == asked?.owner and dealt.choices.get(answer.picked)?.source == answer.source
+  }
+}
+
+pub proof fn a_new_state_has_true_marks() { claim State {}.has_true_marks() }
+
 pub const database = saved_state.Database<State>.new()
 
 // Users sign in with an email address that they've shown is theirs. Their session is in a cookie.
@@ -163,6 +178,11 @@ pub State is saved_state.Stored {
     // This isn't also guarded, since that could mean writing out 10,000 questions to find each one.
     if not tx.skips_proof {
       proved require state_rules.deals_what_is_published(before, after)
+    }
+
+    // The rules above are about one change. Together they keep this true of all the rows.
+    if not tx.skips_proof {
+      proved require if before.has_true_marks() { after.has_true_marks() }
     }
   }
 }

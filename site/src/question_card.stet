@@ -1,8 +1,8 @@
 // A question in a round, before and after it's answered.
 import messages
+import ../../share/marks { Marking, ShownQuestion }
 import ../../share/passage { plain }
 import ../../share/template { Language }
-import ../../src/practice { Marking, ShownQuestion }
 import ./choice_row { ChoiceRow, Verdict }
 import ./math_text { InLanguage, MathText }
 
@@ -37,7 +37,7 @@ pub view OpenQuestion(question: ShownQuestion, language: Language, on.answer: Si
 }
 
 pub view MarkedQuestion(question: ShownQuestion, marking: Marking, language: Language) {
-  live is_right = marking.picked == marking.right
+  live is_right = marking.is_right()
 
   <InLanguage language={language} class="question card paper">
     <p class="wording"><MathText pieces={question.wording}/></p>

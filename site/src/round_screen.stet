@@ -1,7 +1,8 @@
 // A student's round: one question at a time, and then how they did.
 import icons { Icon }
 import messages
-import ../../src/practice { ShownQuestion, ShownRound }
+import ../../share/marks { ShownQuestion }
+import ../../src/practice { ShownRound }
 import ./catalog_screen { start_round }
 import ./choice_row { Verdict }
 import ./layout { Shell }
@@ -59,11 +60,11 @@ fn first_open(dealt: ShownRound) -> Int? {
 
 fn verdict(question: ShownQuestion) -> Verdict {
   marking = question.marking else return :unmarked
-  if marking.picked == marking.right { :right } else { :wrong }
+  if marking.is_right() { :right } else { :wrong }
 }
 
 view Results(dealt: ShownRound) {
-  live right = dealt.questions.count(question => verdict(question) is :right)
+  live right = marks.score(dealt.questions)
   live total = dealt.questions.size
 
   <div class="results card paper">
