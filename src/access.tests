@@ -70,6 +70,31 @@ test "a student can't tell how the answer's formula was written" with scenarios 
   })
 }
 
+test "a student can't tell how a question that they haven't answered is explained" with scenarios {
+  set_time_limit(5m)
+  two_worlds.run(
+    play,
+    worlds => {
+      (tarek, eman, salma) = (exercises.tutor(), exercises.editor(), joined("salma"))
+      var reworded = Template { ..sharing, solution: "Divide." }
+      reworded.mistakes[0].feedback = "Don't multiply."
+      _ = worlds.secretly_either(
+        owner: tarek,
+        outsiders: [salma],
+        () => tarek.post_call(Server.exercises.create(sharing)),
+        () => tarek.post_call(Server.exercises.create(reworded)),
+      )
+
+      seen = exercises.latest(tarek, tarek.send(Server.exercises.mine())[0].id)
+      tarek.send(Server.exercises.submit(seen))
+      eman.send(Server.review.publish(seen))
+      id = salma.send(Server.practice.start(seen.value.id))
+      expect salma.send(Server.practice.answer(id, 0, 3)) fails e and e.kind is :invalid
+    },
+    except: ["POST /_calls/practice/answer"],
+  )  // An answer that's accepted is meant to tell.
+}
+
 // This is called for each of two users, on one server.
 fn set_up_users(name: Str) -> Customer {
   (student, signed_out, admin) =

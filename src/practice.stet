@@ -26,11 +26,17 @@ pub data ShownRound {
 }
 
 export query round(user: User, db: State, id: Text) -> ShownRound {
-  claim if succeeds { inside(db.rounds.row((user.id, id)))?.size == result.questions.size }
+  claim succeeds
+    == (db.rounds.row((user.id, id))?.owner == user.id
+      and inside(db.rounds.row((user.id, id))) is some(started)
+      and every position in 0..started.size { db.questions.row((id, position))?.owner == user.id })
+  claim if succeeds {
+    inside(db.rounds.row((user.id, id)))?.size == result.questions.size
+  }
+
   claim if succeeds {
     every position, sent in result.questions {
-      db.questions.row((id, position))?.owner == user.id
-        and inside(db.questions.row((id, position))) is some(dealt)
+      inside(db.questions.row((id, position))) is some(dealt)
         and is_sent_as(sent, dealt, access.own_answer(db, user, id, position))
     }
   }
@@ -62,7 +68,12 @@ pub spec fn is_sent_as(sent: ShownQuestion, dealt: Question, given: Answer?) -> 
 spec fn is_marking_of(mark: Marking, dealt: Question) -> Bool {
   dealt.choices.get(mark.picked)?.feedback == mark.feedback
     and mark.solution == dealt.solution
-    and if dealt.has_one_right_choice() { every position, choice in dealt.choices { (position == mark.right) == (choice.source == the_answer) } }
+    and dealt.choices.find_where(choice => choice.source == the_answer) == mark.right
+    and if dealt.has_one_right_choice() {
+      every position, choice in dealt.choices {
+        (position == mark.right) == (choice.source == the_answer)
+      }
+    }
 }
 
 pub fn since(db: State, dealt: Round) -> Since {
@@ -78,15 +89,6 @@ fn shown(dealt: Question, given: Answer?) -> ShownQuestion {
     choices: dealt.labels(),
     marking: given.map(it => marking(dealt, it.picked)),
   }
-}
-
-// Two unanswered questions that read the same are sent the same, whichever choice is right in each.
-// Nothing calls this, and it's here for its claim.
-pub fn hides_the_answer(one: Question, other: Question) -> Bool {
-  claim result
-
-  reads_the_same = one.wording == other.wording and one.labels() == other.labels()
-  not reads_the_same or shown(one, none) == shown(other, none)
 }
 
 fn marking(dealt: Question, picked: Int) -> Marking {
@@ -136,11 +138,15 @@ Deal is backend.Change {
 export mutation answer(user: User, edit db: State, round_id: Text, position: Int, picked: Size) {
   // It's accepted just when it's the student's first pick of one of their own question's choices.
   spec asked = (old db).questions.row((round_id, position))
-  claim succeeds == ((old db).rounds.row((user.id, round_id))?.owner == user.id
-    and asked?.owner == user.id
-    and inside(asked) is some(open) and picked < open.choices.size
-    and (old db).answers.row((round_id, position)) is none)
-  claim if succeeds { inside(db.answers.row((round_id, position)))?.picked == picked }
+  claim succeeds
+    == ((old db).rounds.row((user.id, round_id))?.owner == user.id
+      and asked?.owner == user.id
+      and inside(asked) is some(open)
+      and picked < open.choices.size
+      and (old db).answers.row((round_id, position)) is none)
+  claim if succeeds {
+    inside(db.answers.row((round_id, position)))?.picked == picked
+  }
 
   Round { exercise_id, revision, .. } = access.own_round(db, user, round_id)
   dealt = access.own_question(db, user, round_id, position)

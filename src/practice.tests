@@ -85,6 +85,18 @@ test "nobody else can see or answer a round, and its student can only pick what 
   })
 }
 
+test "each round is shuffled afresh, so an earlier one doesn't tell where the answer is" {
+  play(() => {
+    (salma, id) = (joined("salma"), published(tutor(), editor(), single))
+    var orders = Set<List<Text>>()
+    for _ in 0..80 {
+      orders.add(question_at(salma, salma.send(Server.practice.start(id))).choices.map(plain))
+    }
+
+    expect orders.size == 6
+  })
+}
+
 test "if every choice is sent at once, just one counts" {
   play(() => {
     salma = joined("salma")

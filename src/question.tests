@@ -34,3 +34,15 @@ test "any question may come first, and its answer may be in any place" {
 
   expect seen.size == 9
 }
+
+test "every order of the choices is about as likely, whatever the last question's was" {
+  (made, variants) = (recipe_for(sharing), checker.usable_set(sharing))
+  var counts = Map<List<Source>, Int>()
+  for seed in 0..3600 {
+    orders = deal(made, variants, 2, seed).flat_map(it => it.choices.map(choice => choice.source))
+    counts.get_or_insert(orders, 0) += 1
+  }
+
+  // Each of the 36 pairs of orders is expected 100 times, give or take 10.
+  expect counts.size == 36 and counts.all((_, count) => 60 <= count <= 140)
+}

@@ -1,0 +1,145 @@
+// Proves that a reply doesn't depend on what its reader may not know. Each proof makes the real
+// calls on two copies of the data, which differ only in a secret. Nothing calls this code.
+import server/backend { User }
+import server/private_rows { Private }
+import ../share/template { Template }
+import ./access
+import ./account
+import ./catalog
+import ./exercises
+import ./practice
+import ./progress
+import ./question { Question }
+import ./review
+import ./state { QuestionKey, State, inside }
+import ./worksheet { SheetNumber, SheetSize }
+
+// Every query that takes the State, with its arguments. Add a case for each new one.
+pub type Query =
+  | me
+  | offers
+  | round(Text)
+  | history
+  | mine
+  | details(Text)
+  | to_edit(Text)
+  | library
+  | sheet(Text, SheetNumber, SheetSize)
+
+type Reply =
+  | profile(account.Profile)
+  | offers(List<catalog.Offer>)
+  | round(practice.ShownRound)
+  | history(List<progress.RoundScore>)
+  | listing(List<exercises.Listed>)
+  | details(exercises.Details)
+  | template(Template)
+  | sheet(worksheet.Sheet)
+
+fn reply_to(db: State, user: User, asked: Query) -> Reply {
+  match asked {
+    :me => Reply.profile(account.me(user, db))
+    :offers => :offers(catalog.offers(user, db))
+    :round(id) => :round(practice.round(user, db, id))
+    :history => :history(progress.history(user, db))
+    :mine => :listing(exercises.mine(user, db))
+    :details(id) => :details(exercises.details(user, db, id))
+    :to_edit(id) => :template(exercises.to_edit(user, db, id))
+    :library => :listing(review.library(user, db))
+    :sheet(id, number, size) => :sheet(worksheet.sheet(user, db, id, number, size))
+  }
+}
+
+// A refusal can give a secret away too.
+type Outcome<T, E> = replied(T) | refused(E)
+
+fn outcome<T, E>(call: fn() -> T fails E) -> Outcome<T, E> {
+  :replied(call() catch refusal { return :refused(refusal) })
+}
+
+// Swaps one of the user's unanswered questions for any other that reads the same. That may have
+// another right choice, and other feedback.
+fn with_lookalike(db: State, user: User, key: QuestionKey, other: Question) -> State? {
+  claim if result is some(changed) { look_alike(db, changed, key) }
+
+  dealt = access.own_question(db, user, key.0, key.1) catch _ { return none }
+  if db.answers.has(key) or dealt.wording != other.wording { return none }
+  if dealt.choices.map(it => it.label) != other.choices.map(it => it.label) { return none }
+  var changed = copy db
+  changed.questions.put(key, Private(user.id, other))
+  changed
+}
+
+// No query tells which choice is right in a question that hasn't been answered.
+pub fn no_query_tells_the_answer(
+  db: State,
+  user: User,
+  key: QuestionKey,
+  other: Question,
+  asked: Query,
+) -> ProofOnly<Bool> fails nothing {
+  claim result
+
+  changed = with_lookalike(db, user, key, other) else return proof_only(true)
+  same_reply(db, changed, user, key, asked)
+}
+
+// Nor does sending an answer, unless it's accepted as the answer to that very question. The refusal
+// is the same, and so is each query afterward.
+pub fn no_other_answer_tells_it(db: State, user: User, key: QuestionKey, other: Question, sent: QuestionKey, picked: Size, asked: Query) -> ProofOnly<Bool> fails nothing {
+  claim result
+
+  var one = copy db, changed = with_lookalike(db, user, key, other) else return proof_only(true)
+
+  // allow(lost-edit): This is a dry run.
+  first = outcome(() => practice.answer(user, edit one, sent.0, sent.1, picked))
+
+  // allow(lost-edit): So is this.
+  second = outcome(() => practice.answer(user, edit changed, sent.0, sent.1, picked))
+  if one.answers.has(key) { return proof_only(sent == key and first is :replied(_) and second is :replied(_)) }
+  is_hidden = same_reply(one, changed, user, key, asked)
+  proof_only(identical(first, second) and is_hidden)
+}
+
+// ## Steps of those proofs
+
+fn same_reply(db: State, changed: State, user: User, key: QuestionKey, asked: Query) -> ProofOnly<Bool> fails nothing {
+  proved require look_alike(db, changed, key)
+  claim result
+
+  if asked is :round(id) { _ = same_round(db, changed, user, key, id) }
+  if asked is :history { _ = same_history(db, changed, user) }
+  first = outcome(() => reply_to(db, user, asked))
+  second = outcome(() => reply_to(changed, user, asked))
+  proof_only(identical(first, second))
+}
+
+spec fn look_alike(db: State, changed: State, key: QuestionKey) -> Bool {
+  identical(changed, State { ..db, questions: changed.questions })
+    and changed.questions.differs_only_at(db.questions, key)
+    and db.answers.row(key) is none
+    and db.questions.row(key)?.owner == changed.questions.row(key)?.owner
+    and inside(db.questions.row(key)) is some(one)
+    and inside(changed.questions.row(key)) is some(other)
+    and one.wording == other.wording
+    and one.choices.map(it => it.label) == other.choices.map(it => it.label)
+}
+
+fn same_round(db: State, changed: State, user: User, key: QuestionKey, id: Text) -> ProofOnly<Bool> fails nothing {
+  proved require look_alike(db, changed, key)
+  claim result
+
+  (first, second) = (outcome(() => practice.round(user, db, id)), outcome(() => practice.round(user, changed, id)))
+  prove (first is :replied(_)) == (second is :replied(_))
+  prove if first is :refused(one) and second is :refused(other) { identical(one, other) }
+  prove if first is :replied(one) and second is :replied(other) { one.questions.size == other.questions.size and every at in 0..one.questions.size { one.questions[at] == other.questions[at] } }
+  proof_only(identical(first, second))
+}
+
+fn same_history(db: State, changed: State, user: User) -> ProofOnly<Bool> fails nothing {
+  proved require identical(changed, State { ..db, questions: changed.questions })
+  claim result
+
+  (first, second) = (outcome(() => progress.history(user, db)), outcome(() => progress.history(user, changed)))
+  proof_only(identical(first, second))
+}
