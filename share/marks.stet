@@ -1,5 +1,5 @@
-// A question as its student is sent it, and the marks that the page reads from that. They're here so
-// that the server's claims can be about the very functions that the page calls.
+// A question as its student is sent it, and the marks that the page reads from that. They're here
+// so that the server's claims can be about the very functions that the page calls.
 import ./passage { Piece }
 
 // `picked` and `right` are positions among the choices.

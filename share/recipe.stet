@@ -184,7 +184,11 @@ spec fn extends(numbers: [Bound], starts: [List<Bound>], low: Int, high: Int) ->
 pub spec fn Recipe.is_label_of(self, label: [passage.Piece], x: Exact) -> Bool {
   label is [:math(number), ..]
     and numeral.reads_as(number, x)
-    and if @unit.is_empty() { label.size == 1 } else { label is [_, :words(rest)] and rest == " {@unit}" }
+    and if @unit.is_empty() {
+      label.size == 1
+    } else {
+      label is [_, :words(rest)] and rest == " {@unit}"
+    }
 }
 
 // A choice as it's shown, with its unit.

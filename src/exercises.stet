@@ -68,6 +68,14 @@ pub fn check_version(seen: Seen<Version>, exercise: Exercise) {
 }
 
 export query mine(user: User, db: State) -> List<Listed> {
+  claim if succeeds {
+    every row in result {
+      db.exercises.row(row.id) is some(own)
+        and own.author_id == user.id
+        and row.title == own.template.title
+    }
+  }
+
   access.own_exercises(db, user).map(((id, exercise)) => listed(db, id, exercise))
 }
 

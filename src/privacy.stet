@@ -11,6 +11,7 @@ import ./practice
 import ./progress
 import ./question { Question }
 import ./review
+import ./roles { Role }
 import ./state { QuestionKey, State, inside }
 import ./worksheet { SheetNumber, SheetSize }
 
@@ -60,7 +61,7 @@ fn outcome<T, E>(call: fn() -> T fails E) -> Outcome<T, E> {
 // Swaps one of the user's unanswered questions for any other that reads the same. That may have
 // another right choice, and other feedback.
 fn with_lookalike(db: State, user: User, key: QuestionKey, other: Question) -> State? {
-  claim if result is some(changed) { look_alike(db, changed, key) }
+  claim if result is some(changed) { differ_only_in_secrets(db, changed) }
 
   dealt = access.own_question(db, user, key.0, key.1) catch _ { return none }
   if db.answers.has(key) or dealt.wording != other.wording { return none }
@@ -81,12 +82,20 @@ pub fn no_query_tells_the_answer(
   claim result
 
   changed = with_lookalike(db, user, key, other) else return proof_only(true)
-  same_reply(db, changed, user, key, asked)
+  same_reply(db, changed, user, asked)
 }
 
 // Nor does sending an answer, unless it's accepted as the answer to that very question. The refusal
 // is the same, and so is each query afterward.
-pub fn no_other_answer_tells_it(db: State, user: User, key: QuestionKey, other: Question, sent: QuestionKey, picked: Size, asked: Query) -> ProofOnly<Bool> fails nothing {
+pub fn no_other_answer_tells_it(
+  db: State,
+  user: User,
+  key: QuestionKey,
+  other: Question,
+  sent: QuestionKey,
+  picked: Size,
+  asked: Query,
+) -> ProofOnly<Bool> fails nothing {
   claim result
 
   var one = copy db, changed = with_lookalike(db, user, key, other) else return proof_only(true)
@@ -96,50 +105,95 @@ pub fn no_other_answer_tells_it(db: State, user: User, key: QuestionKey, other: 
 
   // allow(lost-edit): So is this.
   second = outcome(() => practice.answer(user, edit changed, sent.0, sent.1, picked))
-  if one.answers.has(key) { return proof_only(sent == key and first is :replied(_) and second is :replied(_)) }
-  is_hidden = same_reply(one, changed, user, key, asked)
+  if one.answers.has(key) {
+    return proof_only(sent == key and first is :replied(_) and second is :replied(_))
+  }
+
+  is_hidden = same_reply(one, changed, user, asked)
   proof_only(identical(first, second) and is_hidden)
+}
+
+// A student or a tutor can't tell what's in someone else's exercise, or whether there is one. This
+// leaves out a tutor's own list, which walks an index and has a claim of its own.
+pub fn no_query_shows_anothers_exercise(
+  edit db: State,
+  user: User,
+  id: Text,
+  asked: Query,
+) -> ProofOnly<Bool> fails nothing {
+  claim result
+
+  is_tutor = user.role >= Role.tutor.rank()
+  if user.role >= Role.editor.rank()
+      or (is_tutor and (asked is :mine or db.exercises.get(id)?.author_id == user.id)) {
+    return proof_only(true)
+  }
+
+  before = copy db
+  db.exercises.remove(id)
+  if asked is :round(round_id) { _ = same_round(before, db, user, round_id) }
+  if asked is :history { _ = same_history(before, db, user) }
+  first = outcome(() => reply_to(before, user, asked))
+  second = outcome(() => reply_to(db, user, asked))
+  proof_only(identical(first, second))
 }
 
 // ## Steps of those proofs
 
-fn same_reply(db: State, changed: State, user: User, key: QuestionKey, asked: Query) -> ProofOnly<Bool> fails nothing {
-  proved require look_alike(db, changed, key)
+fn same_reply(db: State, changed: State, user: User, asked: Query) -> ProofOnly<Bool>
+    fails nothing {
+  proved require differ_only_in_secrets(db, changed)
   claim result
 
-  if asked is :round(id) { _ = same_round(db, changed, user, key, id) }
+  if asked is :round(id) { _ = same_round(db, changed, user, id) }
   if asked is :history { _ = same_history(db, changed, user) }
   first = outcome(() => reply_to(db, user, asked))
   second = outcome(() => reply_to(changed, user, asked))
   proof_only(identical(first, second))
 }
 
-spec fn look_alike(db: State, changed: State, key: QuestionKey) -> Bool {
-  identical(changed, State { ..db, questions: changed.questions })
-    and changed.questions.differs_only_at(db.questions, key)
-    and db.answers.row(key) is none
-    and db.questions.row(key)?.owner == changed.questions.row(key)?.owner
-    and inside(db.questions.row(key)) is some(one)
-    and inside(changed.questions.row(key)) is some(other)
-    and one.wording == other.wording
-    and one.choices.map(it => it.label) == other.choices.map(it => it.label)
+spec fn differ_only_in_secrets(db: State, changed: State) -> Bool {
+  identical(changed, State { ..db, questions: changed.questions }) and look_alike(db, changed)
 }
 
-fn same_round(db: State, changed: State, user: User, key: QuestionKey, id: Text) -> ProofOnly<Bool> fails nothing {
-  proved require look_alike(db, changed, key)
+// Their rounds are the same, apart from what's hidden in the questions that haven't been answered.
+spec fn look_alike(db: State, changed: State) -> Bool {
+  identical(changed, State { ..db, exercises: changed.exercises, questions: changed.questions })
+    and every key: QuestionKey {
+      (one, other) = (db.questions.row(key), changed.questions.row(key))
+      identical(one, other) or (db.answers.row(key) is none and read_the_same(one, other))
+    }
+}
+
+spec fn read_the_same(one: Private<Question>?, other: Private<Question>?) -> Bool {
+  one?.owner == other?.owner
+    and inside(one) is some(first)
+    and inside(other) is some(second)
+    and first.wording == second.wording
+    and first.choices.map(it => it.label) == second.choices.map(it => it.label)
+}
+
+fn same_round(db: State, changed: State, user: User, id: Text) -> ProofOnly<Bool> fails nothing {
+  proved require look_alike(db, changed)
   claim result
 
-  (first, second) = (outcome(() => practice.round(user, db, id)), outcome(() => practice.round(user, changed, id)))
+  first = outcome(() => practice.round(user, db, id))
+  second = outcome(() => practice.round(user, changed, id))
   prove (first is :replied(_)) == (second is :replied(_))
   prove if first is :refused(one) and second is :refused(other) { identical(one, other) }
-  prove if first is :replied(one) and second is :replied(other) { one.questions.size == other.questions.size and every at in 0..one.questions.size { one.questions[at] == other.questions[at] } }
+  prove if first is :replied(one) and second is :replied(other) {
+    one.questions.size == other.questions.size
+      and every at in 0..one.questions.size { one.questions[at] == other.questions[at] }
+  }
+
   proof_only(identical(first, second))
 }
 
 fn same_history(db: State, changed: State, user: User) -> ProofOnly<Bool> fails nothing {
-  proved require identical(changed, State { ..db, questions: changed.questions })
+  proved require look_alike(db, changed)
   claim result
 
-  (first, second) = (outcome(() => progress.history(user, db)), outcome(() => progress.history(user, changed)))
+  first = outcome(() => progress.history(user, db))
+  second = outcome(() => progress.history(user, changed))
   proof_only(identical(first, second))
 }

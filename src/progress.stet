@@ -24,7 +24,9 @@ pub RoundScore is fields.Fields
 
 // The newest come first.
 export query history(user: User, db: State) -> List<RoundScore> {
-  claim if succeeds and db.has_true_marks() { every row in result { agrees_with_its_round(row, db, user) } }
+  claim if succeeds and db.has_true_marks() {
+    every row in result { agrees_with_its_round(row, db, user) }
+  }
 
   access.own_rounds(db, user).map(((id, round)) => score(db, user, id, round))
 }
@@ -39,12 +41,16 @@ spec fn agrees_with_its_round(row: RoundScore, db: State, user: User) -> Bool {
 }
 
 fn score(db: State, user: User, id: Str, round: Round) -> RoundScore {
-  claim if db.has_true_marks() and inside(db.rounds.row((user.id, id))) == round { agrees_with_its_round(result, db, user) }
+  claim if db.has_true_marks() and inside(db.rounds.row((user.id, id))) == round {
+    agrees_with_its_round(result, db, user)
+  }
 
   var answered = 0, right = 0
   for position in 0..round.size {
-    invariant answered == range_list(0, position).count(at => access.own_answer(db, user, id, at) is not none)
-    invariant right == range_list(0, position).count(at => access.own_answer(db, user, id, at)?.source == the_answer)
+    invariant answered
+      == range_list(0, position).count(at => access.own_answer(db, user, id, at) is not none)
+    invariant right == range_list(0, position)
+      .count(at => access.own_answer(db, user, id, at)?.source == the_answer)
 
     answer = access.own_answer(db, user, id, position) else continue
     answered += 1

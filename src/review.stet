@@ -1,8 +1,10 @@
 // What an editor does: publishing an exercise, sending it back, or withdrawing it.
 import calls { Seen }
 import server/backend { Tx, User }
+import ../share/checker
 import ./access
 import ./exercises { Listed, Version }
+import ./roles { Role }
 import ./state { Edition, Exercise, Remark, State }
 
 pub type RemarkText = state.RemarkText
@@ -13,6 +15,19 @@ export query library(user: User, db: State) -> List<Listed> {
 
 // The questions are worked out here, so nothing that a browser sends can add one.
 export mutation publish(user: User, edit db: State, edit tx: Tx, seen: Seen<Version>) {
+  // It works just when another editor names the revision that's waiting, and that has a question.
+  spec waiting = (old db).exercises.row(seen.value.id)
+  claim succeeds
+    == (user.role >= Role.editor.rank()
+      and waiting is some(it)
+      and it.author_id != user.id
+      and it.revision == seen.value.revision
+      and it.status is :submitted
+      and not checker.usable_set(it.template).is_empty())
+  claim if succeeds {
+    db.editions.row(seen.value.id)?.template == waiting?.template
+  }
+
   id = seen.value.id
   exercise = awaiting_review(db, user, seen)
   db.editions.put(id, Edition {

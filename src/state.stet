@@ -112,9 +112,10 @@ pub spec fn State.has_true_marks(self) -> Bool {
 
 spec fn is_marked_truly(asked: Private<Question>?, given: Private<Answer>?) -> Bool {
   dealt = inside(asked) else return given is none
-  dealt.has_one_right_choice() and if inside(given) is some(answer) {
-    given?.owner == asked?.owner and dealt.choices.get(answer.picked)?.source == answer.source
-  }
+  dealt.has_one_right_choice()
+    and if inside(given) is some(answer) {
+      given?.owner == asked?.owner and dealt.choices.get(answer.picked)?.source == answer.source
+    }
 }
 
 pub proof fn a_new_state_has_true_marks() { claim State {}.has_true_marks() }
