@@ -66,7 +66,6 @@ fn usable_variants(made: Recipe, trials: [Trial]) -> List<Variant> {
 
   var variants = List<Variant>()
   for done, trial in trials {
-    invariant verdict.has_only_usable(made, variants)
     invariant every variant in variants {
       any at in 0..done {
         trials[at].flaw is none and trials[at].numbers == variant.numbers

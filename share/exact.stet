@@ -40,17 +40,11 @@ spec fn sign(x: Exact) -> Int {
 pub proof fn same_is_transitive(x: Exact, y: Exact, z: Exact) {
   require same(x, y) and same(y, z)
   claim same(x, z)
-
-  prove x.top * z.bottom * y.bottom == y.top * z.bottom * x.bottom
-  prove (x.top * z.bottom - z.top * x.bottom) * y.bottom == 0
 }
 
 pub proof fn same_sums(a: Exact, b: Exact, x: Exact, y: Exact) {
   require same(a, x) and same(b, y)
   claim same(sum(a, b), sum(x, y))
-
-  prove a.top * x.bottom * (b.bottom * y.bottom) == x.top * a.bottom * (b.bottom * y.bottom)
-  prove b.top * y.bottom * (a.bottom * x.bottom) == y.top * b.bottom * (a.bottom * x.bottom)
 }
 
 pub proof fn same_order(a: Exact, b: Exact, x: Exact, y: Exact) {
@@ -58,29 +52,18 @@ pub proof fn same_order(a: Exact, b: Exact, x: Exact, y: Exact) {
   claim order(a, b) == order(x, y)
 
   same_sums(a, opposite(b), x, opposite(y))
-  same_sign(sum(a, opposite(b)), sum(x, opposite(y)))
-}
-
-proof fn same_sign(a: Exact, x: Exact) {
-  require same(a, x)
-  claim sign(a) == sign(x)
 }
 
 pub proof fn same_products(a: Exact, b: Exact, x: Exact, y: Exact) {
   require same(a, x) and same(b, y)
   claim same(product(a, b), product(x, y))
-
-  prove (a.top * x.bottom) * (b.top * y.bottom) == (x.top * a.bottom) * (y.top * b.bottom)
 }
 
 pub proof fn same_powers(a: Exact, x: Exact, n: Int) {
   require same(a, x) and n >= 0
   claim same(power(a, n), power(x, n))
 
-  if n > 0 {
-    same_powers(a, x, n - 1)
-    same_products(power(a, n - 1), a, power(x, n - 1), x)
-  }
+  if n > 0 { same_powers(a, x, n - 1) }
 }
 
 pub proof fn exponents_add(x: Exact, m: Int, n: Int) {
@@ -95,7 +78,6 @@ pub proof fn same_whole_number(a: Exact, x: Exact, n: Int) {
   claim x.top % x.bottom == 0 and x.top / x.bottom == n
 
   prove (x.top - n * x.bottom) * a.bottom == 0
-  prove x.top == n * x.bottom
 }
 
 pub proof fn divides(divisor: Int, quotient: Int, n: Int) {

@@ -112,6 +112,7 @@ proof fn same_results(value: Exact, operator: Operator, a: Exact, b: Exact, x: E
       if n < 0 {
         exact.same_powers(exact.reciprocal(a), exact.reciprocal(x), -n)
       } else {
+        // Any other power is of the base itself.
         exact.same_powers(a, x, n)
       }
     }
@@ -136,19 +137,18 @@ proof fn same_troubles(
   require same(a, x) and same(b, y) and step_has(trouble, a, operator, b)
   claim step_has(trouble, x, operator, y)
 
-  prove (a.top == 0) == (x.top == 0) and (b.top == 0) == (y.top == 0)
-
   if operator is :power {
     if b.top % b.bottom == 0 { exact.same_whole_number(b, y, b.top / b.bottom) }
     if y.top % y.bottom == 0 { exact.same_whole_number(y, b, y.top / y.bottom) }
     n = b.top / b.bottom
+
+    // What grows is the base, or for a negative power its reciprocal.
     fraction.same_growth(a, x, n)
     if a.top != 0 {
       fraction.same_growth(exact.reciprocal(a), exact.reciprocal(x), -n)
     }
   } else if on_paper(a, operator, b) is some(value) {
     same_results(value, operator, a, b, x, y)
-    fraction.same_size(value, on_paper(x, operator, y) else value)
   }
 }
 

@@ -60,7 +60,6 @@ pub fn ratio(top: Wide, bottom: Wide) -> Fraction fails Trouble {
   if bottom == 0 { fail Trouble.divides_by_zero }
   common = if bottom < 0 { -top.gcd(bottom) } else { top.gcd(bottom) }
   (new_top, new_bottom) = (top / common, bottom / common)
-  prove top == new_top * common and bottom == new_bottom * common
   prove every fitting: Fraction {
     if same(fitting.exactly(), Exact { top, bottom }) {
       -largest <= new_top <= largest and 1 <= new_bottom <= largest
@@ -118,18 +117,12 @@ pub fn Fraction.to_the(self, exponent: Fraction) -> Fraction {
   }
 
   if not exponent.is_whole() or (@top == 0 and exponent.top == 0) { fail Trouble.bad_power }
-  proof reciprocal_fits(self)
   base = if exponent.top < 0 { whole(1).over(self) } else { self }
   count = (exponent.top / exponent.bottom).abs()
   spec exact_base = if n < 0 { exact.reciprocal(@exactly()) } else { @exactly() }
   proof same_growth(base.exactly(), exact_base, count)
   raised = power(base, count)
   proof exact.same_powers(base.exactly(), exact_base, count)
-  proof exact.same_is_transitive(
-    raised.exactly(),
-    exact.power(base.exactly(), count),
-    exact.power(exact_base, count),
-  )
   raised
 }
 
@@ -156,14 +149,7 @@ fn power(base: Fraction, exponent: Size) -> Fraction fails Trouble {
     exact.power(x, part),
     exact.power(x, exponent - part),
   )
-  proof same_size(exact.product(left.exactly(), right.exactly()), exact.power(x, exponent))
-  raised = left.times(right)
-  proof exact.same_is_transitive(
-    raised.exactly(),
-    exact.product(left.exactly(), right.exactly()),
-    exact.power(x, exponent),
-  )
-  raised
+  left.times(right)
 }
 
 // This doesn't rely on either being in its lowest terms, as `==` would.
@@ -195,43 +181,26 @@ proof fn reducing_is_enough(
   require top == reduced.top * common and bottom == reduced.bottom * common
   claim -largest <= reduced.top <= largest and 1 <= reduced.bottom <= largest
 
-  prove (reduced.top * fitting.bottom - fitting.top * reduced.bottom) * common == 0
   prove same(reduced, fitting.exactly()) and reduced.bottom > 0
 
   if fitting.bottom < reduced.bottom {
     factor = exact.common_factor(reduced, fitting.exactly())
     greater = factor * top.gcd(bottom)
     sign = if bottom < 0 { -1 } else { 1 }
-    prove reduced.top == reduced.top / factor * factor
-    prove reduced.bottom == reduced.bottom / factor * factor
     exact.divides(greater, sign * (reduced.top / factor), top)
     exact.divides(greater, sign * (reduced.bottom / factor), bottom)
     prove top.gcd(bottom) < greater <= sign * bottom
+
+    // That can't be, since every common divisor divides the gcd.
     prove top.gcd(bottom) % greater == 0
   }
 
   prove reduced.bottom <= fitting.bottom
 }
 
-proof fn reciprocal_fits(value: Fraction) {
-  claim not is_too_large(exact.reciprocal(value.exactly()))
-
-  if value.top != 0 {
-    sign = if value.top < 0 { -1 } else { 1 }
-    flipped = Fraction { top: sign * value.bottom, bottom: sign * value.top }
-    prove same(flipped.exactly(), exact.reciprocal(value.exactly()))
-  }
-}
-
 pub proof fn same_size(a: Exact, x: Exact) {
   require same(a, x)
   claim if is_too_large(a) { is_too_large(x) }
-
-  prove every fitting: Fraction {
-    if same(fitting.exactly(), x) { same(fitting.exactly(), a) }
-  } by {
-    exact.same_is_transitive(fitting.exactly(), x, a)
-  }
 }
 
 pub proof fn same_growth(a: Exact, x: Exact, n: Int) {
@@ -242,6 +211,5 @@ pub proof fn same_growth(a: Exact, x: Exact, n: Int) {
     if is_too_large(exact.power(a, step)) { is_too_large(exact.power(x, step)) }
   } by {
     exact.same_powers(a, x, step)
-    same_size(exact.power(a, step), exact.power(x, step))
   }
 }

@@ -60,16 +60,6 @@ fn unsettled_wordings(trials: [Trial], wordings: [Text]) -> Set<Text> {
     if not trials[first].choices[0].equals(answer) { unsettled.add(wording) }
   }
 
-  prove every one in 0..trials.size {
-    every other in 0..trials.size {
-      if wordings[one] == wordings[other] and disagree(trials[one], trials[other]) {
-        unsettled.has(wordings[one])
-      }
-    }
-  } by {
-    agreement_is_shared(trials[firsts[wordings[one]]], trials[one], trials[other])
-  }
-
   unsettled
 }
 
@@ -111,19 +101,6 @@ spec fn disagree(one: Trial, other: Trial) -> Bool {
   one.choices.first() is some(x)
     and other.choices.first() is some(y)
     and not exact.same(x.exactly(), y.exactly())
-}
-
-proof fn agreement_is_shared(first: Trial, one: Trial, other: Trial) {
-  require not first.choices.is_empty() and disagree(one, other)
-  claim disagree(first, one) or disagree(first, other)
-
-  if not disagree(first, one) and not disagree(first, other) {
-    exact.same_is_transitive(
-      one.choices[0].exactly(),
-      first.choices[0].exactly(),
-      other.choices[0].exactly(),
-    )
-  }
 }
 
 // The trials cover every combination, so none that reads the same is missed.

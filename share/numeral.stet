@@ -44,8 +44,4 @@ pub spec fn is_in_ascii(text: [u8]) -> Bool {
 pub proof fn has_one_reading(shown: Math, x: Exact, y: Exact) {
   require reads_as(shown, x)
   claim reads_as(shown, y) == same(x, y)
-
-  seen = value(shown) else never
-  if reads_as(shown, y) { exact.same_is_transitive(x, seen, y) }
-  if same(x, y) { exact.same_is_transitive(seen, x, y) }
 }

@@ -133,6 +133,7 @@ pub fn Recipe.combinations(self) -> List<List<Bound>> {
 
   var so_far: List<List<Bound>> = [[]]
   for place, blank in @blanks {
+    // These are the combinations of the blanks before this one.
     invariant has_each_once(so_far, @blanks[..place])
 
     so_far = extended(so_far, blank)
@@ -155,13 +156,7 @@ fn extended(so_far: [List<Bound>], blank: Blank) -> List<List<Bound>> {
 
   var longer = List<List<Bound>>()
   for done, start in so_far {
-    invariant longer.all_distinct(numbers => numbers)
-    invariant every numbers: List<Bound> {
-      longer.has(numbers) == extends(numbers, so_far[..done], blank.low, blank.high)
-    }
-
     for number in blank.low..blank.high + 1 {
-      invariant longer.all_distinct(numbers => numbers)
       invariant every numbers: List<Bound> {
         longer.has(numbers)
           == (extends(numbers, so_far[..done], blank.low, blank.high)

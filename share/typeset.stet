@@ -62,9 +62,7 @@ fn digits(ascii: Str, language: Language) -> Math {
 
   if language is :english { return :digits(ascii) }
   var arabic = ""
-  for at, byte in ascii.bytes {
-    invariant numeral.in_ascii(arabic) == ascii.bytes[..at]
-
+  for byte in ascii.bytes {
     arabic.add(if byte == '.' { "٫" } else { arabic_digits[byte - '0'] })
   }
 

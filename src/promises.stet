@@ -22,8 +22,6 @@ pub proof fn a_dealt_question_is_fair(
   require dealt.is_one_of(made, variants)
   claim any variant in variants { is_fair(dealt, made, variant.numbers) }
 
-  prove verdict.has_only_usable(made, variants)
-  prove every variant in variants { verdict.is_good(made, variant.numbers, variant.choices) }
   prove every variant in variants {
     if dealt.is_made_from(made, variant) { is_fair(dealt, made, variant.numbers) }
   } by {
@@ -77,6 +75,4 @@ proof fn a_good_variant_is_fair(dealt: Question, made: Recipe, variant: Variant)
 proof fn label_has_one_reading(made: Recipe, choice: Choice, x: exact.Exact) {
   require made.is_label_of(choice.label, choice.value.exactly())
   claim made.is_label_of(choice.label, x) == exact.same(choice.value.exactly(), x)
-
-  if choice.label[0] is :math(number) { numeral.has_one_reading(number, choice.value.exactly(), x) }
 }

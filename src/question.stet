@@ -86,15 +86,10 @@ fn question_for(made: Recipe, variant: Variant, edit rng: Rng) -> Question {
   claim result.is_made_from(made, variant) and result.has_one_right_choice()
 
   var choices = List.filled_by(variant.choices.size, source => choice_for(made, variant, source))
-  prove every source in 0..choices.size { choices.count(it => it.source == source) == 1 } by {
-    counts_once(choices, source)
-  }
+  prove every source in 0..choices.size { choices.count(it => it.source == source) == 1 }
 
   proof counts_once(choices, the_answer)
-  prove choices.count(choice => choice.source == the_answer) == 1
   rng.shuffle(edit choices)
-  prove choices.count(choice => choice.source == the_answer) == 1
-  prove every source in 0..choices.size { choices.count(it => it.source == source) == 1 }
   prove every choice in choices { choice.is_made_from(made, variant) }
   Question {
     wording: made.wording.fill(variant.numbers, made.notation),
