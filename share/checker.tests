@@ -48,6 +48,23 @@ test "a division by zero holds a question back, whichever field it's in" {
   }
 }
 
+test "if several fields divide by zero, the reason is the first that's worked out" {
+  bad = "1/(a - 5)"
+  order: [Place] = [:conditions, :wording, :answer, :mistake(0), :solution, :feedback(0)]
+  first = each(0..order.size)
+  sums = List.filled_by(order.size, index => Text(if index < first { "a" } else { bad }))
+  source = Template {
+    ..sharing,
+    conditions: "{sums[0]} > 0",
+    wording: "[{sums[1]}]",
+    answer: sums[2],
+    mistakes: [mistake(1, sums[3], "[{sums[5]}]")],
+    solution: "[{sums[4]}]",
+  }
+
+  expect flaw_for(5, 2, source) == :no_value(order[first], :divides_by_zero)
+}
+
 test "a step that's too large or a bad power holds a question back, even if it would cancel" {
   for (answer, trouble) in [
     ("a ^ 13 / a ^ 12", Trouble.too_large),
