@@ -51,7 +51,18 @@ pub fn place_of_choice(index: Int) -> Place {
   if index == 0 { :answer } else { :mistake(index - 1) }
 }
 
+// Whether it has the template's own ranges and settings, and a choice for each mistake.
+spec fn Recipe.follows(self, source: Template) -> Bool {
+  @blanks == source.blanks
+    and @notation == Notation { language: source.language, style: source.style }
+    and @allows_negatives == source.allows_negatives
+    and @choices.size == 1 + source.mistakes.size
+    and @feedback.size == source.mistakes.size
+}
+
 pub fn read(source: Template) -> Reading {
+  claim if result is :ready(its) { its.follows(source) }
+
   var reader = Reader { names: source.blanks.map(blank => Text(blank.name.trim())) }
   if source.wording.is_blank() { reader.report(:wording, :missing) }
   if source.mistakes.is_empty() { reader.report(:mistakes, :missing) }

@@ -5,7 +5,7 @@ import server/backend { User }
 import server/private_rows { Private }
 import ./question { Question }
 import ./roles { Role }
-import ./state { Answer, Exercise, Round, State }
+import ./state { Answer, Exercise, Round, State, inside }
 
 pub type Ability = write | review | manage_people
 
@@ -109,6 +109,9 @@ pub fn own_question(db: State, user: User, round_id: Str, position: Int) -> Ques
 }
 
 pub fn own_answer(db: State, user: User, round_id: Str, position: Int) -> Answer? {
+  spec row = db.answers.row((round_id, position))
+  claim result == if row?.owner == user.id { inside(row) } else { none }
+
   stored = try db.answers.get((round_id, position))
   copy own(user, stored)
 }

@@ -176,13 +176,11 @@ pub State is saved_state.Stored {
       tx.keeps_rule("an answer is marked against the question that was shown", marked_as_shown)
     proved require kept_marked_as_shown
 
-    // This isn't also guarded, since that could mean writing out 10,000 questions to find each one.
     if not tx.skips_proof {
+      // This has no guard, since that could write out 10,000 questions to find each one.
       proved require state_rules.deals_what_is_published(before, after)
-    }
 
-    // The rules above are about one change. Together they keep this true of all the rows.
-    if not tx.skips_proof {
+      // The rules above are about one change. Together they keep this true of all the rows.
       proved require if before.has_true_marks() { after.has_true_marks() }
     }
   }
