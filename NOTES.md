@@ -5,6 +5,7 @@ The brief is silent on these, so each has been decided for now.
 - **May an editor publish an exercise that they wrote?** No. The app can't tell whether a formula answers the wording, so a second person reads it. A site needs two accounts to publish anything.
 - **Does a student belong to a tutor?** No. Everyone who has an account can practice every published exercise. A tutor sees how often each mistake is made, but not who made it.
 - **What happens to a round that's under way when its exercise is withdrawn or replaced?** The student can finish it, and it's marked as it was dealt, even if the exercise was withdrawn for having a wrong answer.
+- **May a student meet the same question in two rounds?** Yes, so answering it in one shows them the answer for the other. It's practice and not an exam, and rule 6 is about each copy of a question.
 - **How small is "a small range"?** An exercise has up to 6 blanks and 10,000 combinations.
 
 ## Rules that must always hold

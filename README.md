@@ -11,16 +11,28 @@ NOTES.md has the rules. share/ is the checker, which both the page and the serve
 
 ## What's proved, and what's only tested
 
-| Proved | Only tested |
-|-|-|
-| No formula in a published question divides by zero, in its wording, its choices or its explanations. Each choice is exactly its formula's value, and no two are equal. | Reading the formulas out of what the tutor typed, including a division among the words. Writing the numbers out. That every combination is tried, that no good one is held back, and the reason that's given. |
-| What's published is all that the checker finds usable in the submitted revision. Only an editor or an admin publishes or withdraws, and nobody publishes their own. | That it's the revision that the editor had on their screen. |
-| A question that has been dealt never changes, and nor does its answer. The saved mark is that of the picked choice in that very question. | That a round's questions come from the published set. That the page shows those choices in that order, and the marks, scores and totals that it shows. |
-| Only its author changes or deletes an exercise's content. Nobody saves a round or an answer in another's name. | Who may read an exercise. That a student can't get at its formulas. |
-| A query can look inside a round, a question or an answer only for its own student. | That the counts which tutors see are all that anyone else learns. |
-| The function that prepares an unanswered question gives the same result, whichever choice is right. | That the choices are shuffled, and that the round's query uses that function. |
+The numbers are those of the rules in NOTES.md. share/verdict.stet says what a good question and a true reason are, src/promises.stet what a student can count on, and src/privacy.stet what no reply gives away.
 
-These proofs are about this build's changes, and rely on Stet's store. Nothing about the page is proved. The app can't tell whether a formula answers its wording, or notice a division that's in words, as in "share 4 among 0", unless a formula does it too. That's the editor's job.
+| Rule | Proved | Only tested |
+|-|-|-|
+| 1 | No formula in a published question divides by zero, whether it gives a choice or is shown in the wording or an explanation. A value that follows / or ÷ among the words isn't zero. | Reading the formulas out of what the tutor typed. Refusing the other divisions among the words, such as 5/0. |
+| 2 | Each choice is exactly its formula's value, and no two are equal. Once it's written out, in either script, each still reads as that value, so no two are written the same. | How the page draws them. |
+| 3 | Every combination is tried once. One is only held back for a reason that's true of it, so every good question is published. A published one meets the tutor's conditions, has the kind of number they asked for, and is neither repeated nor ambiguous. | Which reason is given if several are true. That a step of over nine digits always holds one back. Turning a wording into the line of text by which lookalikes are compared. |
+| 3 | What's published is the usable set of the submitted revision, which is the one that the editor's request names. Publishing is only refused if that isn't waiting, has no usable question, or isn't theirs to publish. | That the request names the revision on the editor's screen. |
+| 4 | Each question in a round is made from one combination in the published set. The values in its wording, choices, solution and feedback are all for those numbers. Just one choice is right, and it has the answer's value. | Writing out a formula that's in square brackets. That a round can be started, and has ten different questions. The catalog's samples, and that worksheets and their keys are dealt the same way. |
+| 4, 5 | A question that has been dealt never changes, and nor does its answer. A student is sent that question, with its choices in order, and just their first pick of one of them is accepted. The saved mark, the mark that's sent, the round's score and the one in their history agree. | That the page sends the choice that was pressed, and draws those marks. Its totals over several rounds, and the counts that tutors see. |
+| 6 | No query that takes the State gives a different reply or refusal if an unanswered question has another right choice or other explanations. Nor does a refused answer, or an answer to another question. | That the shuffle is even, and fresh for each round. That starting a round gives no explanation away. |
+| 7, 9 | Only its author changes or deletes an exercise's content. A tutor's list has only their own. No other query of a student's or a tutor's depends on someone else's exercise, apart from its published copy. | That the published copy's formulas stay hidden, and that a refused change tells nothing. |
+| 8 | A query can look inside a round, a question or an answer only for its own student. Nobody saves one in another's name. | That the counts which tutors see are all that anyone else learns. |
+| 10, 11 | Only an editor or an admin publishes or withdraws, and nobody publishes their own. | Who may send an exercise back, and all that admins do to accounts. |
+
+Where the proofs stop:
+- They're about calls that return, and say nothing of panics or timing. They rely on Stet's store, and on sign-in finding the right user. Nothing about the page is proved.
+- They're about this build's changes. The marks are proved to agree for data that began empty and had only such changes. Nothing checks again the rows that another build saved, such as a published set.
+- src/privacy.stet lists the queries by hand, so it doesn't cover a new one until that's added.
+- That only an admin sets someone else's name is checked at run time, on every change. So are the proved rules in `State.rules`, apart from the last two.
+
+The app can't tell whether a formula answers its wording. Unless a formula does it too, it doesn't notice a division that's in words, in algebra or in the unit, as in "share 4 among 0", "1/(x × 0)" or a typed "0^−1". Nor can it tell if the choices themselves give the answer away. That's the editor's job.
 
 Publishing runs the checker inside its transaction, so other saves wait. The exercise in test/largest.py, with 10,000 combinations, takes about a second. The Arabic hasn't been read by a native speaker, and mail is in English.
 
