@@ -48,6 +48,22 @@ test "a division by zero holds a question back, whichever field it's in" {
   }
 }
 
+test "a division by zero that's typed among the words, or in the unit, holds a question back" {
+  source = Template {
+    ..sharing,
+    answer: "b + 3",
+    solution: "",
+    mistakes: [mistake(1, "b * 3", "")],
+    allows_negatives: true,
+  }
+
+  for wording in [`{a}^{b} × {a}^3 = {a}^x. What is x?`, `{a}⁻¹`, `0^−1`, `{b} ➗ {a}`] {
+    expect flaw_for(0, -1, Template { ..source, wording }) == :no_value(:wording, :divides_by_zero)
+  }
+
+  expect flaw_for(0, -1, Template { ..source, unit: "/0" }) is some(:no_value(_, :divides_by_zero))
+}
+
 test "if several fields divide by zero, the reason is the first that's worked out" {
   bad = "1/(a - 5)"
   order: [Place] = [:conditions, :wording, :answer, :mistake(0), :solution, :feedback(0)]
