@@ -158,6 +158,90 @@ test "the usable set matches a model that only uses whole numbers" (a_low: Small
   expect found.map(variant => variant.numbers) == expected
 }
 
+// ## Arithmetic among the words
+// Here a is 0 and b is -2. Each table has ways to type a value, and says what that value is.
+
+table Typed | text: Str         | is_zero: Bool {
+  zero      | "0"               | true
+  arabic    | "٠٫٠"             | true
+  persian   | "۰"               | true
+  ten       | "10"              | false
+  half      | "0.5"             | false
+  value     | `{a}`             | true
+  other     | `{b}`             | false
+  sum       | `{b + 2}`         | true
+  huge      | `({b}^99)`        | false
+  written   | "[a]"             | true
+  stacked   | "[a/b]"           | true
+  brackets  | `({b} + 2)`       | true
+  nested    | `(3 × ({b} + 2))` | true
+  longer    | `({a} + 1 − {a})` | false
+  algebra   | `(a + {a})`       | false
+}
+
+table Raising | text: Str       | exponent: Int {
+  typed       | "^-1"           | -1
+  spaced      | " ^\u{a0}−١"    | -1
+  marked      | "\u{200f}^(−3)" | -3
+  value       | `^{b}`          | -2
+  written     | "^[b]"          | -2
+  opposite    | `^−{b}`         | 2
+  sum         | `^({b} + 1)`    | -1
+  zero        | `^{a}`          | 0
+  small       | "⁻¹"            | -1
+  small_zero  | "⁰"             | 0
+  small_ten   | "¹⁰"            | 10
+  small_sum   | "¹⁻⁴"           | -3
+  cube        | "^3 − 4"        | 3
+}
+
+const bare = Template {
+  title: "Bare",
+  wording: "Work it out.",
+  answer: "1",
+  mistakes: [mistake(1, "2", "")],
+}
+
+fn expect_in_each_passage(sum: Str, trouble: Trouble?) {
+  text: Text = "So 1 + {sum} = x."
+  for (place, source) in [
+    (Place.wording, Template { ..bare, wording: text }),
+    (Place.solution, Template { ..bare, solution: text }),
+    (Place.feedback(0), Template { ..bare, mistakes: [mistake(1, "2", text)] }),
+  ] {
+    expect (text, flaw_for(0, -2, source)) == (text, trouble.map(it => Flaw.no_value(place, it)))
+  }
+}
+
+test "however a power is typed, it's held back just when it's of zero and isn't positive" {
+  for base in Typed.all {
+    for raising in Raising.all {
+      trouble: Trouble = if raising.exponent == 0 { :bad_power } else { :divides_by_zero }
+      has_value = not base.is_zero or raising.exponent > 0
+      expect_in_each_passage("{base.text}{raising.text}", if has_value { none } else { trouble })
+    }
+  }
+}
+
+test "however a division is typed, it's held back just when it's by zero" {
+  for sign in [" ➗ ", "\u{ff0f}", "\u{29f8}", " ÷ـ"] {
+    for divisor in Typed.all {
+      trouble: Trouble? = if divisor.is_zero { :divides_by_zero } else { none }
+      expect_in_each_passage("5{sign}{divisor.text}", trouble)
+    }
+  }
+}
+
+test "a unit holds its questions back just when it divides by zero" {
+  for unit in ["/0", "÷ ٠", "km/(1 − 1)", "× 0⁻¹"] {
+    expect flaw_for(0, -2, Template { ..bare, unit }) is some(:no_value(_, :divides_by_zero))
+  }
+
+  for unit in ["km/h", "L/100 km", "/0.5 kg", "m s⁻¹", "× 10⁻³", "⁰C"] {
+    expect flaw_for(0, -2, Template { ..bare, unit }) is none
+  }
+}
+
 // ## Generated exercises
 // The proofs start from a recipe, and accept any reason that's true. This model starts from what
 // the tutor meant, so it also covers reading each field, and which reason comes first.
