@@ -39,6 +39,7 @@ The brief is silent on these, so each has been decided for now.
 **Checking.** A combination is also held back, for the first reason that's found, if:
 - it fails one of the tutor's conditions;
 - any step needs over nine digits above or below a fraction's line, or is 0^0, or has an exponent that isn't whole;
+- its words or its unit show zero to a power that isn't positive, as `{a}^{b}` or `{a}⁻¹` can, or divide by zero with any sign, such as ➗;
 - a choice is negative, unless the tutor allows that, or isn't whole or a decimal of up to three places when they've asked for one;
 - it reads the same as an earlier usable question, or as any combination that meets the conditions and has a different answer, even one that's held back.
 

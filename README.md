@@ -15,7 +15,7 @@ The numbers are those of the rules in NOTES.md. share/verdict.stet says what a g
 
 | Rule | Proved | Only tested |
 |-|-|-|
-| 1 | No formula in a published question divides by zero, whether it gives a choice or is shown in the wording or an explanation. A value that follows / or ÷ among the words isn't zero. | Reading the formulas out of what the tutor typed. Refusing the other divisions among the words, such as 5/0. |
+| 1 | No formula in a published question divides by zero, whether it gives a choice or is shown in the wording or an explanation. A value that follows / or ÷ among the words isn't zero. Nor does a power or a division that was found among the words or in the unit divide by zero, if its parts can be worked out. | Reading the formulas out of what the tutor typed. Finding those powers and divisions, such as `{a}⁻¹`, and refusing others, such as 5/0. |
 | 2 | Each choice is exactly its formula's value, and no two are equal. Once it's written out, in either script, each still reads as that value, so no two are written the same. | How the page draws them. |
 | 3 | Every combination is tried once. One is only held back for a reason that's true of it, so every good question is published. A published one meets the tutor's conditions, has the kind of number they asked for, and is neither repeated nor ambiguous. | Which reason is given if several are true. That a step of over nine digits always holds one back. Turning a wording into the line of text by which lookalikes are compared. |
 | 3 | What's published is the usable set of the submitted revision, which is the one that the editor's request names. Publishing is only refused if that isn't waiting, has no usable question, or isn't theirs to publish. | That the request names the revision on the editor's screen. |
@@ -32,7 +32,7 @@ Where the proofs stop:
 - src/privacy.stet lists the queries by hand, so it doesn't cover a new one until that's added.
 - That only an admin sets someone else's name is checked at run time, on every change. So are the proved rules in `State.rules`, apart from the last two.
 
-The app can't tell whether a formula answers its wording. Unless a formula does it too, it doesn't notice a division that's in words, in algebra or in the unit, as in "share 4 among 0", "1/(x × 0)" or a typed "0^−1". Nor can it tell if the choices themselves give the answer away. That's the editor's job.
+The app can't tell whether a formula answers its wording. Unless a formula does it too, it doesn't notice a division that's in words, in algebra or in a ratio, as in "share 4 among 0", "1/(x × 0)" or "4 : 0". Nor can it tell if the choices themselves give the answer away. That's the editor's job.
 
 Publishing runs the checker inside its transaction, so other saves wait. The exercise in test/largest.py, with 10,000 combinations, takes about a second. The Arabic hasn't been read by a native speaker, and mail is in English.
 

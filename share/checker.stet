@@ -151,6 +151,9 @@ fn work_out(made: Recipe, numbers: [Bound], edit choices: List<Fraction>) fails 
 
   check_passage(:solution, made.solution, numbers)
   for row, feedback in made.feedback { check_passage(:feedback(row), feedback, numbers) }
+  for (place, power) in made.typed_powers {
+    power.check(numbers) catch trouble { fail Flaw.no_value(place, trouble) }
+  }
 }
 
 fn check_passage(place: Place, text: Passage, numbers: [Bound]) {

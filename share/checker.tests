@@ -61,7 +61,7 @@ test "a division by zero that's typed among the words, or in the unit, holds a q
     expect flaw_for(0, -1, Template { ..source, wording }) == :no_value(:wording, :divides_by_zero)
   }
 
-  expect flaw_for(0, -1, Template { ..source, unit: "/0" }) is some(:no_value(_, :divides_by_zero))
+  expect flaw_for(0, -1, Template { ..source, unit: "/0" }) == :no_value(:unit, :divides_by_zero)
 }
 
 test "if several fields divide by zero, the reason is the first that's worked out" {
@@ -234,7 +234,7 @@ test "however a division is typed, it's held back just when it's by zero" {
 
 test "a unit holds its questions back just when it divides by zero" {
   for unit in ["/0", "÷ ٠", "km/(1 − 1)", "× 0⁻¹"] {
-    expect flaw_for(0, -2, Template { ..bare, unit }) is some(:no_value(_, :divides_by_zero))
+    expect flaw_for(0, -2, Template { ..bare, unit }) == :no_value(:unit, :divides_by_zero)
   }
 
   for unit in ["km/h", "L/100 km", "/0.5 kg", "m s⁻¹", "× 10⁻³", "⁰C"] {

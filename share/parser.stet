@@ -45,6 +45,32 @@ pub fn parse_conditions(text: Str, names: [Text]) -> List<Condition> fails Typo 
   conditions
 }
 
+// Reads what a sign just before `text` applies to. That's none if it isn't a formula.
+pub fn first_operand(text: Str, names: [Text]) -> Formula? {
+  plain = with_plain_signs(text)
+  var input = scan.new(plain)
+  operations(edit input, names, tightness(:power)) catch _ { return none }
+}
+
+// The same for a power just after `text`.
+pub fn last_operand(text: Str, names: [Text]) -> Formula? {
+  plain = Text(with_plain_signs(text).trim())
+  if not plain.ends_with(")") {
+    (_, word) =
+      unicode.split_suffix_where(plain, it => unicode.is_letter(it) or it.is_digit() or it == '.')
+    return first_operand(word, names)
+  }
+
+  var depth = 0
+  for at, byte in reverse plain.bytes {
+    if byte == ')' { depth += 1 }
+    if byte == '(' { depth -= 1 }
+    if depth == 0 { return first_operand(plain[at..], names) }
+  }
+
+  none
+}
+
 pub fn is_name(text: Str) -> Bool { not text.is_empty() and text.chars.all(unicode.is_letter) }
 
 // Spells each digit and sign in ASCII, and drops the direction marks that come with pasted Arabic.

@@ -5,6 +5,7 @@ import ./fraction
 import ./numeral
 import ./parser { Typo }
 import ./passage { Passage }
+import ./prose { Power }
 import ./template { Blank, Bound, Template }
 import ./typeset { Notation }
 
@@ -17,6 +18,7 @@ pub type Place =
   | blank(Int)
   | conditions
   | answer
+  | unit
   | solution
   | mistakes
   | mistake(Int)
@@ -41,6 +43,7 @@ pub data Recipe {
   solution: Passage,
   feedback: List<Passage>,
   unit: Text,
+  typed_powers: List<(Place, Power)>,
   notation: Notation,
   allows_negatives: Bool,
 } where not choices.is_empty()
@@ -76,6 +79,7 @@ pub fn read(source: Template) -> Reading {
     solution: reader.passage_at(:solution, source.solution),
     feedback: [],
     unit: source.unit.trim(),
+    typed_powers: typed_powers_in(source, reader.names),
     notation: Notation { language: source.language, style: source.style },
     allows_negatives: source.allows_negatives,
   }
@@ -86,6 +90,16 @@ pub fn read(source: Template) -> Reading {
   }
 
   if reader.problems.is_empty() { :ready(made) } else { :faulty(reader.problems) }
+}
+
+fn typed_powers_in(source: Template, names: [Text]) -> List<(Place, Power)> {
+  var texts: List<(Place, Text)> = [
+    (:wording, source.wording),
+    (:unit, source.unit),
+    (:solution, source.solution),
+  ]
+  for row, mistake in source.mistakes { texts.push((:feedback(row), mistake.feedback)) }
+  texts.flat_map(((place, text)) => prose.powers_in(text, names).map(power => (place, power)))
 }
 
 // After a typo this carries on with a stand-in, so that the tutor hears of every problem at once.

@@ -79,6 +79,7 @@ pub spec fn is_worked_out(made: Recipe, numbers: [Bound], choices: [Fraction]) -
     and made.wording.is_defined(numbers)
     and made.solution.is_defined(numbers)
     and (every feedback in made.feedback { feedback.is_defined(numbers) })
+    and (every (_, power) in made.typed_powers { power.is_harmless(numbers) })
 }
 
 // Whether these are the values of the first few choices.
@@ -104,6 +105,7 @@ pub spec fn is_true_of(flaw: Flaw, made: Recipe, numbers: [Bound]) -> Bool {
     :unmet_condition(index) =>
       made.conditions.get(index) is some(it) and it.meaning(numbers) == false
     :no_value(place, trouble) => runs_into(trouble, made, place, numbers)
+      or any (at, power) in made.typed_powers { at == place and power.runs_into(trouble, numbers) }
     else => any choices: List<Fraction> {
       are_values(made, numbers, choices) and is_true_of_choices(flaw, made, choices)
     }

@@ -154,6 +154,7 @@
   "site/src/explain.Say.unclosed: A “{sign}” is never closed.": "القوس «{sign}» لم يُغلق.",
   "site/src/explain.Say.unexpected: “{sign}” doesn't belong there.": "«{sign}» في غير موضعه.",
   "site/src/explain.Say.unfinished: The formula stops too soon.": "الصيغة غير مكتملة.",
+  "site/src/explain.Say.unit: Unit": "الوحدة",
   "site/src/explain.Say.unknown_name: There's no blank called “{blank}”.": "لا يوجد فراغ اسمه «{blank}».",
   "site/src/explain.Say.wording: Wording": "نص السؤال",
   "site/src/flaws.Say.ambiguous: Reads the same as one with a different answer": "نصه يطابق سؤالًا له إجابة مختلفة",

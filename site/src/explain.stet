@@ -10,6 +10,7 @@ pub fn place(it: Place) -> Text {
     :blank(row) => :blank(row + 1)
     :conditions => :conditions
     :answer => :answer
+    :unit => :unit
     :solution => :solution
     :mistakes => :mistakes
     :mistake(row) => :mistake(row + 1)
@@ -48,6 +49,7 @@ table Say                           | text: Literal? {
   blank(number: Int)                | `Blank {number, number}`
   conditions                        | `Conditions`
   answer                            | `Answer`
+  unit                              | `Unit`
   solution                          | `Worked solution`
   mistakes                          | `Wrong choices`
   mistake(number: Int)              | `Wrong choice {number, number}`
