@@ -15,6 +15,12 @@ test "braces give a value, and square brackets the working" {
   expect filled("") == ""
 }
 
+test "a negative number or a fraction gets brackets under any power" {
+  expect filled(`{b}⁴`) == "(−4)⁴"
+  expect filled(`[b]²`) == "(−4)²"
+  expect filled(`{a/4}²`) == "(3/2)²"
+}
+
 test "a typo in a passage is named" {
   expect filled(`What is {a?`) fails Typo.unclosed("\{")
   expect filled(`What is [a + b}?`) fails Typo.unclosed("[")
