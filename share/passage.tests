@@ -21,6 +21,40 @@ test "a negative number or a fraction gets brackets under any power" {
   expect filled(`{a/4}²`) == "(3/2)²"
 }
 
+// How a tutor may type a power among the words, and how a formula has it.
+table Typed | text: Str            | formula: Str {
+  nothing   | ""                   | ""
+  caret     | "^2"                 | "^2"
+  spaced    | " \u{a0}\u{200f}^ 4" | "^4"
+  square    | "²"                  | "^2"
+  fourth    | "⁴"                  | "^4"
+  zeroth    | "⁰"                  | "^0"
+  inverse   | "⁻²"                 | "^-2"
+}
+
+fn value_of(text: Str) -> fraction.Fraction? {
+  parsed = parser.parse_formula(text, blanks)
+  formula.evaluate(parsed, values) catch _ { return none }
+}
+
+test "a number still reads as one number, whatever signs are typed around it" {
+  for before in ["", "4 − ", "4 * ", "4 ÷ ", "4/", "4^", "4 ^ −"] {
+    for number in [`{a}`, `{b}`, `{a/4}`, `{a/b}`, "[a]", "[b]", "[a/b]", "[b^2]"] {
+      for power in Typed.all {
+        // These are refused, and a power of a power is read in two ways.
+        if number.starts_with("[") and before is "4 ÷ " | "4/" { continue }
+        if before.has('^') and power is not :nothing { continue }
+
+        shown = filled("{before}{number}{power.text}")
+        seen = shown.strip_suffix(power.text) else panic("the words are kept")
+        meant: Text = "{before}({number[1..number.size - 1]})"
+        expect (shown, value_of("{seen}{power.formula}"))
+          == (shown, value_of("{meant}{power.formula}"))
+      }
+    }
+  }
+}
+
 test "a typo in a passage is named" {
   expect filled(`What is {a?`) fails Typo.unclosed("\{")
   expect filled(`What is [a + b}?`) fails Typo.unclosed("[")
