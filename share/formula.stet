@@ -15,6 +15,12 @@ pub type Formula =
   | negative(Formula)
   | operation(Formula, Operator, Formula)
 
+// Whether it's written out as a single number, a fraction or a power, which a sign beside it
+// applies to as a whole.
+pub fn Formula.is_one_number(self) -> Bool {
+  self is :number(_) | :blank(_) | :operation(_, :over | :power, _)
+}
+
 // What a formula comes to on paper. That's none if any part of it divides by zero, or is a power
 // that has no exact value.
 pub spec fn meaning(formula: Formula, numbers: [Bound]) -> Exact? {

@@ -6,6 +6,7 @@ import ./formula { Formula }
 import ./fraction { Trouble }
 import ./numeral
 import ./parser { Typo }
+import ./prose
 import ./template { Bound, Language }
 import ./typeset { Math, Notation }
 
@@ -140,7 +141,7 @@ spec fn Part.is_shown_as(self, piece: Piece, numbers: [Bound], language: Languag
   match self {
     :words(text) => piece == :words(text)
     :written(inner) => if typeset.written(inner, numbers, language) returns sum {
-      piece == :math(sum)
+      piece == :math(sum) or (inner.is_one_number() and piece == :math(sum.in_brackets()))
     }
     :value(inner) | :divisor(inner) => piece is :math(shown)
       and formula.meaning(inner, numbers) is some(x)
@@ -163,7 +164,10 @@ fn Passage.piece(self, index: Size, numbers: [Bound], notation: Notation) -> Pie
 
   match @parts[index] {
     :words(text) => :words(text)
-    :written(inner) => :math(typeset.written(inner, numbers, notation.language))
+    :written(inner) => {
+      sum = typeset.written(inner, numbers, notation.language)
+      :math(if inner.is_one_number() { @among_words(index, sum) } else { sum })
+    }
     :value(inner) | :divisor(inner) => {
       value = formula.evaluate(inner, numbers) catch _ { return :math(:sign("?")) }
       shown = typeset.number(value, notation)
@@ -172,22 +176,29 @@ fn Passage.piece(self, index: Size, numbers: [Bound], notation: Notation) -> Pie
         value.exactly(),
         formula.meaning(inner, numbers) else never,
       )
-      :math(if @is_beside_a_sign(index) { shown.after_a_sign() } else { shown })
+      :math(@among_words(index, shown))
     }
   }
 }
 
-const signs: [Str] = ["+", "-", "−", "×", "÷", "/"]
-const powers: [Str] = ["^", "²", "³"]
+const signs: [Str] = ["+", "-", "−", "×", "÷"]
+const tight_signs: [Str] = ["/", "^", "^-", "^−"]
 
-// A negative value there would be misread without brackets, as in 5 − −3 or −3².
-fn Passage.is_beside_a_sign(self, index: Int) -> Bool {
-  if @parts.get(index - 1) is some(:words(before))
-      and signs.any(sign => before.trim().ends_with(sign)) {
-    return true
+// Brackets a number if the signs beside it would be misread, as in 5 − −3, −3² or 8^2/3.
+fn Passage.among_words(self, index: Size, number: Math) -> Math {
+  claim result == number or result == number.in_brackets()
+
+  if number is :digits(_) { return number }
+  (before, after) = (@signs_at(index - 1), @signs_at(index + 1))
+  if prose.starts_with_power(after) or tight_signs.any(sign => before.ends_with(sign)) {
+    return number.in_brackets()
   }
 
-  @parts.get(index + 1) is some(:words(after)) and powers.any(power => after.starts_with(power))
+  if signs.any(sign => before.ends_with(sign)) { number.after_a_sign() } else { number }
+}
+
+fn Passage.signs_at(self, index: Int) -> Text {
+  if @parts.get(index) is some(:words(words)) { prose.without_gaps(words) } else { "" }
 }
 
 pub fn plain(pieces: [Piece]) -> Text {

@@ -68,8 +68,7 @@ fn Line.new(text: Str, names: [Text]) -> Line {
     if char is '{' | '[' {
       inner = input.eat_until(if char == '{' { '}' } else { ']' })
       _ = input.next()
-      is_one_number = char == '{' or is_fraction(inner, names)
-      line.text.add(if is_one_number { "({inner})" } else { inner })
+      line.text.add(if char == '{' or is_one_number(inner, names) { "({inner})" } else { inner })
     } else if is_superscript(char) {
       exponent: Text = "^({char}{input.eat_chars_while(is_superscript)})"
       for small in exponent.chars { line.add_typed(full_size(small)) }
@@ -96,9 +95,9 @@ fn Line.add_typed(edit self, char: Char) {
   }
 }
 
-fn is_fraction(text: Str, names: [Text]) -> Bool {
+fn is_one_number(text: Str, names: [Text]) -> Bool {
   parsed = parser.parse_formula(text, names) catch _ { return false }
-  parsed is :operation(_, :over, _)
+  parsed.is_one_number()
 }
 
 const superscripts: [Char] = [
@@ -109,6 +108,14 @@ fn is_superscript(char: Char) -> Bool { superscripts.has(char) }
 
 fn full_size(char: Char) -> Char {
   if superscripts.find(char) is some(index) { Char("0123456789+-()nx"[index]) } else { char }
+}
+
+pub fn starts_with_power(words: Str) -> Bool {
+  scan.new(words).peek() is some(first) and (first == '^' or is_superscript(first))
+}
+
+pub fn without_gaps(words: Str) -> Text {
+  unicode.split_where(words, char => char.is_space() or is_filler(char)).join("")
 }
 
 // These don't show, or only stretch a line of Arabic.

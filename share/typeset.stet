@@ -123,7 +123,7 @@ fn Math.starts_with_minus(self) -> Bool {
   }
 }
 
-fn Math.in_brackets(self) -> Math { :row([:sign("("), self, :sign(")")]) }
+pub fn Math.in_brackets(self) -> Math { :row([:sign("("), self, :sign(")")]) }
 
 fn Math.without_brackets(self) -> Math {
   if self is :row([:sign("("), inner, _]) { inner } else { self }
