@@ -127,6 +127,12 @@ test "a lookalike's answer counts even if a later field of it divides by zero" {
   expect flaws(Template { ..source, solution: "[{bad}]" })[2] == :ambiguous
 }
 
+test "1 and 11/12 doesn't read the same as 11 and 1/12" {
+  blanks: List<template.Blank> = [blank(1, "a", 1, 11), blank(2, "b", 1, 11)]
+  mixed = Template { ..product, wording: `{a}[b/12] = ?`, blanks, answer: "a + b/12" }
+  expect usable_set(mixed).size == 121
+}
+
 test "a condition settles which of two lookalikes is meant" {
   source = Template { ..product, answer: "a", conditions: "a >= b" }
   expect flaws(source) == [none, :unmet_condition(0), none, none]
