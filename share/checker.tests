@@ -133,6 +133,22 @@ test "1 and 11/12 doesn't read the same as 11 and 1/12" {
   expect usable_set(mixed).size == 121
 }
 
+test "two numbers that touch only run together if both are on the line" {
+  (left, right) =
+    (each(`{a}`, "[2 + a]", "[2/a]", `{13/a}`, "[1^a]"), each(`{b}`, "[b^2]", "[b/2]", `{b/13}`))
+  source = Template {
+    ..product,
+    wording: "{left}{right}",
+    blanks: [blank(1, "a", 2, 22), blank(2, "b", 2, 22)],
+    conditions: "(a - 2) * (a - 22) = 0, a + b = 24",
+    answer: "a",
+  }
+
+  are_on_the_line = left is `{a}` | "[2 + a]" and right is `{b}` | "[b^2]"
+  flaw: Flaw? = if are_on_the_line { :ambiguous } else { none }
+  expect flaws(source).filter(it => it is not some(:unmet_condition(_))) == [flaw, flaw]
+}
+
 test "a condition settles which of two lookalikes is meant" {
   source = Template { ..product, answer: "a", conditions: "a >= b" }
   expect flaws(source) == [none, :unmet_condition(0), none, none]
