@@ -17,7 +17,7 @@ The numbers are those of the rules in NOTES.md. share/verdict.stet says what a g
 |-|-|-|
 | 1 | No formula in a published question divides by zero, whether it gives a choice or is shown in the wording or an explanation. A value that follows / or ÷ among the words isn't zero. Nor does a power or a division that was found among the words or in the unit divide by zero, if its parts can be worked out. | Reading the formulas out of what the tutor typed. Finding those powers and divisions, such as `{a}⁻¹`, and refusing others, such as 5/0. |
 | 2 | Each choice is exactly its formula's value, and no two are equal. Once it's written out, in either script, each still reads as that value, so no two are written the same. | How the page draws them. |
-| 3 | Every combination is tried once. One is only held back for a reason that's true of it, so every good question is published. A published one meets the tutor's conditions, has the kind of number they asked for, and is neither repeated nor ambiguous. | Which reason is given if several are true. That a step of over nine digits always holds one back. Turning a wording into the line of text by which lookalikes are compared. |
+| 3 | Every combination is tried once. One is only held back for a reason that's true of it, so every good question is published. A published one meets the tutor's conditions, has the kind of number they asked for, and is neither repeated nor ambiguous. | Which reason is given if several are true. That a step of over nine digits always holds one back. Writing down a wording's layout, by which lookalikes are compared. |
 | 3 | What's published is the usable set of the submitted revision, which is the one that the editor's request names. Publishing is only refused if that isn't waiting, has no usable question, or isn't theirs to publish. | That the request names the revision on the editor's screen. |
 | 4 | Each question in a round is made from one combination in the published set. The values in its wording, choices, solution and feedback are all for those numbers. Just one choice is right, and it has the answer's value. | Writing out a formula that's in square brackets. That a round can be started, and has ten different questions. The catalog's samples, and that worksheets and their keys are dealt the same way. |
 | 4, 5 | A question that has been dealt never changes, and nor does its answer. A student is sent that question, with its choices in order, and just their first pick of one of them is accepted. The saved mark, the mark that's sent, the round's score and the one in their history agree. | That the page sends the choice that was pressed, and draws those marks. Its totals over several rounds, and the counts that tutors see. |

@@ -7,7 +7,7 @@ fn wording_of(made: Recipe, trial: Trial) -> Text {
   claim if not trial.choices.is_empty() { result == verdict.wording_of(made, trial.numbers) }
 
   if trial.choices.is_empty() { return "" }
-  passage.plain(made.wording.fill(trial.numbers, made.notation))
+  passage.layout(made.wording.fill(trial.numbers, made.notation))
 }
 
 // This only changes the trials that had no flaw by themselves.

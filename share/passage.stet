@@ -212,3 +212,16 @@ pub fn plain(pieces: [Piece]) -> Text {
 
   text
 }
+
+// Two passages have the same layout just when they're drawn the same.
+pub fn layout(pieces: [Piece]) -> Text {
+  var text = ""
+  for piece in pieces {
+    match piece {
+      :words(words) => text.add(words)
+      :math(math) => math.lay_out(edit text)
+    }
+  }
+
+  text
+}

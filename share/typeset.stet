@@ -142,3 +142,25 @@ pub fn Math.plain(self) -> Text {
 fn Math.plain_operand(self) -> Text {
   if self is :digits(text) { text } else { "({@plain()})" }
 }
+
+// Adds what's drawn, with each part that's off the line in braces, which no words can have.
+pub fn Math.lay_out(self, edit text: Text) {
+  match self {
+    :digits(shown) | :sign(shown) => text.add(shown)
+    :row(items) => for item in items { item.lay_out(edit text) }
+    :stacked(top, bottom) => {
+      top.lay_out_at("top", edit text)
+      bottom.lay_out_at("bottom", edit text)
+    }
+    :raised(base, exponent) => {
+      base.lay_out(edit text)
+      exponent.lay_out_at("raised", edit text)
+    }
+  }
+}
+
+fn Math.lay_out_at(self, level: Str, edit text: Text) {
+  text.add("\{{level} ")
+  @lay_out(edit text)
+  text.add("}")
+}

@@ -155,7 +155,7 @@ pub spec fn reads_the_same(made: Recipe, one: [Bound], other: [Bound]) -> Bool {
 }
 
 pub spec fn wording_of(made: Recipe, numbers: [Bound]) -> Text {
-  passage.plain(made.wording.fill(numbers, made.notation))
+  passage.layout(made.wording.fill(numbers, made.notation))
 }
 
 // This is none if the numbers don't pose a question at all.
