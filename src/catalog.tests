@@ -146,6 +146,18 @@ test "the deepest formulas that are accepted can be saved, read back and drawn" 
   })
 }
 
+// The page's text, which is all that a screen reader gets. Here a is 5 and b is 2.
+fn read_aloud(wording: Str) -> List<Text> {
+  _ = published(tutor(), editor(), Template { ..single, wording })
+  tab = joined("salma").open_tab("/")
+  tab.click("Start Sharing bread")
+  tab.texts(css(".wording .math")).map(text => text.replace(" ", ""))
+}
+
+test "a screen reader is told where a fraction's top and bottom end" {
+  play(() => { expect read_aloud("[(a + 1)/(b + 1)]") == ["(5+1)/(2+1)"] })
+}
+
 test "a student practices in Arabic, from right to left" {
   play(() => {
     _ = published(tutor(), editor(), Template {
