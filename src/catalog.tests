@@ -2,6 +2,8 @@
 import test_tabs { BrowserTab, css }
 import server/scenarios { wait }
 import ../share/examples
+import ../share/formula { evaluate }
+import ../share/parser { parse_formula }
 import ../share/template { Template }
 import ./account { joined }
 import ./exercises { editor, latest, tutor }
@@ -148,7 +150,7 @@ test "the deepest formulas that are accepted can be saved, read back and drawn" 
 
 // The page's text, which is all that a screen reader gets. Here a is 5 and b is 2.
 fn read_aloud(wording: Str) -> List<Text> {
-  _ = published(tutor(), editor(), Template { ..single, wording })
+  _ = published(tutor(), editor(), Template { ..single, wording, conditions: "a = 5, b = 2" })
   tab = joined("salma").open_tab("/")
   tab.click("Start Sharing bread")
   tab.texts(css(".wording .math")).map(text => text.replace(" ", ""))
@@ -156,6 +158,22 @@ fn read_aloud(wording: Str) -> List<Text> {
 
 test "a screen reader is told where a fraction's top and bottom end" {
   play(() => { expect read_aloud("[(a + 1)/(b + 1)]") == ["(5+1)/(2+1)"] })
+}
+
+test "any formula is read aloud as one that has the same value" {
+  is_left = each(true, false)
+  signs: [Str] = ["+", "-", "*", ":", "/", "^"]
+  typed = signs.flat_map(outer => signs.map(inner => {
+    Text(if is_left { "(6{inner}3){outer}2" } else { "3{outer}(4{inner}2)" })
+  }))
+
+  play(() => {
+    heard = read_aloud("[{typed.join("] [")}]")
+    expect heard.size == typed.size
+    for index, text in typed {
+      expect evaluate(parse_formula(heard[index], []), []) == evaluate(parse_formula(text, []), [])
+    }
+  })
 }
 
 test "a student practices in Arabic, from right to left" {
