@@ -30,16 +30,23 @@ view Symbols(math: Math) {
     :sign(text) => "{text}"
     :row(items) => for i, item in items key i { <Symbols math={item}/> }
     :stacked(top, bottom) => <span class="stacked">
-      <span class="top"><Symbols math={top}/></span>
+      <span class="top"><Grouped math={top}/></span>
       <span class="sr-only">"/"</span>
-      <span class="bottom"><Symbols math={bottom}/></span>
+      <span class="bottom"><Grouped math={bottom}/></span>
     </span>
     :raised(base, exponent) => {
       <Symbols math={base}/>
       <span class="sr-only">"^"</span>
-      <sup><Symbols math={exponent}/></sup>
+      <sup><Grouped math={exponent}/></sup>
     }
   }
+}
+
+// A screen reader can't see where a fraction's line or an exponent ends, so it gets brackets.
+view Grouped(math: Math) {
+  if math is not :digits(_) { <span class="sr-only">"("</span> }
+  <Symbols math={math}/>
+  if math is not :digits(_) { <span class="sr-only">")"</span> }
 }
 
 const latin_letters: [Str] = ["A", "B", "C", "D", "E", "F"]
