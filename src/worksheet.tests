@@ -4,7 +4,8 @@ import ../share/examples
 import ./account { joined }
 import ./exercises { editor, tutor }
 import ./main { play }
-import ./review { published, submitted }
+import ./practice { single, swapped }
+import ./review { published, republish, submitted }
 
 with scenarios
 
@@ -54,5 +55,17 @@ test "a tutor chooses a sheet's size, and another sheet has other questions" wit
     tab.click("Another sheet")
     second = tab.texts(css(".wording"))
     expect first.size == 5 and second.size == 5 and first != second
+  })
+}
+
+test "a key that's printed after a revision isn't headed like the one before" with test_tabs {
+  play(() => {
+    (tarek, eman) = (tutor(), editor())
+    id = published(tarek, eman, single)
+    tab = tarek.open_tab("/exercises/{id}/worksheet")
+    earlier = tab.texts(css(".key > :first-child"))
+    republish(tarek, eman, id, swapped)
+    tab.reload()
+    expect tab.texts(css(".key > :first-child")) != earlier
   })
 }
