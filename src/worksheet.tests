@@ -1,6 +1,7 @@
 import test_tabs { css }
 import server/scenarios
 import ../share/examples
+import ../share/template { Template }
 import ./account { joined }
 import ./exercises { editor, tutor }
 import ./main { play }
@@ -67,5 +68,28 @@ test "a key that's printed after a revision isn't headed like the one before" wi
     republish(tarek, eman, id, swapped)
     tab.reload()
     expect tab.texts(css(".key > :first-child")) != earlier
+  })
+}
+
+test "no two sheets have the same heading, and a key has its own sheet's" with test_tabs {
+  play(() => {
+    (tarek, eman) = (tutor(), editor())
+    tab = tarek.open_tab("/")
+    var headings = List<Text>()
+    for source in [examples.sale_price, examples.adding_fractions] {
+      id = published(tarek, eman, source)
+      for is_revised in [false, true] {
+        if is_revised {
+          republish(tarek, eman, id, Template { ..source, unit: "each" })
+        }
+
+        for (number, size) in [(1, 5), (1, 10), (2, 5)] {
+          tab.visit("/exercises/{id}/worksheet?number={number}&size={size}")
+          [on_sheet, on_key] = tab.texts(css(".leaf > :first-child")) else panic("two pages")
+          expect not headings.has(on_sheet) and on_key.ends_with(on_sheet)
+          headings.push(on_sheet)
+        }
+      }
+    }
   })
 }
