@@ -2,7 +2,7 @@
 import calls
 import server/backend { User }
 import ../share/passage { Piece }
-import ../share/template { Language }
+import ../share/template { Language, Template }
 import ./access
 import ./question
 import ./state { State }
@@ -12,7 +12,7 @@ pub type SheetNumber = Int where 1 <= it <= 999
 
 // `right` is the answer's position among the choices.
 pub data Printed { wording: List<Piece>, choices: List<List<Piece>>, right: Int }
-pub data Sheet { title: Text, language: Language, questions: List<Printed> }
+pub data Sheet { title: Text, revision: Int, language: Language, questions: List<Printed> }
 
 // A revision always gives the same sheet for the same number and size, so a lost key can be printed
 // again.
@@ -26,5 +26,6 @@ export query sheet(user: User, db: State, id: Text, number: SheetNumber, size: S
     right: dealt.right_position(),
   })
 
-  Sheet { title: edition.template.title, language: edition.template.language, questions }
+  Template { title, language, .. } = edition.template
+  Sheet { title, revision: edition.revision, language, questions }
 }

@@ -302,7 +302,7 @@
   "site/src/worksheet_screen.Say.back: Back to the exercise": "العودة إلى التمرين",
   "site/src/worksheet_screen.Say.how_many: How many questions": "عدد الأسئلة",
   "site/src/worksheet_screen.Say.print: Print": "طباعة",
-  "site/src/worksheet_screen.Say.sheet: Sheet {number, number}": "النموذج {number, number}",
+  "site/src/worksheet_screen.Say.sheet: Sheet {number, number}, revision {revision, number}, {size}": "النموذج {number, number}، الإصدار {revision, number}، {size}",
   "text: (what you haven't saved will be lost)": "(سيضيع ما لم تحفظه)",
   "text: A change made by the previous account may or may not have been saved.": "لا يُعرف هل حُفظ تعديل أجراه الحساب السابق.",
   "text: A change wasn't kept, because its item has been closed, replaced or removed.": "لم يُحفظ أحد التعديلات لأن عنصره أُغلق أو استُبدل أو حُذف.",

@@ -41,7 +41,7 @@ view WorksheetScreen(
   </div>
 
   <InLanguage language={@sheet.language} class="leaf card">
-    <hgroup><h1>{@sheet.title}</h1><p>{say(:sheet(number))}</p></hgroup>
+    <hgroup><h1>{@sheet.title}</h1><SheetName sheet={@sheet} number={number}/></hgroup>
     <ol class="questions">
       for i, question in @sheet.questions key i {
         <PrintedQuestion question={question} language={@sheet.language}/>
@@ -49,6 +49,11 @@ view WorksheetScreen(
     </ol>
   </InLanguage>
   <AnswerKey sheet={@sheet} number={number}/>
+}
+
+// A key only fits a sheet if all of these are the same.
+view SheetName(sheet: Sheet, number: Int) {
+  <p><bdi>{say(:sheet(number, sheet.revision, labels.questions(sheet.questions.size)))}</bdi></p>
 }
 
 view PrintedQuestion(question: Printed, language: Language) {
@@ -66,7 +71,11 @@ view PrintedQuestion(question: Printed, language: Language) {
 
 view AnswerKey(sheet: Sheet, number: Int) {
   <InLanguage language={sheet.language} class="leaf key card">
-    <h2>{say(:answers(number))}</h2>
+    <hgroup>
+      <h2>{say(:answers(number))}</h2>
+      <p>{sheet.title}</p>
+      <SheetName sheet={sheet} number={number}/>
+    </hgroup>
     <ol>
       for i, question in sheet.questions key i {
         <li>
@@ -83,7 +92,7 @@ table Say              | text: Literal? {
   how_many             | `How many questions`
   another              | `Another sheet`
   print                | `Print`
-  sheet(number: Int)   | `Sheet {number, number}`
+  sheet(number: Int, revision: Int, size: Text) | `Sheet {number, number}, revision {revision, number}, {size}`
   answers(number: Int) | `Answers to sheet {number, number}`
 }
 
