@@ -1,5 +1,9 @@
 #!/usr/bin/env python3
-"""Publishes the largest allowed exercise on the built server, restarts it, and plays a round."""
+"""Publishes the largest allowed exercise on the built server, restarts it, and plays a round.
+
+It then checks that other people can save while a slow exercise is being sent for review.
+"""
+import concurrent.futures
 import contextlib
 import json
 import os
@@ -25,6 +29,20 @@ LARGEST = {
         {"id": i, "formula": f"a/b + c/d + m/n + {i}", "feedback": "{a/b + c/d + m/n} " * 11}
         for i in range(1, 6)
     ],
+}
+
+# This is slow to check, since each power takes 30 multiplications.
+POWERS = "[" + "*".join(["1^n"] * 12) + "]"
+SLOW = {
+    "title": "Slow",
+    "wording": "{a}" + POWERS * 10,
+    "solution": POWERS * 10,
+    "blanks": [
+        {"id": 1, "name": "a", "low": 1, "high": 6_000},
+        {"id": 2, "name": "n", "low": 65_535, "high": 65_535},
+    ],
+    "answer": "a",
+    "mistakes": [{"id": 1, "formula": "0", "feedback": ""}],
 }
 
 
@@ -89,3 +107,15 @@ with server():
     tarek("practice/answer", round_id=round_id, position=9, picked=5)
     questions = tarek("practice/round", id=round_id)["questions"]
     assert len(questions) == 10 and questions[9]["marking"]["picked"] == 5
+
+    seen = {"id": tarek("exercises/create", source=SLOW), "revision": 1}
+    with concurrent.futures.ThreadPoolExecutor() as pool:
+        submitting = pool.submit(tarek, "exercises/submit", seen=seen)
+        waits = []
+        while not submitting.done():
+            started = time.monotonic()
+            time.sleep(0.1)
+            admin("exercises/create", source={"title": "Meanwhile"})
+            waits.append(time.monotonic() - started)
+        submitting.result()
+    assert max(waits) < sum(waits) / 2, f"A save waited {max(waits):.2f} s of {sum(waits):.2f} s."
