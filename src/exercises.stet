@@ -2,6 +2,7 @@
 import calls { Edit, Seen }
 import fields
 import server/backend { Tx, User }
+import server/http
 import ../share/checker
 import ../share/template { Template, Topic }
 import ./access
@@ -160,12 +161,16 @@ export mutation submit(user: User, edit db: State, edit tx: Tx, seen: Seen<Versi
   db.exercises.put(id, Exercise { ..saved, status: :submitted, changed_at: tx.now })
 }
 
+// Fails if there's nothing to publish. Other calls go on meanwhile, so a transaction can't call this.
+pub fn check_aside(request: http.Request, source: Template) {
+  if request.compute(() => checker.usable_set(source).is_empty()) { fail nothing_usable() }
+}
+
+fn nothing_usable() -> calls.CallError { calls.invalid("This exercise has no usable questions yet.") }
+
 pub fn questions_to_publish(source: Template) -> List<checker.Variant> {
   variants = checker.usable_set(source)
-  if variants.is_empty() {
-    fail calls.invalid("This exercise has no usable questions yet.")
-  }
-
+  if variants.is_empty() { fail nothing_usable() }
   variants
 }
 

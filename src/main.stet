@@ -12,15 +12,22 @@ import server/earlier_pages
 import server/http
 import server/private_rows
 import server/saved_state
+import ../share/checker
 import ./access
+import ./exercises
 import ./people
 import ./privacy
 import ./promises
+import ./review
 import ./routes
 import ./state { database }
 
 // Apart from the rules, only access.own can look inside a student's rounds, questions and answers.
 claim never uses private_rows.read_as except [access.own, state.State.rules]
+
+// The checker can take seconds, and every save waits for a transaction. Only an editor's publishing
+// runs it in one, along with the rule on what's published.
+claim never uses checker.try_all except [exercises.check_aside, review.publish, state.State.rules]
 
 fn main() {
   system.private_file_modes()  // so that this machine's other users can't read what it saves
