@@ -34,7 +34,9 @@ Where the proofs stop:
 
 The app can't tell whether a formula answers its wording. Unless a formula does it too, it doesn't notice a division that's in words, in algebra or in a ratio, as in "share 4 among 0", "1/(x × 0)" or "4 : 0". Nor can it tell if the choices themselves give the answer away. That's the editor's job.
 
-Publishing runs the checker inside its transaction, so other saves wait. The exercise in test/largest.py, with 10,000 combinations, takes about a second. The Arabic hasn't been read by a native speaker, and mail is in English.
+Publishing runs the checker inside its transaction, so other saves wait. The one that test/largest.py publishes, with 10,000 combinations, takes about a second. One that also has every field packed with formulas can reach a request's limit of 10 seconds, and is then refused. Sending an exercise for review holds up no saves.
+
+The Arabic hasn't been read by a native speaker, and mail is in English.
 
 ## Stet's parts
 The page uses the look, data_table, diff_view, icons, and the dialog, menus, tabs and toasts. It leaves out code_view, whose editor is for lines of source code, since a formula is one line and may run from right to left. It leaves out panes, since the form and its check scroll with the page. The bars and the stacked fractions are drawn by hand, as there's no part for those.

@@ -1,13 +1,13 @@
 // What a tutor does with their exercises.
 import calls { Edit, Seen }
 import fields
-import server/backend { Tx, User }
+import server/backend { After, Tx, User }
 import server/http
 import ../share/checker
 import ../share/template { Template, Topic }
 import ./access
 import ./account
-import ./state { Edition, Exercise, State }
+import ./state { database, Edition, Exercise, State }
 
 pub type Status = state.Status
 
@@ -148,17 +148,31 @@ export mutation revise(
   source
 }
 
-export mutation submit(user: User, edit db: State, edit tx: Tx, seen: Seen<Version>) {
-  id = seen.value.id
-  saved = access.exercise_to_change(db, user, id)
+export mutation submit(user: User, request: http.Request, seen: Seen<Version>) -> After<Submission, ()> {
+  saved = database.read(request, db => to_submit(db, user, seen))
+  if saved.status is not :submitted { check_aside(request, saved.template) }
+  After(Submission { seen })
+}
+
+data Submission { seen: Seen<Version> }
+
+Submission is backend.Change {
+  // If it's still the same revision, then it has the template that was checked.
+  fn save(self, user: User, edit db: State, edit tx: Tx) {
+    saved = to_submit(db, user, @seen)
+    if saved.status is :submitted { return }
+    db.exercises.put(@seen.value.id, Exercise { ..saved, status: :submitted, changed_at: tx.now })
+  }
+}
+
+fn to_submit(db: State, user: User, seen: Seen<Version>) -> Exercise {
+  saved = access.exercise_to_change(db, user, seen.value.id)
   check_version(seen, saved)
-  if saved.status is :submitted { return }
   if saved.status is :published {
     fail calls.invalid("This revision has already been published.")
   }
 
-  _ = questions_to_publish(saved.template)
-  db.exercises.put(id, Exercise { ..saved, status: :submitted, changed_at: tx.now })
+  saved
 }
 
 // Fails if there's nothing to publish. Other calls go on meanwhile, so a transaction can't call this.

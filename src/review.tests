@@ -118,6 +118,22 @@ test "when two editors and the author act at once, at most one decision stands" 
   })
 }
 
+test "a revision that's saved while an exercise is being checked isn't sent for review" {
+  play(() => {
+    tarek = tutor()
+    id = tarek.send(Server.exercises.create(sharing))
+    (seen, change) = (latest(tarek, id), Edit.of(sharing, Template { ..sharing, answer: "a / 0" }))
+    simulate(only: [], () => {
+      worked = tasks.map_index(2, turn => match turn {
+        0 => tarek.post_call(Server.exercises.submit(seen)).status() == 200
+        else => tarek.post_call(Server.exercises.revise(id, change)).status() == 200
+      })
+
+      expect worked[1] and tarek.send(Server.exercises.details(id)).status is :draft
+    })
+  })
+}
+
 // ## Through the page
 
 test "an exercise goes to an editor, back to its tutor, and out to students" with test_tabs {
