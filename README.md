@@ -29,7 +29,7 @@ The numbers are those of the rules in NOTES.md. share/verdict.stet says what a g
 Where the proofs stop:
 - They're about calls that return, and say nothing of panics or timing. They rely on Stet's store, and on sign-in finding the right user. Nothing about the page is proved.
 - They're about this build's changes. The marks are proved to agree for data that began empty and had only such changes. Nothing checks again the rows that another build saved, such as a published set.
-- src/privacy.stet lists the queries by hand, so it doesn't cover a new one until that's added.
+- src/privacy.stet lists the queries by hand, and test/queries.py fails if one that takes the State is missing.
 - That only an admin sets someone else's name is checked at run time, on every change. So are the proved rules in `State.rules`, apart from the last two.
 
 The app can't tell whether a formula answers its wording. Unless a formula does it too, it doesn't notice a division that's in words, in algebra or in a ratio, as in "share 4 among 0", "1/(x × 0)" or "4 : 0". Nor can it tell if the choices themselves give the answer away. That's the editor's job.
