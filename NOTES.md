@@ -2,8 +2,12 @@
 
 ## Open questions
 The brief is silent on these, so each has been decided for now.
+- **Is "share 4 among 0", "1/(x × 0)" or "4 : 0" a division by zero?** The app can't read words or algebra, and a colon may be a time or punctuation. So unless a formula divides by zero too, these are published, and only the editor can stop them. The alternative is to hold back any question that shows a zero, unless its tutor allows that.
+- **When the checker gets stricter, what happens to the sets that are already published?** Nothing, so they can keep a question that breaks rule 1 or is ambiguous. To renew one, withdraw it, send it for review and publish it. The alternative is to check every set at an upgrade, which changes it with no editor.
+- **May a number be put together from several values?** Yes, but each is checked alone. So `{a}{b/2}` is published as "11" where it means 1 and 2/2, and `6 ÷ {a}.{b}` is held back for 0.5. `{a}[b/2]` and `{a + b/10}` avoid that. The alternative is to refuse values that touch, including `{a}{b}` for tens and units.
+- **Should an exercise's work, or a student's rounds, have a tighter limit?** Not yet. Publishing the heaviest exercise holds up all saves for 10 seconds, and may be refused. Rounds are kept in memory for good, and a day's 100 take about 200 MB for that exercise, or under 1 MB for an ordinary one. The alternatives are to limit an exercise's steps, and to drop old rounds.
 - **May an editor publish an exercise that they wrote?** No. The app can't tell whether a formula answers the wording, so a second person reads it. A site needs two accounts to publish anything.
-- **Does a student belong to a tutor?** No. Everyone who has an account can practice every published exercise. A tutor sees how often each mistake is made, but not who made it.
+- **Does a student belong to a tutor?** No. Everyone who has an account can practice every published exercise. A tutor sees how often each mistake is made, but not who made it. The counts are live, so a tutor who knows that just one student is practicing can tell what they picked.
 - **What happens to a round that's under way when its exercise is withdrawn or replaced?** The student can finish it, and it's marked as it was dealt, even if the exercise was withdrawn for having a wrong answer.
 - **May a student meet the same question in two rounds?** Yes, so answering it in one shows them the answer for the other. It's practice and not an exam, and rule 6 is about each copy of a question.
 - **How small is "a small range"?** An exercise has up to 6 blanks and 10,000 combinations.
@@ -32,6 +36,7 @@ The brief is silent on these, so each has been decided for now.
 **Writing**
 - In wording, a solution or feedback, `{a * b}` shows a value, and `[a/b + 1]` shows the formula with its numbers.
 - Outside those, / or ÷ has to come before a letter, as in km/h, or before a value in braces, which may not be zero. A colon there is only punctuation.
+- A negative number or a fraction gets brackets under a typed power, or after / or ^. A negative one also gets them after + − × ÷. A longer formula in square brackets never does.
 - A formula has + − × ÷ / ^ and brackets, and a colon means ÷. A slash makes a fraction, and binds tighter than ÷. "2a" is refused. Digits and names may be Arabic.
 - A formula may be 16 steps deep, a range's ends have up to five digits, and an exercise has 1 to 5 wrong choices.
 - An Arabic exercise reads from right to left with Arabic-Indic digits, whatever the page's language is.
@@ -41,7 +46,7 @@ The brief is silent on these, so each has been decided for now.
 - any step needs over nine digits above or below a fraction's line, or is 0^0, or has an exponent that isn't whole;
 - its words or its unit show zero to a power that isn't positive, as `{a}^{b}` or `{a}⁻¹` can, or divide by zero with any sign, such as ➗;
 - a choice is negative, unless the tutor allows that, or isn't whole or a decimal of up to three places when they've asked for one;
-- it reads the same as an earlier usable question, or as any combination that meets the conditions and has a different answer, even one that's held back.
+- it reads the same as an earlier usable question, or as any combination that meets the conditions and has a different answer, even one that's held back. One whose answer can't be worked out, or is too large, doesn't count.
 
 **Publishing**
 - A draft is saved even with typos, but needs a usable question to be sent for review.

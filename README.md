@@ -19,17 +19,18 @@ The numbers are those of the rules in NOTES.md. share/verdict.stet says what a g
 | 2 | Each choice is exactly its formula's value, and no two are equal. Once it's written out, in either script, each still reads as that value, so no two are written the same. | How the page draws them. |
 | 3 | Every combination is tried once. One is only held back for a reason that's true of it, so every good question is published. A published one meets the tutor's conditions, has the kind of number they asked for, and is neither repeated nor ambiguous. | Which reason is given if several are true. That a step of over nine digits always holds one back. Writing down a wording's layout, by which lookalikes are compared. |
 | 3 | What's published is the usable set of the submitted revision, which is the one that the editor's request names. Publishing is only refused if that isn't waiting, has no usable question, or isn't theirs to publish. | That the request names the revision on the editor's screen. |
-| 4 | Each question in a round is made from one combination in the published set. The values in its wording, choices, solution and feedback are all for those numbers. Just one choice is right, and it has the answer's value. | Writing out a formula that's in square brackets. That a round can be started, and has ten different questions. The catalog's samples, and that worksheets and their keys are dealt the same way. |
-| 4, 5 | A question that has been dealt never changes, and nor does its answer. A student is sent that question, with its choices in order, and just their first pick of one of them is accepted. The saved mark, the mark that's sent, the round's score and the one in their history agree. | That the page sends the choice that was pressed, and draws those marks. Its totals over several rounds, and the counts that tutors see. |
+| 4 | Each question in a round is made from one combination in the published set. The values in its wording, choices, solution and feedback are all for those numbers. Just one choice is right, and it has the answer's value. | Writing out a formula that's in square brackets, and bracketing a number so that the signs beside it aren't misread. That a round can be started, and has ten different questions. The catalog's samples, and that worksheets and their keys are dealt the same way. |
+| 4, 5 | A question that has been dealt never changes, and nor does its answer. A student is sent that question, with its choices in order, and just their first pick of one of them is accepted. The saved mark, the mark that's sent, the round's score and the one in their history agree. | That the page sends the choice that was pressed, and draws those marks. That the history has every round. Its totals over several rounds, and the counts that tutors see. |
 | 6 | No query that takes the State gives a different reply or refusal if an unanswered question has another right choice or other explanations. Nor does a refused answer, or an answer to another question. | That the shuffle is even, and fresh for each round. That starting a round gives no explanation away. |
-| 7, 9 | Only its author changes or deletes an exercise's content. A tutor's list has only their own. No other query of a student's or a tutor's depends on someone else's exercise, apart from its published copy. | That the published copy's formulas stay hidden, and that a refused change tells nothing. |
+| 7, 9 | Only its author changes or deletes an exercise's content. A tutor's list has only their own. No other query of a student's or a tutor's depends on someone else's exercise, apart from its published copy. | That the list has all of their own, that the published copy's formulas stay hidden, and that a refused change tells nothing. |
 | 8 | A query can look inside a round, a question or an answer only for its own student. Nobody saves one in another's name. | That the counts which tutors see are all that anyone else learns. |
-| 10, 11 | Only an editor or an admin publishes or withdraws, and nobody publishes their own. | Who may send an exercise back, and all that admins do to accounts. |
+| 10, 11 | Only an editor or an admin publishes or withdraws, and nobody publishes their own. | Who may send an exercise for review or send it back, that a published one isn't deleted, and all that admins do to accounts. |
 
 Where the proofs stop:
 - They're about calls that return, and say nothing of panics or timing. They rely on Stet's store, and on sign-in finding the right user. Nothing about the page is proved.
 - They're about this build's changes. The marks are proved to agree for data that began empty and had only such changes. Nothing checks again the rows that another build saved, such as a published set.
 - src/privacy.stet lists the queries by hand, and test/queries.py fails if one that takes the State is missing.
+- The shuffle comes from an ordinary generator with a secret 63-bit seed, and not from a cryptographic one. That suits practice, but not an exam.
 - That only an admin sets someone else's name is checked at run time, on every change. So are the proved rules in `State.rules`, apart from the last two.
 
 The app can't tell whether a formula answers its wording. Unless a formula does it too, it doesn't notice a division that's in words, in algebra or in a ratio, as in "share 4 among 0", "1/(x × 0)" or "4 : 0". Nor can it tell if the choices themselves give the answer away. That's the editor's job.
