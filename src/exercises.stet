@@ -148,7 +148,11 @@ export mutation revise(
   source
 }
 
-export mutation submit(user: User, request: http.Request, seen: Seen<Version>) -> After<Submission, ()> {
+export mutation submit(
+  user: User,
+  request: http.Request,
+  seen: Seen<Version>,
+) -> After<Submission, ()> {
   saved = database.read(request, db => to_submit(db, user, seen))
   if saved.status is not :submitted { check_aside(request, saved.template) }
   After(Submission { seen })
@@ -175,12 +179,15 @@ fn to_submit(db: State, user: User, seen: Seen<Version>) -> Exercise {
   saved
 }
 
-// Fails if there's nothing to publish. Other calls go on meanwhile, so a transaction can't call this.
+// Fails if there's nothing to publish. Other calls go on meanwhile, so a transaction can't call
+// this.
 pub fn check_aside(request: http.Request, source: Template) {
   if request.compute(() => checker.usable_set(source).is_empty()) { fail nothing_usable() }
 }
 
-fn nothing_usable() -> calls.CallError { calls.invalid("This exercise has no usable questions yet.") }
+fn nothing_usable() -> calls.CallError {
+  calls.invalid("This exercise has no usable questions yet.")
+}
 
 pub fn questions_to_publish(source: Template) -> List<checker.Variant> {
   variants = checker.usable_set(source)
