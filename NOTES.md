@@ -3,17 +3,10 @@
 ## Open questions
 The brief is silent on these, so each has been decided for now.
 - **Is "share 4 among 0", "1/(x × 0)" or "4 : 0" a division by zero?** The app can't read words or algebra, and a colon may be a time or punctuation. So unless a formula divides by zero too, these are published, and only the editor can stop them. The alternative is to hold back any question that shows a zero, unless its tutor allows that.
-- **When the checker gets stricter, what happens to the sets that are already published?** Nothing, so they can keep a question that breaks rule 1 or is ambiguous. To renew one, withdraw it, send it for review and publish it. The alternative is to check every set at an upgrade, which changes it with no editor.
 - **May a number be put together from several values?** Yes, but each is checked alone. So `{a}{b/2}` is published as "11" where it means 1 and 2/2, and `6 ÷ {a}.{b}` is held back for 0.5. `{a}[b/2]` and `{a + b/10}` avoid that. The alternative is to refuse values that touch, including `{a}{b}` for tens and units.
-- **Should an exercise's work, or a student's rounds, have a tighter limit?** Not yet. Publishing the heaviest exercise holds up all saves for 10 seconds, and may be refused. Rounds are kept in memory for good, and a day's 100 take about 200 MB for that exercise, or under 1 MB for an ordinary one. The alternatives are to limit an exercise's steps, and to drop old rounds.
-- **May an editor publish an exercise that they wrote?** No. The app can't tell whether a formula answers the wording, so a second person reads it. A site needs two accounts to publish anything.
-- **Does a student belong to a tutor?** No. Everyone who has an account can practice every published exercise. A tutor sees how often each mistake is made, but not who made it. The counts are live, so a tutor who knows that just one student is practicing can tell what they picked.
-- **What happens to a round that's under way when its exercise is withdrawn or replaced?** The student can finish it, and it's marked as it was dealt, even if the exercise was withdrawn for having a wrong answer.
-- **May a student meet the same question in two rounds?** Yes, so answering it in one shows them the answer for the other. It's practice and not an exam, and rule 6 is about each copy of a question.
-- **How small is "a small range"?** An exercise has up to 6 blanks and 10,000 combinations.
 
 ## Rules that must always hold
-**Questions**
+**Questions.** Rules 1 to 3 are judged when a set is published.
 1. No published question divides by zero, in its wording, its choices or its explanations.
 2. No published question has two choices of equal value. 2/4 and 1/2 are equal.
 3. What's published is every usable question of the very revision that the editor read, and nothing else.
@@ -22,7 +15,7 @@ The brief is silent on these, so each has been decided for now.
 
 4. An answer is marked against the very question that the student was shown, whatever has happened to the exercise since.
 5. A question is answered once, and neither it nor the answer ever changes.
-6. A student can't find out which choice is right until they've answered.
+6. A student can't find out which choice is right until they've answered. This is about each copy of a question, since they may meet it in two rounds.
 
 **People**
 
@@ -38,7 +31,7 @@ The brief is silent on these, so each has been decided for now.
 - Outside those, / or ÷ has to come before a letter, as in km/h, or before a value in braces, which may not be zero. A colon there is only punctuation.
 - A negative number or a fraction gets brackets under a typed power, or after / or ^. A negative one also gets them after + − × ÷. A longer formula in square brackets never does.
 - A formula has + − × ÷ / ^ and brackets, and a colon means ÷. A slash makes a fraction, and binds tighter than ÷. "2a" is refused. Digits and names may be Arabic.
-- A formula may be 16 steps deep, a range's ends have up to five digits, and an exercise has 1 to 5 wrong choices.
+- An exercise has up to 6 blanks and 10,000 combinations, and 1 to 5 wrong choices. A formula may be 16 steps deep, and a range's ends have up to five digits. There's no tighter limit on the work of checking one.
 - An Arabic exercise reads from right to left with Arabic-Indic digits, whatever the page's language is.
 
 **Checking.** A combination is also held back, for the first reason that's found, if:
@@ -51,10 +44,14 @@ The brief is silent on these, so each has been decided for now.
 **Publishing**
 - A draft is saved even with typos, but needs a usable question to be sent for review.
 - Changing an exercise makes it a draft again, and takes it out of the queue. The published revision stays until another replaces it.
+- A published set stays as it is when the checker gets stricter, and still gives rounds and the same worksheets.
 - Sending back or withdrawing needs a note, which stays until the exercise is published.
 - A published exercise has to be withdrawn before it's deleted. Students keep their rounds.
 - The counts of what students pick, and the worksheets, are for the published revision only. A revision always gives the same sheet for the same number and size, and all three are printed on the sheet and on its key.
 
 **Practicing**
 - A round has ten different questions, or all that there are, with the choices shuffled.
-- An account can start 100 rounds in 24 hours.
+- Everyone who has an account can practice every published exercise, and may meet a question in two rounds.
+- A round can be finished after its exercise is withdrawn or revised, and is marked as it was dealt.
+- A tutor sees how often each choice is picked, but not by whom. The counts are live, even if just one student is practicing.
+- An account can start 100 rounds in 24 hours. Rounds are kept for good, with no limit on the memory that they take.
