@@ -1,0 +1,84 @@
+// Runs this build on data that the first release saved. There, Tarek's "Mixed numbers" is
+// published, he's halfway through a round of it, and his "Ratios" is waiting for review.
+import server/scenarios { TestClient, anonymous, checkpoint }
+import ../share/examples { blank, mistake }
+import ../share/passage { plain }
+import ../share/template { Template }
+import ./account { mailed_code, signed_in }
+import ./catalog
+import ./exercises
+import ./main { play_on }
+import ./practice
+import ./progress
+import ./reset
+import ./worksheet
+
+with scenarios
+
+const journal_0: [u8] = embed "../test/first_release/state.0"
+const journal_1: [u8] = embed "../test/first_release/state.1"
+
+// A scene can't check a real password's hash, so Tarek resets his first.
+fn as_tarek(scene: fn(TestClient)) {
+  play_on([("data/state.0", journal_0), ("data/state.1", journal_1)], () => {
+    since = checkpoint()
+    anonymous().send(Server.reset.send_link("tarek@example.com"))
+    anonymous().send(Server.reset.set_password(mailed_code("tarek", since), "a-password"))
+    scene(signed_in("tarek"))
+  })
+}
+
+fn id_of(author: TestClient, title: Str) -> Text {
+  author.send(Server.exercises.mine()).first_where(row => row.title == title)?.id
+    else panic("no such exercise")
+}
+
+test "a saved exercise opens as it was typed" {
+  as_tarek(tarek => {
+    saved = tarek.send(Server.exercises.details(id_of(tarek, "Ratios")))
+    expect saved.status is :submitted and saved.version.revision == 1
+    expect saved.template == Template {
+      title: "Ratios",
+      topic: :statistics,
+      language: :arabic,
+      wording: `Boys to girls is {a} : {b}. Of {3*(a+b)} children, how many are boys?`,
+      blanks: [blank(1, "a", 2, 2), blank(2, "b", 0, 3)],
+      conditions: "a > 0",
+      answer: "3*a",
+      unit: "boys",
+      solution: "[3*a]",
+      mistakes: [mistake(1, "99", "")],
+      style: :whole,
+      allows_negatives: true,
+    }
+  })
+}
+
+test "a saved round keeps its marks" {
+  as_tarek(tarek => {
+    [score] = tarek.send(Server.progress.history()) else panic("he has one round")
+    expect (score.size, score.answered, score.right) == (4, 2, 1)
+    questions = tarek.send(Server.practice.round(score.id)).questions
+    expect questions.map(it => it.marking?.right) == [1, 0, none, none]
+    expect plain(questions[3].wording) == "Write 21 as a fraction."
+  })
+}
+
+test "a published set keeps all its questions, and still gives rounds and the same worksheets" {
+  as_tarek(tarek => {
+    id = id_of(tarek, "Mixed numbers")
+    expect tarek.send(Server.catalog.offers()).map(offer => offer.questions) == [4]
+
+    sheet = tarek.send(Server.worksheet.sheet(id, 1, 5))
+    expect sheet.questions.map(it => (it.right, plain(it.choices[it.right])))
+      == [(0, "11/4"), (1, "9/4"), (1, "3"), (1, "5/2")]
+
+    round_id = tarek.send(Server.practice.start(id))
+    for position, shown in tarek.send(Server.practice.round(round_id)).questions {
+      picked = shown.choices.find_where(label => plain(label) != "99") else never
+      tarek.send(Server.practice.answer(round_id, position, picked))
+    }
+
+    expect tarek.send(Server.progress.history())[0].right == 4
+  })
+}
