@@ -1,4 +1,5 @@
 // An exercise as its tutor types it. A form shows the message that follows each `where`.
+import server/store
 
 pub const max_blanks = 6
 pub const max_mistakes = 5
@@ -39,7 +40,48 @@ pub data Template {
   mistakes: Mistakes = [],
   style: NumberStyle = :fraction,
   allows_negatives: Bool = false,
+  allows_zero: Bool = false,  // Whether a zero may be filled into the wording.
 }
 
 pub type Blanks = List<Blank> where it.size <= max_blanks, "Use up to 6 blanks."
 pub type Mistakes = List<Mistake> where it.size <= max_mistakes, "Use up to 5 wrong choices."
+
+// An exercise that was saved before there was a setting for zero goes on allowing it.
+pub Template is store.Row {
+  version = 2
+
+  fn upgrade(take old: TemplateV1) -> Template {
+    Template {
+      title: old.title,
+      topic: old.topic,
+      language: old.language,
+      wording: old.wording,
+      blanks: old.blanks,
+      conditions: old.conditions,
+      answer: old.answer,
+      unit: old.unit,
+      solution: old.solution,
+      mistakes: old.mistakes,
+      style: old.style,
+      allows_negatives: old.allows_negatives,
+      allows_zero: true,
+    }
+  }
+}
+
+data TemplateV1 {
+  title: Title,
+  topic: Topic = :arithmetic,
+  language: Language = :english,
+  wording: Paragraph = "",
+  blanks: Blanks = [],
+  conditions: Line = "",
+  answer: Line = "",
+  unit: Word = "",
+  solution: Paragraph = "",
+  mistakes: Mistakes = [],
+  style: NumberStyle = :fraction,
+  allows_negatives: Bool = false,
+}
+
+pub TemplateV1 is store.Row

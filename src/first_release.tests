@@ -33,7 +33,7 @@ fn id_of(author: TestClient, title: Str) -> Text {
     else panic("no such exercise")
 }
 
-test "a saved exercise opens as it was typed" {
+test "a saved exercise opens as it was typed, with zero allowed" {
   as_tarek(tarek => {
     saved = tarek.send(Server.exercises.details(id_of(tarek, "Ratios")))
     expect saved.status is :submitted and saved.version.revision == 1
@@ -50,6 +50,7 @@ test "a saved exercise opens as it was typed" {
       mistakes: [mistake(1, "99", "")],
       style: :whole,
       allows_negatives: true,
+      allows_zero: true,
     }
   })
 }
@@ -68,6 +69,8 @@ test "a published set keeps all its questions, and still gives rounds and the sa
   as_tarek(tarek => {
     id = id_of(tarek, "Mixed numbers")
     expect tarek.send(Server.catalog.offers()).map(offer => offer.questions) == [4]
+
+    expect tarek.send(Server.exercises.details(id)).published?.template.allows_zero == true
 
     sheet = tarek.send(Server.worksheet.sheet(id, 1, 5))
     expect sheet.questions.map(it => (it.right, plain(it.choices[it.right])))

@@ -211,3 +211,23 @@ test "Publish is stopped once if the exercise was revised while it was open" wit
     expect desk.is_visible("Students get 3 questions from revision 2.")
   })
 }
+
+test "zero isn't allowed until the tutor ticks it, and the editor sees that" with test_tabs {
+  play(() => {
+    (tarek, eman, setting) = (tutor(), editor(), "Allow zero in the question")
+    study = tarek.open_tab("/exercises/new")
+    expect not study.is_checked(setting)
+
+    id = published(tarek, eman)
+    desk = eman.open_tab("/exercises/{id}?tab=source")
+    expect desk.texts(css(".template > *")).join(": ").ends_with("{setting}: No")
+
+    study.visit("/exercises/{id}/edit")
+    study.click(setting)
+    study.click("Save draft")
+    study.click("Send for review")
+    wait(3s)
+    expect desk.texts(css(".template > *")).join(": ").ends_with("{setting}: Yes")
+    expect desk.has_text(css("del"), "No") and desk.has_text(css("ins"), "Yes")
+  })
+}

@@ -168,6 +168,7 @@
   "site/src/flaws.Say.too_large: {place} needs a number of over nine digits": "عدد يزيد على تسعة أرقام في {place}",
   "site/src/flaws.Say.unmet_condition: Condition {number, number} isn't met": "الشرط {number, number} غير متحقق",
   "site/src/flaws.Say.usable: Usable": "صالح",
+  "site/src/labels.Say.allow_zero: Allow zero in the question": "السماح بالصفر في السؤال",
   "site/src/labels.Say.negatives: {allowed, select, true {Choices may be negative} other {No choice is negative}}": "{allowed, select, true {يُسمح بالاختيارات السالبة} other {لا اختيارات سالبة}}",
   "site/src/labels.Say.questions: {count, plural, one {# question} other {# questions}}": "{count, plural, zero {لا أسئلة} one {سؤال واحد} two {سؤالان} few {# أسئلة} many {# سؤالًا} other {# سؤال}}",
   "site/src/labels.Say.role: {role, select, student {Student} tutor {Tutor} editor {Editor} other {Admin}}": "{role, select, student {طالب} tutor {معلم} editor {محرر} other {مدير}}",
@@ -291,6 +292,7 @@
   "site/src/template_fields.Say.unit: Unit": "الوحدة",
   "site/src/template_fields.Say.wording_hint: Braces show a value, as in '{a}' or '{a * b}'. Square brackets write a formula out with its numbers, as in [a/b + 1].": "قوسا المجموعة يعرضان قيمة، مثل '{أ}' أو '{أ × ب}'. والقوسان المربعان يعرضان الصيغة بأعدادها، مثل [أ/ب + ١].",
   "site/src/template_fields.Say.written_in: Written in": "لغة التمرين",
+  "site/src/template_sheet.Say.setting: {is_on, select, true {Yes} other {No}}": "{is_on, select, true {نعم} other {لا}}",
   "site/src/template_sheet.Say.title: Title": "العنوان",
   "site/src/template_sheet.Say.topic: Topic": "الموضوع",
   "site/src/trial_table.Say.label: Combinations": "الحالات",

@@ -9,6 +9,7 @@ pub fn topic(it: Topic) -> Text { say(:topic(it)) }
 pub fn style(it: NumberStyle) -> Text { say(:style(it)) }
 pub fn status(it: Status) -> Text { say(:status(it)) }
 pub fn negatives(are_allowed: Bool) -> Text { say(:negatives(are_allowed)) }
+pub fn allow_zero() -> Text { say(:allow_zero) }
 pub fn questions(count: Int) -> Text { say(:questions(count)) }
 
 pub table language(it: Language) -> Str {
@@ -34,6 +35,7 @@ table Say                   | text: Literal? {
   style(style: NumberStyle) | `{style, select, fraction {A fraction or a whole number} decimal {A decimal of up to three places} other {A whole number}}`
   status(status: Status)    | `{status, select, draft {Draft} submitted {In review} returned {Sent back} other {Published}}`
   negatives(allowed: Bool)  | `{allowed, select, true {Choices may be negative} other {No choice is negative}}`
+  allow_zero                | `Allow zero in the question`
 }
 
 Say is translated

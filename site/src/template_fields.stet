@@ -122,6 +122,7 @@ view AnswerFields(edit draft: Draft<Template>, problems: [Problem], language: La
     <label>
       <input type="checkbox" checked={edit @draft.allows_negatives}/>{labels.negatives(true)}
     </label>
+    <label><input type="checkbox" checked={edit @draft.allows_zero}/>{labels.allow_zero()}</label>
   </div>
 }
 

@@ -57,15 +57,17 @@ fn lines(source: Template) -> List<Line> {
       "{labels.style(source.style)}. {labels.negatives(source.allows_negatives)}.",
     )
   )
+  all.push(Line(labels.allow_zero(), say(:setting(source.allows_zero))))
   all.filter(line => not line.text.is_blank())
 }
 
-table Say      | text: Literal? {
-  title        | `Title`
-  topic        | `Topic`
-  written_in   | `Written in`
-  unit         | `Unit`
-  every_choice | `Every choice has to be`
+table Say              | text: Literal? {
+  title                | `Title`
+  topic                | `Topic`
+  written_in           | `Written in`
+  unit                 | `Unit`
+  every_choice         | `Every choice has to be`
+  setting(is_on: Bool) | `{is_on, select, true {Yes} other {No}}`
 }
 
 Say is translated
