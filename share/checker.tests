@@ -264,6 +264,22 @@ test "a unit holds its questions back just when it divides by zero" {
   }
 }
 
+// ## Zeros
+
+// Here `a` has one number, and `b` a range.
+fn exercise(wording: Str, answer: Str, a: Int, low: Int, high: Int) -> Template {
+  blanks: List<template.Blank> = [blank(1, "a", a, a), blank(2, "b", low, high)]
+  Template { title: "Case", wording, blanks, answer, mistakes: [mistake(1, "99", "")] }
+}
+
+pub const boys_to_girls =
+  exercise(`Boys to girls is {a} : {b}. Of {3*(a+b)} children, how many are boys?`, "3*a", 2, 0, 3)
+
+test "a ratio of 2 : 0 is only published if its tutor allows zero" {
+  expect usable_set(boys_to_girls).map(variant => variant.numbers) == [[2, 1], [2, 2], [2, 3]]
+  expect usable_set(Template { ..boys_to_girls, allows_zero: true }).size == 4
+}
+
 // ## Generated exercises
 // The proofs start from a recipe, and accept any reason that's true. This model starts from what
 // the tutor meant, so it also covers reading each field, and which reason comes first.
