@@ -21,6 +21,16 @@ pub fn Formula.is_one_number(self) -> Bool {
   self is :number(_) | :blank(_) | :operation(_, :over | :power, _)
 }
 
+// The places of the blanks that it has.
+pub spec fn Formula.blanks(self) -> [Size] {
+  match self {
+    :number(_) => []
+    :blank(place) => [place]
+    :brackets(inner) | :negative(inner) => inner.blanks()
+    :operation(left, _, right) => left.blanks() + right.blanks()
+  }
+}
+
 // What a formula comes to on paper. That's none if any part of it divides by zero, or is a power
 // that has no exact value.
 pub spec fn meaning(formula: Formula, numbers: [Bound]) -> Exact? {

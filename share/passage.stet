@@ -126,6 +126,18 @@ pub fn Passage.check(self, numbers: [Bound]) fails Trouble {
   }
 }
 
+// Whether a value in braces is 0, or a blank in square brackets is. Typed digits don't count.
+pub spec fn Passage.has_zero_filled_in(self, numbers: [Bound]) -> Bool {
+  opaque
+  any part in @parts {
+    match part {
+      :words(_) => false
+      :value(inner) | :divisor(inner) => formula.meaning(inner, numbers)?.top == 0
+      :written(inner) => any place in inner.blanks() { numbers.get(place) == 0 }
+    }
+  }
+}
+
 // The words are the tutor's, and each value reads as what its formula comes to for these numbers.
 pub spec fn Passage.is_shown_as(
   self,

@@ -46,6 +46,7 @@ pub data Recipe {
   typed_powers: List<(Place, Power)>,
   notation: Notation,
   allows_negatives: Bool,
+  allows_zero: Bool,
 } where not choices.is_empty()
 
 pub type Reading = ready(Recipe) | faulty(List<Problem>)
@@ -59,6 +60,7 @@ spec fn Recipe.follows(self, source: Template) -> Bool {
   @blanks == source.blanks
     and @notation == Notation { language: source.language, style: source.style }
     and @allows_negatives == source.allows_negatives
+    and @allows_zero == source.allows_zero
     and @choices.size == 1 + source.mistakes.size
     and @feedback.size == source.mistakes.size
 }
@@ -82,6 +84,7 @@ pub fn read(source: Template) -> Reading {
     typed_powers: typed_powers_in(source, reader.names),
     notation: Notation { language: source.language, style: source.style },
     allows_negatives: source.allows_negatives,
+    allows_zero: source.allows_zero,
   }
 
   for row, mistake in source.mistakes {

@@ -59,7 +59,12 @@ pub spec fn is_good(made: Recipe, numbers: [Bound], choices: [Fraction]) -> Bool
   opaque
   meets_conditions(made, numbers)
     and is_sound(made, numbers, choices)
-    and every value in choices { is_wanted(made, value) }
+    and (every value in choices { is_wanted(made, value) })
+    and not has_stray_zero(made, numbers)
+}
+
+pub spec fn has_stray_zero(made: Recipe, numbers: [Bound]) -> Bool {
+  not made.allows_zero and made.wording.has_zero_filled_in(numbers)
 }
 
 pub spec fn meets_conditions(made: Recipe, numbers: [Bound]) -> Bool {

@@ -20,7 +20,10 @@ pub proof fn a_dealt_question_is_fair(
   require recipe.read(source) returns _ and recipe.read(source) == :ready(made)
   require checker.usable_set(source) returns _ and checker.usable_set(source) == variants
   require dealt.is_one_of(made, variants)
-  claim any variant in variants { is_fair(dealt, made, variant.numbers) }
+  claim any variant in variants {
+    is_fair(dealt, made, variant.numbers)
+      and (source.allows_zero or not made.wording.has_zero_filled_in(variant.numbers))
+  }
 
   prove every variant in variants {
     if dealt.is_made_from(made, variant) { is_fair(dealt, made, variant.numbers) }
