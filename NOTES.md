@@ -2,7 +2,6 @@
 
 ## Open questions
 The brief is silent on these, so each has been decided for now.
-- **Is "share 4 among 0", "1/(x × 0)" or "4 : 0" a division by zero?** The app can't read words or algebra, and a colon may be a time or punctuation. So unless a formula divides by zero too, these are published, and only the editor can stop them. The alternative is to hold back any question that shows a zero, unless its tutor allows that.
 - **May a number be put together from several values?** Yes, but each is checked alone. So `{a}{b/2}` is published as "11" where it means 1 and 2/2, and `6 ÷ {a}.{b}` is held back for 0.5. `{a}[b/2]` and `{a + b/10}` avoid that. The alternative is to refuse values that touch, including `{a}{b}` for tens and units.
 
 ## Rules that must always hold
@@ -25,6 +24,10 @@ The brief is silent on these, so each has been decided for now.
 10. An *editor* can also read every exercise, and publish, send back or withdraw one. Nobody publishes their own.
 11. An *admin* can also invite people, give roles and disable accounts.
 
+**What's shown.** These are judged when a set is published too.
+
+12. Unless its tutor allows zero, no published question has a zero filled into its wording.
+
 ## Other rules
 **Writing**
 - In wording, a solution or feedback, `{a * b}` shows a value, and `[a/b + 1]` shows the formula with its numbers.
@@ -32,6 +35,7 @@ The brief is silent on these, so each has been decided for now.
 - A negative number or a fraction gets brackets under a typed power, or after / or ^. A negative one also gets them after + − × ÷. A longer formula in square brackets never does.
 - A formula has + − × ÷ / ^ and brackets, and a colon means ÷. A slash makes a fraction, and binds tighter than ÷. "2a" is refused. Digits and names may be Arabic.
 - An exercise has up to 6 blanks and 10,000 combinations, and 1 to 5 wrong choices. A formula may be 16 steps deep, and a range's ends have up to five digits. There's no tighter limit on the work of checking one.
+- "Allow zero in the question" is off for a new exercise, and on for one that was saved before there was such a setting. A copy has its original's.
 - An Arabic exercise reads from right to left with Arabic-Indic digits, whatever the page's language is.
 
 **Checking.** A combination is also held back, for the first reason that's found, if:
@@ -39,6 +43,7 @@ The brief is silent on these, so each has been decided for now.
 - any step needs over nine digits above or below a fraction's line, or is 0^0, or has an exponent that isn't whole;
 - its words or its unit show zero to a power that isn't positive, as `{a}^{b}` or `{a}⁻¹` can, or divide by zero with any sign, such as ➗;
 - a choice is negative, unless the tutor allows that, or isn't whole or a decimal of up to three places when they've asked for one;
+- zero isn't allowed, and its wording has a value in braces that is 0, or a blank that is 0 in square brackets. Typed digits, choices, solutions and feedback don't count, and this is only the reason if none of those above is;
 - it reads the same as an earlier usable question, or as any combination that meets the conditions and has a different answer, even one that's held back. One whose answer can't be worked out, or is too large, doesn't count.
 
 **Publishing**

@@ -25,6 +25,7 @@ The numbers are those of the rules in NOTES.md. share/verdict.stet says what a g
 | 7, 9 | Only its author changes or deletes an exercise's content. A tutor's list has only their own. No other query of a student's or a tutor's depends on someone else's exercise, apart from its published copy. | That the list has all of their own, that the published copy's formulas stay hidden, and that a refused change tells nothing. |
 | 8 | A query can look inside a round, a question or an answer only for its own student. Nobody saves one in another's name. | That the counts which tutors see are all that anyone else learns. |
 | 10, 11 | Only an editor or an admin publishes or withdraws, and nobody publishes their own. | Who may send an exercise for review or send it back, that a published one isn't deleted, and all that admins do to accounts. |
+| 12 | Unless its tutor allows zero, no value in braces in a published wording is 0, and nor is a blank in square brackets. That's only given as the reason if the combination has no other flaw of its own. | That the setting is off for a new exercise, on for an older one, and shown to the editor. |
 
 Where the proofs stop:
 - They're about calls that return, and say nothing of panics or timing. They rely on Stet's store, and on sign-in finding the right user. Nothing about the page is proved.
@@ -33,7 +34,7 @@ Where the proofs stop:
 - The shuffle comes from an ordinary generator with a secret 63-bit seed, and not from a cryptographic one. That suits practice, but not an exam.
 - That only an admin sets someone else's name is checked at run time, on every change. So are the proved rules in `State.rules`, apart from the last two.
 
-The app can't tell whether a formula answers its wording. Unless a formula does it too, it doesn't notice a division that's in words, in algebra or in a ratio, as in "share 4 among 0", "1/(x × 0)" or "4 : 0". Nor can it tell if the choices themselves give the answer away. That's the editor's job.
+The app can't tell whether a formula answers its wording. It can't read a division that's in words, in algebra or in a ratio, so it holds back every wording that has a zero filled in, unless the tutor ticks "Allow zero in the question". Such a division by zero still gets through if they do, if they type the 0 themselves, or if no zero is shown, as in "4/(x − 1) when x = 1". Nor can the app tell if the choices themselves give the answer away. That's the editor's job.
 
 Publishing runs the checker inside its transaction, so other saves wait. The one that test/largest.py publishes, with 10,000 combinations, takes about a second. One that also has every field packed with formulas can reach a request's limit of 10 seconds, and is then refused. Sending an exercise for review holds up no saves.
 

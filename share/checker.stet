@@ -17,8 +17,9 @@ pub type Flaw =
   | not_whole(Place)
   | long_decimal(Place)
   | negative(Place)
-  | repeated   // An earlier usable question reads the same.
-  | ambiguous  // Another combination reads the same, and has a different answer.
+  | stray_zero  // The wording shows a zero that isn't allowed, and has no other flaw of its own.
+  | repeated    // An earlier usable question reads the same.
+  | ambiguous   // Another combination reads the same, and has a different answer.
 
 // `choices` has the answer first. It stops short if a flaw was found before the rest were worked
 // out.
@@ -124,7 +125,9 @@ fn try_one(made: Recipe, numbers: [Bound]) -> Trial {
 
   var choices = List<Fraction>()
   work_out(made, numbers, edit choices) catch flaw { return Trial { numbers, choices, flaw } }
-  Trial { numbers, choices, flaw: flaw_in_choices(made, choices) }
+  if flaw_in_choices(made, choices) is some(flaw) { return Trial { numbers, choices, flaw } }
+  is_stray = not made.allows_zero and made.wording.shows_zero(numbers)
+  Trial { numbers, choices, flaw: if is_stray { :stray_zero } else { none } }
 }
 
 // Works out every formula that the question has, and adds each choice as it goes.

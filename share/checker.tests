@@ -166,17 +166,23 @@ test "each example makes plenty of questions, and holds some back" {
 
 type Small = Int where -6 <= it <= 6
 
-test "the usable set matches a model that only uses whole numbers" (a_low: Small, b_low: Small) {
+test "the usable set matches a model that only uses whole numbers" (
+  a_low: Small,
+  b_low: Small,
+  allows_zero: Bool,
+) {
   var expected = List<List<Bound>>()
   for a in a_low..=a_low + 3 {
     for b in b_low..=b_low + 3 {
+      if a == 0 and not allows_zero { continue }
+
       // Each choice is multiplied by b here, which clears the fraction.
       if b != 0 and Set.of([a, a * b * b, (a - b) * b]).size == 3 { expected.push([a, b]) }
     }
   }
 
   blanks: List<template.Blank> = [blank(1, "a", a_low, a_low + 3), blank(2, "b", b_low, b_low + 3)]
-  found = usable_set(Template { ..sharing, blanks, allows_negatives: true })
+  found = usable_set(Template { ..sharing, blanks, allows_negatives: true, allows_zero })
   expect found.map(variant => variant.numbers) == expected
 }
 
@@ -222,6 +228,7 @@ const bare = Template {
   wording: "Work it out.",
   answer: "1",
   mistakes: [mistake(1, "2", "")],
+  allows_zero: true,
 }
 
 fn expect_in_each_passage(sum: Str, trouble: Trouble?) {
@@ -276,8 +283,36 @@ pub const boys_to_girls =
   exercise(`Boys to girls is {a} : {b}. Of {3*(a+b)} children, how many are boys?`, "3*a", 2, 0, 3)
 
 test "a ratio of 2 : 0 is only published if its tutor allows zero" {
+  expect flaws(boys_to_girls) == [:stray_zero, none, none, none]
   expect usable_set(boys_to_girls).map(variant => variant.numbers) == [[2, 1], [2, 2], [2, 3]]
   expect usable_set(Template { ..boys_to_girls, allows_zero: true }).size == 4
+}
+
+test "a division by zero is given as the reason, whether or not zero is allowed" {
+  source = Template {
+    ..exercise(`What is {a} ÷ {b}?`, "a/b", 4, 0, 1),
+    allows_zero: each(false, true),
+  }
+
+  expect flaws(source) == [:no_value(:wording, :divides_by_zero), none]
+}
+
+test "in square brackets a blank may not be zero, and in braces the value may not" {
+  expect flaws(exercise("What is [a - b]?", "a - b", 3, 0, 3)) == [:stray_zero, none, none, none]
+  expect flaws(exercise(`Add {a - b} to 10.`, "10 + a - b", 3, 0, 3))
+    == [none, none, none, :stray_zero]
+  expect flaws(exercise(each("[-(b)]", "[1/(a + 2^b)]", `{0} or {b + 1}`), "1", 3, 0, 0))
+    == [:stray_zero]
+}
+
+test "a zero that's typed, or that isn't in the wording, doesn't count" {
+  source = Template {
+    ..exercise(`Take {a} from [a + 0], and add 0.`, "b", 3, 0, 0),
+    solution: `{b}, [b]`,
+    mistakes: [mistake(1, "99", `{b}, [b]`)],
+  }
+
+  expect flaws(source) == [none]
 }
 
 // ## Generated exercises
@@ -335,6 +370,7 @@ data Sketch {
   style: template.NumberStyle,
   language: template.Language,
   allows_negatives: Bool,
+  allows_zero: Bool,
 }
 
 fn Sketch.slips(self) -> List<Slip> {
@@ -353,6 +389,7 @@ fn Sketch.typed(self) -> Template {
     mistakes: @slips().map(slip => mistake(0, slip.choice.text(), "[{slip.feedback.text()}]")),
     style: @style,
     allows_negatives: @allows_negatives,
+    allows_zero: @allows_zero,
   }
 }
 
@@ -395,7 +432,8 @@ fn Sketch.later_flaw(self, a: Int, b: Int) -> Flaw? {
     if @style is :decimal and 1000 * x.0 % x.1 != 0 { return :long_decimal(place) }
   }
 
-  none
+  shows_zero = @shown.0.at(a, b).0 == 0 or @shown.1.at(a, b).0 == 0
+  if shows_zero and not @allows_zero { :stray_zero } else { none }
 }
 
 fn Sketch.look_alike(self, a: Int, b: Int, c: Int, d: Int) -> Bool {

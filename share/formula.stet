@@ -31,6 +31,17 @@ pub spec fn Formula.blanks(self) -> [Size] {
   }
 }
 
+pub fn Formula.has_zero_blank(self, numbers: [Bound]) -> Bool {
+  claim result == any place in @blanks() { numbers.get(place) == 0 }
+
+  match self {
+    :number(_) => false
+    :blank(place) => numbers[place] == 0
+    :brackets(inner) | :negative(inner) => inner.has_zero_blank(numbers)
+    :operation(left, _, right) => left.has_zero_blank(numbers) or right.has_zero_blank(numbers)
+  }
+}
+
 // What a formula comes to on paper. That's none if any part of it divides by zero, or is a power
 // that has no exact value.
 pub spec fn meaning(formula: Formula, numbers: [Bound]) -> Exact? {

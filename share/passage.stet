@@ -138,6 +138,17 @@ pub spec fn Passage.has_zero_filled_in(self, numbers: [Bound]) -> Bool {
   }
 }
 
+pub fn Passage.shows_zero(self, numbers: [Bound]) -> Bool {
+  proved require @is_defined(numbers)
+  claim result == @has_zero_filled_in(numbers)
+
+  @parts.any(part => match part {
+    :words(_) => false
+    :value(inner) | :divisor(inner) => (formula.evaluate(inner, numbers) catch _ { never }).top == 0
+    :written(inner) => inner.has_zero_blank(numbers)
+  })
+}
+
 // The words are the tutor's, and each value reads as what its formula comes to for these numbers.
 pub spec fn Passage.is_shown_as(
   self,

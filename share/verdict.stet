@@ -57,10 +57,13 @@ pub spec fn is_right(made: Recipe, trials: [Trial], index: Int) -> Bool {
 
 pub spec fn is_good(made: Recipe, numbers: [Bound], choices: [Fraction]) -> Bool {
   opaque
+  is_good_but_for_zero(made, numbers, choices) and not has_stray_zero(made, numbers)
+}
+
+pub spec fn is_good_but_for_zero(made: Recipe, numbers: [Bound], choices: [Fraction]) -> Bool {
   meets_conditions(made, numbers)
     and is_sound(made, numbers, choices)
-    and (every value in choices { is_wanted(made, value) })
-    and not has_stray_zero(made, numbers)
+    and every value in choices { is_wanted(made, value) }
 }
 
 pub spec fn has_stray_zero(made: Recipe, numbers: [Bound]) -> Bool {
@@ -111,6 +114,8 @@ pub spec fn is_true_of(flaw: Flaw, made: Recipe, numbers: [Bound]) -> Bool {
       made.conditions.get(index) is some(it) and it.meaning(numbers) == false
     :no_value(place, trouble) => runs_into(trouble, made, place, numbers)
       or any (at, power) in made.typed_powers { at == place and power.runs_into(trouble, numbers) }
+    :stray_zero => has_stray_zero(made, numbers)
+      and any choices: List<Fraction> { is_good_but_for_zero(made, numbers, choices) }
     else => any choices: List<Fraction> {
       are_values(made, numbers, choices) and is_true_of_choices(flaw, made, choices)
     }

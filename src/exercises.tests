@@ -1,5 +1,6 @@
 import test_tabs { css }
 import server/scenarios { TestClient, anonymous }
+import ../share/checker { boys_to_girls }
 import ../share/recipe { sharing }
 import ./account { joined, signed_in }
 import ./main { play }
@@ -163,6 +164,24 @@ test "the live check counts each reason, and shows the combinations behind it" w
     tab.type("Answer", "")
     scenarios.wait(1s)
     expect tab.texts(css(".to-do li")) == ["Answer A formula is needed here."]
+  })
+}
+
+test "the live check names the setting that holds a zero back, in either language" with test_tabs {
+  play(() => {
+    tarek = tutor()
+    tab = tarek.open_tab("/exercises/{tarek.send(Server.exercises.create(boys_to_girls))}/edit")
+    expect tab.texts(css(".outcome"))
+      == ["Usable 3", "Shows a zero, and “Allow zero in the question” is off 1"]
+    tab.click(css(".outcome:last-child"))
+    expect tab.texts(css(".at-fault"))
+      == ["Boys to girls is 2 : 0. Of 6 children, how many are boys?"]
+
+    tab.click("العربية")
+    expect tab.texts(css(".reason"))[1] == "يظهر فيه صفر، وخيار «السماح بالصفر في السؤال» غير مفعّل"
+    tab.click("السماح بالصفر في السؤال")
+    scenarios.wait(1s)
+    expect tab.texts(css(".reason")) == ["صالح"]
   })
 }
 

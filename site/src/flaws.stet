@@ -2,6 +2,7 @@
 import messages
 import ../../share/checker { Flaw }
 import ./explain { place }
+import ./labels
 
 // None stands for a usable question.
 pub fn reason(flaw: Flaw?) -> Text {
@@ -15,6 +16,7 @@ pub fn reason(flaw: Flaw?) -> Text {
     :not_whole(at) => :not_whole(place(at))
     :long_decimal(at) => :long_decimal(place(at))
     :negative(at) => :negative(place(at))
+    :stray_zero => :stray_zero(labels.allow_zero())
     :repeated => :repeated
     :ambiguous => :ambiguous
   })
@@ -30,6 +32,7 @@ table Say                                   | text: Literal? {
   not_whole(place: Text)                    | `{place} isn't a whole number`
   long_decimal(place: Text)                 | `{place} needs over three decimal places`
   negative(place: Text)                     | `{place} is negative`
+  stray_zero(setting: Text)                 | `Shows a zero, and “{setting}” is off`
   repeated                                  | `Reads the same as an earlier question`
   ambiguous                                 | `Reads the same as one with a different answer`
 }

@@ -64,6 +64,7 @@ fn is_at_fault(trial: Trial, place: Place) -> Bool {
   match flaw {
     :no_value(at, _) | :not_whole(at) | :long_decimal(at) | :negative(at) => at == place
     :equal_choices(earlier, later) => earlier == place or later == place
+    :stray_zero => place is :wording
     :unmet_condition(_) | :repeated | :ambiguous => false
   }
 }
