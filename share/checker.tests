@@ -315,6 +315,30 @@ test "a zero that's typed, or that isn't in the wording, doesn't count" {
   expect flaws(source) == [none]
 }
 
+// ## Values that touch
+
+pub const mixed_numbers = exercise(`Write {a}{b/4} as a fraction.`, "a + b/4", 2, 1, 4)
+
+test "2 and 4/4 isn't published as 21" {
+  wording = each(mixed_numbers.wording, `Write {a} {b/4} as a fraction.`)
+  source = Template { ..mixed_numbers, wording }
+  expect usable_set(source).map(it => it.choices[0]) == [ratio(9, 4), ratio(5, 2), ratio(11, 4)]
+  expect usable_set(Template { ..source, wording: `Write {a}[b/4] as a fraction.` }).size == 4
+}
+
+const dividing_by_decimals = Template {
+  ..exercise(`What is 6 ÷ {a}.{b}?`, "6 ÷ (a + b/10)", 0, 5, 5),
+  blanks: [blank(1, "a", 0, 1), blank(2, "b", 5, 5)],
+  style: :decimal,
+  allows_zero: true,
+}
+
+test "6 ÷ 0.5 isn't said to divide by zero" {
+  expect not flaws(dividing_by_decimals).has(:no_value(:wording, :divides_by_zero))
+  as_one_value = Template { ..dividing_by_decimals, wording: `What is 6 ÷ {a + b/10}?` }
+  expect usable_set(as_one_value).map(it => it.choices[0]) == [whole(12), whole(4)]
+}
+
 // ## Generated exercises
 // The proofs start from a recipe, and accept any reason that's true. This model starts from what
 // the tutor meant, so it also covers reading each field, and which reason comes first.
