@@ -231,13 +231,17 @@ const bare = Template {
   allows_zero: true,
 }
 
+fn in_each_passage(text: Str) -> List<(Place, Template)> {
+  [
+    (:wording, Template { ..bare, wording: text }),
+    (:solution, Template { ..bare, solution: text }),
+    (:feedback(0), Template { ..bare, mistakes: [mistake(1, "2", text)] }),
+  ]
+}
+
 fn expect_in_each_passage(sum: Str, trouble: Trouble?) {
   text: Text = "So 1 + {sum} = x."
-  for (place, source) in [
-    (Place.wording, Template { ..bare, wording: text }),
-    (Place.solution, Template { ..bare, solution: text }),
-    (Place.feedback(0), Template { ..bare, mistakes: [mistake(1, "2", text)] }),
-  ] {
+  for (place, source) in in_each_passage(text) {
     expect (text, flaw_for(0, -2, source)) == (text, trouble.map(it => Flaw.no_value(place, it)))
   }
 }
@@ -337,6 +341,45 @@ test "6 ÷ 0.5 isn't said to divide by zero" {
   expect not flaws(dividing_by_decimals).has(:no_value(:wording, :divides_by_zero))
   as_one_value = Template { ..dividing_by_decimals, wording: `What is 6 ÷ {a + b/10}?` }
   expect usable_set(as_one_value).map(it => it.choices[0]) == [whole(12), whole(4)]
+}
+
+// Here a is 2 and b is -3. This says how each value looks, if choices are fractions.
+table Value  | text: Str     | is_whole: Bool | is_fraction: Bool {
+  whole      | `{a}`         | true           | false
+  cancelled  | `{4/a}`       | true           | false
+  negative   | `{b}`         | true           | false
+  fraction   | `{a/4}`       | false          | true
+  improper   | `{7/a}`       | false          | true
+  below_zero | `{b/4}`       | false          | false
+  blank      | "[a]"         | true           | false
+  typed      | "[2.5]"       | false          | false
+  stacked    | "[a/2]"       | false          | true
+  tall       | "[(a + 1)/4]" | false          | true
+  minus_top  | "[b/4]"       | false          | false
+  minus_foot | "[4/b]"       | false          | false
+  difference | "[(a - 1)/4]" | false          | false
+  sum        | "[1 + a]"     | false          | false
+  fractions  | "[a/4 + a/5]" | false          | false
+  power      | "[a^2]"       | false          | false
+  brackets   | "[(a/4)]"     | false          | false
+}
+
+const blank_gaps: [Str] = ["", " ", "   ", "\t", "\u{a0}", "\u{200f}", " \u{61c} "]
+const points: [Str] = [".", "٫", "\u{200e}."]
+const wide_gaps: [Str] = [",", "، ", ". ", " .", "...", "\n", " \r\n", " x ", " = "]
+
+test "in any field, two values that touch are only published as a mixed number" {
+  (language, between) = (each(template.Language.all), each(blank_gaps + points + wide_gaps))
+  for left in Value.all {
+    for right in Value.all {
+      text: Text = `{a}, ` + "{left.text}{between}{right.text}"
+      is_mixed = blank_gaps.has(between) and left.is_whole and right.is_fraction
+      for (place, source) in in_each_passage(text) {
+        flaw = flaw_for(2, -3, Template { ..source, language })
+        expect (text, place, flaw is none) == (text, place, is_mixed or wide_gaps.has(between))
+      }
+    }
+  }
 }
 
 // ## Generated exercises

@@ -6,7 +6,7 @@ import ./formula { Formula }
 import ./fraction { Trouble }
 import ./numeral
 import ./parser { Typo }
-import ./prose
+import ./prose { Gap }
 import ./template { Bound, Language }
 import ./typeset { Math, Notation }
 
@@ -172,7 +172,9 @@ spec fn Part.is_shown_as(self, piece: Piece, numbers: [Bound], language: Languag
   }
 }
 
-// A value that can't be worked out is shown as "?". Only a question that's held back has one.
+// This stands for a value that can't be worked out. Only a question that's held back has one.
+const unknown = Math.sign("?")
+
 pub fn Passage.fill(self, numbers: [Bound], notation: Notation) -> List<Piece> {
   claim if @is_defined(numbers) { @is_shown_as(result, numbers, notation.language) }
 
@@ -192,7 +194,7 @@ fn Passage.piece(self, index: Size, numbers: [Bound], notation: Notation) -> Pie
       :math(if inner.is_one_number() { @among_words(index, sum) } else { sum })
     }
     :value(inner) | :divisor(inner) => {
-      value = formula.evaluate(inner, numbers) catch _ { return :math(:sign("?")) }
+      value = formula.evaluate(inner, numbers) catch _ { return :math(unknown) }
       shown = typeset.number(value, notation)
       proof numeral.has_one_reading(
         shown,
@@ -222,6 +224,29 @@ fn Passage.among_words(self, index: Size, number: Math) -> Math {
 
 fn Passage.signs_at(self, index: Int) -> Text {
   if @parts.get(index) is some(:words(words)) { prose.without_gaps(words) } else { "" }
+}
+
+// Whether any two values in what's shown run together.
+pub spec fn has_run(pieces: [Piece]) -> Bool {
+  opaque
+  any at in 0..pieces.size { has_run_at(pieces, at) }
+}
+
+spec fn has_run_at(pieces: [Piece], at: Int) -> Bool {
+  match (pieces.get(at), pieces.get(at + 1), pieces.get(at + 2)) {
+    (some(:math(left)), some(:math(right)), _) => is_run(left, :blank, right)
+    (some(:math(left)), some(:words(words)), some(:math(right))) =>
+      is_run(left, prose.gap(words), right)
+    else => false
+  }
+}
+
+fn is_run(left: Math, gap: Gap, right: Math) -> Bool {
+  left != unknown and right != unknown and match gap {
+    :blank => not typeset.is_mixed_number(left, right)
+    :point => true
+    :wide => false
+  }
 }
 
 pub fn plain(pieces: [Piece]) -> Text {

@@ -123,6 +123,15 @@ fn Math.starts_with_minus(self) -> Bool {
   }
 }
 
+// Whether these are a whole number, which may be negative, and a stacked fraction with no minus
+// sign.
+pub fn is_mixed_number(units: Math, rest: Math) -> Bool {
+  (units is :digits(text) | :row([:sign("−"), :digits(text)]))
+    and not text.chars.any(char => char is '.' | '٫')
+    and rest is :stacked(_, _)
+    and not rest.plain().contains("−")
+}
+
 pub fn Math.in_brackets(self) -> Math { :row([:sign("("), self, :sign(")")]) }
 
 fn Math.without_brackets(self) -> Math {

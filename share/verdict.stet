@@ -4,7 +4,7 @@ import ./checker { Flaw, Trial, Variant }
 import ./exact { same }
 import ./formula { Formula }
 import ./fraction { Fraction, Trouble }
-import ./passage
+import ./passage { Passage }
 import ./recipe { Place, Recipe }
 import ./template { Bound }
 
@@ -63,7 +63,26 @@ pub spec fn is_good(made: Recipe, numbers: [Bound], choices: [Fraction]) -> Bool
 pub spec fn is_good_but_for_zero(made: Recipe, numbers: [Bound], choices: [Fraction]) -> Bool {
   meets_conditions(made, numbers)
     and is_sound(made, numbers, choices)
+    and keeps_values_apart(made, numbers)
     and every value in choices { is_wanted(made, value) }
+}
+
+pub spec fn keeps_values_apart(made: Recipe, numbers: [Bound]) -> Bool {
+  every place: Place { is_apart(made, place, numbers) }
+}
+
+pub spec fn is_apart(made: Recipe, place: Place, numbers: [Bound]) -> Bool {
+  text = passage_at(made, place) else return true
+  if text.fill(numbers, made.notation) returns shown { not passage.has_run(shown) }
+}
+
+spec fn passage_at(made: Recipe, place: Place) -> Passage? {
+  match place {
+    :wording => made.wording
+    :solution => made.solution
+    :feedback(row) => made.feedback.get(row)
+    else => none
+  }
 }
 
 pub spec fn has_stray_zero(made: Recipe, numbers: [Bound]) -> Bool {
@@ -112,8 +131,11 @@ pub spec fn is_true_of(flaw: Flaw, made: Recipe, numbers: [Bound]) -> Bool {
   match flaw {
     :unmet_condition(index) =>
       made.conditions.get(index) is some(it) and it.meaning(numbers) == false
-    :no_value(place, trouble) => runs_into(trouble, made, place, numbers)
-      or any (at, power) in made.typed_powers { at == place and power.runs_into(trouble, numbers) }
+    // Where values run together, a zero may only be part of a number, as in 6 ÷ 0.5.
+    :no_value(place, trouble) => is_apart(made, place, numbers)
+      and (runs_into(trouble, made, place, numbers) or any (at, power) in made.typed_powers {
+        at == place and power.runs_into(trouble, numbers)
+      })
     :stray_zero => has_stray_zero(made, numbers)
       and any choices: List<Fraction> { is_good_but_for_zero(made, numbers, choices) }
     else => any choices: List<Fraction> {

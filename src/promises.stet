@@ -4,6 +4,7 @@ import ../share/checker { Variant }
 import ../share/exact
 import ../share/formula
 import ../share/numeral
+import ../share/passage { Passage, Piece }
 import ../share/recipe { Recipe }
 import ../share/template { Bound, Template }
 import ../share/verdict
@@ -35,15 +36,20 @@ pub proof fn a_dealt_question_is_fair(
 // No two choices look the same, just one is right, and all that's shown is for the same numbers.
 spec fn is_fair(dealt: Question, made: Recipe, numbers: [Bound]) -> Bool {
   opaque
-  (choices, language) = (dealt.choices, made.notation.language)
+  choices = dealt.choices
   choices.size == made.choices.size
     and choices.all_distinct(choice => choice.label)
     and dealt.has_one_right_choice()
     and (every choice in choices { is_honest(choice, made, numbers) })
-    and made.wording.is_defined(numbers)
-    and made.wording.is_shown_as(dealt.wording, numbers, language)
-    and made.solution.is_defined(numbers)
-    and made.solution.is_shown_as(dealt.solution, numbers, language)
+    and reads_truly(dealt.wording, made.wording, made, numbers)
+    and reads_truly(dealt.solution, made.solution, made, numbers)
+}
+
+// Each value is its formula's, nothing divides by zero, and no two values run together.
+spec fn reads_truly(shown: [Piece], text: Passage, made: Recipe, numbers: [Bound]) -> Bool {
+  text.is_defined(numbers)
+    and text.is_shown_as(shown, numbers, made.notation.language)
+    and if text.fill(numbers, made.notation) returns _ { not passage.has_run(shown) }
 }
 
 // A choice reads as the value of the formula that it's marked by, and has that formula's feedback.
@@ -52,20 +58,24 @@ spec fn is_honest(choice: Choice, made: Recipe, numbers: [Bound]) -> Bool {
     and formula.meaning(its_formula, numbers) is some(x)
     and made.is_label_of(choice.label, x)
     and if made.feedback.get(choice.source - 1) is some(text) {
-      text.is_defined(numbers)
-        and text.is_shown_as(choice.feedback, numbers, made.notation.language)
+      reads_truly(choice.feedback, text, made, numbers)
     }
 }
 
 proof fn a_good_variant_is_fair(dealt: Question, made: Recipe, variant: Variant) {
   require dealt.is_made_from(made, variant)
     and verdict.is_sound(made, variant.numbers, variant.choices)
+    and verdict.keeps_values_apart(made, variant.numbers)
   claim is_fair(dealt, made, variant.numbers)
+
+  prove verdict.is_apart(made, :wording, variant.numbers)
+  prove verdict.is_apart(made, :solution, variant.numbers)
 
   choices = dealt.choices
   prove every choice in choices { is_honest(choice, made, variant.numbers) } by {
     x = formula.meaning(made.choices[choice.source], variant.numbers) else never
     label_has_one_reading(made, choice, x)
+    prove verdict.is_apart(made, :feedback(choice.source - 1), variant.numbers)
   }
 
   prove every later in 0..choices.size {

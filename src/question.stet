@@ -59,8 +59,9 @@ spec fn Choice.is_made_from(self, made: Recipe, variant: Variant) -> Bool {
 
 spec fn shows(pieces: [Piece], text: Passage, made: Recipe, variant: Variant) -> Bool {
   opaque
-  not text.is_defined(variant.numbers)
-    or text.is_shown_as(pieces, variant.numbers, made.notation.language)
+  (if text.fill(variant.numbers, made.notation) returns filled { pieces == filled })
+    and (not text.is_defined(variant.numbers)
+      or text.is_shown_as(pieces, variant.numbers, made.notation.language))
 }
 
 // Gives `count` different questions, or all that there are.
