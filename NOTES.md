@@ -1,8 +1,9 @@
 # Notes
 
 ## Open questions
-The brief is silent on these, so each has been decided for now.
-- **May a number be put together from several values?** Yes, but each is checked alone. So `{a}{b/2}` is published as "11" where it means 1 and 2/2, and `6 ÷ {a}.{b}` is held back for 0.5. `{a}[b/2]` and `{a + b/10}` avoid that. The alternative is to refuse values that touch, including `{a}{b}` for tens and units.
+The brief and the tickets are silent on these, so each has been decided for now.
+- **May a withdrawn revision be published again under the same number?** Yes. But if the checker has got stricter meanwhile, its set changes, and a key that's printed afterward has the heading of the earlier sheet and other answers. So README.md says to renew a set by revising it. The alternative is to give it a new number when it's sent for review again.
+- **Does a value run together with a digit that's typed beside it?** No, only two values do. So `1{a}` and `{a}.5` are published, and `6 ÷ {a}.5` is said to divide by zero when a is 0. So is the mixed number in `6 ÷ {a}{b/4}`. `{a + 0.5}` and `{a + b/4}` avoid that.
 
 ## Rules that must always hold
 **Questions.** Rules 1 to 3 are judged when a set is published.
@@ -27,12 +28,15 @@ The brief is silent on these, so each has been decided for now.
 **What's shown.** These are judged when a set is published too.
 
 12. Unless its tutor allows zero, no published question has a zero filled into its wording.
+13. No published question shows two values run together, except as a mixed number.
 
 ## Other rules
 **Writing**
 - In wording, a solution or feedback, `{a * b}` shows a value, and `[a/b + 1]` shows the formula with its numbers.
 - Outside those, / or ÷ has to come before a letter, as in km/h, or before a value in braces, which may not be zero. A colon there is only punctuation.
 - A negative number or a fraction gets brackets under a typed power, or after / or ^. A negative one also gets them after + − × ÷. A longer formula in square brackets never does.
+- Two values, in braces or square brackets, *touch* if between them there's nothing, only spaces, or only a decimal point (. or ٫). Marks that don't show are ignored. A line break keeps them apart, and so does a point with a space beside it.
+- A *mixed number* is a whole number, which may be negative, and then one stacked fraction with no minus sign anywhere in it, with no point between them. That goes by what's drawn, so a part that's in brackets or is written as a decimal doesn't make one.
 - A formula has + − × ÷ / ^ and brackets, and a colon means ÷. A slash makes a fraction, and binds tighter than ÷. "2a" is refused. Digits and names may be Arabic.
 - An exercise has up to 6 blanks and 10,000 combinations, and 1 to 5 wrong choices. A formula may be 16 steps deep, and a range's ends have up to five digits. There's no tighter limit on the work of checking one.
 - "Allow zero in the question" is off for a new exercise, and on for one that was saved before there was such a setting. A copy has its original's.
@@ -41,6 +45,7 @@ The brief is silent on these, so each has been decided for now.
 **Checking.** A combination is also held back, for the first reason that's found, if:
 - it fails one of the tutor's conditions;
 - any step needs over nine digits above or below a fraction's line, or is 0^0, or has an exponent that isn't whole;
+- two values touch in its wording, its solution or any feedback, and don't show a mixed number. That isn't a typo, and it's the reason even if that field also divides by zero, unless that leaves a value in braces with nothing to show;
 - its words or its unit show zero to a power that isn't positive, as `{a}^{b}` or `{a}⁻¹` can, or divide by zero with any sign, such as ➗;
 - a choice is negative, unless the tutor allows that, or isn't whole or a decimal of up to three places when they've asked for one;
 - zero isn't allowed, and its wording has a value in braces that is 0, or a blank that is 0 in square brackets. Typed digits, choices, solutions and feedback don't count, and this is only the reason if none of those above is;

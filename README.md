@@ -26,6 +26,7 @@ The numbers are those of the rules in NOTES.md. share/verdict.stet says what a g
 | 8 | A query can look inside a round, a question or an answer only for its own student. Nobody saves one in another's name. | That the counts which tutors see are all that anyone else learns. |
 | 10, 11 | Only an editor or an admin publishes or withdraws, and nobody publishes their own. | Who may send an exercise for review or send it back, that a published one isn't deleted, and all that admins do to accounts. |
 | 12 | Unless its tutor allows zero, no value in braces in a published wording is 0, and nor is a blank in square brackets. That's only given as the reason if the combination has no other flaw of its own. | That the setting is off for a new exercise, on for an older one, and shown to the editor. |
+| 13 | Wherever two values touch in a published wording, solution or feedback, they show a mixed number. A combination is only held back for this if it's true of the field that's named. | Telling from the words between two values whether they touch, and from how they're drawn whether they're a mixed number. |
 
 Where the proofs stop:
 - They're about calls that return, and say nothing of panics or timing. They rely on Stet's store, and on sign-in finding the right user. Nothing about the page is proved.
@@ -35,6 +36,8 @@ Where the proofs stop:
 - That only an admin sets someone else's name is checked at run time, on every change. So are the proved rules in `State.rules`, apart from the last two.
 
 The app can't tell whether a formula answers its wording. It can't read a division that's in words, in algebra or in a ratio, so it holds back every wording that has a zero filled in, unless the tutor ticks "Allow zero in the question". Such a division by zero still gets through if they do, if they type the 0 themselves, or if no zero is shown, as in "4/(x − 1) when x = 1". Nor can the app tell if the choices themselves give the answer away. That's the editor's job.
+
+Rules 1 to 3, 12 and 13 are judged when a set is published. One that's already published stays as it is when the checker gets stricter, and still gives rounds and the same worksheets. Its exercise's Check tab shows what would be held back today. To renew it, its tutor revises it and sends it for review, and an editor publishes it. That's also when to untick "Allow zero in the question", which is on for every exercise that's older than the setting. Withdrawing and publishing the same revision renews it too, but then its worksheets change and their headings don't.
 
 Publishing runs the checker inside its transaction, so other saves wait. The one that test/largest.py publishes, with 10,000 combinations, takes about a second. One that also has every field packed with formulas can reach a request's limit of 10 seconds, and is then refused. Sending an exercise for review holds up no saves.
 
@@ -49,6 +52,6 @@ Stet's pages are experimental, and `stet doc KNOWN.pages` lists their known bugs
 For a hosting service, run `stet release --verify --target x86_64-linux-gnu` and then `stet deploy docker`, which adds a Dockerfile and out/backup. Ship everything in out/, and give it these settings. `stet doc DEPLOY BACKUPS` has the rest.
 - HOST=0.0.0.0 serves other machines, and PORT is 8080 by default. HOSTS lists the names that people call it by, separated by commas, such as notes.example.com or a router's nas.lan or nas.fritz.box. The server refuses any other, apart from an address or a local name such as localhost.
 - STET_BEHIND_PROXY=https says that a proxy in front of it handles TLS. With no proxy, as on a local network, set it to `none`. Passwords and cookies then travel unencrypted.
-- DATA is the folder that it saves in, which has to be on a disk that lasts. After the first start, set DATA_THERE=1, so that it won't start empty if that disk is missing. Back it up with `out/backup --from FOLDER --to NEW_FOLDER`, and never with cp.
+- DATA is the folder that it saves in, which has to be on a disk that lasts. After the first start, set DATA_THERE=1, so that it won't start empty if that disk is missing. Back it up before each upgrade too, since a release from before "Allow zero in the question" won't start on data that a later one has opened. Do that with `out/backup --from FOLDER --to NEW_FOLDER`, and never with cp.
 - ADMIN_EMAIL and ADMIN_PASSWORD add an admin. Use an address that's yours, since its mail can reset the password. If no admin can sign in, a new address adds another.
 - SMTP is the mail relay's HOST:PORT, and SMTP_LOGIN is user:password@HOST if it needs a login. MAIL_FROM is the sender's address, and SITE_URL is where a mail's links lead.

@@ -8,11 +8,13 @@ import ./fraction { Fraction, Trouble }
 import ./passage { Passage }
 import ./recipe { Place, Recipe, place_of_choice }
 import ./template { Bound, Template }
+import ./typeset { Notation }
 import ./verdict
 
 pub type Flaw =
   | unmet_condition(Int)
   | no_value(Place, Trouble)
+  | run_together(Place)
   | equal_choices(Place, Place)
   | not_whole(Place)
   | long_decimal(Place)
@@ -134,7 +136,9 @@ fn try_one(made: Recipe, numbers: [Bound]) -> Trial {
 fn work_out(made: Recipe, numbers: [Bound], edit choices: List<Fraction>) fails Flaw {
   proved require choices.is_empty()
   claim if succeeds {
-    verdict.meets_conditions(made, numbers) and verdict.is_worked_out(made, numbers, choices)
+    verdict.meets_conditions(made, numbers)
+      and verdict.is_worked_out(made, numbers, choices)
+      and verdict.keeps_values_apart(made, numbers)
   }
 
   claim if fails flaw { verdict.is_true_of(flaw, made, numbers) }
@@ -145,22 +149,39 @@ fn work_out(made: Recipe, numbers: [Bound], edit choices: List<Fraction>) fails 
     if not is_met { fail Flaw.unmet_condition(index) }
   }
 
-  check_passage(:wording, made.wording, numbers)
+  check_passage(:wording, made.wording, numbers, made.notation)
   for index, choice in made.choices {
     invariant choices.size == index and verdict.are_values(made, numbers, choices)
 
     choices.push(value_at(place_of_choice(index), choice, numbers))
   }
 
-  check_passage(:solution, made.solution, numbers)
-  for row, feedback in made.feedback { check_passage(:feedback(row), feedback, numbers) }
+  check_passage(:solution, made.solution, numbers, made.notation)
+  for row, feedback in made.feedback {
+    check_passage(:feedback(row), feedback, numbers, made.notation)
+  }
+
+  check_apart(:wording, made.wording, numbers, made.notation)
+  check_apart(:solution, made.solution, numbers, made.notation)
+  for row, feedback in made.feedback {
+    check_apart(:feedback(row), feedback, numbers, made.notation)
+  }
+
   for (place, power) in made.typed_powers {
     power.check(numbers) catch trouble { fail Flaw.no_value(place, trouble) }
   }
 }
 
-fn check_passage(place: Place, text: Passage, numbers: [Bound]) {
-  text.check(numbers) catch trouble { fail Flaw.no_value(place, trouble) }
+fn check_passage(place: Place, text: Passage, numbers: [Bound], notation: Notation) {
+  text.check(numbers) catch trouble {
+    // A divisor of zero may only be the start of a number, as in 6 ÷ 0.5.
+    check_apart(place, text, numbers, notation)
+    fail Flaw.no_value(place, trouble)
+  }
+}
+
+fn check_apart(place: Place, text: Passage, numbers: [Bound], notation: Notation) {
+  if text.runs_together(numbers, notation) { fail Flaw.run_together(place) }
 }
 
 fn value_at(place: Place, needed: Formula, numbers: [Bound]) -> Fraction {

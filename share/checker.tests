@@ -133,12 +133,12 @@ test "1 and 11/12 doesn't read the same as 11 and 1/12" {
   expect usable_set(mixed).size == 121
 }
 
-test "two numbers that touch only run together if both are on the line" {
+test "numbers on each side of a typed digit only read as one if both are on the line" {
   (left, right) =
     (each(`{a}`, "[2 + a]", "[2/a]", `{13/a}`, "[1^a]"), each(`{b}`, "[b^2]", "[b/2]", `{b/13}`))
   source = Template {
     ..product,
-    wording: "{left}{right}",
+    wording: "{left}2{right}",
     blanks: [blank(1, "a", 2, 22), blank(2, "b", 2, 22)],
     conditions: "(a - 2) * (a - 22) = 0, a + b = 24",
     answer: "a",
@@ -326,6 +326,7 @@ pub const mixed_numbers = exercise(`Write {a}{b/4} as a fraction.`, "a + b/4", 2
 test "2 and 4/4 isn't published as 21" {
   wording = each(mixed_numbers.wording, `Write {a} {b/4} as a fraction.`)
   source = Template { ..mixed_numbers, wording }
+  expect flaws(source) == [none, none, none, :run_together(:wording)]
   expect usable_set(source).map(it => it.choices[0]) == [ratio(9, 4), ratio(5, 2), ratio(11, 4)]
   expect usable_set(Template { ..source, wording: `Write {a}[b/4] as a fraction.` }).size == 4
 }
@@ -338,7 +339,7 @@ const dividing_by_decimals = Template {
 }
 
 test "6 ÷ 0.5 isn't said to divide by zero" {
-  expect not flaws(dividing_by_decimals).has(:no_value(:wording, :divides_by_zero))
+  expect flaws(dividing_by_decimals) == [:run_together(:wording), :run_together(:wording)]
   as_one_value = Template { ..dividing_by_decimals, wording: `What is 6 ÷ {a + b/10}?` }
   expect usable_set(as_one_value).map(it => it.choices[0]) == [whole(12), whole(4)]
 }
@@ -375,11 +376,46 @@ test "in any field, two values that touch are only published as a mixed number" 
       text: Text = `{a}, ` + "{left.text}{between}{right.text}"
       is_mixed = blank_gaps.has(between) and left.is_whole and right.is_fraction
       for (place, source) in in_each_passage(text) {
-        flaw = flaw_for(2, -3, Template { ..source, language })
-        expect (text, place, flaw is none) == (text, place, is_mixed or wide_gaps.has(between))
+        flaw: Flaw? = if is_mixed or wide_gaps.has(between) { none } else { :run_together(place) }
+        expect (text, flaw_for(2, -3, Template { ..source, language })) == (text, flaw)
       }
     }
   }
+}
+
+test "a mixed number is judged as it's drawn, with any brackets or decimals" {
+  for (wording, style) in [
+    (`{a}{a/4}`, template.NumberStyle.decimal),
+    (`{a/4}[a/4]`, :decimal),
+    (`{a}{a/4}²`, :fraction),
+    (`5 − {b}{a/4}`, :fraction),
+    (`{a}{a/4} {a}{a/4}`, :fraction),
+  ] {
+    expect flaw_for(2, -3, Template { ..bare, wording, style }) == :run_together(:wording)
+  }
+
+  expect flaw_for(2, -3, Template { ..bare, wording: `{a}[a/4]`, style: :decimal }) is none
+}
+
+test "no field is said to divide by a zero that's only a part of a number" {
+  for (place, source) in in_each_passage(each(`6/{a}٫{-b}`, `6 ➗ {a}.{-b}`, `{-b}{a}⁻¹`)) {
+    expect flaw_for(0, -2, source) == :run_together(place)
+  }
+}
+
+test "a mixed number whose fraction is over zero is held back for that" {
+  for (place, source) in in_each_passage(each(`{b}{1/a}`, `{b}[1/a]`)) {
+    expect flaw_for(0, -2, source) == :no_value(place, :divides_by_zero)
+  }
+}
+
+test "the reason names the feedback that has them, even if the wording shows a zero" {
+  source = Template {
+    ..exercise(`{a} and {b}`, "1", 2, 0, 0),
+    mistakes: [mistake(1, "98", `{a}, {b}`), mistake(2, "99", `{a}{b}`)],
+  }
+
+  expect flaws(source) == [:run_together(:feedback(1))]
 }
 
 // ## Generated exercises
@@ -424,12 +460,19 @@ fn is_negative(x: Ratio) -> Bool { x.0 * x.1 < 0 }
 
 data Slip { choice: Sum, feedback: Sum }
 
+table Joint | text: Str {
+  word      | " and "
+  division  | " ÷ "
+  space     | " "
+  point     | "."
+}
+
 // The wording shows the values of `shown`, and the condition is that its sum isn't negative.
 data Sketch {
   lows: (Small, Small),
   condition: Sum?,
   shown: (Sum, Sum),
-  is_division: Bool,
+  joint: Joint,
   answer: Sum,
   solution: Sum,
   slip: Slip,
@@ -448,7 +491,7 @@ fn Sketch.typed(self) -> Template {
   Template {
     title: "Generated",
     language: @language,
-    wording: "\{{@shown.0.text()}} {if @is_division { "÷" } else { "and" }} \{{@shown.1.text()}}",
+    wording: "\{{@shown.0.text()}}{@joint.text}\{{@shown.1.text()}}",
     blanks: [blank(1, "a", @lows.0, @lows.0 + 3), blank(2, "b", @lows.1, @lows.1 + 2)],
     conditions: if @condition is some(sum) { "{sum.text()} ≥ 0" } else { "" },
     answer: @answer.text(),
@@ -468,11 +511,19 @@ fn Sketch.early_flaw(self, a: Int, b: Int) -> Flaw? {
   }
 
   (first, second) = (@shown.0.at(a, b), @shown.1.at(a, b))
-  if first.1 == 0 or second.1 == 0 or (@is_division and second.0 == 0) {
+  if first.1 == 0 or second.1 == 0 or (@joint is :division and second.0 == 0) {
     return :no_value(:wording, :divides_by_zero)
   }
 
   if @answer.at(a, b).1 == 0 { :no_value(:answer, :divides_by_zero) } else { none }
+}
+
+fn Sketch.runs_together(self, a: Int, b: Int) -> Bool {
+  (first, second) = (@shown.0.at(a, b), @shown.1.at(a, b))
+  is_decimal = @style is :decimal and 1000 * second.0 % second.1 == 0
+  is_stacked = second.0 % second.1 != 0 and not is_decimal
+  is_mixed = first.0 % first.1 == 0 and is_stacked and not is_negative(second)
+  @joint is :point or (@joint is :space and not is_mixed)
 }
 
 fn Sketch.later_flaw(self, a: Int, b: Int) -> Flaw? {
@@ -486,6 +537,8 @@ fn Sketch.later_flaw(self, a: Int, b: Int) -> Flaw? {
   for (place, x) in choices + explanations {
     if x.1 == 0 { return :no_value(place, :divides_by_zero) }
   }
+
+  if @runs_together(a, b) { return :run_together(:wording) }
 
   for index, (later, y) in choices {
     for (earlier, x) in choices[..index] {

@@ -241,6 +241,34 @@ spec fn has_run_at(pieces: [Piece], at: Int) -> Bool {
   }
 }
 
+pub fn Passage.runs_together(self, numbers: [Bound], notation: Notation) -> Bool {
+  claim if @fill(numbers, notation) returns shown { result == has_run(shown) }
+
+  for at in 0..@parts.size {
+    if @runs_into_next(at, numbers, notation) { return true }
+  }
+
+  false
+}
+
+// This only writes out the values that touch, and most passages have none.
+fn Passage.runs_into_next(self, at: Size, numbers: [Bound], notation: Notation) -> Bool {
+  require at < @parts.size
+  claim if @fill(numbers, notation) returns shown { result == has_run_at(shown, at) }
+
+  if @parts[at] is :words(_) { return false }
+  (gap, next) = match @parts.get(at + 1) {
+    some(:words(words)) => (prose.gap(words), at + 2)
+    else => (Gap.blank, at + 1)
+  }
+
+  gap is not :wide
+    and next < @parts.size
+    and @piece(at, numbers, notation) is :math(left)
+    and @piece(next, numbers, notation) is :math(right)
+    and is_run(left, gap, right)
+}
+
 fn is_run(left: Math, gap: Gap, right: Math) -> Bool {
   left != unknown and right != unknown and match gap {
     :blank => not typeset.is_mixed_number(left, right)

@@ -76,6 +76,11 @@ pub spec fn is_apart(made: Recipe, place: Place, numbers: [Bound]) -> Bool {
   if text.fill(numbers, made.notation) returns shown { not passage.has_run(shown) }
 }
 
+spec fn runs_together(made: Recipe, place: Place, numbers: [Bound]) -> Bool {
+  text = passage_at(made, place) else return false
+  if text.fill(numbers, made.notation) returns shown { passage.has_run(shown) }
+}
+
 spec fn passage_at(made: Recipe, place: Place) -> Passage? {
   match place {
     :wording => made.wording
@@ -136,6 +141,7 @@ pub spec fn is_true_of(flaw: Flaw, made: Recipe, numbers: [Bound]) -> Bool {
       and (runs_into(trouble, made, place, numbers) or any (at, power) in made.typed_powers {
         at == place and power.runs_into(trouble, numbers)
       })
+    :run_together(place) => runs_together(made, place, numbers)
     :stray_zero => has_stray_zero(made, numbers)
       and any choices: List<Fraction> { is_good_but_for_zero(made, numbers, choices) }
     else => any choices: List<Fraction> {

@@ -136,7 +136,7 @@ test "no explanation reaches the browser until the question has been answered" {
 
 test "the deepest formulas that are accepted can be saved, read back and drawn" {
   play(() => {
-    wording: Text = "[{"1/".repeat(15)}b] [{"-".repeat(15)}a]"
+    wording: Text = "[{"1/".repeat(15)}b], [{"-".repeat(15)}a]"
     _ = published(tutor(), editor(), Template { ..single, wording, solution: wording })
     tab = joined("salma").open_tab("/")
     tab.click("Start Sharing bread")
@@ -168,7 +168,7 @@ test "any formula is read aloud as one that has the same value" {
   }))
 
   play(() => {
-    heard = read_aloud("[{typed.join("] [")}]")
+    heard = read_aloud("[{typed.join("], [")}]")
     expect heard.size == typed.size
     for index, text in typed {
       expect evaluate(parse_formula(heard[index], []), []) == evaluate(parse_formula(text, []), [])

@@ -1,6 +1,6 @@
 import test_tabs { css }
 import server/scenarios { TestClient, anonymous }
-import ../share/checker { boys_to_girls }
+import ../share/checker { boys_to_girls, mixed_numbers }
 import ../share/recipe { sharing }
 import ./account { joined, signed_in }
 import ./main { play }
@@ -182,6 +182,23 @@ test "the live check names the setting that holds a zero back, in either languag
     tab.click("السماح بالصفر في السؤال")
     scenarios.wait(1s)
     expect tab.texts(css(".reason")) == ["صالح"]
+  })
+}
+
+test "the live check says where two numbers run together, in either language" with test_tabs {
+  play(() => {
+    tarek = tutor()
+    tab = tarek.open_tab("/exercises/{tarek.send(Server.exercises.create(mixed_numbers))}/edit")
+    advice = `Put a comma between them, or use one formula, such as {10*a + b}`
+    expect tab.texts(css(".outcome"))
+      == ["Usable 3", "Two numbers run together in Wording. {advice} 1"]
+    expect tab.count(css(".problem")) == 0
+    tab.click(css(".outcome:last-child"))
+    expect tab.texts(css(".at-fault .math")) == ["2", "1"]
+
+    tab.click("العربية")
+    expect tab.texts(css(".reason"))[1]
+      == `عددان متلاصقان في نص السؤال. ضع بينهما فاصلة، أو استخدم صيغة واحدة، مثل {١٠ × أ + ب}`
   })
 }
 

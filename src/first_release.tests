@@ -6,11 +6,12 @@ import ../share/passage { plain }
 import ../share/template { Template }
 import ./account { mailed_code, signed_in }
 import ./catalog
-import ./exercises
+import ./exercises { editor }
 import ./main { play_on }
 import ./practice
 import ./progress
 import ./reset
+import ./review { republish }
 import ./worksheet
 
 with scenarios
@@ -18,12 +19,15 @@ with scenarios
 const journal_0: [u8] = embed "../test/first_release/state.0"
 const journal_1: [u8] = embed "../test/first_release/state.1"
 
-// A scene can't check a real password's hash, so Tarek resets his first.
+// A scene can't check a real password's hash, so each account resets its own first.
 fn as_tarek(scene: fn(TestClient)) {
   play_on([("data/state.0", journal_0), ("data/state.1", journal_1)], () => {
-    since = checkpoint()
-    anonymous().send(Server.reset.send_link("tarek@example.com"))
-    anonymous().send(Server.reset.set_password(mailed_code("tarek", since), "a-password"))
+    for name in ["admin", "tarek"] {
+      since = checkpoint()
+      anonymous().send(Server.reset.send_link("{name}@example.com"))
+      anonymous().send(Server.reset.set_password(mailed_code(name, since), "a-password"))
+    }
+
     scene(signed_in("tarek"))
   })
 }
@@ -83,5 +87,15 @@ test "a published set keeps all its questions, and still gives rounds and the sa
     }
 
     expect tarek.send(Server.progress.history())[0].right == 4
+  })
+}
+
+test "publishing a new revision renews a set, and its rounds stay" {
+  as_tarek(tarek => {
+    id = id_of(tarek, "Mixed numbers")
+    saved = tarek.send(Server.exercises.to_edit(id))
+    republish(tarek, editor(), id, Template { ..saved, allows_zero: false })
+    expect tarek.send(Server.catalog.offers()).map(offer => offer.questions) == [3]
+    expect tarek.send(Server.progress.history()).map(score => score.size) == [4]
   })
 }

@@ -18,31 +18,31 @@ PASSWORD = "a-password"
 # It has 10,000 combinations, all usable, and as many blanks and choices as there can be.
 LARGEST = {
     "title": "The largest",
-    "wording": "[a/b + c/d + m/n] " * 27,
-    "solution": "{a/b + c/d + m/n} " * 27,
+    "wording": "[a/b + c/d + m/n]," * 27,
+    "solution": "{a/b + c/d + m/n}," * 27,
     "blanks": [
         {"id": i, "name": name, "low": 1, "high": high}
         for i, (name, high) in enumerate(zip("abcdmn", [10, 10, 5, 5, 2, 2]))
     ],
     "answer": "a/b + c/d + m/n",
     "mistakes": [
-        {"id": i, "formula": f"a/b + c/d + m/n + {i}", "feedback": "{a/b + c/d + m/n} " * 11}
+        {"id": i, "formula": f"a/b + c/d + m/n + {i}", "feedback": "{a/b + c/d + m/n}," * 11}
         for i in range(1, 6)
     ],
 }
 
 # This is slow to check, since each power takes 30 multiplications.
-POWERS = "[" + "*".join(["1^n"] * 12) + "]"
+POWERS = "[" + "*".join(["1^n"] * 12) + "],"
 SLOW = {
     "title": "Slow",
-    "wording": "{a}" + POWERS * 10,
+    "wording": "{a}," + POWERS * 9,
     "solution": POWERS * 10,
     "blanks": [
         {"id": 1, "name": "a", "low": 1, "high": 6_000},
         {"id": 2, "name": "n", "low": 65_535, "high": 65_535},
     ],
     "answer": "a",
-    "mistakes": [{"id": 1, "formula": "0", "feedback": ""}],
+    "mistakes": [{"id": 1, "formula": "0", "feedback": POWERS}],
 }
 
 

@@ -165,6 +165,7 @@
   "site/src/flaws.Say.negative: {place} is negative": "قيمة {place} سالبة",
   "site/src/flaws.Say.not_whole: {place} isn't a whole number": "قيمة {place} ليست عددًا صحيحًا",
   "site/src/flaws.Say.repeated: Reads the same as an earlier question": "نصه يطابق سؤالًا سابقًا",
+  "site/src/flaws.Say.run_together: Two numbers run together in {place}. Put a comma between them, or use one formula, such as '{10*a + b}'": "عددان متلاصقان في {place}. ضع بينهما فاصلة، أو استخدم صيغة واحدة، مثل '{١٠ × أ + ب}'",
   "site/src/flaws.Say.stray_zero: Shows a zero, and “{setting}” is off": "يظهر فيه صفر، وخيار «{setting}» غير مفعّل",
   "site/src/flaws.Say.too_large: {place} needs a number of over nine digits": "عدد يزيد على تسعة أرقام في {place}",
   "site/src/flaws.Say.unmet_condition: Condition {number, number} isn't met": "الشرط {number, number} غير متحقق",

@@ -12,6 +12,7 @@ pub fn reason(flaw: Flaw?) -> Text {
     :no_value(at, :divides_by_zero) => :divides_by_zero(place(at))
     :no_value(at, :too_large) => :too_large(place(at))
     :no_value(at, :bad_power) => :bad_power(place(at))
+    :run_together(at) => :run_together(place(at))
     :equal_choices(earlier, later) => :equal_choices(place(earlier), place(later))
     :not_whole(at) => :not_whole(place(at))
     :long_decimal(at) => :long_decimal(place(at))
@@ -28,6 +29,7 @@ table Say                                   | text: Literal? {
   divides_by_zero(place: Text)              | `{place} divides by zero`
   too_large(place: Text)                    | `{place} needs a number of over nine digits`
   bad_power(place: Text)                    | `{place} has 0^0, or an exponent that isn't whole`
+  run_together(place: Text)                 | `Two numbers run together in {place}. Put a comma between them, or use one formula, such as '{10*a + b}'`
   equal_choices(earlier: Text, later: Text) | `{earlier} and {later} are equal`
   not_whole(place: Text)                    | `{place} isn't a whole number`
   long_decimal(place: Text)                 | `{place} needs over three decimal places`

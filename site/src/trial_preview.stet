@@ -62,7 +62,8 @@ fn sum_for(made: Recipe, trial: Trial, index: Int) -> List<Piece> {
 fn is_at_fault(trial: Trial, place: Place) -> Bool {
   flaw = trial.flaw else return false
   match flaw {
-    :no_value(at, _) | :not_whole(at) | :long_decimal(at) | :negative(at) => at == place
+    :no_value(at, _) | :run_together(at) | :not_whole(at) | :long_decimal(at) | :negative(at) =>
+      at == place
     :equal_choices(earlier, later) => earlier == place or later == place
     :stray_zero => place is :wording
     :unmet_condition(_) | :repeated | :ambiguous => false
