@@ -99,6 +99,21 @@ test "a published exercise can only be deleted once it has been withdrawn" {
   })
 }
 
+test "a published exercise that's a draft again can't be deleted, and can be withdrawn" {
+  play(() => {
+    (tarek, eman) = (tutor(), editor())
+    id = published(tarek, eman)
+    on_offer = latest(eman, id)
+    revise_to(tarek, id, Template { ..sharing, unit: "each" })
+    expect tarek.send(Server.exercises.details(id)).status is :draft
+    expect tarek.send(Server.exercises.delete(latest(tarek, id))) fails e
+      and e.message.contains("withdraw it")
+
+    eman.send(Server.review.withdraw(on_offer, "It's off the syllabus."))
+    expect tarek.send(Server.exercises.details(id)).published is none
+  })
+}
+
 test "when two editors and the author act at once, at most one decision stands" {
   play(() => {
     (tarek, eman, adel) = (tutor(), editor(), editor("adel"))

@@ -11,6 +11,7 @@ fn exercise_by(author_id: Str) -> Exercise {
 fn sample_state() -> State {
   var sample = State {}
   sample.exercises.insert("bread", exercise_by("tarek"))
+  sample.exercises.insert("older", retitled(2, :draft))
   sample.editions.insert("older", good_edition())
   sample.rounds.insert(("salma", "round"), round_by("salma", "older", 1))
   for position in 0..2 {
@@ -42,6 +43,10 @@ test "only its author, who is a tutor, writes or deletes an exercise" {
   expect is_allowed("tarek", :tutor, db => db.exercises.remove("bread"))
   expect not is_allowed("hany", :admin, db => db.exercises.remove("bread"))
   expect not is_allowed("hany", :admin, db => db.exercises.put("bread", retitled(2, :draft)))
+}
+
+test "a published exercise is withdrawn before it's deleted" {
+  expect not is_allowed("tarek", :tutor, db => db.exercises.remove("older"))
 }
 
 fn retitled(revision: Int, status: Status) -> Exercise {

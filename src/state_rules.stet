@@ -24,6 +24,15 @@ pub fn for_writing(before: State, after: State, edit tx: Tx) {
   kept_counts_revisions =
     tx.keeps_rule("a changed exercise is a new revision, and a draft again", counts_revisions)
   proved require kept_counts_revisions
+
+  // An editor withdraws a set by way of its exercise, so one that had none would stay for good.
+  withdrawn_first = exercises.all_changes(before.exercises, (id, _, now) => {
+    now is not none or not before.editions.has(id)
+  })
+
+  kept_withdrawn_first =
+    tx.keeps_rule("a published exercise is withdrawn before it's deleted", withdrawn_first)
+  proved require kept_withdrawn_first
 }
 
 pub fn for_publishing(before: State, after: State, edit tx: Tx) {
