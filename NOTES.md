@@ -55,6 +55,7 @@ The brief and the tickets are silent on these, so each has been decided for now.
 - A draft is saved even with typos, but needs a usable question to be sent for review.
 - Changing an exercise makes it a draft again, and takes it out of the queue. The published revision stays until another replaces it.
 - A published set stays as it is when the checker gets stricter, and still gives rounds and the same worksheets.
+- An editor only sends back or withdraws the revision that they read.
 - Sending back or withdrawing needs a note, which stays until the exercise is published.
 - A published exercise has to be withdrawn before it's deleted, even if it has been revised since. Students keep their rounds.
 - The counts of what students pick, and the worksheets, are for the published revision only. A revision always gives the same sheet for the same number and size, and all three are printed on the sheet and on its key.

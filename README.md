@@ -24,7 +24,7 @@ The numbers are those of the rules in NOTES.md. share/verdict.stet says what a g
 | 6 | No query that takes the State gives a different reply or refusal if an unanswered question has another right choice or other explanations. Nor does a refused answer, or an answer to another question. | That the shuffle is even, and fresh for each round. That starting a round gives no explanation away. |
 | 7, 9 | Only its author changes or deletes an exercise's content. A tutor's list has only their own. No other query of a student's or a tutor's depends on someone else's exercise, apart from its published copy. | That the list has all of their own, that the published copy's formulas stay hidden, and that a refused change tells nothing. |
 | 8 | A query can look inside a round, a question or an answer only for its own student. Nobody saves one in another's name. | That the counts which tutors see are all that anyone else learns. |
-| 10, 11 | Only an editor or an admin publishes or withdraws, and nobody publishes their own. An exercise isn't deleted while any revision of it is published. | Who may send an exercise for review or send it back, and all that admins do to accounts. |
+| 10, 11 | Only an editor or an admin publishes or withdraws, and nobody publishes their own. An exercise isn't deleted while any revision of it is published. Sending one back works just when an editor who isn't its author names the revision that's waiting. | Who may send an exercise for review, that sending it back saves the note, and all that admins do to accounts. |
 | 12 | Unless its tutor allows zero, no value in braces in a published wording is 0, and nor is a blank in square brackets. That's only given as the reason if the combination has no other flaw of its own. | That the setting is off for a new exercise, on for an older one, and shown to the editor. |
 | 13 | Wherever two values touch in a published wording, solution or feedback, they show a mixed number. A combination is only held back for this if it's true of the field that's named. | Telling from the words between two values whether they touch, and from how they're drawn whether they're a mixed number. |
 

@@ -18,11 +18,8 @@ export mutation publish(user: User, edit db: State, edit tx: Tx, seen: Seen<Vers
   // It works just when another editor names the revision that's waiting, and that has a question.
   spec waiting = (old db).exercises.row(seen.value.id)
   claim succeeds
-    == (user.role >= Role.editor.rank()
-      and waiting is some(it)
-      and it.author_id != user.id
-      and it.revision == seen.value.revision
-      and it.status is :submitted
+    == (waiting is some(it)
+      and is_theirs_to_decide(it, user, seen.value)
       and not checker.usable_set(it.template).is_empty())
   claim if succeeds {
     db.editions.row(seen.value.id)?.template == waiting?.template
@@ -54,6 +51,9 @@ export mutation send_back(
   seen: Seen<Version>,
   reason: RemarkText,
 ) {
+  spec waiting = (old db).exercises.row(seen.value.id)
+  claim succeeds == (waiting is some(it) and is_theirs_to_decide(it, user, seen.value))
+
   exercise = awaiting_review(db, user, seen)
   remark = Remark { editor_id: user.id, text: reason }
   db.exercises.put(seen.value.id, Exercise {
@@ -62,6 +62,14 @@ export mutation send_back(
     remark,
     changed_at: tx.now,
   })
+}
+
+// Whether the user is an editor but not its author, and has read the very revision that's waiting.
+spec fn is_theirs_to_decide(exercise: Exercise, user: User, version: Version) -> Bool {
+  user.role >= Role.editor.rank()
+    and exercise.author_id != user.id
+    and exercise.revision == version.revision
+    and exercise.status is :submitted
 }
 
 fn awaiting_review(db: State, user: User, seen: Seen<Version>) -> Exercise {

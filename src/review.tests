@@ -83,6 +83,21 @@ test "an editor can't publish or withdraw a revision that they haven't seen" {
   })
 }
 
+test "an editor can't send back a revision that they haven't seen" {
+  play(() => {
+    (tarek, eman) = (tutor(), editor())
+    id = submitted(tarek)
+    stale = latest(eman, id)
+    revise_to(tarek, id, Template { ..sharing, answer: "a + b" })
+    tarek.send(Server.exercises.submit(latest(tarek, id)))
+    expect eman.send(Server.review.send_back(stale, "Too easy.")) fails e
+      and e.message.contains("revised since")
+
+    waiting = eman.send(Server.exercises.details(id))
+    expect waiting.version.revision == 2 and waiting.status is :submitted and waiting.note is none
+  })
+}
+
 test "a published exercise can only be deleted once it has been withdrawn" {
   play(() => {
     (tarek, eman) = (tutor(), editor())
