@@ -65,4 +65,5 @@ The brief and the tickets are silent on these, so each has been decided for now.
 - Everyone who has an account can practice every published exercise, and may meet a question in two rounds.
 - A round can be finished after its exercise is withdrawn or revised, and is marked as it was dealt.
 - A tutor sees how often each choice is picked, but not by whom. The counts are live, even if just one student is practicing.
+- A student's history has all their rounds, and a tutor's list all their exercises, however many there are.
 - An account can start 100 rounds in 24 hours. Rounds are kept for good, with no limit on the memory that they take.

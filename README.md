@@ -20,9 +20,9 @@ The numbers are those of the rules in NOTES.md. share/verdict.stet says what a g
 | 3 | Every combination is tried once. One is only held back for a reason that's true of it, so every good question is published. A published one meets the tutor's conditions, has the kind of number they asked for, and is neither repeated nor ambiguous. | Which reason is given if several are true. That a step of over nine digits always holds one back. Writing down a wording's layout, by which lookalikes are compared. |
 | 3 | What's published is the usable set of the submitted revision, which is the one that the editor's request names. Publishing is only refused if that isn't waiting, has no usable question, or isn't theirs to publish. | That the request names the revision on the editor's screen. |
 | 4 | Each question in a round is made from one combination in the published set. The values in its wording, choices, solution and feedback are all for those numbers. Just one choice is right, and it has the answer's value. | Writing out a formula that's in square brackets, and bracketing a number so that the signs beside it aren't misread. That a round can be started, and has ten different questions. The catalog's samples, and that worksheets and their keys are dealt the same way. |
-| 4, 5 | A question that has been dealt never changes, and nor does its answer. A student is sent that question, with its choices in order, and just their first pick of one of them is accepted. The saved mark, the mark that's sent, the round's score and the one in their history agree. | That the page sends the choice that was pressed, and draws those marks. That the history has every round. Its totals over several rounds, and the counts that tutors see. |
+| 4, 5 | A question that has been dealt never changes, and nor does its answer. A student is sent that question, with its choices in order, and just their first pick of one of them is accepted. The saved mark, the mark that's sent, the round's score and the one in their history agree. Their history has every one of their rounds. | That the page sends the choice that was pressed, and draws those marks. The history's order, its totals over several rounds, and the counts that tutors see. |
 | 6 | No query that takes the State gives a different reply or refusal if an unanswered question has another right choice or other explanations. Nor does a refused answer, or an answer to another question. | That the shuffle is even, and fresh for each round. That starting a round gives no explanation away. |
-| 7, 9 | Only its author changes or deletes an exercise's content. A tutor's list has only their own. No other query of a student's or a tutor's depends on someone else's exercise, apart from its published copy. | That the list has all of their own, that the published copy's formulas stay hidden, and that a refused change tells nothing. |
+| 7, 9 | Only its author changes or deletes an exercise's content. A tutor's list has all of their own, and no others. No other query of a student's or a tutor's depends on someone else's exercise, apart from its published copy. | That the published copy's formulas stay hidden, and that a refused change tells nothing. |
 | 8 | A query can look inside a round, a question or an answer only for its own student. Nobody saves one in another's name. | That the counts which tutors see are all that anyone else learns. |
 | 10, 11 | Only an editor or an admin publishes or withdraws, and nobody publishes their own. An exercise isn't deleted while any revision of it is published. Sending one back works just when an editor who isn't its author names the revision that's waiting. | Who may send an exercise for review, that sending it back saves the note, and all that admins do to accounts. |
 | 12 | Unless its tutor allows zero, no value in braces in a published wording is 0, and nor is a blank in square brackets. That's only given as the reason if the combination has no other flaw of its own. | That the setting is off for a new exercise, on for an older one, and shown to the editor. |

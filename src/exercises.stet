@@ -77,6 +77,14 @@ export query mine(user: User, db: State) -> List<Listed> {
     }
   }
 
+  claim if succeeds {
+    every id: Text {
+      if db.exercises.row(id)?.author_id == user.id {
+        any row in result { row.id == id }
+      }
+    }
+  }
+
   access.own_exercises(db, user).map(((id, exercise)) => listed(db, id, exercise))
 }
 

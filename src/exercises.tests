@@ -30,6 +30,15 @@ test "only a tutor has a list of exercises, or can write one" {
   })
 }
 
+test "a tutor's list has all 101 of their exercises" {
+  play(() => {
+    tarek = tutor()
+    var saved = List<Text>()
+    for _ in 0..101 { saved.push(tarek.send(Server.exercises.create(sharing))) }
+    expect tarek.send(Server.exercises.mine()).map(row => row.id).sorted() == saved.sorted()
+  })
+}
+
 test "a change makes a new revision, and saving without one doesn't" {
   play(() => {
     tarek = tutor()

@@ -28,6 +28,14 @@ export query history(user: User, db: State) -> List<RoundScore> {
     every row in result { agrees_with_its_round(row, db, user) }
   }
 
+  claim if succeeds {
+    every id: Text {
+      if db.rounds.row((user.id, id)) is not none {
+        any row in result { row.id == id }
+      }
+    }
+  }
+
   access.own_rounds(db, user).map(((id, round)) => score(db, user, id, round))
 }
 
@@ -41,6 +49,7 @@ spec fn agrees_with_its_round(row: RoundScore, db: State, user: User) -> Bool {
 }
 
 fn score(db: State, user: User, id: Str, round: Round) -> RoundScore {
+  claim result.id == id
   claim if db.has_true_marks() and inside(db.rounds.row((user.id, id))) == round {
     agrees_with_its_round(result, db, user)
   }

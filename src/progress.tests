@@ -1,5 +1,5 @@
 import test_tabs { css }
-import server/scenarios { TestClient }
+import server/scenarios { TestClient, wait }
 import ../share/passage { plain }
 import ../share/recipe { sharing }
 import ../share/template { Template }
@@ -53,6 +53,17 @@ test "a student's figures count their own answers, and no unanswered question" {
     republish(tarek, eman, bread, Template { ..sharing, unit: "each" })
     tab.click("Practice")
     expect tab.is_visible("Start Sharing bread")
+  })
+}
+
+test "a student's history has all 101 of their rounds, with the newest first" {
+  play(() => {
+    (salma, id) = (joined("salma"), published(tutor(), editor(), single))
+    var started = List<Text>()
+    for _ in 0..100 { started.push(salma.send(Server.practice.start(id))) }
+    wait(25h)
+    started.push(salma.send(Server.practice.start(id)))
+    expect salma.send(Server.progress.history()).map(score => score.id) == started.reversed()
   })
 }
 
