@@ -161,6 +161,8 @@ fn work_out(made: Recipe, numbers: [Bound], edit choices: List<Fraction>) fails 
     check_passage(:feedback(row), feedback, numbers, made.notation)
   }
 
+  // These wait for the answer, which a lookalike is compared by, and come before the typed powers,
+  // which take each value for a number of its own.
   check_apart(:wording, made.wording, numbers, made.notation)
   check_apart(:solution, made.solution, numbers, made.notation)
   for row, feedback in made.feedback {

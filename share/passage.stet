@@ -245,14 +245,14 @@ pub fn Passage.runs_together(self, numbers: [Bound], notation: Notation) -> Bool
   claim if @fill(numbers, notation) returns shown { result == has_run(shown) }
 
   for at in 0..@parts.size {
-    if @runs_into_next(at, numbers, notation) { return true }
+    if @runs_together_at(at, numbers, notation) { return true }
   }
 
   false
 }
 
 // This only writes out the values that touch, and most passages have none.
-fn Passage.runs_into_next(self, at: Size, numbers: [Bound], notation: Notation) -> Bool {
+fn Passage.runs_together_at(self, at: Size, numbers: [Bound], notation: Notation) -> Bool {
   require at < @parts.size
   claim if @fill(numbers, notation) returns shown { result == has_run_at(shown, at) }
 
