@@ -3,7 +3,8 @@
 ## Open questions
 The brief and the tickets are silent on these, so each has been decided for now.
 - **May a withdrawn revision be published again under the same number?** Yes. But if the checker has got stricter meanwhile, its set changes, and a key that's printed afterward has the heading of the earlier sheet and other answers. So README.md says to renew a set by revising it. The alternative is to give it a new number when it's sent for review again.
-- **Does a value run together with a digit that's typed beside it?** No, only two values do. So `1{a}` and `{a}.5` are published, and `6 ÷ {a}.5` is said to divide by zero when a is 0. So is the mixed number in `6 ÷ {a}{b/4}`. `{a + 0.5}` and `{a + b/4}` avoid that.
+- **Does a value run together with a digit that's typed beside it?** No, only two values do, so `1{a}` and `{a}.5` are published. The alternative is to hold those back too.
+- **Is a divisor zero if it only starts with a value that is?** Yes, where nothing runs together, since rule 1 goes by the value that follows the sign. So when a is 0, `6 ÷ {a}.5` and the mixed number in `6 ÷ {a}{b/4}` are said to divide by zero. `{a + 0.5}` and `{a + b/4}` avoid that.
 
 ## Rules that must always hold
 **Questions.** Rules 1 to 3 are judged when a set is published.
@@ -29,6 +30,10 @@ The brief and the tickets are silent on these, so each has been decided for now.
 
 12. Unless its tutor allows zero, no published question has a zero filled into its wording.
 13. No published question shows two values run together, except as a mixed number.
+
+**Saved data**
+
+14. The exercises, rounds and marks that an earlier release saved open as before.
 
 ## Other rules
 **Writing**
