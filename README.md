@@ -32,6 +32,8 @@ The numbers are those of the rules in NOTES.md. share/verdict.stet says what a g
 Where the proofs stop:
 - They're about calls that return, and say nothing of panics or timing. They rely on Stet's store, and on sign-in finding the right user. Nothing about the page is proved.
 - They're about this build's changes. The marks are proved to agree for data that began empty and had only such changes. Nothing checks again the rows that another build saved, such as a published set.
+- The claims take what's divided by to be the one value after the sign. So they count "divides by zero" as true of `6 ÷ {a}.5` when a is 0.
+- The claims on a history and a tutor's list are about one that's sent. That it isn't refused is only tested.
 - src/privacy.stet lists the queries by hand, and test/queries.py fails if one that takes the State is missing.
 - The shuffle comes from an ordinary generator with a secret 63-bit seed, and not from a cryptographic one. That suits practice, but not an exam.
 - That only an admin sets someone else's name is checked at run time, on every change. So are the proved rules in `State.rules`, apart from the last two.

@@ -169,6 +169,7 @@ fn work_out(made: Recipe, numbers: [Bound], edit choices: List<Fraction>) fails 
     check_apart(:feedback(row), feedback, numbers, made.notation)
   }
 
+  prove verdict.keeps_values_apart(made, numbers)
   for (place, power) in made.typed_powers {
     power.check(numbers) catch trouble { fail Flaw.no_value(place, trouble) }
   }
