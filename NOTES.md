@@ -2,9 +2,8 @@
 
 ## Open questions
 The brief and the tickets are silent on these, so each has been decided for now.
-- **May a withdrawn revision be published again under the same number?** Yes. But if the checker has got stricter meanwhile, its set changes, and a key that's printed afterward has the heading of the earlier sheet and other answers. So README.md says to renew a set by revising it. The alternative is to give it a new number when it's sent for review again.
-- **Does a value run together with a digit that's typed beside it?** No, only two values do, so `1{a}` and `{a}.5` are published. The alternative is to hold those back too.
-- **Is a divisor zero if it only starts with a value that is?** Yes, where nothing runs together, since rule 1 goes by the value that follows the sign. So when a is 0, `6 ÷ {a}.5` and the mixed number in `6 ÷ {a}{b/4}` are said to divide by zero. `{a + 0.5}` and `{a + b/4}` avoid that.
+- **Do a class's tutor and members read the editor's note when their exercise is withdrawn?** No, they're only told that an editor withdrew it. The note is written for the author, and may quote formulas. The alternative is a second note, for classes.
+- **Does a class go on while its tutor is demoted or disabled?** Yes. People can still join it and do its homework, and nobody sees its markbook meanwhile. The alternative is to close it until they're a tutor again.
 
 ## Rules that must always hold
 **Questions.** Rules 1 to 3 are judged when a set is published.
@@ -21,7 +20,7 @@ The brief and the tickets are silent on these, so each has been decided for now.
 **People**
 
 7. Anyone can join, as a *student*. A student practices published exercises, and never sees their templates.
-8. Nobody sees or answers another person's rounds, not even an admin.
+8. Nobody answers another person's rounds. Nobody sees them either, not even an admin, except as rule 15 allows.
 9. A *tutor* can also write exercises, and sees only their own. Only its author changes or deletes an exercise.
 10. An *editor* can also read every exercise, and publish, send back or withdraw one. Nobody publishes their own.
 11. An *admin* can also invite people, give roles and disable accounts.
@@ -35,12 +34,20 @@ The brief and the tickets are silent on these, so each has been decided for now.
 
 14. The exercises, rounds and marks that an earlier release saved open as before.
 
+**Homework**
+
+15. Apart from the nameless counts, a student's homework answers and marks are seen only by them and, while they're a member, by that class's tutor. Their practice stays private.
+16. A student has at most one round for a homework, dealt from the revision that was set.
+17. The markbook always agrees with the marks that the student was shown.
+18. Only its tutor runs a class or sees its code, members and markbook, and not while they're demoted to student. Members never see one another.
+
 ## Other rules
 **Writing**
 - In wording, a solution or feedback, `{a * b}` shows a value, and `[a/b + 1]` shows the formula with its numbers.
 - Outside those, / or ÷ has to come before a letter, as in km/h, or before a value in braces, which may not be zero. A colon there is only punctuation.
+- What's divided by is the one value that follows the sign. So when a is 0, `6 ÷ {a}.5` and `6 ÷ {a}{b/4}` are said to divide by zero, which `{a + 0.5}` and `{a + b/4}` avoid.
 - A negative number or a fraction gets brackets under a typed power, or after / or ^. A negative one also gets them after + − × ÷. A longer formula in square brackets never does.
-- Two values, in braces or square brackets, *touch* if between them there's nothing, only spaces, or only a decimal point (. or ٫). Marks that don't show are ignored. A line break keeps them apart, and so does a point with a space beside it.
+- Two values, in braces or square brackets, *touch* if between them there's nothing, only spaces, or only a decimal point (. or ٫). Marks that don't show are ignored. A line break keeps them apart, and so does a point with a space beside it. A typed digit isn't a value, so `1{a}` and `{a}.5` are published.
 - A *mixed number* is a whole number, which may be negative, and then one stacked fraction with no minus sign anywhere in it, with no point between them. That goes by what's drawn, so a part that's in brackets or is written as a decimal doesn't make one.
 - A formula has + − × ÷ / ^ and brackets, and a colon means ÷. A slash makes a fraction, and binds tighter than ÷. "2a" is refused. Digits and names may be Arabic.
 - An exercise has up to 6 blanks and 10,000 combinations, and 1 to 5 wrong choices. A formula may be 16 steps deep, and a range's ends have up to five digits. There's no tighter limit on the work of checking one.
@@ -60,15 +67,37 @@ The brief and the tickets are silent on these, so each has been decided for now.
 - A draft is saved even with typos, but needs a usable question to be sent for review.
 - Changing an exercise makes it a draft again, and takes it out of the queue. The published revision stays until another replaces it.
 - A published set stays as it is when the checker gets stricter, and still gives rounds and the same worksheets.
+- A withdrawn revision may be published again under the same number. If the checker has got stricter meanwhile, its set and its worksheets change.
 - An editor only sends back or withdraws the revision that they read.
 - Sending back or withdrawing needs a note, which stays until the exercise is published.
 - A published exercise has to be withdrawn before it's deleted, even if it has been revised since. Students keep their rounds.
 - The counts of what students pick, and the worksheets, are for the published revision only. A revision always gives the same sheet for the same number and size, and all three are printed on the sheet and on its key.
 
 **Practicing**
-- A round has ten different questions, or all that there are, with the choices shuffled.
+- A practice round has ten different questions, or all that there are, with the choices shuffled.
 - Everyone who has an account can practice every published exercise, and may meet a question in two rounds.
 - A round can be finished after its exercise is withdrawn or revised, and is marked as it was dealt.
 - A tutor sees how often each choice is picked, but not by whom. The counts are live, even if just one student is practicing.
 - A student's history has all their rounds, and a tutor's list all their exercises, however many there are.
-- An account can start 100 rounds in 24 hours. Rounds are kept for good, with no limit on the memory that they take.
+- An account can start 100 practice rounds in 24 hours, and homework doesn't count. Rounds are kept for good, with no limit on the memory that they take.
+
+**Classes**
+- A tutor, editor or admin makes, renames and deletes their own classes. A name has up to 100 characters, as a person's does.
+- A class has a random code of eight capitals and digits, with no I, O, 0 or 1. It can be typed in small letters, and spaces around it are ignored. A replaced code is refused just as a made-up one is.
+- Anyone but its tutor can join by the code, up to 200 members. They're first shown the class, its tutor and what the tutor will see. Joining again changes nothing.
+- A member can leave or be removed, and can rejoin with the current code. Meanwhile the tutor sees nothing of them, and they can't start its homework. Rejoining brings back all their marks, even for answers that they gave while away.
+- Deleting a class cancels all of its homework.
+
+**Homework**
+- It's 1 to 30 questions of anyone's published exercise, but no more than that has, and is due at a time in the future. Times are typed and shown in each device's own zone. Once it's set, it can only be cancelled.
+- Every member gets it, even one who joins after it's due. Their home screen begins with what's unfinished, earliest due first.
+- Starting it again returns to the same round. A started round is kept and can be finished, whatever happens to the homework, the class or the exercise.
+- An answer is on time if the server gets it by the due time. A later one is marked, and the student and the tutor both see that it's late.
+- Withdrawing an exercise withdraws all the homework that has been set from it, of any revision, for good. A member who hadn't started sees why until it's cancelled, and isn't told that it's overdue.
+- A homework round counts in its student's progress, and in the author's counts for its revision. The catalog's Continue and Best are only for practice.
+- A student's history gives the class's current name while they're a member, and otherwise the name that it had when they started the round.
+
+**The markbook**
+- It has a row for each member, by name, and a column for each homework that isn't cancelled, by due time. A round with no answers yet counts as started.
+- A row's total is those right on time, out of all the questions set, even those that aren't due yet. Withdrawn homework is left out of both.
+- A mistake is one of the exercise's wrong choices, and late answers count too. The commonest come first, and a tie is in the author's order. The example is a question that a current member got wrong in that way.
