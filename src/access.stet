@@ -1,17 +1,19 @@
 // Who may see and do what. Queries and mutations get their rows from these functions, and don't
 // test the user themselves.
 import calls
+import unicode
 import server/backend { User }
 import server/private_rows { Private }
 import ./question { Question }
 import ./roles { Role }
-import ./state { Answer, Exercise, Round, State, inside }
+import ./state { Answer, Class, Exercise, Round, State, inside }
 
-pub type Ability = write | review | manage_people
+pub type Ability = write | teach | review | manage_people
 
 // Each role can do all that those below it can.
 table least_role(ability: Ability) -> Role {
   :write         => :tutor
+  :teach         => :tutor
   :review        => :editor
   :manage_people => :admin
 }
@@ -21,7 +23,7 @@ pub fn can(user: User, ability: Ability) -> Bool { user.role >= least_role(abili
 pub fn permit(user: User, ability: Ability) {
   if can(user, ability) { return }
   match ability {
-    :write => fail calls.forbidden("Only tutors can do that. An admin can make you one.")
+    :write | :teach => fail calls.forbidden("Only tutors can do that. An admin can make you one.")
     :review => fail calls.forbidden("Only editors can do that.")
     :manage_people => fail calls.forbidden("Only admins can do that.")
   }
@@ -74,6 +76,39 @@ pub fn exercise_to_withdraw(db: State, user: User, id: Str) -> Exercise {
 }
 
 pub fn is_author(user: User, exercise: Exercise) -> Bool { exercise.author_id == user.id }
+
+// ## Classes
+// No role gives anyone a look at another tutor's.
+
+pub fn own_classes(db: State, user: User) -> List<(Text, Class)> {
+  permit(user, :teach)
+  db.classes.all_with_key(it => it.tutor, user.id).to_list()
+}
+
+// Anyone else is told no more than if it didn't exist.
+pub fn own_class(db: State, user: User, id: Str) -> Class {
+  permit(user, :teach)
+  if db.classes.get(id) is some(class) and class.tutor_id == user.id { return class }
+  fail calls.not_found("That class can't be found. It may have been deleted.")
+}
+
+// Returns the class that has this code, with its id.
+pub fn class_to_join(db: State, user: User, code: Str) -> (Text, Class) {
+  (id, class) = db.classes.find(it => it.code, unicode.trim(code).upper_ascii())
+    else fail calls.not_found("No class has that code. Check it with your tutor.")
+  if class.tutor_id == user.id { fail calls.invalid("You can't join your own class.") }
+  (id, class)
+}
+
+pub fn is_member(db: State, user: User, class_id: Str) -> Bool {
+  db.memberships.has((class_id, user.id))
+}
+
+pub fn joined_classes(db: State, user: User) -> List<(Text, Class)> {
+  db.memberships.all_with_key(it => it.member, user.id).keys().map(((id, _)) => {
+    (copy id, db.classes.get(id) else panic("a class's members go with it"))
+  })
+}
 
 // ## Rounds
 // No role gives anyone a look at another person's.

@@ -4,11 +4,13 @@ import server/two_worlds
 import ../share/recipe { sharing }
 import ../share/template { Template }
 import ./account { joined, signed_in }
+import ./classes { class_of, code_of }
 import ./exercises
 import ./main { play }
 import ./people { invited }
 import ./practice
 import ./review { published }
+import ./membership
 
 // This fails if a user can see or change what's another's, or use what's only for staff. It finds
 // each export by itself, and the list is what the app is meant to share.
@@ -20,6 +22,7 @@ test "each route keeps users apart" with scenarios {
     :shared_reply("/_calls/catalog/offers"),
     :shared_reply("/_calls/exercises/may_write"),  // It returns nothing.
     :shared_input("/_calls/practice/start", "exercise_id"),
+    :shared_input("/_calls/membership/*", "code"),  // A code works for whoever has it.
   ])
 }
 
@@ -108,13 +111,16 @@ fn set_up_users(name: Str) -> Customer {
     person.send(Server.practice.answer(round_id, 0, 0))
   }
 
+  class_id = class_of(tutor, [student], "Class of {name}")
+  _ = student.send(Server.membership.invitation(code_of(tutor, class_id)))
+  _ = class_of(leaver, [tutor], "Staff room of {name}")
   Customer {
     people: [tutor, copy student],
     staff: [copy admin],
     staff_only: ["/_calls/people/*", "/_calls/review/*"],
     refused: [
       (signed_out, "/_calls/account/me"),
-      (student, "/_calls/exercises/* /_calls/worksheet/*"),
+      (student, "/_calls/exercises/* /_calls/worksheet/* /_calls/classes/*"),
     ],
     leavers: [(leaver, admin.new_call(Server.people.set_disabled(leaver_id, true)))],
   }

@@ -6,7 +6,9 @@ import ../share/template { Template }
 import ./access
 import ./account
 import ./catalog
+import ./classes
 import ./exercises
+import ./membership
 import ./practice
 import ./progress
 import ./question { Question }
@@ -26,6 +28,10 @@ pub type Query =
   | to_edit(Text)
   | library
   | sheet(Text, SheetNumber, SheetSize)
+  | taught
+  | class(Text)
+  | invitation(Text)
+  | joined
 
 type Reply =
   | profile(account.Profile)
@@ -36,6 +42,10 @@ type Reply =
   | details(exercises.Details)
   | template(Template)
   | sheet(worksheet.Sheet)
+  | taught(List<classes.Taught>)
+  | class(classes.Register)
+  | invitation(membership.Invitation)
+  | joined(List<membership.Joined>)
 
 fn reply_to(db: State, user: User, asked: Query) -> Reply {
   match asked {
@@ -48,6 +58,10 @@ fn reply_to(db: State, user: User, asked: Query) -> Reply {
     :to_edit(id) => :template(exercises.to_edit(user, db, id))
     :library => :listing(review.library(user, db))
     :sheet(id, number, size) => :sheet(worksheet.sheet(user, db, id, number, size))
+    :taught => :taught(classes.taught(user, db))
+    :class(id) => :class(classes.register(user, db, id))
+    :invitation(code) => :invitation(membership.invitation(user, db, code))
+    :joined => :joined(membership.joined(user, db))
   }
 }
 

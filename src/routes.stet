@@ -4,7 +4,9 @@ import server/http
 import ./account
 import ./account_mail
 import ./catalog
+import ./classes
 import ./exercises
+import ./membership
 import ./people
 import ./practice
 import ./progress
@@ -23,7 +25,9 @@ pub fn config() -> http.Config {
 pub fn add(edit router: backend.Router) {
   account.add_routes(edit router)
   catalog.add_routes(edit router)
+  classes.add_routes(edit router)
   exercises.add_routes(edit router)
+  membership.add_routes(edit router)
   people.add_routes(edit router)
   practice.add_routes(edit router)
   progress.add_routes(edit router)

@@ -83,6 +83,34 @@ pub AnswerIndexes is store.Indexes<QuestionKey, Private<Answer>> {
   }
 }
 
+pub type ClassName = Text
+  where not it.is_blank() and it.char_count() <= 100, "Enter a name of up to 100 characters."
+
+// People join by `code`, which is in capitals.
+pub data Class { tutor_id: Text, name: ClassName, code: Text }
+
+pub data ClassIndexes { tutor: store.Index<Text>, code: store.Index<Text> }
+
+pub ClassIndexes is store.Indexes<Text, Class> {
+  fn add_keys(edit self, _id: Text, class: Class) {
+    @tutor.add(class.tutor_id)
+    @code.add_unique(class.code)
+  }
+}
+
+pub const max_members = 200
+
+// A class's id, and a member's.
+pub type MemberKey = (Text, Text)
+
+pub data Membership { joined_at: Moment }
+
+pub data MembershipIndexes { member: store.Index<Text> }
+
+pub MembershipIndexes is store.Indexes<MemberKey, Membership> {
+  fn add_keys(edit self, key: MemberKey, _membership: Membership) { @member.add(key.1) }
+}
+
 // A claim may look inside anyone's row, since it never runs.
 pub spec fn inside<T: Copy>(row: Private<T>?) -> T? {
   stored = try row
@@ -99,6 +127,10 @@ pub type State {
   pub rounds: store.Table<(Text, Text), Private<Round>> = store.Table(),
   pub questions: store.Table<QuestionKey, Private<Question>> = store.Table(),
   pub answers: store.Table<QuestionKey, Private<Answer>, store.InMemory, AnswerIndexes> =
+    store.Table(),
+
+  pub classes: store.Table<Text, Class, store.InMemory, ClassIndexes> = store.Table(),
+  pub memberships: store.Table<MemberKey, Membership, store.InMemory, MembershipIndexes> =
     store.Table(),
 }
 
@@ -141,7 +173,16 @@ pub State is saved_state.Stored {
   // nothing is saved.
   fn rules(before: State, after: State, edit tx: saved_state.Tx) {
     // A new table won't compile until it's listed here. Give it a rule, or write `name: _`.
-    State { names, exercises: _, editions: _, rounds, questions: _, answers } = after
+    State {
+      names,
+      exercises: _,
+      editions: _,
+      rounds,
+      questions: _,
+      answers,
+      classes: _,
+      memberships: _,
+    } = after
 
     only_own_name = names.all_changes(before.names, (member_id, _, _) => member_id == tx.user_id)
     tx.guard_rule(
@@ -152,6 +193,7 @@ pub State is saved_state.Stored {
     state_rules.for_writing(before, after, edit tx)
     state_rules.for_publishing(before, after, edit tx)
     state_rules.for_practice(before, after, edit tx)
+    state_rules.for_classes(before, after, edit tx)
 
     // These two look inside private rows, so they can't be in a function that a query could call.
     of_published = rounds.all_changes(before.rounds, (_, _, now) => {

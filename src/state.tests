@@ -7,7 +7,7 @@ fn exercise_by(author_id: Str) -> Exercise {
 }
 
 // Tarek has submitted an exercise, and an older one is published. Salma has answered the first of
-// her two questions.
+// her two questions, and is in his class.
 fn sample_state() -> State {
   var sample = State {}
   sample.exercises.insert("bread", exercise_by("tarek"))
@@ -19,11 +19,17 @@ fn sample_state() -> State {
   }
 
   sample.answers.insert(("round", 0), answer_by("salma", 0, dealt(1).choices[0].source))
+  sample.classes.insert("prep", class_by("tarek"))
+  sample.memberships.insert(("prep", "salma"), membership)
   sample
 }
 
-fn is_allowed(user_id: Str, role: Role, make_edit: fn(edit State)) -> Bool {
-  before = sample_state()
+fn is_allowed(
+  user_id: Str,
+  role: Role,
+  make_edit: fn(edit State),
+  before: State = sample_state(),
+) -> Bool {
   var after = copy before, tx = saved_state.fake_tx(user_id, Moment.epoch(), role.rank())
   make_edit(edit after)
   saved_state.run_rules(before, after, edit tx)
@@ -163,4 +169,46 @@ test "an answer is marked against the question that was shown" {
   expect may_answer("salma", 1, 2, 2)
   expect not may_answer("salma", 1, each(1, 3), 2)
   expect not may_answer("salma", 2, 2, 2)
+}
+
+fn class_by(tutor_id: Str) -> Class { Class { tutor_id, name: "Prep 1", code: tutor_id } }
+
+const membership = Membership { joined_at: Moment.epoch() }
+
+test "only its tutor makes, changes or deletes a class" {
+  expect is_allowed("hoda", :tutor, db => db.classes.put("new", class_by("hoda")))
+  expect not is_allowed("hoda", :student, db => db.classes.put("new", class_by("hoda")))
+  expect not is_allowed("hoda", :admin, db => db.classes.put("prep", class_by("hoda")))
+  expect not is_allowed("tarek", :tutor, db => db.classes.put("prep", class_by("hoda")))
+  expect not is_allowed("hoda", :admin, db => db.classes.remove("prep"))
+}
+
+fn may_join(user_id: Str, key: MemberKey) -> Bool {
+  is_allowed(user_id, :admin, db => db.memberships.put(key, membership))
+}
+
+fn may_remove_salma(user_id: Str, role: Role) -> Bool {
+  is_allowed(user_id, role, db => db.memberships.remove(("prep", "salma")))
+}
+
+test "people join someone else's class by themselves, and only its tutor removes them" {
+  expect may_join("omar", ("prep", "omar")) and not may_join("omar", ("deleted", "omar"))
+  expect not may_join("tarek", ("prep", "omar")) and not may_join("tarek", ("prep", "tarek"))
+  expect may_remove_salma("salma", :student) and may_remove_salma("tarek", :tutor)
+  expect not may_remove_salma("tarek", :student) and not may_remove_salma("hoda", :admin)
+}
+
+test "a class holds 200" {
+  var before = sample_state()
+  size = each(199, 200)
+  for number in 1..size {
+    before.memberships.insert(("prep", "student {number}"), membership)
+  }
+
+  expect is_allowed(
+    "omar",
+    :student,
+    db => db.memberships.put(("prep", "omar"), membership),
+    before,
+  ) == (size == 199)
 }

@@ -3,7 +3,7 @@
 import server/saved_state { Tx }
 import ../share/checker
 import ./roles { Role }
-import ./state { Edition, Exercise, QuestionKey, State, inside }
+import ./state { Class, Edition, Exercise, QuestionKey, State, inside, max_members }
 
 pub fn for_writing(before: State, after: State, edit tx: Tx) {
   exercises = after.exercises
@@ -83,6 +83,44 @@ pub fn for_practice(before: State, after: State, edit tx: Tx) {
     and answers.all_new_values(before.answers, row => row.owner, id => id == tx.user_id)
   kept_own_work = tx.keeps_rule("nobody practices in someone else's name", own_work)
   proved require kept_own_work
+}
+
+pub fn for_classes(before: State, after: State, edit tx: Tx) {
+  State { classes, memberships, .. } = after
+
+  only_tutors = classes.all_changes(before.classes, (_, was, now) => {
+    (was is none or is_run_by(was, tx.user_id, tx.role))
+      and (now is none or is_run_by(now, tx.user_id, tx.role))
+  })
+
+  kept_only_tutors = tx.keeps_rule("only its tutor makes, changes or deletes a class", only_tutors)
+  proved require kept_only_tutors
+
+  by_choice = memberships.all_changes(before.memberships, (key, _, now) => {
+    class = before.classes.get(key.0)
+    if now is none {
+      return key.1 == tx.user_id or is_run_by(class, tx.user_id, tx.role)
+    }
+
+    key.1 == tx.user_id and class is some(joined) and joined.tutor_id != tx.user_id
+  })
+
+  kept_by_choice = tx.keeps_rule(
+    "people join someone else's class by themselves, and only its tutor removes them",
+    by_choice,
+  )
+  proved require kept_by_choice
+
+  has_room = memberships.all_changes(before.memberships, (key, _, now) => {
+    now is none or memberships.count_under(key.0) <= max_members
+  })
+
+  kept_has_room = tx.keeps_rule("a class holds 200", has_room)
+  proved require kept_has_room
+}
+
+fn is_run_by(class: Class?, user_id: Str, rank: Int) -> Bool {
+  rank >= Role.tutor.rank() and class?.tutor_id == user_id
 }
 
 pub spec fn deals_what_is_published(before: State, after: State) -> Bool {
