@@ -88,7 +88,7 @@ test "a visitor sees what the app does, and joins as a student" with scenarios, 
       == ["Wording divides by zero", "Answer and Wrong choice 1 are equal", "Usable", "Usable"]
     expect tab.is_visible("العربية")
     join_by_form(tab, "salma")
-    expect tab.texts(css("nav a")) == ["Practice", "Progress"]
+    expect tab.texts(css("nav a")) == ["Practice", "Progress", "Classes"]
     tab.click("Your account")
     tab.click("Sign out")
     expect tab.is_visible("Sign in")

@@ -106,6 +106,36 @@
   "site/src/check_report.Say.usable: {count, plural, =0 {No usable questions} one {# usable question} other {# usable questions}}": "{count, plural, zero {لا توجد أسئلة صالحة} one {سؤال واحد صالح} two {سؤالان صالحان} few {# أسئلة صالحة} many {# سؤالًا صالحًا} other {# سؤال صالح}}",
   "site/src/choice_row.Say.right: Right": "صحيح",
   "site/src/choice_row.Say.wrong: Wrong": "خطأ",
+  "site/src/class_screen.Say.code: Students join with the code": "ينضم الطلاب بالرمز",
+  "site/src/class_screen.Say.delete_class: Delete the class": "حذف الفصل",
+  "site/src/class_screen.Say.delete_it: Delete this class, and cancel all of its homework? That can't be undone.": "هل تحذف هذا الفصل وتلغي كل واجباته؟ لا يمكن التراجع عن ذلك.",
+  "site/src/class_screen.Say.members: Members": "الأعضاء",
+  "site/src/class_screen.Say.name: Name": "الاسم",
+  "site/src/class_screen.Say.no_members: Nobody has joined yet. Give your students the code.": "لم ينضم أحد بعد. أعطِ طلابك الرمز.",
+  "site/src/class_screen.Say.remove: Remove": "إخراج",
+  "site/src/class_screen.Say.remove_it: Remove {name}? They can rejoin unless you also replace the code.": "هل تُخرج {name} من الفصل؟ يمكنه الانضمام من جديد ما لم تغيّر الرمز أيضًا.",
+  "site/src/class_screen.Say.remove_this: Remove {name}": "إخراج {name}",
+  "site/src/class_screen.Say.rename: Rename": "تغيير الاسم",
+  "site/src/class_screen.Say.replace_code: Replace the code": "تغيير الرمز",
+  "site/src/class_screen.Say.replace_it: Replace the code? The old one stops working, and members stay.": "هل تغيّر الرمز؟ يتوقف الرمز القديم عن العمل، ويبقى الأعضاء.",
+  "site/src/class_screen.Say.save: Save": "حفظ",
+  "site/src/classes_screen.Say.code: Class code": "رمز الفصل",
+  "site/src/classes_screen.Say.create: Make a class": "أنشئ فصلًا",
+  "site/src/classes_screen.Say.find: Find the class": "ابحث عن الفصل",
+  "site/src/classes_screen.Say.join: Join the class": "انضم إلى الفصل",
+  "site/src/classes_screen.Say.joined: Classes that you're in": "الفصول التي انضممت إليها",
+  "site/src/classes_screen.Say.leave: Leave": "مغادرة",
+  "site/src/classes_screen.Say.leave_it: Leave {name}? You keep your rounds, and its tutor no longer sees them.": "هل تغادر {name}؟ تبقى جولاتك لك، ولا يراها معلم الفصل بعد ذلك.",
+  "site/src/classes_screen.Say.leave_this: Leave {name}": "مغادرة {name}",
+  "site/src/classes_screen.Say.members: {count, plural, =0 {No members} one {# member} other {# members}}": "{count, plural, zero {لا أعضاء} one {عضو واحد} two {عضوان} few {# أعضاء} many {# عضوًا} other {# عضو}}",
+  "site/src/classes_screen.Say.new_name: New class's name": "اسم الفصل الجديد",
+  "site/src/classes_screen.Say.none_joined: To get a tutor's homework, ask them for their class's code.": "لتصلك واجبات معلمك، اطلب منه رمز فصله.",
+  "site/src/classes_screen.Say.none_taught: Make a class, and give its code to your students.": "أنشئ فصلًا، وأعطِ طلابك رمزه.",
+  "site/src/classes_screen.Say.run_by: Taught by {tutor}": "المعلم: {tutor}",
+  "site/src/classes_screen.Say.taught: Classes that you teach": "الفصول التي تدرّسها",
+  "site/src/classes_screen.Say.title: Classes": "الفصول",
+  "site/src/classes_screen.Say.warning: If you join, this tutor will see your name and your homework answers. Your practice stays private.": "إن انضممت فسيرى هذا المعلم اسمك وإجاباتك في الواجبات. أما تدريبك فيبقى خاصًا بك.",
+  "site/src/classes_screen.Say.welcome: You're in the class. Its homework is on your Practice screen.": "انضممت إلى الفصل. تجد واجباته في صفحة «تدرّب».",
   "site/src/editor_screens.Say.cancel: Cancel": "إلغاء",
   "site/src/editor_screens.Say.edit_subtitle: Students won't see your changes until an editor has published them.": "لن يرى الطلاب تعديلاتك حتى ينشرها محرر.",
   "site/src/editor_screens.Say.edit_title: Revise the exercise": "تعديل التمرين",
@@ -179,6 +209,7 @@
   "site/src/labels.Say.topic: {topic, select, arithmetic {Arithmetic} fractions {Fractions} percentages {Percentages} algebra {Algebra} geometry {Geometry} other {Statistics}}": "{topic, select, arithmetic {الحساب} fractions {الكسور} percentages {النسبة المئوية} algebra {الجبر} geometry {الهندسة} other {الإحصاء}}",
   "site/src/layout.Say.account: Your account": "حسابك",
   "site/src/layout.Say.brand: Masael": "مسائل",
+  "site/src/layout.Say.classes: Classes": "الفصول",
   "site/src/layout.Say.exercises: My exercises": "تماريني",
   "site/src/layout.Say.people: People": "الأعضاء",
   "site/src/layout.Say.practice: Practice": "تدرّب",
@@ -263,6 +294,7 @@
   "site/src/sign_in.Say.again: Sign in again": "سجّل الدخول من جديد",
   "site/src/sign_in.Say.as_visitor: Continue as a visitor": "المتابعة دون تسجيل الدخول",
   "site/src/sign_in.Say.back: Back": "رجوع",
+  "site/src/sign_in.Say.code: Code": "الرمز",
   "site/src/sign_in.Say.code_sent: We've emailed you a code.": "أرسلنا رمزًا إلى بريدك.",
   "site/src/sign_in.Say.create_account: Create an account": "إنشاء حساب",
   "site/src/sign_in.Say.ended: Your session has ended.": "انتهت جلستك.",
@@ -339,6 +371,7 @@
   "text: Keep this to 20 characters.": "لا تتجاوز ٢٠ حرفًا.",
   "text: Keep this to 200 characters.": "لا تتجاوز ٢٠٠ حرف.",
   "text: Keep this to 500 characters.": "لا تتجاوز ٥٠٠ حرف.",
+  "text: No class has that code. Check it with your tutor.": "لا يوجد فصل بهذا الرمز. تأكد منه مع معلمك.",
   "text: Notifications": "الإشعارات",
   "text: OK": "موافق",
   "text: Only a published exercise has worksheets.": "أوراق العمل للتمارين المنشورة فقط.",
@@ -362,6 +395,7 @@
   "text: That account has been disabled.": "هذا الحساب موقوف.",
   "text: That account needs a code to sign in, and this page can't take one.": "يحتاج هذا الحساب رمزًا للدخول، ولا تدعم هذه الصفحة ذلك.",
   "text: That changed just as you pressed it, so nothing was done. Please check it and press again.": "تغيّر ذلك لحظة ضغطك، فلم يُنفّذ شيء. راجعه واضغط مرة أخرى.",
+  "text: That class can't be found. It may have been deleted.": "تعذّر العثور على هذا الفصل. ربما حُذف.",
   "text: That code is wrong or has expired.": "الرمز خاطئ أو انتهت صلاحيته.",
   "text: That could be two numbers. Write {whole} or {decimal}.": "يحتمل هذا عددين. اكتب {whole} أو {decimal}.",
   "text: That didn't get through, and wasn't saved. Please try again.": "لم يصل ذلك ولم يُحفظ. حاول مرة أخرى.",
@@ -405,6 +439,7 @@
   "text: This browser is too old for this page, so parts of it may not work.": "هذا المتصفح قديم، فقد لا تعمل أجزاء من الصفحة.",
   "text: This changed to “{text}” while you were editing.": "تغيّر هذا إلى «{text}» أثناء تعديلك.",
   "text: This changed while you were editing.": "تغيّر هذا أثناء تعديلك.",
+  "text: This class is full. It holds 200.": "هذا الفصل مكتمل. يتسع لـ٢٠٠ عضو.",
   "text: This device can't store all of your changes, so keep this page open.": "لا يستطيع هذا الجهاز تخزين كل تعديلاتك، فاترك الصفحة مفتوحة.",
   "text: This exercise has been revised since you opened it. Read it again first.": "عُدّل هذا التمرين بعد أن فتحته. اقرأه من جديد أولًا.",
   "text: This exercise has no usable questions yet.": "ليس في هذا التمرين أسئلة صالحة بعد.",
@@ -435,6 +470,7 @@
   "text: Use up to 6 blanks.": "استخدم ٦ فراغات على الأكثر.",
   "text: Waiting for the server. Please keep this page open.": "بانتظار الخادم. اترك الصفحة مفتوحة.",
   "text: What you had typed here has been put back.": "استُعيد ما كنت قد كتبته هنا.",
+  "text: You can't join your own class.": "لا يمكنك الانضمام إلى فصلك.",
   "text: You don't have enough storage left for that.": "لم تبق لديك مساحة كافية لذلك.",
   "text: You need an invitation to join.": "تحتاج دعوة للانضمام.",
   "text: You removed a row.": "حذفت صفًا.",

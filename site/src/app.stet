@@ -5,6 +5,8 @@ import site
 import ./layout { Layout, LobbyFrame }
 import ./account_screen
 import ./catalog_screen
+import ./class_screen
+import ./classes_screen
 import ./editor_screens
 import ./exercise_screen
 import ./exercises_screen

@@ -47,6 +47,9 @@ pub view Shell(children: view()) in Layout {
         <NavLink section="progress" href="/progress">
           <Icon name={icons.trending_up}/>{say(:progress)}
         </NavLink>
+        <NavLink section="classes" href="/classes">
+          <Icon name={icons.school}/>{say(:classes)}
+        </NavLink>
         if @me.abilities.has(:write) {
           <NavLink section="exercises" href="/exercises">
             <Icon name={icons.square_function}/>{say(:exercises)}
@@ -111,6 +114,7 @@ table Say         | text: Literal? {
   brand           | `Masael`
   practice        | `Practice`
   progress        | `Progress`
+  classes         | `Classes`
   exercises       | `My exercises`
   review          | `Review`
   people          | `People`
