@@ -6,7 +6,7 @@ import server/backend { User }
 import server/private_rows { Private }
 import ./question { Question }
 import ./roles { Role }
-import ./state { Answer, Class, Exercise, Round, State, inside }
+import ./state { Answer, Class, Exercise, Homework, Round, State, inside }
 
 pub type Ability = write | teach | review | manage_people
 
@@ -108,6 +108,22 @@ pub fn joined_classes(db: State, user: User) -> List<(Text, Class)> {
   db.memberships.all_with_key(it => it.member, user.id).keys().map(((id, _)) => {
     (copy id, db.classes.get(id) else panic("a class's members go with it"))
   })
+}
+
+// ## Homework
+
+pub fn own_homework(db: State, user: User, id: Str) -> Homework {
+  permit(user, :teach)
+  if db.homework.get(id) is some(assigned)
+      and db.classes.get(assigned.class_id)?.tutor_id == user.id {
+    return assigned
+  }
+
+  fail no_such_homework()
+}
+
+fn no_such_homework() -> calls.CallError {
+  calls.not_found("That homework can't be found. It may have been cancelled.")
 }
 
 // ## Rounds

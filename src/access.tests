@@ -6,6 +6,7 @@ import ../share/template { Template }
 import ./account { joined, signed_in }
 import ./classes { class_of, code_of }
 import ./exercises
+import ./homework { set_for_tomorrow }
 import ./main { play }
 import ./people { invited }
 import ./practice
@@ -22,6 +23,7 @@ test "each route keeps users apart" with scenarios {
     :shared_reply("/_calls/catalog/offers"),
     :shared_reply("/_calls/exercises/may_write"),  // It returns nothing.
     :shared_input("/_calls/practice/start", "exercise_id"),
+    :shared_input("/_calls/homework/set", "exercise_id"),
     :shared_input("/_calls/membership/*", "code"),  // A code works for whoever has it.
   ])
 }
@@ -113,6 +115,7 @@ fn set_up_users(name: Str) -> Customer {
 
   class_id = class_of(tutor, [student], "Class of {name}")
   _ = student.send(Server.membership.invitation(code_of(tutor, class_id)))
+  _ = set_for_tomorrow(tutor, class_id, on_offer, 2)
   _ = class_of(leaver, [tutor], "Staff room of {name}")
   Customer {
     people: [tutor, copy student],

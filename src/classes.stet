@@ -5,6 +5,7 @@ import fields
 import server/backend { After, Tx, User }
 import ./access
 import ./account
+import ./homework
 import ./state { Class, State }
 
 pub type ClassName = state.ClassName
@@ -83,6 +84,7 @@ export mutation remove_member(user: User, edit db: State, id: Text, member_id: T
 
 export mutation delete(user: User, edit db: State, id: Text) {
   _ = access.own_class(db, user, id)
+  homework.cancel_all(edit db, id)
   _ = db.memberships.remove_range(:under(id))
   db.classes.remove(id)
 }

@@ -8,6 +8,7 @@ import ./account
 import ./catalog
 import ./classes
 import ./exercises
+import ./homework
 import ./membership
 import ./practice
 import ./progress
@@ -32,6 +33,7 @@ pub type Query =
   | class(Text)
   | invitation(Text)
   | joined
+  | homework(Text)
 
 type Reply =
   | profile(account.Profile)
@@ -46,6 +48,7 @@ type Reply =
   | class(classes.Register)
   | invitation(membership.Invitation)
   | joined(List<membership.Joined>)
+  | homework(List<homework.Listed>)
 
 fn reply_to(db: State, user: User, asked: Query) -> Reply {
   match asked {
@@ -62,6 +65,7 @@ fn reply_to(db: State, user: User, asked: Query) -> Reply {
     :class(id) => :class(classes.register(user, db, id))
     :invitation(code) => :invitation(membership.invitation(user, db, code))
     :joined => :joined(membership.joined(user, db))
+    :homework(id) => :homework(homework.of_class(user, db, id))
   }
 }
 

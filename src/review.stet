@@ -4,6 +4,7 @@ import server/backend { Tx, User }
 import ../share/checker
 import ./access
 import ./exercises { Listed, Version }
+import ./homework
 import ./roles { Role }
 import ./state { Edition, Exercise, Remark, State }
 
@@ -105,4 +106,5 @@ export mutation withdraw(
   exercise.changed_at = tx.now
   db.exercises.put(id, exercise)
   db.editions.remove(id)
+  homework.withdraw_all(edit db, id)
 }

@@ -6,6 +6,7 @@ import ./account_mail
 import ./catalog
 import ./classes
 import ./exercises
+import ./homework
 import ./membership
 import ./people
 import ./practice
@@ -27,6 +28,7 @@ pub fn add(edit router: backend.Router) {
   catalog.add_routes(edit router)
   classes.add_routes(edit router)
   exercises.add_routes(edit router)
+  homework.add_routes(edit router)
   membership.add_routes(edit router)
   people.add_routes(edit router)
   practice.add_routes(edit router)

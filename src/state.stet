@@ -111,6 +111,36 @@ pub MembershipIndexes is store.Indexes<MemberKey, Membership> {
   fn add_keys(edit self, key: MemberKey, _membership: Membership) { @member.add(key.1) }
 }
 
+pub type HomeworkSize = Int where 1 <= it <= 30, "Choose from 1 to 30 questions."
+
+// Cancelling it removes the row. `is_withdrawn` stays true if its exercise is published again.
+pub data Homework {
+  class_id: Text,
+  exercise_id: Text,
+  revision: Int,
+  title: Text,
+  size: HomeworkSize,
+  due: Moment,
+  is_withdrawn: Bool = false,
+}
+
+// An exercise's id, and one of its revisions.
+pub type EditionKey = (Text, Int)
+
+pub data HomeworkIndexes {
+  class: store.Index<Text>,
+  exercise: store.Index<Text>,
+  open_edition: store.Index<EditionKey>,
+}
+
+pub HomeworkIndexes is store.Indexes<Text, Homework> {
+  fn add_keys(edit self, _id: Text, assigned: Homework) {
+    @class.add(assigned.class_id)
+    @exercise.add(assigned.exercise_id)
+    if not assigned.is_withdrawn { @open_edition.add((assigned.exercise_id, assigned.revision)) }
+  }
+}
+
 // A claim may look inside anyone's row, since it never runs.
 pub spec fn inside<T: Copy>(row: Private<T>?) -> T? {
   stored = try row
@@ -132,6 +162,10 @@ pub type State {
   pub classes: store.Table<Text, Class, store.InMemory, ClassIndexes> = store.Table(),
   pub memberships: store.Table<MemberKey, Membership, store.InMemory, MembershipIndexes> =
     store.Table(),
+  pub homework: store.Table<Text, Homework, store.InMemory, HomeworkIndexes> = store.Table(),
+
+  // What homework is dealt from, since a newer revision takes the place of the one in `editions`.
+  pub set_editions: store.Table<EditionKey, Edition> = store.Table(),
 }
 
 pub State is store.Tables
@@ -182,6 +216,8 @@ pub State is saved_state.Stored {
       answers,
       classes: _,
       memberships: _,
+      homework: _,
+      set_editions: _,
     } = after
 
     only_own_name = names.all_changes(before.names, (member_id, _, _) => member_id == tx.user_id)
@@ -194,6 +230,7 @@ pub State is saved_state.Stored {
     state_rules.for_publishing(before, after, edit tx)
     state_rules.for_practice(before, after, edit tx)
     state_rules.for_classes(before, after, edit tx)
+    state_rules.for_homework(before, after, edit tx)
 
     // These two look inside private rows, so they can't be in a function that a query could call.
     of_published = rounds.all_changes(before.rounds, (_, _, now) => {

@@ -7,7 +7,7 @@ fn exercise_by(author_id: Str) -> Exercise {
 }
 
 // Tarek has submitted an exercise, and an older one is published. Salma has answered the first of
-// her two questions, and is in his class.
+// her two questions, and is in his class, which has the older one as homework.
 fn sample_state() -> State {
   var sample = State {}
   sample.exercises.insert("bread", exercise_by("tarek"))
@@ -21,6 +21,8 @@ fn sample_state() -> State {
   sample.answers.insert(("round", 0), answer_by("salma", 0, dealt(1).choices[0].source))
   sample.classes.insert("prep", class_by("tarek"))
   sample.memberships.insert(("prep", "salma"), membership)
+  sample.homework.insert("sums", sums)
+  sample.set_editions.insert(("older", 1), good_edition())
   sample
 }
 
@@ -211,4 +213,54 @@ test "a class holds 200" {
     db => db.memberships.put(("prep", "omar"), membership),
     before,
   ) == (size == 199)
+}
+
+const sums = Homework {
+  class_id: "prep",
+  exercise_id: "older",
+  revision: 1,
+  title: "Sums",
+  size: 2,
+  due: Moment.epoch(),
+}
+
+fn may_save(user_id: Str, role: Role, id: Str, assigned: Homework) -> Bool {
+  is_allowed(user_id, role, db => db.homework.put(id, assigned))
+}
+
+test "only its class's tutor sets or cancels homework, and its only change is to be withdrawn" {
+  expect may_save("tarek", :tutor, "new", sums)
+  expect not may_save("tarek", :student, "new", sums) and not may_save("hoda", :admin, "new", sums)
+  expect is_allowed("tarek", :tutor, db => db.homework.remove("sums"))
+  expect not is_allowed("hoda", :admin, db => db.homework.remove("sums"))
+
+  withdrawn = Homework { ..sums, is_withdrawn: true }
+  expect may_save("eman", :editor, "sums", withdrawn)
+  expect not may_save("tarek", :tutor, "sums", withdrawn)
+  expect not may_save("tarek", :admin, "sums", Homework { ..withdrawn, size: 3 })
+
+  var before = sample_state()
+  before.homework.put("sums", withdrawn)
+  expect not is_allowed("tarek", :admin, db => db.homework.put("sums", sums), before)
+}
+
+test "homework is set from the published revision" {
+  expect not may_save("tarek", :tutor, "new", Homework { ..sums, revision: 2 })
+  expect not may_save("tarek", :tutor, "new", Homework { ..sums, exercise_id: "bread" })
+}
+
+test "what homework is dealt from is a copy of what was published" {
+  var before = sample_state(), short = good_edition()
+  _ = short.variants.pop()
+  expect not is_allowed("tarek", :tutor, db => db.set_editions.put(("older", 1), short))
+
+  before.set_editions.remove(("older", 1))
+  for (revision, edition, is_copy) in [
+    (1, good_edition(), true),
+    (2, good_edition(), false),
+    (1, short, false),
+  ] {
+    key = (Text("older"), revision)
+    expect is_allowed("tarek", :tutor, db => db.set_editions.put(key, edition), before) == is_copy
+  }
 }

@@ -3,7 +3,7 @@
 import server/saved_state { Tx }
 import ../share/checker
 import ./roles { Role }
-import ./state { Class, Edition, Exercise, QuestionKey, State, inside, max_members }
+import ./state { Class, Edition, Exercise, Homework, QuestionKey, State, inside, max_members }
 
 pub fn for_writing(before: State, after: State, edit tx: Tx) {
   exercises = after.exercises
@@ -117,6 +117,41 @@ pub fn for_classes(before: State, after: State, edit tx: Tx) {
 
   kept_has_room = tx.keeps_rule("a class holds 200", has_room)
   proved require kept_has_room
+}
+
+pub fn for_homework(before: State, after: State, edit tx: Tx) {
+  State { homework, set_editions, .. } = after
+
+  only_tutors = homework.all_changes(before.homework, (_, was, now) => match (was, now) {
+    (some(earlier), some(later)) => tx.role >= Role.editor.rank()
+      and later == Homework { ..earlier, is_withdrawn: true }
+    (some(it), none) | (none, some(it)) =>
+      is_run_by(before.classes.get(it.class_id), tx.user_id, tx.role)
+    (none, none) => true
+  })
+
+  kept_only_tutors = tx.keeps_rule(
+    "only its class's tutor sets or cancels homework, and its only change is to be withdrawn",
+    only_tutors,
+  )
+  proved require kept_only_tutors
+
+  of_published = homework.all_changes(before.homework, (_, was, now) => {
+    (none, some(new)) = (was, now) else return true
+    before.editions.read(new.exercise_id, edition => edition.revision) == new.revision
+  })
+
+  kept_of_published = tx.keeps_rule("homework is set from the published revision", of_published)
+  proved require kept_of_published
+
+  true_copies = set_editions.all_changes(before.set_editions, (key, was, now) => {
+    edition = now else return true
+    was is none and edition.revision == key.1 and before.editions.get(key.0) == edition
+  })
+
+  kept_true_copies =
+    tx.keeps_rule("what homework is dealt from is a copy of what was published", true_copies)
+  proved require kept_true_copies
 }
 
 fn is_run_by(class: Class?, user_id: Str, rank: Int) -> Bool {

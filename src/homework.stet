@@ -1,0 +1,85 @@
+// Setting homework for a class, and cancelling it.
+import calls
+import fields
+import server/backend { Tx, User }
+import ./access
+import ./state { Homework, State }
+
+pub type HomeworkSize = state.HomeworkSize
+
+pub data Listed { key id: Text, title: Text, size: Int, due: Moment, is_withdrawn: Bool }
+
+pub Listed is fields.Fields
+
+pub fn listed(id: Str, assigned: Homework) -> Listed {
+  Homework { title, size, due, is_withdrawn, .. } = assigned
+  Listed { id, title, size, due, is_withdrawn }
+}
+
+// The earliest due comes first.
+export query of_class(user: User, db: State, id: Text) -> List<Listed> {
+  _ = access.own_class(db, user, id)
+  set_for(db, id).sorted_by(it => it.due)
+}
+
+fn set_for(db: State, class_id: Str) -> List<Listed> {
+  rows = db.homework.all_with_key(it => it.class, class_id).to_list()
+  rows.map(((id, assigned)) => listed(id, assigned))
+}
+
+// Returns the homework's id.
+export mutation set(
+  user: User,
+  edit db: State,
+  edit tx: Tx,
+  class_id: Text,
+  exercise_id: Text,
+  size: HomeworkSize,
+  due: Moment,
+) -> Text {
+  _ = access.own_class(db, user, class_id)
+  edition =
+    db.editions.get(exercise_id) else fail calls.not_found("This exercise is no longer published.")
+  if size > edition.variants.size {
+    fail calls.invalid("This exercise doesn't have that many questions.", field: "size")
+  }
+
+  if due <= tx.now {
+    fail calls.invalid("Choose a time in the future.", field: "due")
+  }
+
+  (id, revision, title) = (tx.new_id(), edition.revision, copy edition.template.title)
+  db.homework.insert(id, Homework { class_id, exercise_id, revision, title, size, due })
+  if not db.set_editions.has((exercise_id, revision)) {
+    db.set_editions.insert((exercise_id, revision), edition)
+  }
+
+  id
+}
+
+export mutation cancel(user: User, edit db: State, id: Text) {
+  _ = access.own_homework(db, user, id)
+  remove(edit db, id)
+}
+
+// This is for a class that's being deleted.
+pub fn cancel_all(edit db: State, class_id: Str) {
+  for id in db.homework.all_with_key(it => it.class, class_id).keys() { remove(edit db, id) }
+}
+
+fn remove(edit db: State, id: Str) {
+  Homework { exercise_id, revision, .. } = db.homework.get(id) else return
+  db.homework.remove(id)
+  if db.homework.count_by(it => it.open_edition, (exercise_id, revision)) == 0 {
+    db.set_editions.remove((exercise_id, revision))
+  }
+}
+
+// This is for an exercise that's being withdrawn.
+pub fn withdraw_all(edit db: State, exercise_id: Str) {
+  for id in db.homework.all_with_key(it => it.exercise, exercise_id).keys() {
+    _ = db.homework.update(id, assigned => { assigned.is_withdrawn = true })
+  }
+
+  _ = db.set_editions.remove_range(:under(exercise_id))
+}

@@ -1,0 +1,116 @@
+import server/scenarios { TestClient, checkpoint, stored_rows }
+import ../share/examples { blank, mistake }
+import ../share/template { Template }
+import ./classes { class_of }
+import ./exercises { editor, latest, tutor }
+import ./main { play }
+import ./review { published, republish, submitted }
+
+with scenarios
+
+// It has 12 questions.
+pub const times_tables = Template {
+  title: "Times tables",
+  wording: `What is {a} × {b}?`,
+  blanks: [blank(1, "a", 3, 5), blank(2, "b", 6, 9)],
+  answer: "a*b",
+  mistakes: [mistake(1, "a+b", "You added."), mistake(2, "a*b - a", `You're one {a} short.`)],
+}
+
+// It has 8.
+pub const harder_tables = Template {
+  ..times_tables,
+  blanks: [blank(1, "a", 11, 12), blank(2, "b", 6, 9)],
+}
+
+pub fn from_now(time: Duration) -> Moment {
+  Moment.epoch() + Duration.from_ms(checkpoint().at) + time
+}
+
+pub fn set_for_tomorrow(
+  teacher: TestClient,
+  class_id: Str,
+  exercise_id: Str,
+  size: HomeworkSize = 5,
+) -> Text {
+  teacher.send(Server.homework.set(class_id, exercise_id, size, from_now(24h)))
+}
+
+pub fn withdraw(reviewer: TestClient, exercise_id: Str) {
+  reviewer.send(Server.review.withdraw(latest(reviewer, exercise_id), "a*b - a is too close."))
+}
+
+pub fn publish_again(author: TestClient, reviewer: TestClient, exercise_id: Str) {
+  author.send(Server.exercises.submit(latest(author, exercise_id)))
+  reviewer.send(Server.review.publish(latest(reviewer, exercise_id)))
+}
+
+test "homework is 1 to 30 of a published exercise's questions, and is due in the future" {
+  play(() => {
+    (tarek, eman) = (tutor(), editor())
+    (class_id, tables) = (class_of(tarek, []), published(tarek, eman, times_tables))
+    large = published(tarek, eman, examples.sale_price)
+    for (exercise_id, size, status) in [
+      (tables, 0, 400), (tables, 1, 200), (tables, 12, 200), (tables, 13, 400),
+      (large, 30, 200), (large, 31, 400), (submitted(tarek), 1, 404),
+    ] {
+      ids = "\"class_id\":\"{class_id}\",\"exercise_id\":\"{exercise_id}\""
+      body = "\{{ids},\"size\":{size},\"due\":\"{from_now(24h)}\"}"
+      expect tarek.post("/_calls/homework/set", body).status() == status
+    }
+
+    expect tarek.send(Server.homework.set(class_id, tables, 5, from_now(-1m))) fails e
+      and e.message.contains("future")
+    _ = tarek.send(Server.homework.set(class_id, tables, 5, from_now(1m)))
+    expect tarek.send(Server.homework.of_class(class_id)).map(it => it.size) == [5, 1, 12, 30]
+  })
+}
+
+test "only a class's tutor sets, lists or cancels its homework" {
+  play(() => {
+    (tarek, eman) = (tutor(), editor())
+    (class_id, tables) = (class_of(tarek, [eman]), published(tarek, eman, times_tables))
+    id = set_for_tomorrow(tarek, class_id, tables)
+    expect set_for_tomorrow(eman, class_id, tables) fails e and e.kind is :not_found
+    expect eman.send(Server.homework.of_class(class_id)) fails e and e.kind is :not_found
+    expect eman.send(Server.homework.cancel(id)) fails e and e.kind is :not_found
+    tarek.send(Server.homework.cancel(id))
+    expect tarek.send(Server.homework.of_class(class_id)).is_empty()
+  })
+}
+
+test "withdrawing an exercise withdraws its homework of every revision for good, and no other" {
+  play(() => {
+    (tarek, eman) = (tutor(), editor())
+    (class_id, tables) = (class_of(tarek, []), published(tarek, eman, times_tables))
+    _ = set_for_tomorrow(tarek, class_id, tables)
+    republish(tarek, eman, tables, harder_tables)
+    _ = set_for_tomorrow(tarek, class_id, tables)
+    _ = set_for_tomorrow(tarek, class_id, published(tarek, eman), 3)
+
+    withdraw(eman, tables)
+    publish_again(tarek, eman, tables)
+    _ = set_for_tomorrow(tarek, class_id, tables)
+    expect tarek.send(Server.homework.of_class(class_id)).map(it => it.is_withdrawn)
+      == [true, true, false, false]
+  })
+}
+
+test "a revision's set is kept once, for as long as any homework can be dealt from it" {
+  play(() => {
+    (tarek, eman) = (tutor(), editor())
+    tables = published(tarek, eman, times_tables)
+    (first, second) = (class_of(tarek, []), class_of(tarek, []))
+    id = set_for_tomorrow(tarek, first, tables)
+    for _ in 0..2 { _ = set_for_tomorrow(tarek, second, tables) }
+    expect stored_rows("set_editions").size == 1
+    tarek.send(Server.homework.cancel(id))
+    expect stored_rows("set_editions").size == 1
+    tarek.send(Server.classes.delete(second))
+    expect stored_rows("set_editions").is_empty() and stored_rows("homework").is_empty()
+
+    _ = set_for_tomorrow(tarek, first, tables)
+    withdraw(eman, tables)
+    expect stored_rows("set_editions").is_empty()
+  })
+}
