@@ -3,7 +3,13 @@
 import ./passage { Piece }
 
 // `picked` and `right` are positions among the choices.
-pub data Marking { picked: Int, right: Int, feedback: List<Piece>, solution: List<Piece> }
+pub data Marking {
+  picked: Int,
+  right: Int,
+  feedback: List<Piece>,
+  solution: List<Piece>,
+  is_late: Bool,
+}
 
 // Until it has a marking, nothing here tells one choice from another.
 pub data ShownQuestion { wording: List<Piece>, choices: List<List<Piece>>, marking: Marking? }

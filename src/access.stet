@@ -122,6 +122,21 @@ pub fn own_homework(db: State, user: User, id: Str) -> Homework {
   fail no_such_homework()
 }
 
+pub fn homework_to_do(db: State, user: User, id: Str) -> (Homework, Class) {
+  if db.homework.get(id) is some(assigned)
+      and is_member(db, user, assigned.class_id)
+      and db.classes.get(assigned.class_id) is some(class) {
+    return (assigned, class)
+  }
+
+  fail no_such_homework()
+}
+
+// Returns none if they haven't started it.
+pub fn own_round_id(db: State, user: User, homework_id: Str) -> Text? {
+  db.homework_rounds.get((homework_id, user.id))
+}
+
 fn no_such_homework() -> calls.CallError {
   calls.not_found("That homework can't be found. It may have been cancelled.")
 }

@@ -12,6 +12,7 @@ import ./people { invited }
 import ./practice
 import ./review { published }
 import ./membership
+import ./assignments
 
 // This fails if a user can see or change what's another's, or use what's only for staff. It finds
 // each export by itself, and the list is what the app is meant to share.
@@ -115,8 +116,9 @@ fn set_up_users(name: Str) -> Customer {
 
   class_id = class_of(tutor, [student], "Class of {name}")
   _ = student.send(Server.membership.invitation(code_of(tutor, class_id)))
-  _ = set_for_tomorrow(tutor, class_id, on_offer, 2)
-  _ = class_of(leaver, [tutor], "Staff room of {name}")
+  homework_id = set_for_tomorrow(tutor, class_id, on_offer, 2)
+  student.send(Server.practice.answer(student.send(Server.assignments.start(homework_id)), 0, 0))
+  _ = set_for_tomorrow(leaver, class_of(leaver, [tutor], "Staff room of {name}"), on_offer, 2)
   Customer {
     people: [tutor, copy student],
     staff: [copy admin],

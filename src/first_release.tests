@@ -4,9 +4,12 @@ import server/scenarios { TestClient, anonymous, checkpoint }
 import ../share/examples { blank, mistake }
 import ../share/passage { plain }
 import ../share/template { Template }
-import ./account { mailed_code, signed_in }
+import ./account { joined, mailed_code, signed_in }
+import ./assignments
 import ./catalog
+import ./classes { class_of }
 import ./exercises { editor }
+import ./homework { set_for_tomorrow }
 import ./main { play_on }
 import ./practice
 import ./progress
@@ -62,9 +65,10 @@ test "a saved exercise opens as it was typed, with zero allowed" {
 test "a saved round keeps its marks" {
   as_tarek(tarek => {
     [score] = tarek.send(Server.progress.history()) else panic("he has one round")
-    expect (score.size, score.answered, score.right) == (4, 2, 1)
+    expect (score.size, score.answered, score.right) == (4, 2, 1) and score.class_name is none
     questions = tarek.send(Server.practice.round(score.id)).questions
     expect questions.map(it => it.marking?.right) == [1, 0, none, none]
+    expect questions.map(it => it.marking?.is_late) == [false, false, none, none]
     expect plain(questions[3].wording) == "Write 21 as a fraction."
   })
 }
@@ -97,5 +101,15 @@ test "publishing a new revision renews a set, and its rounds stay" {
     republish(tarek, editor(), id, Template { ..saved, allows_zero: false })
     expect tarek.send(Server.catalog.offers()).map(offer => offer.questions) == [3]
     expect tarek.send(Server.progress.history()).map(score => score.size) == [4]
+  })
+}
+
+test "a published set can be homework, with all the questions that it had" {
+  as_tarek(tarek => {
+    salma = joined("salma")
+    id = set_for_tomorrow(tarek, class_of(tarek, [salma]), id_of(tarek, "Mixed numbers"), 4)
+    expect salma.send(
+      Server.practice.round(salma.send(Server.assignments.start(id)))
+    ).questions.size == 4
   })
 }

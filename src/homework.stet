@@ -22,7 +22,7 @@ export query of_class(user: User, db: State, id: Text) -> List<Listed> {
   set_for(db, id).sorted_by(it => it.due)
 }
 
-fn set_for(db: State, class_id: Str) -> List<Listed> {
+pub fn set_for(db: State, class_id: Str) -> List<Listed> {
   rows = db.homework.all_with_key(it => it.class, class_id).to_list()
   rows.map(((id, assigned)) => listed(id, assigned))
 }

@@ -7,7 +7,7 @@ import ../share/recipe
 import ../share/template { Language }
 import ./access
 import ./question { Question, the_answer }
-import ./state { Answer, Round, State, inside }
+import ./state { Answer, Assignment, Edition, Round, State, inside }
 
 const round_size = 10
 
@@ -17,11 +17,14 @@ const rounds_a_day = 100
 // What has become of a round's exercise since it was dealt.
 pub type Since = unchanged | revised | withdrawn
 
+pub data ShownAssignment { class_name: Text, due: Moment }
+
 pub data ShownRound {
   exercise_id: Text,
   title: Text,
   language: Language,
   since: Since,
+  assignment: ShownAssignment?,
   questions: List<ShownQuestion>,
 }
 
@@ -47,6 +50,7 @@ export query round(user: User, db: State, id: Text) -> ShownRound {
     title: saved.title,
     language: saved.language,
     since: since(db, saved),
+    assignment: assignment_of(db, user.id, saved),
     questions: List.filled_by(saved.size, position => {
       shown(access.own_question(db, user, id, position), access.own_answer(db, user, id, position))
     }),
@@ -60,7 +64,8 @@ pub spec fn is_sent_as(sent: ShownQuestion, dealt: Question, given: Answer?) -> 
     and sent.choices == dealt.choices.map(choice => choice.label)
     and match (sent.marking, given) {
       (none, none) => true
-      (some(mark), some(saved)) => mark.picked == saved.picked and is_marking_of(mark, dealt)
+      (some(mark), some(saved)) =>
+        mark.picked == saved.picked and mark.is_late == saved.is_late and is_marking_of(mark, dealt)
       else => false
     }
 }
@@ -81,21 +86,37 @@ pub fn since(db: State, dealt: Round) -> Since {
   if revision == dealt.revision { :unchanged } else { :revised }
 }
 
+// Someone who has left a class isn't told its later names.
+pub fn assignment_of(db: State, student_id: Str, dealt: Round) -> ShownAssignment? {
+  Assignment { class_id, class_name, due, .. } = try dealt.assignment
+  if db.memberships.has((class_id, student_id)) and db.classes.get(class_id) is some(class) {
+    return ShownAssignment { class_name: class.name, due }
+  }
+
+  ShownAssignment { class_name, due }
+}
+
 fn shown(dealt: Question, given: Answer?) -> ShownQuestion {
   claim is_sent_as(result, dealt, given)
 
   ShownQuestion {
     wording: dealt.wording,
     choices: dealt.labels(),
-    marking: given.map(it => marking(dealt, it.picked)),
+    marking: given.map(it => marking(dealt, it.picked, it.is_late)),
   }
 }
 
-fn marking(dealt: Question, picked: Int) -> Marking {
-  claim result.picked == picked and is_marking_of(result, dealt)
+fn marking(dealt: Question, picked: Int, is_late: Bool) -> Marking {
+  claim result.picked == picked and result.is_late == is_late and is_marking_of(result, dealt)
 
   right = dealt.right_position()
-  Marking { picked, right, feedback: dealt.choices[picked].feedback, solution: dealt.solution }
+  Marking {
+    picked,
+    right,
+    feedback: dealt.choices[picked].feedback,
+    solution: dealt.solution,
+    is_late,
+  }
 }
 
 // Returns the round's id. A transaction can't draw a random number, so `Deal.save` does the work.
@@ -109,33 +130,73 @@ Deal is backend.Change {
   fn save(self, user: User, edit db: State, edit tx: Tx) -> Text {
     edition = db.editions.get(@exercise_id)
       else fail calls.not_found("This exercise is no longer published.")
-    recent = access.own_rounds(db, user).count(((_, earlier)) => tx.now - earlier.started_at < 24h)
+    recent = access.own_rounds(db, user).count(((_, earlier)) => {
+      earlier.assignment is none and tx.now - earlier.started_at < 24h
+    })
+
     if recent >= rounds_a_day {
       fail calls.invalid("You've started 100 rounds in a day. Come back tomorrow.")
     }
 
-    (id, questions) =
-      (tx.new_id(), question.deal(edition.recipe(), edition.variants, round_size, @seed))
-    db.rounds.insert((user.id, id), Private(user.id, Round {
-      exercise_id: @exercise_id,
-      revision: edition.revision,
-      title: edition.template.title,
-      topic: edition.template.topic,
-      language: edition.template.language,
-      size: questions.size,
-      started_at: tx.now,
-    }))
+    add_round(user, edit db, edit tx, @exercise_id, edition, round_size, @seed, none)
+  }
+}
 
-    for position, dealt in questions {
-      db.questions.insert((id, position), Private(user.id, dealt))
-    }
+// Deals the user up to `size` questions, and returns the round's id.
+pub fn add_round(
+  user: User,
+  edit db: State,
+  edit tx: Tx,
+  exercise_id: Str,
+  edition: Edition,
+  size: Size,
+  seed: Int,
+  assignment: Assignment?,
+) -> Text {
+  (id, questions) = (tx.new_id(), question.deal(edition.recipe(), edition.variants, size, seed))
+  db.rounds.insert((user.id, id), Private(user.id, Round {
+    exercise_id,
+    revision: edition.revision,
+    title: edition.template.title,
+    topic: edition.template.topic,
+    language: edition.template.language,
+    size: questions.size,
+    started_at: tx.now,
+    assignment,
+  }))
 
-    id
+  for position, dealt in questions { db.questions.insert((id, position), Private(user.id, dealt)) }
+
+  id
+}
+
+// The time is read before the transaction, so that waiting for other saves can't make it late.
+export mutation answer(
+  _user: User,
+  round_id: Text,
+  position: Int,
+  picked: Size,
+) -> After<Pick, ()> {
+  After(Pick { round_id, position, picked, received_at: Clock.now() })
+}
+
+data Pick { round_id: Text, position: Int, picked: Size, received_at: Moment }
+
+Pick is backend.Change {
+  fn save(self, user: User, edit db: State, edit _tx: Tx) {
+    save_answer(user, edit db, @round_id, @position, @picked, @received_at)
   }
 }
 
 // This reads the student's own copy of the question, and never the exercise.
-export mutation answer(user: User, edit db: State, round_id: Text, position: Int, picked: Size) {
+pub fn save_answer(
+  user: User,
+  edit db: State,
+  round_id: Text,
+  position: Int,
+  picked: Size,
+  received_at: Moment,
+) {
   // It's accepted just when it's the student's first pick of one of their own question's choices.
   spec asked = (old db).questions.row((round_id, position))
   claim succeeds
@@ -148,13 +209,21 @@ export mutation answer(user: User, edit db: State, round_id: Text, position: Int
     inside(db.answers.row((round_id, position)))?.picked == picked
   }
 
-  Round { exercise_id, revision, .. } = access.own_round(db, user, round_id)
+  // It's late just when it's for homework, and came after the due time.
+  spec due = inside((old db).rounds.row((user.id, round_id)))?.assignment?.due
+  claim if succeeds {
+    inside(db.answers.row((round_id, position)))?.is_late
+      == (due is some(time) and time < received_at)
+  }
+
+  Round { exercise_id, revision, assignment, .. } = access.own_round(db, user, round_id)
   dealt = access.own_question(db, user, round_id, position)
   choice = dealt.choices.get(picked) else fail calls.invalid("That isn't one of the choices.")
   if db.answers.has((round_id, position)) {
     fail calls.invalid("You've already answered that question, and your first answer stands.")
   }
 
-  given = Answer { picked, source: choice.source, exercise_id, revision }
+  is_late = assignment is some(it) and received_at > it.due
+  given = Answer { picked, source: choice.source, exercise_id, revision, is_late }
   db.answers.insert((round_id, position), Private(user.id, given))
 }

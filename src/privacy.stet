@@ -1,10 +1,11 @@
 // Proves that a reply doesn't depend on what its reader may not know. Each proof makes the real
 // calls on two copies of the data, which differ only in a secret. Nothing calls this code.
-import server/backend { User }
+import server/backend { Now, User }
 import server/private_rows { Private }
 import ../share/template { Template }
 import ./access
 import ./account
+import ./assignments
 import ./catalog
 import ./classes
 import ./exercises
@@ -34,6 +35,7 @@ pub type Query =
   | invitation(Text)
   | joined
   | homework(Text)
+  | unfinished(Now)
 
 type Reply =
   | profile(account.Profile)
@@ -49,6 +51,7 @@ type Reply =
   | invitation(membership.Invitation)
   | joined(List<membership.Joined>)
   | homework(List<homework.Listed>)
+  | unfinished(List<assignments.ToDo>)
 
 fn reply_to(db: State, user: User, asked: Query) -> Reply {
   match asked {
@@ -66,6 +69,7 @@ fn reply_to(db: State, user: User, asked: Query) -> Reply {
     :invitation(code) => :invitation(membership.invitation(user, db, code))
     :joined => :joined(membership.joined(user, db))
     :homework(id) => :homework(homework.of_class(user, db, id))
+    :unfinished(now) => :unfinished(assignments.unfinished(user, db, now))
   }
 }
 
@@ -112,6 +116,7 @@ pub fn no_other_answer_tells_it(
   other: Question,
   sent: QuestionKey,
   picked: Size,
+  at: Moment,
   asked: Query,
 ) -> ProofOnly<Bool> fails nothing {
   claim result
@@ -119,10 +124,10 @@ pub fn no_other_answer_tells_it(
   var one = copy db, changed = with_lookalike(db, user, key, other) else return proof_only(true)
 
   // allow(lost-edit): This is a dry run.
-  first = outcome(() => practice.answer(user, edit one, sent.0, sent.1, picked))
+  first = outcome(() => practice.save_answer(user, edit one, sent.0, sent.1, picked, at))
 
   // allow(lost-edit): So is this.
-  second = outcome(() => practice.answer(user, edit changed, sent.0, sent.1, picked))
+  second = outcome(() => practice.save_answer(user, edit changed, sent.0, sent.1, picked, at))
   if one.answers.has(key) {
     return proof_only(sent == key and first is :replied(_) and second is :replied(_))
   }

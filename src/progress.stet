@@ -17,7 +17,8 @@ pub data RoundScore {
   size: Int,
   answered: Int,
   right: Int,
-  is_current: Bool,  // Whether it was dealt from the revision that's published now.
+  is_current: Bool,   // Whether it was dealt from the revision that's published now.
+  class_name: Text?,  // It's none for practice.
 }
 
 pub RoundScore is fields.Fields
@@ -48,7 +49,7 @@ spec fn agrees_with_its_round(row: RoundScore, db: State, user: User) -> Bool {
   }
 }
 
-fn score(db: State, user: User, id: Str, round: Round) -> RoundScore {
+pub fn score(db: State, user: User, id: Str, round: Round) -> RoundScore {
   claim result.id == id
   claim if db.has_true_marks() and inside(db.rounds.row((user.id, id))) == round {
     agrees_with_its_round(result, db, user)
@@ -68,5 +69,17 @@ fn score(db: State, user: User, id: Str, round: Round) -> RoundScore {
 
   Round { exercise_id, title, topic, started_at, size, .. } = round
   is_current = practice.since(db, round) is :unchanged
-  RoundScore { id, exercise_id, title, topic, started_at, size, answered, right, is_current }
+  class_name = practice.assignment_of(db, user.id, round).map(it => it.class_name)
+  RoundScore {
+    id,
+    exercise_id,
+    title,
+    topic,
+    started_at,
+    size,
+    answered,
+    right,
+    is_current,
+    class_name,
+  }
 }

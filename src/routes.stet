@@ -3,6 +3,7 @@ import server/backend
 import server/http
 import ./account
 import ./account_mail
+import ./assignments
 import ./catalog
 import ./classes
 import ./exercises
@@ -25,6 +26,7 @@ pub fn config() -> http.Config {
 // A file's add_routes serves its queries and mutations.
 pub fn add(edit router: backend.Router) {
   account.add_routes(edit router)
+  assignments.add_routes(edit router)
   catalog.add_routes(edit router)
   classes.add_routes(edit router)
   exercises.add_routes(edit router)

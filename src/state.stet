@@ -56,7 +56,10 @@ pub fn Edition.recipe(self) -> Recipe {
   made
 }
 
-// A student's turn at one exercise.
+// What a round keeps of the homework that it's for, since that may be cancelled.
+pub data Assignment { homework_id: Text, class_id: Text, class_name: Text, due: Moment }
+
+// A student's turn at one exercise. It's practice if it has no assignment.
 pub data Round {
   exercise_id: Text,
   revision: Int,
@@ -65,13 +68,20 @@ pub data Round {
   language: Language,
   size: Size,
   started_at: Moment,
+  assignment: Assignment? = none,
 }
 
 // A round's id, and a question's position in it.
 pub type QuestionKey = (Text, Int)
 
 // `picked` is the position of the student's choice, and `source` is the mark that it got.
-pub data Answer { picked: Size, source: Source, exercise_id: Text, revision: Int }
+pub data Answer {
+  picked: Size,
+  source: Source,
+  exercise_id: Text,
+  revision: Int,
+  is_late: Bool = false,
+}
 
 // This lets a tutor count how often each choice is picked, without reading anyone's answers.
 pub data AnswerIndexes { choice: store.Index<(Text, Int, Int)> }
@@ -166,6 +176,9 @@ pub type State {
 
   // What homework is dealt from, since a newer revision takes the place of the one in `editions`.
   pub set_editions: store.Table<EditionKey, Edition> = store.Table(),
+
+  // The id of each round that's for homework, by that homework's id and the student's.
+  pub homework_rounds: store.Table<(Text, Text), Text> = store.Table(),
 }
 
 pub State is store.Tables
@@ -218,6 +231,7 @@ pub State is saved_state.Stored {
       memberships: _,
       homework: _,
       set_editions: _,
+      homework_rounds,
     } = after
 
     only_own_name = names.all_changes(before.names, (member_id, _, _) => member_id == tx.user_id)
@@ -232,15 +246,41 @@ pub State is saved_state.Stored {
     state_rules.for_classes(before, after, edit tx)
     state_rules.for_homework(before, after, edit tx)
 
-    // These two look inside private rows, so they can't be in a function that a query could call.
+    // These look inside private rows, so they can't be in a function that a query could call.
     of_published = rounds.all_changes(before.rounds, (_, _, now) => {
       stored = now else return true
       stored.read(private_rows.read_as(stored.owner)) is some(round)
-        and before.editions.read(round.exercise_id, edition => edition.revision) == round.revision
+        and (round.assignment is not none
+          or before.editions.read(round.exercise_id, edition => edition.revision) == round.revision)
     })
 
-    kept_of_published = tx.keeps_rule("a round is of the revision that's published", of_published)
+    kept_of_published =
+      tx.keeps_rule("a practice round is of the revision that's published", of_published)
     proved require kept_of_published
+
+    as_set = rounds.all_changes(before.rounds, (key, _, now) => {
+      stored = now else return true
+      stored.read(private_rows.read_as(stored.owner)) is some(round)
+        and state_rules.is_started_as_set(before, after, key, round)
+    })
+
+    kept_as_set =
+      tx.keeps_rule("a member has one round for a homework, of the revision that was set", as_set)
+    proved require kept_as_set
+
+    // A tutor can read whatever round one of these rows names.
+    only_homework = homework_rounds.all_changes(before.homework_rounds, (key, was, now) => {
+      (none, some(id)) = (was, now) else return false
+      rounds.get((key.1, id)) is some(stored)
+        and stored.read(private_rows.read_as(key.1)) is some(round)
+        and round.assignment?.homework_id == key.0
+    })
+
+    kept_only_homework = tx.keeps_rule(
+      "only a round that was dealt for a homework is handed in, for good",
+      only_homework,
+    )
+    proved require kept_only_homework
 
     marked_as_shown = answers.all_changes(before.answers, (key, _, now) => {
       stored = now else return true

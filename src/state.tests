@@ -127,7 +127,7 @@ fn may_start(exercise_id: Str, revision: Int) -> Bool {
   )
 }
 
-test "a round is of the revision that's published" {
+test "a practice round is of the revision that's published" {
   expect may_start("older", 1)
   expect not may_start("older", 2) and not may_start("bread", 1)
 }
@@ -263,4 +263,53 @@ test "what homework is dealt from is a copy of what was published" {
     key = (Text("older"), revision)
     expect is_allowed("tarek", :tutor, db => db.set_editions.put(key, edition), before) == is_copy
   }
+}
+
+const for_sums = Assignment {
+  homework_id: "sums",
+  class_id: "prep",
+  class_name: "Prep 1",
+  due: sums.due,
+}
+
+fn sums_round(revision: Int = 1, assignment: Assignment = for_sums) -> Round {
+  Template { title, topic, language, .. } = sharing
+  (exercise_id, started_at) = (Text("older"), Moment.epoch())
+  Round { exercise_id, revision, title, topic, language, size: 2, started_at, assignment }
+}
+
+fn may_do(
+  student_id: Str,
+  round: Round,
+  before: State = sample_state(),
+  is_handed_in: Bool = true,
+) -> Bool {
+  is_allowed(student_id, :student, db => {
+    db.rounds.put((student_id, "next"), Private(student_id, round))
+    if is_handed_in { db.homework_rounds.put(("sums", student_id), "next") }
+  }, before)
+}
+
+test "a member has one round for a homework, of the revision that was set" {
+  expect may_do("salma", sums_round()) and not may_do("omar", sums_round())
+  expect not may_do("salma", sums_round(), is_handed_in: false)
+  expect not may_do("salma", Round { ..sums_round(), exercise_id: "bread" })
+  expect not may_do("salma", sums_round(1, Assignment { ..for_sums, due: sums.due + 1h }))
+
+  var (revised, withdrawn, started) = (sample_state(), sample_state(), sample_state())
+  revised.editions.put("older", Edition { ..good_edition(), revision: 2 })
+  expect may_do("salma", sums_round(1), revised) and not may_do("salma", sums_round(2), revised)
+  withdrawn.homework.put("sums", Homework { ..sums, is_withdrawn: true })
+  expect not may_do("salma", sums_round(), withdrawn)
+  started.homework_rounds.put(("sums", "salma"), "first")
+  expect not may_do("salma", sums_round(), started, is_handed_in: each(true, false))
+}
+
+test "only a round that was dealt for a homework is handed in, for good" {
+  key = (Text("sums"), Text("salma"))
+  expect not is_allowed("salma", :admin, db => db.homework_rounds.put(key, "round"))
+
+  var started = sample_state()
+  started.homework_rounds.put(key, "first")
+  expect not is_allowed("salma", :admin, db => db.homework_rounds.remove(key), started)
 }

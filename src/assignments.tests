@@ -1,0 +1,192 @@
+import tasks
+import server/scenarios { TestClient, kill, wait }
+import ../share/passage { plain }
+import ./account { joined }
+import ./classes { class_of, code_of }
+import ./exercises { editor, latest, tutor }
+import ./homework {
+  from_now, harder_tables, publish_again, set_for_tomorrow, times_tables, withdraw,
+}
+import ./main { play }
+import ./membership
+import ./review { published, republish }
+
+with scenarios
+
+// The two numbers in each question of a round of `times_tables`.
+pub fn factors(student: TestClient, round_id: Str) -> List<(Int, Int)> {
+  student.send(Server.practice.round(round_id)).questions.map(shown => {
+    [a, b] = plain(shown.wording).replace("?", "").words().list().filter_map(word => word.to_int())
+      else panic("it has two numbers")
+    (a, b)
+  })
+}
+
+pub type Attempt = right | added | one_short
+
+pub fn choice_for(student: TestClient, round_id: Str, position: Int, attempt: Attempt) -> Size {
+  (a, b) = factors(student, round_id)[position]
+  value = match attempt {
+    :right => a * b
+    :added => a + b
+    :one_short => a * b - a
+  }
+
+  choices = student.send(Server.practice.round(round_id)).questions[position].choices
+  choices.find_where(label => plain(label) == "{value}") else panic("no such choice")
+}
+
+// Starts the homework if need be, answers its next questions, and returns the round's id.
+pub fn work_on(student: TestClient, homework_id: Str, attempts: [Attempt]) -> Text {
+  id = student.send(Server.assignments.start(homework_id))
+  carry_on(student, id, attempts)
+  id
+}
+
+pub fn carry_on(student: TestClient, round_id: Str, attempts: [Attempt]) {
+  questions = student.send(Server.practice.round(round_id)).questions
+  for index, attempt in attempts {
+    position = questions.count(it => it.marking is not none) + index
+    picked = choice_for(student, round_id, position, attempt)
+    student.send(Server.practice.answer(round_id, position, picked))
+  }
+}
+
+// Returns Tarek's class of these members, his exercise, and homework that's due in 24 hours.
+fn set_up(
+  tarek: TestClient,
+  eman: TestClient,
+  members: [TestClient],
+  size: homework.HomeworkSize = 5,
+) -> (Text, Text, Text) {
+  (class_id, tables) = (class_of(tarek, members), published(tarek, eman, times_tables))
+  id = set_for_tomorrow(tarek, class_id, tables, size)
+  (class_id, tables, id)
+}
+
+test "each member has one round of their own, even if they start it twice at once" {
+  play(() => {
+    (salma, omar) = (joined("salma"), joined("omar"))
+    (_, _, id) = set_up(tutor(), editor(), [salma, omar], 12)
+    simulate(only: [], () => {
+      rounds = tasks.map_index(4, tab => [salma, omar][tab % 2].send(Server.assignments.start(id)))
+      expect rounds[0] == rounds[2] and rounds[1] == rounds[3]
+      expect salma.send(Server.progress.history()).size == 1
+      (hers, his) = (factors(salma, rounds[0]), factors(omar, rounds[1]))
+      expect Set.of(hers).size == 12 and hers != his and hers.sorted() == his.sorted()
+    })
+  })
+}
+
+test "homework is started once, even if the server crashes or its disk fails" {
+  play(() => {
+    salma = joined("salma")
+    (_, _, id) = set_up(tutor(), editor(), [salma])
+    _ = simulate(() => salma.post_call(Server.assignments.start(id)))
+    round_id = work_on(salma, id, [:right])
+    expect salma.send(Server.progress.history()).map(it => it.id) == [round_id]
+  })
+}
+
+test "homework is outside the limit of 100 rounds a day" {
+  play(() => {
+    (salma, omar) = (joined("salma"), joined("omar"))
+    (_, tables, id) = set_up(tutor(), editor(), [salma, omar])
+    for _ in 0..100 { _ = omar.send(Server.practice.start(tables)) }
+    _ = work_on(omar, id, [])
+
+    for _ in 0..99 { _ = salma.send(Server.practice.start(tables)) }
+    _ = work_on(salma, id, [])
+    _ = salma.send(Server.practice.start(tables))
+    expect salma.send(Server.practice.start(tables)) fails e and e.message.contains("tomorrow")
+  })
+}
+
+test "homework is dealt from the revision that was set, after another replaces it and a restart" {
+  play(() => {
+    (tarek, eman, mona) = (tutor(), editor(), joined("mona"))
+    (_, tables, id) = set_up(tarek, eman, [mona])
+    _ = work_on(joined_by(tarek, "omar"), id, [:added])
+    expect tarek.send(Server.exercises.details(tables)).published?.picks == [0, 1, 0]
+    republish(tarek, eman, tables, harder_tables)
+    kill()
+    scenarios.start([])
+    wait(25h)
+
+    round_id = work_on(mona, id, [:right, :added])
+    expect factors(mona, round_id).map(((a, _)) => 3 <= a <= 5) == List.filled(5, true)
+    expect mona.send(Server.practice.round(round_id)).questions.map(it => it.marking?.is_late)
+      == [true, true, none, none, none]
+    expect tarek.send(Server.exercises.details(tables)).published?.picks == [0, 0, 0]
+
+    practiced = factors(mona, mona.send(Server.practice.start(tables)))
+    expect practiced.size == 8 and practiced.all(((a, _)) => a is 11 | 12)
+  })
+}
+
+// Someone who joins the tutor's first class after its homework is set.
+fn joined_by(teacher: TestClient, name: Str) -> TestClient {
+  (student, class_id) = (joined(name), copy teacher.send(Server.classes.taught())[0].id)
+  student.send(Server.membership.join(code_of(teacher, class_id)))
+  student
+}
+
+test "only a member starts homework, and a round can be finished whatever happens" {
+  play(() => {
+    (tarek, eman, salma, mona) = (tutor(), editor(), joined("salma"), joined("mona"))
+    (class_id, tables, id) = set_up(tarek, eman, [salma, mona], 2)
+    expect work_on(tarek, id, []) fails e and e.kind is :not_found
+    round_id = work_on(salma, id, [:right])
+    _ = tarek.send(Server.classes.rename(class_id, calls.Edit.of("Prep 1", "Prep 1A")))
+    expect salma.send(Server.progress.history())[0].class_name == "Prep 1A"
+
+    match each(0..4) {
+      0 => for member in [salma, mona] { member.send(Server.membership.leave(class_id)) }
+      1 => tarek.send(Server.homework.cancel(id))
+      2 => tarek.send(Server.classes.delete(class_id))
+      else => {
+        withdraw(eman, tables)
+        tarek.send(Server.exercises.delete(latest(tarek, tables)))
+      }
+    }
+
+    expect work_on(mona, id, []) fails e and e.kind is :not_found | :invalid
+    wait(25h)
+    carry_on(salma, round_id, [:right])
+    [score] = salma.send(Server.progress.history()) else panic("she has one round")
+    expect score.right == 2 and (score.class_name else "").starts_with("Prep 1")
+    expect salma.send(Server.practice.round(round_id)).questions.map(it => it.marking?.is_late)
+      == [false, true]
+    expect salma.send(Server.assignments.unfinished()).is_empty()
+  })
+}
+
+test "a member's list has what's unfinished in all their classes, with the earliest due first" {
+  play(() => {
+    (tarek, eman, hoda, salma) = (tutor(), editor(), tutor("hoda"), joined("salma"))
+    (class_id, tables, tomorrow) = set_up(tarek, eman, [salma], 3)
+    done = set_for_tomorrow(tarek, class_id, tables, 1)
+    _ = set_for_tomorrow(tarek, class_of(tarek, []), tables)
+    _ = hoda.send(Server.homework.set(class_of(hoda, [salma], "Club"), tables, 4, from_now(1h)))
+    _ = (work_on(salma, tomorrow, [:added]), work_on(salma, done, [:added]))
+    wait(2h)
+    expect to_do(salma) == ["Club: not started, overdue", "Prep 1: 1 of 3"]
+
+    withdraw(eman, tables)
+    publish_again(tarek, eman, tables)
+    wait(24h)
+    expect to_do(salma) == ["Club: not started, withdrawn", "Prep 1: 1 of 3, overdue, withdrawn"]
+  })
+}
+
+pub fn to_do(student: TestClient) -> List<Text> {
+  student.send(Server.assignments.unfinished()).map(it => {
+    var line: Text = "{it.class_name}: "
+    line.add(
+      if it.answered is some(count) { "{count} of {it.homework.size}" } else { "not started" }
+    )
+    if it.is_overdue { line.add(", overdue") }
+    if it.homework.is_withdrawn { line.add(", withdrawn") }
+    line
+  })
+}
