@@ -1,4 +1,6 @@
 import tasks
+import test_tabs { BrowserTab, css }
+import time
 import server/scenarios { TestClient, kill, wait }
 import ../share/passage { plain }
 import ./account { joined }
@@ -188,5 +190,77 @@ pub fn to_do(student: TestClient) -> List<Text> {
     if it.is_overdue { line.add(", overdue") }
     if it.homework.is_withdrawn { line.add(", withdrawn") }
     line
+  })
+}
+
+// In March, Cairo is two hours ahead of UTC.
+pub fn in_cairo(person: TestClient, address: Str) -> BrowserTab {
+  person.open_tab("/", browser: "cairo").close()
+  tab = test_tabs.open_blank_tab("cairo")
+  tab.set_time_zone("Africa/Cairo")
+  tab.visit(address)
+  tab
+}
+
+// Answers the question that's on the screen.
+fn choose(tab: BrowserTab, student: TestClient, position: Int, attempt: Attempt) {
+  picked = choice_for(student, tab.address().strip_prefix("/rounds/") else never, position, attempt)
+  tab.click(css(".pick:nth-child({picked + 1}) input"))
+  tab.click("Check my answer")
+}
+
+test "a member does homework from their first screen, and finds it in their history"
+    with test_tabs {
+  play(() => {
+    (tarek, salma) = (tutor(), joined("salma"))
+    _ = set_up(tarek, editor(), [salma], 2)
+    tab = in_cairo(salma, "/")
+    expect tab.texts(css("main :is(h1, h2)"))[0] == "Your homework"
+    expect tab.texts(css(".details")) == ["Prep 1 · Due Mar 2, 2027, 11:00 AM · 2 questions"]
+    tab.click("Start the homework Times tables")
+    choose(tab, salma, 0, :right)
+    expect tab.count(css(".late")) == 0
+
+    // Its exercise's card still starts a round of practice.
+    tab.click("Practice")
+    expect tab.is_visible("Start Times tables") and tab.count(css(".overdue")) == 0
+    wait(25h)
+    tab.reload()
+    expect tab.texts(css(".overdue")) == ["Overdue"]
+      and tab.has_text(css(".details"), "1 of 2 answered")
+    tab.click("Continue the homework Times tables")
+    choose(tab, salma, 1, :added)
+    expect tab.texts(css(".outcome")) == ["Not quite. You added."]
+      and tab.is_visible("Answered late")
+
+    tab.click("Practice")
+    expect tab.count(css(".to-do")) == 0 and tab.count(css(".best")) == 0
+    tab.click("Progress")
+    expect tab.texts(css(".for-class, .result")) == ["Homework for Prep 1", "1 out of 2"]
+  })
+}
+
+test "a member sees why withdrawn homework can't be started, even with nothing published"
+    with test_tabs {
+  play(() => {
+    (eman, mona) = (editor(), joined("mona"))
+    (_, tables, _) = set_up(tutor(), eman, [mona])
+    tab = mona.open_tab("/")
+    withdraw(eman, tables)
+    tab.click("Start the homework Times tables")
+    expect tab.texts(css(".why"))
+      == ["An editor has withdrawn this exercise, so the homework can't be started."]
+    expect tab.count(css(".to-do button")) == 0 and not tab.received_text().contains("too close")
+  })
+}
+
+test "homework that's due at the end of time doesn't break a member's screens" with test_tabs {
+  play(() => {
+    (tarek, salma) = (tutor(), joined("salma"))
+    (class_id, tables, _) = set_up(tarek, editor(), [salma])
+    due = time.parse("9999-12-31T23:59:59Z") else never
+    id = tarek.send(Server.homework.set(class_id, tables, 5, due + each(0s, 8760h * 100_000)))
+    expect salma.open_tab("/").count(css(".to-do button")) == 2
+    expect salma.open_tab("/rounds/{work_on(salma, id, [])}").is_visible("Question 1 of 5")
   })
 }

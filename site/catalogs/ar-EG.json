@@ -200,7 +200,15 @@
   "site/src/flaws.Say.too_large: {place} needs a number of over nine digits": "عدد يزيد على تسعة أرقام في {place}",
   "site/src/flaws.Say.unmet_condition: Condition {number, number} isn't met": "الشرط {number, number} غير متحقق",
   "site/src/flaws.Say.usable: Usable": "صالح",
+  "site/src/homework_list.Say.answered: {count, number} of {size, number} answered": "المُجاب {count, number} من {size, number}",
+  "site/src/homework_list.Say.can_finish: An editor has withdrawn this exercise. You can still finish your round.": "أوقف أحد المحررين نشر هذا التمرين. ما زال بإمكانك إكمال جولتك.",
+  "site/src/homework_list.Say.cannot_start: An editor has withdrawn this exercise, so the homework can't be started.": "أوقف أحد المحررين نشر هذا التمرين، فلا يمكن بدء الواجب.",
+  "site/src/homework_list.Say.overdue: Overdue": "فات موعده",
+  "site/src/homework_list.Say.resume_this: Continue the homework {title}": "أكمل واجب {title}",
+  "site/src/homework_list.Say.start_this: Start the homework {title}": "ابدأ واجب {title}",
+  "site/src/homework_list.Say.title: Your homework": "واجباتك",
   "site/src/labels.Say.allow_zero: Allow zero in the question": "السماح بالصفر في السؤال",
+  "site/src/labels.Say.due: Due {time}": "موعد التسليم {time}",
   "site/src/labels.Say.negatives: {allowed, select, true {Choices may be negative} other {No choice is negative}}": "{allowed, select, true {يُسمح بالاختيارات السالبة} other {لا اختيارات سالبة}}",
   "site/src/labels.Say.questions: {count, plural, one {# question} other {# questions}}": "{count, plural, zero {لا أسئلة} one {سؤال واحد} two {سؤالان} few {# أسئلة} many {# سؤالًا} other {# سؤال}}",
   "site/src/labels.Say.role: {role, select, student {Student} tutor {Tutor} editor {Editor} other {Admin}}": "{role, select, student {طالب} tutor {معلم} editor {محرر} other {مدير}}",
@@ -238,6 +246,7 @@
   "site/src/progress_screen.Say.answered: Questions answered": "الأسئلة المحلولة",
   "site/src/progress_screen.Say.by_topic: Right answers by topic": "الإجابات الصحيحة حسب الموضوع",
   "site/src/progress_screen.Say.finished: Rounds finished": "الجولات المكتملة",
+  "site/src/progress_screen.Say.homework_for: Homework for {name}": "واجب {name}",
   "site/src/progress_screen.Say.left: {count, plural, one {# question left} other {# questions left}}": "{count, plural, zero {لم يبق شيء} one {بقي سؤال واحد} two {بقي سؤالان} few {بقيت # أسئلة} many {بقي # سؤالًا} other {بقي # سؤال}}",
   "site/src/progress_screen.Say.nothing_yet: Your scores will appear here once you've practiced.": "ستظهر درجاتك هنا بعد أن تتدرب.",
   "site/src/progress_screen.Say.pick: Pick an exercise": "اختر تمرينًا",
@@ -246,7 +255,7 @@
   "site/src/progress_screen.Say.rounds: Your rounds": "جولاتك",
   "site/src/progress_screen.Say.score: {right, number} out of {total, number}": "{right, number} من {total, number}",
   "site/src/progress_screen.Say.started: Started": "وقت البدء",
-  "site/src/progress_screen.Say.subtitle: Only you can see this.": "لا يرى هذه الصفحة غيرك.",
+  "site/src/progress_screen.Say.subtitle: Only you can see this. A class's tutor sees just its homework.": "لا يرى هذه الصفحة غيرك. ولا يرى معلم الفصل إلا واجبات فصله.",
   "site/src/progress_screen.Say.title: My progress": "تقدّمي",
   "site/src/progress_screen.Say.topic: Topic": "الموضوع",
   "site/src/publication.Say.changes: What revision {revision, number} changes": "ما الذي يغيّره الإصدار {revision, number}",
@@ -256,6 +265,7 @@
   "site/src/question_card.Say.check_it: Check my answer": "صحّح إجابتي",
   "site/src/question_card.Say.choices: Choices": "الاختيارات",
   "site/src/question_card.Say.correct: That's right!": "إجابة صحيحة!",
+  "site/src/question_card.Say.late: Answered late": "إجابة متأخرة",
   "site/src/question_card.Say.not_quite: Not quite.": "ليست هذه الإجابة.",
   "site/src/reset_screens.Say.back: Back": "رجوع",
   "site/src/reset_screens.Say.choose: Choose a password": "اختر كلمة مرور",
@@ -287,7 +297,9 @@
   "site/src/round_screen.Say.other: Pick another exercise": "اختر تمرينًا آخر",
   "site/src/round_screen.Say.perfect: Full marks. Well done!": "الدرجة النهائية. أحسنت!",
   "site/src/round_screen.Say.place: Question {number, number} of {total, number}": "السؤال {number, number} من {total, number}",
+  "site/src/round_screen.Say.practice: Practice this exercise": "تدرّب على هذا التمرين",
   "site/src/round_screen.Say.revised: This exercise has been revised since you began. Your round is marked just as you were shown it.": "عُدّل هذا التمرين بعد أن بدأت. تُصحَّح جولتك كما عُرضت عليك تمامًا.",
+  "site/src/round_screen.Say.revised_since_set: This exercise has been revised since the homework was set. Your round is marked just as you were shown it.": "عُدّل هذا التمرين بعد تحديد الواجب. تُصحَّح جولتك كما عُرضت عليك تمامًا.",
   "site/src/round_screen.Say.see_results: See how I did": "اعرض نتيجتي",
   "site/src/round_screen.Say.withdrawn: This exercise has been withdrawn since you began. Your round is marked just as you were shown it.": "أُوقف نشر هذا التمرين بعد أن بدأت. تُصحَّح جولتك كما عُرضت عليك تمامًا.",
   "site/src/share_bar.Say.figure: {part, number} of {whole, number} ({percent})": "{part, number} من {whole, number} ({percent})",
@@ -347,9 +359,11 @@
   "text: A row": "أحد الصفوف",
   "text: A service that this site needs isn't available. Please try again.": "إحدى الخدمات التي يحتاجها الموقع غير متاحة. حاول مرة أخرى.",
   "text: An editor has already sent this revision back.": "أعاد محرر هذا الإصدار إلى معلمه بالفعل.",
+  "text: An editor has withdrawn this exercise, so the homework can't be started.": "أوقف أحد المحررين نشر هذا التمرين، فلا يمكن بدء الواجب.",
   "text: Another editor has to review your own exercise.": "يجب أن يراجع تمرينك محرر آخر.",
   "text: Another tab is sending this.": "يجري إرسال هذا من تبويب آخر.",
   "text: Cancel": "إلغاء",
+  "text: Choose a time in the future.": "اختر موعدًا في المستقبل.",
   "text: Choose one of the options.": "اختر أحد الخيارات.",
   "text: Continue here": "المتابعة هنا",
   "text: Discard": "تجاهل",
@@ -402,6 +416,7 @@
   "text: That didn't go through, because this has changed since you saw it. Please check it and try again.": "لم يُنفّذ ذلك لأنه تغيّر بعد أن رأيته. راجعه وحاول مرة أخرى.",
   "text: That email address already has an account. If it's yours, sign in.": "لهذا البريد حساب بالفعل. إن كان لك فسجّل الدخول.",
   "text: That exercise can't be found. It may have been deleted.": "تعذر العثور على التمرين. ربما حُذف.",
+  "text: That homework can't be found. It may have been cancelled.": "تعذّر العثور على هذا الواجب. ربما أُلغي.",
   "text: That isn't a valid email address.": "هذا ليس بريدًا إلكترونيًا صالحًا.",
   "text: That isn't a valid name or email address.": "هذا ليس اسمًا أو بريدًا إلكترونيًا صالحًا.",
   "text: That isn't one of the choices.": "هذا ليس من الاختيارات.",
@@ -441,6 +456,7 @@
   "text: This changed while you were editing.": "تغيّر هذا أثناء تعديلك.",
   "text: This class is full. It holds 200.": "هذا الفصل مكتمل. يتسع لـ٢٠٠ عضو.",
   "text: This device can't store all of your changes, so keep this page open.": "لا يستطيع هذا الجهاز تخزين كل تعديلاتك، فاترك الصفحة مفتوحة.",
+  "text: This exercise doesn't have that many questions.": "ليس في هذا التمرين هذا العدد من الأسئلة.",
   "text: This exercise has been revised since you opened it. Read it again first.": "عُدّل هذا التمرين بعد أن فتحته. اقرأه من جديد أولًا.",
   "text: This exercise has no usable questions yet.": "ليس في هذا التمرين أسئلة صالحة بعد.",
   "text: This exercise is no longer published.": "لم يعد هذا التمرين منشورًا.",

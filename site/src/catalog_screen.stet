@@ -1,18 +1,22 @@
-// The first screen, where a student picks something to practice.
+// The first screen, where a student finds their homework or picks something to practice.
 import messages
 import router
 import text_search
 import ../../share/template { Topic }
+import ../../src/assignments
 import ../../src/catalog { Offer }
 import ../../src/practice
 import ../../src/progress { RoundScore }
+import ./homework_list { HomeworkList }
 import ./labels
 import ./layout { Shell }
 import ./math_text { InLanguage, MathText }
 
 view CatalogScreen(edit topic: Topic? = none, edit search: Text = "") at "/" in Shell {
   live offers = await Server.catalog.offers()
-  live rounds = await Server.progress.history()
+  live homework = await Server.assignments.unfinished()
+  live history = await Server.progress.history()
+  live rounds = @history.filter(round => round.class_name is none)
   live topics = Topic.all.filter(it => @offers.any(offer => offer.topic == it))
   live shown = @offers.filter(
     offer => (@topic is none or @topic == offer.topic)
@@ -20,6 +24,7 @@ view CatalogScreen(edit topic: Topic? = none, edit search: Text = "") at "/" in 
   )
 
   <title>{say(:title)}</title>
+  <HomeworkList unfinished={@homework}/>
   <hgroup><h1>{say(:title)}</h1><p>{say(:subtitle)}</p></hgroup>
   if @offers.is_empty() {
     <p class="empty">{say(:nothing_published)}</p>
@@ -49,7 +54,7 @@ view CatalogScreen(edit topic: Topic? = none, edit search: Text = "") at "/" in 
   </div>
 }
 
-// `rounds` are the student's own at this exercise.
+// `rounds` are the student's own practice at this exercise.
 view OfferCard(offer: Offer, rounds: List<RoundScore>) {
   live unfinished = rounds.first_where(round => round.is_current and round.answered < round.size)
   live best = rounds

@@ -1,4 +1,5 @@
 // The names of things that several screens show.
+import locale
 import messages
 import ../../share/template { Language, NumberStyle, Topic }
 import ../../src/exercises { Status }
@@ -11,6 +12,8 @@ pub fn status(it: Status) -> Text { say(:status(it)) }
 pub fn negatives(are_allowed: Bool) -> Text { say(:negatives(are_allowed)) }
 pub fn allow_zero() -> Text { say(:allow_zero) }
 pub fn questions(count: Int) -> Text { say(:questions(count)) }
+
+pub fn due(at: Moment) -> Text { say(:due(locale.date_time(at))) }
 
 pub table language(it: Language) -> Str {
   :english => "English (123)"
@@ -35,6 +38,7 @@ table Say                   | text: Literal? {
   style(style: NumberStyle) | `{style, select, fraction {A fraction or a whole number} decimal {A decimal of up to three places} other {A whole number}}`
   status(status: Status)    | `{status, select, draft {Draft} submitted {In review} returned {Sent back} other {Published}}`
   negatives(allowed: Bool)  | `{allowed, select, true {Choices may be negative} other {No choice is negative}}`
+  due(time: Text)           | `Due {time}`
   allow_zero                | `Allow zero in the question`
 }
 

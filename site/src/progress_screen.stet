@@ -70,7 +70,12 @@ view History(rounds: List<RoundScore>) {
     <data_table.Table table={@table} label={say(:rounds)}>
       view cell(round, field) {
         match field {
-          "title" => <a class="row-link" href="/rounds/{round.id}"><bdi>{round.title}</bdi></a>
+          "title" => {
+            <a class="row-link" href="/rounds/{round.id}"><bdi>{round.title}</bdi></a>
+            if round.class_name is some(name) {
+              <small class="for-class muted">{say(:homework_for(name))}</small>
+            }
+          }
           "topic" => <labels.TopicBadge of={round.topic}/>
           "started_at" => "{locale.date_time(round.started_at)}"
           else => <span class="result">{result_of(round)}</span>
@@ -88,7 +93,8 @@ fn result_of(round: RoundScore) -> Text {
 
 table Say                       | text: Literal? {
   title                         | `My progress`
-  subtitle                      | `Only you can see this.`
+  subtitle                      | `Only you can see this. A class's tutor sees just its homework.`
+  homework_for(name: Text)      | `Homework for {name}`
   nothing_yet                   | `Your scores will appear here once you've practiced.`
   pick                          | `Pick an exercise`
   finished                      | `Rounds finished`

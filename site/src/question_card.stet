@@ -60,6 +60,7 @@ pub view MarkedQuestion(question: ShownQuestion, marking: Marking, language: Lan
         </strong>
         " "<MathText pieces={marking.feedback}/>
       </p>
+      if marking.is_late { <p><bdi class="late badge warning">{say(:late)}</bdi></p> }
       if not marking.solution.is_empty() {
         <p class="solution"><MathText pieces={marking.solution}/></p>
       }
@@ -81,6 +82,7 @@ table Say   | text: Literal? {
   choices   | `Choices`
   check_it  | `Check my answer`
   correct   | `That's right!`
+  late      | `Answered late`
   not_quite | `Not quite.`
 }
 

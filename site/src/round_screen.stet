@@ -5,6 +5,7 @@ import ../../share/marks { ShownQuestion }
 import ../../src/practice { ShownRound }
 import ./catalog_screen { start_round }
 import ./choice_row { Verdict }
+import ./labels
 import ./layout { Shell }
 import ./question_card { MarkedQuestion, OpenQuestion }
 
@@ -22,6 +23,11 @@ view RoundScreen(id: Text) at "/rounds/{id}" in Shell {
         <p class="place muted end">{say(:place(position + 1, @dealt.questions.size))}</p>
       }
     </header>
+    if @dealt.assignment is some(assignment) {
+      <p class="assignment muted">
+        <bdi>{assignment.class_name}</bdi>" · {labels.due(assignment.due)}"
+      </p>
+    }
     <div class="track" aria-hidden="true">
       for position, question in @dealt.questions key position {
         <span class="is-{verdict(question).name}" class.current={@current == position}></span>
@@ -29,7 +35,9 @@ view RoundScreen(id: Text) at "/rounds/{id}" in Shell {
     </div>
     match @dealt.since {
       :unchanged => {}
-      :revised => <p class="alert">{say(:revised)}</p>
+      :revised => <p class="alert">
+        {say(if @dealt.assignment is none { :revised } else { :revised_since_set })}
+      </p>
       :withdrawn => <p class="alert">{say(:withdrawn)}</p>
     }
 
@@ -78,7 +86,7 @@ view Results(dealt: ShownRound) {
     <div class="row">
       if dealt.since is not :withdrawn {
         <button class="primary" on.click={await start_round(dealt.exercise_id)}>
-          {say(:again)}
+          {say(if dealt.assignment is none { :again } else { :practice })}
         </button>
       }
       <a class="button" href="/">{say(:other)}</a>
@@ -94,6 +102,7 @@ view Results(dealt: ShownRound) {
 table Say                        | text: Literal? {
   place(number: Int, total: Int) | `Question {number, number} of {total, number}`
   revised                        | `This exercise has been revised since you began. Your round is marked just as you were shown it.`
+  revised_since_set              | `This exercise has been revised since the homework was set. Your round is marked just as you were shown it.`
   withdrawn                      | `This exercise has been withdrawn since you began. Your round is marked just as you were shown it.`
   next                           | `Next question`
   see_results                    | `See how I did`
@@ -102,6 +111,7 @@ table Say                        | text: Literal? {
   good                           | `Good work. Look over the ones that you missed.`
   keep_going                     | `Read the explanations below, and then have another go.`
   again                          | `Practice again`
+  practice                       | `Practice this exercise`
   other                          | `Pick another exercise`
 }
 
