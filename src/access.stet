@@ -3,7 +3,7 @@
 import calls
 import unicode
 import server/backend { User }
-import server/private_rows { Private }
+import server/private_rows { Private, Reader }
 import ./question { Question }
 import ./roles { Role }
 import ./state { Answer, Class, Exercise, Homework, Round, State, inside }
@@ -92,6 +92,10 @@ pub fn own_class(db: State, user: User, id: Str) -> Class {
   fail calls.not_found("That class can't be found. It may have been deleted.")
 }
 
+fn teaches(db: State, user: User, class_id: Str) -> Bool {
+  can(user, :teach) and db.classes.read(class_id, class => class.tutor_id == user.id) == true
+}
+
 // Returns the class that has this code, with its id.
 pub fn class_to_join(db: State, user: User, code: Str) -> (Text, Class) {
   (id, class) = db.classes.find(it => it.code, unicode.trim(code).upper_ascii())
@@ -114,8 +118,7 @@ pub fn joined_classes(db: State, user: User) -> List<(Text, Class)> {
 
 pub fn own_homework(db: State, user: User, id: Str) -> Homework {
   permit(user, :teach)
-  if db.homework.get(id) is some(assigned)
-      and db.classes.get(assigned.class_id)?.tutor_id == user.id {
+  if db.homework.get(id) is some(assigned) and teaches(db, user, assigned.class_id) {
     return assigned
   }
 
@@ -142,7 +145,7 @@ fn no_such_homework() -> calls.CallError {
 }
 
 // ## Rounds
-// No role gives anyone a look at another person's.
+// No role gives anyone a look at another person's. The only way to one is `handed_in`.
 
 // Returns none if the row is someone else's.
 pub fn own<T>(user: User, stored: Private<T>) -> read T? {
@@ -180,4 +183,36 @@ pub fn own_answer(db: State, user: User, round_id: Str, position: Int) -> Answer
 
   stored = try db.answers.get((round_id, position))
   copy own(user, stored)
+}
+
+// Leave to read one round, which is a member's homework. Its Reader never leaves this file.
+pub check HandedIn { reader: Reader, round_id: Text }
+
+// Returns none unless the user is the tutor of that homework's class, and the student is in the
+// class and has started it.
+pub fn handed_in(db: State, user: User, homework_id: Str, student_id: Str) -> HandedIn? {
+  class_id = try db.homework.read(homework_id, assigned => copy assigned.class_id)
+  if not teaches(db, user, class_id) or not db.memberships.has((class_id, student_id)) {
+    return none
+  }
+
+  round_id = try db.homework_rounds.get((homework_id, student_id))
+  HandedIn { reader: private_rows.read_as(student_id), round_id }
+}
+
+pub fn HandedIn.round(self, db: State) -> Round {
+  @read(db.rounds.get((@reader.owner, @round_id))) else panic("a round is never removed")
+}
+
+pub fn HandedIn.question(self, db: State, position: Int) -> Question {
+  @read(db.questions.get((@round_id, position))) else panic("a round has all its questions")
+}
+
+pub fn HandedIn.answer(self, db: State, position: Int) -> Answer? {
+  @read(db.answers.get((@round_id, position)))
+}
+
+fn HandedIn.read<T: Copy>(self, row: Private<T>?) -> T? {
+  stored = try row
+  copy stored.read(@reader)
 }

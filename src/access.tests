@@ -125,7 +125,10 @@ fn set_up_users(name: Str) -> Customer {
     staff_only: ["/_calls/people/*", "/_calls/review/*"],
     refused: [
       (signed_out, "/_calls/account/me"),
-      (student, "/_calls/exercises/* /_calls/worksheet/* /_calls/classes/*"),
+      (
+        student,
+        "/_calls/exercises/* /_calls/worksheet/* /_calls/classes/* /_calls/homework/* /_calls/markbook/*",
+      ),
     ],
     leavers: [(leaver, admin.new_call(Server.people.set_disabled(leaver_id, true)))],
   }

@@ -22,8 +22,9 @@ import ./review
 import ./routes
 import ./state { database }
 
-// Apart from the rules, only access.own can look inside a student's rounds, questions and answers.
-claim never uses private_rows.read_as except [access.own, state.State.rules]
+// Apart from the rules, only these can look inside a student's rounds, questions and answers. The
+// first is for the student, and the second for the tutor who set their homework.
+claim never uses private_rows.read_as except [access.own, access.handed_in, state.State.rules]
 
 // The checker can take seconds, and every save waits for a transaction. Only an editor's publishing
 // runs it in one, along with the rule on what's published.

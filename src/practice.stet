@@ -45,15 +45,24 @@ export query round(user: User, db: State, id: Text) -> ShownRound {
   }
 
   saved = access.own_round(db, user, id)
+  shown_round(db, user.id, saved, List.filled_by(saved.size, position => {
+    shown(access.own_question(db, user, id, position), access.own_answer(db, user, id, position))
+  }))
+}
+
+pub fn shown_round(
+  db: State,
+  student_id: Str,
+  saved: Round,
+  take questions: List<ShownQuestion>,
+) -> ShownRound {
   ShownRound {
     exercise_id: saved.exercise_id,
     title: saved.title,
     language: saved.language,
     since: since(db, saved),
-    assignment: assignment_of(db, user.id, saved),
-    questions: List.filled_by(saved.size, position => {
-      shown(access.own_question(db, user, id, position), access.own_answer(db, user, id, position))
-    }),
+    assignment: assignment_of(db, student_id, saved),
+    questions,
   }
 }
 
@@ -96,7 +105,7 @@ pub fn assignment_of(db: State, student_id: Str, dealt: Round) -> ShownAssignmen
   ShownAssignment { class_name, due }
 }
 
-fn shown(dealt: Question, given: Answer?) -> ShownQuestion {
+pub fn shown(dealt: Question, given: Answer?) -> ShownQuestion {
   claim is_sent_as(result, dealt, given)
 
   ShownQuestion {

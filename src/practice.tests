@@ -8,6 +8,7 @@ import ./account { joined, signed_in }
 import ./exercises { editor, latest, tutor }
 import ./main { play }
 import ./review { published, republish, submitted }
+import ./state { dealt, sums_round }
 
 with scenarios
 
@@ -132,4 +133,17 @@ test "a student can start 100 rounds in a day" {
     wait(24h)
     _ = salma.send(Server.practice.start(id))
   })
+}
+
+test "an answer that arrives exactly at the due time is on time, and any later one is late" {
+  (salma, started) = (backend.fake_user("salma"), sums_round())
+  due = started.assignment?.due else never
+  var db = State {}
+  db.rounds.insert(("salma", "round"), Private("salma", started))
+  for position, received_at in [due, due + 1ms] {
+    db.questions.insert(("round", position), Private("salma", dealt(position)))
+    save_answer(salma, edit db, "round", position, 0, received_at)
+  }
+
+  expect round(salma, db, "round").questions.map(it => it.marking?.is_late) == [false, true]
 }

@@ -10,6 +10,7 @@ import ./catalog
 import ./classes
 import ./exercises
 import ./homework
+import ./markbook
 import ./membership
 import ./practice
 import ./progress
@@ -36,6 +37,8 @@ pub type Query =
   | joined
   | homework(Text)
   | unfinished(Now)
+  | markbook(Text)
+  | members_round(Text, Text)
 
 type Reply =
   | profile(account.Profile)
@@ -52,6 +55,8 @@ type Reply =
   | joined(List<membership.Joined>)
   | homework(List<homework.Listed>)
   | unfinished(List<assignments.ToDo>)
+  | markbook(markbook.Markbook)
+  | members_round(markbook.MembersRound)
 
 fn reply_to(db: State, user: User, asked: Query) -> Reply {
   match asked {
@@ -70,6 +75,8 @@ fn reply_to(db: State, user: User, asked: Query) -> Reply {
     :joined => :joined(membership.joined(user, db))
     :homework(id) => :homework(homework.of_class(user, db, id))
     :unfinished(now) => :unfinished(assignments.unfinished(user, db, now))
+    :markbook(id) => :markbook(markbook.of_class(user, db, id))
+    :members_round(id, member_id) => :members_round(markbook.round(user, db, id, member_id))
   }
 }
 

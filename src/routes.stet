@@ -8,6 +8,7 @@ import ./catalog
 import ./classes
 import ./exercises
 import ./homework
+import ./markbook
 import ./membership
 import ./people
 import ./practice
@@ -31,6 +32,7 @@ pub fn add(edit router: backend.Router) {
   classes.add_routes(edit router)
   exercises.add_routes(edit router)
   homework.add_routes(edit router)
+  markbook.add_routes(edit router)
   membership.add_routes(edit router)
   people.add_routes(edit router)
   practice.add_routes(edit router)

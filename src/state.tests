@@ -109,7 +109,7 @@ test "the published questions are exactly the usable ones" {
   expect not may_publish(short) and not may_publish(dividing_by_zero)
 }
 
-fn dealt(index: Int) -> Question {
+pub fn dealt(index: Int) -> Question {
   question.deal(recipe_for(sharing), checker.usable_set(sharing), 3, 0)[index]
 }
 
@@ -272,7 +272,7 @@ const for_sums = Assignment {
   due: sums.due,
 }
 
-fn sums_round(revision: Int = 1, assignment: Assignment = for_sums) -> Round {
+pub fn sums_round(revision: Int = 1, assignment: Assignment = for_sums) -> Round {
   Template { title, topic, language, .. } = sharing
   (exercise_id, started_at) = (Text("older"), Moment.epoch())
   Round { exercise_id, revision, title, topic, language, size: 2, started_at, assignment }

@@ -1,0 +1,210 @@
+import time
+import server/scenarios { TestClient, kill, wait }
+import ./account { joined, signed_in }
+import ./assignments { carry_on, choice_for, to_do, work_on }
+import ./classes { class_of, code_of }
+import ./exercises { editor, tutor }
+import ./homework {
+  from_now, harder_tables, publish_again, set_for_tomorrow, times_tables, withdraw,
+}
+import ./main { play }
+import ./membership
+import ./people { invited }
+import ./progress
+import ./review { published, republish }
+
+with scenarios
+
+pub data Prep {
+  tarek: TestClient,
+  eman: TestClient,
+  mona: TestClient,
+  omar: TestClient,
+  salma: TestClient,
+  class_id: Text,
+  exercise_id: Text,
+  homework_id: Text,
+  omars_round: Text,
+  salmas_round: Text,
+}
+
+fn wait_until(moment: Moment) { wait(moment - from_now(0s)) }
+
+// Tarek's class on the Monday after five questions were due, at 18:00 in Cairo. Salma got two right
+// and added in one on time, and then got one right and added in the last. Omar was one short in his
+// first, and got his second right just as it was due. Mona hasn't started.
+pub fn after_the_weekend() -> Prep {
+  (tarek, eman) = (tutor(), editor())
+  (salma, mona, omar) = (joined("salma"), joined("mona"), joined("omar"))
+  class_id = class_of(tarek, [salma, mona, omar])
+  exercise_id = published(tarek, eman, times_tables)
+  due = time.parse("2027-03-07T18:00:00+02:00") else never
+  homework_id = tarek.send(Server.homework.set(class_id, exercise_id, 5, due))
+
+  wait_until(due - 24h)
+  salmas_round = work_on(salma, homework_id, [:right, :right, :added])
+  omars_round = work_on(omar, homework_id, [:one_short])
+  picked = choice_for(omar, omars_round, 1, :right)
+
+  // A request takes a moment to arrive. practice.tests has one that does so on the dot.
+  wait_until(due - 10ms)
+  omar.send(Server.practice.answer(omars_round, 1, picked))
+  wait(18h)
+  carry_on(salma, salmas_round, [:right, :added])
+  Prep {
+    tarek,
+    eman,
+    mona,
+    omar,
+    salma,
+    class_id,
+    exercise_id,
+    homework_id,
+    omars_round,
+    salmas_round,
+  }
+}
+
+// A cell gives those answered, those right on time and those right late.
+fn lines(teacher: TestClient, class_id: Str) -> List<Text> {
+  book = teacher.send(Server.markbook.of_class(class_id))
+  book.rows
+    .map(row => {
+      cells = row.cells.map(cell => {
+        Text(
+          if cell is some(it) { "{it.answered} {it.right_on_time} {it.right_late}" } else { "-" }
+        )
+      })
+
+      Text("{row.member.name}: {cells.join(", ")} = {row.total}/{book.questions_set}")
+    })
+    .sorted()
+}
+
+fn Prep.lines(self) -> List<Text> { lines(@tarek, @class_id) }
+
+fn Prep.id_of(self, name: Str) -> Text {
+  members = @tarek.send(Server.classes.register(@class_id)).members
+  members.first_where(it => it.name == name)?.id else panic("not a member")
+}
+
+const monday: List<Text> = ["mona: - = 0/5", "omar: 2 1 0 = 1/5", "salma: 5 2 1 = 2/5"]
+
+test "the markbook counts what's answered, right on time and right late" {
+  play(() => {
+    prep = after_the_weekend()
+    expect prep.lines() == monday
+    expect prep.salma.send(Server.progress.history()).map(it => (it.right, it.size)) == [(3, 5)]
+    expect [prep.mona, prep.omar, prep.salma].flat_map(to_do)
+      == ["Prep 1: not started, overdue", "Prep 1: 2 of 5, overdue"]
+
+    republish(prep.tarek, prep.eman, prep.exercise_id, harder_tables)
+    kill()
+    scenarios.start([])
+    _ = work_on(prep.mona, prep.homework_id, [:right, :right])
+    expect prep.lines()[0] == "mona: 2 0 2 = 0/5"
+  })
+}
+
+test "columns are by due time, and a total is of all the homework that isn't withdrawn" {
+  play(() => {
+    Prep { tarek, eman, mona, omar, class_id, exercise_id, homework_id, .. } = after_the_weekend()
+    other = published(tarek, eman, times_tables)
+    later = tarek.send(Server.homework.set(class_id, other, 3, from_now(48h)))
+    sooner = set_for_tomorrow(tarek, class_id, other, 2)
+    _ = (work_on(omar, later, [:right, :right, :right]), work_on(mona, sooner, []))
+    expect lines(tarek, class_id)[..2]
+      == ["mona: -, 0 0 0, - = 0/10", "omar: 2 1 0, -, 3 3 0 = 4/10"]
+
+    withdraw(eman, exercise_id)
+    expect lines(tarek, class_id)[1] == "omar: 2 1 0, -, 3 3 0 = 3/5"
+    tarek.send(Server.homework.cancel(homework_id))
+    expect lines(tarek, class_id)[1] == "omar: -, 3 3 0 = 3/5"
+  })
+}
+
+test "withdrawn homework can be finished but never started, and its cells follow" {
+  play(() => {
+    prep = after_the_weekend()
+    withdraw(prep.eman, prep.exercise_id)
+    if each(true, false) { publish_again(prep.tarek, prep.eman, prep.exercise_id) }
+    expect work_on(prep.mona, prep.homework_id, []) fails e and e.message.contains("withdrawn")
+    expect work_on(prep.omar, prep.homework_id, [:right, :added, :right]) == prep.omars_round
+    expect prep.lines() == ["mona: - = 0/0", "omar: 5 1 2 = 0/0", "salma: 5 2 1 = 0/0"]
+  })
+}
+
+test "a tutor reads just their own class's homework, as its student sees it, and can't answer" {
+  play(() => {
+    (prep, hoda) = (after_the_weekend(), tutor("hoda"))
+    Prep { tarek, omar, salma, class_id, exercise_id, homework_id, omars_round, .. } = prep
+    practiced = salma.send(Server.practice.start(exercise_id))
+    carry_on(salma, practiced, [:right, :added])
+    hodas = set_for_tomorrow(hoda, class_of(hoda, [salma], "Club"), exercise_id)
+    for id in [practiced, work_on(salma, hodas, [:right]), hodas] {
+      expect tarek.send(Server.practice.round(id)) fails e and e.kind is :not_found
+      expect tarek.send(Server.markbook.round(id, prep.id_of("salma"))) fails e
+        and e.kind is :not_found
+    }
+
+    expect prep.lines() == monday
+
+    seen = tarek.send(Server.markbook.round(homework_id, prep.id_of("omar"))).round
+    expect seen == omar.send(Server.practice.round(omars_round))
+    expect seen.questions.map(it => it.marking is not none) == [true, true, false, false, false]
+    expect tarek.send(Server.practice.answer(omars_round, 2, 0)) fails e and e.kind is :not_found
+
+    for other in [omar, hoda, prep.eman, signed_in("admin")] {
+      expect other.send(Server.markbook.of_class(class_id)) fails e
+        and e.kind is :forbidden | :not_found
+      expect other.send(Server.markbook.round(homework_id, prep.id_of("salma"))) fails e
+        and e.kind is :not_found
+    }
+  })
+}
+
+test "a member's marks go when they leave, come back when they rejoin, and outlast the homework" {
+  play(() => {
+    prep = after_the_weekend()
+    Prep { tarek, salma, class_id, homework_id, .. } = prep
+    (salma_id, code) = (prep.id_of("salma"), code_of(tarek, class_id))
+    if each(true, false) {
+      salma.send(Server.membership.leave(class_id))
+    } else {
+      tarek.send(Server.classes.remove_member(class_id, salma_id))
+    }
+
+    expect prep.lines() == monday[..2]
+    expect tarek.send(Server.markbook.round(homework_id, salma_id)) fails e and e.kind is :not_found
+
+    salma.send(Server.membership.join(code))
+    expect work_on(salma, homework_id, []) == prep.salmas_round and prep.lines() == monday
+
+    tarek.send(Server.homework.cancel(homework_id))
+    expect tarek.send(Server.markbook.of_class(class_id)).columns.is_empty()
+    expect tarek.send(Server.markbook.round(homework_id, salma_id)) fails e and e.kind is :not_found
+    expect salma.send(Server.progress.history()).map(it => (it.right, it.size, it.class_name))
+      == [(3, 5, "Prep 1")]
+  })
+}
+
+test "a demoted tutor sees nothing of their class, until they're a tutor again" {
+  play(() => {
+    ((hoda, hoda_id), (salma, salma_id), admin) =
+      (invited("hoda", :tutor), invited("salma"), signed_in("admin"))
+    class_id = class_of(hoda, [salma])
+    id = set_for_tomorrow(hoda, class_id, published(tutor(), admin, times_tables))
+    _ = work_on(salma, id, [:right, :one_short])
+    before = hoda.send(Server.markbook.of_class(class_id))
+
+    admin.send(Server.people.set_role(hoda_id, :student))
+    demoted = signed_in("hoda")
+    expect demoted.send(Server.markbook.of_class(class_id)) fails e and e.kind is :forbidden
+    expect demoted.send(Server.classes.register(class_id)) fails e and e.kind is :forbidden
+    expect demoted.send(Server.markbook.round(id, salma_id)) fails e and e.kind is :not_found
+    expect hoda.send(Server.markbook.of_class(class_id)) fails _
+
+    admin.send(Server.people.set_role(hoda_id, :tutor))
+    expect signed_in("hoda").send(Server.markbook.of_class(class_id)) == before
+  })
+}
