@@ -13,6 +13,7 @@ import ./practice
 import ./review { published }
 import ./membership
 import ./assignments
+import ./worksheet
 
 // This fails if a user can see or change what's another's, or use what's only for staff. It finds
 // each export by itself, and the list is what the app is meant to share.
@@ -48,13 +49,17 @@ test "another student can't tell how Salma answered" with scenarios {
   set_time_limit(5m)
   two_worlds.run(play, worlds => {
     (salma, omar) = (joined("salma"), joined("omar"))
-    id = salma.send(Server.practice.start(published(exercises.tutor(), exercises.editor())))
+    on_offer = published(exercises.tutor(), exercises.editor())
+    id = salma.send(Server.practice.start(on_offer))
     _ = worlds.secretly_either(
       owner: salma,
       outsiders: [omar, anonymous()],
       () => salma.post_call(Server.practice.answer(id, 0, 0)),
       () => salma.post_call(Server.practice.answer(id, 0, 1)),
     )
+
+    // It has too many inputs for every combination to be tried.
+    _ = omar.post_call(Server.worksheet.sheet(on_offer, 1, 5))
   })
 }
 
@@ -101,6 +106,52 @@ test "a student can't tell how a question that they haven't answered is explaine
   )  // An answer that's accepted is meant to tell.
 }
 
+test "nobody but its tutor can tell how Salma answered her homework, nor he once she has left"
+    with scenarios {
+  set_time_limit(5m)
+  has_left = each(false, true)
+  two_worlds.run(play, worlds => {
+    (hoda, salma, omar) = (exercises.tutor("hoda"), joined("salma"), joined("omar"))
+    class_id = class_of(hoda, [salma, omar])
+    id = set_for_tomorrow(hoda, class_id, published(exercises.tutor(), exercises.editor()), 2)
+    round_id = salma.send(Server.assignments.start(id))
+    _ = worlds.secretly_either(
+      owner: salma,
+      outsiders: if has_left { [hoda] } else { [omar] },
+      () => salma.post_call(Server.practice.answer(round_id, 0, 0)),
+      () => salma.post_call(Server.practice.answer(round_id, 0, 1)),
+    )
+
+    if has_left { salma.send(Server.membership.leave(class_id)) }
+  })
+}
+
+test "her class's tutor can't tell whether Salma practices" with scenarios {
+  set_time_limit(5m)
+  two_worlds.run(play, worlds => {
+    (hoda, salma) = (exercises.tutor("hoda"), joined("salma"))
+    on_offer = published(exercises.tutor(), exercises.editor())
+    id = set_for_tomorrow(hoda, class_of(hoda, [salma]), on_offer, 2)
+    salma.send(Server.practice.answer(salma.send(Server.assignments.start(id)), 0, 0))
+    _ = worlds.secretly(owner: salma, outsiders: [hoda], () => {
+      salma.post_call(Server.practice.answer(salma.send(Server.practice.start(on_offer)), 0, 0))
+    })
+  })
+}
+
+test "a member can't tell who else is in their class" with scenarios {
+  set_time_limit(5m)
+  two_worlds.run(play, worlds => {
+    (hoda, salma, omar) = (exercises.tutor("hoda"), joined("salma"), joined("omar"))
+    code = code_of(hoda, class_of(hoda, [omar]))
+    _ = worlds.secretly(
+      owner: salma,
+      outsiders: [omar],
+      () => salma.post_call(Server.membership.join(code)),
+    )
+  })
+}
+
 // This is called for each of two users, on one server.
 fn set_up_users(name: Str) -> Customer {
   (student, signed_out, admin) =
@@ -127,7 +178,7 @@ fn set_up_users(name: Str) -> Customer {
       (signed_out, "/_calls/account/me"),
       (
         student,
-        "/_calls/exercises/* /_calls/worksheet/* /_calls/classes/* /_calls/homework/* /_calls/markbook/*",
+        "/_calls/exercises/* /_calls/worksheet/* /_calls/classes/* /_calls/homework/* /_calls/markbook/* /_calls/mistakes/*",
       ),
     ],
     leavers: [(leaver, admin.new_call(Server.people.set_disabled(leaver_id, true)))],

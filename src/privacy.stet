@@ -12,6 +12,7 @@ import ./exercises
 import ./homework
 import ./markbook
 import ./membership
+import ./mistakes
 import ./practice
 import ./progress
 import ./question { Question }
@@ -39,6 +40,7 @@ pub type Query =
   | unfinished(Now)
   | markbook(Text)
   | members_round(Text, Text)
+  | mistakes(Text)
 
 type Reply =
   | profile(account.Profile)
@@ -57,6 +59,7 @@ type Reply =
   | unfinished(List<assignments.ToDo>)
   | markbook(markbook.Markbook)
   | members_round(markbook.MembersRound)
+  | mistakes(mistakes.Report)
 
 fn reply_to(db: State, user: User, asked: Query) -> Reply {
   match asked {
@@ -77,6 +80,7 @@ fn reply_to(db: State, user: User, asked: Query) -> Reply {
     :unfinished(now) => :unfinished(assignments.unfinished(user, db, now))
     :markbook(id) => :markbook(markbook.of_class(user, db, id))
     :members_round(id, member_id) => :members_round(markbook.round(user, db, id, member_id))
+    :mistakes(id) => :mistakes(mistakes.in_homework(user, db, id))
   }
 }
 

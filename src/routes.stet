@@ -10,6 +10,7 @@ import ./exercises
 import ./homework
 import ./markbook
 import ./membership
+import ./mistakes
 import ./people
 import ./practice
 import ./progress
@@ -34,6 +35,7 @@ pub fn add(edit router: backend.Router) {
   homework.add_routes(edit router)
   markbook.add_routes(edit router)
   membership.add_routes(edit router)
+  mistakes.add_routes(edit router)
   people.add_routes(edit router)
   practice.add_routes(edit router)
   progress.add_routes(edit router)
