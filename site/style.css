@@ -22,7 +22,7 @@ form:has(> .field-row) { max-width: none }
 .field-row { display: grid; grid-template-columns: repeat(auto-fit, minmax(11rem, 1fr)); gap: 1rem; align-items: start }
 .onward { align-self: end; justify-self: end; min-width: 11rem; min-height: 2.75rem }
 .bars { display: grid; grid-template-columns: repeat(auto-fill, minmax(min(100%, 26rem), 1fr)); gap: 1.1rem 3rem }
-.for-class { display: block; white-space: normal; overflow-wrap: anywhere }
+.aside { display: block; white-space: normal; overflow-wrap: anywhere }
 .card :is(p, h2, h3) { margin: 0 }
 
 /* Squared paper, as in a math notebook. */

@@ -1,6 +1,9 @@
+import test_tabs { css }
+import time
 import server/scenarios { TestClient, checkpoint, stored_rows }
 import ../share/examples { blank, mistake }
 import ../share/template { Template }
+import ./assignments { in_cairo }
 import ./classes { class_of }
 import ./exercises { editor, latest, tutor }
 import ./main { play }
@@ -112,5 +115,44 @@ test "a revision's set is kept once, for as long as any homework can be dealt fr
     _ = set_for_tomorrow(tarek, first, tables)
     withdraw(eman, tables)
     expect stored_rows("set_editions").is_empty()
+  })
+}
+
+test "a tutor sets homework in their own time zone, sees why it's withdrawn, and cancels it"
+    with test_tabs {
+  play(() => {
+    (tarek, eman, hoda) = (tutor(), editor(), tutor("hoda"))
+    (tables, _) = (published(tarek, eman, times_tables), published(tarek, eman, times_tables))
+    _ = published(tarek, eman)
+    class_id = class_of(hoda, [])
+    tab = in_cairo(hoda, "/classes/{class_id}")
+    expect tab.is_visible("You haven't set this class any homework.")
+    tab.click("Set homework")
+    tab.type("Exercise", "times")
+    expect tab.texts(css("[role=option]")) == List.filled(2, "Times tables · tarek · 12 questions")
+    tab.click(css("[role=option]:last-child"))
+    for (size, due, refusal) in [
+      ("0", "2027-03-07T18:00", "Choose from 1 to 30 questions."),
+      ("13", "2027-03-07T18:00", "This exercise doesn't have that many questions."),
+      ("12", "2027-03-01T10:59", "Choose a time in the future."),
+    ] {
+      tab.type("How many questions", size)
+      tab.type(css("[name=due]"), due)
+      tab.click("Set it")
+      expect tab.texts(css(".field-error")) == [refusal]
+    }
+
+    tab.type(css("[name=due]"), "2027-03-07T18:00")
+    tab.click("Set it")
+    expect tab.texts(css(".set-title, .set-due")) == ["Times tables", "Mar 7, 2027, 6:00 PM"]
+    expect hoda.send(Server.homework.of_class(class_id))[0].due
+      == time.parse("2027-03-07T16:00:00Z")
+
+    withdraw(eman, tables)
+    tab.reload()
+    expect tab.has_text(css(".why"), "An editor has withdrawn this exercise")
+    tab.click("Cancel Times tables")
+    tab.click("Cancel the homework")
+    expect tab.is_visible("You haven't set this class any homework.")
   })
 }

@@ -52,6 +52,7 @@ test "a tutor makes a class, renames it, replaces its code, removes a member and
     tab.click("Replace")
     expect tab.texts(css(".class-code")) != [code]
 
+    tab.click("Members")
     expect tab.texts(css(".member")) == ["mona", "Omar", "salma"]
     tab.click("Remove Omar")
     tab.click(css("dialog button", text: "Remove"))

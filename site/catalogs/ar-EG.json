@@ -106,6 +106,16 @@
   "site/src/check_report.Say.usable: {count, plural, =0 {No usable questions} one {# usable question} other {# usable questions}}": "{count, plural, zero {لا توجد أسئلة صالحة} one {سؤال واحد صالح} two {سؤالان صالحان} few {# أسئلة صالحة} many {# سؤالًا صالحًا} other {# سؤال صالح}}",
   "site/src/choice_row.Say.right: Right": "صحيح",
   "site/src/choice_row.Say.wrong: Wrong": "خطأ",
+  "site/src/class_homework.Say.cancel_homework: Cancel the homework": "إلغاء الواجب",
+  "site/src/class_homework.Say.cancel_it: Cancel {title}? Its marks leave the markbook for good. Students keep their rounds.": "هل تلغي {title}؟ تُحذف درجاته من دفتر الدرجات نهائيًا، وتبقى للطلاب جولاتهم.",
+  "site/src/class_homework.Say.cancel_this: Cancel {title}": "إلغاء {title}",
+  "site/src/class_homework.Say.due: Due": "موعد التسليم",
+  "site/src/class_homework.Say.hint: Each member gets their own draw of questions, and one go at them.": "لكل عضو أسئلة تُسحب له وحده، ومحاولة واحدة فيها.",
+  "site/src/class_homework.Say.homework: Homework": "الواجبات",
+  "site/src/class_homework.Say.nothing_set: You haven't set this class any homework.": "لم تحدّد لهذا الفصل أي واجب.",
+  "site/src/class_homework.Say.questions: Questions": "الأسئلة",
+  "site/src/class_homework.Say.set_homework: Set homework": "حدّد واجبًا",
+  "site/src/class_homework.Say.set_it: Set it": "أرسل الواجب",
   "site/src/class_screen.Say.code: Students join with the code": "ينضم الطلاب بالرمز",
   "site/src/class_screen.Say.delete_class: Delete the class": "حذف الفصل",
   "site/src/class_screen.Say.delete_it: Delete this class, and cancel all of its homework? That can't be undone.": "هل تحذف هذا الفصل وتلغي كل واجباته؟ لا يمكن التراجع عن ذلك.",
@@ -215,6 +225,7 @@
   "site/src/labels.Say.status: {status, select, draft {Draft} submitted {In review} returned {Sent back} other {Published}}": "{status, select, draft {مسودة} submitted {قيد المراجعة} returned {أُعيد للمعلم} other {منشور}}",
   "site/src/labels.Say.style: {style, select, fraction {A fraction or a whole number} decimal {A decimal of up to three places} other {A whole number}}": "{style, select, fraction {كسر أو عدد صحيح} decimal {عدد عشري حتى ثلاثة أرقام عشرية} other {عدد صحيح}}",
   "site/src/labels.Say.topic: {topic, select, arithmetic {Arithmetic} fractions {Fractions} percentages {Percentages} algebra {Algebra} geometry {Geometry} other {Statistics}}": "{topic, select, arithmetic {الحساب} fractions {الكسور} percentages {النسبة المئوية} algebra {الجبر} geometry {الهندسة} other {الإحصاء}}",
+  "site/src/labels.Say.withdrawn: An editor has withdrawn this exercise, so nobody can start it, and it's left out of the totals.": "أوقف أحد المحررين نشر هذا التمرين، فلا يمكن لأحد بدؤه، ولا يُحسب في المجموع.",
   "site/src/layout.Say.account: Your account": "حسابك",
   "site/src/layout.Say.brand: Masael": "مسائل",
   "site/src/layout.Say.classes: Classes": "الفصول",
@@ -364,6 +375,7 @@
   "text: Another tab is sending this.": "يجري إرسال هذا من تبويب آخر.",
   "text: Cancel": "إلغاء",
   "text: Choose a time in the future.": "اختر موعدًا في المستقبل.",
+  "text: Choose from 1 to 30 questions.": "اختر من سؤال واحد إلى ٣٠ سؤالًا.",
   "text: Choose one of the options.": "اختر أحد الخيارات.",
   "text: Continue here": "المتابعة هنا",
   "text: Discard": "تجاهل",
@@ -371,10 +383,12 @@
   "text: Discard them all": "تجاهل الكل",
   "text: Dismiss": "إغلاق",
   "text: Done": "تم",
+  "text: Enter a date and a time.": "أدخل تاريخًا ووقتًا.",
   "text: Enter a name of up to 100 characters.": "اكتب اسمًا لا يزيد على ١٠٠ حرف.",
   "text: Enter a title of up to 80 characters.": "اكتب عنوانًا لا يزيد على ٨٠ حرفًا.",
   "text: Enter a whole number of up to five digits.": "اكتب عددًا صحيحًا لا يزيد على خمسة أرقام.",
   "text: Enter a whole number.": "اكتب عددًا صحيحًا.",
+  "text: Enter the year in full.": "اكتب السنة كاملة.",
   "text: Give the reason, in up to 500 characters.": "اذكر السبب فيما لا يزيد على ٥٠٠ حرف.",
   "text: It was saved": "تم حفظه",
   "text: It wasn't saved": "لم يُحفظ",
@@ -386,6 +400,7 @@
   "text: Keep this to 200 characters.": "لا تتجاوز ٢٠٠ حرف.",
   "text: Keep this to 500 characters.": "لا تتجاوز ٥٠٠ حرف.",
   "text: No class has that code. Check it with your tutor.": "لا يوجد فصل بهذا الرمز. تأكد منه مع معلمك.",
+  "text: No matches": "لا توجد نتائج",
   "text: Notifications": "الإشعارات",
   "text: OK": "موافق",
   "text: Only a published exercise has worksheets.": "أوراق العمل للتمارين المنشورة فقط.",
@@ -406,6 +421,7 @@
   "text: Something that you sent earlier wasn't saved.": "لم يُحفظ شيء أرسلته من قبل.",
   "text: Something wasn't saved, because you were being signed in or out. Please try again.": "لم يُحفظ أحد التعديلات بسبب تسجيل الدخول أو الخروج. حاول مرة أخرى.",
   "text: Something went wrong.": "حدث خطأ ما.",
+  "text: Suggestions": "اقتراحات",
   "text: That account has been disabled.": "هذا الحساب موقوف.",
   "text: That account needs a code to sign in, and this page can't take one.": "يحتاج هذا الحساب رمزًا للدخول، ولا تدعم هذه الصفحة ذلك.",
   "text: That changed just as you pressed it, so nothing was done. Please check it and press again.": "تغيّر ذلك لحظة ضغطك، فلم يُنفّذ شيء. راجعه واضغط مرة أخرى.",

@@ -6,11 +6,20 @@ import router
 import extra/data_table { column }
 import widgets/dialog
 import widgets/menus
+import widgets/tabs
 import ../../src/classes { ClassName, Member }
+import ../../src/homework
+import ./class_homework { HomeworkTable, SetHomeworkButton }
 import ./layout { Shell }
 
-view ClassScreen(id: Text) at "/classes/{id}" in Shell {
+table Tab  | title: Say {
+  homework | :homework
+  members  | :members
+}
+
+view ClassScreen(id: Text, edit tab: Tab = :homework) at "/classes/{id}" in Shell {
   live class = await Server.classes.register(id)
+  live assigned = await Server.homework.of_class(id)
 
   <title>{@class.name}</title>
   <header>
@@ -18,9 +27,23 @@ view ClassScreen(id: Text) at "/classes/{id}" in Shell {
       <h1><bdi>{@class.name}</bdi></h1>
       <p>{say(:code)}" "<strong class="class-code" dir="ltr">{@class.code}</strong></p>
     </hgroup>
-    <div class="row"><ClassMenu id={id} name={@class.name}/></div>
+    <div class="row"><ClassMenu id={id} name={@class.name}/><SetHomeworkButton class_id={id}/></div>
   </header>
-  <Members class_id={id} members={@class.members}/>
+  <tabs.Tabs
+    id="class"
+    aria-label={@class.name}
+    items={Tab.all}
+    selected={@tab}
+    on.select={@tab = value}
+  >
+    view label(item) { {say(item.title)} }
+  </tabs.Tabs>
+  <tabs.Panel id="class">
+    match @tab {
+      :homework => <HomeworkTable rows={@assigned}/>
+      :members => <Members class_id={id} members={@class.members}/>
+    }
+  </tabs.Panel>
 }
 
 view ClassMenu(id: Text, name: ClassName) {
@@ -122,6 +145,7 @@ table Say                 | text: Literal? {
   delete_class            | `Delete the class`
   delete_it               | `Delete this class, and cancel all of its homework? That can't be undone.`
   delete                  | `Delete`
+  homework                | `Homework`
   members                 | `Members`
   no_members              | `Nobody has joined yet. Give your students the code.`
   actions                 | `Actions`

@@ -13,6 +13,7 @@ pub fn negatives(are_allowed: Bool) -> Text { say(:negatives(are_allowed)) }
 pub fn allow_zero() -> Text { say(:allow_zero) }
 pub fn questions(count: Int) -> Text { say(:questions(count)) }
 
+pub fn withdrawn() -> Text { say(:withdrawn) }
 pub fn due(at: Moment) -> Text { say(:due(locale.date_time(at))) }
 
 pub table language(it: Language) -> Str {
@@ -39,6 +40,7 @@ table Say                   | text: Literal? {
   status(status: Status)    | `{status, select, draft {Draft} submitted {In review} returned {Sent back} other {Published}}`
   negatives(allowed: Bool)  | `{allowed, select, true {Choices may be negative} other {No choice is negative}}`
   due(time: Text)           | `Due {time}`
+  withdrawn                 | `An editor has withdrawn this exercise, so nobody can start it, and it's left out of the totals.`
   allow_zero                | `Allow zero in the question`
 }
 

@@ -73,7 +73,7 @@ view History(rounds: List<RoundScore>) {
           "title" => {
             <a class="row-link" href="/rounds/{round.id}"><bdi>{round.title}</bdi></a>
             if round.class_name is some(name) {
-              <small class="for-class muted">{say(:homework_for(name))}</small>
+              <small class="for-class aside muted">{say(:homework_for(name))}</small>
             }
           }
           "topic" => <labels.TopicBadge of={round.topic}/>
