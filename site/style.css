@@ -22,6 +22,8 @@ form:has(> .field-row) { max-width: none }
 .field-row { display: grid; grid-template-columns: repeat(auto-fit, minmax(11rem, 1fr)); gap: 1rem; align-items: start }
 .onward { align-self: end; justify-self: end; min-width: 11rem; min-height: 2.75rem }
 .bars { display: grid; grid-template-columns: repeat(auto-fill, minmax(min(100%, 26rem), 1fr)); gap: 1.1rem 3rem }
+/* A dot between these could be read as an Arabic zero. */
+.facts { display: flex; flex-wrap: wrap; column-gap: 1.1rem }
 .aside { display: block; white-space: normal; overflow-wrap: anywhere }
 .card :is(p, h2, h3) { margin: 0 }
 

@@ -216,7 +216,7 @@ test "a member does homework from their first screen, and finds it in their hist
     _ = set_up(tarek, editor(), [salma], 2)
     tab = in_cairo(salma, "/")
     expect tab.texts(css("main :is(h1, h2)"))[0] == "Your homework"
-    expect tab.texts(css(".details")) == ["Prep 1 · Due Mar 2, 2027, 11:00 AM · 2 questions"]
+    expect tab.texts(css(".details > *")) == ["Prep 1", "Due Mar 2, 2027, 11:00 AM", "2 questions"]
     tab.click("Start the homework Times tables")
     choose(tab, salma, 0, :right)
     expect tab.count(css(".late")) == 0

@@ -129,7 +129,7 @@ test "a tutor sets homework in their own time zone, sees why it's withdrawn, and
     expect tab.is_visible("You haven't set this class any homework.")
     tab.click("Set homework")
     tab.type("Exercise", "times")
-    expect tab.texts(css("[role=option]")) == List.filled(2, "Times tables · tarek · 12 questions")
+    expect tab.texts(css("[role=option]")) == List.filled(2, "Times tables — tarek (12 questions)")
     tab.click(css("[role=option]:last-child"))
     for (size, due, refusal) in [
       ("0", "2027-03-07T18:00", "Choose from 1 to 30 questions."),

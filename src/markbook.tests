@@ -1,7 +1,8 @@
+import test_tabs { css }
 import time
 import server/scenarios { TestClient, kill, wait }
 import ./account { joined, signed_in }
-import ./assignments { carry_on, choice_for, to_do, work_on }
+import ./assignments { carry_on, choice_for, factors, in_cairo, to_do, work_on }
 import ./classes { class_of, code_of }
 import ./exercises { editor, tutor }
 import ./homework {
@@ -206,5 +207,70 @@ test "a demoted tutor sees nothing of their class, until they're a tutor again" 
 
     admin.send(Server.people.set_role(hoda_id, :tutor))
     expect signed_in("hoda").send(Server.markbook.of_class(class_id)) == before
+  })
+}
+
+test "a tutor reads the markbook, a member's round and the mistakes on their screen"
+    with test_tabs {
+  play(() => {
+    prep = after_the_weekend()
+    tab = in_cairo(prep.tarek, "/classes/{prep.class_id}")
+    tab.click("Markbook")
+    expect tab.texts(css("thead th"))
+      == ["Name", "Times tables, Mar 7, 2027, 6:00 PM", "Right on time"]
+    expect tab.texts(css(".member, .marks, .total")) == [
+      "mona",
+      "Not started",
+      "0 of 5",
+      "omar",
+      "2 answered 1 right on time",
+      "1 of 5",
+      "salma",
+      "5 answered 2 right on time 1 more right, but late",
+      "2 of 5",
+    ]
+
+    tab.click(css("a.marks", showing: "2 answered"))
+    short = "Not quite. You're one {factors(prep.omar, prep.omars_round)[0].0} short."
+    expect tab.texts(css("h1, .score")) == ["omar", "1 out of 5"]
+    expect tab.texts(css(".outcome")) == [short, "That's right!"]
+    expect tab.count(css(".unanswered")) == 3 and tab.count(css(".choice.is-right")) == 2
+    expect tab.count(css("main :is(input, button)")) == 0
+
+    tab.back()
+    tab.click("Homework")
+    tab.click("Mistakes in Times tables")
+    expect tab.texts(css(".mistake h3, .makers li > *, .outcome")) == [
+      "Made twice",
+      "salma",
+      "twice",
+      "Not quite. You added.",
+      "Made once",
+      "omar",
+      "once",
+      short,
+    ]
+
+    withdraw(prep.eman, prep.exercise_id)
+    tab.click("Back to the class")
+    tab.click("Markbook")
+    expect tab.texts(css(".total")) == ["0 of 0", "0 of 0", "0 of 0"]
+      and tab.count(css(".marks")) == 3
+    expect tab.has_text(css(".why"), "An editor has withdrawn this exercise")
+  })
+}
+
+test "the markbook and a member's homework are in Arabic too" with test_tabs {
+  play(() => {
+    prep = after_the_weekend()
+    tab = prep.tarek.open_tab("/classes/{prep.class_id}")
+    tab.click("العربية")
+    tab.click("دفتر الدرجات")
+    expect tab.texts(css(".total")) == ["٠ من ٥", "١ من ٥", "٢ من ٥"]
+    expect tab.texts(css(".marks"))[..2] == ["لم يبدأ", "المُجاب: ٢ صحيح في الموعد: ١"]
+
+    home = prep.mona.open_tab("/")
+    home.click("العربية")
+    expect home.texts(css(".to-do h2, .overdue")) == ["واجباتك", "فات موعده"]
   })
 }

@@ -112,6 +112,8 @@
   "site/src/class_homework.Say.due: Due": "موعد التسليم",
   "site/src/class_homework.Say.hint: Each member gets their own draw of questions, and one go at them.": "لكل عضو أسئلة تُسحب له وحده، ومحاولة واحدة فيها.",
   "site/src/class_homework.Say.homework: Homework": "الواجبات",
+  "site/src/class_homework.Say.mistakes: Mistakes": "الأخطاء",
+  "site/src/class_homework.Say.mistakes_in: Mistakes in {title}": "الأخطاء في {title}",
   "site/src/class_homework.Say.nothing_set: You haven't set this class any homework.": "لم تحدّد لهذا الفصل أي واجب.",
   "site/src/class_homework.Say.questions: Questions": "الأسئلة",
   "site/src/class_homework.Say.set_homework: Set homework": "حدّد واجبًا",
@@ -119,6 +121,7 @@
   "site/src/class_screen.Say.code: Students join with the code": "ينضم الطلاب بالرمز",
   "site/src/class_screen.Say.delete_class: Delete the class": "حذف الفصل",
   "site/src/class_screen.Say.delete_it: Delete this class, and cancel all of its homework? That can't be undone.": "هل تحذف هذا الفصل وتلغي كل واجباته؟ لا يمكن التراجع عن ذلك.",
+  "site/src/class_screen.Say.markbook: Markbook": "دفتر الدرجات",
   "site/src/class_screen.Say.members: Members": "الأعضاء",
   "site/src/class_screen.Say.name: Name": "الاسم",
   "site/src/class_screen.Say.no_members: Nobody has joined yet. Give your students the code.": "لم ينضم أحد بعد. أعطِ طلابك الرمز.",
@@ -217,6 +220,13 @@
   "site/src/homework_list.Say.resume_this: Continue the homework {title}": "أكمل واجب {title}",
   "site/src/homework_list.Say.start_this: Start the homework {title}": "ابدأ واجب {title}",
   "site/src/homework_list.Say.title: Your homework": "واجباتك",
+  "site/src/homework_screens.Say.back: Back to the class": "العودة إلى الفصل",
+  "site/src/homework_screens.Say.example: As a student saw it": "كما رآه أحد الطلاب",
+  "site/src/homework_screens.Say.made: {count, plural, one {Made once} =2 {Made twice} other {Made # times}}": "وقع {count, plural, one {مرة واحدة} two {مرتين} few {# مرات} many {# مرة} other {# مرة}}",
+  "site/src/homework_screens.Say.mistakes: Mistakes, commonest first": "الأخطاء، بدءًا بالأكثر تكرارًا",
+  "site/src/homework_screens.Say.no_mistakes: No member has made a mistake in it.": "لم يخطئ فيه أي عضو.",
+  "site/src/homework_screens.Say.place: Question {number, number} of {total, number}": "السؤال {number, number} من {total, number}",
+  "site/src/homework_screens.Say.times: {count, plural, one {once} =2 {twice} other {# times}}": "{count, plural, one {مرة واحدة} two {مرتين} few {# مرات} many {# مرة} other {# مرة}}",
   "site/src/labels.Say.allow_zero: Allow zero in the question": "السماح بالصفر في السؤال",
   "site/src/labels.Say.due: Due {time}": "موعد التسليم {time}",
   "site/src/labels.Say.negatives: {allowed, select, true {Choices may be negative} other {No choice is negative}}": "{allowed, select, true {يُسمح بالاختيارات السالبة} other {لا اختيارات سالبة}}",
@@ -235,6 +245,14 @@
   "site/src/layout.Say.progress: Progress": "تقدّمي",
   "site/src/layout.Say.review: Review": "المراجعة",
   "site/src/layout.Say.sign_out: Sign out": "تسجيل الخروج",
+  "site/src/markbook_table.Say.answered: {count, number} answered": "المُجاب: {count, number}",
+  "site/src/markbook_table.Say.heading: {title}, {due}": "{title}، {due}",
+  "site/src/markbook_table.Say.late: {count, number} more right, but late": "صحيح بعد الموعد: {count, number}",
+  "site/src/markbook_table.Say.not_started: Not started": "لم يبدأ",
+  "site/src/markbook_table.Say.on_time: {count, number} right on time": "صحيح في الموعد: {count, number}",
+  "site/src/markbook_table.Say.out_of: {right, number} of {total, number}": "{right, number} من {total, number}",
+  "site/src/markbook_table.Say.total: Right on time": "الصحيح في الموعد",
+  "site/src/markbook_table.Say.withdrawn: {title} (withdrawn), {due}": "{title} (أُوقف نشره)، {due}",
   "site/src/people_screen.Say.actions: Actions": "الإجراءات",
   "site/src/people_screen.Say.admin_warning: An admin can demote or disable any other admin, including you.": "يستطيع المدير تغيير دور أي مدير آخر أو إيقافه، بما في ذلك أنت.",
   "site/src/people_screen.Say.disable: Disable": "إيقاف",
@@ -278,6 +296,7 @@
   "site/src/question_card.Say.correct: That's right!": "إجابة صحيحة!",
   "site/src/question_card.Say.late: Answered late": "إجابة متأخرة",
   "site/src/question_card.Say.not_quite: Not quite.": "ليست هذه الإجابة.",
+  "site/src/question_card.Say.unanswered: Not answered yet": "لم يُجب عنه بعد",
   "site/src/reset_screens.Say.back: Back": "رجوع",
   "site/src/reset_screens.Say.choose: Choose a password": "اختر كلمة مرور",
   "site/src/reset_screens.Say.forgot: Forgot your password?": "نسيت كلمة المرور؟",

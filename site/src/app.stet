@@ -10,6 +10,7 @@ import ./classes_screen
 import ./editor_screens
 import ./exercise_screen
 import ./exercises_screen
+import ./homework_screens
 import ./people_screen
 import ./progress_screen
 import ./reset_screens

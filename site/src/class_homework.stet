@@ -16,7 +16,7 @@ pub view HomeworkTable(rows: List<Listed>) {
     column("title", say(:exercise), cell_class: "wrap"),
     column("size", say(:questions)),
     column("due", say(:due)),
-    data_table.actions_column(say(:actions)),
+    data_table.actions_column(say(:actions), width: 190),
   ]
   live table = data_table.table(rows, row => row.id, @columns, default_sort: "-due")
 
@@ -35,7 +35,16 @@ pub view HomeworkTable(rows: List<Listed>) {
         }
         "size" => "{locale.number(row.size)}"
         "due" => <span class="set-due">{locale.date_time(row.due)}</span>
-        else => <CancelButton row={row}/>
+        else => <span class="buttons">
+          <a
+            class="button small"
+            aria-label={say(:mistakes_in(row.title))}
+            href="/homework/{row.id}"
+          >
+            {say(:mistakes)}
+          </a>
+          <CancelButton row={row}/>
+        </span>
       }
     }
   </data_table.Table>
@@ -75,7 +84,7 @@ view SetHomeworkDialog(class_id: Text, on.close) {
     all
       .map(offer => combobox.Option {
         value: offer.id,
-        label: "{offer.title} · {offer.author} · {labels.questions(offer.questions)}",
+        label: "{offer.title} — {offer.author} ({labels.questions(offer.questions)})",
       })
       .filter(option => text_search.contains(option.label, @search))
   })
@@ -89,7 +98,7 @@ view SetHomeworkDialog(class_id: Text, on.close) {
       }
     >
       <hgroup><h2>{say(:set_homework)}</h2><p>{say(:hint)}</p></hgroup>
-      <div>
+      <div class="picker">
         <label>
           {say(:exercise)}
           <combobox.SearchableSelect
@@ -119,6 +128,8 @@ table Say                  | text: Literal? {
   questions                | `Questions`
   due                      | `Due`
   actions                  | `Actions`
+  mistakes                 | `Mistakes`
+  mistakes_in(title: Text) | `Mistakes in {title}`
   cancel                   | `Cancel`
   cancel_this(title: Text) | `Cancel {title}`
   cancel_it(title: Text)   | `Cancel {title}? Its marks leave the markbook for good. Students keep their rounds.`

@@ -11,9 +11,11 @@ import ../../src/classes { ClassName, Member }
 import ../../src/homework
 import ./class_homework { HomeworkTable, SetHomeworkButton }
 import ./layout { Shell }
+import ./markbook_table { MarkbookTab }
 
 table Tab  | title: Say {
   homework | :homework
+  markbook | :markbook
   members  | :members
 }
 
@@ -41,6 +43,7 @@ view ClassScreen(id: Text, edit tab: Tab = :homework) at "/classes/{id}" in Shel
   <tabs.Panel id="class">
     match @tab {
       :homework => <HomeworkTable rows={@assigned}/>
+      :markbook => <MarkbookTab class_id={id}/>
       :members => <Members class_id={id} members={@class.members}/>
     }
   </tabs.Panel>
@@ -99,7 +102,7 @@ view RenameDialog(id: Text, name: ClassName, on.close) {
 }
 
 view Members(class_id: Text, members: List<Member>) {
-  live columns = [column("name", say(:name)), data_table.actions_column(say(:actions))]
+  live columns = [column("name", say(:name)), data_table.actions_column(say(:actions), width: 110)]
   live table = data_table.table(members, member => member.id, @columns, default_sort: "name")
 
   if members.is_empty() {
@@ -146,6 +149,7 @@ table Say                 | text: Literal? {
   delete_it               | `Delete this class, and cancel all of its homework? That can't be undone.`
   delete                  | `Delete`
   homework                | `Homework`
+  markbook                | `Markbook`
   members                 | `Members`
   no_members              | `Nobody has joined yet. Give your students the code.`
   actions                 | `Actions`

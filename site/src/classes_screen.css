@@ -2,3 +2,4 @@
 .one-field > :global(div) { flex: 1 1 11rem }
 .one-field > button { margin-top: 1.65rem }
 .list { overflow-wrap: anywhere }
+.list:empty { display: none }

@@ -23,12 +23,13 @@ view HomeworkRow(item: ToDo) {
       if item.is_overdue {
         " "<span class="overdue badge danger">{say(:overdue)}</span>
       }
-      <small class="details">
-        <bdi>{item.class_name}</bdi>" · {labels.due(@set.due)} · "
+      <small class="details facts">
+        <bdi>{item.class_name}</bdi>
+        <span>{labels.due(@set.due)}</span>
         if item.answered is some(count) {
-          {say(:answered(count, @set.size))}
+          <span>{say(:answered(count, @set.size))}</span>
         } else {
-          {labels.questions(@set.size)}
+          <span>{labels.questions(@set.size)}</span>
         }
       </small>
       if @set.is_withdrawn {

@@ -36,6 +36,19 @@ pub view OpenQuestion(question: ShownQuestion, language: Language, on.answer: Si
   </form>
 }
 
+// This is for a tutor, who can read it but not answer it.
+pub view UnansweredQuestion(question: ShownQuestion, language: Language) {
+  <InLanguage language={language} class="question card paper">
+    <p class="wording"><MathText pieces={question.wording}/></p>
+    <div class="choices">
+      for position, label in question.choices key position {
+        <ChoiceRow position={position} label={label} language={language} verdict={:unmarked}/>
+      }
+    </div>
+    <p><bdi class="unanswered badge">{say(:unanswered)}</bdi></p>
+  </InLanguage>
+}
+
 pub view MarkedQuestion(question: ShownQuestion, marking: Marking, language: Language) {
   live is_right = marking.is_right()
 
@@ -78,12 +91,13 @@ fn verdict(marking: Marking, position: Int) -> Verdict {
   }
 }
 
-table Say   | text: Literal? {
-  choices   | `Choices`
-  check_it  | `Check my answer`
-  correct   | `That's right!`
-  late      | `Answered late`
-  not_quite | `Not quite.`
+table Say    | text: Literal? {
+  choices    | `Choices`
+  check_it   | `Check my answer`
+  correct    | `That's right!`
+  unanswered | `Not answered yet`
+  late       | `Answered late`
+  not_quite  | `Not quite.`
 }
 
 Say is translated

@@ -24,8 +24,8 @@ view RoundScreen(id: Text) at "/rounds/{id}" in Shell {
       }
     </header>
     if @dealt.assignment is some(assignment) {
-      <p class="assignment muted">
-        <bdi>{assignment.class_name}</bdi>" · {labels.due(assignment.due)}"
+      <p class="facts muted">
+        <bdi>{assignment.class_name}</bdi><span>{labels.due(assignment.due)}</span>
       </p>
     }
     <div class="track" aria-hidden="true">
