@@ -1,7 +1,8 @@
 #!/usr/bin/env python3
 """Publishes the largest allowed exercise on the built server, restarts it, and plays a round.
 
-It then checks that other people can save while a slow exercise is being sent for review.
+It then checks that other people can save while a slow exercise is being sent for review. Last, a
+full class does 30 of the largest one's questions as homework, all at once.
 """
 import concurrent.futures
 import contextlib
@@ -14,6 +15,7 @@ import urllib.request
 
 URL = os.environ["URL"]
 PASSWORD = "a-password"
+DUE = "9999-01-01T00:00:00Z"
 
 # It has 10,000 combinations, all usable, and as many blanks and choices as there can be.
 LARGEST = {
@@ -88,13 +90,24 @@ def signed_in(name):
     return call
 
 
+def invited(admin, name, role):
+    admin("people/invite", name=name, email=f"{name}@example.com", role=role)
+    mail = rf"{name}@example\.com.*?/reset#([\w.-]+)"
+    link = eventually(lambda: re.search(mail, open("server.log").read(), re.S))
+    visitor()("reset/set_password", code=link[1], password=PASSWORD)
+    return signed_in(name)
+
+
+def timed(call, export, **arguments):
+    started = time.monotonic()
+    reply = call(export, **arguments)
+    print(f"{export} took {time.monotonic() - started:.2f} s.")
+    return reply
+
+
 with server():
     admin = signed_in("admin")
-    admin("people/invite", name="Tarek", email="tarek@example.com", role="tutor")
-    link = eventually(lambda: re.search(r"/reset#([\w.-]+)", open("server.log").read()))
-    visitor()("reset/set_password", code=link[1], password=PASSWORD)
-
-    tarek = signed_in("tarek")
+    tarek = invited(admin, "tarek", "tutor")
     exercise = tarek("exercises/create", source=LARGEST)
     tarek("exercises/submit", seen={"id": exercise, "revision": 1})
     started = time.monotonic()
@@ -119,3 +132,33 @@ with server():
             waits.append(time.monotonic() - started)
         submitting.result()
     assert max(waits) < sum(waits) / 2, f"A save waited {max(waits):.2f} s of {sum(waits):.2f} s."
+
+
+def do_homework(student):
+    """Returns how many they were shown to have got right."""
+    round_id = student("assignments/start", id=homework)
+    for position in range(30):
+        student("practice/answer", round_id=round_id, position=position, picked=position % 6)
+    marks = [it["marking"] for it in student("practice/round", id=round_id)["questions"]]
+    return sum(mark["picked"] == mark["right"] for mark in marks)
+
+
+with server(), concurrent.futures.ThreadPoolExecutor(8) as pool:
+    names = [f"student{number:03}" for number in range(200)]
+    students = list(pool.map(lambda name: invited(admin, name, "student"), names))
+    class_id = tarek("classes/create", name="Full")
+    code = tarek("classes/register", id=class_id)["code"]
+    list(pool.map(lambda student: student("membership/join", code=code), students))
+    homework = timed(
+        tarek, "homework/set", class_id=class_id, exercise_id=exercise, size=30, due=DUE
+    )
+    scores = dict(zip(names, pool.map(do_homework, students)))
+
+with server():
+    rows = timed(tarek, "markbook/of_class", id=class_id)["rows"]
+    assert {row["member"]["name"]: row["total"] for row in rows} == scores
+    mistakes = timed(tarek, "mistakes/in_homework", id=homework)["mistakes"]
+    assert sum(mistake["times"] for mistake in mistakes) == 200 * 30 - sum(scores.values())
+    timed(tarek, "markbook/round", id=homework, member_id=rows[0]["member"]["id"])
+    timed(admin, "review/withdraw", seen={"id": exercise, "revision": 1}, reason="Too long.")
+    timed(tarek, "classes/delete", id=class_id)
