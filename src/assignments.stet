@@ -46,6 +46,7 @@ Start is backend.Change {
 
     edition = db.set_editions.get((assigned.exercise_id, assigned.revision))
       else panic("a set is kept while it has homework that can be started")
+    if edition.revision != assigned.revision { panic("a set is kept under its own revision") }
     assignment = Assignment {
       homework_id: @id,
       class_id: assigned.class_id,

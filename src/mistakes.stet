@@ -26,28 +26,45 @@ pub data Report { homework: Listed, class_id: Text, mistakes: List<Mistake> }
 
 export query in_homework(user: User, db: State, id: Text) -> Report {
   assigned = access.own_homework(db, user, id)
-  var found = Map<Source, Mistake>()
-  for member in classes.members_of(db, assigned.class_id) {
-    work = access.handed_in(db, user, id, member.id) else continue
-    round = work.round(db)
-    var counts = Map<Source, Int>()
-    for position in 0..round.size {
-      answer = work.answer(db, position) else continue
-      source = answer.source
-      if source == the_answer { continue }
-      counts.get_or_insert(source, 0) += 1
-      if found.has(source) { continue }
-      example = practice.shown(work.question(db, position), answer)
-      found[source] = Mistake { source, times: 0, makers: [], example, language: round.language }
-    }
+  Report {
+    homework: homework.listed(id, assigned),
+    class_id: assigned.class_id,
+    mistakes: tallies(db, user, id, assigned.class_id).map(it => with_example(db, user, id, it)),
+  }
+}
 
-    for source, times in counts {
-      edit mistake = found.get(source) else panic("it was added above")
-      mistake.times += times
-      mistake.makers.push(Maker { member, times })
+// `position` is that of a question where `first` made this mistake.
+pub data Tally {
+  source: Source,
+  first: Text,
+  position: Int,
+  times: Int = 0,
+  makers: List<Maker> = [],
+}
+
+pub fn tallies(db: State, user: User, homework_id: Str, class_id: Str) -> List<Tally> {
+  var found = Map<Source, Tally>()
+  for member in classes.members_of(db, class_id) {
+    work = access.handed_in(db, user, homework_id, member.id) else continue
+    for position in 0..work.round(db).size {
+      source = work.answer(db, position)?.source else continue
+      if source == the_answer { continue }
+      edit tally = found.get_or_insert(source, Tally { source, first: member.id, position })
+      tally.times += 1
+      if tally.makers.last()?.member.id != member.id {
+        tally.makers.push(Maker { member, times: 0 })
+      }
+
+      tally.makers[tally.makers.size - 1].times += 1
     }
   }
 
-  mistakes = found.values().sorted_by(it => (-it.times, it.source))
-  Report { homework: homework.listed(id, assigned), class_id: assigned.class_id, mistakes }
+  found.values().sorted_by(it => (-it.times, it.source))
+}
+
+pub fn with_example(db: State, user: User, homework_id: Str, tally: Tally) -> Mistake {
+  Tally { source, first, position, times, makers } = tally
+  work = access.handed_in(db, user, homework_id, first) else panic("their answers were counted")
+  example = practice.shown(work.question(db, position), work.answer(db, position))
+  Mistake { source, times, makers, example, language: work.round(db).language }
 }

@@ -7,7 +7,7 @@ import ../share/recipe
 import ../share/template { Language }
 import ./access
 import ./question { Question, the_answer }
-import ./state { Answer, Assignment, Edition, Round, State, inside }
+import ./state { Answer, Assignment, Edition, QuestionKey, Round, State, inside }
 
 const round_size = 10
 
@@ -174,7 +174,19 @@ pub fn add_round(
     assignment,
   }))
 
-  for position, dealt in questions { db.questions.insert((id, position), Private(user.id, dealt)) }
+  for position, dealt in questions {
+    invariant every key: QuestionKey {
+      (was, now) = ((old db).questions.row(key), db.questions.row(key))
+      identical(was, now)
+        or (was is none
+          and key.0 == id
+          and now?.owner == user.id
+          and inside(now) is some(added)
+          and questions.get(key.1) == added)
+    }
+
+    db.questions.insert((id, position), Private(user.id, dealt))
+  }
 
   id
 }

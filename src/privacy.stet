@@ -91,22 +91,24 @@ fn outcome<T, E>(call: fn() -> T fails E) -> Outcome<T, E> {
   :replied(call() catch refusal { return :refused(refusal) })
 }
 
-// Swaps one of the user's unanswered questions for any other that reads the same. That may have
+// Swaps one of the student's unanswered questions for any other that reads the same. That may have
 // another right choice, and other feedback.
-fn with_lookalike(db: State, user: User, key: QuestionKey, other: Question) -> State? {
+fn with_lookalike(db: State, student: User, key: QuestionKey, other: Question) -> State? {
   claim if result is some(changed) { differ_only_in_secrets(db, changed) }
 
-  dealt = access.own_question(db, user, key.0, key.1) catch _ { return none }
+  dealt = access.own_question(db, student, key.0, key.1) catch _ { return none }
   if db.answers.has(key) or dealt.wording != other.wording { return none }
   if dealt.choices.map(it => it.label) != other.choices.map(it => it.label) { return none }
   var changed = copy db
-  changed.questions.put(key, Private(user.id, other))
+  changed.questions.put(key, Private(student.id, other))
   changed
 }
 
-// No query tells which choice is right in a question that hasn't been answered.
+// No query tells which choice is right in a question that hasn't been answered, whether the user
+// is its student, their tutor or anyone else.
 pub fn no_query_tells_the_answer(
   db: State,
+  student: User,
   user: User,
   key: QuestionKey,
   other: Question,
@@ -114,7 +116,7 @@ pub fn no_query_tells_the_answer(
 ) -> ProofOnly<Bool> fails nothing {
   claim result
 
-  changed = with_lookalike(db, user, key, other) else return proof_only(true)
+  changed = with_lookalike(db, student, key, other) else return proof_only(true)
   same_reply(db, changed, user, asked)
 }
 
@@ -167,6 +169,11 @@ pub fn no_query_shows_anothers_exercise(
   db.exercises.remove(id)
   if asked is :round(round_id) { _ = same_round(before, db, user, round_id) }
   if asked is :history { _ = same_history(before, db, user) }
+  if asked is :members_round(homework_id, member_id) {
+    _ = same_members_round(before, db, user, homework_id, member_id)
+  }
+
+  if asked is :mistakes(homework_id) { _ = same_mistakes(before, db, user, homework_id) }
   first = outcome(() => reply_to(before, user, asked))
   second = outcome(() => reply_to(db, user, asked))
   proof_only(identical(first, second))
@@ -181,6 +188,11 @@ fn same_reply(db: State, changed: State, user: User, asked: Query) -> ProofOnly<
 
   if asked is :round(id) { _ = same_round(db, changed, user, id) }
   if asked is :history { _ = same_history(db, changed, user) }
+  if asked is :members_round(id, member_id) {
+    _ = same_members_round(db, changed, user, id, member_id)
+  }
+
+  if asked is :mistakes(id) { _ = same_mistakes(db, changed, user, id) }
   first = outcome(() => reply_to(db, user, asked))
   second = outcome(() => reply_to(changed, user, asked))
   proof_only(identical(first, second))
@@ -229,5 +241,43 @@ fn same_history(db: State, changed: State, user: User) -> ProofOnly<Bool> fails 
 
   first = outcome(() => progress.history(user, db))
   second = outcome(() => progress.history(user, changed))
+  proof_only(identical(first, second))
+}
+
+fn same_members_round(
+  db: State,
+  changed: State,
+  user: User,
+  id: Text,
+  member_id: Text,
+) -> ProofOnly<Bool> fails nothing {
+  proved require look_alike(db, changed)
+  claim result
+
+  first = outcome(() => markbook.round(user, db, id, member_id))
+  second = outcome(() => markbook.round(user, changed, id, member_id))
+  prove (first is :replied(_)) == (second is :replied(_))
+  prove if first is :replied(one) and second is :replied(other) {
+    one.round.questions.size == other.round.questions.size
+      and every at in 0..one.round.questions.size {
+        one.round.questions[at] == other.round.questions[at]
+      }
+  }
+
+  proof_only(identical(first, second))
+}
+
+fn same_mistakes(db: State, changed: State, user: User, id: Text) -> ProofOnly<Bool> fails nothing {
+  proved require look_alike(db, changed)
+  claim result
+
+  first = outcome(() => mistakes.in_homework(user, db, id))
+  second = outcome(() => mistakes.in_homework(user, changed, id))
+  prove (first is :replied(_)) == (second is :replied(_))
+  prove if first is :replied(one) and second is :replied(other) {
+    one.mistakes.size == other.mistakes.size
+      and every at in 0..one.mistakes.size { one.mistakes[at] == other.mistakes[at] }
+  }
+
   proof_only(identical(first, second))
 }
