@@ -87,9 +87,16 @@ pub fn own_classes(db: State, user: User) -> List<(Text, Class)> {
 
 // Anyone else is told no more than if it didn't exist.
 pub fn own_class(db: State, user: User, id: Str) -> Class {
+  claim succeeds == is_tutor_of(db, user, id)
+  claim if succeeds { db.classes.row(id) == result }
+
   permit(user, :teach)
   if db.classes.get(id) is some(class) and class.tutor_id == user.id { return class }
   fail calls.not_found("That class can't be found. It may have been deleted.")
+}
+
+pub spec fn is_tutor_of(db: State, user: User, class_id: Str) -> Bool {
+  user.role >= Role.tutor.rank() and db.classes.row(class_id)?.tutor_id == user.id
 }
 
 fn teaches(db: State, user: User, class_id: Str) -> Bool {
@@ -117,6 +124,9 @@ pub fn joined_classes(db: State, user: User) -> List<(Text, Class)> {
 // ## Homework
 
 pub fn own_homework(db: State, user: User, id: Str) -> Homework {
+  claim succeeds == (db.homework.row(id) is some(it) and is_tutor_of(db, user, it.class_id))
+  claim if succeeds { db.homework.row(id) == result }
+
   permit(user, :teach)
   if db.homework.get(id) is some(assigned) and teaches(db, user, assigned.class_id) {
     return assigned
@@ -186,11 +196,18 @@ pub fn own_answer(db: State, user: User, round_id: Str, position: Int) -> Answer
 }
 
 // Leave to read one round, which is a member's homework. Its Reader never leaves this file.
-pub check HandedIn { reader: Reader, round_id: Text }
+pub check HandedIn { reader: Reader, pub round_id: Text }
+
+pub spec fn HandedIn.student_id(self) -> Text { @reader.owner }
 
 // Returns none unless the user is the tutor of that homework's class, and the student is in the
 // class and has started it.
 pub fn handed_in(db: State, user: User, homework_id: Str, student_id: Str) -> HandedIn? {
+  spec started = db.homework_rounds.row((homework_id, student_id))
+  claim (result is not none)
+    == (started is not none and may_mark(db, user, homework_id, student_id))
+  claim if result is some(work) { work.student_id() == student_id and started == work.round_id }
+
   class_id = try db.homework.read(homework_id, assigned => copy assigned.class_id)
   if not teaches(db, user, class_id) or not db.memberships.has((class_id, student_id)) {
     return none
@@ -200,15 +217,28 @@ pub fn handed_in(db: State, user: User, homework_id: Str, student_id: Str) -> Ha
   HandedIn { reader: private_rows.read_as(student_id), round_id }
 }
 
+pub spec fn may_mark(db: State, user: User, homework_id: Str, student_id: Str) -> Bool {
+  db.homework.row(homework_id) is some(assigned)
+    and is_tutor_of(db, user, assigned.class_id)
+    and db.memberships.row((assigned.class_id, student_id)) is not none
+}
+
 pub fn HandedIn.round(self, db: State) -> Round {
+  claim inside(db.rounds.row((@student_id(), @round_id))) == result
+
   @read(db.rounds.get((@reader.owner, @round_id))) else panic("a round is never removed")
 }
 
 pub fn HandedIn.question(self, db: State, position: Int) -> Question {
+  claim inside(db.questions.row((@round_id, position))) == result
+
   @read(db.questions.get((@round_id, position))) else panic("a round has all its questions")
 }
 
 pub fn HandedIn.answer(self, db: State, position: Int) -> Answer? {
+  spec row = db.answers.row((@round_id, position))
+  claim result == if row?.owner == @student_id() { inside(row) } else { none }
+
   @read(db.answers.get((@round_id, position)))
 }
 

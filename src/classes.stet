@@ -24,6 +24,8 @@ pub Member is fields.Fields
 pub data Register { name: ClassName, code: Text, members: List<Member> }
 
 export query register(user: User, db: State, id: Text) -> Register {
+  claim succeeds == access.is_tutor_of(db, user, id)
+
   Class { name, code, .. } = access.own_class(db, user, id)
   Register { name, code, members: members_of(db, id) }
 }

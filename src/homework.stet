@@ -18,8 +18,26 @@ pub fn listed(id: Str, assigned: Homework) -> Listed {
 
 // The earliest due comes first.
 export query of_class(user: User, db: State, id: Text) -> List<Listed> {
+  claim succeeds == access.is_tutor_of(db, user, id)
+  claim if succeeds { is_list_of(result, db, id) }
+
   _ = access.own_class(db, user, id)
   set_for(db, id).sorted_by(it => it.due)
+}
+
+// Whether it has all of the class's homework and no other, by due time.
+pub spec fn is_list_of(list: [Listed], db: State, class_id: Str) -> Bool {
+  (every item in list {
+    db.homework.row(item.id) is some(saved)
+      and saved.class_id == class_id
+      and (item.size, item.due, item.is_withdrawn) == (saved.size, saved.due, saved.is_withdrawn)
+  })
+    and (every id: Text {
+      if db.homework.row(id)?.class_id == class_id {
+        any item in list { item.id == id }
+      }
+    })
+    and every at in 1..list.size { list[at - 1].due <= list[at].due }
 }
 
 pub fn set_for(db: State, class_id: Str) -> List<Listed> {
@@ -37,6 +55,20 @@ export mutation set(
   size: HomeworkSize,
   due: Moment,
 ) -> Text {
+  claim succeeds
+    == (access.is_tutor_of(old db, user, class_id)
+      and (old db).editions.row(exercise_id) is some(published)
+      and size <= published.variants.size
+      and (old tx).now < due)
+  claim if succeeds {
+    db.homework.row(result) is some(saved)
+      and saved.class_id == class_id
+      and saved.exercise_id == exercise_id
+      and saved.size == size
+      and saved.due == due
+      and not saved.is_withdrawn
+  }
+
   _ = access.own_class(db, user, class_id)
   edition =
     db.editions.get(exercise_id) else fail calls.not_found("This exercise is no longer published.")
@@ -77,9 +109,17 @@ fn remove(edit db: State, id: Str) {
 
 // This is for an exercise that's being withdrawn.
 pub fn withdraw_all(edit db: State, exercise_id: Str) {
+  claim is_all_withdrawn(db, exercise_id)
+
   for id in db.homework.all_with_key(it => it.exercise, exercise_id).keys() {
     _ = db.homework.update(id, assigned => { assigned.is_withdrawn = true })
   }
 
   _ = db.set_editions.remove_range(:under(exercise_id))
+}
+
+pub spec fn is_all_withdrawn(db: State, exercise_id: Str) -> Bool {
+  every id: Text {
+    if db.homework.row(id) is some(it) and it.exercise_id == exercise_id { it.is_withdrawn }
+  }
 }

@@ -25,6 +25,8 @@ pub data Mistake {
 pub data Report { homework: Listed, class_id: Text, mistakes: List<Mistake> }
 
 export query in_homework(user: User, db: State, id: Text) -> Report {
+  claim succeeds == (db.homework.row(id) is some(it) and access.is_tutor_of(db, user, it.class_id))
+
   assigned = access.own_homework(db, user, id)
   Report {
     homework: homework.listed(id, assigned),

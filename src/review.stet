@@ -92,6 +92,8 @@ export mutation withdraw(
   seen: Seen<Version>,
   reason: RemarkText,
 ) {
+  claim if succeeds { homework.is_all_withdrawn(db, seen.value.id) }
+
   id = seen.value.id
   var exercise = access.exercise_to_withdraw(db, user, id)
   revision = db.editions.read(id, edition => edition.revision)

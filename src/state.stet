@@ -199,6 +199,18 @@ spec fn is_marked_truly(asked: Private<Question>?, given: Private<Answer>?) -> B
 
 pub proof fn a_new_state_has_true_marks() { claim State {}.has_true_marks() }
 
+// Each homework round is the one that `homework_rounds` has for its homework and its student, so no
+// student has two.
+pub spec fn State.has_one_round_each(self) -> Bool {
+  every key: (Text, Text) {
+    if inside(@rounds.row(key))?.assignment is some(assignment) {
+      @homework_rounds.row((assignment.homework_id, key.0)) == key.1
+    }
+  }
+}
+
+pub proof fn a_new_state_has_one_round_each() { claim State {}.has_one_round_each() }
+
 pub const database = saved_state.Database<State>.new()
 
 // Users sign in with an email address that they've shown is theirs. Their session is in a cookie.
@@ -299,8 +311,9 @@ pub State is saved_state.Stored {
       // This has no guard, since that could write out 10,000 questions to find each one.
       proved require state_rules.deals_what_is_published(before, after)
 
-      // The rules above are about one change. Together they keep this true of all the rows.
+      // The rules above are about one change. Together they keep these true of all the rows.
       proved require if before.has_true_marks() { after.has_true_marks() }
+      proved require if before.has_one_round_each() { after.has_one_round_each() }
     }
   }
 }
