@@ -198,6 +198,8 @@ export mutation answer(
   position: Int,
   picked: Size,
 ) -> After<Pick, ()> {
+  claim succeeds and result.value == Pick { ..result.value, round_id, position, picked }
+
   After(Pick { round_id, position, picked, received_at: Clock.now() })
 }
 
@@ -205,6 +207,12 @@ data Pick { round_id: Text, position: Int, picked: Size, received_at: Moment }
 
 Pick is backend.Change {
   fn save(self, user: User, edit db: State, edit _tx: Tx) {
+    claim before save_answer(who, _, round_id, position, picked, received_at) {
+      who.id == user.id and self == Pick { round_id, position, picked, received_at }
+    }
+
+    claim succeeds == (save_answer returned _)
+
     save_answer(user, edit db, @round_id, @position, @picked, @received_at)
   }
 }
