@@ -1,14 +1,13 @@
 # Notes
 
 ## Open questions
-The brief and the tickets are silent on these, so each has been decided for now.
-- **Do a class's tutor and members read the editor's note when their exercise is withdrawn?** No, they're only told that an editor withdrew it. The note is written for the author, and may quote formulas. The alternative is a second note, for classes.
-- **Does a class go on while its tutor is demoted or disabled?** Yes. People can still join it and do its homework, and nobody sees its markbook meanwhile. The alternative is to close it until they're a tutor again.
+The brief and the tickets are silent on this, so it has been decided for now.
+- **If two combinations read the same, and their answers differ but round to the same choice, is either usable?** No, both are held back, since only the choices are rounded and the wording doesn't settle the exact answer. The alternative is to publish the first.
 
 ## Rules that must always hold
 **Questions.** Rules 1 to 3 are judged when a set is published.
 1. No published question divides by zero, in its wording, its choices or its explanations.
-2. No published question has two choices of equal value. 2/4 and 1/2 are equal.
+2. No published question has two choices of equal value. 2/4 and 1/2 are equal, and so are two choices that are rounded to the same number.
 3. What's published is every usable question of the very revision that the editor read, and nothing else.
 
 **Marking**
@@ -41,6 +40,10 @@ The brief and the tickets are silent on these, so each has been decided for now.
 17. The markbook always agrees with the marks that the student was shown.
 18. Only its tutor runs a class or sees its code, members and markbook, and not while they're demoted to student. Members never see one another.
 
+**Rounding**
+
+19. A rounded choice is never more than half of its last place away from its formula's exact value.
+
 ## Other rules
 **Writing**
 - In wording, a solution or feedback, `{a * b}` shows a value, and `[a/b + 1]` shows the formula with its numbers.
@@ -54,14 +57,22 @@ The brief and the tickets are silent on these, so each has been decided for now.
 - "Allow zero in the question" is off for a new exercise, and on for one that was saved before there was such a setting. A copy has its original's.
 - An Arabic exercise reads from right to left with Arabic-Indic digits, whatever the page's language is.
 
+**Rounding**
+- A tutor asks for fractions, decimals, whole numbers, or choices that are rounded to 0, 1, 2 or 3 decimal places. A copy has its original's setting, and changing it makes a new revision.
+- Each formula is worked out exactly, and its choice is then rounded once, with a half going away from zero. Rounding isn't a step, so the result may have over nine digits.
+- A rounded choice always shows that many places, as in 2.50, and then its unit. Zero has no minus sign.
+- Only the choices are rounded. Conditions go by exact values, and the wording, solution and feedback are written as they are for decimals. The tutor says in the wording how to round.
+- The live check puts ≈ in place of = between a formula and a choice that rounding has changed.
+
 **Checking.** A combination is also held back, for the first reason that's found, if:
 - it fails one of the tutor's conditions;
 - any step needs over nine digits above or below a fraction's line, or is 0^0, or has an exponent that isn't whole;
 - two values touch in its wording, its solution or any feedback, and don't show a mixed number. That isn't a typo, and it's the reason even if that field also divides by zero, unless that leaves a value in braces with nothing to show;
 - its words or its unit show zero to a power that isn't positive, as `{a}^{b}` or `{a}⁻¹` can, or divide by zero with any sign, such as ➗;
-- a choice is negative, unless the tutor allows that, or isn't whole or a decimal of up to three places when they've asked for one;
+- two choices differ, but are rounded to the same number;
+- a choice is negative before any rounding, unless the tutor allows that, or isn't whole or a decimal of up to three places when they've asked for one;
 - zero isn't allowed, and its wording has a value in braces that is 0, or a blank that is 0 in square brackets. Typed digits, choices, solutions and feedback don't count, and this is only the reason if none of those above is;
-- it reads the same as an earlier usable question, or as any combination that meets the conditions and has a different answer, even one that's held back. One whose answer can't be worked out, or is too large, doesn't count.
+- it reads the same as an earlier usable question, or as any combination that meets the conditions and has a different exact answer, even one that's held back. One whose answer can't be worked out, or is too large, doesn't count.
 
 **Publishing**
 - A draft is saved even with typos, but needs a usable question to be sent for review.
@@ -87,6 +98,7 @@ The brief and the tickets are silent on these, so each has been decided for now.
 - Anyone but its tutor can join by the code, up to 200 members. They're first shown the class, its tutor and what the tutor will see. Joining again changes nothing.
 - A member can leave or be removed, and can rejoin with the current code. Meanwhile the tutor sees nothing of them, and they can't start its homework. Rejoining brings back all their marks, even for answers that they gave while away.
 - Deleting a class cancels all of its homework.
+- A class goes on while its tutor is demoted or disabled. People can still join it and do its homework, and nobody sees its markbook meanwhile.
 
 **Homework**
 - It's 1 to 30 questions of anyone's published exercise, but no more than that has, and is due at a time in the future. Times are typed and shown in each device's own zone. Once it's set, it can only be cancelled.
@@ -94,10 +106,12 @@ The brief and the tickets are silent on these, so each has been decided for now.
 - Starting it again returns to the same round. A started round is kept and can be finished, whatever happens to the homework, the class or the exercise.
 - An answer is on time if the server gets it by the due time. A later one is marked, and the student and the tutor both see that it's late.
 - Withdrawing an exercise withdraws all the homework that has been set from it, of any revision, for good. A member who hadn't started sees why until it's cancelled, and isn't told that it's overdue.
+- A class's tutor and members are only told that an editor withdrew their exercise. The editor's note is for its author, and may quote formulas.
 - A homework round counts in its student's progress, and in the author's counts for its revision. The catalog's Continue and Best are only for practice.
 - A student's history gives the class's current name while they're a member, and otherwise the name that it had when they started the round.
 
 **The markbook**
-- It has a row for each member, by name, and a column for each homework that isn't cancelled, by due time. A round with no answers yet counts as started.
+- It has a row for each member, by name, and a column for each homework that isn't cancelled, by due time. A column's heading has the title, and then the due time on a new line.
+- A cell says how many are answered out of the questions set, as in "5 of 6 answered". A round with no answers yet counts as started.
 - A row's total is those right on time, out of all the questions set, even those that aren't due yet. Withdrawn homework is left out of both.
 - A mistake is one of the exercise's wrong choices, and late answers count too. The commonest come first, and a tie is in the author's order. The example is a question that a current member got wrong in that way.
