@@ -1,3 +1,4 @@
+import ../share/examples
 import ../share/passage { plain }
 import ../share/recipe { recipe_for, sharing }
 import ../share/template { Template }
@@ -45,4 +46,32 @@ test "every order of the choices is about as likely, whatever the last question'
 
   // Each of the 36 pairs of orders is expected 100 times, give or take 10.
   expect counts.size == 36 and counts.all((_, count) => 60 <= count <= 140)
+}
+
+// The right choice has a star.
+fn printed(source: Template) -> List<Text> {
+  dealt(source, 2, 7).map(question => {
+    labels = question.choices.map(it => {
+      Text("{plain(it.label)}{if it.source == the_answer { "*" } else { "" }}")
+    })
+
+    Text("{plain(question.wording)} {labels.join("; ")}")
+  })
+}
+
+// These were recorded before choices could be rounded. A worksheet's number is its seed.
+test "an exercise that doesn't round deals the questions that it always has" {
+  expect examples.all.map(it => checker.usable_set(it).size) == [161, 406, 117, 87]
+  expect printed(examples.linear_equation) == [
+    "If 5x + 4 = 3x + 3, what is x? −1/2*; 7/2; −1/8; −2",
+    "If 3x + 2 = 5x + 7, what is x? −9/2; 5/8; −5/2*; −2/5",
+  ]
+  expect printed(Template { ..examples.linear_equation, style: :decimal }) == [
+    "If 6x + 1 = 4x + 6, what is x? 2.5*; 3.5; 0.5; 0.4",
+    "If 3x + 2 = 5x + 3, what is x? −2.5; 0.125; −0.5*; −2",
+  ]
+  expect printed(examples.triangle_area) == [
+    "مثلث طول قاعدته ١١ سم وارتفاعه ٢ سم. ما مساحته؟ ١١ سم²*; ٢٢ سم²; ١٣ سم²; ٢٦ سم²",
+    "مثلث طول قاعدته ٥ سم وارتفاعه ١٠ سم. ما مساحته؟ ٥٠ سم²; ١٥ سم²; ٢٥ سم²*; ٣٠ سم²",
+  ]
 }
