@@ -1,4 +1,4 @@
-// Exact fractions. Nothing is ever rounded: a result that doesn't fit is a failure.
+// Exact fractions. No step is ever rounded: a result that doesn't fit is a failure.
 import ./exact { Exact, same }
 
 pub const largest = 999_999_999
@@ -164,6 +164,23 @@ pub fn Fraction.is_whole(self) -> Bool { @top % @bottom == 0 }
 // Returns none unless it can be written exactly with three decimal places.
 pub fn Fraction.thousandths(self) -> Int? {
   if @top * 1000 % @bottom == 0 { @top * 1000 / @bottom } else { none }
+}
+
+pub type Places = Int where 0 <= it <= 3
+
+// How many units of the last place make 1.
+pub table scale_of(places: Places) -> Int {
+  0 => 1
+  1 => 10
+  2 => 100
+  3 => 1000
+}
+
+// The nearest number that has so many decimal places, in units of its last place. A half goes away
+// from zero. This isn't a Fraction, since it may have twelve digits.
+pub fn Fraction.rounded(self, places: Places) -> Int {
+  size = (2 * @top.abs() * scale_of(places) + @bottom) / (2 * @bottom)
+  if @top < 0 { -size } else { size }
 }
 
 // ## Lemmas

@@ -35,6 +35,19 @@ test "a ratio is in its lowest terms" (top: i16, bottom: i16) {
   expect reduced.top.gcd(reduced.bottom) == 1
 }
 
+test "rounding agrees with long division, which looks at the next digit" (
+  value: Fraction,
+  places: Places,
+) {
+  var count = value.top.abs() / value.bottom, rest = value.top.abs() % value.bottom
+  for _ in 0..places {
+    (count, rest) = (10 * count + 10 * rest / value.bottom, 10 * rest % value.bottom)
+  }
+
+  if 10 * rest / value.bottom >= 5 { count += 1 }
+  expect value.rounded(places) == if value.top < 0 { -count } else { count }
+}
+
 expect Fraction { top: 2, bottom: 4 }.equals(ratio(1, 2))
 expect ratio(-1, 2).is_below(ratio(-1, 3)) and not ratio(1, 2).is_below(ratio(1, 2))
 expect ratio(-5, 8).thousandths() == -625 and ratio(1, 16).thousandths() is none

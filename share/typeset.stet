@@ -1,7 +1,7 @@
 // Numbers and formulas as they're shown, with stacked fractions and raised powers.
 import ./exact { Exact }
 import ./formula { Comparison, Condition, Formula, Operator }
-import ./fraction { Fraction }
+import ./fraction { Fraction, Places }
 import ./numeral
 import ./template { Bound, Language, NumberStyle }
 
@@ -31,6 +31,20 @@ fn unsigned(value: Fraction, notation: Notation) -> Math {
   }
 
   :stacked(digits("{value.top}", notation.language), digits("{value.bottom}", notation.language))
+}
+
+// This always shows all of its places, as in 2.50.
+pub fn rounded(value: Fraction, places: Places, language: Language) -> Math {
+  count = value.rounded(places)
+  shown = digits(with_places(count.abs(), places), language)
+  if count < 0 { :row([:sign("−"), shown]) } else { shown }
+}
+
+// `count` is in units of the last place.
+fn with_places(count: Int, places: Places) -> Text {
+  if places == 0 { return "{count}" }
+  scale = fraction.scale_of(places)
+  with_point(count / scale, count % scale, places)
 }
 
 fn decimal(thousandths: Int) -> Text {
