@@ -4,7 +4,7 @@ part lookalikes
 
 import ./exact
 import ./formula { Formula }
-import ./fraction { Fraction, Trouble }
+import ./fraction { Fraction, Places, Trouble }
 import ./passage { Passage }
 import ./recipe { Place, Recipe, place_of_choice }
 import ./template { Bound, Template }
@@ -16,6 +16,7 @@ pub type Flaw =
   | no_value(Place, Trouble)
   | run_together(Place)
   | equal_choices(Place, Place)
+  | rounded_alike(Place, Place)
   | not_whole(Place)
   | long_decimal(Place)
   | negative(Place)
@@ -27,7 +28,8 @@ pub type Flaw =
 // out.
 pub data Trial { numbers: List<Bound>, choices: List<Fraction>, flaw: Flaw? }
 
-// A combination that makes a good question. `choices` has the answer first.
+// A combination that makes a good question. `choices` has the answer first. They're exact, and are
+// only rounded as they're written out.
 pub data Variant { numbers: List<Bound>, choices: List<Fraction> } where all_differ(choices)
 
 pub fn all_differ(values: [Fraction]) -> Bool {
@@ -44,6 +46,18 @@ fn equal_pair(values: [Fraction]) -> (Int, Int)? {
   for later in 0..values.size {
     for earlier in 0..later {
       if values[earlier].equals(values[later]) { return (earlier, later) }
+    }
+  }
+
+  none
+}
+
+fn pair_rounded_alike(values: [Fraction], places: Places) -> (Int, Int)? {
+  for later in 0..values.size {
+    for earlier in 0..later {
+      if values[earlier].rounded(places) == values[later].rounded(places) {
+        return (earlier, later)
+      }
     }
   }
 
@@ -200,6 +214,11 @@ fn flaw_in_choices(made: Recipe, choices: [Fraction]) -> Flaw? {
 
   if equal_pair(choices) is some((earlier, later)) {
     return :equal_choices(place_of_choice(earlier), place_of_choice(later))
+  }
+
+  if made.notation.style.places is some(places)
+      and pair_rounded_alike(choices, places) is some((earlier, later)) {
+    return :rounded_alike(place_of_choice(earlier), place_of_choice(later))
   }
 
   for index, value in choices {

@@ -418,6 +418,86 @@ test "the reason names the feedback that has them, even if the wording shows a z
   expect flaws(source) == [:run_together(:feedback(1))]
 }
 
+// ## Rounding
+
+// It has two combinations. Their choices are 10/3, 30 and 7, and 11/3, 33 and 8.
+pub const sharing_pounds = Template {
+  title: "Sharing",
+  wording: `{n} friends share {c} pounds. How much does each get?`,
+  blanks: [blank(1, "n", 3, 3), blank(2, "c", 10, 11)],
+  answer: "c/n",
+  unit: "pounds",
+  mistakes: [mistake(1, "c*n", ""), mistake(2, "c - n", "")],
+  style: :rounded_2,
+}
+
+// Each usable question's choices, with the answer first.
+fn labels(source: Template) -> List<Text> {
+  made = recipe_for(source)
+  usable_set(source).map(it => it.choices.map(value => passage.plain(made.label(value))).join(", "))
+}
+
+// It has one combination. The first formula is the answer.
+fn with_choices(a: Int, formulas: [Str], style: template.NumberStyle) -> Template {
+  Template {
+    ..exercise(`Take {a}.`, formulas[0], a, 1, 1),
+    mistakes: formulas[1..].map(text => mistake(0, text, "")),
+    style,
+    allows_negatives: true,
+  }
+}
+
+test "a choice that needs more places is rounded, and isn't held back" {
+  expect labels(Template { ..sharing_pounds, style: :decimal }).is_empty()
+  expect labels(sharing_pounds)
+    == ["3.33 pounds, 30.00 pounds, 7.00 pounds", "3.67 pounds, 33.00 pounds, 8.00 pounds"]
+  expect labels(Template { ..sharing_pounds, style: :rounded_3, unit: "" })
+    == ["3.333, 30.000, 7.000", "3.667, 33.000, 8.000"]
+  expect labels(Template { ..sharing_pounds, style: :rounded_0, unit: "" })
+    == ["3, 30, 7", "4, 33, 8"]
+}
+
+test "a choice is rounded once, and a half goes away from zero" {
+  expect labels(with_choices(1, ["a/8", "-a/8", "201*a/200", "1999*a/200"], :rounded_2))
+    == ["0.13, −0.13, 1.01, 10.00"]
+  expect labels(with_choices(1, ["5*a/2", "-5*a/2"], :rounded_0)) == ["3, −3"]
+
+  styles: [template.NumberStyle] = [:rounded_3, :rounded_2, :rounded_1, :rounded_0]
+  expect styles.flat_map(style => labels(with_choices(49, ["a/110", "a"], style)))
+    == ["0.445, 49.000", "0.45, 49.00", "0.4, 49.0", "0, 49"]
+}
+
+test "a rounded choice may have more digits than a step may" {
+  expect labels(with_choices(3, ["999999998/a", "999999999"], :rounded_3))
+    == ["333333332.667, 999999999.000"]
+}
+
+test "a choice that's just below zero shows as zero, but is still negative" {
+  source = with_choices(5, ["a", "-a/2000"], :rounded_2)
+  expect labels(source) == ["5.00, 0.00"]
+  expect flaws(Template { ..source, allows_negatives: false }) == [:negative(:mistake(0))]
+}
+
+test "two choices that round to the same number hold a question back" {
+  expect flaws(with_choices(1, ["a/3", "0.33"], :rounded_2))
+    == [:rounded_alike(:answer, :mistake(0))]
+  expect labels(with_choices(1, ["a/3", "0.33"], :rounded_3)) == ["0.333, 0.330"]
+  expect flaws(with_choices(1, ["9", "a/3", "-a/3"], :rounded_0))
+    == [:rounded_alike(:mistake(0), :mistake(1))]
+  expect flaws(with_choices(1, ["a/3", "0.33", "2/6"], :rounded_2))
+    == [:equal_choices(:answer, :mistake(1))]
+
+  // These are very close, but on each side of a half.
+  expect labels(with_choices(1, ["a/2", "0.499"], :rounded_0)) == ["1, 0"]
+}
+
+test "conditions and lookalikes go by exact values" {
+  expect flaws(Template { ..sharing_pounds, conditions: "c/n > 3.33" }) == [none, none]
+  expect flaws(Template { ..sharing_pounds, conditions: "c/n = 3.33" })[0] == :unmet_condition(0)
+  expect flaws(Template { ..product, answer: "9 + a/100", style: :rounded_1 })
+    == [none, :ambiguous, :ambiguous, none]
+}
+
 // ## Generated exercises
 // The proofs start from a recipe, and accept any reason that's true. This model starts from what
 // the tutor meant, so it also covers reading each field, and which reason comes first.
@@ -457,6 +537,21 @@ fn Sum.at(self, a: Int, b: Int) -> Ratio {
 
 fn are_equal(x: Ratio, y: Ratio) -> Bool { x.0 * y.1 == y.0 * x.1 }
 fn is_negative(x: Ratio) -> Bool { x.0 * x.1 < 0 }
+
+// Counts up through the halfway points that it has reached.
+fn nearest(x: Ratio, scale: Int) -> Int {
+  var count = 0
+  while (2 * count + 1) * x.1.abs() <= 2 * scale * x.0.abs() { count += 1 }
+  if is_negative(x) { -count } else { count }
+}
+
+table rounding_scale(style: template.NumberStyle) -> Int? {
+  :rounded_0 => 1
+  :rounded_1 => 10
+  :rounded_2 => 100
+  :rounded_3 => 1000
+  else       => none
+}
 
 data Slip { choice: Sum, feedback: Sum }
 
@@ -520,7 +615,7 @@ fn Sketch.early_flaw(self, a: Int, b: Int) -> Flaw? {
 
 fn Sketch.runs_together(self, a: Int, b: Int) -> Bool {
   (first, second) = (@shown.0.at(a, b), @shown.1.at(a, b))
-  is_decimal = @style is :decimal and 1000 * second.0 % second.1 == 0
+  is_decimal = @style is not :fraction | :whole and 1000 * second.0 % second.1 == 0
   is_stacked = second.0 % second.1 != 0 and not is_decimal
   is_mixed = first.0 % first.1 == 0 and is_stacked and not is_negative(second)
   @joint is :point or (@joint is :space and not is_mixed)
@@ -543,6 +638,15 @@ fn Sketch.later_flaw(self, a: Int, b: Int) -> Flaw? {
   for index, (later, y) in choices {
     for (earlier, x) in choices[..index] {
       if are_equal(x, y) { return :equal_choices(earlier, later) }
+    }
+  }
+
+  if rounding_scale(@style) is some(scale) {
+    counts = choices.map(((_, x)) => nearest(x, scale))
+    for index, count in counts {
+      if counts[..index].find(count) is some(earlier) {
+        return :rounded_alike(choices[earlier].0, choices[index].0)
+      }
     }
   }
 

@@ -218,7 +218,7 @@ pub spec fn Recipe.is_label_of(self, label: [passage.Piece], x: Exact) -> Bool {
 pub fn Recipe.label(self, value: fraction.Fraction) -> List<passage.Piece> {
   claim @is_label_of(result, value.exactly())
 
-  number = typeset.number(value, @notation)
+  number = typeset.choice(value, @notation)
   if @unit.is_empty() { [:math(number)] } else { [:math(number), :words(" {@unit}")] }
 }
 

@@ -1,5 +1,6 @@
 // An exercise as its tutor types it. A form shows the message that follows each `where`.
 import server/store
+import ./fraction { Places }
 
 pub const max_blanks = 6
 pub const max_mistakes = 5
@@ -18,8 +19,17 @@ pub type Topic = arithmetic | fractions | percentages | algebra | geometry | sta
 // An Arabic exercise reads from right to left, and its numbers have Arabic-Indic digits.
 pub type Language = english | arabic
 
-// What every choice has to be, and how numbers are written.
-pub type NumberStyle = fraction | decimal | whole
+// What every choice has to be, and how numbers are written. `places` is what choices are rounded
+// to.
+pub table NumberStyle | has_decimals: Bool | places: Places? {
+  fraction            | false              | none
+  decimal             | true               | none
+  whole               | false              | none
+  rounded_0           | true               | 0
+  rounded_1           | true               | 1
+  rounded_2           | true               | 2
+  rounded_3           | true               | 3
+}
 
 // A blank takes each whole number from `low` to `high`. Its id only tells a form's rows apart.
 pub data Blank { key id: Int, name: Word, low: Bound, high: Bound }

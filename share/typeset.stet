@@ -26,15 +26,21 @@ fn unsigned(value: Fraction, notation: Notation) -> Math {
   claim numeral.reads_as(result, value.exactly())
 
   if value.bottom == 1 { return digits("{value.top}", notation.language) }
-  if notation.style is :decimal and value.thousandths() is some(count) {
+  if notation.style.has_decimals and value.thousandths() is some(count) {
     return digits(decimal(count), notation.language)
   }
 
   :stacked(digits("{value.top}", notation.language), digits("{value.bottom}", notation.language))
 }
 
+// A choice is the only number that's ever rounded.
+pub fn choice(value: Fraction, notation: Notation) -> Math {
+  places = notation.style.places else return number(value, notation)
+  rounded(value, places, notation.language)
+}
+
 // This always shows all of its places, as in 2.50.
-pub fn rounded(value: Fraction, places: Places, language: Language) -> Math {
+fn rounded(value: Fraction, places: Places, language: Language) -> Math {
   count = value.rounded(places)
   shown = digits(with_places(count.abs(), places), language)
   if count < 0 { :row([:sign("−"), shown]) } else { shown }

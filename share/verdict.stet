@@ -123,7 +123,7 @@ pub spec fn are_values(made: Recipe, numbers: [Bound], choices: [Fraction]) -> B
 // Whether it's the kind of number that the tutor asked for.
 pub spec fn is_wanted(made: Recipe, value: Fraction) -> Bool {
   (value.top >= 0 or made.allows_negatives) and match made.notation.style {
-    :fraction => true
+    :fraction | :rounded_0 | :rounded_1 | :rounded_2 | :rounded_3 => true
     :decimal => value.top * 1000 % value.bottom == 0
     :whole => value.top % value.bottom == 0
   }

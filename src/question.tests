@@ -1,3 +1,4 @@
+import ../share/checker { sharing_pounds }
 import ../share/examples
 import ../share/passage { plain }
 import ../share/recipe { recipe_for, sharing }
@@ -16,6 +17,29 @@ test "each choice keeps its own label and feedback through the shuffle" (seed: I
   expect in_order.map(choice => plain(choice.label)) == ["5/2 each", "10 each", "3 each"]
   expect in_order.map(choice => plain(choice.feedback))
     == ["", "You multiplied by 2.", "You subtracted."]
+}
+
+test "only the choices are rounded, and other values are written as they are for decimals" {
+  text = `Each gets {c/n}. Four friends would get {c/4}.`
+  source = Template {
+    ..sharing_pounds,
+    wording: text,
+    conditions: "c/n > 3.33, c = 10",
+    solution: text,
+    mistakes: [examples.mistake(1, "c*n", text)],
+    style: each(:rounded_0, :rounded_1, :rounded_2, :rounded_3),
+  }
+
+  question = dealt(source, 1, 0)[0]
+  expect question.solution == [
+    :words("Each gets "),
+    :math(:stacked(:digits("10"), :digits("3"))),
+    :words(". Four friends would get "),
+    :math(:digits("2.5")),
+    :words("."),
+  ]
+  expect question.wording == question.solution
+  expect question.choices[1 - question.right_position()].feedback == question.solution
 }
 
 test "no question is dealt twice" (seed: Int) {

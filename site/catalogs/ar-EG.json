@@ -208,6 +208,7 @@
   "site/src/flaws.Say.negative: {place} is negative": "قيمة {place} سالبة",
   "site/src/flaws.Say.not_whole: {place} isn't a whole number": "قيمة {place} ليست عددًا صحيحًا",
   "site/src/flaws.Say.repeated: Reads the same as an earlier question": "نصه يطابق سؤالًا سابقًا",
+  "site/src/flaws.Say.rounded_alike: {earlier} and {later} are equal after rounding": "{earlier} و{later} لهما القيمة نفسها بعد التقريب",
   "site/src/flaws.Say.run_together: Two numbers run together in {place}. Put a comma between them, or use one formula, such as '{10*a + b}'": "عددان متلاصقان في {place}. ضع بينهما فاصلة، أو استخدم صيغة واحدة، مثل '{١٠ × أ + ب}'",
   "site/src/flaws.Say.stray_zero: Shows a zero, and “{setting}” is off": "يظهر فيه صفر، وخيار «{setting}» غير مفعّل",
   "site/src/flaws.Say.too_large: {place} needs a number of over nine digits": "عدد يزيد على تسعة أرقام في {place}",
@@ -232,6 +233,7 @@
   "site/src/labels.Say.negatives: {allowed, select, true {Choices may be negative} other {No choice is negative}}": "{allowed, select, true {يُسمح بالاختيارات السالبة} other {لا اختيارات سالبة}}",
   "site/src/labels.Say.questions: {count, plural, one {# question} other {# questions}}": "{count, plural, zero {لا أسئلة} one {سؤال واحد} two {سؤالان} few {# أسئلة} many {# سؤالًا} other {# سؤال}}",
   "site/src/labels.Say.role: {role, select, student {Student} tutor {Tutor} editor {Editor} other {Admin}}": "{role, select, student {طالب} tutor {معلم} editor {محرر} other {مدير}}",
+  "site/src/labels.Say.rounded: Rounded to {places, plural, one {# decimal place} other {# decimal places}}": "مقرَّب إلى {places, plural, zero {أقرب عدد صحيح} one {رقم عشري واحد} two {رقمين عشريين} few {# أرقام عشرية} many {# رقمًا عشريًا} other {# رقم عشري}}",
   "site/src/labels.Say.status: {status, select, draft {Draft} submitted {In review} returned {Sent back} other {Published}}": "{status, select, draft {مسودة} submitted {قيد المراجعة} returned {أُعيد للمعلم} other {منشور}}",
   "site/src/labels.Say.style: {style, select, fraction {A fraction or a whole number} decimal {A decimal of up to three places} other {A whole number}}": "{style, select, fraction {كسر أو عدد صحيح} decimal {عدد عشري حتى ثلاثة أرقام عشرية} other {عدد صحيح}}",
   "site/src/labels.Say.topic: {topic, select, arithmetic {Arithmetic} fractions {Fractions} percentages {Percentages} algebra {Algebra} geometry {Geometry} other {Statistics}}": "{topic, select, arithmetic {الحساب} fractions {الكسور} percentages {النسبة المئوية} algebra {الجبر} geometry {الهندسة} other {الإحصاء}}",

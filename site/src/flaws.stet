@@ -14,6 +14,7 @@ pub fn reason(flaw: Flaw?) -> Text {
     :no_value(at, :bad_power) => :bad_power(place(at))
     :run_together(at) => :run_together(place(at))
     :equal_choices(earlier, later) => :equal_choices(place(earlier), place(later))
+    :rounded_alike(earlier, later) => :rounded_alike(place(earlier), place(later))
     :not_whole(at) => :not_whole(place(at))
     :long_decimal(at) => :long_decimal(place(at))
     :negative(at) => :negative(place(at))
@@ -31,6 +32,7 @@ table Say                                   | text: Literal? {
   bad_power(place: Text)                    | `{place} has 0^0, or an exponent that isn't whole`
   run_together(place: Text)                 | `Two numbers run together in {place}. Put a comma between them, or use one formula, such as '{10*a + b}'`
   equal_choices(earlier: Text, later: Text) | `{earlier} and {later} are equal`
+  rounded_alike(earlier: Text, later: Text) | `{earlier} and {later} are equal after rounding`
   not_whole(place: Text)                    | `{place} isn't a whole number`
   long_decimal(place: Text)                 | `{place} needs over three decimal places`
   negative(place: Text)                     | `{place} is negative`

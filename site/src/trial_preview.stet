@@ -64,7 +64,8 @@ fn is_at_fault(trial: Trial, place: Place) -> Bool {
   match flaw {
     :no_value(at, _) | :run_together(at) | :not_whole(at) | :long_decimal(at) | :negative(at) =>
       at == place
-    :equal_choices(earlier, later) => earlier == place or later == place
+    :equal_choices(earlier, later) | :rounded_alike(earlier, later) =>
+      earlier == place or later == place
     :stray_zero => place is :wording
     :unmet_condition(_) | :repeated | :ambiguous => false
   }
