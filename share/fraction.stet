@@ -176,6 +176,9 @@ pub table scale_of(places: Places) -> Int {
   3 => 1000
 }
 
+// Whether it can be written exactly with so many decimal places.
+pub fn Fraction.fits_in(self, places: Places) -> Bool { @top * scale_of(places) % @bottom == 0 }
+
 // The nearest number that has so many decimal places, in units of its last place. A half goes away
 // from zero. This isn't a Fraction, since it may have twelve digits.
 pub fn Fraction.rounded(self, places: Places) -> Int {

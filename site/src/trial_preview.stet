@@ -52,7 +52,8 @@ fn sum_for(made: Recipe, trial: Trial, index: Int) -> List<Piece> {
   written = typeset.written(made.choices[index], trial.numbers, made.notation.language)
   var pieces: List<Piece> = [:math(written)]
   if trial.choices.get(index) is some(value) {
-    pieces.push(:words(" = "))
+    is_rounded = made.notation.style.places is some(places) and not value.fits_in(places)
+    pieces.push(:words(if is_rounded { " ≈ " } else { " = " }))
     pieces.append(made.label(value))
   }
 

@@ -15,7 +15,7 @@ data Row { numbers: Text, answer: Text, wrong: Text, verdict: Text, is_usable: B
 Row is fields.Fields
 
 fn Row.new(made: Recipe, trial: Trial) -> Row {
-  values = trial.choices.map(value => typeset.number(value, made.notation).plain())
+  values = trial.choices.map(value => typeset.choice(value, made.notation).plain())
   Row {
     numbers: numbers_text(made, trial),
     answer: values.first() else "—",
