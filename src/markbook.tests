@@ -1,4 +1,4 @@
-import test_tabs { css }
+import test_tabs { BrowserTab, css }
 import time
 import server/scenarios { TestClient, kill, wait }
 import ./account { joined, signed_in }
@@ -210,6 +210,11 @@ test "a demoted tutor sees nothing of their class, until they're a tutor again" 
   })
 }
 
+// A cell has its column's heading with the line break, which `texts` would make a space.
+fn first_heading(tab: BrowserTab) -> Text? {
+  tab.attribute(css("tbody tr:first-child td:nth-child(2)"), "data-label")
+}
+
 test "a tutor reads the markbook, a member's round and the mistakes on their screen"
     with test_tabs {
   play(() => {
@@ -217,20 +222,21 @@ test "a tutor reads the markbook, a member's round and the mistakes on their scr
     tab = in_cairo(prep.tarek, "/classes/{prep.class_id}")
     tab.click("Markbook")
     expect tab.texts(css("thead th"))
-      == ["Name", "Times tables, Mar 7, 2027, 6:00 PM", "Right on time"]
+      == ["Name", "Times tables Mar 7, 2027, 6:00 PM", "Right on time"]
+    expect first_heading(tab) == "Times tables\nMar 7, 2027, 6:00 PM"
     expect tab.texts(css(".member, .marks, .total")) == [
       "mona",
       "Not started",
       "0 of 5",
       "omar",
-      "2 answered 1 right on time",
+      "2 of 5 answered 1 right on time",
       "1 of 5",
       "salma",
-      "5 answered 2 right on time 1 more right, but late",
+      "5 of 5 answered 2 right on time 1 more right, but late",
       "2 of 5",
     ]
 
-    tab.click(css("a.marks", showing: "2 answered"))
+    tab.click(css("a.marks", showing: "2 of 5 answered"))
     short = "Not quite. You're one {factors(prep.omar, prep.omars_round)[0].0} short."
     expect tab.texts(css("h1, .score")) == ["omar", "1 out of 5"]
     expect tab.texts(css(".outcome")) == [short, "That's right!"]
@@ -257,6 +263,7 @@ test "a tutor reads the markbook, a member's round and the mistakes on their scr
     expect tab.texts(css(".total")) == ["0 of 0", "0 of 0", "0 of 0"]
       and tab.count(css(".marks")) == 3
     expect tab.has_text(css(".why"), "An editor has withdrawn this exercise")
+    expect first_heading(tab) == "Times tables (withdrawn)\nMar 7, 2027, 6:00 PM"
   })
 }
 
@@ -267,7 +274,7 @@ test "the markbook and a member's homework are in Arabic too" with test_tabs {
     tab.click("العربية")
     tab.click("دفتر الدرجات")
     expect tab.texts(css(".total")) == ["٠ من ٥", "١ من ٥", "٢ من ٥"]
-    expect tab.texts(css(".marks"))[..2] == ["لم يبدأ", "المُجاب: ٢ صحيح في الموعد: ١"]
+    expect tab.texts(css(".marks"))[..2] == ["لم يبدأ", "المُجاب: ٢ من ٥ صحيح في الموعد: ١"]
 
     home = prep.mona.open_tab("/")
     home.click("العربية")

@@ -247,14 +247,13 @@
   "site/src/layout.Say.progress: Progress": "تقدّمي",
   "site/src/layout.Say.review: Review": "المراجعة",
   "site/src/layout.Say.sign_out: Sign out": "تسجيل الخروج",
-  "site/src/markbook_table.Say.answered: {count, number} answered": "المُجاب: {count, number}",
-  "site/src/markbook_table.Say.heading: {title}, {due}": "{title}، {due}",
+  "site/src/markbook_table.Say.answered: {count, number} of {size, number} answered": "المُجاب: {count, number} من {size, number}",
   "site/src/markbook_table.Say.late: {count, number} more right, but late": "صحيح بعد الموعد: {count, number}",
   "site/src/markbook_table.Say.not_started: Not started": "لم يبدأ",
   "site/src/markbook_table.Say.on_time: {count, number} right on time": "صحيح في الموعد: {count, number}",
   "site/src/markbook_table.Say.out_of: {right, number} of {total, number}": "{right, number} من {total, number}",
   "site/src/markbook_table.Say.total: Right on time": "الصحيح في الموعد",
-  "site/src/markbook_table.Say.withdrawn: {title} (withdrawn), {due}": "{title} (أُوقف نشره)، {due}",
+  "site/src/markbook_table.Say.withdrawn: {title} (withdrawn)": "{title} (أُوقف نشره)",
   "site/src/people_screen.Say.actions: Actions": "الإجراءات",
   "site/src/people_screen.Say.admin_warning: An admin can demote or disable any other admin, including you.": "يستطيع المدير تغيير دور أي مدير آخر أو إيقافه، بما في ذلك أنت.",
   "site/src/people_screen.Say.disable: Disable": "إيقاف",

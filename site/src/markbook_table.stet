@@ -59,7 +59,7 @@ view MarkbookTable(book: Markbook) {
           else => {
             at = book.columns.find_where(it => it.id == field) else return
             row = book.rows.get(line.row) else return
-            <Marks cell={row.cells[at]} homework_id={field} member_id={line.id}/>
+            <Marks cell={row.cells[at]} listed={book.columns[at]} member_id={line.id}/>
           }
         }
       }
@@ -69,14 +69,14 @@ view MarkbookTable(book: Markbook) {
 }
 
 fn heading(listed: Listed) -> Text {
-  due = locale.date_time(listed.due)
-  say(if listed.is_withdrawn { :withdrawn(listed.title, due) } else { :heading(listed.title, due) })
+  title: Text = if listed.is_withdrawn { say(:withdrawn(listed.title)) } else { listed.title }
+  "{title}\n{locale.date_time(listed.due)}"
 }
 
-view Marks(cell: Cell?, homework_id: Text, member_id: Text) {
+view Marks(cell: Cell?, listed: Listed, member_id: Text) {
   if cell is some(counts) {
-    <a class="marks" href="/homework/{homework_id}/rounds/{member_id}">
-      <span>{say(:answered(counts.answered))}</span>
+    <a class="marks" href="/homework/{listed.id}/rounds/{member_id}">
+      <span>{say(:answered(counts.answered, listed.size))}</span>
       <span class="on-time">{say(:on_time(counts.right_on_time))}</span>
       if counts.right_late > 0 {
         <span class="warning">{say(:late(counts.right_late))}</span>
@@ -93,10 +93,9 @@ table Say                           | text: Literal? {
   name                              | `Name`
   total                             | `Right on time`
   out_of(right: Int, total: Int)    | `{right, number} of {total, number}`
-  heading(title: Text, due: Text)   | `{title}, {due}`
-  withdrawn(title: Text, due: Text) | `{title} (withdrawn), {due}`
+  withdrawn(title: Text) | `{title} (withdrawn)`
   not_started                       | `Not started`
-  answered(count: Int)              | `{count, number} answered`
+  answered(count: Int, size: Int) | `{count, number} of {size, number} answered`
   on_time(count: Int)               | `{count, number} right on time`
   late(count: Int)                  | `{count, number} more right, but late`
 }
