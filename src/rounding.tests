@@ -1,12 +1,16 @@
 // Follows an exercise whose choices are rounded through each screen that shows them.
 import test_tabs { css }
-import server/scenarios { wait }
+import server/scenarios { TestClient, kill, wait }
 import ../share/checker { sharing_pounds }
+import ../share/passage { plain }
 import ../share/template { Template }
 import ./account { joined }
+import ./assignments
+import ./classes { class_of }
 import ./exercises { editor, tutor }
+import ./homework { set_for_tomorrow }
 import ./main { play }
-import ./review { published }
+import ./review { published, republish }
 import ./practice
 
 with scenarios
@@ -90,5 +94,41 @@ test "an Arabic exercise's rounded choices are in a round, on a worksheet and on
     options = sheet.texts(css(".option"))
     expect options.filter_map(it => it.cut(' ').1.map(rest => Text(rest))).sorted() == choices
     expect sheet.texts(css(".key li")) == options.filter(it => it.ends_with(" ٣٫٣٣ pounds"))
+  })
+}
+
+// Picks the choice that starts with "3.", and returns it with whether it was marked right.
+fn share_out(student: TestClient, round_id: Str, position: Int) -> (Text, Bool?) {
+  choices = student.send(Server.practice.round(round_id)).questions[position].choices.map(plain)
+  picked = choices.find_where(it => it.starts_with("3.")) else panic("no such choice")
+  student.send(Server.practice.answer(round_id, position, picked))
+  marking = student.send(Server.practice.round(round_id)).questions[position].marking
+  (choices[picked], marking?.is_right())
+}
+
+test "homework keeps the rounding that it was set with, after a revision and a restart"
+    with test_tabs {
+  play(() => {
+    (tarek, eman, salma) = (tutor(), editor(), joined("salma"))
+    (class_id, id) = (class_of(tarek, [salma]), published(tarek, eman, sharing_pounds))
+    homework_id = set_for_tomorrow(tarek, class_id, id, 2)
+    republish(tarek, eman, id, Template { ..sharing_pounds, style: :rounded_1 })
+    kill()
+    scenarios.start([])
+
+    practiced = salma.send(Server.practice.start(id))
+    expect [share_out(salma, practiced, 0), share_out(salma, practiced, 1)].sorted_by(it => it.0)
+      == [("3.3 pounds", true), ("3.7 pounds", true)]
+
+    set = salma.send(Server.assignments.start(homework_id))
+    ten = salma.send(Server.practice.round(set)).questions
+        .find_where(it => plain(it.wording).contains("10 pounds"))
+      else panic("both are set")
+    expect share_out(salma, set, ten) == ("3.33 pounds", true)
+
+    tab = tarek.open_tab("/classes/{class_id}")
+    tab.click("Markbook")
+    expect tab.texts(css(".marks > *")) == ["1 of 2 answered", "1 right on time"]
+    expect share_out(salma, set, 1 - ten) == ("3.67 pounds", true)
   })
 }
