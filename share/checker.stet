@@ -207,7 +207,9 @@ fn value_at(place: Place, needed: Formula, numbers: [Bound]) -> Fraction {
 
 fn flaw_in_choices(made: Recipe, choices: [Fraction]) -> Flaw? {
   claim if result is none {
-    all_differ(choices) and every value in choices { verdict.is_wanted(made, value) }
+    all_differ(choices)
+      and verdict.differ_once_rounded(made, choices)
+      and every value in choices { verdict.is_wanted(made, value) }
   }
 
   claim if result is some(flaw) { verdict.is_true_of_choices(flaw, made, choices) }

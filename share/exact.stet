@@ -35,7 +35,52 @@ spec fn sign(x: Exact) -> Int {
   if x.top == 0 { 0 } else if (x.top < 0) == (x.bottom < 0) { 1 } else { -1 }
 }
 
+// Drops what's beyond the last decimal place, and adds one to that place if it dropped a half or
+// more. The result's bottom is 1, 10, 100 and so on.
+pub spec fn rounded(x: Exact, places: Size) -> Exact {
+  opaque
+  if x.bottom == 0 { return x }
+  scale = Int(10).power(places)
+  (top, bottom) = (x.top.abs() * scale, x.bottom.abs())
+  size = top / bottom + if 2 * (top % bottom) >= bottom { 1 } else { 0 }
+  Exact { top: sign(x) * size, bottom: scale }
+}
+
+// Whether both are numbers, and are no more than half of the last decimal place apart.
+pub spec fn are_within_half_a_place(x: Exact, y: Exact, places: Size) -> Bool {
+  gap = sum(x, opposite(y))
+  gap.bottom != 0 and 2 * Int(10).power(places) * gap.top.abs() <= gap.bottom.abs()
+}
+
 // ## Lemmas
+
+pub proof fn rounding_is_close(x: Exact, places: Size) {
+  require x.bottom != 0
+  claim are_within_half_a_place(rounded(x, places), x, places)
+}
+
+pub proof fn same_rounding(a: Exact, x: Exact, places: Size) {
+  require same(a, x)
+  claim rounded(a, places) == rounded(x, places)
+
+  scale = Int(10).power(places)
+  prove sign(a) == sign(x)
+  same_division(
+    Exact { top: a.top.abs() * scale, bottom: a.bottom.abs() },
+    Exact { top: x.top.abs() * scale, bottom: x.bottom.abs() },
+  )
+}
+
+// Equal fractions have the same whole part, and what's left is a half or more in both or neither.
+proof fn same_division(a: Exact, x: Exact) {
+  require same(a, x) and a.top >= 0 and a.bottom > 0 and x.bottom > 0
+  claim a.top / a.bottom == x.top / x.bottom
+  claim (2 * (a.top % a.bottom) >= a.bottom) == (2 * (x.top % x.bottom) >= x.bottom)
+
+  n = a.top / a.bottom
+  prove (x.top - n * x.bottom) * a.bottom == a.top % a.bottom * x.bottom
+  prove 0 <= x.top - n * x.bottom < x.bottom
+}
 
 pub proof fn same_is_transitive(x: Exact, y: Exact, z: Exact) {
   require same(x, y) and same(y, z)

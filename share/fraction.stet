@@ -182,6 +182,8 @@ pub fn Fraction.fits_in(self, places: Places) -> Bool { @top * scale_of(places) 
 // The nearest number that has so many decimal places, in units of its last place. A half goes away
 // from zero. This isn't a Fraction, since it may have twelve digits.
 pub fn Fraction.rounded(self, places: Places) -> Int {
+  claim exact.rounded(@exactly(), places) == Exact { top: result, bottom: scale_of(places) }
+
   size = (2 * @top.abs() * scale_of(places) + @bottom) / (2 * @bottom)
   if @top < 0 { -size } else { size }
 }

@@ -1,9 +1,21 @@
 // How a person reads a number that has been written out. This is never run. It's what the claims
 // about typesetting are stated in, so keep it apart from that code.
 import ./exact { Exact, same }
+import ./fraction { Places }
 import ./typeset { Math }
 
 pub spec fn reads_as(shown: Math, x: Exact) -> Bool { value(shown) is some(seen) and same(seen, x) }
+
+// It shows just so many decimal places, and zero has no minus sign.
+pub spec fn reads_as_rounded(shown: Math, x: Exact, places: Size) -> Bool {
+  nearest = exact.rounded(x, places)
+  value(shown) == nearest and (nearest.top < 0 or shown is :digits(_))
+}
+
+// `rounding` is how many places a choice is rounded to, if it is.
+pub spec fn reads_as_choice(shown: Math, x: Exact, rounding: Places?) -> Bool {
+  if rounding is some(places) { reads_as_rounded(shown, x, places) } else { reads_as(shown, x) }
+}
 
 pub spec fn value(shown: Math) -> Exact? {
   match shown {

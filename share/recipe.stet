@@ -203,10 +203,10 @@ spec fn extends(numbers: [Bound], starts: [List<Bound>], low: Int, high: Int) ->
   numbers.last() is some(last) and low <= last <= high and starts.has(numbers[..numbers.size - 1])
 }
 
-// Whether a label is a number that reads as `x`, followed only by the unit.
+// Whether a label is a number that reads as `x`, with any rounding, followed only by the unit.
 pub spec fn Recipe.is_label_of(self, label: [passage.Piece], x: Exact) -> Bool {
   label is [:math(number), ..]
-    and numeral.reads_as(number, x)
+    and numeral.reads_as_choice(number, x, @notation.style.places)
     and if @unit.is_empty() {
       label.size == 1
     } else {

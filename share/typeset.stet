@@ -35,12 +35,16 @@ fn unsigned(value: Fraction, notation: Notation) -> Math {
 
 // A choice is the only number that's ever rounded.
 pub fn choice(value: Fraction, notation: Notation) -> Math {
+  claim numeral.reads_as_choice(result, value.exactly(), notation.style.places)
+
   places = notation.style.places else return number(value, notation)
   rounded(value, places, notation.language)
 }
 
 // This always shows all of its places, as in 2.50.
 fn rounded(value: Fraction, places: Places, language: Language) -> Math {
+  claim numeral.reads_as_rounded(result, value.exactly(), places)
+
   count = value.rounded(places)
   shown = digits(with_places(count.abs(), places), language)
   if count < 0 { :row([:sign("−"), shown]) } else { shown }
@@ -48,6 +52,10 @@ fn rounded(value: Fraction, places: Places, language: Language) -> Math {
 
 // `count` is in units of the last place.
 fn with_places(count: Int, places: Places) -> Text {
+  proved require count >= 0
+  claim numeral.is_in_ascii(result)
+  claim numeral.decimal(result) == Exact { top: count, bottom: fraction.scale_of(places) }
+
   if places == 0 { return "{count}" }
   scale = fraction.scale_of(places)
   with_point(count / scale, count % scale, places)

@@ -100,9 +100,23 @@ pub spec fn meets_conditions(made: Recipe, numbers: [Bound]) -> Bool {
   }
 }
 
-// Each choice is the value of its formula, no two are equal, and nothing divides by zero.
+// Each choice is the value of its formula, no two are equal before or after any rounding, and
+// nothing divides by zero.
 pub spec fn is_sound(made: Recipe, numbers: [Bound], choices: [Fraction]) -> Bool {
-  checker.all_differ(choices) and is_worked_out(made, numbers, choices)
+  checker.all_differ(choices)
+    and differ_once_rounded(made, choices)
+    and is_worked_out(made, numbers, choices)
+}
+
+pub spec fn differ_once_rounded(made: Recipe, choices: [Fraction]) -> Bool {
+  every later in 0..choices.size {
+    every earlier in 0..later { not round_alike(made, choices[earlier], choices[later]) }
+  }
+}
+
+spec fn round_alike(made: Recipe, x: Fraction, y: Fraction) -> Bool {
+  made.notation.style.places is some(places)
+    and same(exact.rounded(x.exactly(), places), exact.rounded(y.exactly(), places))
 }
 
 pub spec fn is_worked_out(made: Recipe, numbers: [Bound], choices: [Fraction]) -> Bool {
@@ -157,6 +171,10 @@ pub spec fn is_true_of_choices(flaw: Flaw, made: Recipe, choices: [Fraction]) ->
       and choice_at(one, choices) is some(x)
       and choice_at(other, choices) is some(y)
       and same(x.exactly(), y.exactly())
+    :rounded_alike(one, other) => one != other
+      and choice_at(one, choices) is some(x)
+      and choice_at(other, choices) is some(y)
+      and round_alike(made, x, y)
     :not_whole(place) =>
       style is :whole and choice_at(place, choices) is some(x) and x.top % x.bottom != 0
     :long_decimal(place) =>

@@ -87,17 +87,17 @@ view Marks(cell: Cell?, listed: Listed, member_id: Text) {
   }
 }
 
-table Say                           | text: Literal? {
-  markbook                          | `Markbook`
-  no_members                        | `Nobody has joined yet. Give your students the code.`
-  name                              | `Name`
-  total                             | `Right on time`
-  out_of(right: Int, total: Int)    | `{right, number} of {total, number}`
-  withdrawn(title: Text) | `{title} (withdrawn)`
-  not_started                       | `Not started`
+table Say                         | text: Literal? {
+  markbook                        | `Markbook`
+  no_members                      | `Nobody has joined yet. Give your students the code.`
+  name                            | `Name`
+  total                           | `Right on time`
+  out_of(right: Int, total: Int)  | `{right, number} of {total, number}`
+  withdrawn(title: Text)          | `{title} (withdrawn)`
+  not_started                     | `Not started`
   answered(count: Int, size: Int) | `{count, number} of {size, number} answered`
-  on_time(count: Int)               | `{count, number} right on time`
-  late(count: Int)                  | `{count, number} more right, but late`
+  on_time(count: Int)             | `{count, number} right on time`
+  late(count: Int)                | `{count, number} more right, but late`
 }
 
 Say is translated
