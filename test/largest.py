@@ -1,11 +1,14 @@
 #!/usr/bin/env python3
 """Publishes the largest allowed exercise on the built server, restarts it, and plays a round.
 
-It then checks that other people can save while a slow exercise is being sent for review. Last, a
-full class does 30 of the largest one's questions as homework, all at once.
+It then checks that other people can save while a slow exercise is being sent for review. Next, a
+full class does 30 of the largest one's questions as homework, all at once. Last, a copy of it
+rounds its choices, and a worksheet is compared with Python's own rounding.
 """
 import concurrent.futures
 import contextlib
+import decimal
+import fractions
 import json
 import os
 import re
@@ -162,3 +165,27 @@ with server():
     timed(tarek, "markbook/round", id=homework, member_id=rows[0]["member"]["id"])
     timed(admin, "review/withdraw", seen={"id": exercise, "revision": 1}, reason="Too long.")
     timed(tarek, "classes/delete", id=class_id)
+
+
+def digits_in(shown):
+    return re.findall(r'"digits": "([\d.]+)"', json.dumps(shown))
+
+
+def to_three_places(value):
+    quotient = decimal.Decimal(value.numerator) / value.denominator
+    return str(quotient.quantize(decimal.Decimal("0.001"), decimal.ROUND_HALF_UP))
+
+
+with server():
+    seen = {"id": tarek("exercises/create", source=LARGEST | {"style": "rounded_3"}), "revision": 1}
+    tarek("exercises/submit", seen=seen)
+    timed(admin, "review/publish", seen=seen)
+    assert tarek("catalog/offers")[0]["questions"] == 10_000
+    sheet = timed(tarek, "worksheet/sheet", id=seen["id"], number=1, size=30)["questions"]
+    assert len(sheet) == 30
+    for printed in sheet:
+        parts = list(map(int, digits_in(printed["wording"])[:6]))
+        answer = sum(map(fractions.Fraction, parts[::2], parts[1::2]))
+        choices = digits_in(printed["choices"])
+        assert choices[printed["right"]] == to_three_places(answer)
+        assert sorted(choices, key=float) == [to_three_places(answer + i) for i in range(6)]
