@@ -7,6 +7,8 @@ Masael (مسائل, "problems") turns one math exercise into many practice quest
 
 Sign in as the admin, and invite a tutor from People. `stet run` prints the mail. As the tutor, choose New exercise, start from an example, save it and send it for review. The admin or an editor can then publish it. Admins can demote or disable each other.
 
+For money, speeds or percentages, set "Every choice has to be" to one of the rounded kinds, and say in the wording how to round. A combination is held back if two of its choices round to the same number.
+
 For homework, the tutor makes a class under Classes and gives out its code, and students join there. Set homework then puts a round at the top of each member's first screen. The class's Markbook tab shows how they did, with a link to each round, and each homework lists its mistakes.
 
 **Homework isn't an exam.** A student may meet the same question in practice, and be shown its answer there.
@@ -20,10 +22,10 @@ The numbers are those of the rules in NOTES.md. share/verdict.stet says what a g
 | Rule | Proved | Only tested |
 |-|-|-|
 | 1 | No formula in a published question divides by zero, whether it gives a choice or is shown in the wording or an explanation. A value that follows / or ÷ among the words isn't zero. Nor does a power or a division that was found among the words or in the unit divide by zero, if its parts can be worked out. | Reading the formulas out of what the tutor typed. Finding those powers and divisions, such as `{a}⁻¹`, and refusing others, such as 5/0. |
-| 2 | Each choice is exactly its formula's value, and no two are equal. Once it's written out, in either script, each still reads as that value, so no two are written the same. | How the page draws them. |
+| 2 | Each choice is worked out as exactly its formula's value, and no two are equal. Once it's written out, in either script, each still reads as that value, unless it's rounded as row 19 says. Rounded or not, no two are written the same or read as equal numbers. | How the page draws them. |
 | 3 | Every combination is tried once. One is only held back for a reason that's true of it, so every good question is published. A published one meets the tutor's conditions, has the kind of number they asked for, and is neither repeated nor ambiguous. | Which reason is given if several are true. That a step of over nine digits always holds one back. Writing down a wording's layout, by which lookalikes are compared. |
 | 3 | What's published is the usable set of the submitted revision, which is the one that the editor's request names. Publishing is only refused if that isn't waiting, has no usable question, or isn't theirs to publish. | That the request names the revision on the editor's screen. |
-| 4 | Each question in a round is made from one combination in the published set, or for homework in the copy of it that was kept. The values in its wording, choices, solution and feedback are all for those numbers. Just one choice is right, and it has the answer's value. | Writing out a formula that's in square brackets, and bracketing a number so that the signs beside it aren't misread. That a round can be started, and has ten different questions. The catalog's samples, and that worksheets and their keys are dealt the same way. |
+| 4 | Each question in a round is made from one combination in the published set, or for homework in the copy of it that was kept. The values in its wording, choices, solution and feedback are all for those numbers. Just one choice is right, and it has the answer's value, with any rounding. | Writing out a formula that's in square brackets, and bracketing a number so that the signs beside it aren't misread. That a round can be started, and has ten different questions. The catalog's samples, and that worksheets and their keys are dealt the same way. |
 | 4, 5 | A question that has been dealt never changes, and nor does its answer. A student is sent that question, with its choices in order, and just their first pick of one of them is accepted. The saved mark, the mark that's sent, the round's score and the one in their history agree. Their history has every one of their rounds. | That the page sends the choice that was pressed, and draws those marks. The history's order, its totals over several rounds, and the counts that tutors see. |
 | 6 | No query that takes the State gives anyone, even a class's tutor, a different reply or refusal if an unanswered question has another right choice or other explanations. Nor does a refused answer, or an answer to another question. | That the shuffle is even, and fresh for each round. That starting a round gives no explanation away. |
 | 7, 9 | Only its author changes or deletes an exercise's content. A tutor's list has all of their own, and no others. No other query of a student's or a tutor's depends on someone else's exercise, apart from its published copy. | That the published copy's formulas stay hidden, and that a refused change tells nothing. |
@@ -31,11 +33,12 @@ The numbers are those of the rules in NOTES.md. share/verdict.stet says what a g
 | 10, 11 | Only an editor or an admin publishes or withdraws, and nobody publishes their own. An exercise isn't deleted while any revision of it is published. Sending one back works just when an editor who isn't its author names the revision that's waiting. | Who may send an exercise for review, that sending it back saves the note, and all that admins do to accounts. |
 | 12 | Unless its tutor allows zero, no value in braces in a published wording is 0, and nor is a blank in square brackets. That's only given as the reason if the combination has no other flaw of its own. | That the setting is off for a new exercise, on for an older one, and shown to the editor. |
 | 13 | Wherever two values touch in a published wording, solution or feedback, they show a mixed number. A combination is only held back for this if it's true of the field that's named. | Telling from the words between two values whether they touch, and from how they're drawn whether they're a mixed number. |
-| 14 | Nothing. | That the first release's data, in test/first_release, opens as before, and that its published set still gives rounds, homework and the same worksheet. |
+| 14 | Nothing. | That the first release's data, in test/first_release, opens as before, and that its published set still gives rounds, homework and the same worksheet. That an exercise which doesn't round deals the same questions as before. |
 | 15 | The only other way into a round is for the tutor of its homework's class, while they have a tutor's role, its student is a member and the homework isn't cancelled. That opens the one round that was dealt for that homework, and never practice. The tutor is sent that round just as its student is. | That no reply gives away anything else of a student's, such as whether they practice. That another tutor's formulas stay hidden. |
 | 16 | No student has two rounds for one homework. Only a member starts one, and not once it's withdrawn or cancelled. It's of the revision that was published when the homework was set. Homework is set just when its tutor picks a published exercise with enough questions, and a future time. Withdrawing an exercise withdraws all of its homework, for good. | That a member can start it, gets as many different questions as were set, and returns to the same round. The list on their first screen, and the daily limit. |
-| 17 | The markbook has a row for each member and a column for each homework, by due time, and no others. A cell is empty just when there's no round, and otherwise counts the very marks that its student is sent. A row's total adds up those right on time, apart from withdrawn homework. An answer is late just when the time that it's given is after the due time. | That this time is when the server got it. What the totals are out of, the order of the rows, and the list of mistakes. |
+| 17 | The markbook has a row for each member and a column for each homework, by due time, and no others. A cell is empty just when there's no round, and otherwise counts the very marks that its student is sent. A row's total adds up those right on time, apart from withdrawn homework. An answer is late just when the time that it's given is after the due time. | That this time is when the server got it. What the cells and totals are out of, the order of the rows, and the list of mistakes. |
 | 18 | Only its tutor, while they have a tutor's role, changes or deletes a class, or sets or cancels its homework. Anyone else who asks for its code and members, its homework list, its markbook or its mistakes is refused. People only join by themselves, never their own class, and never past 200. Only they or the tutor can take them out. | That joining needs the current code, and that no other reply gives a class away, such as who else is in it. |
+| 19 | In either script, a rounded choice reads as its formula's exact value rounded once, with a half going away from zero, and is at most half of its last place from that value. It shows just that many places and then its unit, and zero has no minus sign. Conditions and the rule on negatives go by exact values, and no value in a wording, solution or feedback is rounded. | How many places each setting stands for, and that the three older ones don't round. That the other values are written as they are for decimals. That the live check, the editor's screen and worksheets show the same rounded choices. |
 
 Where the proofs stop:
 - They're about calls that return, and say nothing of panics or timing. They rely on Stet's store, and on sign-in finding the right user. Nothing about the page is proved.
@@ -66,6 +69,6 @@ Stet's pages are experimental, and `stet doc KNOWN.pages` lists their known bugs
 For a hosting service, run `stet release --verify --target x86_64-linux-gnu` and then `stet deploy docker`, which adds a Dockerfile and out/backup. Ship everything in out/, and give it these settings. `stet doc DEPLOY BACKUPS` has the rest.
 - HOST=0.0.0.0 serves other machines, and PORT is 8080 by default. HOSTS lists the names that people call it by, separated by commas, such as notes.example.com or a router's nas.lan or nas.fritz.box. The server refuses any other, apart from an address or a local name such as localhost.
 - STET_BEHIND_PROXY=https says that a proxy in front of it handles TLS. With no proxy, as on a local network, set it to `none`. Passwords and cookies then travel unencrypted.
-- DATA is the folder that it saves in, which has to be on a disk that lasts. After the first start, set DATA_THERE=1, so that it won't start empty if that disk is missing. Back it up with `out/backup --from FOLDER --to NEW_FOLDER`, and never with cp. Do that before an upgrade too, since a release from before "Allow zero in the question" can't read an exercise that a later one has saved, and one from before homework won't start on data that has classes or homework.
+- DATA is the folder that it saves in, which has to be on a disk that lasts. After the first start, set DATA_THERE=1, so that it won't start empty if that disk is missing. Back it up with `out/backup --from FOLDER --to NEW_FOLDER`, and never with cp. Do that before an upgrade too, since a release from before "Allow zero in the question" can't read an exercise that a later one has saved, one from before homework won't start on data that has classes or homework, and one from before rounding won't start once an exercise that rounds has been saved.
 - ADMIN_EMAIL and ADMIN_PASSWORD add an admin. Use an address that's yours, since its mail can reset the password. If no admin can sign in, a new address adds another.
 - SMTP is the mail relay's HOST:PORT, and SMTP_LOGIN is user:password@HOST if it needs a login. MAIL_FROM is the sender's address, and SITE_URL is where a mail's links lead.
