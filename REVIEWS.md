@@ -61,3 +61,55 @@ Also noticed: switching language on a worksheet goes back to sheet 1 of 10 quest
 - Starting and answering several times at once and in two tabs, leaving and rejoining, withdrawing and deleting during homework, and then killing the server. The deepest formulas, across a restart.
 - Revising in two tabs, unsaved drafts across a reload and a change of language, and publishing from a screen that's out of date.
 - Due times at both of Cairo's clock changes and in the year 9999, nested fractions and powers as drawn, and printing in dark mode.
+
+## 2027-01-08, second review, of 500a359
+
+Five more bugs, all seen on the built server, and in Chromium where they're about the page. The code hasn't changed since the review above, so its five still stand. What's drawn is again given from left to right, in Western digits.
+
+### Bugs, worst first
+
+**1. Different exercises' worksheets have the same answer key.**
+- Input: publish any two exercises that have three wrong choices and at least 12 usable questions, and open each one's worksheet as it first comes, which is sheet 1 with 10 questions.
+- Right: one exercise's key tells a student nothing about another's. NOTES.md only asks that one *revision* always gives the same sheet.
+- Seen: the key was **A A D D B D B B C B** for all seven exercises that I tried, which had from 12 to 10,000 questions, on sums, fractions, areas, discounts and equations. So a student who has had one sheet marked can get 10 of 10 on the next without reading it, and nothing warns the tutor. Sheet 2 was A B B C D C B B D B for all seven, and the sheets of 5 and of 20 matched too, wherever there were enough questions. With two wrong choices, an English and an Arabic exercise both had A A A C C B B B A A.
+- Whoever fixes it should know that NOTES.md promises the same worksheets as before for a set that's already published.
+
+**2. In an Arabic exercise, a time is drawn with its hours and minutes swapped, so a right answer is marked wrong.**
+- Input: an Arabic exercise whose wording has Arabic words and then `{h}:{m}`, with h from 10 to 10, m from 12 to 12, the answer `60*h + m` and the wrong choice `60*m + h`. I named the blanks in Arabic:
+
+      الساعة {س}:{د}
+
+- Right: 10:12, which is how the same time is drawn when it's typed out in that question's solution. NOTES.md says that a colon in the words is only punctuation.
+- Seen: it's published, and drawn as **12:10** in a round and on a worksheet. A student who picks 730 is told "Not quite".
+- This is like bug 1 of the review above, but it has no typed digit, so README.md's limits don't name it. `{a},{b}` for 3,250 is drawn as 250,3, with either script's thousands mark. `{a}/{b}` for 3/4 is drawn as 4/3 in the wording, and the same value as 3/4 under All combinations, so one of those is wrong whichever way it's read.
+
+**3. An exercise with a wide wording has no Start button, so students can't practice it.**
+- Input: publish `Work out [(a + b + 152 + 147 + 160 + 155 + 149 + 158)/8]`, with a and b from 150 to 159, that formula as the answer, and the wrong choice `a + b`. Or publish `{a} + {b} = ` followed by a line to write on, of 50 underscores or 80 dots. Open Practice as a student.
+- Right: its card has Start. NOTES.md says "Everyone who has an account can practice every published exercise".
+- Seen: at widths of 360, 390 and 1280 pixels, the button is wholly outside the card and hidden, and the card has no scroll bar. The Tab key brings it into view, but a phone has none. A mean of six such numbers fits, and so do 30 underscores.
+
+**4. A negative fraction can be split from its minus sign at the end of a line.**
+- Input: the wording `What is the opposite of {-a/4}?`, with a from 3 to 3, the answer `a/4`, the wrong choice `-a/4` and negatives allowed. Open a round on a phone.
+- Right: −3/4 stays in one piece, since it's one value.
+- Seen: at widths from 354 to 390 pixels, the first line is "What is the opposite of −", which reads as a dash, and the second is "3/4?". The opposite of that is the wrong choice. Which widths do it depends on the wording and the font.
+
+**5. On the Arabic page, an editor is shown other formulas in the list of what a revision changes.**
+- Input: a published English exercise with `a` from 1 to 9, the answer `20 + a` and the wrong choice `10 - a`. Its tutor changes the answer to `20 - a`, and sends that for review. An editor opens it with the page in Arabic.
+- Right: `20 - a`, `10 - a` and `1 ≤ a ≤ 9`, as the Formulas tab has them on the same screen.
+- Seen: **`a - 20`**, **`a - 10`** and `a ≤ 9 ≥ 1`. That list is open, just under the button that publishes, and the editor's job is to judge the formulas.
+
+### Also noticed
+- A blank's range ignores Arabic digits, even on the Arabic page, so typing ١٢ leaves it empty. That was in a Chromium set to English, and I didn't try one set to Arabic. A homework's number of questions takes them.
+- A screen reader is given the mixed number 2¼ as "2", "1", "/", "4", with nothing to say where the whole number ends. I read Chromium's accessibility tree, and didn't listen to one.
+
+I found no new gap for the owner to decide among those that README.md and NOTES.md name.
+
+### What else was tried, and held
+- An upgrade from the build of 68905f3, which is before homework and rounding. Its 27 exercises had the same worksheets, rounds, history and catalog afterward.
+- Accounts: inviting twice, inviting an address that's taken or in other capitals, an ended link, disabling and enabling, two admins demoting each other at once 20 times, and ADMIN_EMAIL naming a student.
+- Rounds on the page: Back and Forward between homework and practice, answering by keyboard, picking again while offline, and a session that ends during a question.
+- Writing: Back after a save, adding and removing rows, an example over a restored draft, another tutor signing in to the same browser, and two tabs that edit and remove the same row, or each add a fifth wrong choice.
+- Odd sizes and dates in Set homework, odd worksheet addresses, and the printed layout of sheets and keys in both scripts.
+- Size: with 1,000 published exercises and 150 homeworks, Practice opened in about 2 s, and the other lists in under 1 s. The live check of 10,000 combinations held the page for 0.5 s, or 3.5 s for test/largest.py's exercise.
+
+I didn't try `stet release`, backups or a real mail relay.
