@@ -6,18 +6,14 @@ full class does 30 of the largest one's questions as homework, all at once. Last
 rounds its choices, and a worksheet is compared with Python's own rounding.
 """
 import concurrent.futures
-import contextlib
 import decimal
 import fractions
 import json
-import os
 import re
-import subprocess
 import time
-import urllib.request
 
-URL = os.environ["URL"]
-PASSWORD = "a-password"
+from built_server import invited, server, signed_in
+
 DUE = "9999-01-01T00:00:00Z"
 
 # It has 10,000 combinations, all usable, and as many blanks and choices as there can be.
@@ -49,56 +45,6 @@ SLOW = {
     "answer": "a",
     "mistakes": [{"id": 1, "formula": "0", "feedback": POWERS}],
 }
-
-
-def eventually(attempt):
-    for _ in range(300):
-        with contextlib.suppress(OSError):
-            if found := attempt():
-                return found
-        time.sleep(0.1)
-    raise TimeoutError(open("server.log").read())
-
-
-@contextlib.contextmanager
-def server():
-    settings = {"ADMIN_EMAIL": "admin@example.com", "ADMIN_PASSWORD": PASSWORD, "SMTP": "log"}
-    with open("server.log", "a") as log:
-        process = subprocess.Popen(
-            [os.environ["PROGRAM"]], env=os.environ | settings, stdout=log, stderr=log
-        )
-    try:
-        eventually(lambda: urllib.request.urlopen(f"{URL}/healthz"))
-        yield
-    finally:
-        process.kill()
-        process.wait()
-
-
-def visitor():
-    opener = urllib.request.build_opener(urllib.request.HTTPCookieProcessor())
-
-    def call(export, **arguments):
-        headers = {"content-type": "application/json", "origin": URL}
-        body = json.dumps(arguments).encode()
-        reply = opener.open(urllib.request.Request(f"{URL}/_calls/{export}", body, headers))
-        return json.loads(reply.read() or "null")
-
-    return call
-
-
-def signed_in(name):
-    call = visitor()
-    call("account/sign_in", email=f"{name}@example.com", password=PASSWORD)
-    return call
-
-
-def invited(admin, name, role):
-    admin("people/invite", name=name, email=f"{name}@example.com", role=role)
-    mail = rf"{name}@example\.com.*?/reset#([\w.-]+)"
-    link = eventually(lambda: re.search(mail, open("server.log").read(), re.S))
-    visitor()("reset/set_password", code=link[1], password=PASSWORD)
-    return signed_in(name)
 
 
 def timed(call, export, **arguments):
