@@ -1,0 +1,101 @@
+#!/usr/bin/env python3
+"""Checks where Chromium draws each character of an Arabic exercise.
+
+A case has what's typed, and then the parts that should be seen going from the right, with spaces
+between them. Each part runs from left to right, and is given here in Western digits.
+"""
+import sys
+
+from built_server import invited, server, signed_in
+from chromium import open_tab
+
+LEAD = "احسب"
+WESTERN = str.maketrans("٠١٢٣٤٥٦٧٨٩٫٬", "0123456789.,")
+
+# The values of a, b, c and d, and the cases that have them.
+EXAMPLES = {
+    (3, 250): [
+        ("١{a}", "13"),
+        ("{a}٠٠", "300"),
+        ("{a}٫٥", "3.5"),
+        ("{a}.5", "3.5"),
+        ("٠٫{a}", "0.3"),
+        ("{a},{b}", "3,250"),
+    ],
+    (-7,): [("{a}٫٥", "− 7.5")],
+    (10, 12): [("{a}:{b}", "10:12"), ("{a} : {b}", "10 : 12")],
+    (3, 4): [("{a}/{b}", "3/4"), ("{a} − {b}", "3 − 4")],
+}
+
+# Gives each line of each match, with its visible characters in order from the left.
+LINES = """selector => [...document.querySelectorAll(selector)].flatMap(element => {
+    const lines = [[]], texts = document.createTreeWalker(element, NodeFilter.SHOW_TEXT)
+    while (texts.nextNode()) {
+        const text = texts.currentNode, range = new Range()
+        if (text.parentElement.closest(".sr-only")) continue
+        text.data.split("").forEach((char, at) => {
+            range.setStart(text, at)
+            range.setEnd(text, at + 1)
+            const box = range.getBoundingClientRect()
+            if (char == "\\n") lines.push([])
+            if (!/\\s|\\p{Cf}/u.test(char)) lines.at(-1).push({char, x: box.x + box.width / 2})
+        })
+    }
+    return lines.map(line => line.sort((a, b) => a.x - b.x).map(it => it.char).join(""))
+})"""
+
+mistakes = []
+
+
+def exercise(numbers, cases):
+    """It has one combination, and a line of its wording for each case."""
+    return {
+        "title": "Drawing",
+        "language": "arabic",
+        "wording": "\n".join(f"{LEAD} {typed}" for typed, _ in cases),
+        "blanks": [
+            {"id": i, "name": name, "low": number, "high": number}
+            for i, (name, number) in enumerate(zip("abcd", numbers))
+        ],
+        "answer": "1",
+        "mistakes": [{"id": 1, "formula": "2", "feedback": ""}],
+    }
+
+
+def check(address, selector, cases):
+    tab.visit(address, until=selector)
+    lines = tab.run(LINES, selector)
+    assert len(lines) == len(cases), (address, lines)
+    for line, (typed, parts) in zip(lines, cases):
+        drawn = line.removesuffix(LEAD[::-1]).translate(WESTERN)
+        meant = "".join(reversed(parts.split())).translate(WESTERN)
+        if drawn != meant:
+            mistakes.append(f"{address}: {typed!a} is drawn as {drawn!r}, and not {meant!r}")
+
+
+def check_each_screen(numbers, cases):
+    id = tarek("exercises/create", source=exercise(numbers, cases))
+    seen = {"id": id, "revision": 1}
+    tarek("exercises/submit", seen=seen)
+    admin("review/publish", seen=seen)
+    round_id = tarek("practice/start", exercise_id=id)
+    for address, selector in [
+        (f"/exercises/{id}/edit", ".preview .wording"),
+        (f"/exercises/{id}", ".preview .wording"),
+        ("/", ".offer:first-child .sample"),
+        (f"/rounds/{round_id}", ".question .wording"),
+        (f"/exercises/{id}/worksheet", ".questions .wording"),
+    ]:
+        for language in ["en", "ar-EG"]:
+            check(f"{address}?lang={language}", selector, cases)
+
+
+with server(), open_tab() as tab:
+    admin = signed_in("admin")
+    tarek = invited(admin, "tarek", "tutor")
+    tab.sign_in("tarek")
+    for numbers, cases in EXAMPLES.items():
+        check_each_screen(numbers, cases)
+
+if mistakes:
+    sys.exit("\n".join(mistakes))
