@@ -4,6 +4,7 @@
 A case has what's typed, and then the parts that should be seen going from the right, with spaces
 between them. Each part runs from left to right, and is given here in Western digits.
 """
+import random
 import sys
 
 from built_server import invited, server, signed_in
@@ -26,6 +27,51 @@ EXAMPLES = {
     (10, 12): [("{a}:{b}", "10:12"), ("{a} : {b}", "10 : 12")],
     (3, 4): [("{a}/{b}", "3/4"), ("{a} − {b}", "3 − 4")],
 }
+
+# Any sum is made of these. Here a is 3, b is 47 and c is −8.
+NUMBERS = (3, 47, -8)
+DIGITS = [("١", "1"), ("٢٠", "20"), ("5", "5"), ("69", "69"), ("{a}", "3"), ("{b}", "47")]
+JOINTS = ["", ".", "٫", ",", "،", "٬", ":", "/"]
+HIDDEN_MARKS = ["", "", "", "\u200e", "\u200f"]
+SIGNS = [" + ", "+", " − ", "-", " × ", "*", " = ", "<", " : ", ", ", ". "]
+WORDS = ["س", "ص"]
+
+# Other ways to begin a number: what's typed, its sign and its digits.
+OPENINGS = [("{c}", "−", "8"), ("[a]", "", "3"), ("[c]", "−", "8")]
+
+
+def any_number(rng, may_be_negative):
+    typed, shown = rng.choice(DIGITS)
+    before = ""
+    if may_be_negative and rng.random() < 0.5:
+        typed, before, shown = rng.choice(OPENINGS)
+    for _ in range(rng.randrange(3)):
+        joint = rng.choice(JOINTS)
+        more, digits = rng.choice([it for it in DIGITS if joint != "/" or "{" in it[0]])
+        typed += rng.choice(HIDDEN_MARKS) + joint + more
+        shown += joint + digits
+    return typed, f"{before} {shown}"
+
+
+def any_term(rng, is_first):
+    number, parts = any_number(rng, may_be_negative=is_first)
+    word = rng.choice(WORDS)
+    return rng.choice([
+        (number, parts),
+        (word, word),
+        (f"{number}{word}", f"{parts} {word}"),
+        (f"{number} {word}", f"{parts} {word}"),
+        (f"({number} − {word})", f"( {parts} − {word} )"),
+    ])
+
+
+def any_sum(rng):
+    typed, parts = any_term(rng, is_first=True)
+    for _ in range(rng.randrange(3)):
+        sign, (term, more) = rng.choice(SIGNS), any_term(rng, is_first=False)
+        typed, parts = typed + sign + term, f"{parts} {sign} {more}"
+    return typed, parts
+
 
 # Gives each line of each match, with its visible characters in order from the left.
 LINES = """selector => [...document.querySelectorAll(selector)].flatMap(element => {
@@ -96,6 +142,13 @@ with server(), open_tab() as tab:
     tab.sign_in("tarek")
     for numbers, cases in EXAMPLES.items():
         check_each_screen(numbers, cases)
+
+    # An exercise's own screen also shows a question that's held back, as an older set may have.
+    for seed in range(60):
+        rng = random.Random(seed)
+        cases = [any_sum(rng) for _ in range(8)]
+        id = tarek("exercises/create", source=exercise(NUMBERS, cases))
+        check(f"/exercises/{id}", ".preview .wording", cases)
 
 if mistakes:
     sys.exit("\n".join(mistakes))
