@@ -44,6 +44,10 @@ The brief and the tickets are silent on this, so it has been decided for now.
 
 19. A rounded choice is never more than half of its last place away from its formula's exact value.
 
+**Reading**
+
+20. A student sees the numbers, order and grouping that their answer is marked against.
+
 ## Other rules
 **Writing**
 - In wording, a solution or feedback, `{a * b}` shows a value, and `[a/b + 1]` shows the formula with its numbers.
@@ -55,7 +59,10 @@ The brief and the tickets are silent on this, so it has been decided for now.
 - A formula has + − × ÷ / ^ and brackets, and a colon means ÷. A slash makes a fraction, and binds tighter than ÷. "2a" is refused. Digits and names may be Arabic.
 - An exercise has up to 6 blanks and 10,000 combinations, and 1 to 5 wrong choices. A formula may be 16 steps deep, and a range's ends have up to five digits. There's no tighter limit on the work of checking one.
 - "Allow zero in the question" is off for a new exercise, and on for one that was saved before there was such a setting. A copy has its original's.
-- An Arabic exercise reads from right to left with Arabic-Indic digits, whatever the page's language is.
+
+**Arabic exercises**
+- One reads from right to left with Arabic-Indic digits, whatever the page's language is.
+- Digits run from left to right if they touch, or have only one point, comma, thousands mark, colon or slash between them, whether they're typed or filled in. A space that doesn't break counts as a thousands mark, and marks that don't show are ignored. A minus sign stands on a number's right, and a power on its left.
 
 **Rounding**
 - A tutor asks for fractions, decimals, whole numbers, or choices that are rounded to 0, 1, 2 or 3 decimal places. A copy has its original's setting, and changing it makes a new revision.

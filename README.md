@@ -3,11 +3,13 @@
 Masael (مسائل, "problems") turns one math exercise into many practice questions. A tutor writes the wording, gives each blank a range, and writes formulas for the answer and for common mistakes. As they type, every combination is tried with exact fractions, and each bad one is held back with its reason. An editor publishes the rest. Students answer rounds of questions, are told what each mistake was, and follow their progress. Tutors see which mistakes are made, and can print worksheets. They can also set homework for a class, and read its markbook. It's in English and Arabic.
 
     ADMIN_EMAIL=you@example.com ADMIN_PASSWORD=… stet run --watch    # http://127.0.0.1:8081
-    stet prove && stet test --scripts                                # needs Node 22.15 and Python 3.9
+    stet prove && stet test --scripts                                # needs Node 22.15, Python 3.9 and Chromium
 
 Sign in as the admin, and invite a tutor from People. `stet run` prints the mail. As the tutor, choose New exercise, start from an example, save it and send it for review. The admin or an editor can then publish it. Admins can demote or disable each other.
 
 For money, speeds or percentages, set "Every choice has to be" to one of the rounded kinds, and say in the wording how to round. A combination is held back if two of its choices round to the same number.
+
+**In an Arabic exercise, put spaces around a ratio's colon.** A colon can't tell a time from a ratio, so `{a}:{b}` runs from left to right as 10:12 does, and only `{a} : {b}` reads from the right. **Check the ratios that are already published.** One with no spaces used to read from the right, and is now drawn the other way round, even in a round that's already dealt and on a worksheet that's printed again. Add the spaces, and have that revision published.
 
 For homework, the tutor makes a class under Classes and gives out its code, and students join there. Set homework then puts a round at the top of each member's first screen. The class's Markbook tab shows how they did, with a link to each round, and each homework lists its mistakes.
 
@@ -43,7 +45,7 @@ The numbers are those of the rules in NOTES.md. share/verdict.stet says what a g
 Where the proofs stop:
 - They're about calls that return, and say nothing of panics or timing. They rely on Stet's store, and on sign-in finding the right user.
 - They start from the exercise as the app has read it. Reading the formulas, conditions and words out of what the tutor typed is only tested.
-- They end at what the server sends, and nothing about the page is proved. So a student may see something else: an Arabic exercise draws `1{a}` as 31 when a is 3, and scrambles an equation that has two Latin letters.
+- They end at what the server sends, and nothing about the page is proved. So a student may see something else: an Arabic exercise scrambles an equation that has two Latin letters.
 - They're about this build's changes. The marks are proved to agree, and a student to have one round for a homework, for data that began empty and had only such changes. Nothing checks again the rows that another build saved, such as a published set.
 - A value and the typed digits beside it are taken for two numbers. So a good question can be held back as dividing by zero, such as `6 ÷ {a}.5` when a is 0, or `{a}0^-1`.
 - The claims on a history and a tutor's list are about one that's sent. That it isn't refused is only tested.

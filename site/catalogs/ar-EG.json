@@ -367,7 +367,7 @@
   "site/src/template_fields.Say.to_word: to": "إلى",
   "site/src/template_fields.Say.topic: Topic": "الموضوع",
   "site/src/template_fields.Say.unit: Unit": "الوحدة",
-  "site/src/template_fields.Say.wording_hint: Braces show a value, as in '{a}' or '{a * b}'. Square brackets write a formula out with its numbers, as in [a/b + 1].": "قوسا المجموعة يعرضان قيمة، مثل '{أ}' أو '{أ × ب}'. والقوسان المربعان يعرضان الصيغة بأعدادها، مثل [أ/ب + ١].",
+  "site/src/template_fields.Say.wording_hint: Braces show a value, as in '{a}' or '{a * b}'. Square brackets write a formula out with its numbers, as in [a/b + 1]. In an Arabic exercise, 10:12 runs from left to right as a time does, so a ratio needs spaces around its colon to read from the right.": "قوسا المجموعة يعرضان قيمة، مثل '{أ}' أو '{أ × ب}'. والقوسان المربعان يعرضان الصيغة بأعدادها، مثل [أ/ب + ١]. وفي التمرين العربي يُعرض ١٠:١٢ من اليسار إلى اليمين مثل الوقت، فضع مسافة قبل نقطتي النسبة وبعدهما لتُقرأ من اليمين.",
   "site/src/template_fields.Say.written_in: Written in": "لغة التمرين",
   "site/src/template_sheet.Say.setting: {is_on, select, true {Yes} other {No}}": "{is_on, select, true {نعم} other {لا}}",
   "site/src/template_sheet.Say.title: Title": "العنوان",

@@ -63,7 +63,7 @@ view OfferCard(offer: Offer, rounds: List<RoundScore>) {
 
   <div class="offer card">
     <InLanguage language={offer.language} class="sample paper">
-      <p><MathText pieces={offer.sample}/></p>
+      <p><MathText pieces={offer.sample} language={offer.language}/></p>
     </InLanguage>
     <div class="about">
       <h2><bdi>{offer.title}</bdi></h2>

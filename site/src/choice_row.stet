@@ -10,7 +10,7 @@ pub type Verdict = unmarked | right | wrong
 pub view ChoiceRow(position: Int, label: [Piece], language: Language, verdict: Verdict) {
   <span class="choice is-{verdict.name}">
     <span class="letter" aria-hidden="true">{choice_letter(position, language)}</span>
-    <span class="value"><MathText pieces={label}/></span>
+    <span class="value"><MathText pieces={label} language={language}/></span>
     match verdict {
       :right => <span role="img" aria-label={say(:right)}><Icon name={icons.check}/></span>
       :wrong => <span role="img" aria-label={say(:wrong)}><Icon name={icons.x}/></span>

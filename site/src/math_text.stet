@@ -3,6 +3,7 @@
 import ../../share/passage { Piece }
 import ../../share/template { Language }
 import ../../share/typeset { Math }
+import ./arabic_order
 
 // An exercise keeps its own direction, whatever the page's language is.
 pub view InLanguage(language: Language, children: view(), ...div) {
@@ -15,7 +16,17 @@ pub fn direction(language: Language) -> Literal {
   if language is :arabic { "rtl" } else { "ltr" }
 }
 
-pub view MathText(pieces: [Piece]) {
+pub view MathText(pieces: [Piece], language: Language) {
+  if language is :arabic {
+    for i, run in arabic_order.runs(pieces) key i {
+      match run {
+        :right_to_left(text) => <span class="words">{text}</span>
+        :left_to_right(text) => <bdo dir="ltr">{text}</bdo>
+        :math(math) => <span class="math"><Symbols math={math}/></span>
+      }
+    }
+    return
+  }
   for i, piece in pieces key i {
     match piece {
       :words(text) => <span class="words">{text}</span>

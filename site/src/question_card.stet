@@ -16,7 +16,9 @@ pub view OpenQuestion(question: ShownQuestion, language: Language, on.answer: Si
     on.submit={if @picked is some(position) { await on.answer(position) }}
   >
     <InLanguage language={language} class="question card paper">
-      <p class="wording" tabindex="-1" autofocus><MathText pieces={question.wording}/></p>
+      <p class="wording" tabindex="-1" autofocus>
+        <MathText pieces={question.wording} language={language}/>
+      </p>
       <div class="choices" role="radiogroup" aria-label={say(:choices)}>
         for position, label in question.choices key position {
           <label class="pick">
@@ -39,7 +41,7 @@ pub view OpenQuestion(question: ShownQuestion, language: Language, on.answer: Si
 // This is for a tutor, who can read it but not answer it.
 pub view UnansweredQuestion(question: ShownQuestion, language: Language) {
   <InLanguage language={language} class="question card paper">
-    <p class="wording"><MathText pieces={question.wording}/></p>
+    <p class="wording"><MathText pieces={question.wording} language={language}/></p>
     <div class="choices">
       for position, label in question.choices key position {
         <ChoiceRow position={position} label={label} language={language} verdict={:unmarked}/>
@@ -53,7 +55,7 @@ pub view MarkedQuestion(question: ShownQuestion, marking: Marking, language: Lan
   live is_right = marking.is_right()
 
   <InLanguage language={language} class="question card paper">
-    <p class="wording"><MathText pieces={question.wording}/></p>
+    <p class="wording"><MathText pieces={question.wording} language={language}/></p>
     <div class="choices">
       for position, label in question.choices key position {
         <ChoiceRow
@@ -71,11 +73,11 @@ pub view MarkedQuestion(question: ShownQuestion, marking: Marking, language: Lan
             {say(if @is_right { :correct } else { :not_quite })}
           </bdi>
         </strong>
-        " "<MathText pieces={marking.feedback}/>
+        " "<MathText pieces={marking.feedback} language={language}/>
       </p>
       if marking.is_late { <p><bdi class="late badge warning">{say(:late)}</bdi></p> }
       if not marking.solution.is_empty() {
-        <p class="solution"><MathText pieces={marking.solution}/></p>
+        <p class="solution"><MathText pieces={marking.solution} language={language}/></p>
       }
     </div>
   </InLanguage>

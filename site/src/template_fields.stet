@@ -197,7 +197,7 @@ table Say              | text: Literal? {
   title                | `Title`
   topic                | `Topic`
   written_in           | `Written in`
-  wording_hint         | `Braces show a value, as in '{a}' or '{a * b}'. Square brackets write a formula out with its numbers, as in [a/b + 1].`
+  wording_hint         | `Braces show a value, as in '{a}' or '{a * b}'. Square brackets write a formula out with its numbers, as in [a/b + 1]. In an Arabic exercise, 10:12 runs from left to right as a time does, so a ratio needs spaces around its colon to read from the right.`
   blanks_hint          | `Each takes every whole number in its range.`
   from_word            | `from`
   to_word              | `to`

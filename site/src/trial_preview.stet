@@ -17,16 +17,21 @@ pub view TrialPreview(made: Recipe, trial: Trial) {
         typeset.written_condition(made.conditions[index], trial.numbers, made.notation.language)
       <div class="working at-fault">
         <span class="label"><bdi>{flaws.reason(trial.flaw)}</bdi></span>
-        <span class="sum"><MathText pieces={[:math(unmet)]}/></span>
+        <span class="sum">
+          <MathText pieces={[:math(unmet)]} language={made.notation.language}/>
+        </span>
       </div>
     }
     <p class="wording" class.at-fault={is_at_fault(trial, :wording)}>
-      <MathText pieces={made.wording.fill(trial.numbers, made.notation)}/>
+      <MathText
+        pieces={made.wording.fill(trial.numbers, made.notation)}
+        language={made.notation.language}
+      />
     </p>
     for index in 0..made.choices.size { <Working made={made} trial={trial} index={index}/> }
     if not @solution.is_empty() {
       <p class="solution" class.at-fault={is_at_fault(trial, :solution)}>
-        <MathText pieces={@solution}/>
+        <MathText pieces={@solution} language={made.notation.language}/>
       </p>
     }
   </InLanguage>
@@ -42,9 +47,16 @@ view Working(made: Recipe, trial: Trial, index: Int) {
   >
     <span class="label">
       <bdi>{explain.place(@place)}</bdi>
-      <small><MathText pieces={made.feedback_for(index, trial.numbers)}/></small>
+      <small>
+        <MathText
+          pieces={made.feedback_for(index, trial.numbers)}
+          language={made.notation.language}
+        />
+      </small>
     </span>
-    <span class="sum"><MathText pieces={sum_for(made, trial, index)}/></span>
+    <span class="sum">
+      <MathText pieces={sum_for(made, trial, index)} language={made.notation.language}/>
+    </span>
   </div>
 }
 

@@ -34,7 +34,12 @@ fn demonstration(language: Language) -> Template {
 }
 
 view Verdict(made: Recipe, trial: Trial) {
-  <span class="sum"><MathText pieces={made.wording.fill(trial.numbers, made.notation)}/></span>
+  <span class="sum">
+    <MathText
+      pieces={made.wording.fill(trial.numbers, made.notation)}
+      language={made.notation.language}
+    />
+  </span>
   <span class="verdict" class.is-usable={trial.flaw is none}>
     <Icon name={if trial.flaw is none { icons.circle_check } else { icons.circle_x }}/>
     {flaws.reason(trial.flaw)}

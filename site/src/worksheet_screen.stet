@@ -58,11 +58,11 @@ view SheetName(sheet: Sheet, number: Int) {
 
 view PrintedQuestion(question: Printed, language: Language) {
   <li>
-    <p class="wording"><MathText pieces={question.wording}/></p>
+    <p class="wording"><MathText pieces={question.wording} language={language}/></p>
     <div class="options">
       for position, label in question.choices key position {
         <span class="option">
-          "({choice_letter(position, language)}) "<MathText pieces={label}/>
+          "({choice_letter(position, language)}) "<MathText pieces={label} language={language}/>
         </span>
       }
     </div>
@@ -80,7 +80,7 @@ view AnswerKey(sheet: Sheet, number: Int) {
       for i, question in sheet.questions key i {
         <li>
           "({choice_letter(question.right, sheet.language)}) "
-          <MathText pieces={question.choices[question.right]}/>
+          <MathText pieces={question.choices[question.right]} language={sheet.language}/>
         </li>
       }
     </ol>

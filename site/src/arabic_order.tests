@@ -1,0 +1,35 @@
+import ../../share/passage
+import ../../share/typeset { Notation }
+
+// Puts what runs from left to right in angle brackets. Here a is 3 and b is -7.
+fn marked(text: Str) -> Text {
+  notation = Notation { language: :english, style: :fraction }
+  runs(passage.parse(text, ["a", "b"]).fill([3, -7], notation))
+    .map(run => match run {
+      :right_to_left(words) => words
+      :left_to_right(words) => "<{words}>"
+      :math(math) => "[{math.plain()}]"
+    })
+    .join("")
+}
+
+test marked {
+  `1{a}، {b}٫5 ٫{a}`  => "<13>، −<7٫5> <٫3>"
+  `{a}:{a} {a} : {a}` => "<3:3> <3> : <3>"
+  `{a}:{b}`           => "<3>:−<7>"
+  `{a}, {a}...{a}.`   => "<3>, <3>...<3>."
+  `{a}٬000 {a}/{a}`   => "<3٬000> <3/3>"
+  "\{a}\u{a0}000"     => "<3\u{a0}000>"
+  "[1 + a]:[a^2]:5"   => "<1> + <3:3>[^2]:<5>"
+  `2{a/4}5`           => "<2>[3/4]<5>"
+  ""                  => ""
+}
+
+test "nothing that's typed is lost or moved" (before: Text, after: Text) {
+  shown = runs([:words(before), :math(:digits("٣")), :words(after)]).map(run => match run {
+    :right_to_left(words) | :left_to_right(words) => words
+    :math(_) => panic("it's all on the line")
+  })
+
+  expect shown.join("") == "{before}٣{after}"
+}
