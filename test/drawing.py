@@ -26,6 +26,13 @@ EXAMPLES = {
     (-7,): [("{a}٫٥", "− 7.5")],
     (10, 12): [("{a}:{b}", "10:12"), ("{a} : {b}", "10 : 12")],
     (3, 4): [("{a}/{b}", "3/4"), ("{a} − {b}", "3 − 4")],
+    (7, 2, 5, 4): [
+        ("{a}x + {b} = {c}x − {d}", "7 x + 2 = 5 x − 4"),
+        ("{a}x − y", "7 x − y"),
+        ("{a} cm − {b} cm", "7 cm − 2 cm"),
+        ("{a} km/h", "7 km/h"),
+        ("{b} cm²", "2 cm²"),
+    ],
 }
 
 # Any sum is made of these. Here a is 3, b is 47 and c is −8.
