@@ -2,7 +2,8 @@
 """Checks where Chromium draws each character of an Arabic exercise.
 
 A case has what's typed, and then the parts that should be seen going from the right, with spaces
-between them. Each part runs from left to right, and is given here in Western digits.
+between them. A part that isn't an Arabic word runs from left to right. Its digits may be given as
+Western ones.
 """
 import random
 import sys
@@ -41,7 +42,8 @@ DIGITS = [("١", "1"), ("٢٠", "20"), ("5", "5"), ("69", "69"), ("{a}", "3"), (
 JOINTS = ["", ".", "٫", ",", "،", "٬", ":", "/"]
 HIDDEN_MARKS = ["", "", "", "\u200e", "\u200f"]
 SIGNS = [" + ", "+", " − ", "-", " × ", "*", " = ", "<", " : ", ", ", ". "]
-WORDS = ["س", "ص"]
+LETTERS = ["س", "ص", "x", "y", "π"]
+WORDS = LETTERS + ["سم", "cm", "AB", "cm²", "km/h", "m/s²", "s⁻¹", "miles per hour"]
 
 # Other ways to begin a number: what's typed, its sign and its digits.
 OPENINGS = [("{c}", "−", "8"), ("[a]", "", "3"), ("[c]", "−", "8")]
@@ -62,13 +64,15 @@ def any_number(rng, may_be_negative):
 
 def any_term(rng, is_first):
     number, parts = any_number(rng, may_be_negative=is_first)
-    word = rng.choice(WORDS)
+    letter, word = rng.choice(LETTERS), rng.choice(WORDS)
+    whole = word.replace(" ", "")
     return rng.choice([
         (number, parts),
-        (word, word),
-        (f"{number}{word}", f"{parts} {word}"),
-        (f"{number} {word}", f"{parts} {word}"),
-        (f"({number} − {word})", f"( {parts} − {word} )"),
+        (word, whole),
+        (f"{number}{word}", f"{parts} {whole}"),
+        (f"{number} {word}", f"{parts} {whole}"),
+        (f"{number}{letter} {word}", f"{parts} {letter} {whole}"),
+        (f"{letter}({number} − {word})", f"{letter} ( {parts} − {whole} )"),
     ])
 
 
@@ -115,13 +119,17 @@ def exercise(numbers, cases):
     }
 
 
+def from_the_left(part):
+    return part[::-1] if "ء" <= part[0] <= "ي" else part
+
+
 def check(address, selector, cases):
     tab.visit(address, until=selector)
     lines = tab.run(LINES, selector)
     assert len(lines) == len(cases), (address, lines)
     for line, (typed, parts) in zip(lines, cases):
-        drawn = line.removesuffix(LEAD[::-1]).translate(WESTERN)
-        meant = "".join(reversed(parts.split())).translate(WESTERN)
+        drawn = line.removesuffix(from_the_left(LEAD)).translate(WESTERN)
+        meant = "".join(map(from_the_left, reversed(parts.split()))).translate(WESTERN)
         if drawn != meant:
             mistakes.append(f"{address}: {typed!a} is drawn as {drawn!r}, and not {meant!r}")
 
@@ -151,9 +159,9 @@ with server(), open_tab() as tab:
         check_each_screen(numbers, cases)
 
     # An exercise's own screen also shows a question that's held back, as an older set may have.
-    for seed in range(60):
+    for seed in range(80):
         rng = random.Random(seed)
-        cases = [any_sum(rng) for _ in range(8)]
+        cases = [any_sum(rng) for _ in range(6)]
         id = tarek("exercises/create", source=exercise(NUMBERS, cases))
         check(f"/exercises/{id}", ".preview .wording", cases)
 
