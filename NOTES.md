@@ -63,6 +63,8 @@ The brief and the tickets are silent on this, so it has been decided for now.
 **Arabic exercises**
 - One reads from right to left with Arabic-Indic digits, whatever the page's language is.
 - Digits run from left to right if they touch, or have only one point, comma, thousands mark, colon or slash between them, whether they're typed or filled in. A space that doesn't break counts as a thousands mark, and marks that don't show are ignored. A minus sign stands on a number's right, and a power on its left.
+- Numbers, letters, signs and brackets follow one another from right to left, whether an unknown is x or س. Only Latin words run from left to right, and Greek counts as Latin.
+- A word takes in a small power, a subscript, or a slash between letters, as cm², x², km/h and x/y do. Words with only spaces between them run together as a phrase, which a hyphen or other punctuation ends. A lone letter isn't part of one, apart from "a" between two words.
 
 **Rounding**
 - A tutor asks for fractions, decimals, whole numbers, or choices that are rounded to 0, 1, 2 or 3 decimal places. A copy has its original's setting, and changing it makes a new revision.

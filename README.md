@@ -45,7 +45,7 @@ The numbers are those of the rules in NOTES.md. share/verdict.stet says what a g
 Where the proofs stop:
 - They're about calls that return, and say nothing of panics or timing. They rely on Stet's store, and on sign-in finding the right user.
 - They start from the exercise as the app has read it. Reading the formulas, conditions and words out of what the tutor typed is only tested.
-- They end at what the server sends, and nothing about the page is proved. So a student may see something else: an Arabic exercise scrambles an equation that has two Latin letters.
+- They end at what the server sends, and nothing about the page is proved. Where an Arabic exercise's characters are drawn is only tested, in Chromium, by test/drawing.py.
 - They're about this build's changes. The marks are proved to agree, and a student to have one round for a homework, for data that began empty and had only such changes. Nothing checks again the rows that another build saved, such as a published set.
 - A value and the typed digits beside it are taken for two numbers. So a good question can be held back as dividing by zero, such as `6 ÷ {a}.5` when a is 0, or `{a}0^-1`.
 - The claims on a history and a tutor's list are about one that's sent. That it isn't refused is only tested.

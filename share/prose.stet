@@ -104,7 +104,7 @@ const superscripts: [Char] = [
   '⁰', '¹', '²', '³', '⁴', '⁵', '⁶', '⁷', '⁸', '⁹', '⁺', '⁻', '⁽', '⁾', 'ⁿ', 'ˣ',
 ]
 
-fn is_superscript(char: Char) -> Bool { superscripts.has(char) }
+pub fn is_superscript(char: Char) -> Bool { superscripts.has(char) }
 
 fn full_size(char: Char) -> Char {
   if superscripts.find(char) is some(index) { Char("0123456789+-()nx"[index]) } else { char }

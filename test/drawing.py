@@ -84,8 +84,10 @@ def any_sum(rng):
     return typed, parts
 
 
-# Gives each line of each match, with its visible characters in order from the left.
+# Gives each line of each match, with its visible characters in order from the left. It's widened
+# first, so that no line wraps.
 LINES = """selector => [...document.querySelectorAll(selector)].flatMap(element => {
+    element.style.minWidth = "max-content"
     const lines = [[]], texts = document.createTreeWalker(element, NodeFilter.SHOW_TEXT)
     while (texts.nextNode()) {
         const text = texts.currentNode, range = new Range()

@@ -1,7 +1,10 @@
-// Finds what runs from left to right in an Arabic exercise. Left to itself, a browser would take
-// typed digits and the value beside them for two numbers, and put the first on the right.
+// Finds what runs from left to right in an Arabic exercise, which is each number and Latin phrase.
+// Left to itself, a browser would take typed digits and the value beside them for two numbers, and
+// all that's between two Latin letters for English.
+import scan
 import unicode
 import ../../share/passage { Piece }
+import ../../share/prose
 import ../../share/typeset { Math }
 
 // Runs follow one another from right to left. `math` is a stacked fraction or an exponent.
@@ -44,7 +47,7 @@ fn Line.end_text(edit self) {
   var done = 0
   for (at, _) in unicode.char_indices(@text) {
     if at < done { continue }
-    size = number_size(@text[at..])
+    size = max(number_size(@text[at..]), phrase_size(@text[at..]))
     if size == 0 { continue }
     if done < at { @runs.push(:right_to_left(@text[done..at])) }
     done = at + size
@@ -60,13 +63,46 @@ const number_joints: [Char] = [
   '.', '٫', ',', '،', '٬', '\u{a0}', '\u{202f}', ':', '/', '\u{2044}', '\u{2215}',
 ]
 
-// The size in bytes of the number that `text` starts with, or 0. An Arabic point can begin one.
+// Each of these gives the size in bytes of what `text` starts with, or 0 if it doesn't.
 fn number_size(text: Str) -> Size {
-  var size = 0, may_join = text.starts_with("٫")
+  digits = text.strip_prefix("٫") else text
+  size = joined_size(digits, unicode.is_digit, number_joints)
+  if size == 0 { 0 } else { text.size - digits.size + size }
+}
+
+// Such as cm, km/h, cm² or o'clock.
+fn word_size(text: Str) -> Size {
+  first = scan.new(text).peek() else return 0
+  if not is_latin(first) { return 0 }
+  joined_size(text, char => is_latin(char) or clings_to_a_letter(char), ['/', '.', '\'', '’'])
+}
+
+// Words with spaces between them. A lone letter is an unknown and stands by itself, as س would,
+// unless it's the "a" of "twice a day". Punctuation ends a phrase, as in "AB = 3 cm, BC = 4 cm".
+fn phrase_size(text: Str) -> Size {
+  var size = 0, at = 0
+  loop {
+    word = text[at..at + word_size(text[at..])]
+    if word.chars.list().count(is_latin) > 1 {
+      size = at + word.size
+    } else if at == 0 {
+      return word.size
+    } else if word != "a" {
+      return size
+    }
+
+    (spaces, _) = unicode.split_prefix_where(text[at + word.size..], it => it is ' ' | '\u{a0}')
+    at += word.size + spaces.size
+  }
+}
+
+// Members that touch, or have one joint between them. Marks that don't show are passed over.
+fn joined_size(text: Str, is_member: fn(Char) -> Bool, joints: [Char]) -> Size {
+  var size = 0, may_join = false
   for (at, char) in unicode.char_indices(text) {
-    if unicode.is_digit(char) {
+    if is_member(char) {
       (size, may_join) = (at + "{char}".size, true)
-    } else if may_join and number_joints.has(char) {
+    } else if may_join and joints.has(char) {
       may_join = false
     } else if at == 0 or not unicode.is_default_ignorable(char) {
       break
@@ -74,4 +110,15 @@ fn number_size(text: Str) -> Size {
   }
 
   size
+}
+
+// This takes in the letters of any script that runs from left to right, such as π.
+fn is_latin(char: Char) -> Bool {
+  unicode.is_letter(char)
+    and char is not '\u{590}'..='\u{8ff}' | '\u{fb1d}'..='\u{fdff}' | '\u{fe70}'..='\u{feff}'
+}
+
+// A power, a subscript or an accent.
+fn clings_to_a_letter(char: Char) -> Bool {
+  prose.is_superscript(char) or char is '₀'..='₎' | '\u{300}'..='\u{36f}'
 }

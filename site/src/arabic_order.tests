@@ -25,6 +25,19 @@ test marked {
   ""                  => ""
 }
 
+test "a Latin word or phrase is one run, and a sum isn't" {
+  for (typed, meant) in [
+    (`{a}x-y=2(x, y)`, "<3><x>-<y>=<2>(<x>, <y>)"),
+    (`{a}x² cm² x {a} m s⁻¹`, "<3><x²> <cm²> <x> <3> <m> <s⁻¹>"),
+    (`AB = {a} cm, BC`, "<AB> = <3> <cm>, <BC>"),
+    (`{a} km/h, x/{a}, م/ث`, "<3> <km/h>, <x>/<3>, م/ث"),
+    ("twice a day (H₂O) at ten o'clock.", "<twice a day> (<H₂O>) <at ten o'clock>."),
+    ("sin a + cos\ntan", "<sin> <a> + <cos>\n<tan>"),
+  ] {
+    expect marked(typed) == meant
+  }
+}
+
 test "nothing that's typed is lost or moved" (before: Text, after: Text) {
   shown = runs([:words(before), :math(:digits("٣")), :words(after)]).map(run => match run {
     :right_to_left(words) | :left_to_right(words) => words
