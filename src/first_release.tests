@@ -22,9 +22,11 @@ with scenarios
 const journal_0: [u8] = embed "../test/first_release/state.0"
 const journal_1: [u8] = embed "../test/first_release/state.1"
 
+fn as_tarek(scene: fn(TestClient)) { as_tarek_on(journal_0, journal_1, scene) }
+
 // A scene can't check a real password's hash, so each account resets its own first.
-fn as_tarek(scene: fn(TestClient)) {
-  play_on([("data/state.0", journal_0), ("data/state.1", journal_1)], () => {
+pub fn as_tarek_on(state_0: [u8], state_1: [u8], scene: fn(TestClient)) {
+  play_on([("data/state.0", state_0), ("data/state.1", state_1)], () => {
     for name in ["admin", "tarek"] {
       since = checkpoint()
       anonymous().send(Server.reset.send_link("{name}@example.com"))
@@ -35,7 +37,7 @@ fn as_tarek(scene: fn(TestClient)) {
   })
 }
 
-fn id_of(author: TestClient, title: Str) -> Text {
+pub fn id_of(author: TestClient, title: Str) -> Text {
   author.send(Server.exercises.mine()).first_where(row => row.title == title)?.id
     else panic("no such exercise")
 }
