@@ -135,3 +135,37 @@ test "each copy and each revision has a key of its own, and keeps it" {
     expect not keys.has(key_of(tarek, ids[0], 1, 20))
   })
 }
+
+// By chance, two of these keys would have 16 letters in common once in about 20,000 tries.
+test "no part of a key turns up in another, whatever tells their sheets apart" {
+  play(() => {
+    (tarek, eman) = (tutor(), editor())
+    var seen = Set<Text>()
+    for source in [sums, sums, examples.sale_price] {
+      id = published(tarek, eman, source)
+      for unit in ["each", "in all"] {
+        for number in [1, 2, 999] {
+          for size in [20, 29, 30] {
+            key = key_of(tarek, id, number, size)
+            for start in 0..=size - 16 {
+              expect not seen.has(key[start..start + 16])
+              seen.add(key[start..start + 16])
+            }
+          }
+        }
+
+        republish(tarek, eman, id, Template { ..source, unit })
+      }
+    }
+  })
+}
+
+// A heading has the number of questions, and not the size that was asked for.
+test "two sheets that have the same heading have the same key" {
+  play(() => {
+    tarek = tutor()
+    id = published(tarek, editor(), Template { ..sums, conditions: "a = 11" })
+    expect tarek.send(Server.worksheet.sheet(id, 1, each(20, 30)))
+      == tarek.send(Server.worksheet.sheet(id, 1, 10))
+  })
+}
