@@ -31,7 +31,7 @@ The brief and the tickets are silent on this, so it has been decided for now.
 
 **Saved data**
 
-14. The exercises, rounds and marks that an earlier release saved open as before.
+14. The exercises, rounds and marks that an earlier release saved open as before, and a published set keeps its worksheets' keys.
 
 **Homework**
 
@@ -47,6 +47,10 @@ The brief and the tickets are silent on this, so it has been decided for now.
 **Reading**
 
 20. A student sees the numbers, order and grouping that their answer is marked against.
+
+**Worksheets**
+
+21. No other worksheet gives away a newly published exercise's keys, whether it's of another exercise, copy, revision, number or size.
 
 ## Other rules
 **Writing**
@@ -92,6 +96,7 @@ The brief and the tickets are silent on this, so it has been decided for now.
 - Sending back or withdrawing needs a note, which stays until the exercise is published.
 - A published exercise has to be withdrawn before it's deleted, even if it has been revised since. Students keep their rounds.
 - The counts of what students pick, and the worksheets, are for the published revision only. A revision always gives the same sheet for the same number and size, and all three are printed on the sheet and on its key.
+- A set that was published while exercises shared their keys keeps its sheets and keys until the exercise is next published, even as the same revision. Until then its worksheet screen, but not the printout, says that other exercises may share the key, and how to renew it.
 
 **Practicing**
 - A practice round has ten different questions, or all that there are, with the choices shuffled.

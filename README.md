@@ -41,6 +41,7 @@ The numbers are those of the rules in NOTES.md. share/verdict.stet says what a g
 | 17 | The markbook has a row for each member and a column for each homework, by due time, and no others. A cell is empty just when there's no round, and otherwise counts the very marks that its student is sent. A row's total adds up those right on time, apart from withdrawn homework. An answer is late just when the time that the server puts on it is after the due time. | That this time is when the answer arrived. It can be seconds later while an exercise is being published. What the cells and totals are out of, the rows' names and order, that no row or column comes twice, and the list of mistakes. |
 | 18 | Only its tutor, while they have a tutor's role, changes or deletes a class, or sets or cancels its homework. Anyone else who asks for its code and members, its homework list, its markbook or its mistakes is refused. People only join by themselves, never their own class, and never past 200. Only they or the tutor can take them out. | That joining needs the current code, and that no other reply gives a class away, such as who else is in it. |
 | 19 | In either script, a rounded choice reads as its formula's exact value rounded once, with a half going away from zero, and is at most half of its last place from that value. It shows just that many places and then its unit, and zero has no minus sign. Conditions and the rule on negatives go by exact values, and no value in a wording, solution or feedback is rounded. | How many places each setting stands for, and that the three older ones don't round. That the other values are written as they are for decimals. That the live check, the editor's screen and worksheets show the same rounded choices. |
+| 21 | Every set that this build publishes is marked as having keys of its own. | That its keys are then unrelated to any other sheet's, and stay the same. That an older set keeps its keys, and its screen has the warning. |
 
 Where the proofs stop:
 - They're about calls that return, and say nothing of panics or timing. They rely on Stet's store, and on sign-in finding the right user.
@@ -51,12 +52,14 @@ Where the proofs stop:
 - The claims on a history and a tutor's list are about one that's sent. That it isn't refused is only tested.
 - Each copy of a set that's kept for homework is proved to be what was published. That the copy is still there, under its own revision, is checked each time that a round is dealt from it.
 - Rows 6, 7 and 9 cover the queries that src/privacy.stet lists by hand. test/queries.py fails if it leaves out one that's handed the saved data. The admins' list of accounts isn't among them.
-- The shuffle comes from an ordinary generator with a secret 63-bit seed, and not from a cryptographic one. That suits practice and homework, but not an exam.
+- The shuffle comes from an ordinary generator with a secret 63-bit seed, and not from a cryptographic one. That suits practice and homework, but not an exam. A worksheet's seed is a hash of its exercise's id and what its heading says. That isn't a secret, so someone who has this source code could work out a key.
 - That only an admin sets someone else's name is checked at run time, on every change. So are the proved rules in `State.rules`, apart from the last three.
 
 The app can't tell whether a formula answers its wording. It can't read a division that's in words, in algebra or in a ratio, so it holds back every wording that has a zero filled in, unless the tutor ticks "Allow zero in the question". Such a division by zero still gets through if they do, if they type the 0 themselves, or if no zero is shown, as in "4/(x − 1) when x = 1". It also misses one under a typed power if a multiplication there has no × or *, as in `(2({a} − {b}))⁻¹`. Nor can the app tell if the choices themselves give the answer away. That's the editor's job.
 
 Rules 1 to 3, 12 and 13 are judged when a set is published. One that's already published stays as it is when the checker gets stricter, and still gives rounds and the same worksheets. Its exercise's Check tab shows what would be held back today. To renew it, its tutor revises it and sends it for review, and an editor publishes it. That's also when to untick "Allow zero in the question", which is on for every exercise that's older than the setting. Withdrawing and publishing the same revision renews it too, but then its worksheets change and their headings don't.
+
+Sets that were published before each had its own worksheet keys still share theirs, since those may be on paper. Their worksheet screen says so. Publishing a new revision renews the keys, even if only its title has changed. So does withdrawing and publishing the same revision, but then the new sheets have the old ones' headings.
 
 Publishing runs the checker inside its transaction, so other saves wait. The one that test/largest.py publishes, with 10,000 combinations, takes about a second. One that also has every field packed with formulas can reach a request's limit of 10 seconds, and is then refused. Sending an exercise for review holds up no saves.
 
@@ -73,6 +76,6 @@ Stet's pages are experimental, and `stet doc KNOWN.pages` lists their known bugs
 For a hosting service, run `stet release --verify --target x86_64-linux-gnu` and then `stet deploy docker`, which adds a Dockerfile and out/backup. Ship everything in out/, and give it these settings. `stet doc DEPLOY BACKUPS` has the rest.
 - HOST=0.0.0.0 serves other machines, and PORT is 8080 by default. HOSTS lists the names that people call it by, separated by commas, such as notes.example.com or a router's nas.lan or nas.fritz.box. The server refuses any other, apart from an address or a local name such as localhost.
 - STET_BEHIND_PROXY=https says that a proxy in front of it handles TLS. With no proxy, as on a local network, set it to `none`. Passwords and cookies then travel unencrypted.
-- DATA is the folder that it saves in, which has to be on a disk that lasts. After the first start, set DATA_THERE=1, so that it won't start empty if that disk is missing. Back it up with `out/backup --from FOLDER --to NEW_FOLDER`, and never with cp. Do that before an upgrade too, since a release from before "Allow zero in the question" can't read an exercise that a later one has saved, one from before homework won't start on data that has classes or homework, and one from before rounding won't start once an exercise that rounds has been saved.
+- DATA is the folder that it saves in, which has to be on a disk that lasts. After the first start, set DATA_THERE=1, so that it won't start empty if that disk is missing. Back it up with `out/backup --from FOLDER --to NEW_FOLDER`, and never with cp. Do that before an upgrade too, since a release from before "Allow zero in the question" can't read an exercise that a later one has saved, one from before homework won't start on data that has classes or homework, one from before rounding won't start once an exercise that rounds has been saved, and one from before worksheets had their own keys won't start once an exercise has been published.
 - ADMIN_EMAIL and ADMIN_PASSWORD add an admin. Use an address that's yours, since its mail can reset the password. If no admin can sign in, a new address adds another.
 - SMTP is the mail relay's HOST:PORT, and SMTP_LOGIN is user:password@HOST if it needs a login. MAIL_FROM is the sender's address, and SITE_URL is where a mail's links lead.

@@ -35,6 +35,7 @@ export mutation publish(user: User, edit db: State, edit tx: Tx, seen: Seen<Vers
     author_id: exercise.author_id,
     editor_id: user.id,
     published_at: tx.now,
+    has_own_keys: true,
   })
 
   db.exercises.put(id, Exercise {

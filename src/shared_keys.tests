@@ -1,9 +1,13 @@
 // Runs this build on data that was saved while all exercises shared their worksheets' keys. There,
 // Tarek's "Sums" and "Inverses" are published, and he has started a round of "Inverses".
+import test_tabs { css }
 import server/scenarios { TestClient }
 import ../share/passage { plain }
+import ../share/template { Template }
+import ./exercises { editor, revise_to }
 import ./first_release { as_tarek_on, id_of }
-import ./worksheet { key_of }
+import ./review { published, republish }
+import ./worksheet { key_of, sums, withdraw_and_publish_again }
 
 with scenarios
 
@@ -24,5 +28,39 @@ test "a set that was already published keeps its sheets and their keys" {
     ]
     expect tarek.send(Server.worksheet.sheet(id, 1, 10)).questions.map(it => plain(it.wording))
       == printed.map(((a, b)) => "What is {a} + {b}?")
+  })
+}
+
+const warning = "Other exercises may share this answer key"
+
+test "its screen warns of the shared key, and its printout doesn't" with test_tabs {
+  as_tarek(tarek => {
+    tab = tarek.open_tab("/exercises/{id_of(tarek, "Sums")}/worksheet")
+    expect tab.has_text(css(".alert"), warning)
+    tab.set_printing(true)
+    expect tab.is_visible("Answers to sheet 1") and not tab.screen().contains(warning)
+
+    tab.set_printing(false)
+    tab.visit("/exercises/{published(tarek, editor(), sums)}/worksheet")
+    expect tab.is_visible("Answers to sheet 1") and not tab.screen().contains(warning)
+  })
+}
+
+test "its key is renewed when it's next published, and not before" with test_tabs {
+  is_revised = each(true, false)
+  as_tarek(tarek => {
+    (id, shared) = (id_of(tarek, "Sums"), "ABACADBDABDBCAAABBDA")
+    if is_revised {
+      retitled = Template { ..sums, title: "More sums" }
+      revise_to(tarek, id, retitled)
+      expect key_of(tarek, id, 1, 20) == shared
+      republish(tarek, editor(), id, retitled)
+    } else {
+      withdraw_and_publish_again(tarek, editor(), id)
+    }
+
+    expect key_of(tarek, id, 1, 20) != shared
+    tab = tarek.open_tab("/exercises/{id}/worksheet")
+    expect tab.is_visible("Answers to sheet 1") and not tab.screen().contains(warning)
   })
 }

@@ -49,6 +49,9 @@ pub data Edition {
   author_id: Text,
   editor_id: Text,
   published_at: Moment,
+
+  // This is false for a set that was published while all exercises shared their worksheets' keys.
+  has_own_keys: Bool = false,
 }
 
 pub fn Edition.recipe(self) -> Recipe {

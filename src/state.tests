@@ -80,6 +80,7 @@ fn good_edition() -> Edition {
     author_id: "tarek",
     editor_id: "eman",
     published_at: Moment.epoch(),
+    has_own_keys: true,
   }
 }
 
@@ -100,6 +101,10 @@ test "what's published is the revision that was submitted" {
   expect not may_publish(Edition { ..good_edition(), author_id: "hany" })
   expect not may_publish(Edition { ..good_edition(), template: Template { ..sharing, unit: "kg" } })
   expect not is_allowed("eman", :editor, db => db.editions.put("unwritten", good_edition()))
+}
+
+test "a newly published set has worksheet keys of its own" {
+  expect not may_publish(Edition { ..good_edition(), has_own_keys: false })
 }
 
 test "the published questions are exactly the usable ones" {

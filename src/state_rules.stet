@@ -69,6 +69,10 @@ pub fn for_publishing(before: State, after: State, edit tx: Tx) {
   kept_only_usable =
     tx.keeps_rule("the published questions are exactly the usable ones", only_usable)
   proved require kept_only_usable
+
+  own_keys = editions.all_changes(before.editions, (_, _, now) => now?.has_own_keys != false)
+  kept_own_keys = tx.keeps_rule("a newly published set has worksheet keys of its own", own_keys)
+  proved require kept_own_keys
 }
 
 pub fn for_practice(before: State, after: State, edit tx: Tx) {

@@ -1,18 +1,26 @@
 // Published questions on paper, for a tutor to hand out.
 import calls
+import sha256
 import server/backend { User }
 import ../share/passage { Piece }
 import ../share/template { Language, Template }
 import ./access
 import ./question
-import ./state { State }
+import ./state { Edition, State }
 
 pub type SheetSize = Int where 1 <= it <= 30
 pub type SheetNumber = Int where 1 <= it <= 999
 
 // `right` is the answer's position among the choices.
 pub data Printed { wording: List<Piece>, choices: List<List<Piece>>, right: Int }
-pub data Sheet { title: Text, revision: Int, language: Language, questions: List<Printed> }
+
+pub data Sheet {
+  title: Text,
+  revision: Int,
+  language: Language,
+  questions: List<Printed>,
+  has_own_key: Bool,
+}
 
 // A revision always gives the same sheet for the same number and size, so a lost key can be printed
 // again.
@@ -20,12 +28,27 @@ export query sheet(user: User, db: State, id: Text, number: SheetNumber, size: S
   _ = access.exercise_to_read(db, user, id)
   edition =
     db.editions.get(id) else fail calls.not_found("Only a published exercise has worksheets.")
-  questions = question.deal(edition.recipe(), edition.variants, size, number).map(dealt => Printed {
+  seed = seed_for(id, edition, number, size)
+  questions = question.deal(edition.recipe(), edition.variants, size, seed).map(dealt => Printed {
     wording: dealt.wording,
     choices: dealt.labels(),
     right: dealt.right_position(),
   })
 
   Template { title, language, .. } = edition.template
-  Sheet { title, revision: edition.revision, language, questions }
+  Sheet {
+    title,
+    revision: edition.revision,
+    language,
+    questions,
+    has_own_key: edition.has_own_keys,
+  }
+}
+
+// Sheets are on paper, so this must never change for a set that's already published. It goes by
+// how many questions there will be, since that's what a heading says, and not the size.
+fn seed_for(id: Str, edition: Edition, number: SheetNumber, size: SheetSize) -> Int {
+  if not edition.has_own_keys { return number }
+  name: Text = "{id} {edition.revision} {number} {min(size, edition.variants.size)}"
+  Int(sha256.sha256(name).load_le64(0) >> 1)
 }

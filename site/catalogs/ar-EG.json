@@ -381,6 +381,7 @@
   "site/src/worksheet_screen.Say.back: Back to the exercise": "العودة إلى التمرين",
   "site/src/worksheet_screen.Say.how_many: How many questions": "عدد الأسئلة",
   "site/src/worksheet_screen.Say.print: Print": "طباعة",
+  "site/src/worksheet_screen.Say.shared_key: Other exercises may share this answer key, so a student who has seen one of theirs may know it. To renew it, revise this exercise, even just its title, and have an editor publish that revision. Keys that you print after that won't fit the sheets that you've printed before.": "قد تشترك تمارين أخرى في مفتاح الإجابات هذا، فقد يعرفه طالب رأى مفتاح أحدها. لتجديده عدّل هذا التمرين، ولو عنوانه فقط، واطلب من محرر نشر الإصدار الجديد. المفاتيح التي تطبعها بعد ذلك لن تناسب الأوراق التي طبعتها قبله.",
   "site/src/worksheet_screen.Say.sheet: Sheet {number, number}, revision {revision, number}, {size}": "النموذج {number, number}، الإصدار {revision, number}، {size}",
   "text: (what you haven't saved will be lost)": "(سيضيع ما لم تحفظه)",
   "text: A change made by the previous account may or may not have been saved.": "لا يُعرف هل حُفظ تعديل أجراه الحساب السابق.",

@@ -39,6 +39,7 @@ view WorksheetScreen(
       <Icon name={icons.printer}/>{say(:print)}
     </button>
   </div>
+  if not @sheet.has_own_key { <p class="shared-key alert warning">{say(:shared_key)}</p> }
 
   <InLanguage language={@sheet.language} class="leaf card">
     <hgroup><h1>{@sheet.title}</h1><SheetName sheet={@sheet} number={number}/></hgroup>
@@ -92,6 +93,7 @@ table Say              | text: Literal? {
   how_many             | `How many questions`
   another              | `Another sheet`
   print                | `Print`
+  shared_key           | `Other exercises may share this answer key, so a student who has seen one of theirs may know it. To renew it, revise this exercise, even just its title, and have an editor publish that revision. Keys that you print after that won't fit the sheets that you've printed before.`
   sheet(number: Int, revision: Int, size: Text) | `Sheet {number, number}, revision {revision, number}, {size}`
   answers(number: Int) | `Answers to sheet {number, number}`
 }
