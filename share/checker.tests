@@ -319,6 +319,17 @@ test "a zero that's typed, or that isn't in the wording, doesn't count" {
   expect flaws(source) == [none]
 }
 
+// ## Grouping
+
+test "a power of a formula in square brackets is of all of it" {
+  source = exercise("What is [a-b]⁻¹?", "a", 3, 1, 3)
+  expect flaws(source) == [none, none, :no_value(:wording, :divides_by_zero)]
+
+  made = recipe_for(source)
+  expect usable_set(source).map(it => passage.plain(made.wording.fill(it.numbers, made.notation)))
+    == ["What is (3 − 1)⁻¹?", "What is (3 − 2)⁻¹?"]
+}
+
 // ## Values that touch
 
 pub const mixed_numbers = exercise(`Write {a}{b/4} as a fraction.`, "a + b/4", 2, 1, 4)

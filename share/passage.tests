@@ -86,3 +86,27 @@ test "no three keys after a division sign can show a division by zero" {
     }
   }
 }
+
+// ## Grouping
+
+fn with_9_2_1(text: Str) -> Text {
+  notation = Notation { language: :english, style: :fraction }
+  plain(parse(text, ["a", "b", "c"]).fill([9, 2, 1], notation))
+}
+
+test with_9_2_1 {
+  `{a} − [b+c]`   => "9 − (2 + 1)"
+  `{a} − ([b+c])` => "9 − (2 + 1)"
+  `[b+c] ÷ {a}`   => "(2 + 1) ÷ 9"
+  `{a} * [b+c]`   => "9 * (2 + 1)"
+  `[b+c]²`        => "(2 + 1)²"
+  `[b*c]²`        => "(2 × 1)²"
+  `2[b+c]`        => "2(2 + 1)"
+  `[b+c]x`        => "(2 + 1)x"
+  `{a} * {-b}`    => "9 * (−2)"
+  `{a} · {-b}`    => "9 · (−2)"
+  `{a} + [b-c]`   => "9 + 2 − 1"
+  `[b+c] − {a}`   => "2 + 1 − 9"
+  `{a} − [b*c]`   => "9 − 2 × 1"
+  `[b+c] = {b+c}` => "2 + 1 = 3"
+}
