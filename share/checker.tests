@@ -330,6 +330,22 @@ test "a power of a formula in square brackets is of all of it" {
     == ["What is (3 − 1)⁻¹?", "What is (3 − 2)⁻¹?"]
 }
 
+// Each of these is zero when b is 2, and only then.
+const zeros: [Str] = [
+  "[2-b]", "[3*b - 6]", "(4 − [b+2])", "([b+1] * 2 − 6)", "(2 · [b+1] − 6)", "(2[b+1] − 6)",
+  "([b+1]2 − 6)", "((2)[b+1] − 6)", "([b+1](2) − 6)", "(3[b^2] − 12)", "([b+1]² − 9)",
+]
+
+test "a formula among typed signs is held back just when what it shows divides by zero" {
+  zero = each(zeros)
+  for text in ["{zero}⁻¹", "{zero}^-2", "5 ➗ {zero}"] {
+    for (place, source) in in_each_passage(text) {
+      expect flaw_for(1, 2, source) == :no_value(place, :divides_by_zero)
+      expect flaw_for(1, 0, source) is none and flaw_for(1, 3, source) is none
+    }
+  }
+}
+
 // ## Values that touch
 
 pub const mixed_numbers = exercise(`Write {a}{b/4} as a fraction.`, "a + b/4", 2, 1, 4)

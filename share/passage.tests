@@ -110,3 +110,76 @@ test with_9_2_1 {
   `{a} − [b*c]`   => "9 − 2 × 1"
   `[b+c] = {b+c}` => "2 + 1 = 3"
 }
+
+// What a tutor may type beside a formula, and how a student reads it. A factor that touches binds
+// as tightly as a slash does, and `joins` is for a digit, which may run into another.
+table Before | text: Str    | formula: Str | joins: Bool {
+  nothing    | ""           | ""           | false
+  words      | "Work out: " | ""           | false
+  equals     | "x = "       | ""           | false
+  plus       | "4 + "       | "4+"         | false
+  minus      | "4 − "       | "4-"         | false
+  hyphen     | "4-\u{200f}" | "4-"         | false
+  dash       | "4 – "       | "4-"         | false
+  either     | "4 ± "       | "4-"         | false
+  times      | "4 × "       | "4*"         | false
+  star       | "4*"         | "4*"         | false
+  dot        | "4\u{a0}· "  | "4*"         | false
+  divide     | "4 ➗ "      | "4:"         | false
+  by_minus   | "4 ➗ −"     | "4:-"        | false
+  caret      | "2^"         | "2^"         | false
+  to_minus   | "2 ^ −"      | "2^-"        | false
+  bracket    | "(4)"        | "4*"         | false
+  digit      | "4"          | "4*"         | true
+  arabic     | "٤\u{61c}"   | "4*"         | true
+}
+
+table After | text: Str   | formula: Str | joins: Bool {
+  nothing   | ""          | ""           | false
+  words     | " cm."      | ""           | false
+  stop      | ". Why?"    | ""           | false
+  plus      | " + 5"      | "+5"         | false
+  minus     | "−5"        | "-5"         | false
+  times     | " × 5"      | "*5"         | false
+  star      | " * 5"      | "*5"         | false
+  dot       | "·5"        | "*5"         | false
+  divide    | ` ÷ {5}`    | ":5"         | false
+  slash     | ` / {5}`    | "/5"         | false
+  caret     | " ^ 2"      | "^2"         | false
+  square    | "²"         | "^2"         | false
+  percent   | "%"         | "/100"       | false
+  letter    | "x"         | "/0.2"       | false
+  arabic    | "\u{200f}س" | "/0.2"       | false
+  bracket   | "(5)"       | "/0.2"       | false
+  digit     | "5"         | "/0.2"       | true
+}
+
+fn reading(before: Before, shown: Math, after: After) -> fraction.Fraction? {
+  (drawn, text) = (layout([:math(shown)]), shown.plain())
+  opening = if before.joins and not drawn.starts_with("(") { "4" } else { before.formula }
+  closing = if after.joins and drawn[drawn.size - 1].is_digit() { "5" } else { after.formula }
+  value_of("{opening}{text}{closing}")
+}
+
+const longer_formulas: [Str] = [
+  "a+b", "a-b", "a*b", "a:b", "a*b+1", "7-a:b", "a*b:3", "a:b*3", "(a+b)*3", "3*(a+b)", "(a+b):2",
+  "a/b*3", "3*b^2", "-(a+b)", "-b^2", "-a*b", "(a+b)",
+]
+
+test "a longer formula gets brackets just where it would be misread without them" {
+  (before, a) = (each(Before.all), each(6, -6))
+  notation = Notation { language: :english, style: :fraction }
+  for after in After.all {
+    // A power of a power is read in two ways.
+    if before.formula.has('^') and after.formula.has('^') { continue }
+
+    for typed in longer_formulas {
+      text: Text = "{before.text}[{typed}]{after.text}"
+      pieces = parse(text, blanks).fill([a, 2, 0], notation)
+      bare = typeset.written(parser.parse_formula(typed, blanks), [a, 2, 0], :english)
+      is_misread = reading(before, bare, after) != reading(before, bare.in_brackets(), after)
+      expect (text, pieces.first_where(it => it is :math(_)))
+        == (text, :math(if is_misread { bare.in_brackets() } else { bare }))
+    }
+  }
+}
