@@ -1,8 +1,9 @@
 # Notes
 
 ## Open questions
-The brief and the tickets are silent on this, so it has been decided for now.
-- **If two combinations read the same, and their answers differ but round to the same choice, is either usable?** No, both are held back, since only the choices are rounded and the wording doesn't settle the exact answer. The alternative is to publish the first.
+The brief and the tickets don't settle these, so they have been decided for now.
+- **Should a longer formula that begins with a negative number get brackets after + or ×, as in "9 + −2 + 1"?** No, since its meaning is the same without them. `[-b]` does get them, since it shows only a negative number. The alternative is to bracket both.
+- **In an Arabic exercise, are x² and x/y words, as cm² and km/h are?** Yes, so they run from left to right, unlike س² and س/ص. Nothing tells them from the units m² and m/s.
 
 ## Rules that must always hold
 **Questions.** Rules 1 to 3 are judged when a set is published.
@@ -57,7 +58,9 @@ The brief and the tickets are silent on this, so it has been decided for now.
 - In wording, a solution or feedback, `{a * b}` shows a value, and `[a/b + 1]` shows the formula with its numbers.
 - Outside those, / or ÷ has to come before a letter, as in km/h, or before a value in braces, which may not be zero. A colon there is only punctuation.
 - What's divided by is the one value that follows the sign. So when a is 0, `6 ÷ {a}.5` and `6 ÷ {a}{b/4}` are said to divide by zero, which `{a + 0.5}` and `{a + b/4}` avoid.
-- A negative number or a fraction gets brackets under a typed power, or after / or ^. A negative one also gets them after + − × ÷. A longer formula in square brackets never does.
+- A negative number or a fraction gets brackets under a typed power, or after / or ^. A negative one also gets them after + − × ÷ * or ·.
+- A longer formula in square brackets gets round ones just where a typed sign or power beside it, or a typed digit, letter or bracket that touches it, would change its meaning. Those that the tutor typed aren't doubled. * and · count as ×, and √, ±, % and ° are signs, but a colon and ! are only punctuation. A combination is judged by what it then shows.
+- A typed digit or letter only touches a formula if there's no space between them. A digit before a single number or fraction is taken as part of it, so `2[a]` and `2[a/b]` get no brackets unless they'd start with a minus sign.
 - Two values, in braces or square brackets, *touch* if between them there's nothing, only spaces, or only a decimal point (. or ٫). Marks that don't show are ignored. A line break keeps them apart, and so does a point with a space beside it. A typed digit isn't a value, so `1{a}` and `{a}.5` are published.
 - A *mixed number* is a whole number, which may be negative, and then one stacked fraction with no minus sign anywhere in it, with no point between them. That goes by what's drawn, so a part that's in brackets or is written as a decimal doesn't make one.
 - A formula has + − × ÷ / ^ and brackets, and a colon means ÷. A slash makes a fraction, and binds tighter than ÷. "2a" is refused. Digits and names may be Arabic.
@@ -85,12 +88,12 @@ The brief and the tickets are silent on this, so it has been decided for now.
 - two choices differ, but are rounded to the same number;
 - a choice is negative before any rounding, unless the tutor allows that, or isn't whole or a decimal of up to three places when they've asked for one;
 - zero isn't allowed, and its wording has a value in braces that is 0, or a blank that is 0 in square brackets. Typed digits, choices, solutions and feedback don't count, and this is only the reason if none of those above is;
-- it reads the same as an earlier usable question, or as any combination that meets the conditions and has a different exact answer, even one that's held back. One whose answer can't be worked out, or is too large, doesn't count.
+- it reads the same as an earlier usable question, or as any combination that meets the conditions and has a different exact answer, even one that's held back or whose answer rounds to the same choice. One whose answer can't be worked out, or is too large, doesn't count.
 
 **Publishing**
 - A draft is saved even with typos, but needs a usable question to be sent for review.
 - Changing an exercise makes it a draft again, and takes it out of the queue. The published revision stays until another replaces it.
-- A published set stays as it is when the checker gets stricter, and still gives rounds and the same worksheets.
+- A published set keeps its combinations when the checker gets stricter, and still gives rounds and the same worksheets. It's bracketed and drawn by today's rules. A question that's already dealt keeps its text, and is drawn by today's rules too.
 - A withdrawn revision may be published again under the same number. If the checker has got stricter meanwhile, its set and its worksheets change.
 - An editor only sends back or withdraws the revision that they read.
 - Sending back or withdrawing needs a note, which stays until the exercise is published.

@@ -27,7 +27,7 @@ The numbers are those of the rules in NOTES.md. share/verdict.stet says what a g
 | 2 | Each choice is worked out as exactly its formula's value, and no two are equal. Once it's written out, in either script, each still reads as that value, unless it's rounded as row 19 says. Rounded or not, no two are written the same or read as equal numbers. | How the page draws them. |
 | 3 | Every combination is tried once. One is only held back for a reason that's true of the exercise as the app has read it, and all the others are published. A published one meets the tutor's conditions, has the kind of number they asked for, and is neither repeated nor ambiguous. | Which reason is given if several are true. That a step of over nine digits always holds one back. Telling whether two wordings look the same. |
 | 3 | What's published is the usable set of the submitted revision, which is the one that the editor's request names. Publishing is only refused if that isn't waiting, has no usable question, or isn't theirs to publish. | That the request names the revision on the editor's screen. |
-| 4 | Each question in a round is made from one combination in the published set, or for homework in the copy of it that was kept. The values in its wording, choices, solution and feedback are all for those numbers. Just one choice is right, and it has the answer's value, with any rounding. | Writing out a formula that's in square brackets, and bracketing a number so that the signs beside it aren't misread. That a round can be started, and has ten different questions. The catalog's samples, and that worksheets and their keys are dealt the same way. |
+| 4 | Each question in a round is made from one combination in the published set, or for homework in the copy of it that was kept. The values in its wording, choices, solution and feedback are all for those numbers. Just one choice is right, and it has the answer's value, with any rounding. | Writing out a formula that's in square brackets. That a round can be started, and has ten different questions. The catalog's samples, and that worksheets and their keys are dealt the same way. |
 | 4, 5 | A question that has been dealt never changes, and nor does its answer. A student is sent that question, with its choices in order, and just their first pick of one of them is accepted. The saved mark, the mark that's sent, the round's score and the one in their history agree. Their history has every one of their rounds. | That the page sends the choice that was pressed, and draws those marks. The history's order, its totals over several rounds, and the counts that tutors see. |
 | 6 | No query's reply or refusal, even to a class's tutor, depends on which choice of an unanswered question is right, or on its explanations. A refused answer gives nothing away either, and nor does an answer to another question. | That the shuffle is even, and fresh for each round. That starting a round gives no explanation away. |
 | 7, 9 | Only its author changes or deletes an exercise's content. A tutor's list has all of their own, and no others. No other query of a student's or a tutor's depends on someone else's exercise, apart from its published copy. | That the published copy's formulas stay hidden, and that a refused change tells nothing. |
@@ -41,12 +41,13 @@ The numbers are those of the rules in NOTES.md. share/verdict.stet says what a g
 | 17 | The markbook has a row for each member and a column for each homework, by due time, and no others. A cell is empty just when there's no round, and otherwise counts the very marks that its student is sent. A row's total adds up those right on time, apart from withdrawn homework. An answer is late just when the time that the server puts on it is after the due time. | That this time is when the answer arrived. It can be seconds later while an exercise is being published. What the cells and totals are out of, the rows' names and order, that no row or column comes twice, and the list of mistakes. |
 | 18 | Only its tutor, while they have a tutor's role, changes or deletes a class, or sets or cancels its homework. Anyone else who asks for its code and members, its homework list, its markbook or its mistakes is refused. People only join by themselves, never their own class, and never past 200. Only they or the tutor can take them out. | That joining needs the current code, and that no other reply gives a class away, such as who else is in it. |
 | 19 | In either script, a rounded choice reads as its formula's exact value rounded once, with a half going away from zero, and is at most half of its last place from that value. It shows just that many places and then its unit, and zero has no minus sign. Conditions and the rule on negatives go by exact values, and no value in a wording, solution or feedback is rounded. | How many places each setting stands for, and that the three older ones don't round. That the other values are written as they are for decimals. That the live check, the editor's screen and worksheets show the same rounded choices. |
+| 20 | Only what row 4 says of the values. | That a number or a formula gets brackets just where what's typed beside it would be misread. Where each character of an Arabic exercise is drawn, which test/drawing.py measures in Chromium. |
 | 21 | Every set that this build publishes is marked as having keys of its own. | That its keys are then unrelated to any other sheet's, and stay the same. That an older set keeps its keys, and its screen has the warning. |
 
 Where the proofs stop:
 - They're about calls that return, and say nothing of panics or timing. They rely on Stet's store, and on sign-in finding the right user.
 - They start from the exercise as the app has read it. Reading the formulas, conditions and words out of what the tutor typed is only tested.
-- They end at what the server sends, and nothing about the page is proved. Where an Arabic exercise's characters are drawn is only tested, in Chromium, by test/drawing.py.
+- They end at what the server sends, and nothing about the page is proved.
 - They're about this build's changes. The marks are proved to agree, and a student to have one round for a homework, for data that began empty and had only such changes. Nothing checks again the rows that another build saved, such as a published set.
 - A value and the typed digits beside it are taken for two numbers. So a good question can be held back as dividing by zero, such as `6 ÷ {a}.5` when a is 0, or `{a}0^-1`.
 - The claims on a history and a tutor's list are about one that's sent. That it isn't refused is only tested.
@@ -55,9 +56,9 @@ Where the proofs stop:
 - The shuffle comes from an ordinary generator with a secret 63-bit seed, and not from a cryptographic one. That suits practice and homework, but not an exam. A worksheet's seed is a hash of its exercise's id and what its heading says. That isn't a secret, so someone who has this source code could work out a key.
 - That only an admin sets someone else's name is checked at run time, on every change. So are the proved rules in `State.rules`, apart from the last three.
 
-The app can't tell whether a formula answers its wording. It can't read a division that's in words, in algebra or in a ratio, so it holds back every wording that has a zero filled in, unless the tutor ticks "Allow zero in the question". Such a division by zero still gets through if they do, if they type the 0 themselves, or if no zero is shown, as in "4/(x − 1) when x = 1". It also misses one under a typed power if a multiplication there has no × or *, as in `(2({a} − {b}))⁻¹`. Nor can the app tell if the choices themselves give the answer away. That's the editor's job.
+The app can't tell whether a formula answers its wording. It can't read a division that's in words, in algebra or in a ratio, so it holds back every wording that has a zero filled in, unless the tutor ticks "Allow zero in the question". Such a division by zero still gets through if they do, if they type the 0 themselves, or if no zero is shown, as in "4/(x − 1) when x = 1". It also misses one under a typed power if a multiplication there has no sign and no formula in square brackets, as in `(2({a} − {b}))⁻¹`. Nor can the app tell if the choices themselves give the answer away. That's the editor's job.
 
-Rules 1 to 3, 12 and 13 are judged when a set is published. One that's already published stays as it is when the checker gets stricter, and still gives rounds and the same worksheets. Its exercise's Check tab shows what would be held back today. To renew it, its tutor revises it and sends it for review, and an editor publishes it. That's also when to untick "Allow zero in the question", which is on for every exercise that's older than the setting. Withdrawing and publishing the same revision renews it too, but then its worksheets change and their headings don't.
+Rules 1 to 3, 12 and 13 are judged when a set is published. One that's already published keeps its combinations when the checker gets stricter, and still gives rounds and the same worksheets. It does get today's brackets, so an older `[a-b]⁻¹` can now show (3 − 3)⁻¹. Its exercise's Check tab shows what would be held back today. To renew it, its tutor revises it and sends it for review, and an editor publishes it. That's also when to untick "Allow zero in the question", which is on for every exercise that's older than the setting. Withdrawing and publishing the same revision renews it too, but then its worksheets change and their headings don't.
 
 Sets that were published before each had its own worksheet keys still share theirs, since those may be on paper. Their worksheet screen says so. Publishing a new revision renews the keys, even if only its title has changed. So does withdrawing and publishing the same revision, but then the new sheets have the old ones' headings.
 

@@ -134,8 +134,10 @@ test "1 and 11/12 doesn't read the same as 11 and 1/12" {
 }
 
 test "numbers on each side of a typed digit only read as one if both are on the line" {
-  (left, right) =
-    (each(`{a}`, "[2 + a]", "[2/a]", `{13/a}`, "[1^a]"), each(`{b}`, "[b^2]", "[b/2]", `{b/13}`))
+  (left, right) = (
+    each(`{a}`, "[a]", "[2 + a]", "[2/a]", `{13/a}`, "[1^a]"),
+    each(`{b}`, "[b]", "[b^2]", "[b/2]", `{b/13}`),
+  )
   source = Template {
     ..product,
     wording: "{left}2{right}",
@@ -144,7 +146,8 @@ test "numbers on each side of a typed digit only read as one if both are on the 
     answer: "a",
   }
 
-  are_on_the_line = left is `{a}` | "[2 + a]" and right is `{b}` | "[b^2]"
+  // A sum or a power is on the line too, but its brackets keep it apart.
+  are_on_the_line = left is `{a}` | "[a]" and right is `{b}` | "[b]"
   flaw: Flaw? = if are_on_the_line { :ambiguous } else { none }
   expect flaws(source).filter(it => it is not some(:unmet_condition(_))) == [flaw, flaw]
 }

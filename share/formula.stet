@@ -15,10 +15,19 @@ pub type Formula =
   | negative(Formula)
   | operation(Formula, Operator, Formula)
 
-// Whether it's written out as a single number, a fraction or a power, which a sign beside it
-// applies to as a whole.
-pub fn Formula.is_one_number(self) -> Bool {
-  self is :number(_) | :blank(_) | :operation(_, :over | :power, _)
+// How a formula holds together once it's written out. A `number` may be negative, or a fraction.
+pub type Shape = number | power | bracketed | negative | product | quotient | sum
+
+pub fn Formula.shape(self) -> Shape {
+  match self {
+    :number(_) | :blank(_) | :negative(:number(_) | :blank(_)) | :operation(_, :over, _) => :number
+    :operation(_, :power, _) => :power
+    :brackets(_) => :bracketed
+    :negative(_) => :negative
+    :operation(_, :times, _) => :product
+    :operation(_, :divide, _) => :quotient
+    :operation(_, :plus | :minus, _) => :sum
+  }
 }
 
 // The places of the blanks that it has.

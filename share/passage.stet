@@ -2,8 +2,9 @@
 // value, and one in square brackets is written out with its numbers.
 import scan { Scanner }
 import unicode
-import ./formula { Formula }
+import ./formula { Formula, Shape }
 import ./fraction { Trouble }
+import ./grouping
 import ./numeral
 import ./parser { Typo }
 import ./prose { Gap }
@@ -164,7 +165,7 @@ spec fn Part.is_shown_as(self, piece: Piece, numbers: [Bound], language: Languag
   match self {
     :words(text) => piece == :words(text)
     :written(inner) => if typeset.written(inner, numbers, language) returns sum {
-      piece == :math(sum) or (inner.is_one_number() and piece == :math(sum.in_brackets()))
+      piece == :math(sum) or piece == :math(sum.in_brackets())
     }
     :value(inner) | :divisor(inner) => piece is :math(shown)
       and formula.meaning(inner, numbers) is some(x)
@@ -191,7 +192,7 @@ fn Passage.piece(self, index: Size, numbers: [Bound], notation: Notation) -> Pie
     :words(text) => :words(text)
     :written(inner) => {
       sum = typeset.written(inner, numbers, notation.language)
-      :math(if inner.is_one_number() { @among_words(index, sum) } else { sum })
+      :math(@grouped(index, inner.shape(), sum))
     }
     :value(inner) | :divisor(inner) => {
       value = formula.evaluate(inner, numbers) catch _ { return :math(unknown) }
@@ -206,7 +207,17 @@ fn Passage.piece(self, index: Size, numbers: [Bound], notation: Notation) -> Pie
   }
 }
 
-const signs: [Str] = ["+", "-", "−", "×", "÷"]
+fn Passage.grouped(self, index: Size, shape: Shape, sum: Math) -> Math {
+  claim result == sum or result == sum.in_brackets()
+
+  if grouping.needs_brackets(shape, sum, @words_at(index - 1), @words_at(index + 1)) {
+    return sum.in_brackets()
+  }
+
+  if shape is :number | :power { @among_words(index, sum) } else { sum }
+}
+
+const signs: [Str] = ["+", "-", "−", "×", "*", "·", "÷"]
 const tight_signs: [Str] = ["/", "^", "^-", "^−"]
 
 // Brackets a number if the signs beside it would be misread, as in 5 − −3, −3² or 8^2/3.
@@ -214,7 +225,8 @@ fn Passage.among_words(self, index: Size, number: Math) -> Math {
   claim result == number or result == number.in_brackets()
 
   if number is :digits(_) { return number }
-  (before, after) = (@signs_at(index - 1), @signs_at(index + 1))
+  before = prose.without_gaps(@words_at(index - 1))
+  after = prose.without_gaps(@words_at(index + 1))
   if prose.starts_with_power(after) or tight_signs.any(sign => before.ends_with(sign)) {
     return number.in_brackets()
   }
@@ -222,8 +234,8 @@ fn Passage.among_words(self, index: Size, number: Math) -> Math {
   if signs.any(sign => before.ends_with(sign)) { number.after_a_sign() } else { number }
 }
 
-fn Passage.signs_at(self, index: Int) -> Text {
-  if @parts.get(index) is some(:words(words)) { prose.without_gaps(words) } else { "" }
+fn Passage.words_at(self, index: Int) -> Str {
+  if @parts.get(index) is some(:words(words)) { words } else { "" }
 }
 
 // Whether any two values in what's shown run together.

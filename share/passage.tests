@@ -95,20 +95,29 @@ fn with_9_2_1(text: Str) -> Text {
 }
 
 test with_9_2_1 {
-  `{a} − [b+c]`   => "9 − (2 + 1)"
-  `{a} − ([b+c])` => "9 − (2 + 1)"
-  `[b+c] ÷ {a}`   => "(2 + 1) ÷ 9"
-  `{a} * [b+c]`   => "9 * (2 + 1)"
-  `[b+c]²`        => "(2 + 1)²"
-  `[b*c]²`        => "(2 × 1)²"
-  `2[b+c]`        => "2(2 + 1)"
-  `[b+c]x`        => "(2 + 1)x"
-  `{a} * {-b}`    => "9 * (−2)"
-  `{a} · {-b}`    => "9 · (−2)"
-  `{a} + [b-c]`   => "9 + 2 − 1"
-  `[b+c] − {a}`   => "2 + 1 − 9"
-  `{a} − [b*c]`   => "9 − 2 × 1"
-  `[b+c] = {b+c}` => "2 + 1 = 3"
+  `{a} − [b+c]`      => "9 − (2 + 1)"
+  `{a} − ([b+c])`    => "9 − (2 + 1)"
+  `[b+c] ÷ {a}`      => "(2 + 1) ÷ 9"
+  `{a} * [b+c]`      => "9 * (2 + 1)"
+  `[b+c]²`           => "(2 + 1)²"
+  `[b*c]²`           => "(2 × 1)²"
+  `2[b+c]`           => "2(2 + 1)"
+  `[b+c]x`           => "(2 + 1)x"
+  `{a} * {-b}`       => "9 * (−2)"
+  `{a} · {-b}`       => "9 · (−2)"
+  `{a} + [b-c]`      => "9 + 2 − 1"
+  `[b+c] − {a}`      => "2 + 1 − 9"
+  `{a} − [b*c]`      => "9 − 2 × 1"
+  `[b+c] = {b+c}`    => "2 + 1 = 3"
+
+  "√[b*c], [b+c]°"   => "√(2 × 1), (2 + 1)°"
+  "1.[b+c], [b*c].5" => "1.(2 + 1), (2 × 1).5"
+  "½[b*c], x²[b+c]"  => "½(2 × 1), x²(2 + 1)"
+  "x[b*c], [b*c]x"   => "x(2 × 1), 2 × 1x"
+  "2[b^2], [b^2]2"   => "2(2^2), 2^22"
+  "2[-b], 9 − [-b]"  => "2(−2), 9 − (−2)"
+  "2[b], 2[c/b]"     => "22, 21/2"
+  "Is 2 [b+c] x?"    => "Is 2 2 + 1 x?"
 }
 
 // What a tutor may type beside a formula, and how a student reads it. A factor that touches binds
@@ -156,7 +165,13 @@ table After | text: Str   | formula: Str | joins: Bool {
 
 fn reading(before: Before, shown: Math, after: After) -> fraction.Fraction? {
   (drawn, text) = (layout([:math(shown)]), shown.plain())
-  opening = if before.joins and not drawn.starts_with("(") { "4" } else { before.formula }
+  opening = match drawn.chars.next() {
+    some('{') if before.joins => "4+"  // A mixed number
+    some('−') if before.joins or before is :bracket => "4"
+    some('0'..='9') if before.joins => "4"
+    else => before.formula
+  }
+
   closing = if after.joins and drawn[drawn.size - 1].is_digit() { "5" } else { after.formula }
   value_of("{opening}{text}{closing}")
 }

@@ -68,7 +68,7 @@ fn Line.new(text: Str, names: [Text]) -> Line {
     if char is '{' | '[' {
       inner = input.eat_until(if char == '{' { '}' } else { ']' })
       _ = input.next()
-      line.text.add(if char == '{' or is_one_number(inner, names) { "({inner})" } else { inner })
+      line.add_formula(inner, char == '[' and is_longer(inner, names), input.peek())
     } else if is_superscript(char) {
       exponent: Text = "^({char}{input.eat_chars_while(is_superscript)})"
       for small in exponent.chars { line.add_typed(full_size(small)) }
@@ -80,13 +80,23 @@ fn Line.new(text: Str, names: [Text]) -> Line {
   line
 }
 
+// What's shown has brackets wherever they'd matter, so this can always have them. A digit or a
+// bracket that touches a longer formula multiplies it, as in 2[a + b].
+fn Line.add_formula(edit self, inner: Str, is_long: Bool, next: Char?) {
+  if is_long and @text.bytes.last() is some('0'..='9' | ')') { @text.add("*") }
+  @text.add("({inner})")
+  if is_long and next is some(char) and (char == '(' or unicode.is_digit(char)) { @text.add("*") }
+}
+
 fn Line.add_typed(edit self, char: Char) {
   if char == '^' {
     @powers.push(@text.size)
     @text.add("^")
-  } else if char is '/' | '÷' | '➗' | '\u{2044}' | '\u{2215}' | '\u{29f8}' | '\u{ff0f}' {
+  } else if is_division(char) {
     @divisions.push(@text.size)
     @text.add(if char is '÷' | '➗' { ":" } else { "/" })
+  } else if is_times(char) {
+    @text.add("*")
   } else if unicode.digit_value(char) is some(digit) {
     @text.add("{digit}")
   } else if not is_filler(char) {
@@ -95,9 +105,15 @@ fn Line.add_typed(edit self, char: Char) {
   }
 }
 
-fn is_one_number(text: Str, names: [Text]) -> Bool {
+pub fn is_times(char: Char) -> Bool { char is '×' | '*' | '·' | '⋅' }
+
+pub fn is_division(char: Char) -> Bool {
+  char is '/' | '÷' | '➗' | '\u{2044}' | '\u{2215}' | '\u{29f8}' | '\u{ff0f}'
+}
+
+fn is_longer(text: Str, names: [Text]) -> Bool {
   parsed = parser.parse_formula(text, names) catch _ { return false }
-  parsed.is_one_number()
+  parsed.shape() is not :number
 }
 
 const superscripts: [Char] = [
@@ -114,9 +130,9 @@ pub fn starts_with_power(words: Str) -> Bool {
   scan.new(words).peek() is some(first) and (first == '^' or is_superscript(first))
 }
 
-pub fn without_gaps(words: Str) -> Text {
-  unicode.split_where(words, char => char.is_space() or is_filler(char)).join("")
-}
+pub fn without_gaps(words: Str) -> Text { unicode.split_where(words, is_gap).join("") }
+
+pub fn is_gap(char: Char) -> Bool { char.is_space() or is_filler(char) }
 
 // What's between two values. Unless it's wide, they touch.
 pub type Gap = blank | point | wide
@@ -138,4 +154,4 @@ pub fn gap(words: Str) -> Gap {
 }
 
 // These don't show, or only stretch a line of Arabic.
-fn is_filler(char: Char) -> Bool { unicode.is_default_ignorable(char) or char == 'ـ' }
+pub fn is_filler(char: Char) -> Bool { unicode.is_default_ignorable(char) or char == 'ـ' }

@@ -143,10 +143,22 @@ pub fn Math.after_a_sign(self) -> Math {
   if @starts_with_minus() { @in_brackets() } else { self }
 }
 
-fn Math.starts_with_minus(self) -> Bool {
+pub fn Math.starts_with_minus(self) -> Bool { @starts_with("−") }
+pub fn Math.starts_with_bracket(self) -> Bool { @starts_with("(") }
+
+fn Math.starts_with(self, sign: Str) -> Bool {
   match self {
-    :sign(text) => text == "−"
-    :row([first, ..]) => first.starts_with_minus()
+    :sign(text) => text == sign
+    :row([first, ..]) | :raised(first, _) => first.starts_with(sign)
+    else => false
+  }
+}
+
+// A fraction's digits or an exponent's don't count, since they're off the line.
+pub fn Math.ends_with_digits(self) -> Bool {
+  match self {
+    :digits(_) => true
+    :row([.., last]) => last.ends_with_digits()
     else => false
   }
 }

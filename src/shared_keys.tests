@@ -6,6 +6,8 @@ import ../share/passage { plain }
 import ../share/template { Template }
 import ./exercises { editor, revise_to }
 import ./first_release { as_tarek_on, id_of }
+import ./practice
+import ./progress
 import ./review { published, republish }
 import ./worksheet { key_of, sums, withdraw_and_publish_again }
 
@@ -62,5 +64,18 @@ test "its key is renewed when it's next published, and not before" with test_tab
     expect key_of(tarek, id, 1, 20) != shared
     tab = tarek.open_tab("/exercises/{id}/worksheet")
     expect tab.is_visible("Answers to sheet 1") and not tab.screen().contains(warning)
+  })
+}
+
+fn wordings(student: TestClient, round_id: Str) -> List<Text> {
+  student.send(Server.practice.round(round_id)).questions.map(it => plain(it.wording)).sorted()
+}
+
+test "a published set keeps its combinations and gains brackets, and a dealt round keeps its text" {
+  as_tarek(tarek => {
+    [earlier] = tarek.send(Server.progress.history()) else panic("he has one round")
+    expect wordings(tarek, earlier.id) == [1, 2, 3].map(b => "What is 3 − {b}⁻¹?")
+    expect wordings(tarek, tarek.send(Server.practice.start(id_of(tarek, "Inverses"))))
+      == [1, 2, 3].map(b => "What is (3 − {b})⁻¹?")
   })
 }

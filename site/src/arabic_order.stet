@@ -1,7 +1,6 @@
 // Finds what runs from left to right in an Arabic exercise, which is each number and Latin phrase.
 // Left to itself, a browser would take typed digits and the value beside them for two numbers, and
 // all that's between two Latin letters for English.
-import scan
 import unicode
 import ../../share/passage { Piece }
 import ../../share/prose
@@ -65,14 +64,14 @@ const number_joints: [Char] = [
 
 // Each of these gives the size in bytes of what `text` starts with, or 0 if it doesn't.
 fn number_size(text: Str) -> Size {
-  digits = text.strip_prefix("٫") else text
+  digits = text.trim_prefix("٫")
   size = joined_size(digits, unicode.is_digit, number_joints)
   if size == 0 { 0 } else { text.size - digits.size + size }
 }
 
 // Such as cm, km/h, cm² or o'clock.
 fn word_size(text: Str) -> Size {
-  first = scan.new(text).peek() else return 0
+  first = text.chars.next() else return 0
   if not is_latin(first) { return 0 }
   joined_size(text, char => is_latin(char) or clings_to_a_letter(char), ['/', '.', '\'', '’'])
 }
@@ -83,7 +82,7 @@ fn phrase_size(text: Str) -> Size {
   var size = 0, at = 0
   loop {
     word = text[at..at + word_size(text[at..])]
-    if word.chars.list().count(is_latin) > 1 {
+    if word.char_list().count(is_latin) > 1 {
       size = at + word.size
     } else if at == 0 {
       return word.size
