@@ -1,0 +1,64 @@
+// What a student can reach when an exercise is wider than their screen. These need Chromium.
+import test_tabs { BoundingBox, BrowserTab, css }
+import server/scenarios
+import ../share/examples { blank, mistake }
+import ../share/template { Template }
+import ./account { joined }
+import ./exercises { editor, tutor }
+import ./main { play }
+import ./review { published }
+
+with scenarios, test_tabs
+
+const long_line = Template {
+  title: "A long line",
+  wording: `{a} + {b} = ` + "_".repeat(50),
+  blanks: [blank(1, "a", 150, 150), blank(2, "b", 151, 151)],
+  answer: "a + b",
+  mistakes: [mistake(1, "a", ""), mistake(2, "b", ""), mistake(3, "a * b", "")],
+}
+
+const mean = "(a + b + 152 + 147 + 160 + 155 + 149 + 158)/8"
+const long_fraction = Template { ..long_line, title: "The mean", wording: "Work out [{mean}]" }
+
+fn is_within(inner: BoundingBox, outer: BoundingBox) -> Bool {
+  outer.x <= inner.x and inner.x + inner.width <= outer.x + outer.width
+}
+
+fn fit_the_screen(tab: BrowserTab, selector: Str, width: Int) -> Bool {
+  screen = BoundingBox { x: 0.0, y: 0.0, width: F64(width), height: 0.0 }
+  tab.bounding_boxes(css(selector)).all(box => is_within(box, screen))
+}
+
+// Starts a round of the only exercise that there is.
+fn start(source: Template, width: Int, language: Str) -> BrowserTab {
+  _ = published(tutor(), editor(), source)
+  tab = joined("salma").open_tab("/?lang={language}")
+  tab.resize(width, 800)
+  expect is_within(tab.bounding_box(css(".offer button")), tab.bounding_box(css(".offer")))
+  expect fit_the_screen(tab, ".offer", width)
+  tab.click(css(".offer button"))
+  tab
+}
+
+test "a wide exercise can be started, and its choices are on the screen" {
+  set_time_limit(2m)
+  (source, width, language) = (each(long_line, long_fraction), each(360, 1280), each("en", "ar-EG"))
+  play(() => {
+    expect fit_the_screen(start(source, width, language), ".choice", width)
+  })
+}
+
+test "the end of a wide fraction can be scrolled into view" {
+  set_time_limit(2m)
+  (width, language) = (each(360, 1280), each("en", "ar-EG"))
+  play(() => {
+    tab = start(long_fraction, width, language)
+    tab.scroll_by(css(".wording"), 2000.0, 0.0)
+    expect is_within(
+      tab.bounding_box(css(".digits", text: "158")),
+      tab.bounding_box(css(".wording")),
+    )
+    expect fit_the_screen(tab, ".wording", width)
+  })
+}
