@@ -2,9 +2,11 @@
 import test_tabs { BoundingBox, BrowserTab, css }
 import server/scenarios
 import ../share/examples { blank, mistake }
-import ../share/template { Template }
+import ../share/template { Language, Template }
 import ./account { joined }
+import ./classes { class_of }
 import ./exercises { editor, tutor }
+import ./homework { set_for_tomorrow }
 import ./main { play }
 import ./review { published }
 
@@ -60,5 +62,52 @@ test "the end of a wide fraction can be scrolled into view" {
       tab.bounding_box(css(".wording")),
     )
     expect fit_the_screen(tab, ".wording", width)
+  })
+}
+
+// Each field is far wider than a phone, and has nowhere to break.
+fn widest(language: Language, is_math: Bool) -> Template {
+  text = if is_math { "[({"88888888+".repeat(11)}a)/b]" } else { "W".repeat(200) }
+  Template {
+    ..long_line,
+    title: "W".repeat(80),
+    language,
+    wording: "{text}, {text}",
+    solution: "{text}, {text}",
+    unit: "W".repeat(20),
+    answer: "888888887/888888888",
+    mistakes: [mistake(1, "-888888887/2", text)],
+    style: if is_math { :fraction } else { :rounded_3 },
+    allows_negatives: true,
+  }
+}
+
+fn expect_all_in_reach(tab: BrowserTab, boxes: Str, width: Int) {
+  expect not tab.overflows_horizontally(css("html"))
+  expect fit_the_screen(tab, "{boxes}, main button, main .button", width)
+  expect not tab.overflows_horizontally(css(boxes))
+}
+
+test "however wide any field is, nothing that a student needs is out of reach" {
+  set_time_limit(5m)
+  source = widest(each(Language.all), each(true, false))
+  (width, language) = (each(360, 1280), each("en", "ar-EG"))
+  play(() => {
+    (tarek, salma) = (tutor("w".repeat(60)), joined("salma"))
+    _ = set_for_tomorrow(tarek, class_of(tarek, [salma]), published(tarek, editor(), source), 1)
+    tab = salma.open_tab("/?lang={language}")
+    tab.resize(width, 800)
+    expect_all_in_reach(tab, ".to-do, .offer", width)
+
+    tab.click(css(".offer button"))
+    expect_all_in_reach(tab, ".question, .choice", width)
+    tab.click(css(".pick", showing: "−"))  // This is wrong, so it has feedback.
+    tab.click(css("form .onward"))
+    expect_all_in_reach(tab, ".question, .choice", width)
+    tab.click(css(".onward"))
+    expect_all_in_reach(tab, ".results, .question, .choice", width)
+
+    tab.visit("/")
+    expect_all_in_reach(tab, ".to-do, .offer", width)
   })
 }
