@@ -104,6 +104,7 @@ The brief and the tickets don't settle these, so they have been decided for now.
 **Practicing**
 - A practice round has ten different questions, or all that there are, with the choices shuffled.
 - Everyone who has an account can practice every published exercise, and may meet a question in two rounds.
+- From 360 pixels wide, every card shows its button, and a round keeps its choices within the screen's width. Words that are too wide wrap, and a fraction that's too wide scrolls sideways.
 - A round can be finished after its exercise is withdrawn or revised, and is marked as it was dealt.
 - A tutor sees how often each choice is picked, but not by whom. The counts are live, even if just one student is practicing.
 - A student's history has all their rounds, and a tutor's list all their exercises, however many there are.

@@ -41,7 +41,7 @@ The numbers are those of the rules in NOTES.md. share/verdict.stet says what a g
 | 17 | The markbook has a row for each member and a column for each homework, by due time, and no others. A cell is empty just when there's no round, and otherwise counts the very marks that its student is sent. A row's total adds up those right on time, apart from withdrawn homework. An answer is late just when the time that the server puts on it is after the due time. | That this time is when the answer arrived. It can be seconds later while an exercise is being published. What the cells and totals are out of, the rows' names and order, that no row or column comes twice, and the list of mistakes. |
 | 18 | Only its tutor, while they have a tutor's role, changes or deletes a class, or sets or cancels its homework. Anyone else who asks for its code and members, its homework list, its markbook or its mistakes is refused. People only join by themselves, never their own class, and never past 200. Only they or the tutor can take them out. | That joining needs the current code, and that no other reply gives a class away, such as who else is in it. |
 | 19 | In either script, a rounded choice reads as its formula's exact value rounded once, with a half going away from zero, and is at most half of its last place from that value. It shows just that many places and then its unit, and zero has no minus sign. Conditions and the rule on negatives go by exact values, and no value in a wording, solution or feedback is rounded. | How many places each setting stands for, and that the three older ones don't round. That the other values are written as they are for decimals. That the live check, the editor's screen and worksheets show the same rounded choices. |
-| 20 | Only what row 4 says of the values. | That a number or a formula gets brackets just where what's typed beside it would be misread. Where each character of an Arabic exercise is drawn, which test/drawing.py measures in Chromium. |
+| 20 | Only what row 4 says of the values. | That a number or a formula gets brackets just where what's typed beside it would be misread. Where each character of an Arabic exercise is drawn, which test/drawing.py measures in Chromium. That a wide exercise can be started and read on a phone. |
 | 21 | Every set that this build publishes is marked as having keys of its own. | That its keys are then unrelated to any other sheet's, and stay the same. That an older set keeps its keys, and its screen has the warning. |
 
 Where the proofs stop:

@@ -1,4 +1,5 @@
 .round { width: 100%; max-width: 44rem; margin-inline: auto }
+.round h1, .facts { overflow-wrap: anywhere }
 .round h2 { margin-top: 1rem }
 .track { display: flex; gap: .3rem }
 .track span { flex: 1; height: .45rem; border-radius: 1rem; background: var(--border) }
