@@ -35,7 +35,7 @@ The numbers are those of the rules in NOTES.md. share/verdict.stet says what a g
 | 10, 11 | Only an editor or an admin publishes or withdraws, and nobody publishes their own. An exercise isn't deleted while any revision of it is published. Sending one back works just when an editor who isn't its author names the revision that's waiting. | Who may send an exercise for review, that sending it back saves the note, and all that admins do to accounts. |
 | 12 | Unless its tutor allows zero, no value in braces in a published wording is 0, and nor is a blank in square brackets. That's only given as the reason if the combination has no other flaw of its own. | That the setting is off for a new exercise, on for an older one, and shown to the editor. |
 | 13 | Wherever two values touch in a published wording, solution or feedback, they show a mixed number. This doesn't cover a typed digit beside a value, so `2{a/b}` can show 21. A combination is only held back for this if it's true of the field that's named. | Telling from the words between two values whether they touch, and from how they're drawn whether they're a mixed number. |
-| 14 | Nothing. | That the first release's data, in test/first_release, opens as before, and that its published set still gives rounds, homework and the same worksheet. That an exercise which doesn't round deals the same questions as before. |
+| 14 | Nothing. | That the first release's data, in test/first_release, opens as before, and that its published set still gives rounds, homework and the same worksheet. That the later data in test/shared_keys keeps its sheets, their keys and its dealt questions. That an exercise which doesn't round deals the same questions as before. |
 | 15 | The only other way into a round is for the tutor of its homework's class, while they have a tutor's role, its student is a member and the homework isn't cancelled. That opens the one round that was dealt for that homework, and never practice. The tutor is sent that round just as its student is. | That no reply gives away anything else of a student's, such as whether they practice. That another tutor's formulas stay hidden. |
 | 16 | No student has two rounds for one homework. Only a member starts one, and not once it's withdrawn or cancelled. It's of the revision that was published when the homework was set. Homework is set just when its tutor picks a published exercise with enough questions, and a future time. Withdrawing an exercise withdraws all of its homework, for good. | That a member can start it, gets as many different questions as were set, and returns to the same round. The list on their first screen, and the daily limit. |
 | 17 | The markbook has a row for each member and a column for each homework, by due time, and no others. A cell is empty just when there's no round, and otherwise counts the very marks that its student is sent. A row's total adds up those right on time, apart from withdrawn homework. An answer is late just when the time that the server puts on it is after the due time. | That this time is when the answer arrived. It can be seconds later while an exercise is being published. What the cells and totals are out of, the rows' names and order, that no row or column comes twice, and the list of mistakes. |

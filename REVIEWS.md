@@ -1,5 +1,11 @@
 # Reviews
 
+Each review is of the commit that it names. These of its bugs are still open:
+- **The first review's 2, 4 and 5.** Of bug 4, only the multiplication with no sign is left, since · is now read as ×.
+- **The second review's 4 and 5.**
+
+The others are fixed, and the owner has settled the first review's six gaps as they stand.
+
 ## 2027-01-08, of f2a591f
 
 Five bugs, all seen on the built server, and in Chromium where they're about the page.

@@ -198,3 +198,8 @@ test "a longer formula gets brackets just where it would be misread without them
     }
   }
 }
+
+// A published template is filled in again for each round, so a panic here would stop its students.
+test "no words beside a formula cause a panic" (before: Text, after: Text) {
+  _ = filled("{before}[a*b]{after}") catch _ { return }
+}
