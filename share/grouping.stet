@@ -14,6 +14,8 @@ type Neighbor =
   | power   // A sign that takes only one number
 
 pub fn needs_brackets(shape: Shape, shown: Math, before: Str, after: Str) -> Bool {
+  // Digits beside a single number or a fraction may be meant as a part of it, as in 2[a/b].
+  if shape is :number and not shown.starts_with_minus() { return false }
   is_split_by_before(shape, shown, ending_of(before))
     or is_split_by_after(shape, shown, start_of(after))
 }
@@ -23,9 +25,6 @@ fn is_split_by_before(shape: Shape, shown: Math, before: Neighbor) -> Bool {
     :loose => false
     :term => shape is :sum
     :factor => shape is :sum or shown.starts_with_minus()
-
-    // Digits before a single number or a fraction may be meant as a part of it, as in 2[a/b].
-    :digit if shape is :number => shown.starts_with_minus()
     :digit => shape is :sum or not shown.starts_with_bracket()
     :power => shape is :sum | :quotient | :product
   }
