@@ -36,6 +36,7 @@ test "a set that was already published keeps its sheets and their keys" {
 const warning = "Other exercises may share this answer key"
 
 test "its screen warns of the shared key, and its printout doesn't" with test_tabs {
+  set_time_limit(2m)  // It starts Chromium.
   as_tarek(tarek => {
     tab = tarek.open_tab("/exercises/{id_of(tarek, "Sums")}/worksheet")
     expect tab.has_text(css(".alert"), warning)
