@@ -1,10 +1,5 @@
 # Notes
 
-## Open questions
-The brief and the tickets don't settle these, so they have been decided for now.
-- **Should a longer formula that begins with a negative number get brackets after + or ×, as in "9 + −2 + 1"?** No, since its meaning is the same without them. `[-b]` does get them, since it shows only a negative number. The alternative is to bracket both.
-- **In an Arabic exercise, are x² and x/y words, as cm² and km/h are?** Yes, so they run from left to right, unlike س² and س/ص. Nothing tells them from the units m² and m/s.
-
 ## Rules that must always hold
 **Questions.** Rules 1 to 3 are judged when a set is published.
 1. No published question divides by zero, in its wording, its choices or its explanations.
@@ -60,6 +55,7 @@ The brief and the tickets don't settle these, so they have been decided for now.
 - What's divided by is the one value that follows the sign. So when a is 0, `6 ÷ {a}.5` and `6 ÷ {a}{b/4}` are said to divide by zero, which `{a + 0.5}` and `{a + b/4}` avoid.
 - A negative number or a fraction gets brackets under a typed power, or after / or ^. A negative one also gets them after + − × ÷ * or ·.
 - A longer formula in square brackets gets round ones just where a typed sign or power beside it, or a typed digit, letter or bracket that touches it, would change its meaning. Those that the tutor typed aren't doubled. * and · count as ×, and √, ±, % and ° are signs, but a colon and ! are only punctuation. A combination is judged by what it then shows.
+- A longer formula that begins with a negative number gets no brackets after + or ×, as in "9 + −2 + 1". `[-b]` does get them, since it shows only a negative number.
 - A typed digit or letter only touches a formula if there's no space between them. A digit before a single number or fraction is taken as part of it, so `2[a]` and `2[a/b]` get no brackets unless they'd start with a minus sign.
 - Two values, in braces or square brackets, *touch* if between them there's nothing, only spaces, or only a decimal point (. or ٫). Marks that don't show are ignored. A line break keeps them apart, and so does a point with a space beside it. A typed digit isn't a value, so `1{a}` and `{a}.5` are published.
 - A *mixed number* is a whole number, which may be negative, and then one stacked fraction with no minus sign anywhere in it, with no point between them. That goes by what's drawn, so a part that's in brackets or is written as a decimal doesn't make one.
@@ -71,7 +67,7 @@ The brief and the tickets don't settle these, so they have been decided for now.
 - One reads from right to left with Arabic-Indic digits, whatever the page's language is.
 - Digits run from left to right if they touch, or have only one point, comma, thousands mark, colon or slash between them, whether they're typed or filled in. A space that doesn't break counts as a thousands mark, and marks that don't show are ignored. A minus sign stands on a number's right, and a power on its left.
 - Numbers, letters, signs and brackets follow one another from right to left, whether an unknown is x or س. Only Latin words run from left to right, and Greek counts as Latin.
-- A word takes in a small power, a subscript, or a slash between letters, as cm², x², km/h and x/y do. Words with only spaces between them run together as a phrase, which a hyphen or other punctuation ends. A lone letter isn't part of one, apart from "a" between two words.
+- A word takes in a small power, a subscript, or a slash between letters, as cm² and km/h do. So x² and x/y are words too, and run from left to right, unlike س² and س/ص. Words with only spaces between them run together as a phrase, which a hyphen or other punctuation ends. A lone letter isn't part of one, apart from "a" between two words.
 
 **Rounding**
 - A tutor asks for fractions, decimals, whole numbers, or choices that are rounded to 0, 1, 2 or 3 decimal places. A copy has its original's setting, and changing it makes a new revision.
