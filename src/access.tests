@@ -3,16 +3,17 @@ import server/scenarios { anonymous }
 import server/two_worlds
 import ../share/recipe { sharing }
 import ../share/template { Template }
-import ./account { joined, signed_in }
+import ./assignments
 import ./classes { class_of, code_of }
 import ./exercises
+import ./helpers/publishing { latest, published }
+import ./helpers/users { editor, invited, joined, signed_in, tutor }
 import ./homework { set_for_tomorrow }
 import ./main { play }
-import ./people { invited }
-import ./practice
-import ./review { published }
 import ./membership
-import ./assignments
+import ./people
+import ./practice
+import ./review
 import ./worksheet
 
 // This fails if a user can see or change what's another's, or use what's only for staff. It finds
@@ -49,7 +50,7 @@ test "another student can't tell how Salma answered" with scenarios {
   set_time_limit(5m)
   two_worlds.run(play, worlds => {
     (salma, omar) = (joined("salma"), joined("omar"))
-    on_offer = published(exercises.tutor(), exercises.editor())
+    on_offer = published(tutor(), editor())
     id = salma.send(Server.practice.start(on_offer))
     _ = worlds.secretly_either(
       owner: salma,
@@ -66,7 +67,7 @@ test "another student can't tell how Salma answered" with scenarios {
 test "a student can't tell how the answer's formula was written" with scenarios {
   set_time_limit(5m)
   two_worlds.run(play, worlds => {
-    (tarek, eman, salma) = (exercises.tutor(), exercises.editor(), joined("salma"))
+    (tarek, eman, salma) = (tutor(), editor(), joined("salma"))
     _ = worlds.secretly_either(
       owner: tarek,
       outsiders: [salma, anonymous()],
@@ -74,7 +75,7 @@ test "a student can't tell how the answer's formula was written" with scenarios 
       () => tarek.post_call(Server.exercises.create(Template { ..sharing, answer: "a : b" })),
     )
 
-    seen = exercises.latest(tarek, tarek.send(Server.exercises.mine())[0].id)
+    seen = latest(tarek, tarek.send(Server.exercises.mine())[0].id)
     tarek.send(Server.exercises.submit(seen))
     eman.send(Server.review.publish(seen))
     _ = salma.send(Server.practice.start(seen.value.id))
@@ -86,7 +87,7 @@ test "a student can't tell how a question that they haven't answered is explaine
   two_worlds.run(
     play,
     worlds => {
-      (tarek, eman, salma) = (exercises.tutor(), exercises.editor(), joined("salma"))
+      (tarek, eman, salma) = (tutor(), editor(), joined("salma"))
       var reworded = Template { ..sharing, solution: "Divide." }
       reworded.mistakes[0].feedback = "Don't multiply."
       _ = worlds.secretly_either(
@@ -96,7 +97,7 @@ test "a student can't tell how a question that they haven't answered is explaine
         () => tarek.post_call(Server.exercises.create(reworded)),
       )
 
-      seen = exercises.latest(tarek, tarek.send(Server.exercises.mine())[0].id)
+      seen = latest(tarek, tarek.send(Server.exercises.mine())[0].id)
       tarek.send(Server.exercises.submit(seen))
       eman.send(Server.review.publish(seen))
       id = salma.send(Server.practice.start(seen.value.id))
@@ -111,9 +112,9 @@ test "nobody but its tutor can tell how Salma answered her homework, nor he once
   set_time_limit(5m)
   has_left = each(false, true)
   two_worlds.run(play, worlds => {
-    (hoda, salma, omar) = (exercises.tutor("hoda"), joined("salma"), joined("omar"))
+    (hoda, salma, omar) = (tutor("hoda"), joined("salma"), joined("omar"))
     class_id = class_of(hoda, [salma, omar])
-    id = set_for_tomorrow(hoda, class_id, published(exercises.tutor(), exercises.editor()), 2)
+    id = set_for_tomorrow(hoda, class_id, published(tutor(), editor()), 2)
     round_id = salma.send(Server.assignments.start(id))
     _ = worlds.secretly_either(
       owner: salma,
@@ -129,8 +130,8 @@ test "nobody but its tutor can tell how Salma answered her homework, nor he once
 test "her class's tutor can't tell whether Salma practices" with scenarios {
   set_time_limit(5m)
   two_worlds.run(play, worlds => {
-    (hoda, salma) = (exercises.tutor("hoda"), joined("salma"))
-    on_offer = published(exercises.tutor(), exercises.editor())
+    (hoda, salma) = (tutor("hoda"), joined("salma"))
+    on_offer = published(tutor(), editor())
     id = set_for_tomorrow(hoda, class_of(hoda, [salma]), on_offer, 2)
     salma.send(Server.practice.answer(salma.send(Server.assignments.start(id)), 0, 0))
     _ = worlds.secretly(owner: salma, outsiders: [hoda], () => {
@@ -142,7 +143,7 @@ test "her class's tutor can't tell whether Salma practices" with scenarios {
 test "a member can't tell who else is in their class" with scenarios {
   set_time_limit(5m)
   two_worlds.run(play, worlds => {
-    (hoda, salma, omar) = (exercises.tutor("hoda"), joined("salma"), joined("omar"))
+    (hoda, salma, omar) = (tutor("hoda"), joined("salma"), joined("omar"))
     code = code_of(hoda, class_of(hoda, [omar]))
     _ = worlds.secretly(
       owner: salma,
@@ -157,21 +158,21 @@ fn set_up_users(name: Str) -> Customer {
   (student, signed_out, admin) =
     (joined("student-{name}"), joined("old-{name}"), signed_in("admin"))
   expect signed_out.post("/_calls/sign_out", "").status() == 204
-  ((tutor, _), (leaver, leaver_id)) = (invited(name, :tutor), invited("left-{name}", :editor))
-  _ = tutor.send(Server.exercises.create(Template { ..sharing, title: name }))
-  on_offer = published(tutor, admin, Template { ..sharing, title: name })
-  for person in [copy tutor, copy student] {
+  ((teacher, _), (leaver, leaver_id)) = (invited(name, :tutor), invited("left-{name}", :editor))
+  _ = teacher.send(Server.exercises.create(Template { ..sharing, title: name }))
+  on_offer = published(teacher, admin, Template { ..sharing, title: name })
+  for person in [copy teacher, copy student] {
     round_id = person.send(Server.practice.start(on_offer))
     person.send(Server.practice.answer(round_id, 0, 0))
   }
 
-  class_id = class_of(tutor, [student], "Class of {name}")
-  _ = student.send(Server.membership.invitation(code_of(tutor, class_id)))
-  homework_id = set_for_tomorrow(tutor, class_id, on_offer, 2)
+  class_id = class_of(teacher, [student], "Class of {name}")
+  _ = student.send(Server.membership.invitation(code_of(teacher, class_id)))
+  homework_id = set_for_tomorrow(teacher, class_id, on_offer, 2)
   student.send(Server.practice.answer(student.send(Server.assignments.start(homework_id)), 0, 0))
-  _ = set_for_tomorrow(leaver, class_of(leaver, [tutor], "Staff room of {name}"), on_offer, 2)
+  _ = set_for_tomorrow(leaver, class_of(leaver, [teacher], "Staff room of {name}"), on_offer, 2)
   Customer {
-    people: [tutor, copy student],
+    people: [teacher, copy student],
     staff: [copy admin],
     staff_only: ["/_calls/people/*", "/_calls/review/*"],
     refused: [

@@ -3,15 +3,14 @@ import test_tabs { BrowserTab, css }
 import time
 import server/scenarios { TestClient, kill, wait }
 import ../share/passage { plain }
-import ./account { joined }
 import ./classes { class_of, code_of }
-import ./exercises { editor, latest, tutor }
-import ./homework {
-  from_now, harder_tables, publish_again, set_for_tomorrow, times_tables, withdraw,
-}
+import ./exercises
+import ./helpers/publishing { latest, publish_again, published, republish, withdraw }
+import ./helpers/samples { harder_tables, times_tables }
+import ./helpers/users { editor, in_cairo, joined, tutor }
+import ./homework { from_now, set_for_tomorrow }
 import ./main { play }
 import ./membership
-import ./review { published, republish }
 
 with scenarios
 
@@ -191,15 +190,6 @@ pub fn to_do(student: TestClient) -> List<Text> {
     if it.homework.is_withdrawn { line.add(", withdrawn") }
     line
   })
-}
-
-// In March, Cairo is two hours ahead of UTC.
-pub fn in_cairo(person: TestClient, address: Str) -> BrowserTab {
-  person.open_tab("/", browser: "cairo").close()
-  tab = test_tabs.open_blank_tab("cairo")
-  tab.set_time_zone("Africa/Cairo")
-  tab.visit(address)
-  tab
 }
 
 // Answers the question that's on the screen.

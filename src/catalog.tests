@@ -5,11 +5,11 @@ import ../share/examples
 import ../share/formula { evaluate }
 import ../share/parser { parse_formula }
 import ../share/template { Template }
-import ./account { joined }
-import ./exercises { editor, latest, tutor }
+import ./helpers/publishing { latest, published, republish, submitted }
+import ./helpers/samples { reply_to, single, swapped }
+import ./helpers/users { editor, joined, tutor }
 import ./main { play }
-import ./practice { single, swapped }
-import ./review { published, republish, submitted }
+import ./review
 
 with scenarios, test_tabs
 
@@ -38,13 +38,6 @@ test "the catalog has what's published, by topic or by search" {
     tab.type("Search by title or tutor", "TAREK")
     expect tab.texts(css(".offer h2")) == ["Sharing bread"]
   })
-}
-
-// The first of these answers is wrong.
-pub table reply_to(wording: Str) -> Str {
-  "Share 4 loaves among 3 people." => "12"
-  "Share 5 loaves among 2 people." => "5/2"
-  else                             => "5/3"
 }
 
 test "a student works through a round, across a reload, and sees how they did" {

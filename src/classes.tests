@@ -1,10 +1,8 @@
 import tasks
 import server/scenarios { TestClient }
-import ./account { joined, signed_in }
-import ./exercises { editor, tutor }
+import ./helpers/users { editor, invited, joined, signed_in, tutor }
 import ./main { play }
 import ./membership
-import ./people { invited }
 
 with scenarios
 

@@ -1,24 +1,13 @@
 import test_tabs { css }
-import server/scenarios { TestClient, anonymous }
+import server/scenarios { anonymous }
 import ../share/checker { boys_to_girls, mixed_numbers }
 import ../share/recipe { sharing }
-import ./account { joined, signed_in }
+import ./helpers/publishing { latest, revise_to }
+import ./helpers/users { editor, invited, joined, signed_in, tutor }
 import ./main { play }
-import ./people { invited }
+import ./people
 
 with scenarios
-
-pub fn tutor(name: Str = "tarek") -> TestClient { invited(name, :tutor).0 }
-pub fn editor(name: Str = "eman") -> TestClient { invited(name, :editor).0 }
-
-pub fn latest(reader: TestClient, id: Str) -> Seen<Version> {
-  Seen.of(reader.send(Server.exercises.details(id)).version)
-}
-
-pub fn revise_to(author: TestClient, id: Str, source: Template) {
-  saved = author.send(Server.exercises.to_edit(id))
-  _ = author.send(Server.exercises.revise(id, Edit.of(saved, source)))
-}
 
 test "only a tutor has a list of exercises, or can write one" {
   play(() => {

@@ -1,20 +1,19 @@
 // Runs this build on data that the first release saved. There, Tarek's "Mixed numbers" is
 // published, he's halfway through a round of it, and his "Ratios" is waiting for review.
-import server/scenarios { TestClient, anonymous, checkpoint }
+import server/scenarios { TestClient }
 import ../share/examples { blank, mistake }
 import ../share/passage { plain }
 import ../share/template { Template }
-import ./account { joined, mailed_code, signed_in }
 import ./assignments
 import ./catalog
 import ./classes { class_of }
-import ./exercises { editor }
+import ./exercises
+import ./helpers/old_data { as_tarek_on }
+import ./helpers/publishing { exercise_titled, republish }
+import ./helpers/users { editor, joined }
 import ./homework { set_for_tomorrow }
-import ./main { play_on }
 import ./practice
 import ./progress
-import ./reset
-import ./review { republish }
 import ./worksheet
 
 with scenarios
@@ -24,27 +23,9 @@ const journal_1: [u8] = embed "../test/first_release/state.1"
 
 fn as_tarek(scene: fn(TestClient)) { as_tarek_on(journal_0, journal_1, scene) }
 
-// A scene can't check a real password's hash, so each account resets its own first.
-pub fn as_tarek_on(state_0: [u8], state_1: [u8], scene: fn(TestClient)) {
-  play_on([("data/state.0", state_0), ("data/state.1", state_1)], () => {
-    for name in ["admin", "tarek"] {
-      since = checkpoint()
-      anonymous().send(Server.reset.send_link("{name}@example.com"))
-      anonymous().send(Server.reset.set_password(mailed_code(name, since), "a-password"))
-    }
-
-    scene(signed_in("tarek"))
-  })
-}
-
-pub fn id_of(author: TestClient, title: Str) -> Text {
-  author.send(Server.exercises.mine()).first_where(row => row.title == title)?.id
-    else panic("no such exercise")
-}
-
 test "a saved exercise opens as it was typed, with zero allowed" {
   as_tarek(tarek => {
-    saved = tarek.send(Server.exercises.details(id_of(tarek, "Ratios")))
+    saved = tarek.send(Server.exercises.details(exercise_titled(tarek, "Ratios")))
     expect saved.status is :submitted and saved.version.revision == 1
     expect saved.template == Template {
       title: "Ratios",
@@ -77,7 +58,7 @@ test "a saved round keeps its marks" {
 
 test "a published set keeps all its questions, and still gives rounds and the same worksheets" {
   as_tarek(tarek => {
-    id = id_of(tarek, "Mixed numbers")
+    id = exercise_titled(tarek, "Mixed numbers")
     expect tarek.send(Server.catalog.offers()).map(offer => offer.questions) == [4]
 
     expect tarek.send(Server.exercises.details(id)).published?.template.allows_zero == true
@@ -98,7 +79,7 @@ test "a published set keeps all its questions, and still gives rounds and the sa
 
 test "publishing a new revision renews a set, and its rounds stay" {
   as_tarek(tarek => {
-    id = id_of(tarek, "Mixed numbers")
+    id = exercise_titled(tarek, "Mixed numbers")
     saved = tarek.send(Server.exercises.to_edit(id))
     republish(tarek, editor(), id, Template { ..saved, allows_zero: false })
     expect tarek.send(Server.catalog.offers()).map(offer => offer.questions) == [3]
@@ -109,7 +90,12 @@ test "publishing a new revision renews a set, and its rounds stay" {
 test "a published set can be homework, with all the questions that it had" {
   as_tarek(tarek => {
     salma = joined("salma")
-    id = set_for_tomorrow(tarek, class_of(tarek, [salma]), id_of(tarek, "Mixed numbers"), 4)
+    id = set_for_tomorrow(
+      tarek,
+      class_of(tarek, [salma]),
+      exercise_titled(tarek, "Mixed numbers"),
+      4,
+    )
     expect salma.send(
       Server.practice.round(salma.send(Server.assignments.start(id)))
     ).questions.size == 4

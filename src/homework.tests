@@ -1,30 +1,14 @@
 import test_tabs { css }
 import time
 import server/scenarios { TestClient, checkpoint, stored_rows }
-import ../share/examples { blank, mistake }
-import ../share/template { Template }
-import ./assignments { in_cairo }
+import ../share/examples
 import ./classes { class_of }
-import ./exercises { editor, latest, tutor }
+import ./helpers/publishing { publish_again, published, republish, submitted, withdraw }
+import ./helpers/samples { harder_tables, times_tables }
+import ./helpers/users { editor, in_cairo, tutor }
 import ./main { play }
-import ./review { published, republish, submitted }
 
 with scenarios
-
-// It has 12 questions.
-pub const times_tables = Template {
-  title: "Times tables",
-  wording: `What is {a} × {b}?`,
-  blanks: [blank(1, "a", 3, 5), blank(2, "b", 6, 9)],
-  answer: "a*b",
-  mistakes: [mistake(1, "a+b", "You added."), mistake(2, "a*b - a", `You're one {a} short.`)],
-}
-
-// It has 8.
-pub const harder_tables = Template {
-  ..times_tables,
-  blanks: [blank(1, "a", 11, 12), blank(2, "b", 6, 9)],
-}
 
 pub fn from_now(time: Duration) -> Moment {
   Moment.epoch() + Duration.from_ms(checkpoint().at) + time
@@ -37,15 +21,6 @@ pub fn set_for_tomorrow(
   size: HomeworkSize = 5,
 ) -> Text {
   teacher.send(Server.homework.set(class_id, exercise_id, size, from_now(24h)))
-}
-
-pub fn withdraw(reviewer: TestClient, exercise_id: Str) {
-  reviewer.send(Server.review.withdraw(latest(reviewer, exercise_id), "a*b - a is too close."))
-}
-
-pub fn publish_again(author: TestClient, reviewer: TestClient, exercise_id: Str) {
-  author.send(Server.exercises.submit(latest(author, exercise_id)))
-  reviewer.send(Server.review.publish(latest(reviewer, exercise_id)))
 }
 
 test "homework is 1 to 30 of a published exercise's questions, and is due in the future" {

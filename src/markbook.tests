@@ -1,18 +1,16 @@
 import test_tabs { BrowserTab, css }
 import time
 import server/scenarios { TestClient, kill, wait }
-import ./account { joined, signed_in }
-import ./assignments { carry_on, choice_for, factors, in_cairo, to_do, work_on }
+import ./assignments { carry_on, choice_for, factors, to_do, work_on }
 import ./classes { class_of, code_of }
-import ./exercises { editor, tutor }
-import ./homework {
-  from_now, harder_tables, publish_again, set_for_tomorrow, times_tables, withdraw,
-}
+import ./helpers/publishing { publish_again, published, republish, withdraw }
+import ./helpers/samples { harder_tables, times_tables }
+import ./helpers/users { editor, in_cairo, invited, joined, signed_in, tutor }
+import ./homework { from_now, set_for_tomorrow }
 import ./main { play }
 import ./membership
-import ./people { invited }
+import ./people
 import ./progress
-import ./review { published, republish }
 
 with scenarios
 

@@ -1,9 +1,8 @@
 // The screens for making, joining and leaving a class.
 import test_tabs { css }
 import server/scenarios
-import ./account { joined }
 import ./classes { class_of, code_of }
-import ./exercises { tutor }
+import ./helpers/users { joined, tutor }
 import ./main { play }
 
 with scenarios, test_tabs

@@ -1,15 +1,16 @@
 import server/scenarios { TestClient }
 import ../share/passage { plain }
-import ./account { joined, signed_in }
 import ./assignments { carry_on, factors, work_on }
+import ./catalog
 import ./classes { class_of }
-import ./exercises { editor, tutor }
-import ./homework { set_for_tomorrow, times_tables }
+import ./exercises
+import ./helpers/publishing { published }
+import ./helpers/samples { times_tables }
+import ./helpers/users { editor, joined, signed_in, tutor }
+import ./homework { set_for_tomorrow }
 import ./main { play }
 import ./markbook { Prep, after_the_weekend }
 import ./membership
-import ./review { published }
-import ./catalog
 
 with scenarios
 

@@ -1,26 +1,15 @@
 import tasks
 import server/scenarios { TestClient, anonymous, kill, wait }
 import ../share/passage { plain }
-import ../share/recipe { sharing }
-import ../share/examples { mistake }
-import ../share/template { Template }
-import ./account { joined, signed_in }
-import ./exercises { editor, latest, tutor }
+import ./exercises
+import ./helpers/publishing { latest, published, republish, submitted }
+import ./helpers/samples { single, swapped }
+import ./helpers/users { editor, joined, signed_in, tutor }
 import ./main { play }
-import ./review { published, republish, submitted }
+import ./review
 import ./state { dealt, sums_round }
 
 with scenarios
-
-// Its one question is to share 5 loaves among 2 people: 5/2, and not 10 or 3.
-pub const single = Template { ..sharing, conditions: "b = 2" }
-
-// The same wording and choices, but now 10 is right.
-pub const swapped = Template {
-  ..single,
-  answer: "a * b",
-  mistakes: [mistake(1, "a / b", "New."), mistake(2, "a - b", "New.")],
-}
 
 fn question_at(student: TestClient, round_id: Str, position: Int = 0) -> ShownQuestion {
   student.send(Server.practice.round(round_id)).questions[position]

@@ -3,12 +3,11 @@ import server/scenarios { TestClient, wait }
 import ../share/passage { plain }
 import ../share/recipe { sharing }
 import ../share/template { Template }
-import ./account { joined }
-import ./catalog { reply_to }
-import ./exercises { editor, tutor }
+import ./helpers/publishing { published, republish }
+import ./helpers/samples { reply_to, single }
+import ./helpers/users { editor, joined, tutor }
 import ./main { play }
-import ./practice { pick, single }
-import ./review { published, republish }
+import ./practice { pick }
 
 with scenarios, test_tabs
 

@@ -1,31 +1,14 @@
 import calls { Edit }
 import tasks
 import test_tabs { css }
-import server/scenarios { TestClient, wait }
+import server/scenarios { wait }
 import ../share/recipe { sharing }
 import ../share/template { Template }
-import ./exercises { editor, latest, revise_to, tutor }
+import ./helpers/publishing { latest, published, republish, revise_to, submitted }
+import ./helpers/users { editor, tutor }
 import ./main { play }
 
 with scenarios
-
-pub fn submitted(author: TestClient, source: Template = sharing) -> Text {
-  id = author.send(Server.exercises.create(source))
-  author.send(Server.exercises.submit(latest(author, id)))
-  id
-}
-
-pub fn published(author: TestClient, reviewer: TestClient, source: Template = sharing) -> Text {
-  id = submitted(author, source)
-  reviewer.send(Server.review.publish(latest(reviewer, id)))
-  id
-}
-
-pub fn republish(author: TestClient, reviewer: TestClient, id: Str, source: Template) {
-  revise_to(author, id, source)
-  author.send(Server.exercises.submit(latest(author, id)))
-  reviewer.send(Server.review.publish(latest(reviewer, id)))
-}
 
 test "the usable set is published, and stays as it is until a revision is published too" {
   play(() => {

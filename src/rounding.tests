@@ -4,13 +4,13 @@ import server/scenarios { TestClient, kill, wait }
 import ../share/checker { sharing_pounds }
 import ../share/passage { plain }
 import ../share/template { Template }
-import ./account { joined }
 import ./assignments
 import ./classes { class_of }
-import ./exercises { editor, tutor }
+import ./exercises
+import ./helpers/publishing { published, republish }
+import ./helpers/users { editor, joined, tutor }
 import ./homework { set_for_tomorrow }
 import ./main { play }
-import ./review { published, republish }
 import ./practice
 
 with scenarios

@@ -4,12 +4,15 @@ import test_tabs { css }
 import server/scenarios { TestClient }
 import ../share/passage { plain }
 import ../share/template { Template }
-import ./exercises { editor, revise_to }
-import ./first_release { as_tarek_on, id_of }
+import ./helpers/old_data { as_tarek_on }
+import ./helpers/publishing {
+  exercise_titled, key_of, publish_again, published, republish, revise_to, withdraw,
+}
+import ./helpers/samples { sums }
+import ./helpers/users { editor }
 import ./practice
 import ./progress
-import ./review { published, republish }
-import ./worksheet { key_of, sums, withdraw_and_publish_again }
+import ./worksheet
 
 with scenarios
 
@@ -20,7 +23,7 @@ fn as_tarek(scene: fn(TestClient)) { as_tarek_on(journal_0, journal_1, scene) }
 
 test "a set that was already published keeps its sheets and their keys" {
   as_tarek(tarek => {
-    id = id_of(tarek, "Sums")
+    id = exercise_titled(tarek, "Sums")
     expect key_of(tarek, id, 1, 10) == "AADDBDBBCB"
     expect key_of(tarek, id, 1, 20) == "ABACADBDABDBCAAABBDA"
 
@@ -38,7 +41,7 @@ const warning = "Other exercises may share this answer key"
 test "its screen warns of the shared key, and its printout doesn't" with test_tabs {
   set_time_limit(2m)  // It starts Chromium.
   as_tarek(tarek => {
-    tab = tarek.open_tab("/exercises/{id_of(tarek, "Sums")}/worksheet")
+    tab = tarek.open_tab("/exercises/{exercise_titled(tarek, "Sums")}/worksheet")
     expect tab.has_text(css(".alert"), warning)
     tab.set_printing(true)
     expect tab.is_visible("Answers to sheet 1") and not tab.screen().contains(warning)
@@ -52,14 +55,15 @@ test "its screen warns of the shared key, and its printout doesn't" with test_ta
 test "its key is renewed when it's next published, and not before" with test_tabs {
   is_revised = each(true, false)
   as_tarek(tarek => {
-    (id, shared) = (id_of(tarek, "Sums"), "ABACADBDABDBCAAABBDA")
+    (eman, id, shared) = (editor(), exercise_titled(tarek, "Sums"), "ABACADBDABDBCAAABBDA")
     if is_revised {
       retitled = Template { ..sums, title: "More sums" }
       revise_to(tarek, id, retitled)
       expect key_of(tarek, id, 1, 20) == shared
-      republish(tarek, editor(), id, retitled)
+      republish(tarek, eman, id, retitled)
     } else {
-      withdraw_and_publish_again(tarek, editor(), id)
+      withdraw(eman, id)
+      publish_again(tarek, eman, id)
     }
 
     expect key_of(tarek, id, 1, 20) != shared
@@ -76,7 +80,7 @@ test "a published set keeps its combinations and gains brackets, and a dealt rou
   as_tarek(tarek => {
     [earlier] = tarek.send(Server.progress.history()) else panic("he has one round")
     expect wordings(tarek, earlier.id) == [1, 2, 3].map(b => "What is 3 − {b}⁻¹?")
-    expect wordings(tarek, tarek.send(Server.practice.start(id_of(tarek, "Inverses"))))
+    expect wordings(tarek, tarek.send(Server.practice.start(exercise_titled(tarek, "Inverses"))))
       == [1, 2, 3].map(b => "What is (3 − {b})⁻¹?")
   })
 }

@@ -21,7 +21,7 @@ fn sample_state() -> State {
   sample.answers.insert(("round", 0), answer_by("salma", 0, dealt(1).choices[0].source))
   sample.classes.insert("prep", class_by("tarek"))
   sample.memberships.insert(("prep", "salma"), membership)
-  sample.homework.insert("sums", sums)
+  sample.homework.insert("sums", sums_homework)
   sample.set_editions.insert(("older", 1), good_edition())
   sample
 }
@@ -220,7 +220,7 @@ test "a class holds 200" {
   ) == (size == 199)
 }
 
-const sums = Homework {
+const sums_homework = Homework {
   class_id: "prep",
   exercise_id: "older",
   revision: 1,
@@ -234,24 +234,25 @@ fn may_save(user_id: Str, role: Role, id: Str, assigned: Homework) -> Bool {
 }
 
 test "only its class's tutor sets or cancels homework, and its only change is to be withdrawn" {
-  expect may_save("tarek", :tutor, "new", sums)
-  expect not may_save("tarek", :student, "new", sums) and not may_save("hoda", :admin, "new", sums)
+  expect may_save("tarek", :tutor, "new", sums_homework)
+  expect not may_save("tarek", :student, "new", sums_homework)
+    and not may_save("hoda", :admin, "new", sums_homework)
   expect is_allowed("tarek", :tutor, db => db.homework.remove("sums"))
   expect not is_allowed("hoda", :admin, db => db.homework.remove("sums"))
 
-  withdrawn = Homework { ..sums, is_withdrawn: true }
+  withdrawn = Homework { ..sums_homework, is_withdrawn: true }
   expect may_save("eman", :editor, "sums", withdrawn)
   expect not may_save("tarek", :tutor, "sums", withdrawn)
   expect not may_save("tarek", :admin, "sums", Homework { ..withdrawn, size: 3 })
 
   var before = sample_state()
   before.homework.put("sums", withdrawn)
-  expect not is_allowed("tarek", :admin, db => db.homework.put("sums", sums), before)
+  expect not is_allowed("tarek", :admin, db => db.homework.put("sums", sums_homework), before)
 }
 
 test "homework is set from the published revision" {
-  expect not may_save("tarek", :tutor, "new", Homework { ..sums, revision: 2 })
-  expect not may_save("tarek", :tutor, "new", Homework { ..sums, exercise_id: "bread" })
+  expect not may_save("tarek", :tutor, "new", Homework { ..sums_homework, revision: 2 })
+  expect not may_save("tarek", :tutor, "new", Homework { ..sums_homework, exercise_id: "bread" })
 }
 
 test "what homework is dealt from is a copy of what was published" {
@@ -274,7 +275,7 @@ const for_sums = Assignment {
   homework_id: "sums",
   class_id: "prep",
   class_name: "Prep 1",
-  due: sums.due,
+  due: sums_homework.due,
 }
 
 pub fn sums_round(revision: Int = 1, assignment: Assignment = for_sums) -> Round {
@@ -299,12 +300,12 @@ test "a member has one round for a homework, of the revision that was set" {
   expect may_do("salma", sums_round()) and not may_do("omar", sums_round())
   expect not may_do("salma", sums_round(), is_handed_in: false)
   expect not may_do("salma", Round { ..sums_round(), exercise_id: "bread" })
-  expect not may_do("salma", sums_round(1, Assignment { ..for_sums, due: sums.due + 1h }))
+  expect not may_do("salma", sums_round(1, Assignment { ..for_sums, due: sums_homework.due + 1h }))
 
   var (revised, withdrawn, started) = (sample_state(), sample_state(), sample_state())
   revised.editions.put("older", Edition { ..good_edition(), revision: 2 })
   expect may_do("salma", sums_round(1), revised) and not may_do("salma", sums_round(2), revised)
-  withdrawn.homework.put("sums", Homework { ..sums, is_withdrawn: true })
+  withdrawn.homework.put("sums", Homework { ..sums_homework, is_withdrawn: true })
   expect not may_do("salma", sums_round(), withdrawn)
   started.homework_rounds.put(("sums", "salma"), "first")
   expect not may_do("salma", sums_round(), started, is_handed_in: each(true, false))

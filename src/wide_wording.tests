@@ -3,12 +3,11 @@ import test_tabs { BoundingBox, BrowserTab, css }
 import server/scenarios
 import ../share/examples { blank, mistake }
 import ../share/template { Language, Template }
-import ./account { joined }
 import ./classes { class_of }
-import ./exercises { editor, tutor }
+import ./helpers/publishing { published }
+import ./helpers/users { editor, joined, tutor }
 import ./homework { set_for_tomorrow }
 import ./main { play }
-import ./review { published }
 
 with scenarios, test_tabs
 

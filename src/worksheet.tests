@@ -1,12 +1,11 @@
 import test_tabs { css }
-import server/scenarios { TestClient }
-import ../share/examples { blank, mistake }
+import server/scenarios
+import ../share/examples
 import ../share/template { Template }
-import ./account { joined }
-import ./exercises { editor, latest, tutor }
+import ./helpers/publishing { key_of, publish_again, published, republish, submitted, withdraw }
+import ./helpers/samples { single, sums, swapped }
+import ./helpers/users { editor, joined, tutor }
 import ./main { play }
-import ./practice { single, swapped }
-import ./review { published, republish, submitted }
 
 with scenarios
 
@@ -96,25 +95,6 @@ test "no two sheets have the same heading, and a key has its own sheet's" with t
 
 // ## Keys
 
-pub const sums = Template {
-  title: "Sums",
-  wording: `What is {a} + {b}?`,
-  blanks: [blank(1, "a", 11, 20), blank(2, "b", 11, 20)],
-  answer: "a+b",
-  mistakes: [mistake(1, "a+b+10", ""), mistake(2, "a+b-1", ""), mistake(3, "a*b", "")],
-}
-
-pub fn key_of(author: TestClient, id: Str, number: SheetNumber, size: SheetSize) -> Text {
-  questions = author.send(Server.worksheet.sheet(id, number, size)).questions
-  questions.map(it => Text("ABCDEF"[it.right..it.right + 1])).join("")
-}
-
-pub fn withdraw_and_publish_again(author: TestClient, reviewer: TestClient, id: Str) {
-  reviewer.send(Server.review.withdraw(latest(reviewer, id), "Not this term."))
-  author.send(Server.exercises.submit(latest(author, id)))
-  reviewer.send(Server.review.publish(latest(reviewer, id)))
-}
-
 test "each copy and each revision has a key of its own, and keeps it" {
   play(() => {
     (tarek, eman) = (tutor(), editor())
@@ -127,7 +107,8 @@ test "each copy and each revision has a key of its own, and keeps it" {
     scenarios.start([])
     for index, id in ids {
       expect tarek.send(Server.worksheet.sheet(id, 1, 20)) == sheets[index]
-      withdraw_and_publish_again(tarek, eman, id)
+      withdraw(eman, id)
+      publish_again(tarek, eman, id)
       expect tarek.send(Server.worksheet.sheet(id, 1, 20)) == sheets[index]
     }
 
