@@ -4,11 +4,10 @@ import server/two_worlds
 import ../share/recipe { sharing }
 import ../share/template { Template }
 import ./assignments
-import ./classes { class_of, code_of }
 import ./exercises
+import ./helpers/classroom { class_of, code_of, set_for_tomorrow }
 import ./helpers/publishing { latest, published }
 import ./helpers/users { editor, invited, joined, signed_in, tutor }
-import ./homework { set_for_tomorrow }
 import ./main { play }
 import ./membership
 import ./people

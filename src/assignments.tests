@@ -2,56 +2,17 @@ import tasks
 import test_tabs { BrowserTab, css }
 import time
 import server/scenarios { TestClient, kill, wait }
-import ../share/passage { plain }
-import ./classes { class_of, code_of }
+import ./classes
 import ./exercises
+import ./helpers/answering { Attempt, carry_on, choice_for, factors, work_on }
+import ./helpers/classroom { class_of, code_of, from_now, set_for_tomorrow, to_do }
 import ./helpers/publishing { latest, publish_again, published, republish, withdraw }
 import ./helpers/samples { harder_tables, times_tables }
 import ./helpers/users { editor, in_cairo, joined, tutor }
-import ./homework { from_now, set_for_tomorrow }
 import ./main { play }
 import ./membership
 
 with scenarios
-
-// The two numbers in each question of a round of `times_tables`.
-pub fn factors(student: TestClient, round_id: Str) -> List<(Int, Int)> {
-  student.send(Server.practice.round(round_id)).questions.map(shown => {
-    [a, b] = plain(shown.wording).replace("?", "").words().list().filter_map(word => word.to_int())
-      else panic("it has two numbers")
-    (a, b)
-  })
-}
-
-pub type Attempt = right | added | one_short
-
-pub fn choice_for(student: TestClient, round_id: Str, position: Int, attempt: Attempt) -> Size {
-  (a, b) = factors(student, round_id)[position]
-  value = match attempt {
-    :right => a * b
-    :added => a + b
-    :one_short => a * b - a
-  }
-
-  choices = student.send(Server.practice.round(round_id)).questions[position].choices
-  choices.find_where(label => plain(label) == "{value}") else panic("no such choice")
-}
-
-// Starts the homework if need be, answers its next questions, and returns the round's id.
-pub fn work_on(student: TestClient, homework_id: Str, attempts: [Attempt]) -> Text {
-  id = student.send(Server.assignments.start(homework_id))
-  carry_on(student, id, attempts)
-  id
-}
-
-pub fn carry_on(student: TestClient, round_id: Str, attempts: [Attempt]) {
-  questions = student.send(Server.practice.round(round_id)).questions
-  for index, attempt in attempts {
-    position = questions.count(it => it.marking is not none) + index
-    picked = choice_for(student, round_id, position, attempt)
-    student.send(Server.practice.answer(round_id, position, picked))
-  }
-}
 
 // Returns Tarek's class of these members, his exercise, and homework that's due in 24 hours.
 fn set_up(
@@ -177,18 +138,6 @@ test "a member's list has what's unfinished in all their classes, with the earli
     publish_again(tarek, eman, tables)
     wait(24h)
     expect to_do(salma) == ["Club: not started, withdrawn", "Prep 1: 1 of 3, overdue, withdrawn"]
-  })
-}
-
-pub fn to_do(student: TestClient) -> List<Text> {
-  student.send(Server.assignments.unfinished()).map(it => {
-    var line: Text = "{it.class_name}: "
-    line.add(
-      if it.answered is some(count) { "{count} of {it.homework.size}" } else { "not started" }
-    )
-    if it.is_overdue { line.add(", overdue") }
-    if it.homework.is_withdrawn { line.add(", withdrawn") }
-    line
   })
 }
 

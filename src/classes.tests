@@ -1,21 +1,11 @@
 import tasks
 import server/scenarios { TestClient }
+import ./helpers/classroom { class_of, code_of }
 import ./helpers/users { editor, invited, joined, signed_in, tutor }
 import ./main { play }
 import ./membership
 
 with scenarios
-
-pub fn code_of(teacher: TestClient, id: Str) -> Text {
-  teacher.send(Server.classes.register(id)).code
-}
-
-// Returns the id of a new class that has these members.
-pub fn class_of(teacher: TestClient, members: [TestClient], name: ClassName = "Prep 1") -> Text {
-  id = teacher.send(Server.classes.create(name))
-  for member in members { member.send(Server.membership.join(code_of(teacher, id))) }
-  id
-}
 
 fn names_in(teacher: TestClient, id: Str) -> List<Text> {
   teacher.send(Server.classes.register(id)).members.map(it => it.name).sorted()

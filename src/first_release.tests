@@ -6,12 +6,12 @@ import ../share/passage { plain }
 import ../share/template { Template }
 import ./assignments
 import ./catalog
-import ./classes { class_of }
 import ./exercises
+import ./helpers/answering { choice_labeled }
+import ./helpers/classroom { class_of, set_for_tomorrow }
 import ./helpers/old_data { as_tarek_on }
 import ./helpers/publishing { exercise_titled, republish }
 import ./helpers/users { editor, joined }
-import ./homework { set_for_tomorrow }
 import ./practice
 import ./progress
 import ./worksheet
@@ -68,9 +68,10 @@ test "a published set keeps all its questions, and still gives rounds and the sa
       == [(0, "11/4"), (1, "9/4"), (1, "3"), (1, "5/2")]
 
     round_id = tarek.send(Server.practice.start(id))
-    for position, shown in tarek.send(Server.practice.round(round_id)).questions {
-      picked = shown.choices.find_where(label => plain(label) != "99") else never
-      tarek.send(Server.practice.answer(round_id, position, picked))
+    for position in 0..4 {
+      // Each has two choices, and the wrong one is 99.
+      wrong = choice_labeled(tarek, round_id, "99", position)
+      tarek.send(Server.practice.answer(round_id, position, 1 - wrong))
     }
 
     expect tarek.send(Server.progress.history())[0].right == 4

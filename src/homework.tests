@@ -1,27 +1,15 @@
 import test_tabs { css }
 import time
-import server/scenarios { TestClient, checkpoint, stored_rows }
+import server/scenarios { stored_rows }
 import ../share/examples
-import ./classes { class_of }
+import ./classes
+import ./helpers/classroom { class_of, from_now, set_for_tomorrow }
 import ./helpers/publishing { publish_again, published, republish, submitted, withdraw }
 import ./helpers/samples { harder_tables, times_tables }
 import ./helpers/users { editor, in_cairo, tutor }
 import ./main { play }
 
 with scenarios
-
-pub fn from_now(time: Duration) -> Moment {
-  Moment.epoch() + Duration.from_ms(checkpoint().at) + time
-}
-
-pub fn set_for_tomorrow(
-  teacher: TestClient,
-  class_id: Str,
-  exercise_id: Str,
-  size: HomeworkSize = 5,
-) -> Text {
-  teacher.send(Server.homework.set(class_id, exercise_id, size, from_now(24h)))
-}
 
 test "homework is 1 to 30 of a published exercise's questions, and is due in the future" {
   play(() => {

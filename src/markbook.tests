@@ -1,68 +1,18 @@
 import test_tabs { BrowserTab, css }
-import time
-import server/scenarios { TestClient, kill, wait }
-import ./assignments { carry_on, choice_for, factors, to_do, work_on }
-import ./classes { class_of, code_of }
+import server/scenarios { TestClient, kill }
+import ./helpers/answering { carry_on, factors, work_on }
+import ./helpers/classroom {
+  Prep, after_the_weekend, class_of, code_of, from_now, set_for_tomorrow, to_do,
+}
 import ./helpers/publishing { publish_again, published, republish, withdraw }
 import ./helpers/samples { harder_tables, times_tables }
-import ./helpers/users { editor, in_cairo, invited, joined, signed_in, tutor }
-import ./homework { from_now, set_for_tomorrow }
+import ./helpers/users { in_cairo, invited, signed_in, tutor }
 import ./main { play }
 import ./membership
 import ./people
 import ./progress
 
 with scenarios
-
-pub data Prep {
-  tarek: TestClient,
-  eman: TestClient,
-  mona: TestClient,
-  omar: TestClient,
-  salma: TestClient,
-  class_id: Text,
-  exercise_id: Text,
-  homework_id: Text,
-  omars_round: Text,
-  salmas_round: Text,
-}
-
-fn wait_until(moment: Moment) { wait(moment - from_now(0s)) }
-
-// Tarek's class on the Monday after five questions were due, at 18:00 in Cairo. Salma got two right
-// and added in one on time, and then got one right and added in the last. Omar was one short in his
-// first, and got his second right just as it was due. Mona hasn't started.
-pub fn after_the_weekend() -> Prep {
-  (tarek, eman) = (tutor(), editor())
-  (salma, mona, omar) = (joined("salma"), joined("mona"), joined("omar"))
-  class_id = class_of(tarek, [salma, mona, omar])
-  exercise_id = published(tarek, eman, times_tables)
-  due = time.parse("2027-03-07T18:00:00+02:00") else never
-  homework_id = tarek.send(Server.homework.set(class_id, exercise_id, 5, due))
-
-  wait_until(due - 24h)
-  salmas_round = work_on(salma, homework_id, [:right, :right, :added])
-  omars_round = work_on(omar, homework_id, [:one_short])
-  picked = choice_for(omar, omars_round, 1, :right)
-
-  // A request takes a moment to arrive. practice.tests has one that does so on the dot.
-  wait_until(due - 10ms)
-  omar.send(Server.practice.answer(omars_round, 1, picked))
-  wait(18h)
-  carry_on(salma, salmas_round, [:right, :added])
-  Prep {
-    tarek,
-    eman,
-    mona,
-    omar,
-    salma,
-    class_id,
-    exercise_id,
-    homework_id,
-    omars_round,
-    salmas_round,
-  }
-}
 
 // A cell gives those answered, those right on time and those right late.
 fn lines(teacher: TestClient, class_id: Str) -> List<Text> {
@@ -82,7 +32,7 @@ fn lines(teacher: TestClient, class_id: Str) -> List<Text> {
 
 fn Prep.lines(self) -> List<Text> { lines(@tarek, @class_id) }
 
-fn Prep.id_of(self, name: Str) -> Text {
+fn Prep.member_id(self, name: Str) -> Text {
   members = @tarek.send(Server.classes.register(@class_id)).members
   members.first_where(it => it.name == name)?.id else panic("not a member")
 }
@@ -142,13 +92,13 @@ test "a tutor reads just their own class's homework, as its student sees it, and
     hodas = set_for_tomorrow(hoda, class_of(hoda, [salma], "Club"), exercise_id)
     for id in [practiced, work_on(salma, hodas, [:right]), hodas] {
       expect tarek.send(Server.practice.round(id)) fails e and e.kind is :not_found
-      expect tarek.send(Server.markbook.round(id, prep.id_of("salma"))) fails e
+      expect tarek.send(Server.markbook.round(id, prep.member_id("salma"))) fails e
         and e.kind is :not_found
     }
 
     expect prep.lines() == monday
 
-    seen = tarek.send(Server.markbook.round(homework_id, prep.id_of("omar"))).round
+    seen = tarek.send(Server.markbook.round(homework_id, prep.member_id("omar"))).round
     expect seen == omar.send(Server.practice.round(omars_round))
     expect seen.questions.map(it => it.marking is not none) == [true, true, false, false, false]
     expect tarek.send(Server.practice.answer(omars_round, 2, 0)) fails e and e.kind is :not_found
@@ -156,7 +106,7 @@ test "a tutor reads just their own class's homework, as its student sees it, and
     for other in [omar, hoda, prep.eman, signed_in("admin")] {
       expect other.send(Server.markbook.of_class(class_id)) fails e
         and e.kind is :forbidden | :not_found
-      expect other.send(Server.markbook.round(homework_id, prep.id_of("salma"))) fails e
+      expect other.send(Server.markbook.round(homework_id, prep.member_id("salma"))) fails e
         and e.kind is :not_found
     }
   })
@@ -166,7 +116,7 @@ test "a member's marks go when they leave, come back when they rejoin, and outla
   play(() => {
     prep = after_the_weekend()
     Prep { tarek, salma, class_id, homework_id, .. } = prep
-    (salma_id, code) = (prep.id_of("salma"), code_of(tarek, class_id))
+    (salma_id, code) = (prep.member_id("salma"), code_of(tarek, class_id))
     if each(true, false) {
       salma.send(Server.membership.leave(class_id))
     } else {

@@ -1,7 +1,8 @@
 // The screens for making, joining and leaving a class.
 import test_tabs { css }
 import server/scenarios
-import ./classes { class_of, code_of }
+import ./classes
+import ./helpers/classroom { class_of, code_of }
 import ./helpers/users { joined, tutor }
 import ./main { play }
 

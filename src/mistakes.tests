@@ -1,15 +1,14 @@
 import server/scenarios { TestClient }
 import ../share/passage { plain }
-import ./assignments { carry_on, factors, work_on }
 import ./catalog
-import ./classes { class_of }
 import ./exercises
+import ./helpers/answering { carry_on, factors, pick, work_on }
+import ./helpers/classroom { Prep, after_the_weekend, class_of, set_for_tomorrow }
 import ./helpers/publishing { published }
 import ./helpers/samples { times_tables }
 import ./helpers/users { editor, joined, signed_in, tutor }
-import ./homework { set_for_tomorrow }
 import ./main { play }
-import ./markbook { Prep, after_the_weekend }
+import ./markbook
 import ./membership
 
 with scenarios
@@ -50,9 +49,7 @@ test "a tutor who sets another's exercise sees its feedback as shown, and its au
     id = set_for_tomorrow(hoda, class_id, tables, 12)
     round_id = work_on(salma, id, [])
     position = factors(salma, round_id).find((4, 6)) else panic("she has all twelve")
-    choices = salma.send(Server.practice.round(round_id)).questions[position].choices
-    picked = choices.find_where(label => plain(label) == "20") else panic("no such choice")
-    salma.send(Server.practice.answer(round_id, position, picked))
+    _ = pick(salma, round_id, "20", position)
     expect lines(hoda, id) == ["You're one 4 short. 1: salma 1"]
 
     salma_id = copy hoda.send(Server.classes.register(class_id)).members[0].id

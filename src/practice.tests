@@ -1,27 +1,15 @@
 import tasks
-import server/scenarios { TestClient, anonymous, kill, wait }
+import server/scenarios { anonymous, kill, wait }
 import ../share/passage { plain }
 import ./exercises
+import ./helpers/answering { pick, question_at }
 import ./helpers/publishing { latest, published, republish, submitted }
-import ./helpers/samples { single, swapped }
+import ./helpers/samples { sharing_question, single, swapped }
 import ./helpers/users { editor, joined, signed_in, tutor }
 import ./main { play }
 import ./review
-import ./state { dealt, sums_round }
 
 with scenarios
-
-fn question_at(student: TestClient, round_id: Str, position: Int = 0) -> ShownQuestion {
-  student.send(Server.practice.round(round_id)).questions[position]
-}
-
-// Answers the first question with the choice that reads `label`.
-pub fn pick(student: TestClient, round_id: Str, label: Str) -> Marking {
-  picked = question_at(student, round_id).choices.find_where(it => plain(it) == label)
-    else panic("no such choice")
-  student.send(Server.practice.answer(round_id, 0, picked))
-  question_at(student, round_id).marking else panic("not marked")
-}
 
 test "an answer is marked against the question that was shown, after a revision and a restart" {
   play(() => {
@@ -125,12 +113,22 @@ test "a student can start 100 rounds in a day" {
 }
 
 test "an answer that arrives exactly at the due time is on time, and any later one is late" {
-  (salma, started) = (backend.fake_user("salma"), sums_round())
-  due = started.assignment?.due else never
+  (salma, due) = (backend.fake_user("salma"), Moment.epoch() + 24h)
+  started = Round {
+    exercise_id: "bread",
+    revision: 1,
+    title: "Sharing bread",
+    topic: :arithmetic,
+    language: :english,
+    size: 2,
+    started_at: Moment.epoch(),
+    assignment: Assignment { homework_id: "sums", class_id: "prep", class_name: "Prep 1", due },
+  }
+
   var db = State {}
   db.rounds.insert(("salma", "round"), Private("salma", started))
   for position, received_at in [due, due + 1ms] {
-    db.questions.insert(("round", position), Private("salma", dealt(position)))
+    db.questions.insert(("round", position), Private("salma", sharing_question(position)))
     save_answer(salma, edit db, "round", position, 0, received_at)
   }
 

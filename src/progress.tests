@@ -3,11 +3,11 @@ import server/scenarios { TestClient, wait }
 import ../share/passage { plain }
 import ../share/recipe { sharing }
 import ../share/template { Template }
+import ./helpers/answering { pick }
 import ./helpers/publishing { published, republish }
 import ./helpers/samples { reply_to, single }
 import ./helpers/users { editor, joined, tutor }
 import ./main { play }
-import ./practice { pick }
 
 with scenarios, test_tabs
 
@@ -15,9 +15,7 @@ with scenarios, test_tabs
 fn score_two(student: TestClient, exercise_id: Str) {
   id = student.send(Server.practice.start(exercise_id))
   for position, shown in student.send(Server.practice.round(id)).questions {
-    wording = plain(shown.wording)
-    picked = shown.choices.find_where(label => plain(label) == reply_to(wording)) else never
-    student.send(Server.practice.answer(id, position, picked))
+    _ = pick(student, id, reply_to(plain(shown.wording)), position)
   }
 }
 

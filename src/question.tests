@@ -4,12 +4,12 @@ import ../share/passage { plain }
 import ../share/recipe { recipe_for, sharing }
 import ../share/template { Template }
 
-fn dealt(source: Template, count: Size, seed: Int) -> List<Question> {
+fn deal_from(source: Template, count: Size, seed: Int) -> List<Question> {
   deal(recipe_for(source), checker.usable_set(source), count, seed)
 }
 
 test "each choice keeps its own label and feedback through the shuffle" (seed: Int) {
-  question = dealt(Template { ..sharing, conditions: "b = 2", unit: "each" }, 10, seed)[0]
+  question = deal_from(Template { ..sharing, conditions: "b = 2", unit: "each" }, 10, seed)[0]
   expect plain(question.wording) == "Share 5 loaves among 2 people."
   expect plain(question.solution) == "5 ÷ 2 = 5/2"
 
@@ -30,7 +30,7 @@ test "only the choices are rounded, and other values are written as they are for
     style: each(:rounded_0, :rounded_1, :rounded_2, :rounded_3),
   }
 
-  question = dealt(source, 1, 0)[0]
+  question = deal_from(source, 1, 0)[0]
   expect question.solution == [
     :words("Each gets "),
     :math(:stacked(:digits("10"), :digits("3"))),
@@ -43,15 +43,15 @@ test "only the choices are rounded, and other values are written as they are for
 }
 
 test "no question is dealt twice" (seed: Int) {
-  expect dealt(sharing, 2, seed).size == 2
-  wordings = dealt(sharing, 10, seed).map(question => plain(question.wording))
+  expect deal_from(sharing, 2, seed).size == 2
+  wordings = deal_from(sharing, 10, seed).map(question => plain(question.wording))
   expect wordings.size == 3 and Set.of(wordings).size == 3
 }
 
 test "any question may come first, and its answer may be in any place" {
   var seen = Set<(Text, Int?)>()
   for seed in 0..100 {
-    first = dealt(sharing, 10, seed)[0]
+    first = deal_from(sharing, 10, seed)[0]
     seen.add(
       (plain(first.wording), first.choices.find_where(choice => choice.source == the_answer))
     )
@@ -74,7 +74,7 @@ test "every order of the choices is about as likely, whatever the last question'
 
 // The right choice has a star.
 fn printed(source: Template) -> List<Text> {
-  dealt(source, 2, 7).map(question => {
+  deal_from(source, 2, 7).map(question => {
     labels = question.choices.map(it => {
       Text("{plain(it.label)}{if it.source == the_answer { "*" } else { "" }}")
     })

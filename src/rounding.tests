@@ -5,11 +5,11 @@ import ../share/checker { sharing_pounds }
 import ../share/passage { plain }
 import ../share/template { Template }
 import ./assignments
-import ./classes { class_of }
 import ./exercises
+import ./helpers/answering { pick }
+import ./helpers/classroom { class_of, set_for_tomorrow }
 import ./helpers/publishing { published, republish }
 import ./helpers/users { editor, joined, tutor }
-import ./homework { set_for_tomorrow }
 import ./main { play }
 import ./practice
 
@@ -97,13 +97,12 @@ test "an Arabic exercise's rounded choices are in a round, on a worksheet and on
   })
 }
 
-// Picks the choice that starts with "3.", and returns it with whether it was marked right.
-fn share_out(student: TestClient, round_id: Str, position: Int) -> (Text, Bool?) {
-  choices = student.send(Server.practice.round(round_id)).questions[position].choices.map(plain)
-  picked = choices.find_where(it => it.starts_with("3.")) else panic("no such choice")
-  student.send(Server.practice.answer(round_id, position, picked))
-  marking = student.send(Server.practice.round(round_id)).questions[position].marking
-  (choices[picked], marking?.is_right())
+// Picks `label` in the question about this many pounds, and says whether it was marked right.
+fn share_out(student: TestClient, round_id: Str, pounds: Int, label: Str) -> Bool {
+  questions = student.send(Server.practice.round(round_id)).questions
+  position = questions.find_where(it => plain(it.wording).contains("{pounds} pounds"))
+    else panic("both are dealt")
+  pick(student, round_id, label, position).is_right()
 }
 
 test "homework keeps the rounding that it was set with, after a revision and a restart"
@@ -117,18 +116,15 @@ test "homework keeps the rounding that it was set with, after a revision and a r
     scenarios.start([])
 
     practiced = salma.send(Server.practice.start(id))
-    expect [share_out(salma, practiced, 0), share_out(salma, practiced, 1)].sorted_by(it => it.0)
-      == [("3.3 pounds", true), ("3.7 pounds", true)]
+    expect share_out(salma, practiced, 10, "3.3 pounds")
+    expect share_out(salma, practiced, 11, "3.7 pounds")
 
     set = salma.send(Server.assignments.start(homework_id))
-    ten = salma.send(Server.practice.round(set)).questions
-        .find_where(it => plain(it.wording).contains("10 pounds"))
-      else panic("both are set")
-    expect share_out(salma, set, ten) == ("3.33 pounds", true)
+    expect share_out(salma, set, 10, "3.33 pounds")
 
     tab = tarek.open_tab("/classes/{class_id}")
     tab.click("Markbook")
     expect tab.texts(css(".marks > *")) == ["1 of 2 answered", "1 right on time"]
-    expect share_out(salma, set, 1 - ten) == ("3.67 pounds", true)
+    expect share_out(salma, set, 11, "3.67 pounds")
   })
 }

@@ -1,6 +1,7 @@
 // These tests break each rule on purpose. The mutations never do, so nothing else would notice if a
 // rule were weakened or removed.
-import ../share/recipe { recipe_for, sharing }
+import ../share/recipe { sharing }
+import ./helpers/samples { sharing_question }
 
 fn exercise_by(author_id: Str) -> Exercise {
   Exercise { author_id, template: sharing, status: :submitted, changed_at: Moment.epoch() }
@@ -15,10 +16,10 @@ fn sample_state() -> State {
   sample.editions.insert("older", good_edition())
   sample.rounds.insert(("salma", "round"), round_by("salma", "older", 1))
   for position in 0..2 {
-    sample.questions.insert(("round", position), Private("salma", dealt(1)))
+    sample.questions.insert(("round", position), Private("salma", sharing_question(1)))
   }
 
-  sample.answers.insert(("round", 0), answer_by("salma", 0, dealt(1).choices[0].source))
+  sample.answers.insert(("round", 0), answer_by("salma", 0, sharing_question(1).choices[0].source))
   sample.classes.insert("prep", class_by("tarek"))
   sample.memberships.insert(("prep", "salma"), membership)
   sample.homework.insert("sums", sums_homework)
@@ -114,10 +115,6 @@ test "the published questions are exactly the usable ones" {
   expect not may_publish(short) and not may_publish(dividing_by_zero)
 }
 
-pub fn dealt(index: Int) -> Question {
-  question.deal(recipe_for(sharing), checker.usable_set(sharing), 3, 0)[index]
-}
-
 fn round_by(student_id: Str, exercise_id: Str, revision: Int) -> Private<Round> {
   Template { title, topic, language, .. } = sharing
   started_at = Moment.epoch()
@@ -143,7 +140,7 @@ fn answer_by(student_id: Str, picked: Size, source: Source) -> Private<Answer> {
 
 // The choice at `picked` gets the mark of the one at `marked_as`.
 fn may_answer(user_id: Str, position: Int, picked: Size, marked_as: Int) -> Bool {
-  answer = answer_by("salma", picked, dealt(1).choices[marked_as].source)
+  answer = answer_by("salma", picked, sharing_question(1).choices[marked_as].source)
   is_allowed(user_id, :admin, db => db.answers.put(("round", position), answer))
 }
 
@@ -154,7 +151,7 @@ test "a round, its questions and their answers never change" {
   expect not is_allowed(
     "salma",
     :admin,
-    db => db.questions.put(("round", 1), Private("salma", dealt(2))),
+    db => db.questions.put(("round", 1), Private("salma", sharing_question(2))),
   )
 }
 
@@ -168,7 +165,7 @@ test "nobody practices in someone else's name" {
   expect not is_allowed(
     "omar",
     :admin,
-    db => db.questions.put(("round", 2), Private("salma", dealt(2))),
+    db => db.questions.put(("round", 2), Private("salma", sharing_question(2))),
   )
 }
 
@@ -278,7 +275,7 @@ const for_sums = Assignment {
   due: sums_homework.due,
 }
 
-pub fn sums_round(revision: Int = 1, assignment: Assignment = for_sums) -> Round {
+fn sums_round(revision: Int = 1, assignment: Assignment = for_sums) -> Round {
   Template { title, topic, language, .. } = sharing
   (exercise_id, started_at) = (Text("older"), Moment.epoch())
   Round { exercise_id, revision, title, topic, language, size: 2, started_at, assignment }

@@ -3,10 +3,9 @@ import test_tabs { BoundingBox, BrowserTab, css }
 import server/scenarios
 import ../share/examples { blank, mistake }
 import ../share/template { Language, Template }
-import ./classes { class_of }
+import ./helpers/classroom { class_of, set_for_tomorrow }
 import ./helpers/publishing { published }
 import ./helpers/users { editor, joined, tutor }
-import ./homework { set_for_tomorrow }
 import ./main { play }
 
 with scenarios, test_tabs

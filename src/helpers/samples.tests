@@ -1,7 +1,9 @@
-// The exercises that several files' scenes publish.
+// The exercises that several test files use.
+import ../../share/checker
 import ../../share/examples { blank, mistake }
-import ../../share/recipe { sharing }
+import ../../share/recipe { recipe_for, sharing }
 import ../../share/template { Template }
+import ../question { Question }
 
 // Its one question is to share 5 loaves among 2 people: 5/2, and not 10 or 3.
 pub const single = Template { ..sharing, conditions: "b = 2" }
@@ -41,4 +43,9 @@ pub const sums = Template {
   blanks: [blank(1, "a", 11, 20), blank(2, "b", 11, 20)],
   answer: "a+b",
   mistakes: [mistake(1, "a+b+10", ""), mistake(2, "a+b-1", ""), mistake(3, "a*b", "")],
+}
+
+// One of the three that `sharing` has, for a test that saves rows by itself.
+pub fn sharing_question(index: Int) -> Question {
+  question.deal(recipe_for(sharing), checker.usable_set(sharing), 3, 0)[index]
 }
