@@ -120,6 +120,28 @@ test with_9_2_1 {
   "Is 2 [b+c] x?"    => "Is 2 2 + 1 x?"
 }
 
+test "signs that look alike don't all bracket a negative number, though they do a sum" {
+  for (typed, shown) in [
+    (`{a} + [-b+c]`, "9 + −2 + 1"),
+    (`{a} + [-b]`, "9 + (−2)"),
+    (`{a} ⋅ {-b}`, "9 ⋅ −2"),  // This dot is U+22C5.
+    (`{a} ⋅ [b+c]`, "9 ⋅ (2 + 1)"),
+    (`{a} – {-b}`, "9 – −2"),  // This is an en dash.
+    (`{a} – [b+c]`, "9 – (2 + 1)"),
+    (`{a} ± {-b}`, "9 ± −2"),
+    (`{a} ± [b+c]`, "9 ± (2 + 1)"),
+    (`{a} ➗ {-b}`, "9 ➗ −2"),
+    (`{a} ÷ {-b}`, "9 ÷ (−2)"),
+  ] {
+    expect with_9_2_1(typed) == shown
+  }
+}
+
+test "a typed number may follow ➗, but not ÷" {
+  expect with_9_2_1(`{a} ➗ 3`) == "9 ➗ 3"
+  expect with_9_2_1(`{a} ÷ 3`) fails Typo.unchecked_division
+}
+
 // What a tutor may type beside a formula, and how a student reads it. A factor that touches binds
 // as tightly as a slash does, and `joins` is for a digit, which may run into another.
 table Before | text: Str    | formula: Str | joins: Bool {

@@ -123,6 +123,30 @@ test "only a member starts homework, and a round can be finished whatever happen
   })
 }
 
+// What a student's history calls the class of their only round, and what that round calls it.
+fn class_names(student: TestClient) -> (Text?, Text?) {
+  [score] = student.send(Server.progress.history()) else panic("they have one round")
+  (score.class_name, student.send(Server.practice.round(score.id)).assignment?.class_name)
+}
+
+test "a member is told their class's current name, and anyone who has left the one they began with" {
+  play(() => {
+    (tarek, salma) = (tutor(), joined("salma"))
+    (class_id, _, id) = set_up(tarek, editor(), [salma])
+    _ = work_on(salma, id, [])
+    _ = tarek.send(Server.classes.rename(class_id, calls.Edit.of("Prep 1", "Prep 1A")))
+    expect class_names(salma) == ("Prep 1A", "Prep 1A")
+
+    salma.send(Server.membership.leave(class_id))
+    expect class_names(salma) == ("Prep 1", "Prep 1")
+    _ = tarek.send(Server.classes.rename(class_id, calls.Edit.of("Prep 1A", "Prep 1B")))
+    expect class_names(salma) == ("Prep 1", "Prep 1")
+
+    salma.send(Server.membership.join(code_of(tarek, class_id)))
+    expect class_names(salma) == ("Prep 1B", "Prep 1B")
+  })
+}
+
 test "a member's list has what's unfinished in all their classes, with the earliest due first" {
   play(() => {
     (tarek, eman, hoda, salma) = (tutor(), editor(), tutor("hoda"), joined("salma"))

@@ -36,6 +36,30 @@ test "people join by a class's current code, in capitals or not" {
   })
 }
 
+test "a code has eight capitals and digits, and none of I, O, 0 and 1" {
+  set_time_limit(2m)
+  play(() => {
+    tarek = tutor()
+    for _ in 0..200 {
+      code = code_of(tarek, class_of(tarek, []))
+      expect code.size == 8 and code.chars.all(char => char is 'A'..='Z' | '0'..='9')
+      expect not code.chars.any(char => char is 'I' | 'O' | '0' | '1')
+    }
+  })
+}
+
+test "a class's name may have 100 letters, even in Arabic, and no more" {
+  play(() => {
+    tarek = tutor()
+    for (letters, status) in [(100, 200), (101, 400)] {
+      body = "\{\"name\":\"{"س".repeat(letters)}\"}"
+      expect tarek.post("/_calls/classes/create", body).status() == status
+    }
+
+    expect tarek.send(Server.classes.taught()).map(it => it.name) == ["س".repeat(100)]
+  })
+}
+
 test "a class holds 200, even if several ask for its last place at once" {
   set_time_limit(5m)
   play(() => {

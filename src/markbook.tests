@@ -6,7 +6,7 @@ import ./helpers/classroom {
 }
 import ./helpers/publishing { publish_again, published, republish, withdraw }
 import ./helpers/samples { harder_tables, times_tables }
-import ./helpers/users { in_cairo, invited, signed_in, tutor }
+import ./helpers/users { in_cairo, invited, joined, signed_in, tutor }
 import ./main { play }
 import ./membership
 import ./people
@@ -155,6 +155,26 @@ test "a demoted tutor sees nothing of their class, until they're a tutor again" 
 
     admin.send(Server.people.set_role(hoda_id, :tutor))
     expect signed_in("hoda").send(Server.markbook.of_class(class_id)) == before
+  })
+}
+
+test "a class goes on while its tutor is disabled, and his markbook has what was done meanwhile"
+    with test_tabs {
+  play(() => {
+    ((tarek, tarek_id), admin) = (invited("tarek", :tutor), signed_in("admin"))
+    class_id = class_of(tarek, [])
+    code = code_of(tarek, class_id)
+    id = set_for_tomorrow(tarek, class_id, published(tarek, admin, times_tables), 2)
+    admin.send(Server.people.set_disabled(tarek_id, true))
+
+    omar = joined("omar")
+    omar.send(Server.membership.join(code))
+    _ = work_on(omar, id, [:right])
+
+    admin.send(Server.people.set_disabled(tarek_id, false))
+    tab = signed_in("tarek").open_tab("/classes/{class_id}")
+    tab.click("Markbook")
+    expect tab.texts(css(".member, .marks > *")) == ["omar", "1 of 2 answered", "1 right on time"]
   })
 }
 

@@ -58,6 +58,18 @@ test "a tutor chooses a sheet's size, and another sheet has other questions" wit
   })
 }
 
+test "the sheet after 999 is sheet 1, of the same size" with test_tabs {
+  play(() => {
+    tarek = tutor()
+    address: Text = "/exercises/{published(tarek, editor(), sums)}/worksheet"
+    tab = tarek.open_tab("{address}?number=999&size=5")
+    expect tab.texts(css(".leaf hgroup bdi"))[0] == "Sheet 999, revision 1, 5 questions"
+    tab.click("Another sheet")
+    expect tab.texts(css(".leaf hgroup bdi"))[0] == "Sheet 1, revision 1, 5 questions"
+    expect tab.count(css(".wording")) == 5
+  })
+}
+
 test "a key that's printed after a revision isn't headed like the one before" with test_tabs {
   play(() => {
     (tarek, eman) = (tutor(), editor())
