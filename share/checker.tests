@@ -9,6 +9,29 @@ fn flaw_for(a: Int, b: Int, source: Template) -> Flaw? {
   flaws(Template { ..source, blanks: [blank(1, "a", a, a), blank(2, "b", b, b)] })[0]
 }
 
+// An exercise with the blanks a and b, each from one number to another.
+fn small(
+  wording: Str = "Work it out.",
+  a: (Int, Int) = (1, 1),
+  b: (Int, Int) = (1, 1),
+  answer: Str = "1",
+  wrong: [Str] = ["99"],
+  style: template.NumberStyle = :fraction,
+  allows_negatives: Bool = false,
+  allows_zero: Bool = false,
+) -> Template {
+  Template {
+    title: "Small",
+    wording,
+    blanks: [blank(1, "a", a.0, a.1), blank(2, "b", b.0, b.1)],
+    answer,
+    mistakes: wrong.map(text => mistake(1, text, "")),
+    style,
+    allows_negatives,
+    allows_zero,
+  }
+}
+
 test "each combination is usable, or has its reason" {
   expect flaws(sharing) == [
     :no_value(:answer, :divides_by_zero),
@@ -104,13 +127,7 @@ test "the tutor's own limits hold questions back" {
   expect flaw_for(2, 5, Template { ..sharing, allows_negatives: true }) is none
 }
 
-const product = Template {
-  title: "Doubling",
-  wording: `Double {a * b}.`,
-  blanks: [blank(1, "a", 2, 3), blank(2, "b", 2, 3)],
-  answer: "2 * a * b",
-  mistakes: [mistake(1, "0", "")],
-}
+const product = small(`Double {a * b}.`, a: (2, 3), b: (2, 3), answer: "2 * a * b", wrong: ["0"])
 
 test "a question that reads the same as an earlier one is used once" {
   expect flaws(product) == [none, none, :repeated, none]
@@ -226,19 +243,12 @@ table Raising | text: Str       | exponent: Int {
   cube        | "^3 − 4"        | 3
 }
 
-const bare = Template {
-  title: "Bare",
-  wording: "Work it out.",
-  answer: "1",
-  mistakes: [mistake(1, "2", "")],
-  allows_zero: true,
-}
-
 fn in_each_passage(text: Str) -> List<(Place, Template)> {
+  source = small(allows_zero: true)
   [
-    (:wording, Template { ..bare, wording: text }),
-    (:solution, Template { ..bare, solution: text }),
-    (:feedback(0), Template { ..bare, mistakes: [mistake(1, "2", text)] }),
+    (:wording, Template { ..source, wording: text }),
+    (:solution, Template { ..source, solution: text }),
+    (:feedback(0), Template { ..source, mistakes: [mistake(1, "99", text)] }),
   ]
 }
 
@@ -270,24 +280,22 @@ test "however a division is typed, it's held back just when it's by zero" {
 
 test "a unit holds its questions back just when it divides by zero" {
   for unit in ["/0", "÷ ٠", "km/(1 − 1)", "× 0⁻¹"] {
-    expect flaw_for(0, -2, Template { ..bare, unit }) == :no_value(:unit, :divides_by_zero)
+    expect flaw_for(0, -2, Template { ..small(), unit }) == :no_value(:unit, :divides_by_zero)
   }
 
   for unit in ["km/h", "L/100 km", "/0.5 kg", "m s⁻¹", "× 10⁻³", "⁰C"] {
-    expect flaw_for(0, -2, Template { ..bare, unit }) is none
+    expect flaw_for(0, -2, Template { ..small(), unit }) is none
   }
 }
 
 // ## Zeros
 
-// Here `a` has one number, and `b` a range.
-fn exercise(wording: Str, answer: Str, a: Int, low: Int, high: Int) -> Template {
-  blanks: List<template.Blank> = [blank(1, "a", a, a), blank(2, "b", low, high)]
-  Template { title: "Case", wording, blanks, answer, mistakes: [mistake(1, "99", "")] }
-}
-
-pub const boys_to_girls =
-  exercise(`Boys to girls is {a} : {b}. Of {3*(a+b)} children, how many are boys?`, "3*a", 2, 0, 3)
+pub const boys_to_girls = small(
+  `Boys to girls is {a} : {b}. Of {3*(a+b)} children, how many are boys?`,
+  a: (2, 2),
+  b: (0, 3),
+  answer: "3*a",
+)
 
 test "a ratio of 2 : 0 is only published if its tutor allows zero" {
   expect flaws(boys_to_girls) == [:stray_zero, none, none, none]
@@ -296,25 +304,23 @@ test "a ratio of 2 : 0 is only published if its tutor allows zero" {
 }
 
 test "a division by zero is given as the reason, whether or not zero is allowed" {
-  source = Template {
-    ..exercise(`What is {a} ÷ {b}?`, "a/b", 4, 0, 1),
-    allows_zero: each(false, true),
-  }
-
+  source =
+    small(`What is {a} ÷ {b}?`, a: (4, 4), b: (0, 1), answer: "a/b", allows_zero: each(false, true))
   expect flaws(source) == [:no_value(:wording, :divides_by_zero), none]
 }
 
 test "in square brackets a blank may not be zero, and in braces the value may not" {
-  expect flaws(exercise("What is [a - b]?", "a - b", 3, 0, 3)) == [:stray_zero, none, none, none]
-  expect flaws(exercise(`Add {a - b} to 10.`, "10 + a - b", 3, 0, 3))
+  expect flaws(small("What is [a - b]?", a: (3, 3), b: (0, 3), answer: "a - b"))
+    == [:stray_zero, none, none, none]
+  expect flaws(small(`Add {a - b} to 10.`, a: (3, 3), b: (0, 3), answer: "10 + a - b"))
     == [none, none, none, :stray_zero]
-  expect flaws(exercise(each("[-(b)]", "[1/(a + 2^b)]", `{0} or {b + 1}`), "1", 3, 0, 0))
+  expect flaws(small(each("[-(b)]", "[1/(a + 2^b)]", `{0} or {b + 1}`), a: (3, 3), b: (0, 0)))
     == [:stray_zero]
 }
 
 test "a zero that's typed, or that isn't in the wording, doesn't count" {
   source = Template {
-    ..exercise(`Take {a} from [a + 0], and add 0.`, "b", 3, 0, 0),
+    ..small(`Take {a} from [a + 0], and add 0.`, a: (3, 3), b: (0, 0), answer: "b"),
     solution: `{b}, [b]`,
     mistakes: [mistake(1, "99", `{b}, [b]`)],
   }
@@ -325,7 +331,7 @@ test "a zero that's typed, or that isn't in the wording, doesn't count" {
 // ## Grouping
 
 test "a power of a formula in square brackets is of all of it" {
-  source = exercise("What is [a-b]⁻¹?", "a", 3, 1, 3)
+  source = small("What is [a-b]⁻¹?", a: (3, 3), b: (1, 3), answer: "a")
   expect flaws(source) == [none, none, :no_value(:wording, :divides_by_zero)]
 
   made = recipe_for(source)
@@ -351,7 +357,8 @@ test "a formula among typed signs is held back just when what it shows divides b
 
 // ## Values that touch
 
-pub const mixed_numbers = exercise(`Write {a}{b/4} as a fraction.`, "a + b/4", 2, 1, 4)
+pub const mixed_numbers =
+  small(`Write {a}{b/4} as a fraction.`, a: (2, 2), b: (1, 4), answer: "a + b/4")
 
 test "2 and 4/4 isn't published as 21" {
   wording = each(mixed_numbers.wording, `Write {a} {b/4} as a fraction.`)
@@ -361,12 +368,14 @@ test "2 and 4/4 isn't published as 21" {
   expect usable_set(Template { ..source, wording: `Write {a}[b/4] as a fraction.` }).size == 4
 }
 
-const dividing_by_decimals = Template {
-  ..exercise(`What is 6 ÷ {a}.{b}?`, "6 ÷ (a + b/10)", 0, 5, 5),
-  blanks: [blank(1, "a", 0, 1), blank(2, "b", 5, 5)],
+const dividing_by_decimals = small(
+  `What is 6 ÷ {a}.{b}?`,
+  a: (0, 1),
+  b: (5, 5),
+  answer: "6 ÷ (a + b/10)",
   style: :decimal,
   allows_zero: true,
-}
+)
 
 test "6 ÷ 0.5 isn't said to divide by zero" {
   expect flaws(dividing_by_decimals) == [:run_together(:wording), :run_together(:wording)]
@@ -421,10 +430,10 @@ test "a mixed number is judged as it's drawn, with any brackets or decimals" {
     (`5 − {b}{a/4}`, :fraction),
     (`{a}{a/4} {a}{a/4}`, :fraction),
   ] {
-    expect flaw_for(2, -3, Template { ..bare, wording, style }) == :run_together(:wording)
+    expect flaw_for(2, -3, small(wording, style: style)) == :run_together(:wording)
   }
 
-  expect flaw_for(2, -3, Template { ..bare, wording: `{a}[a/4]`, style: :decimal }) is none
+  expect flaw_for(2, -3, small(`{a}[a/4]`, style: :decimal)) is none
 }
 
 test "no field is said to divide by a zero that's only a part of a number" {
@@ -441,7 +450,7 @@ test "a mixed number whose fraction is over zero is held back for that" {
 
 test "the reason names the feedback that has them, even if the wording shows a zero" {
   source = Template {
-    ..exercise(`{a} and {b}`, "1", 2, 0, 0),
+    ..small(`{a} and {b}`, a: (2, 2), b: (0, 0)),
     mistakes: [mistake(1, "98", `{a}, {b}`), mistake(2, "99", `{a}{b}`)],
   }
 
@@ -467,16 +476,6 @@ fn labels(source: Template) -> List<Text> {
   usable_set(source).map(it => it.choices.map(value => passage.plain(made.label(value))).join(", "))
 }
 
-// It has one combination. The first formula is the answer.
-fn with_choices(a: Int, formulas: [Str], style: template.NumberStyle) -> Template {
-  Template {
-    ..exercise(`Take {a}.`, formulas[0], a, 1, 1),
-    mistakes: formulas[1..].map(text => mistake(0, text, "")),
-    style,
-    allows_negatives: true,
-  }
-}
-
 test "a choice that needs more places is rounded, and isn't held back" {
   expect labels(Template { ..sharing_pounds, style: :decimal }).is_empty()
   expect labels(sharing_pounds)
@@ -488,37 +487,41 @@ test "a choice that needs more places is rounded, and isn't held back" {
 }
 
 test "a choice is rounded once, and a half goes away from zero" {
-  expect labels(with_choices(1, ["a/8", "-a/8", "201*a/200", "1999*a/200"], :rounded_2))
+  wrong: [Str] = ["-a/8", "201*a/200", "1999*a/200"]
+  expect labels(small(answer: "a/8", wrong: wrong, style: :rounded_2, allows_negatives: true))
     == ["0.13, −0.13, 1.01, 10.00"]
-  expect labels(with_choices(1, ["5*a/2", "-5*a/2"], :rounded_0)) == ["3, −3"]
+  halves = small(answer: "5*a/2", wrong: ["-5*a/2"], style: :rounded_0, allows_negatives: true)
+  expect labels(halves) == ["3, −3"]
 
+  source = small(a: (49, 49), answer: "a/110", wrong: ["a"])
   styles: [template.NumberStyle] = [:rounded_3, :rounded_2, :rounded_1, :rounded_0]
-  expect styles.flat_map(style => labels(with_choices(49, ["a/110", "a"], style)))
+  expect styles.flat_map(style => labels(Template { ..source, style }))
     == ["0.445, 49.000", "0.45, 49.00", "0.4, 49.0", "0, 49"]
 }
 
 test "a rounded choice may have more digits than a step may" {
-  expect labels(with_choices(3, ["999999998/a", "999999999"], :rounded_3))
+  expect labels(small(a: (3, 3), answer: "999999998/a", wrong: ["999999999"], style: :rounded_3))
     == ["333333332.667, 999999999.000"]
 }
 
 test "a choice that's just below zero shows as zero, but is still negative" {
-  source = with_choices(5, ["a", "-a/2000"], :rounded_2)
+  source =
+    small(a: (5, 5), answer: "a", wrong: ["-a/2000"], style: :rounded_2, allows_negatives: true)
   expect labels(source) == ["5.00, 0.00"]
   expect flaws(Template { ..source, allows_negatives: false }) == [:negative(:mistake(0))]
 }
 
 test "two choices that round to the same number hold a question back" {
-  expect flaws(with_choices(1, ["a/3", "0.33"], :rounded_2))
+  expect flaws(small(answer: "a/3", wrong: ["0.33"], style: :rounded_2))
     == [:rounded_alike(:answer, :mistake(0))]
-  expect labels(with_choices(1, ["a/3", "0.33"], :rounded_3)) == ["0.333, 0.330"]
-  expect flaws(with_choices(1, ["9", "a/3", "-a/3"], :rounded_0))
-    == [:rounded_alike(:mistake(0), :mistake(1))]
-  expect flaws(with_choices(1, ["a/3", "0.33", "2/6"], :rounded_2))
+  expect labels(small(answer: "a/3", wrong: ["0.33"], style: :rounded_3)) == ["0.333, 0.330"]
+  thirds = small(answer: "9", wrong: ["a/3", "-a/3"], style: :rounded_0, allows_negatives: true)
+  expect flaws(thirds) == [:rounded_alike(:mistake(0), :mistake(1))]
+  expect flaws(small(answer: "a/3", wrong: ["0.33", "2/6"], style: :rounded_2))
     == [:equal_choices(:answer, :mistake(1))]
 
   // These are very close, but on each side of a half.
-  expect labels(with_choices(1, ["a/2", "0.499"], :rounded_0)) == ["1, 0"]
+  expect labels(small(answer: "a/2", wrong: ["0.499"], style: :rounded_0)) == ["1, 0"]
 }
 
 test "conditions and lookalikes go by exact values" {
