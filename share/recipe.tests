@@ -1,23 +1,5 @@
 import ./examples { blank, mistake }
-
-// The tests' usual exercise, which is small enough to work out by hand:
-//
-//   a \ b | 0          1              2              3
-//   4     | a/b is ÷0  a/b = a*b      a/b = a-b      usable
-//   5     | a/b is ÷0  a/b = a*b      usable         usable
-pub const sharing = Template {
-  title: "Sharing bread",
-  wording: `Share {a} loaves among {b} people.`,
-  blanks: [blank(1, "a", 4, 5), blank(2, "b", 0, 3)],
-  answer: "a / b",
-  solution: `[a ÷ b] = {a / b}`,
-  mistakes: [mistake(1, "a * b", `You multiplied by {b}.`), mistake(2, "a - b", "You subtracted.")],
-}
-
-pub fn recipe_for(source: Template) -> Recipe {
-  :ready(made) = read(source) else panic("the template has problems")
-  made
-}
+import ./helpers { recipe_for, sharing }
 
 fn problems(source: Template) -> List<(Place, Fault)> {
   :faulty(found) = read(source) else return []

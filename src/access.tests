@@ -1,7 +1,7 @@
 import server/access_test { Customer }
 import server/scenarios { anonymous }
 import server/two_worlds
-import ../share/recipe { sharing }
+import ../share/helpers { sharing }
 import ../share/template { Template }
 import ./assignments
 import ./exercises

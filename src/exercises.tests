@@ -1,7 +1,6 @@
 import test_tabs { css }
 import server/scenarios { anonymous }
-import ../share/checker { boys_to_girls, mixed_numbers }
-import ../share/recipe { sharing }
+import ../share/helpers { boys_to_girls, mixed_numbers, sharing }
 import ./helpers/publishing { latest, revise_to }
 import ./helpers/users { editor, invited, joined, signed_in, tutor }
 import ./main { play }

@@ -1,7 +1,7 @@
 import test_tabs { css }
 import server/scenarios { TestClient, wait }
+import ../share/helpers { sharing }
 import ../share/passage { plain }
-import ../share/recipe { sharing }
 import ../share/template { Template }
 import ./helpers/answering { pick }
 import ./helpers/publishing { published, republish }

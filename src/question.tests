@@ -1,7 +1,6 @@
-import ../share/checker { sharing_pounds }
 import ../share/examples
+import ../share/helpers { recipe_for, sharing, sharing_pounds }
 import ../share/passage { plain }
-import ../share/recipe { recipe_for, sharing }
 import ../share/template { Template }
 
 fn deal_from(source: Template, count: Size, seed: Int) -> List<Question> {

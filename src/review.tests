@@ -2,7 +2,7 @@ import calls { Edit }
 import tasks
 import test_tabs { css }
 import server/scenarios { wait }
-import ../share/recipe { sharing }
+import ../share/helpers { sharing }
 import ../share/template { Template }
 import ./helpers/publishing { latest, published, republish, revise_to, submitted }
 import ./helpers/users { editor, tutor }

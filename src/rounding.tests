@@ -1,7 +1,7 @@
 // Follows an exercise whose choices are rounded through each screen that shows them.
 import test_tabs { css }
 import server/scenarios { TestClient, kill, wait }
-import ../share/checker { sharing_pounds }
+import ../share/helpers { sharing_pounds }
 import ../share/passage { plain }
 import ../share/template { Template }
 import ./assignments

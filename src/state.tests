@@ -1,6 +1,6 @@
 // These tests break each rule on purpose. The mutations never do, so nothing else would notice if a
 // rule were weakened or removed.
-import ../share/recipe { sharing }
+import ../share/helpers { sharing }
 import ./helpers/samples { sharing_question }
 
 fn exercise_by(author_id: Str) -> Exercise {

@@ -1,7 +1,7 @@
 // Taking an exercise from its tutor to its students.
 import calls { Edit, Seen }
 import server/scenarios { TestClient }
-import ../../share/recipe { sharing }
+import ../../share/helpers { sharing }
 import ../../share/template { Template }
 import ../exercises { Version }
 import ../review

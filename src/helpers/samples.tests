@@ -1,7 +1,7 @@
 // The exercises that several test files use.
 import ../../share/checker
 import ../../share/examples { blank, mistake }
-import ../../share/recipe { recipe_for, sharing }
+import ../../share/helpers { recipe_for, sharing }
 import ../../share/template { Template }
 import ../question { Question }
 
