@@ -59,3 +59,15 @@ def invited(admin, name, role):
     link = eventually(lambda: re.search(mail, open("server.log").read(), re.S))
     visitor()("reset/set_password", code=link[1], password=PASSWORD)
     return signed_in(name)
+
+
+def first_revision(id):
+    return {"id": id, "revision": 1}
+
+
+def published(author, editor, source):
+    """Creates an exercise, sends it for review and publishes it. Returns its id."""
+    id = author("exercises/create", source=source)
+    author("exercises/submit", seen=first_revision(id))
+    editor("review/publish", seen=first_revision(id))
+    return id

@@ -8,7 +8,7 @@ Western ones.
 import random
 import sys
 
-from built_server import invited, server, signed_in
+from built_server import invited, published, server, signed_in
 from chromium import open_tab
 
 LEAD = "احسب"
@@ -137,10 +137,7 @@ def check(address, selector, cases):
 
 
 def check_each_screen(numbers, cases):
-    id = tarek("exercises/create", source=exercise(numbers, cases))
-    seen = {"id": id, "revision": 1}
-    tarek("exercises/submit", seen=seen)
-    admin("review/publish", seen=seen)
+    id = published(tarek, admin, exercise(numbers, cases))
     round_id = tarek("practice/start", exercise_id=id)
     for address, selector in [
         (f"/exercises/{id}/edit", ".preview .wording"),

@@ -1,9 +1,7 @@
 #!/usr/bin/env python3
-"""Publishes the largest allowed exercise on the built server, restarts it, and plays a round.
+"""Runs the largest inputs that are allowed through the built server.
 
-It then checks that other people can save while a slow exercise is being sent for review. Next, a
-full class does 30 of the largest one's questions as homework, all at once. Last, a copy of it
-rounds its choices, and a worksheet is compared with Python's own rounding.
+Each check starts the server for itself and publishes what it needs, so it can be run alone.
 """
 import concurrent.futures
 import decimal
@@ -12,7 +10,7 @@ import json
 import re
 import time
 
-from built_server import invited, server, signed_in
+from built_server import first_revision, invited, published, server, signed_in
 
 DUE = "9999-01-01T00:00:00Z"
 
@@ -47,32 +45,34 @@ SLOW = {
 }
 
 
-def timed(call, export, **arguments):
-    started = time.monotonic()
-    reply = call(export, **arguments)
-    print(f"{export} took {time.monotonic() - started:.2f} s.")
-    return reply
+def timed(person):
+    """Makes the same calls as `person`, and prints how long each takes."""
+
+    def call(export, **arguments):
+        started = time.monotonic()
+        reply = person(export, **arguments)
+        print(f"{export} took {time.monotonic() - started:.2f} s.")
+        return reply
+
+    return call
 
 
-with server():
-    admin = signed_in("admin")
-    tarek = invited(admin, "tarek", "tutor")
-    exercise = tarek("exercises/create", source=LARGEST)
-    tarek("exercises/submit", seen={"id": exercise, "revision": 1})
-    started = time.monotonic()
-    admin("review/publish", seen={"id": exercise, "revision": 1})
-    print(f"Publishing took {time.monotonic() - started:.2f} s.")
+def check_a_round_after_a_restart(admin, tutor):
+    with server():
+        exercise = published(tutor, timed(admin), LARGEST)
 
-with server():
-    assert tarek("catalog/offers")[0]["questions"] == 10_000
-    round_id = tarek("practice/start", exercise_id=exercise)
-    tarek("practice/answer", round_id=round_id, position=9, picked=5)
-    questions = tarek("practice/round", id=round_id)["questions"]
-    assert len(questions) == 10 and questions[9]["marking"]["picked"] == 5
+    with server():
+        assert tutor("catalog/offers")[0]["questions"] == 10_000
+        round_id = tutor("practice/start", exercise_id=exercise)
+        tutor("practice/answer", round_id=round_id, position=9, picked=5)
+        questions = tutor("practice/round", id=round_id)["questions"]
+        assert len(questions) == 10 and questions[9]["marking"]["picked"] == 5
 
-    seen = {"id": tarek("exercises/create", source=SLOW), "revision": 1}
-    with concurrent.futures.ThreadPoolExecutor() as pool:
-        submitting = pool.submit(tarek, "exercises/submit", seen=seen)
+
+def check_saves_during_a_slow_submission(admin, tutor):
+    with server(), concurrent.futures.ThreadPoolExecutor() as pool:
+        seen = first_revision(tutor("exercises/create", source=SLOW))
+        submitting = pool.submit(tutor, "exercises/submit", seen=seen)
         waits = []
         while not submitting.done():
             started = time.monotonic()
@@ -83,7 +83,7 @@ with server():
     assert max(waits) < sum(waits) / 2, f"A save waited {max(waits):.2f} s of {sum(waits):.2f} s."
 
 
-def do_homework(student):
+def do_homework(student, homework):
     """Returns how many they were shown to have got right."""
     round_id = student("assignments/start", id=homework)
     for position in range(30):
@@ -92,25 +92,30 @@ def do_homework(student):
     return sum(mark["picked"] == mark["right"] for mark in marks)
 
 
-with server(), concurrent.futures.ThreadPoolExecutor(8) as pool:
-    names = [f"student{number:03}" for number in range(200)]
-    students = list(pool.map(lambda name: invited(admin, name, "student"), names))
-    class_id = tarek("classes/create", name="Full")
-    code = tarek("classes/register", id=class_id)["code"]
-    list(pool.map(lambda student: student("membership/join", code=code), students))
-    homework = timed(
-        tarek, "homework/set", class_id=class_id, exercise_id=exercise, size=30, due=DUE
-    )
-    scores = dict(zip(names, pool.map(do_homework, students)))
+def check_a_full_class_at_work_at_once(admin, tutor):
+    with server():
+        exercise = published(tutor, admin, LARGEST)
 
-with server():
-    rows = timed(tarek, "markbook/of_class", id=class_id)["rows"]
-    assert {row["member"]["name"]: row["total"] for row in rows} == scores
-    mistakes = timed(tarek, "mistakes/in_homework", id=homework)["mistakes"]
-    assert sum(mistake["times"] for mistake in mistakes) == 200 * 30 - sum(scores.values())
-    timed(tarek, "markbook/round", id=homework, member_id=rows[0]["member"]["id"])
-    timed(admin, "review/withdraw", seen={"id": exercise, "revision": 1}, reason="Too long.")
-    timed(tarek, "classes/delete", id=class_id)
+    with server(), concurrent.futures.ThreadPoolExecutor(8) as pool:
+        names = [f"student{number:03}" for number in range(200)]
+        students = list(pool.map(lambda name: invited(admin, name, "student"), names))
+        class_id = tutor("classes/create", name="Full")
+        code = tutor("classes/register", id=class_id)["code"]
+        list(pool.map(lambda student: student("membership/join", code=code), students))
+        homework = timed(tutor)(
+            "homework/set", class_id=class_id, exercise_id=exercise, size=30, due=DUE
+        )
+        scores = dict(zip(names, pool.map(lambda it: do_homework(it, homework), students)))
+
+    admin, tutor = timed(admin), timed(tutor)
+    with server():
+        rows = tutor("markbook/of_class", id=class_id)["rows"]
+        assert {row["member"]["name"]: row["total"] for row in rows} == scores
+        mistakes = tutor("mistakes/in_homework", id=homework)["mistakes"]
+        assert sum(mistake["times"] for mistake in mistakes) == 200 * 30 - sum(scores.values())
+        tutor("markbook/round", id=homework, member_id=rows[0]["member"]["id"])
+        admin("review/withdraw", seen=first_revision(exercise), reason="Too long.")
+        tutor("classes/delete", id=class_id)
 
 
 def digits_in(shown):
@@ -122,12 +127,12 @@ def to_three_places(value):
     return str(quotient.quantize(decimal.Decimal("0.001"), decimal.ROUND_HALF_UP))
 
 
-with server():
-    seen = {"id": tarek("exercises/create", source=LARGEST | {"style": "rounded_3"}), "revision": 1}
-    tarek("exercises/submit", seen=seen)
-    timed(admin, "review/publish", seen=seen)
-    assert tarek("catalog/offers")[0]["questions"] == 10_000
-    sheet = timed(tarek, "worksheet/sheet", id=seen["id"], number=1, size=30)["questions"]
+def check_rounding_against_python(admin, tutor):
+    with server():
+        exercise = published(tutor, timed(admin), LARGEST | {"style": "rounded_3"})
+        assert tutor("catalog/offers")[0]["questions"] == 10_000
+        sheet = timed(tutor)("worksheet/sheet", id=exercise, number=1, size=30)["questions"]
+
     assert len(sheet) == 30
     for printed in sheet:
         parts = list(map(int, digits_in(printed["wording"])[:6]))
@@ -135,3 +140,17 @@ with server():
         choices = digits_in(printed["choices"])
         assert choices[printed["right"]] == to_three_places(answer)
         assert sorted(choices, key=float) == [to_three_places(answer + i) for i in range(6)]
+
+
+def main():
+    with server():
+        admin = signed_in("admin")
+        tutor = invited(admin, "tarek", "tutor")
+
+    check_a_round_after_a_restart(admin, tutor)
+    check_saves_during_a_slow_submission(admin, tutor)
+    check_a_full_class_at_work_at_once(admin, tutor)
+    check_rounding_against_python(admin, tutor)
+
+
+main()
