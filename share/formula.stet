@@ -15,8 +15,9 @@ pub type Formula =
   | negative(Formula)
   | operation(Formula, Operator, Formula)
 
-// How a formula holds together once it's written out. A `number` may be negative, or a fraction.
-pub type Shape = number | power | bracketed | negative | product | quotient | sum
+// How a formula holds together once it's shown. A `value` is one that has been worked out, and the
+// rest are written out. A `value` or a `number` may be negative, or a fraction.
+pub type Shape = value | number | power | bracketed | negative | product | quotient | sum
 
 pub fn Formula.shape(self) -> Shape {
   match self {

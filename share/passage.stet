@@ -7,7 +7,8 @@ import ./fraction { Trouble }
 import ./grouping
 import ./numeral
 import ./parser { Typo }
-import ./prose { Gap }
+import ./signs
+import ./spacing { Gap }
 import ./template { Bound, Language }
 import ./typeset { Math, Notation }
 
@@ -61,14 +62,14 @@ fn enclosed(edit input: Scanner, opener: Str, closer: Str, names: [Text]) -> For
   parser.parse_formula(inner, names)
 }
 
-// A division sign among the words may come before a letter, as in km/h, or before a value in
-// braces, which is then checked. Anything else could show a division by zero that no formula has.
+// The usual division signs may come before a letter, as in km/h, or before a value in braces, which
+// is then checked. Anything else could show a division by zero that no formula has.
 fn ends_in_division(words: Str) -> Bool fails Typo {
   claim if succeeds and awaits_divisor(words) { result }
 
   var is_dividing = false, has_bracket = false
   for char in words.chars {
-    if char is '/' | '÷' | '\u{2044}' | '\u{2215}' {
+    if signs.sign_for(char)?.needs_checked_divisor == true {
       is_dividing = true
     } else if unicode.is_letter(char) {
       (is_dividing, has_bracket) = (false, false)
@@ -202,36 +203,19 @@ fn Passage.piece(self, index: Size, numbers: [Bound], notation: Notation) -> Pie
         value.exactly(),
         formula.meaning(inner, numbers) else never,
       )
-      :math(@among_words(index, shown))
+      :math(@grouped(index, :value, shown))
     }
   }
 }
 
-fn Passage.grouped(self, index: Size, shape: Shape, sum: Math) -> Math {
-  claim result == sum or result == sum.in_brackets()
+fn Passage.grouped(self, index: Size, shape: Shape, shown: Math) -> Math {
+  claim result == shown or result == shown.in_brackets()
 
-  if grouping.needs_brackets(shape, sum, @words_at(index - 1), @words_at(index + 1)) {
-    return sum.in_brackets()
+  if grouping.needs_brackets(shape, shown, @words_at(index - 1), @words_at(index + 1)) {
+    return shown.in_brackets()
   }
 
-  if shape is :number | :power { @among_words(index, sum) } else { sum }
-}
-
-const signs: [Str] = ["+", "-", "−", "×", "*", "·", "÷"]
-const tight_signs: [Str] = ["/", "^", "^-", "^−"]
-
-// Brackets a number if the signs beside it would be misread, as in 5 − −3, −3² or 8^2/3.
-fn Passage.among_words(self, index: Size, number: Math) -> Math {
-  claim result == number or result == number.in_brackets()
-
-  if number is :digits(_) { return number }
-  before = prose.without_gaps(@words_at(index - 1))
-  after = prose.without_gaps(@words_at(index + 1))
-  if prose.starts_with_power(after) or tight_signs.any(sign => before.ends_with(sign)) {
-    return number.in_brackets()
-  }
-
-  if signs.any(sign => before.ends_with(sign)) { number.after_a_sign() } else { number }
+  shown
 }
 
 fn Passage.words_at(self, index: Int) -> Str {
@@ -248,7 +232,7 @@ spec fn has_run_at(pieces: [Piece], at: Int) -> Bool {
   match (pieces.get(at), pieces.get(at + 1), pieces.get(at + 2)) {
     (some(:math(left)), some(:math(right)), _) => is_run(left, :blank, right)
     (some(:math(left)), some(:words(words)), some(:math(right))) =>
-      is_run(left, prose.gap(words), right)
+      is_run(left, spacing.gap(words), right)
     else => false
   }
 }
@@ -270,7 +254,7 @@ fn Passage.runs_together_at(self, at: Size, numbers: [Bound], notation: Notation
 
   if @parts[at] is :words(_) { return false }
   (gap, next) = match @parts.get(at + 1) {
-    some(:words(words)) => (prose.gap(words), at + 2)
+    some(:words(words)) => (spacing.gap(words), at + 2)
     else => (Gap.blank, at + 1)
   }
 

@@ -137,6 +137,13 @@ test "signs that look alike don't all bracket a negative number, though they do 
   }
 }
 
+test "only some signs bracket a negative number that follows them, and fewer a fraction" {
+  for sign in "+-−×*·÷/^–±∓⋅➗\u{2044}\u{2215}\u{29f8}\u{ff0f}√%٪°".chars {
+    expect (sign, with_9_2_1("{sign}\{-b}").has('(')) == (sign, "+-−×*·÷/^".contains("{sign}"))
+    expect (sign, with_9_2_1("{sign}\{c/b}").has('(')) == (sign, sign is '/' | '^')
+  }
+}
+
 test "a typed number may follow ➗, but not ÷" {
   expect with_9_2_1(`{a} ➗ 3`) == "9 ➗ 3"
   expect with_9_2_1(`{a} ÷ 3`) fails Typo.unchecked_division

@@ -6,6 +6,8 @@ import ./exact { Exact }
 import ./formula { Formula }
 import ./fraction { Trouble }
 import ./parser
+import ./signs
+import ./spacing
 import ./template { Bound }
 
 // A division counts as its divisor to the power −1.
@@ -69,9 +71,9 @@ fn Line.new(text: Str, names: [Text]) -> Line {
       inner = input.eat_until(if char == '{' { '}' } else { ']' })
       _ = input.next()
       line.add_formula(inner, char == '[' and is_longer(inner, names), input.peek())
-    } else if is_superscript(char) {
-      exponent: Text = "^({char}{input.eat_chars_while(is_superscript)})"
-      for small in exponent.chars { line.add_typed(full_size(small)) }
+    } else if signs.is_superscript(char) {
+      exponent: Text = "^({char}{input.eat_chars_while(signs.is_superscript)})"
+      for small in exponent.chars { line.add_typed(signs.full_size(small)) }
     } else {
       line.add_typed(char)
     }
@@ -89,69 +91,24 @@ fn Line.add_formula(edit self, inner: Str, is_long: Bool, next: Char?) {
 }
 
 fn Line.add_typed(edit self, char: Char) {
-  if char == '^' {
+  kind = signs.kind_of(char)
+  if kind == :caret {
     @powers.push(@text.size)
     @text.add("^")
-  } else if is_division(char) {
+  } else if kind is some(:divide | :slash) {
     @divisions.push(@text.size)
-    @text.add(if char is '÷' | '➗' { ":" } else { "/" })
-  } else if is_times(char) {
+    @text.add(if kind == :divide { ":" } else { "/" })
+  } else if kind == :times {
     @text.add("*")
   } else if unicode.digit_value(char) is some(digit) {
     @text.add("{digit}")
-  } else if not is_filler(char) {
+  } else if not spacing.is_filler(char) {
     // A letter here isn't a blank's name, so it becomes a sign that no formula has.
     @text.push_char(if unicode.is_letter(char) { '?' } else { char })
   }
-}
-
-pub fn is_times(char: Char) -> Bool { char is '×' | '*' | '·' | '⋅' }
-
-pub fn is_division(char: Char) -> Bool {
-  char is '/' | '÷' | '➗' | '\u{2044}' | '\u{2215}' | '\u{29f8}' | '\u{ff0f}'
 }
 
 fn is_longer(text: Str, names: [Text]) -> Bool {
   parsed = parser.parse_formula(text, names) catch _ { return false }
   parsed.shape() is not :number
 }
-
-const superscripts: [Char] = [
-  '⁰', '¹', '²', '³', '⁴', '⁵', '⁶', '⁷', '⁸', '⁹', '⁺', '⁻', '⁽', '⁾', 'ⁿ', 'ˣ',
-]
-
-pub fn is_superscript(char: Char) -> Bool { superscripts.has(char) }
-
-fn full_size(char: Char) -> Char {
-  if superscripts.find(char) is some(index) { Char("0123456789+-()nx"[index]) } else { char }
-}
-
-pub fn starts_with_power(words: Str) -> Bool {
-  scan.new(words).peek() is some(first) and (first == '^' or is_superscript(first))
-}
-
-pub fn without_gaps(words: Str) -> Text { unicode.split_where(words, is_gap).join("") }
-
-pub fn is_gap(char: Char) -> Bool { char.is_space() or is_filler(char) }
-
-// What's between two values. Unless it's wide, they touch.
-pub type Gap = blank | point | wide
-
-// A line break keeps two values apart, and so does a full stop that has a space beside it.
-pub fn gap(words: Str) -> Gap {
-  var points = 0, has_space = false
-  for char in words.chars {
-    if char is '.' | '٫' {
-      points += 1
-    } else if char.is_space() and char != '\n' {
-      has_space = true
-    } else if not unicode.is_default_ignorable(char) {
-      return :wide
-    }
-  }
-
-  if points == 0 { :blank } else if points == 1 and not has_space { :point } else { :wide }
-}
-
-// These don't show, or only stretch a line of Arabic.
-pub fn is_filler(char: Char) -> Bool { unicode.is_default_ignorable(char) or char == 'ـ' }

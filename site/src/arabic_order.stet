@@ -3,7 +3,7 @@
 // all that's between two Latin letters for English.
 import unicode
 import ../../share/passage { Piece }
-import ../../share/prose
+import ../../share/signs
 import ../../share/typeset { Math }
 
 // Runs follow one another from right to left. `math` is a stacked fraction or an exponent.
@@ -119,5 +119,5 @@ fn is_latin(char: Char) -> Bool {
 
 // A power, a subscript or an accent.
 fn clings_to_a_letter(char: Char) -> Bool {
-  prose.is_superscript(char) or char is '₀'..='₎' | '\u{300}'..='\u{36f}'
+  signs.is_superscript(char) or char is '₀'..='₎' | '\u{300}'..='\u{36f}'
 }
