@@ -163,42 +163,43 @@ fn work_out(made: Recipe, numbers: [Bound], edit choices: List<Fraction>) fails 
     if not is_met { fail Flaw.unmet_condition(index) }
   }
 
-  check_passage(:wording, made.wording, numbers, made.notation)
+  check_values(:wording, made.wording, numbers, made.notation)
   for index, choice in made.choices {
     invariant choices.size == index and verdict.are_values(made, numbers, choices)
 
     choices.push(value_at(place_of_choice(index), choice, numbers))
   }
 
-  check_passage(:solution, made.solution, numbers, made.notation)
+  check_values(:solution, made.solution, numbers, made.notation)
   for row, feedback in made.feedback {
-    check_passage(:feedback(row), feedback, numbers, made.notation)
+    check_values(:feedback(row), feedback, numbers, made.notation)
   }
 
-  // These wait for the answer, which a lookalike is compared by, and come before the typed powers,
+  // This waits for the answer, which a lookalike is compared by, and comes before the typed powers,
   // which take each value for a number of its own.
-  check_apart(:wording, made.wording, numbers, made.notation)
-  check_apart(:solution, made.solution, numbers, made.notation)
-  for row, feedback in made.feedback {
-    check_apart(:feedback(row), feedback, numbers, made.notation)
-  }
-
-  prove verdict.keeps_values_apart(made, numbers)
+  check_apart(made, numbers)
   for (place, power) in made.typed_powers {
     power.check(numbers) catch trouble { fail Flaw.no_value(place, trouble) }
   }
 }
 
-fn check_passage(place: Place, text: Passage, numbers: [Bound], notation: Notation) {
+fn check_values(place: Place, text: Passage, numbers: [Bound], notation: Notation) {
   text.check(numbers) catch trouble {
     // A divisor of zero may only be the start of a number, as in 6 ÷ 0.5.
-    check_apart(place, text, numbers, notation)
+    if text.runs_together(numbers, notation) { fail Flaw.run_together(place) }
     fail Flaw.no_value(place, trouble)
   }
 }
 
-fn check_apart(place: Place, text: Passage, numbers: [Bound], notation: Notation) {
-  if text.runs_together(numbers, notation) { fail Flaw.run_together(place) }
+fn check_apart(made: Recipe, numbers: [Bound]) fails Flaw {
+  claim if succeeds { verdict.keeps_values_apart(made, numbers) }
+  claim if fails flaw { verdict.is_true_of(flaw, made, numbers) }
+
+  if made.wording.runs_together(numbers, made.notation) { fail Flaw.run_together(:wording) }
+  if made.solution.runs_together(numbers, made.notation) { fail Flaw.run_together(:solution) }
+  for row, feedback in made.feedback {
+    if feedback.runs_together(numbers, made.notation) { fail Flaw.run_together(:feedback(row)) }
+  }
 }
 
 fn value_at(place: Place, needed: Formula, numbers: [Bound]) -> Fraction {
