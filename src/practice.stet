@@ -191,7 +191,8 @@ pub fn add_round(
   id
 }
 
-// The time is read before the transaction, so that waiting for other saves can't make it late.
+// The time is read before the transaction, so the wait for that doesn't count. But this call can
+// itself be held up for seconds while an exercise is being published, which can make an answer late.
 export mutation answer(
   _user: User,
   round_id: Text,

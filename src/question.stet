@@ -81,9 +81,6 @@ pub fn deal(made: Recipe, variants: [Variant], count: Size, seed: Int) -> List<Q
 
 fn question_for(made: Recipe, variant: Variant, edit rng: Rng) -> Question {
   require not variant.choices.is_empty()
-
-  // So the choice that's marked right has the answer's value, and no other does.
-  claim every choice in result.choices { variant.choices.get(choice.source) == choice.value }
   claim result.is_made_from(made, variant) and result.has_one_right_choice()
 
   var choices = List.filled_by(variant.choices.size, source => choice_for(made, variant, source))

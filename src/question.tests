@@ -82,7 +82,8 @@ fn printed(source: Template) -> List<Text> {
   })
 }
 
-// These were recorded before choices could be rounded. A worksheet's number is its seed.
+// These were recorded before choices could be rounded. Worksheets are dealt in this way too, so a
+// seed has to go on giving the same questions.
 test "an exercise that doesn't round deals the questions that it always has" {
   expect examples.all.map(it => checker.usable_set(it).size) == [161, 406, 117, 87]
   expect printed(examples.linear_equation) == [
