@@ -47,6 +47,7 @@ test "a set that has keys of its own keeps its questions, their choices and the 
       "What is 19 + 12? 30 31 41 228",
     ]
 
+    expect tarek.post_call(Server.worksheet.sheet(id, 2, 5)).contains(`"has_own_key":true`)
     expect key_of(tarek, id, 2, 5) == "DABBA"
     expect printout(tarek, id, 2, 5) == [
       "What is 18 + 19? 342 36 47 37",

@@ -1,5 +1,6 @@
 // Published questions on paper, for a tutor to hand out.
 import calls
+import json { Json }
 import sha256
 import server/backend { User }
 import ../share/passage { Piece }
@@ -19,8 +20,11 @@ pub data Sheet {
   revision: Int,
   language: Language,
   questions: List<Printed>,
-  has_own_key: Bool,
+  has_own_keys: Bool,
 }
+
+// Replies keep the name that pages already read.
+pub Sheet is Json { has_own_keys as "has_own_key" }
 
 // A revision always gives the same sheet for the same number and size, so a lost key can be printed
 // again.
@@ -41,7 +45,7 @@ export query sheet(user: User, db: State, id: Text, number: SheetNumber, size: S
     revision: edition.revision,
     language,
     questions,
-    has_own_key: edition.has_own_keys,
+    has_own_keys: edition.has_own_keys,
   }
 }
 

@@ -39,7 +39,7 @@ view WorksheetScreen(
       <Icon name={icons.printer}/>{say(:print)}
     </button>
   </div>
-  if not @sheet.has_own_key { <p class="shared-key alert warning">{say(:shared_key)}</p> }
+  if not @sheet.has_own_keys { <p class="shared-key alert warning">{say(:shared_key)}</p> }
 
   <InLanguage language={@sheet.language} class="leaf card">
     <hgroup><h1>{@sheet.title}</h1><SheetName sheet={@sheet} number={number}/></hgroup>
