@@ -62,14 +62,14 @@ fn enclosed(edit input: Scanner, opener: Str, closer: Str, names: [Text]) -> For
   parser.parse_formula(inner, names)
 }
 
-// The usual division signs may come before a letter, as in km/h, or before a value in braces, which
+// A strict division sign may come before a letter, as in km/h, or before a value in braces, which
 // is then checked. Anything else could show a division by zero that no formula has.
 fn ends_in_division(words: Str) -> Bool fails Typo {
   claim if succeeds and awaits_divisor(words) { result }
 
   var is_dividing = false, has_bracket = false
   for char in words.chars {
-    if signs.sign_for(char)?.needs_checked_divisor == true {
+    if signs.sign_for(char)?.is_strict == true {
       is_dividing = true
     } else if unicode.is_letter(char) {
       (is_dividing, has_bracket) = (false, false)
