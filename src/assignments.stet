@@ -1,11 +1,12 @@
-// A member's side of homework: what's left to do, and starting it.
+// A member's assignments, which are the homework that they have left to do, and starting one.
+// homework.stet has the tutor's side.
 import calls
 import server/backend { After, Now, Tx, User }
 import ./access
 import ./homework { Listed }
 import ./practice
 import ./progress
-import ./state { Assignment, State }
+import ./state { HomeworkNote, State }
 
 // `answered` is none until it's started.
 pub data ToDo { homework: Listed, class_name: Text, answered: Int?, is_overdue: Bool }
@@ -47,7 +48,7 @@ Start is backend.Change {
     edition = db.set_editions.get((assigned.exercise_id, assigned.revision))
       else panic("a set is kept while it has homework that can be started")
     if edition.revision != assigned.revision { panic("a set is kept under its own revision") }
-    assignment = Assignment {
+    note = HomeworkNote {
       homework_id: @id,
       class_id: assigned.class_id,
       class_name: class.name,
@@ -62,7 +63,7 @@ Start is backend.Change {
       edition,
       assigned.size,
       @seed,
-      assignment,
+      note,
     )
     db.homework_rounds.insert((@id, user.id), round_id)
     round_id

@@ -126,16 +126,18 @@ test "only a member starts homework, and a round can be finished whatever happen
 // What a student's history calls the class of their only round, and what that round calls it.
 fn class_names(student: TestClient) -> (Text?, Text?) {
   [score] = student.send(Server.progress.history()) else panic("they have one round")
-  (score.class_name, student.send(Server.practice.round(score.id)).assignment?.class_name)
+  (score.class_name, student.send(Server.practice.round(score.id)).homework?.class_name)
 }
 
 test "a member is told their class's current name, and anyone who has left the one they began with" {
   play(() => {
     (tarek, salma) = (tutor(), joined("salma"))
     (class_id, _, id) = set_up(tarek, editor(), [salma])
-    _ = work_on(salma, id, [])
+    round_id = work_on(salma, id, [])
     _ = tarek.send(Server.classes.rename(class_id, calls.Edit.of("Prep 1", "Prep 1A")))
     expect class_names(salma) == ("Prep 1A", "Prep 1A")
+    expect salma.post_call(Server.practice.round(round_id)).text_at("assignment.class_name")
+      == "Prep 1A"
 
     salma.send(Server.membership.leave(class_id))
     expect class_names(salma) == ("Prep 1", "Prep 1")

@@ -1,5 +1,6 @@
 // A student's round: starting it, seeing its questions, and answering them.
 import calls
+import json { Json }
 import server/backend { After, Tx, User }
 import server/private_rows { Private }
 import ../share/marks { Marking, ShownQuestion }
@@ -7,7 +8,7 @@ import ../share/recipe
 import ../share/template { Language }
 import ./access
 import ./question { Question, the_answer }
-import ./state { Answer, Assignment, Edition, QuestionKey, Round, State, inside }
+import ./state { Answer, HomeworkNote, Edition, QuestionKey, Round, State, inside }
 
 const round_size = 10
 
@@ -17,16 +18,19 @@ const rounds_a_day = 100
 // What has become of a round's exercise since it was dealt.
 pub type Since = unchanged | revised | withdrawn
 
-pub data ShownAssignment { class_name: Text, due: Moment }
+pub data ShownHomework { class_name: Text, due: Moment }
 
 pub data ShownRound {
   exercise_id: Text,
   title: Text,
   language: Language,
   since: Since,
-  assignment: ShownAssignment?,
+  homework: ShownHomework?,
   questions: List<ShownQuestion>,
 }
+
+// Replies keep the name that pages already read.
+pub ShownRound is Json { homework as "assignment" }
 
 export query round(user: User, db: State, id: Text) -> ShownRound {
   claim succeeds
@@ -61,7 +65,7 @@ pub fn shown_round(
     title: saved.title,
     language: saved.language,
     since: since(db, saved),
-    assignment: assignment_of(db, student_id, saved),
+    homework: homework_of(db, student_id, saved),
     questions,
   }
 }
@@ -96,13 +100,13 @@ pub fn since(db: State, dealt: Round) -> Since {
 }
 
 // Someone who has left a class isn't told its later names.
-pub fn assignment_of(db: State, student_id: Str, dealt: Round) -> ShownAssignment? {
-  Assignment { class_id, class_name, due, .. } = try dealt.assignment
+pub fn homework_of(db: State, student_id: Str, dealt: Round) -> ShownHomework? {
+  HomeworkNote { class_id, class_name, due, .. } = try dealt.homework
   if db.memberships.has((class_id, student_id)) and db.classes.get(class_id) is some(class) {
-    return ShownAssignment { class_name: class.name, due }
+    return ShownHomework { class_name: class.name, due }
   }
 
-  ShownAssignment { class_name, due }
+  ShownHomework { class_name, due }
 }
 
 pub fn shown(dealt: Question, given: Answer?) -> ShownQuestion {
@@ -140,7 +144,7 @@ Deal is backend.Change {
     edition = db.editions.get(@exercise_id)
       else fail calls.not_found("This exercise is no longer published.")
     recent = access.own_rounds(db, user).count(((_, earlier)) => {
-      earlier.assignment is none and tx.now - earlier.started_at < 24h
+      earlier.homework is none and tx.now - earlier.started_at < 24h
     })
 
     if recent >= rounds_a_day {
@@ -160,7 +164,7 @@ pub fn add_round(
   edition: Edition,
   size: Size,
   seed: Int,
-  assignment: Assignment?,
+  homework: HomeworkNote?,
 ) -> Text {
   (id, questions) = (tx.new_id(), question.deal(edition.recipe(), edition.variants, size, seed))
   db.rounds.insert((user.id, id), Private(user.id, Round {
@@ -171,7 +175,7 @@ pub fn add_round(
     language: edition.template.language,
     size: questions.size,
     started_at: tx.now,
-    assignment,
+    homework,
   }))
 
   for position, dealt in questions {
@@ -192,7 +196,8 @@ pub fn add_round(
 }
 
 // The time is read before the transaction, so the wait for that doesn't count. But this call can
-// itself be held up for seconds while an exercise is being published, which can make an answer late.
+// itself be held up for seconds while an exercise is being published, which can make an answer
+// late.
 export mutation answer(
   _user: User,
   round_id: Text,
@@ -240,20 +245,20 @@ pub fn save_answer(
   }
 
   // It's late just when it's for homework, and came after the due time.
-  spec due = inside((old db).rounds.row((user.id, round_id)))?.assignment?.due
+  spec due = inside((old db).rounds.row((user.id, round_id)))?.homework?.due
   claim if succeeds {
     inside(db.answers.row((round_id, position)))?.is_late
       == (due is some(time) and time < received_at)
   }
 
-  Round { exercise_id, revision, assignment, .. } = access.own_round(db, user, round_id)
+  Round { exercise_id, revision, homework, .. } = access.own_round(db, user, round_id)
   dealt = access.own_question(db, user, round_id, position)
   choice = dealt.choices.get(picked) else fail calls.invalid("That isn't one of the choices.")
   if db.answers.has((round_id, position)) {
     fail calls.invalid("You've already answered that question, and your first answer stands.")
   }
 
-  is_late = assignment is some(it) and received_at > it.due
+  is_late = homework is some(it) and received_at > it.due
   given = Answer { picked, source: choice.source, exercise_id, revision, is_late }
   db.answers.insert((round_id, position), Private(user.id, given))
 }

@@ -122,7 +122,7 @@ test "an answer that arrives exactly at the due time is on time, and any later o
     language: :english,
     size: 2,
     started_at: Moment.epoch(),
-    assignment: Assignment { homework_id: "sums", class_id: "prep", class_name: "Prep 1", due },
+    homework: HomeworkNote { homework_id: "sums", class_id: "prep", class_name: "Prep 1", due },
   }
 
   var db = State {}

@@ -69,7 +69,7 @@ pub fn score(db: State, user: User, id: Str, round: Round) -> RoundScore {
 
   Round { exercise_id, title, topic, started_at, size, .. } = round
   is_current = practice.since(db, round) is :unchanged
-  class_name = practice.assignment_of(db, user.id, round).map(it => it.class_name)
+  class_name = practice.homework_of(db, user.id, round).map(it => it.class_name)
   RoundScore {
     id,
     exercise_id,

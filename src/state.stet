@@ -60,9 +60,9 @@ pub fn Edition.recipe(self) -> Recipe {
 }
 
 // What a round keeps of the homework that it's for, since that may be cancelled.
-pub data Assignment { homework_id: Text, class_id: Text, class_name: Text, due: Moment }
+pub data HomeworkNote { homework_id: Text, class_id: Text, class_name: Text, due: Moment }
 
-// A student's turn at one exercise. It's practice if it has no assignment.
+// A student's turn at one exercise. It's practice if it has no `homework`.
 pub data Round {
   exercise_id: Text,
   revision: Int,
@@ -71,8 +71,13 @@ pub data Round {
   language: Language,
   size: Size,
   started_at: Moment,
-  assignment: Assignment? = none,
+  homework: HomeworkNote? = none,
 }
+
+pub Round is store.Row { homework as "assignment" }
+
+// A student's id, and the id of one of their rounds.
+pub type RoundKey = (Text, Text)
 
 // A round's id, and a question's position in it.
 pub type QuestionKey = (Text, Int)
@@ -137,6 +142,9 @@ pub data Homework {
   is_withdrawn: Bool = false,
 }
 
+// A homework's id, and the id of a student who has started it.
+pub type WorkKey = (Text, Text)
+
 // An exercise's id, and one of its revisions.
 pub type EditionKey = (Text, Int)
 
@@ -166,8 +174,8 @@ pub type State {
   pub exercises: store.Table<Text, Exercise, store.InMemory, ExerciseIndexes> = store.Table(),
   pub editions: store.Table<Text, Edition> = store.Table(),  // by exercise id
 
-  // These belong to their student. A round's key is the student's id and its own.
-  pub rounds: store.Table<(Text, Text), Private<Round>> = store.Table(),
+  // These belong to their student.
+  pub rounds: store.Table<RoundKey, Private<Round>> = store.Table(),
   pub questions: store.Table<QuestionKey, Private<Question>> = store.Table(),
   pub answers: store.Table<QuestionKey, Private<Answer>, store.InMemory, AnswerIndexes> =
     store.Table(),
@@ -180,8 +188,8 @@ pub type State {
   // What homework is dealt from, since a newer revision takes the place of the one in `editions`.
   pub set_editions: store.Table<EditionKey, Edition> = store.Table(),
 
-  // The id of each round that's for homework, by that homework's id and the student's.
-  pub homework_rounds: store.Table<(Text, Text), Text> = store.Table(),
+  // The id of each round that's for homework.
+  pub homework_rounds: store.Table<WorkKey, Text> = store.Table(),
 }
 
 pub State is store.Tables
@@ -205,9 +213,10 @@ pub proof fn a_new_state_has_true_marks() { claim State {}.has_true_marks() }
 // Each homework round is the one that `homework_rounds` has for its homework and its student, so no
 // student has two.
 pub spec fn State.has_one_round_each(self) -> Bool {
-  every key: (Text, Text) {
-    if inside(@rounds.row(key))?.assignment is some(assignment) {
-      @homework_rounds.row((assignment.homework_id, key.0)) == key.1
+  every key: RoundKey {
+    (student_id, round_id) = key
+    if inside(@rounds.row(key))?.homework is some(note) {
+      @homework_rounds.row((note.homework_id, student_id)) == round_id
     }
   }
 }
@@ -265,7 +274,7 @@ pub State is saved_state.Stored {
     of_published = rounds.all_changes(before.rounds, (_, _, now) => {
       stored = now else return true
       stored.read(private_rows.read_as(stored.owner)) is some(round)
-        and (round.assignment is not none
+        and (round.homework is not none
           or before.editions.read(round.exercise_id, edition => edition.revision) == round.revision)
     })
 
@@ -285,10 +294,11 @@ pub State is saved_state.Stored {
 
     // A tutor can read whatever round one of these rows names.
     only_homework = homework_rounds.all_changes(before.homework_rounds, (key, was, now) => {
-      (none, some(id)) = (was, now) else return false
-      rounds.get((key.1, id)) is some(stored)
-        and stored.read(private_rows.read_as(key.1)) is some(round)
-        and round.assignment?.homework_id == key.0
+      (homework_id, student_id) = key
+      (none, some(round_id)) = (was, now) else return false
+      rounds.get((student_id, round_id)) is some(stored)
+        and stored.read(private_rows.read_as(student_id)) is some(round)
+        and round.homework?.homework_id == homework_id
     })
 
     kept_only_homework = tx.keeps_rule(

@@ -268,17 +268,17 @@ test "what homework is dealt from is a copy of what was published" {
   }
 }
 
-const for_sums = Assignment {
+const for_sums = HomeworkNote {
   homework_id: "sums",
   class_id: "prep",
   class_name: "Prep 1",
   due: sums_homework.due,
 }
 
-fn sums_round(revision: Int = 1, assignment: Assignment = for_sums) -> Round {
+fn sums_round(revision: Int = 1, homework: HomeworkNote = for_sums) -> Round {
   Template { title, topic, language, .. } = sharing
   (exercise_id, started_at) = (Text("older"), Moment.epoch())
-  Round { exercise_id, revision, title, topic, language, size: 2, started_at, assignment }
+  Round { exercise_id, revision, title, topic, language, size: 2, started_at, homework }
 }
 
 fn may_do(
@@ -297,7 +297,10 @@ test "a member has one round for a homework, of the revision that was set" {
   expect may_do("salma", sums_round()) and not may_do("omar", sums_round())
   expect not may_do("salma", sums_round(), is_handed_in: false)
   expect not may_do("salma", Round { ..sums_round(), exercise_id: "bread" })
-  expect not may_do("salma", sums_round(1, Assignment { ..for_sums, due: sums_homework.due + 1h }))
+  expect not may_do("salma", sums_round(1, HomeworkNote {
+    ..for_sums,
+    due: sums_homework.due + 1h,
+  }))
 
   var (revised, withdrawn, started) = (sample_state(), sample_state(), sample_state())
   revised.editions.put("older", Edition { ..good_edition(), revision: 2 })

@@ -4,7 +4,7 @@ import server/saved_state { Tx }
 import ../share/checker
 import ./roles { Role }
 import ./state {
-  Class, Edition, Exercise, Homework, QuestionKey, Round, State, inside, max_members,
+  Class, Edition, Exercise, Homework, QuestionKey, Round, RoundKey, State, inside, max_members,
 }
 
 pub fn for_writing(before: State, after: State, edit tx: Tx) {
@@ -161,16 +161,17 @@ pub fn for_homework(before: State, after: State, edit tx: Tx) {
 }
 
 // `key` is a new round's.
-pub fn is_started_as_set(before: State, after: State, key: (Text, Text), round: Round) -> Bool {
-  assignment = round.assignment else return true
-  before.homework.get(assignment.homework_id) is some(assigned)
+pub fn is_started_as_set(before: State, after: State, key: RoundKey, round: Round) -> Bool {
+  (student_id, round_id) = key
+  note = round.homework else return true
+  before.homework.get(note.homework_id) is some(assigned)
     and not assigned.is_withdrawn
-    and before.memberships.has((assigned.class_id, key.0))
+    and before.memberships.has((assigned.class_id, student_id))
     and round.exercise_id == assigned.exercise_id
     and round.revision == assigned.revision
-    and assignment.due == assigned.due
-    and not before.homework_rounds.has((assignment.homework_id, key.0))
-    and after.homework_rounds.get((assignment.homework_id, key.0)) == key.1
+    and note.due == assigned.due
+    and not before.homework_rounds.has((note.homework_id, student_id))
+    and after.homework_rounds.get((note.homework_id, student_id)) == round_id
 }
 
 fn is_run_by(class: Class?, user_id: Str, rank: Int) -> Bool {
@@ -187,15 +188,16 @@ pub spec fn deals_what_is_published(before: State, after: State) -> Bool {
 // For homework, that's the copy of the round's revision.
 spec fn is_dealt_as_published(before: State, after: State, key: QuestionKey) -> Bool {
   stored = after.questions.row(key) else return true
-  before.rounds.row((stored.owner, key.0)) is none
-    and inside(after.rounds.row((stored.owner, key.0))) is some(round)
+  (round_id, _) = key
+  before.rounds.row((stored.owner, round_id)) is none
+    and inside(after.rounds.row((stored.owner, round_id))) is some(round)
     and inside(some(stored)) is some(dealt)
     and edition_for(before, round) is some(edition)
     and if edition.recipe() returns made { dealt.is_one_of(made, edition.variants) }
 }
 
 spec fn edition_for(db: State, round: Round) -> Edition? {
-  if round.assignment is none {
+  if round.homework is none {
     db.editions.row(round.exercise_id)
   } else {
     db.set_editions.row((round.exercise_id, round.revision))

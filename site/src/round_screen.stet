@@ -23,9 +23,9 @@ view RoundScreen(id: Text) at "/rounds/{id}" in Shell {
         <p class="place muted end">{say(:place(position + 1, @dealt.questions.size))}</p>
       }
     </header>
-    if @dealt.assignment is some(assignment) {
+    if @dealt.homework is some(homework) {
       <p class="facts muted">
-        <bdi>{assignment.class_name}</bdi><span>{labels.due(assignment.due)}</span>
+        <bdi>{homework.class_name}</bdi><span>{labels.due(homework.due)}</span>
       </p>
     }
     <div class="track" aria-hidden="true">
@@ -36,7 +36,7 @@ view RoundScreen(id: Text) at "/rounds/{id}" in Shell {
     match @dealt.since {
       :unchanged => {}
       :revised => <p class="alert">
-        {say(if @dealt.assignment is none { :revised } else { :revised_since_set })}
+        {say(if @dealt.homework is none { :revised } else { :revised_since_set })}
       </p>
       :withdrawn => <p class="alert">{say(:withdrawn)}</p>
     }
@@ -86,7 +86,7 @@ view Results(dealt: ShownRound) {
     <div class="row">
       if dealt.since is not :withdrawn {
         <button class="primary" on.click={await start_round(dealt.exercise_id)}>
-          {say(if dealt.assignment is none { :again } else { :practice })}
+          {say(if dealt.homework is none { :again } else { :practice })}
         </button>
       }
       <a class="button" href="/">{say(:other)}</a>
