@@ -4,9 +4,9 @@ import calls
 import server/backend { After, Now, Tx, User }
 import ./access
 import ./homework { Listed }
-import ./practice
 import ./progress
-import ./state { HomeworkNote, State }
+import ./rounds { Deal }
+import ./state { Homework, HomeworkNote, State }
 
 // `answered` is none until it's started.
 pub data ToDo { homework: Listed, class_name: Text, answered: Int?, is_overdue: Bool }
@@ -55,16 +55,9 @@ Start is backend.Change {
       due: assigned.due,
     }
 
-    round_id = practice.add_round(
-      user,
-      edit db,
-      edit tx,
-      assigned.exercise_id,
-      edition,
-      assigned.size,
-      @seed,
-      note,
-    )
+    Homework { exercise_id, size, .. } = assigned
+    deal = Deal { exercise_id, edition, size, seed: @seed, homework: note }
+    round_id = rounds.add(user, edit db, edit tx, deal)
     db.homework_rounds.insert((@id, user.id), round_id)
     round_id
   }

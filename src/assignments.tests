@@ -11,6 +11,7 @@ import ./helpers/samples { harder_tables, times_tables }
 import ./helpers/users { editor, in_cairo, joined, tutor }
 import ./main { play }
 import ./membership
+import ./practice
 
 with scenarios
 
@@ -31,10 +32,10 @@ test "each member has one round of their own, even if they start it twice at onc
     (salma, omar) = (joined("salma"), joined("omar"))
     (_, _, id) = set_up(tutor(), editor(), [salma, omar], 12)
     simulate(only: [], () => {
-      rounds = tasks.map_index(4, tab => [salma, omar][tab % 2].send(Server.assignments.start(id)))
-      expect rounds[0] == rounds[2] and rounds[1] == rounds[3]
+      ids = tasks.map_index(4, tab => [salma, omar][tab % 2].send(Server.assignments.start(id)))
+      expect ids[0] == ids[2] and ids[1] == ids[3]
       expect salma.send(Server.progress.history()).size == 1
-      (hers, his) = (factors(salma, rounds[0]), factors(omar, rounds[1]))
+      (hers, his) = (factors(salma, ids[0]), factors(omar, ids[1]))
       expect Set.of(hers).size == 12 and hers != his and hers.sorted() == his.sorted()
     })
   })

@@ -5,8 +5,9 @@ import ../share/marks { ShownQuestion }
 import ./access { HandedIn }
 import ./classes { Member }
 import ./homework { Listed }
-import ./practice { ShownRound }
+import ./practice
 import ./question { the_answer }
+import ./rounds { ShownRound }
 import ./state { State }
 import ./account
 
@@ -154,11 +155,11 @@ export query round(user: User, db: State, id: Text, member_id: Text) -> MembersR
     else fail calls.not_found("That round can't be found.")
   saved = work.round(db)
   questions = List.filled_by(saved.size, position => {
-    practice.shown(work.question(db, position), work.answer(db, position))
+    rounds.shown(work.question(db, position), work.answer(db, position))
   })
 
   MembersRound {
     name: account.name_of(db, member_id),
-    round: practice.shown_round(db, member_id, saved, questions),
+    round: rounds.shown_round(db, member_id, saved, questions),
   }
 }

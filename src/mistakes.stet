@@ -6,8 +6,8 @@ import ../share/template { Language }
 import ./access
 import ./classes { Member }
 import ./homework { Listed }
-import ./practice
 import ./question { Source, the_answer }
+import ./rounds
 import ./state { State }
 
 pub data Maker { member: Member, times: Int }
@@ -67,6 +67,6 @@ pub fn tallies(db: State, user: User, homework_id: Str, class_id: Str) -> List<T
 pub fn with_example(db: State, user: User, homework_id: Str, tally: Tally) -> Mistake {
   Tally { source, first, position, times, makers } = tally
   work = access.handed_in(db, user, homework_id, first) else panic("their answers were counted")
-  example = practice.shown(work.question(db, position), work.answer(db, position))
+  example = rounds.shown(work.question(db, position), work.answer(db, position))
   Mistake { source, times, makers, example, language: work.round(db).language }
 }

@@ -10,6 +10,7 @@ import ./helpers/users { editor, joined, signed_in, tutor }
 import ./main { play }
 import ./markbook
 import ./membership
+import ./practice
 
 with scenarios
 

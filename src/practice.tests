@@ -4,7 +4,7 @@ import ../share/passage { plain }
 import ./exercises
 import ./helpers/answering { pick, question_at }
 import ./helpers/publishing { latest, published, republish, submitted }
-import ./helpers/samples { sharing_question, single, swapped }
+import ./helpers/samples { single, swapped }
 import ./helpers/users { editor, joined, signed_in, tutor }
 import ./main { play }
 import ./review
@@ -110,27 +110,4 @@ test "a student can start 100 rounds in a day" {
     wait(24h)
     _ = salma.send(Server.practice.start(id))
   })
-}
-
-test "an answer that arrives exactly at the due time is on time, and any later one is late" {
-  (salma, due) = (backend.fake_user("salma"), Moment.epoch() + 24h)
-  started = Round {
-    exercise_id: "bread",
-    revision: 1,
-    title: "Sharing bread",
-    topic: :arithmetic,
-    language: :english,
-    size: 2,
-    started_at: Moment.epoch(),
-    homework: HomeworkNote { homework_id: "sums", class_id: "prep", class_name: "Prep 1", due },
-  }
-
-  var db = State {}
-  db.rounds.insert(("salma", "round"), Private("salma", started))
-  for position, received_at in [due, due + 1ms] {
-    db.questions.insert(("round", position), Private("salma", sharing_question(position)))
-    save_answer(salma, edit db, "round", position, 0, received_at)
-  }
-
-  expect round(salma, db, "round").questions.map(it => it.marking?.is_late) == [false, true]
 }

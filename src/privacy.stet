@@ -18,6 +18,7 @@ import ./progress
 import ./question { Question }
 import ./review
 import ./roles { Role }
+import ./rounds
 import ./state { QuestionKey, State, inside }
 import ./worksheet { SheetNumber, SheetSize }
 
@@ -45,7 +46,7 @@ pub type Query =
 type Reply =
   | profile(account.Profile)
   | offers(List<catalog.Offer>)
-  | round(practice.ShownRound)
+  | round(rounds.ShownRound)
   | history(List<progress.RoundScore>)
   | listing(List<exercises.Listed>)
   | details(exercises.Details)
@@ -137,10 +138,10 @@ pub fn no_other_answer_tells_it(
   var one = copy db, changed = with_lookalike(db, user, key, other) else return proof_only(true)
 
   // allow(lost-edit): This is a dry run.
-  first = outcome(() => practice.save_answer(user, edit one, sent.0, sent.1, picked, at))
+  first = outcome(() => rounds.save_answer(user, edit one, sent.0, sent.1, picked, at))
 
   // allow(lost-edit): So is this.
-  second = outcome(() => practice.save_answer(user, edit changed, sent.0, sent.1, picked, at))
+  second = outcome(() => rounds.save_answer(user, edit changed, sent.0, sent.1, picked, at))
   if one.answers.has(key) {
     return proof_only(sent == key and first is :replied(_) and second is :replied(_))
   }

@@ -6,6 +6,7 @@ import ../share/template { Topic }
 import ./access
 import ./practice
 import ./question { the_answer }
+import ./rounds
 import ./state { Round, State, inside }
 
 pub data RoundScore {
@@ -68,8 +69,8 @@ pub fn score(db: State, user: User, id: Str, round: Round) -> RoundScore {
   }
 
   Round { exercise_id, title, topic, started_at, size, .. } = round
-  is_current = practice.since(db, round) is :unchanged
-  class_name = practice.homework_of(db, user.id, round).map(it => it.class_name)
+  is_current = rounds.since(db, round) is :unchanged
+  class_name = rounds.homework_of(db, user.id, round).map(it => it.class_name)
   RoundScore {
     id,
     exercise_id,

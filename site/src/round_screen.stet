@@ -2,7 +2,8 @@
 import icons { Icon }
 import messages
 import ../../share/marks { ShownQuestion }
-import ../../src/practice { ShownRound }
+import ../../src/practice
+import ../../src/rounds { ShownRound }
 import ./catalog_screen { start_round }
 import ./choice_row { Verdict }
 import ./labels

@@ -80,7 +80,7 @@ pub fn after_the_weekend() -> Prep {
   omars_round = work_on(omar, homework_id, [:one_short])
   picked = choice_for(omar, omars_round, 1, :right)
 
-  // A request takes a moment to arrive. practice.tests has one that does so on the dot.
+  // A request takes a moment to arrive. rounds.tests has one that does so on the dot.
   wait_until(due - 10ms)
   omar.send(Server.practice.answer(omars_round, 1, picked))
   wait(18h)
