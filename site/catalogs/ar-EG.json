@@ -171,35 +171,24 @@
   "site/src/exercise_table.Say.exercise: Exercise": "التمرين",
   "site/src/exercise_table.Say.status: Status": "الوضع",
   "site/src/exercise_table.Say.students_get: Students get": "المتاح للطلاب",
-  "site/src/exercise_table.Say.topic: Topic": "الموضوع",
   "site/src/exercises_screen.Say.add: New exercise": "تمرين جديد",
   "site/src/exercises_screen.Say.nothing_yet: You haven't written an exercise yet. There are examples to start from.": "لم تكتب تمرينًا بعد. هناك أمثلة يمكنك البدء منها.",
   "site/src/exercises_screen.Say.subtitle: Write a question once, with blanks, and get every good version of it.": "اكتب السؤال مرة واحدة بفراغات، واحصل على كل صوره الصالحة.",
   "site/src/exercises_screen.Say.title: My exercises": "تماريني",
-  "site/src/explain.Say.answer: Answer": "الإجابة",
   "site/src/explain.Say.backward_range: Its first number is above its last.": "عدده الأول أكبر من عدده الأخير.",
   "site/src/explain.Say.bad_name: Name it with letters only.": "سمّه بالحروف فقط.",
   "site/src/explain.Say.bad_number: “{digits}” can't be used. A number can have nine digits, with up to three after the point.": "لا يمكن استخدام «{digits}». للعدد تسعة أرقام على الأكثر، منها حتى ثلاثة بعد العلامة العشرية.",
-  "site/src/explain.Say.blank: Blank {number, number}": "الفراغ {number, number}",
-  "site/src/explain.Say.blanks: Blanks": "الفراغات",
-  "site/src/explain.Say.conditions: Conditions": "الشروط",
   "site/src/explain.Say.empty: A formula is needed here.": "اكتب صيغة هنا.",
-  "site/src/explain.Say.feedback: Feedback {number, number}": "التعليق {number, number}",
   "site/src/explain.Say.missing: This still has to be filled in.": "لم يُكتب هذا بعد.",
   "site/src/explain.Say.missing_operator: A sign is missing. To multiply, write 2 * a.": "هناك علامة ناقصة. للضرب اكتب ٢ × أ.",
-  "site/src/explain.Say.mistake: Wrong choice {number, number}": "الاختيار الخاطئ {number, number}",
-  "site/src/explain.Say.mistakes: Wrong choices": "الاختيارات الخاطئة",
   "site/src/explain.Say.repeated_name: Another blank has that name.": "هناك فراغ آخر بهذا الاسم.",
-  "site/src/explain.Say.solution: Worked solution": "خطوات الحل",
   "site/src/explain.Say.too_complex: The formula has too many steps.": "خطوات الصيغة أكثر من المسموح.",
   "site/src/explain.Say.too_many_combinations: These make over {limit, number} combinations. Narrow a range.": "ينتج عن هذا أكثر من {limit, number} حالة. ضيّق مدى أحد الفراغات.",
   "site/src/explain.Say.unchecked_division: Put this division in square brackets, or what it divides by in braces, so that it can be checked for zero.": "ضع هذه القسمة بين قوسين مربعين، أو المقسوم عليه بين قوسي مجموعة، للتأكد من أنه ليس صفرًا.",
   "site/src/explain.Say.unclosed: A “{sign}” is never closed.": "القوس «{sign}» لم يُغلق.",
   "site/src/explain.Say.unexpected: “{sign}” doesn't belong there.": "«{sign}» في غير موضعه.",
   "site/src/explain.Say.unfinished: The formula stops too soon.": "الصيغة غير مكتملة.",
-  "site/src/explain.Say.unit: Unit": "الوحدة",
   "site/src/explain.Say.unknown_name: There's no blank called “{blank}”.": "لا يوجد فراغ اسمه «{blank}».",
-  "site/src/explain.Say.wording: Wording": "نص السؤال",
   "site/src/flaws.Say.ambiguous: Reads the same as one with a different answer": "نصه يطابق سؤالًا له إجابة مختلفة",
   "site/src/flaws.Say.bad_power: {place} has 0^0, or an exponent that isn't whole": "صفر أس صفر، أو أس كسري، في {place}",
   "site/src/flaws.Say.divides_by_zero: {place} divides by zero": "قسمة على صفر في {place}",
@@ -229,15 +218,29 @@
   "site/src/homework_screens.Say.place: Question {number, number} of {total, number}": "السؤال {number, number} من {total, number}",
   "site/src/homework_screens.Say.times: {count, plural, one {once} =2 {twice} other {# times}}": "{count, plural, one {مرة واحدة} two {مرتين} few {# مرات} many {# مرة} other {# مرة}}",
   "site/src/labels.Say.allow_zero: Allow zero in the question": "السماح بالصفر في السؤال",
+  "site/src/labels.Say.answer: Answer": "الإجابة",
+  "site/src/labels.Say.blank: Blank {number, number}": "الفراغ {number, number}",
+  "site/src/labels.Say.blanks: Blanks": "الفراغات",
+  "site/src/labels.Say.conditions: Conditions": "الشروط",
   "site/src/labels.Say.due: Due {time}": "موعد التسليم {time}",
+  "site/src/labels.Say.every_choice: Every choice has to be": "نوع كل اختيار",
+  "site/src/labels.Say.feedback: Feedback {number, number}": "التعليق {number, number}",
+  "site/src/labels.Say.mistake: Wrong choice {number, number}": "الاختيار الخاطئ {number, number}",
+  "site/src/labels.Say.mistakes: Wrong choices": "الاختيارات الخاطئة",
   "site/src/labels.Say.negatives: {allowed, select, true {Choices may be negative} other {No choice is negative}}": "{allowed, select, true {يُسمح بالاختيارات السالبة} other {لا اختيارات سالبة}}",
   "site/src/labels.Say.questions: {count, plural, one {# question} other {# questions}}": "{count, plural, zero {لا أسئلة} one {سؤال واحد} two {سؤالان} few {# أسئلة} many {# سؤالًا} other {# سؤال}}",
   "site/src/labels.Say.role: {role, select, student {Student} tutor {Tutor} editor {Editor} other {Admin}}": "{role, select, student {طالب} tutor {معلم} editor {محرر} other {مدير}}",
   "site/src/labels.Say.rounded: Rounded to {places, plural, one {# decimal place} other {# decimal places}}": "مقرَّب إلى {places, plural, zero {أقرب عدد صحيح} one {رقم عشري واحد} two {رقمين عشريين} few {# أرقام عشرية} many {# رقمًا عشريًا} other {# رقم عشري}}",
+  "site/src/labels.Say.solution: Worked solution": "خطوات الحل",
   "site/src/labels.Say.status: {status, select, draft {Draft} submitted {In review} returned {Sent back} other {Published}}": "{status, select, draft {مسودة} submitted {قيد المراجعة} returned {أُعيد للمعلم} other {منشور}}",
   "site/src/labels.Say.style: {style, select, fraction {A fraction or a whole number} decimal {A decimal of up to three places} other {A whole number}}": "{style, select, fraction {كسر أو عدد صحيح} decimal {عدد عشري حتى ثلاثة أرقام عشرية} other {عدد صحيح}}",
+  "site/src/labels.Say.title_field: Title": "العنوان",
   "site/src/labels.Say.topic: {topic, select, arithmetic {Arithmetic} fractions {Fractions} percentages {Percentages} algebra {Algebra} geometry {Geometry} other {Statistics}}": "{topic, select, arithmetic {الحساب} fractions {الكسور} percentages {النسبة المئوية} algebra {الجبر} geometry {الهندسة} other {الإحصاء}}",
+  "site/src/labels.Say.topic_field: Topic": "الموضوع",
+  "site/src/labels.Say.unit: Unit": "الوحدة",
   "site/src/labels.Say.withdrawn: An editor has withdrawn this exercise, so nobody can start it, and it's left out of the totals.": "أوقف أحد المحررين نشر هذا التمرين، فلا يمكن لأحد بدؤه، ولا يُحسب في المجموع.",
+  "site/src/labels.Say.wording: Wording": "نص السؤال",
+  "site/src/labels.Say.written_in: Written in": "لغة التمرين",
   "site/src/layout.Say.account: Your account": "حسابك",
   "site/src/layout.Say.brand: Masael": "مسائل",
   "site/src/layout.Say.classes: Classes": "الفصول",
@@ -287,7 +290,6 @@
   "site/src/progress_screen.Say.started: Started": "وقت البدء",
   "site/src/progress_screen.Say.subtitle: Only you can see this. A class's tutor sees just its homework.": "لا يرى هذه الصفحة غيرك. ولا يرى معلم الفصل إلا واجبات فصله.",
   "site/src/progress_screen.Say.title: My progress": "تقدّمي",
-  "site/src/progress_screen.Say.topic: Topic": "الموضوع",
   "site/src/publication.Say.changes: What revision {revision, number} changes": "ما الذي يغيّره الإصدار {revision, number}",
   "site/src/publication.Say.on_offer: Students get {count, plural, one {# question} other {# questions}} from revision {revision, number}.": "المتاح للطلاب {count, plural, zero {لا شيء} one {سؤال واحد} two {سؤالان} few {# أسئلة} many {# سؤالًا} other {# سؤال}} من الإصدار {revision, number}.",
   "site/src/publication.Say.published_by: Published by {editor} on {day}": "نُشر في {day} باعتماد {editor}",
@@ -354,7 +356,6 @@
   "site/src/template_fields.Say.answer_hint: Use + - * ^ and brackets. A slash makes a fraction, and ÷ or a colon divides.": "استخدم + - × ^ والأقواس. الشرطة المائلة تكتب كسرًا، والعلامة ÷ للقسمة.",
   "site/src/template_fields.Say.blanks_hint: Each takes every whole number in its range.": "يأخذ كل فراغ جميع الأعداد الصحيحة في مداه.",
   "site/src/template_fields.Say.conditions_hint: Optional. Keeps only some combinations, as in: a > b, b != 1": "اختياري. يُبقي بعض الحالات فقط، مثل: أ > ب، ب != ١",
-  "site/src/template_fields.Say.every_choice: Every choice has to be": "نوع كل اختيار",
   "site/src/template_fields.Say.from_word: from": "من",
   "site/src/template_fields.Say.high_of: {blank} to": "{blank} إلى",
   "site/src/template_fields.Say.low_of: {blank} from": "{blank} من",
@@ -363,15 +364,9 @@
   "site/src/template_fields.Say.solution_hint: Optional. Students see it after they answer. It takes braces and brackets too.": "اختياري. يراها الطالب بعد أن يجيب، وتُستخدم فيها الأقواس كما في نص السؤال.",
   "site/src/template_fields.Say.the_answer: The answer": "الإجابة الصحيحة",
   "site/src/template_fields.Say.the_question: The question": "السؤال",
-  "site/src/template_fields.Say.title: Title": "العنوان",
   "site/src/template_fields.Say.to_word: to": "إلى",
-  "site/src/template_fields.Say.topic: Topic": "الموضوع",
-  "site/src/template_fields.Say.unit: Unit": "الوحدة",
   "site/src/template_fields.Say.wording_hint: Braces show a value, as in '{a}' or '{a * b}'. Square brackets write a formula out with its numbers, as in [a/b + 1]. In an Arabic exercise, 10:12 runs from left to right as a time does, so a ratio needs spaces around its colon to read from the right.": "قوسا المجموعة يعرضان قيمة، مثل '{أ}' أو '{أ × ب}'. والقوسان المربعان يعرضان الصيغة بأعدادها، مثل [أ/ب + ١]. وفي التمرين العربي يُعرض ١٠:١٢ من اليسار إلى اليمين مثل الوقت، فضع مسافة قبل نقطتي النسبة وبعدهما لتُقرأ من اليمين.",
-  "site/src/template_fields.Say.written_in: Written in": "لغة التمرين",
   "site/src/template_sheet.Say.setting: {is_on, select, true {Yes} other {No}}": "{is_on, select, true {نعم} other {لا}}",
-  "site/src/template_sheet.Say.title: Title": "العنوان",
-  "site/src/template_sheet.Say.topic: Topic": "الموضوع",
   "site/src/trial_table.Say.label: Combinations": "الحالات",
   "site/src/trial_table.Say.verdict: Verdict": "نتيجة الفحص",
   "site/src/welcome.Say.headline: One exercise. Hundreds of good questions.": "تمرين واحد. مئات الأسئلة السليمة.",

@@ -6,6 +6,7 @@ import ../../share/checker { Flaw, Trial }
 import ../../share/recipe { Problem, Recipe }
 import ./explain
 import ./flaws
+import ./labels
 import ./trial_preview { TrialPreview }
 
 pub view ProblemList(problems: [Problem]) {
@@ -14,7 +15,7 @@ pub view ProblemList(problems: [Problem]) {
     <ul class="list to-do">
       for i, problem in problems key i {
         <li>
-          <div>{explain.place(problem.place)}" "<small>{explain.fault(problem.fault)}</small></div>
+          <div>{labels.place(problem.place)}" "<small>{explain.fault(problem.fault)}</small></div>
         </li>
       }
     </ul>

@@ -11,7 +11,7 @@ pub view ExerciseTable(rows: List<Listed>, label: Str, shows_author: Bool) {
   live columns = [
     column("title", say(:exercise)),
     column("author", say(:author), hidden: not shows_author),
-    column("topic", say(:topic)),
+    column("topic", labels.topic_field()),
     column("status", say(:status), filter: true, options: @statuses),
     column("published_questions", say(:students_get)),
     column("changed_at", say(:changed)),
@@ -43,7 +43,6 @@ pub view ExerciseTable(rows: List<Listed>, label: Str, shows_author: Bool) {
 table Say      | text: Literal? {
   exercise     | `Exercise`
   author       | `Tutor`
-  topic        | `Topic`
   status       | `Status`
   students_get | `Students get`
   changed      | `Changed`

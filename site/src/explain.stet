@@ -1,22 +1,7 @@
 // Puts a template's problems into words.
 import messages
 import ../../share/parser { Typo }
-import ../../share/recipe { Fault, Place }
-
-pub fn place(it: Place) -> Text {
-  say(match it {
-    :wording => :wording
-    :blanks => :blanks
-    :blank(row) => :blank(row + 1)
-    :conditions => :conditions
-    :answer => :answer
-    :unit => :unit
-    :solution => :solution
-    :mistakes => :mistakes
-    :mistake(row) => :mistake(row + 1)
-    :feedback(row) => :feedback(row + 1)
-  })
-}
+import ../../share/recipe { Fault }
 
 pub fn fault(it: Fault) -> Text {
   say(match it {
@@ -44,17 +29,6 @@ fn typo(it: Typo) -> Say {
 }
 
 table Say                           | text: Literal? {
-  wording                           | `Wording`
-  blanks                            | `Blanks`
-  blank(number: Int)                | `Blank {number, number}`
-  conditions                        | `Conditions`
-  answer                            | `Answer`
-  unit                              | `Unit`
-  solution                          | `Worked solution`
-  mistakes                          | `Wrong choices`
-  mistake(number: Int)              | `Wrong choice {number, number}`
-  feedback(number: Int)             | `Feedback {number, number}`
-
   missing                           | `This still has to be filled in.`
   bad_name                          | `Name it with letters only.`
   repeated_name                     | `Another blank has that name.`

@@ -1,8 +1,7 @@
 // Says why a combination is held back.
 import messages
 import ../../share/checker { Flaw }
-import ./explain { place }
-import ./labels
+import ./labels { place }
 
 // None stands for a usable question.
 pub fn reason(flaw: Flaw?) -> Text {

@@ -1,6 +1,7 @@
 // The names of things that several screens show.
 import locale
 import messages
+import ../../share/recipe { Place }
 import ../../share/template { Language, NumberStyle, Topic }
 import ../../src/exercises { Status }
 import ../../src/roles { Role }
@@ -9,7 +10,6 @@ pub fn role(it: Role) -> Text { say(:role(it)) }
 pub fn topic(it: Topic) -> Text { say(:topic(it)) }
 pub fn status(it: Status) -> Text { say(:status(it)) }
 pub fn negatives(are_allowed: Bool) -> Text { say(:negatives(are_allowed)) }
-pub fn allow_zero() -> Text { say(:allow_zero) }
 pub fn questions(count: Int) -> Text { say(:questions(count)) }
 
 pub fn style(it: NumberStyle) -> Text {
@@ -18,6 +18,29 @@ pub fn style(it: NumberStyle) -> Text {
 
 pub fn withdrawn() -> Text { say(:withdrawn) }
 pub fn due(at: Moment) -> Text { say(:due(locale.date_time(at))) }
+
+// A field of an exercise that a problem or a flaw can be in.
+pub fn place(it: Place) -> Text {
+  say(match it {
+    :wording => :wording
+    :blanks => :blanks
+    :blank(row) => :blank(row + 1)
+    :conditions => :conditions
+    :answer => :answer
+    :unit => :unit
+    :solution => :solution
+    :mistakes => :mistakes
+    :mistake(row) => :mistake(row + 1)
+    :feedback(row) => :feedback(row + 1)
+  })
+}
+
+// An exercise's other fields.
+pub fn title_field() -> Text { say(:title_field) }
+pub fn topic_field() -> Text { say(:topic_field) }
+pub fn written_in() -> Text { say(:written_in) }
+pub fn every_choice() -> Text { say(:every_choice) }
+pub fn allow_zero() -> Text { say(:allow_zero) }
 
 pub table language(it: Language) -> Str {
   :english => "English (123)"
@@ -45,6 +68,21 @@ table Say                   | text: Literal? {
   negatives(allowed: Bool)  | `{allowed, select, true {Choices may be negative} other {No choice is negative}}`
   due(time: Text)           | `Due {time}`
   withdrawn                 | `An editor has withdrawn this exercise, so nobody can start it, and it's left out of the totals.`
+
+  wording                   | `Wording`
+  blanks                    | `Blanks`
+  blank(number: Int)        | `Blank {number, number}`
+  conditions                | `Conditions`
+  answer                    | `Answer`
+  unit                      | `Unit`
+  solution                  | `Worked solution`
+  mistakes                  | `Wrong choices`
+  mistake(number: Int)      | `Wrong choice {number, number}`
+  feedback(number: Int)     | `Feedback {number, number}`
+  title_field               | `Title`
+  topic_field               | `Topic`
+  written_in                | `Written in`
+  every_choice              | `Every choice has to be`
   allow_zero                | `Allow zero in the question`
 }
 

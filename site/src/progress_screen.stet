@@ -60,7 +60,7 @@ view ByTopic(rounds: [RoundScore]) {
 
 view History(rounds: List<RoundScore>) {
   live columns = [
-    column("title", say(:exercise)), column("topic", say(:topic)),
+    column("title", say(:exercise)), column("topic", labels.topic_field()),
     column("started_at", say(:started)), column("right", say(:result)),
   ]
   live table = data_table.table(rounds, round => round.id, @columns)
@@ -103,7 +103,6 @@ table Say                       | text: Literal? {
   by_topic                      | `Right answers by topic`
   rounds                        | `Your rounds`
   exercise                      | `Exercise`
-  topic                         | `Topic`
   started                       | `Started`
   result                        | `Result`
   left(count: Int)              | `{count, plural, one {# question left} other {# questions left}}`

@@ -2,7 +2,7 @@
 import messages
 import ../../share/recipe
 import ../../src/exercises { Published }
-import ./explain
+import ./labels
 import ./share_bar { ShareBar }
 
 pub view StudentResults(published: Published) {
@@ -19,7 +19,7 @@ pub view StudentResults(published: Published) {
     </hgroup>
     for index, count in published.picks key index {
       <ShareBar part={count} whole={@total} is_good={index == 0}>
-        <strong>{explain.place(recipe.place_of_choice(index))}</strong>
+        <strong>{labels.place(recipe.place_of_choice(index))}</strong>
         if index > 0 {
           mistake = published.template.mistakes[index - 1]
           " · "

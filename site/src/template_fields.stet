@@ -22,10 +22,10 @@ pub view TemplateFields(edit draft: Draft<Template>, problems: [Problem]) {
 view QuestionFields(edit draft: Draft<Template>, problems: [Problem], language: Language) {
   <div class="part card">
     <h2>{say(:the_question)}</h2>
-    <Field label={say(:title)} dir="auto" value={edit @draft.title} required/>
+    <Field label={labels.title_field()} dir="auto" value={edit @draft.title} required/>
     <div class="field-row">
       <label>
-        {say(:topic)}
+        {labels.topic_field()}
         <select value={edit @draft.topic}>
           for topic in Topic.all key topic {
             <option value={topic.name}>{labels.topic(topic)}</option>
@@ -33,7 +33,7 @@ view QuestionFields(edit draft: Draft<Template>, problems: [Problem], language: 
         </select>
       </label>
       <label>
-        {say(:written_in)}
+        {labels.written_in()}
         <select value={edit @draft.language}>
           for choice in Language.all key choice {
             <option value={choice.name}>{labels.language(choice)}</option>
@@ -49,9 +49,9 @@ view QuestionFields(edit draft: Draft<Template>, problems: [Problem], language: 
 
 view BlankFields(edit draft: Draft<Template>, problems: [Problem], language: Language) {
   <div class="part card" tabindex="-1">
-    <hgroup><h2>{explain.place(:blanks)}</h2><p>{say(:blanks_hint)}</p></hgroup>
+    <hgroup><h2>{labels.place(:blanks)}</h2><p>{say(:blanks_hint)}</p></hgroup>
     for row, _blank in @draft.blanks {
-      name = explain.place(:blank(row))
+      name = labels.place(:blank(row))
       <div class="blank-row">
         <div>
           <input
@@ -106,13 +106,13 @@ view AnswerFields(edit draft: Draft<Template>, problems: [Problem], language: La
       <Checked place={:answer} problems={problems} hint={say(:answer_hint)}>
         <FormulaInput language={language} value={edit @draft.answer}/>
       </Checked>
-      <Field label={say(:unit)} dir={direction(language)} value={edit @draft.unit}/>
+      <Field label={labels.place(:unit)} dir={direction(language)} value={edit @draft.unit}/>
     </div>
     <Checked place={:solution} problems={problems} hint={say(:solution_hint)}>
       <textarea dir={direction(language)} value={edit @draft.solution}></textarea>
     </Checked>
     <label>
-      {say(:every_choice)}
+      {labels.every_choice()}
       <select value={edit @draft.style}>
         for style in NumberStyle.all key style {
           <option value={style.name}>{labels.style(style)}</option>
@@ -128,7 +128,7 @@ view AnswerFields(edit draft: Draft<Template>, problems: [Problem], language: La
 
 view MistakeFields(edit draft: Draft<Template>, problems: [Problem], language: Language) {
   <div class="part card" tabindex="-1">
-    <hgroup><h2>{explain.place(:mistakes)}</h2><p>{say(:mistakes_hint)}</p></hgroup>
+    <hgroup><h2>{labels.place(:mistakes)}</h2><p>{say(:mistakes_hint)}</p></hgroup>
     for row, _mistake in @draft.mistakes {
       <div class="mistake-row">
         <Checked place={:mistake(row)} problems={problems}>
@@ -142,7 +142,7 @@ view MistakeFields(edit draft: Draft<Template>, problems: [Problem], language: L
           ></textarea>
         </Checked>
         <RemoveButton
-          name={explain.place(:mistake(row))}
+          name={labels.place(:mistake(row))}
           on.click={_ = @draft.mistakes.remove(row)}
         />
       </div>
@@ -157,7 +157,7 @@ view MistakeFields(edit draft: Draft<Template>, problems: [Problem], language: L
 
 view Checked(place: Place, problems: [Problem], hint: Str = "", children: view()) {
   <div class="checked">
-    <label>{explain.place(place)} children()</label>
+    <label>{labels.place(place)} children()</label>
     <ProblemsAt place={place} problems={problems}/>
     if not hint.is_empty() { <small>{hint}</small> }
   </div>
@@ -194,9 +194,6 @@ view RemoveButton(name: Str, ...button) {
 
 table Say              | text: Literal? {
   the_question         | `The question`
-  title                | `Title`
-  topic                | `Topic`
-  written_in           | `Written in`
   wording_hint         | `Braces show a value, as in '{a}' or '{a * b}'. Square brackets write a formula out with its numbers, as in [a/b + 1]. In an Arabic exercise, 10:12 runs from left to right as a time does, so a ratio needs spaces around its colon to read from the right.`
   blanks_hint          | `Each takes every whole number in its range.`
   from_word            | `from`
@@ -207,9 +204,7 @@ table Say              | text: Literal? {
   conditions_hint      | `Optional. Keeps only some combinations, as in: a > b, b != 1`
   the_answer           | `The answer`
   answer_hint          | `Use + - * ^ and brackets. A slash makes a fraction, and ÷ or a colon divides.`
-  unit                 | `Unit`
   solution_hint        | `Optional. Students see it after they answer. It takes braces and brackets too.`
-  every_choice         | `Every choice has to be`
   mistakes_hint        | `Write the formula for a common mistake, and what to tell a student who makes it.`
   add_mistake          | `Add a wrong choice`
   remove(row: Text)    | `Remove {row}`

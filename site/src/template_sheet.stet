@@ -3,8 +3,7 @@ import messages
 import extra/diff_view
 import extra/prose_diff { Paragraph, Span }
 import ../../share/template { Template }
-import ./explain { place }
-import ./labels
+import ./labels { place }
 
 pub view TemplateSheet(source: Template) {
   <dl class="template card">
@@ -32,9 +31,9 @@ fn Line.new(label: Str, text: Str) -> Line { Line { label, text } }
 // Every field that has something in it.
 fn lines(source: Template) -> List<Line> {
   var all: List<Line> = [
-    Line(say(:title), source.title),
-    Line(say(:topic), labels.topic(source.topic)),
-    Line(say(:written_in), labels.language(source.language)),
+    Line(labels.title_field(), source.title),
+    Line(labels.topic_field(), labels.topic(source.topic)),
+    Line(labels.written_in(), labels.language(source.language)),
     Line(place(:wording), source.wording),
   ]
 
@@ -44,7 +43,7 @@ fn lines(source: Template) -> List<Line> {
 
   all.push(Line(place(:conditions), source.conditions))
   all.push(Line(place(:answer), source.answer))
-  all.push(Line(say(:unit), source.unit))
+  all.push(Line(place(:unit), source.unit))
   all.push(Line(place(:solution), source.solution))
   for row, mistake in source.mistakes {
     all.push(Line(place(:mistake(row)), mistake.formula))
@@ -53,7 +52,7 @@ fn lines(source: Template) -> List<Line> {
 
   all.push(
     Line(
-      say(:every_choice),
+      labels.every_choice(),
       "{labels.style(source.style)}. {labels.negatives(source.allows_negatives)}.",
     )
   )
@@ -62,11 +61,6 @@ fn lines(source: Template) -> List<Line> {
 }
 
 table Say              | text: Literal? {
-  title                | `Title`
-  topic                | `Topic`
-  written_in           | `Written in`
-  unit                 | `Unit`
-  every_choice         | `Every choice has to be`
   setting(is_on: Bool) | `{is_on, select, true {Yes} other {No}}`
 }
 

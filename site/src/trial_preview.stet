@@ -3,8 +3,8 @@ import ../../share/checker { Trial }
 import ../../share/passage { Piece }
 import ../../share/recipe { Place, Recipe }
 import ../../share/typeset
-import ./explain
 import ./flaws
+import ./labels
 import ./math_text { InLanguage, MathText }
 
 pub view TrialPreview(made: Recipe, trial: Trial) {
@@ -46,7 +46,7 @@ view Working(made: Recipe, trial: Trial, index: Int) {
     class.at-fault={is_at_fault(trial, @place) or is_at_fault(trial, :feedback(index - 1))}
   >
     <span class="label">
-      <bdi>{explain.place(@place)}</bdi>
+      <bdi>{labels.place(@place)}</bdi>
       <small>
         <MathText
           pieces={made.feedback_for(index, trial.numbers)}

@@ -5,8 +5,8 @@ import extra/data_table { DataTable, column }
 import ../../share/checker { Trial }
 import ../../share/recipe { Recipe }
 import ../../share/typeset
-import ./explain
 import ./flaws
+import ./labels
 import ./math_text { direction }
 import ./trial_preview { comma, numbers_text }
 
@@ -28,9 +28,9 @@ fn Row.new(made: Recipe, trial: Trial) -> Row {
 pub view TrialTable(made: Recipe, trials: [Trial]) {
   live rows = trials.map(trial => Row(made, trial))
   live columns = [
-    column("numbers", explain.place(:blanks), sortable: false),
-    column("answer", explain.place(:answer), sortable: false),
-    column("wrong", explain.place(:mistakes), sortable: false),
+    column("numbers", labels.place(:blanks), sortable: false),
+    column("answer", labels.place(:answer), sortable: false),
+    column("wrong", labels.place(:mistakes), sortable: false),
     column("verdict", say(:verdict), filter: true),
   ]
   live table = data_table.table(@rows, row => row.numbers, @columns)
