@@ -5,7 +5,7 @@ import ../../src/markbook
 import ../../src/mistakes { Mistake }
 import ./labels
 import ./layout { Shell }
-import ./question_card { MarkedQuestion, UnansweredQuestion }
+import ./question_card { ClosedQuestion }
 
 view MistakesScreen(id: Text) at "/homework/{id}" in Shell {
   live report = await Server.mistakes.in_homework(id)
@@ -42,12 +42,10 @@ view MistakeCard(homework_id: Text, mistake: Mistake) {
         }
       </ul>
     </div>
-    if mistake.example.marking is some(marking) {
-      <div class="wide stack">
-        <p class="muted">{say(:example)}</p>
-        <MarkedQuestion question={mistake.example} marking={marking} language={mistake.language}/>
-      </div>
-    }
+    <div class="wide stack">
+      <p class="muted">{say(:example)}</p>
+      <ClosedQuestion question={mistake.example} language={mistake.language}/>
+    </div>
   </section>
 }
 
@@ -67,11 +65,7 @@ view MembersRoundScreen(id: Text, member_id: Text) at "/homework/{id}/rounds/{me
     </hgroup>
     for position, question in @dealt.questions key position {
       <h2>{say(:place(position + 1, @total))}</h2>
-      if question.marking is some(marking) {
-        <MarkedQuestion question={question} marking={marking} language={@dealt.language}/>
-      } else {
-        <UnansweredQuestion question={question} language={@dealt.language}/>
-      }
+      <ClosedQuestion question={question} language={@dealt.language}/>
     }
   </div>
 }

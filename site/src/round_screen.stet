@@ -8,7 +8,7 @@ import ./catalog_screen { start_round }
 import ./choice_row { Verdict }
 import ./labels
 import ./layout { Shell }
-import ./question_card { MarkedQuestion, OpenQuestion }
+import ./question_card { ClosedQuestion, OpenQuestion }
 
 view RoundScreen(id: Text) at "/rounds/{id}" in Shell {
   live dealt = await Server.practice.round(id)
@@ -44,8 +44,8 @@ view RoundScreen(id: Text) at "/rounds/{id}" in Shell {
 
     if @current is some(position) {
       question = @dealt.questions[position]
-      if question.marking is some(marking) {
-        <MarkedQuestion question={question} marking={marking} language={@dealt.language}/>
+      if question.marking is not none {
+        <ClosedQuestion question={question} language={@dealt.language}/>
         <button class="primary onward" autofocus on.click={@current = first_open(@dealt)}>
           {say(if first_open(@dealt) is none { :see_results } else { :next })}
         </button>
@@ -94,9 +94,8 @@ view Results(dealt: ShownRound) {
     </div>
   </div>
   for position, question in dealt.questions key position {
-    marking = question.marking else continue
     <h2>{say(:place(position + 1, @total))}</h2>
-    <MarkedQuestion question={question} marking={marking} language={dealt.language}/>
+    <ClosedQuestion question={question} language={dealt.language}/>
   }
 }
 
