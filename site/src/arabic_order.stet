@@ -6,9 +6,10 @@ import ../../share/passage { Piece }
 import ../../share/signs
 import ../../share/typeset { Math }
 
-// Runs follow one another from right to left. `math` is a stacked fraction or an exponent.
-pub type Run = right_to_left(Text) | left_to_right(Text) | math(Math)
+// Runs follow one another in their exercise's direction, as `words` do.
+pub type Run = words(Text) | left_to_right(Text) | math(Math)
 
+// Only a stacked fraction or an exponent is left as `math`.
 pub fn runs(pieces: [Piece]) -> List<Run> {
   var line = Line {}
   for piece in pieces {
@@ -48,12 +49,12 @@ fn Line.end_text(edit self) {
     if at < done { continue }
     size = max(number_size(@text[at..]), phrase_size(@text[at..]))
     if size == 0 { continue }
-    if done < at { @runs.push(:right_to_left(@text[done..at])) }
+    if done < at { @runs.push(:words(@text[done..at])) }
     done = at + size
     @runs.push(:left_to_right(@text[at..done]))
   }
 
-  if done < @text.size { @runs.push(:right_to_left(@text[done..])) }
+  if done < @text.size { @runs.push(:words(@text[done..])) }
   @text.clear()
 }
 

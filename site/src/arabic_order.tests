@@ -6,7 +6,7 @@ fn marked(text: Str) -> Text {
   notation = Notation { language: :english, style: :fraction }
   runs(passage.parse(text, ["a", "b"]).fill([3, -7], notation))
     .map(run => match run {
-      :right_to_left(words) => words
+      :words(words) => words
       :left_to_right(words) => "<{words}>"
       :math(math) => "[{math.plain()}]"
     })
@@ -40,7 +40,7 @@ test "a Latin word or phrase is one run, and a sum isn't" {
 
 test "nothing that's typed is lost or moved" (before: Text, after: Text) {
   shown = runs([:words(before), :math(:digits("٣")), :words(after)]).map(run => match run {
-    :right_to_left(words) | :left_to_right(words) => words
+    :words(words) | :left_to_right(words) => words
     :math(_) => panic("it's all on the line")
   })
 

@@ -3,7 +3,7 @@
 import ../../share/passage { Piece }
 import ../../share/template { Language }
 import ../../share/typeset { Math }
-import ./arabic_order
+import ./arabic_order { Run }
 
 // An exercise keeps its own direction, whatever the page's language is.
 pub view InLanguage(language: Language, children: view(), ...div) {
@@ -16,22 +16,24 @@ pub fn direction(language: Language) -> Literal {
   if language is :arabic { "rtl" } else { "ltr" }
 }
 
+// It takes the language too, since a view can't ask what it's inside of.
 pub view MathText(pieces: [Piece], language: Language) {
-  if language is :arabic {
-    for i, run in arabic_order.runs(pieces) key i {
-      match run {
-        :right_to_left(text) => <span class="words">{text}</span>
-        :left_to_right(text) => <bdo dir="ltr">{text}</bdo>
-        :math(math) => <span class="math"><Symbols math={math}/></span>
-      }
-    }
-    return
-  }
-  for i, piece in pieces key i {
-    match piece {
+  for i, run in runs_in(language, pieces) key i {
+    match run {
       :words(text) => <span class="words">{text}</span>
+      :left_to_right(text) => <bdo dir="ltr">{text}</bdo>
       :math(math) => <span class="math"><Symbols math={math}/></span>
     }
+  }
+}
+
+fn runs_in(language: Language, pieces: [Piece]) -> List<Run> {
+  match language {
+    :arabic => arabic_order.runs(pieces)
+    :english => pieces.map(piece => match piece {
+      :words(text) => Run.words(text)
+      :math(math) => Run.math(math)
+    })
   }
 }
 

@@ -1,44 +1,45 @@
 // One combination as its tutor or an editor sees it, with the working behind each choice.
 import ../../share/checker { Trial }
+import ../../share/formula { Formula }
 import ../../share/passage { Piece }
 import ../../share/recipe { Place, Recipe }
-import ../../share/typeset
+import ../../share/template { Language }
+import ../../share/typeset { Math }
 import ./flaws
 import ./labels
 import ./math_text { InLanguage, MathText }
 
 pub view TrialPreview(made: Recipe, trial: Trial) {
+  live language = made.notation.language
+  live wording = made.wording.fill(trial.numbers, made.notation)
   live solution = made.solution.fill(trial.numbers, made.notation)
 
-  <InLanguage language={made.notation.language} class="preview paper">
+  <InLanguage language={@language} class="preview paper">
     <p class="numbers muted">{numbers_text(made, trial)}</p>
     if trial.flaw is some(:unmet_condition(index)) {
-      unmet =
-        typeset.written_condition(made.conditions[index], trial.numbers, made.notation.language)
+      unmet = typeset.written_condition(made.conditions[index], trial.numbers, @language)
       <div class="working at-fault">
         <span class="label"><bdi>{flaws.reason(trial.flaw)}</bdi></span>
-        <span class="sum">
-          <MathText pieces={[:math(unmet)]} language={made.notation.language}/>
-        </span>
+        <span class="sum"><MathText pieces={[:math(unmet)]} language={@language}/></span>
       </div>
     }
     <p class="wording" class.at-fault={is_at_fault(trial, :wording)}>
-      <MathText
-        pieces={made.wording.fill(trial.numbers, made.notation)}
-        language={made.notation.language}
-      />
+      <MathText pieces={@wording} language={@language}/>
     </p>
-    for index in 0..made.choices.size { <Working made={made} trial={trial} index={index}/> }
+    for index in 0..made.choices.size {
+      <Working made={made} trial={trial} index={index} language={@language}/>
+    }
     if not @solution.is_empty() {
       <p class="solution" class.at-fault={is_at_fault(trial, :solution)}>
-        <MathText pieces={@solution} language={made.notation.language}/>
+        <MathText pieces={@solution} language={@language}/>
       </p>
     }
   </InLanguage>
 }
 
-view Working(made: Recipe, trial: Trial, index: Int) {
+view Working(made: Recipe, trial: Trial, index: Int, language: Language) {
   live place = recipe.place_of_choice(index)
+  live feedback = made.feedback_for(index, trial.numbers)
 
   <div
     class="working"
@@ -47,22 +48,18 @@ view Working(made: Recipe, trial: Trial, index: Int) {
   >
     <span class="label">
       <bdi>{labels.place(@place)}</bdi>
-      <small>
-        <MathText
-          pieces={made.feedback_for(index, trial.numbers)}
-          language={made.notation.language}
-        />
-      </small>
+      <small><MathText pieces={@feedback} language={language}/></small>
     </span>
-    <span class="sum">
-      <MathText pieces={sum_for(made, trial, index)} language={made.notation.language}/>
-    </span>
+    <span class="sum"><MathText pieces={sum_for(made, trial, index)} language={language}/></span>
   </div>
 }
 
+fn written(made: Recipe, trial: Trial, shown: Formula) -> Math {
+  typeset.written(shown, trial.numbers, made.notation.language)
+}
+
 fn sum_for(made: Recipe, trial: Trial, index: Int) -> List<Piece> {
-  written = typeset.written(made.choices[index], trial.numbers, made.notation.language)
-  var pieces: List<Piece> = [:math(written)]
+  var pieces: List<Piece> = [:math(written(made, trial, made.choices[index]))]
   if trial.choices.get(index) is some(value) {
     is_rounded = made.notation.style.places is some(places) and not value.fits_in(places)
     pieces.push(:words(if is_rounded { " ≈ " } else { " = " }))
@@ -87,8 +84,7 @@ fn is_at_fault(trial: Trial, place: Place) -> Bool {
 // As in "a = 4, b = 3".
 pub fn numbers_text(made: Recipe, trial: Trial) -> Text {
   each_blank = List.filled_by(made.blanks.size, place => {
-    number = typeset.written(:blank(place), trial.numbers, made.notation.language)
-    "{made.blanks[place].name} = {number.plain()}"
+    "{made.blanks[place].name} = {written(made, trial, :blank(place)).plain()}"
   })
 
   each_blank.join(comma(made))
