@@ -47,6 +47,7 @@ test "a student works through a round, across a reload, and sees how they did" {
     tab.click("Start Sharing bread")
     for number in 1..=3 {
       expect tab.is_visible("Question {number} of 3") and tab.is_disabled("Check my answer")
+      expect tab.is_focused(css(".wording"))
       label = reply_to(tab.texts(css(".wording"))[0])
       choose(tab, label)
       expected = if label == "12" { "Not quite. You multiplied by 3." } else { "That's right!" }
