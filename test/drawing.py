@@ -26,7 +26,12 @@ EXAMPLES = {
     ],
     (-7,): [("{a}٫٥", "− 7.5")],
     (10, 12): [("{a}:{b}", "10:12"), ("{a} : {b}", "10 : 12")],
-    (3, 4): [("{a}/{b}", "3/4"), ("{a} − {b}", "3 − 4")],
+    (3, 4): [
+        ("{a}/{b}", "3/4"),
+        ("{a} − {b}", "3 − 4"),
+        ("({a}, {b})", "( 3 , 4 )"),
+        ("({a},{b})", "( 3,4 )"),
+    ],
     (7, 2, 5, 4): [
         ("{a}x + {b} = {c}x − {d}", "7 x + 2 = 5 x − 4"),
         ("{a}x − y", "7 x − y"),

@@ -53,6 +53,22 @@ pub fn account_id(staff: TestClient, name: Str) -> Text {
 pub fn tutor(name: Str = "tarek") -> TestClient { invited(name, :tutor).0 }
 pub fn editor(name: Str = "eman") -> TestClient { invited(name, :editor).0 }
 
+pub fn join_by_form(tab: BrowserTab, name: Str) {
+  if not anyone_may_join {
+    _ = invited(name)
+    return sign_in_by_form(tab, name, "a-password")
+  }
+
+  tab.click("Create an account")
+  tab.type("Email", "{name}@example.com")
+  tab.type("Name", name)
+  tab.type("Password", "a-password")
+  since = checkpoint()
+  tab.click("Join")
+  tab.type("Code", mailed_code(name, since))
+  tab.click("Join")
+}
+
 pub fn sign_in_by_form(tab: BrowserTab, name: Str, password: Str) {
   tab.type("Email", "{name}@example.com")
   tab.type("Password", password)
