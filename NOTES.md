@@ -74,7 +74,7 @@
 
 **Publishing**
 - A draft is saved even with typos, but needs a usable question to be sent for review.
-- Any change to an exercise makes a new revision, which is a draft, and takes it out of the queue. The published revision stays until another replaces it or it's withdrawn. A withdrawn one may be published again under the same number.
+- Any change to an exercise makes a new revision, which is a draft, and takes it out of the queue. The published revision stays until another replaces it or it's withdrawn. A withdrawn one may be published again under the same number, and has the same worksheets unless README.md's limits say otherwise.
 - An editor only sends back or withdraws the revision that they read. That needs a note, which stays until the exercise is published. It's for the author and may quote formulas, so a class is only told that an editor withdrew the exercise.
 - A published exercise has to be withdrawn before it's deleted, even if it has been revised since.
 - The counts of what students pick, which include homework, and the worksheets are for the published revision only.

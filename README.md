@@ -50,7 +50,7 @@ Nobody publishes their own exercise, so you'll play an admin, a tutor and a stud
 
 **Marking.** It's proved that each dealt question is made from one published combination, has just one right choice, and never changes. Its student is sent that question, and only their first answer is accepted. The saved mark, the mark that's sent, the round's score and the one in their history agree, and the history has all their rounds. It's only tested that a round can be started and has different questions, that a history isn't refused, and that its totals and the counts that tutors see are right.
 
-**Secrets.** It's proved that no query, refused answer or answer to another question gives away an unanswered question's right choice or its explanations. A tutor's list has just their own exercises, and no other query of a student's or a tutor's depends on anyone else's, apart from its published copy. Nobody answers in another's name. A query can look inside a round only for its student, or, if it's a member's homework, for their class's tutor, who is sent just what they are. It's only tested that the shuffle is even, that starting a round gives nothing away, that published formulas stay hidden, and that no other reply or refusal gives away anything of a student's, a tutor's or a class's.
+**Secrets.** It's proved that no query, refused answer or answer to another question gives away an unanswered question's right choice or its explanations. A tutor's list has all of their own exercises and no others, and no other query of a student's or a tutor's depends on anyone else's, apart from its published copy. Nobody answers in another's name. A query can look inside a round only for its student, or, if it's a member's homework, for their class's tutor, who is sent just what they are. It's only tested that the shuffle is even, that starting a round gives nothing away, that published formulas stay hidden, and that no other reply or refusal gives away anything of a student's, a tutor's or a class's.
 
 **Classes and homework.** It's proved that only its tutor, while they have that role, changes a class, sets or cancels its homework, or gets its code, members, markbook or mistakes. People only join by themselves, never their own class, and never past 200. Only a member starts homework, just once, from the revision that was set, and not after it's withdrawn or cancelled. That joining needs the current code, that a member can start and return to their round, and their list of what's left to do are only tested.
 
@@ -65,7 +65,7 @@ The proofs are about calls that return, and say nothing of panics or timing. The
 ## Limits
 
 **Sizes**
-- An exercise has up to 6 blanks, 10,000 combinations and 5 wrong choices. A class has up to 200 members, and an account can start 100 practice rounds in 24 hours.
+- An exercise has up to 6 blanks, 10,000 combinations and 5 wrong choices. A class has up to 200 members, and an account can start 100 practice rounds in 24 hours. Rounds are kept in memory for good, with no other limit.
 - Other saves wait while an exercise is being published. That takes about a second for 10,000 combinations. One that's also packed with formulas can reach the limit of 10 seconds, and is then refused.
 
 **What the editor has to judge**
@@ -91,7 +91,7 @@ The proofs are about calls that return, and say nothing of panics or timing. The
 **Known bugs**
 - A homework answer that's sent in time can be marked late, if an exercise is being published just then.
 - Zero to the power −1 is published if a multiplication under the power has no sign, as in `(2({a} − {b}))⁻¹`.
-- A good question can be held back as dividing by zero, since a value and the digits typed beside it are taken for two numbers. That happens to `{a}0^-1`, and to `6 ÷ {a}.5` when a is 0.
+- A good question can be held back as dividing by zero, since a value and the digits typed beside it are taken for two numbers. That happens to `{a}0^-1`, and when a is 0, to `6 ÷ {a}.5` and `6 ÷ {a}{b/4}`. One formula, such as `{a + 0.5}`, avoids it.
 - A line can break between a negative fraction and its minus sign, which then reads as a dash.
 - On the Arabic page, the list of what a revision changes draws `20 - a` as `a - 20`. The Formulas tab is right.
 - Switching language on a worksheet goes back to sheet 1 of 10 questions.
