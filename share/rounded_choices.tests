@@ -1,6 +1,5 @@
 // How choices are rounded, and which questions that holds back.
 import ./checker { usable_set }
-import ./examples { mistake }
 import ./helpers { doubling, flaws, recipe_for, sharing_pounds, small }
 import ./passage
 import ./template { NumberStyle, Template }

@@ -130,7 +130,7 @@ fn class_names(student: TestClient) -> (Text?, Text?) {
   (score.class_name, student.send(Server.practice.round(score.id)).homework?.class_name)
 }
 
-test "a member is told their class's current name, and anyone who has left the one they began with" {
+test "a member is told their class's current name, and a leaver the one that they began with" {
   play(() => {
     (tarek, salma) = (tutor(), joined("salma"))
     (class_id, _, id) = set_up(tarek, editor(), [salma])

@@ -64,7 +64,11 @@ view QuestionCard(
     <p class="wording" tabindex={if is_open { "-1" }} autofocus={is_open}>
       <MathText pieces={question.wording} language={language}/>
     </p>
-    <div class="choices" role={if is_open { "radiogroup" }} aria-label={if is_open { say(:choices) }}>
+    <div
+      class="choices"
+      role={if is_open { "radiogroup" }}
+      aria-label={if is_open { say(:choices) }}
+    >
       for position, label in question.choices key position { choice(position, label) }
     </div>
     children()
@@ -76,7 +80,11 @@ view Explanation(marking: Marking, language: Language) {
 
   <div class="explanation" class.is-right={@is_right} role="status">
     <p class="outcome">
-      <strong><bdi>{say(if @is_right { :correct } else { :not_quite })}</bdi></strong>
+      <strong>
+        <bdi>
+          {say(if @is_right { :correct } else { :not_quite })}
+        </bdi>
+      </strong>
       " "<MathText pieces={marking.feedback} language={language}/>
     </p>
     if marking.is_late { <p><bdi class="late badge warning">{say(:late)}</bdi></p> }
